@@ -1,0 +1,38 @@
+// The stored data, and the rules that every change to it has to follow.
+import server/saved_state { Tx }
+import server/store
+
+// The role of a workshop lead.
+pub const lead_role = 1
+
+const name_chars = ascii_set_where(c => c.is_letter() or c.is_digit() or c is '-' | '_' | '.')
+
+// The name of a machine or a program. It goes in paths, and names a downloaded file.
+pub type Name = Text
+  where is_name(it),
+    "must be 1 to 100 letters, digits, dots, dashes or underscores, and not begin with a dot"
+
+fn is_name(text: Str) -> Bool {
+  1 <= text.size <= 100 and text.bytes.all(c => name_chars.has(c)) and not text.starts_with(".")
+}
+
+pub data Machine { added_at: Moment }
+
+pub type State { pub machines: store.Table<Text, Machine> = store.Table() }
+pub State is store.Tables
+
+pub const database = saved_state.Database<State>.new()
+
+pub State is saved_state.Stored {
+  keeps_members = true
+
+  fn rules(before: State, after: State, edit tx: Tx) {
+    // A new table won't compile until it's listed here.
+    State { machines } = after
+    is_lead = tx.role >= lead_role
+
+    lead_adds_machines =
+      machines.all_changes(before.machines, (_, old_row, _) => is_lead and old_row is none)
+    tx.guard_rule("only the lead adds a machine, and none is removed", lead_adds_machines)
+  }
+}

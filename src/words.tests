@@ -1,0 +1,66 @@
+import decimal
+
+fn words_of(line: Str) -> Text { read_line(line).words.join(" ") }
+
+test words_of {
+  "N10 G01 X1.2500 Y-.5 (face) ; rough" => "G1 X1.25 Y-0.5"
+  "n10g1x+01.y -0.000"                  => "G1 X1 Y0"
+  "X100 Y100.00 Z0.001"                 => "X100 Y100 Z0.001"
+  "X1(a;b)Y2;(c"                        => "X1 Y2"
+  "X0.100000000000000000000000000001"   => "X0.100000000000000000000000000001"
+  "(only a comment)"                    => ""
+  "N1 X1 N2"                            => "X1 N2"
+  "/N5 X1.0"                            => "/ X1"
+}
+
+test "a line that has anything but words isn't readable" {
+  line =
+    each("%", "#1=5", "X", "X.", "X1 0", "X1(a)0", "X1.0.5", "X--1", "X-+1", "X1 (open", "X1 é")
+  expect not read_line(line).is_readable
+}
+
+test "in an unreadable line, only parentheses that stand apart are a comment" {
+  expect read_line("#1=5 (old)") == read_line("#1=5 (new)")
+  expect read_line("X=COS(30)") != read_line("X=COS(45)")
+}
+
+test "a comment may be in any encoding, and other bytes are told apart" {
+  expect read_line(concat(["X1 (", [u8(0xe9)], ")"])) == read_line("X1")
+  expect read_line([0xe9]) != read_line([0xe8])
+  expect read_line([0xe9]) != read_line(`\xe9`)
+}
+
+fn lines_of(file: Str) -> Text {
+  split_lines(file).map(line => "[{line.utf8_lossy()}]").join("")
+}
+
+test lines_of {
+  ""               => ""
+  "a\nb\r\nc\rd"   => "[a][b][c][d]"
+  "a\r\n\r\n\n\rb" => "[a][][][][b]"
+  "a\r\n"          => "[a]"
+}
+
+// Every text of up to `size` characters that a number could be made of.
+fn spellings(size: Int) -> List<Text> {
+  if size == 0 { return [""] }
+  var all: List<Text> = [""]
+  for rest in spellings(size - 1) {
+    for first in "+-.019".chars { all.push("{first}{rest}") }
+  }
+
+  all
+}
+
+test "two numbers are spelled alike just when std's exact decimals are equal" {
+  for written in spellings(6) {
+    exact = decimal.Unbounded.read(written)
+    expect shortest_decimal(written) == exact.map(number => number.text())
+  }
+}
+
+test "any bytes can be read" (file: List<u8>) {
+  for line in split_lines(file) {
+    expect read_line(line).words.all(word => not word.is_empty())
+  }
+}

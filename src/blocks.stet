@@ -1,0 +1,188 @@
+// Says what one line asks of the machine, in the common ISO dialect.
+import ./words { Line }
+
+// What a value is about, in the words that the lead is shown.
+pub type Aspect = position | tool | feed | spindle_speed | mode
+
+pub fn Aspect.is_speed(self) -> Bool { self is :feed | :spindle_speed }
+
+// The values that persist until they're changed.
+pub table Slot | aspect: Aspect {
+  x            | :position
+  y            | :position
+  z            | :position
+  a            | :position
+  b            | :position
+  c            | :position
+  tool         | :tool
+  feed         | :feed
+  spindle      | :spindle_speed
+  motion       | :mode
+  cycle        | :mode
+  plane        | :mode
+  units        | :mode
+  compensation | :mode
+  work_offset  | :mode
+  distance     | :mode
+  feed_mode    | :mode
+  spindle_mode | :mode
+  retract_mode | :mode
+}
+
+// The word that each slot holds, if any. Thousands of moves may share one word.
+pub data Values { words: [Frozen<Text>?; Slot.all.size] = [none; Slot.all.size] }
+
+pub fn Values.get(self, slot: Slot) -> Frozen<Text>? { @words[Int(slot)] }
+pub fn Values.set(edit self, slot: Slot, take word: Frozen<Text>?) { @words[Int(slot)] = word }
+
+pub fn Values.holds(self, slot: Slot, word: Str) -> Bool {
+  @words[Int(slot)] is some(held) and held.value == word
+}
+
+// A `:value` persists, and an `:arc` word counts for its own line only. The rest are unrecognized.
+type Role = value(Slot) | arc | unrecognized(Effect)
+
+// What an unrecognized word may do to the values around it.
+type Effect =
+  | harmless
+  | shifts(Slot)  // It moves one axis, or changes where that axis is measured from.
+  | dwells        // An X on its line is a time.
+  | relocates     // It may leave the tool anywhere.
+  | begins_cycle  // It may also give the next lines' positions another meaning.
+  | ends_cycle
+  | leaves           // Code that isn't on this line may run next, and change anything.
+  | takes_arguments  // Nothing on its line has its usual meaning.
+
+table g_role(number: Str) -> Role {
+  "0" or "1" or "2" or "3"             => :value(:motion)
+  "73" or "74" or "81" or "82" or "83" => :value(:cycle)
+  "84" or "85" or "86" or "89"         => :value(:cycle)
+  "17" or "18" or "19"                 => :value(:plane)
+  "20" or "21"                         => :value(:units)
+  "40" or "41" or "42"                 => :value(:compensation)
+  "54" or "55" or "56" or "57" or "58" or "59" => :value(:work_offset)
+  "90" or "91"                         => :value(:distance)
+  "93" or "94" or "95"                 => :value(:feed_mode)
+  "96" or "97"                         => :value(:spindle_mode)
+  "98" or "99"                         => :value(:retract_mode)
+  "9" or "61" or "64"                  => :unrecognized(:harmless)
+  "43" or "44" or "49"                 => :unrecognized(:shifts(:z))
+  "4"                                  => :unrecognized(:dwells)
+  "28" or "30" or "52" or "53"         => :unrecognized(:relocates)
+  "80"                                 => :unrecognized(:ends_cycle)
+  "50"                                 => :unrecognized(:leaves)
+  "10" or "65" or "66"                 => :unrecognized(:takes_arguments)
+  else                                 => :unrecognized(:begins_cycle)
+}
+
+table m_effect(number: Str) -> Effect {
+  "0" or "1" or "6"                            => :relocates
+  "2" or "30" or "97" or "98" or "99" or "198" => :leaves
+  else                                         => :harmless
+}
+
+// No control holds a longer number. One that persisted would be compared again at every move.
+const longest_value = 256
+
+fn role_of(word: Str) -> Role {
+  if word.size > longest_value { return :unrecognized(:takes_arguments) }
+  match word[0] {
+    'X' => :value(:x)
+    'Y' => :value(:y)
+    'Z' => :value(:z)
+    'A' => :value(:a)
+    'B' => :value(:b)
+    'C' => :value(:c)
+    'T' => :value(:tool)
+    'F' => :value(:feed)
+    'S' => :value(:spindle)
+    'I' | 'J' | 'K' | 'R' => :arc
+    'G' => g_role(word[1..])
+    'M' => :unrecognized(m_effect(word[1..]))
+    'O' => :unrecognized(:leaves)
+    // On a lathe, these four move an axis by a distance.
+    'U' => :unrecognized(:shifts(:x))
+    'V' => :unrecognized(:shifts(:y))
+    'W' => :unrecognized(:shifts(:z))
+    'H' => :unrecognized(:shifts(:c))
+    else => :unrecognized(:harmless)
+  }
+}
+
+// Returns whether the word is a position, including an arc's center or radius.
+pub fn is_position(word: Str) -> Bool {
+  match role_of(word) {
+    :value(slot) => slot.aspect is :position
+    :arc => true
+    :unrecognized(_) => false
+  }
+}
+
+// What one line asks for.
+pub data Block {
+  values: Values = Values {},
+  once: List<Text> = [],  // words that count on this line only, and so are never left out
+  shifted: List<Slot> = [],
+  ends_cycle: Bool = false,
+  relocates: Bool = false,
+  leaves: Bool = false,
+}
+
+pub fn block_of(line: Line) -> Block {
+  var block = Block {}, is_opaque = not line.is_readable, dwells = false
+  for word in line.words {
+    effect = match role_of(word) {
+      :value(slot) => {
+        block.put(slot, word)
+        continue
+      }
+      :arc => Effect.harmless
+      :unrecognized(found) => found
+    }
+
+    block.once.push(word)
+    match effect {
+      :harmless => {}
+      :shifts(axis) => block.shifted.push_unique(axis)
+      :dwells => dwells = true
+      :relocates => block.relocates = true
+      :begins_cycle => {
+        block.put(:cycle, word)
+        block.relocates = true
+      }
+      :ends_cycle => block.ends_cycle = true
+      :leaves => block.leaves = true
+      :takes_arguments => is_opaque = true
+    }
+  }
+
+  if is_opaque { return opaque_block(line, block.values) }
+  if block.values.get(:motion) is not none { block.ends_cycle = true }
+  if dwells or block.relocates { block.unset_positions() }
+  block
+}
+
+// If a line gives a slot two values, the last holds, and the first is still compared.
+fn Block.put(edit self, slot: Slot, word: Str) {
+  if @values.get(slot) is some(earlier) and earlier.value != word { @once.push(earlier.value) }
+  @values.set(slot, Frozen.of(copy word))
+}
+
+// The X in "G28 X0" or "G4 X1" isn't where the tool ends up, so it mustn't persist.
+fn Block.unset_positions(edit self) {
+  for slot in Slot.all {
+    if slot.aspect is :position and @values.get(slot) is some(word) {
+      @once.push(word.value)
+      @values.set(slot, none)
+    }
+  }
+}
+
+// A line that we can't follow is compared whole. It may still begin a cycle or incremental moves,
+// and both make the lines after it stricter, so we assume that it does.
+fn opaque_block(line: Line, named: Values) -> Block {
+  var values = Values {}
+  values.set(:cycle, named.get(:cycle))
+  if line.words.has("G91") { values.set(:distance, Frozen.of("G91")) }
+  Block { values, once: [line.words.join("")], leaves: true }
+}

@@ -1,5 +1,6 @@
 // Follows a program as a control would, and lists its effective steps.
 import ./blocks { Block, Slot, Values }
+import ./jumps
 import ./words { Line }
 
 // A `:command` has words that count once, but no position. The `:end` has the values left in force.
@@ -13,8 +14,17 @@ pub type Program { pub readonly steps: List<Step> = [] }
 
 pub fn read(file: [u8]) -> Program {
   var program = Program {}, held = Values {}
-  lines = words.split_lines(file).map(line => words.read_line(line))
-  for at, line in lines { held = program.run(held, blocks.block_of(line), at + 1) }
+  var lines = words.split_lines(file).map(line => words.read_line(line))
+  jumps.drop_unused_labels(edit lines)
+  for at, line in lines {
+    // A jump may arrive here with any values in force.
+    if line.label is some(label) {
+      held = program.run(held, Block { once: [label], leaves: true }, at + 1)
+    }
+
+    held = program.run(held, blocks.block_of(line), at + 1)
+  }
+
   program.steps.push(Step { kind: :end, line: lines.size, values: held })
   program
 }

@@ -82,6 +82,12 @@ test "an F that sets a thread's pitch or a macro's argument isn't a speed" {
   expect judge("G32 Z-5 F0.25, G1 X1 F80", "G32 Z-5 F0.25, G1 X1 F90") == :speed
 }
 
+test "a line number counts only if something jumps to it" {
+  expect judge("GOTO 20, N10 X1, N20 X2", "GOTO 20, N20 X1, N30 X2") == :shape
+  expect judge("GOTO 20, N10 X1, N20 X2", "GOTO 20, N15 X1, N20 X2") == :cosmetic
+  expect judge("X1, N20 X1, X2, M99 P20", "X1, N20, X2, M99 P20") == :shape
+}
+
 // A model of the spec's own words, which works on whole microns and never sees any text.
 type Letter = x | y | z | t | f | s
 type Microns = Int where 999 <= it <= 1001

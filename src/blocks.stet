@@ -1,8 +1,8 @@
 // Says what one line asks of the machine, in the common ISO dialect.
 import ./words { Line }
 
-// What a value is about, in the words that the lead is shown.
-pub type Aspect = position | tool | feed | spindle_speed | mode
+// What a word is about, as the lead is shown it.
+pub type Aspect = position | tool | feed | spindle_speed | mode | unrecognized
 
 pub fn Aspect.is_speed(self) -> Bool { self is :feed | :spindle_speed }
 
@@ -109,12 +109,11 @@ fn role_of(word: Str) -> Role {
   }
 }
 
-// Returns whether the word is a position, including an arc's center or radius.
-pub fn is_position(word: Str) -> Bool {
+pub fn aspect_of(word: Str) -> Aspect {
   match role_of(word) {
-    :value(slot) => slot.aspect is :position
-    :arc => true
-    :unrecognized(_) => false
+    :value(slot) => slot.aspect
+    :arc => :position
+    :unrecognized(_) => :unrecognized
   }
 }
 

@@ -10,7 +10,21 @@ pub type StepKind = tool_change | move | command | end
 // is the same whether a line repeats those values or leaves them out. Lines are counted from 1.
 pub data Step { kind: StepKind, line: Int, values: Values, once: List<Text> = [] }
 
-pub type Program { pub readonly steps: List<Step> = [] }
+// A line that names a slot's value, and the position of the first step that can have used it.
+data Mention { line: Int, first_step: Int }
+
+pub type Program {
+  pub readonly steps: List<Step> = [],
+  mentions: List<List<Mention>> = Slot.all.map(_ => List<Mention>()),  // by slot
+}
+
+// Returns the latest line to name a value that's in force at the step in this position.
+pub fn Program.line_that_set(self, step: Int, slot: Slot) -> Int {
+  require @steps[step].values.get(slot) is not none
+
+  mentions = @mentions[Int(slot)]
+  mentions[mentions.partition_point(mention => mention.first_step <= step) - 1].line
+}
 
 pub fn read(file: [u8]) -> Program {
   var program = Program {}, held = Values {}
@@ -31,6 +45,12 @@ pub fn read(file: [u8]) -> Program {
 
 // Adds a line's steps, and returns the values that it leaves in force.
 fn Program.run(edit self, held: Values, block: Block, line: Int) -> Values {
+  for slot in Slot.all {
+    if block.values.get(slot) is not none {
+      @mentions[Int(slot)].push(Mention { line, first_step: @steps.size })
+    }
+  }
+
   // A tool change is a step of its own, so "T2 X1" is the same on one line as on two.
   if changes(held, block, :tool) {
     var tool = Values {}
@@ -42,7 +62,7 @@ fn Program.run(edit self, held: Values, block: Block, line: Int) -> Values {
   is_move = axes.any(axis => moves_along(held, block, axis))
   if is_move or not block.once.is_empty() {
     once = words_that_count_once(held, block)
-    is_arc = once.any(word => blocks.is_position(word))
+    is_arc = once.any(word => blocks.aspect_of(word) is :position)
     @steps.push(Step { kind: if is_move or is_arc { :move } else { :command }, line, values, once })
   }
 

@@ -1,0 +1,38 @@
+// Lines up two lists, to show what became of each item.
+import diff
+
+// The positions of an item in the approved list and in the returned one.
+pub type Pair = both(Int, Int) | removed(Int) | added(Int)
+
+// Pairs the items that are equal, and then the ones between those in order, if `can_pair` allows.
+// Every item is in one pair, and both lists keep their order.
+pub fn pairs(approved: [Text], returned: [Text], can_pair: fn(Int, Int) -> Bool) -> List<Pair> {
+  var anchors = List<(Int, Int)>()
+  for change in diff.items(approved, returned) {
+    if change is :same(before, after) { anchors.push((before, after)) }
+  }
+
+  anchors.push((approved.size, returned.size))
+  var found = List<Pair>(), left = 0, right = 0
+  for (left_end, right_end) in anchors {
+    while left < left_end or right < right_end {
+      if left < left_end and right < right_end and can_pair(left, right) {
+        found.push(:both(left, right))
+        left += 1
+        right += 1
+      } else if left_end - left >= right_end - right {
+        found.push(:removed(left))
+        left += 1
+      } else {
+        found.push(:added(right))
+        right += 1
+      }
+    }
+
+    if left < approved.size { found.push(:both(left, right)) }
+    left += 1
+    right += 1
+  }
+
+  found
+}

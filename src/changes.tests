@@ -1,0 +1,65 @@
+import ./verdict
+
+fn shown_side(side: Side?) -> Text { side.map(it => "{it.line}:{it.words}") else "-" }
+
+// Lists the changes between two programs whose lines are separated by commas.
+fn listed(approved: Str, returned: Str) -> Text {
+  found = between(moves.read(approved.replace(",", "\n")), moves.read(returned.replace(",", "\n")))
+  found
+    .map(it => "{it.kind} {it.about} {shown_side(it.approved)} {shown_side(it.returned)}")
+    .join(", ")
+}
+
+test "a changed value is listed once, at the lines that set it" {
+  expect listed("Z-0.25, X1, X2, X3", "Z-0.251, X1, X2, X3") == "shape position 1:Z-0.25 1:Z-0.251"
+  expect listed("F80, X1, X2", "F90, X1, X2") == "speed feed 1:F80 1:F90"
+  expect listed("S900 X1, X2, X3", "S900 X1, X2 S950, X3") == "speed spindle_speed 1:S900 2:S950"
+  expect listed("T1, X1, X2", "T2, X1, X2") == "shape tool 1:T1 1:T2"
+  expect listed("G21 X1, X2", "X1, X2") == "shape mode 1:G21 1:"
+}
+
+test "the same edit in two places is listed twice" {
+  expect listed("Z-1, Z5, Z-1", "Z-2, Z5, Z-2")
+    == "shape position 1:Z-1 1:Z-2, shape position 3:Z-1 3:Z-2"
+}
+
+test "a step that's added or removed doesn't disturb the rest" {
+  expect listed("X1, X2, X3", "X1, X1.5, X2, X3") == "shape position - 2:X1.5"
+  expect listed("X1, M8, X2", "X1, X2") == "shape unrecognized 2:M8 -"
+  expect listed("X1, X2", "X1, M8, X3") == "shape unrecognized - 2:M8, shape position 2:X2 3:X3"
+}
+
+test "words that count once are listed together" {
+  expect listed("G2 X1 I1 J2", "G2 X1 I1 J3") == "shape position 1:I1 J2 1:I1 J3"
+  expect listed("X1 Q5", "X1") == "shape unrecognized 1:Q5 1:"
+}
+
+test "shape changes come before speed changes" {
+  expect listed("X1 F80, X2", "X1 F90, X3") == "shape position 2:X2 2:X3, speed feed 1:F80 1:F90"
+}
+
+const sample_lines: [Str] = [
+  "X1", "X2", "X1 Y1", "Y2 F80", "F90", "S900 M3", "T1", "T2 M6", "G0", "G1 Z1", "G2 I1", "G90",
+  "G91", "G28 X1", "G4 X1", "G55", "G81 Z1", "G80", "G32 Z1", "U1", "M98 P1", "N5 X1", "GOTO 5",
+  "#1=2", "(note)", "",
+]
+
+type Sample = Int where 0 <= it < sample_lines.size
+
+test "the most serious change that's listed is the verdict" (lines: List<Sample>, extra: Sample) {
+  approved = lines.map(at => copy sample_lines[at])
+  for at in 0..min(lines.size, 12) {
+    var replaced = copy approved, inserted = copy approved
+    replaced[at] = sample_lines[extra]
+    inserted.insert(at, sample_lines[extra])
+    for returned in [replaced, inserted, approved.reversed()] {
+      (one, other) = (approved.join("\n"), returned.join("\n"))
+      worst = between(moves.read(one), moves.read(other)).first()?.kind
+      match verdict.of_files(one, other) {
+        :shape => expect worst == :shape
+        :speed => expect worst == :speed
+        :cosmetic | :identical => expect worst is none
+      }
+    }
+  }
+}

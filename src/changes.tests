@@ -4,9 +4,12 @@ fn shown_side(side: Side?) -> Text { side.map(it => "{it.line}:{it.words}") else
 
 // Lists the changes between two programs whose lines are separated by commas.
 fn listed(approved: Str, returned: Str) -> Text {
-  found = between(moves.read(approved.replace(",", "\n")), moves.read(returned.replace(",", "\n")))
+  found = between(approved.replace(",", "\n"), returned.replace(",", "\n"))
   found
-    .map(it => "{it.kind} {it.about} {shown_side(it.approved)} {shown_side(it.returned)}")
+    .map(change => {
+      about = change.about.map(aspect => " {aspect}") else ""
+      "{change.kind}{about} {shown_side(change.approved)} {shown_side(change.returned)}"
+    })
     .join(", ")
 }
 
@@ -38,6 +41,16 @@ test "shape changes come before speed changes" {
   expect listed("X1 F80, X2", "X1 F90, X3") == "shape position 2:X2 2:X3, speed feed 1:F80 1:F90"
 }
 
+test "an edit that changes no move is listed as cosmetic" {
+  expect listed("N1 X1, N2 X2", "N1 X1.0, (new), N2 X2") == "cosmetic 1:X1 1:X1, cosmetic - 2:"
+  expect listed("X1 Y1, X2 Y1", "X1 Y1, X2") == "cosmetic 2:X2 Y1 2:X2"
+  expect listed("X1 (a), X2", "X1 (b), X3") == "shape position 2:X2 2:X3, cosmetic 1:X1 1:X1"
+}
+
+test "an edit that makes a real change last longer isn't cosmetic" {
+  expect listed("X1 F80, X2 F80", "X1 F90, X2") == "speed feed 1:F80 1:F90"
+}
+
 const sample_lines: [Str] = [
   "X1", "X2", "X1 Y1", "Y2 F80", "F90", "S900 M3", "T1", "T2 M6", "G0", "G1 Z1", "G2 I1", "G90",
   "G91", "G28 X1", "G4 X1", "G55", "G81 Z1", "G80", "G32 Z1", "U1", "M98 P1", "N5 X1", "GOTO 5",
@@ -54,11 +67,12 @@ test "the most serious change that's listed is the verdict" (lines: List<Sample>
     inserted.insert(at, sample_lines[extra])
     for returned in [replaced, inserted, approved.reversed()] {
       (one, other) = (approved.join("\n"), returned.join("\n"))
-      worst = between(moves.read(one), moves.read(other)).first()?.kind
+      worst = between(one, other).first()?.kind
       match verdict.of_files(one, other) {
         :shape => expect worst == :shape
         :speed => expect worst == :speed
-        :cosmetic | :identical => expect worst is none
+        :cosmetic => expect worst is none | some(:cosmetic)
+        :identical => expect worst is none
       }
     }
   }

@@ -15,6 +15,7 @@ data Mention { line: Int, first_step: Int }
 
 pub type Program {
   pub readonly steps: List<Step> = [],
+  pub readonly code: List<Text> = [],  // each line's words, without what's ignored
   mentions: List<List<Mention>> = Slot.all.map(_ => List<Mention>()),  // by slot
 }
 
@@ -31,8 +32,11 @@ pub fn read(file: [u8]) -> Program {
   var lines = words.split_lines(file).map(line => words.read_line(line))
   jumps.drop_unused_labels(edit lines)
   for at, line in lines {
+    program.code.push(line.words.join(" "))
+
     // A jump may arrive here with any values in force.
     if line.label is some(label) {
+      program.code[at].insert(0, "{label} ")
       held = program.run(held, Block { once: [label], leaves: true }, at + 1)
     }
 

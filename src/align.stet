@@ -4,8 +4,13 @@ import diff
 // The positions of an item in the approved list and in the returned one.
 pub type Pair = both(Int, Int) | removed(Int) | added(Int)
 
-pub fn Pair.left(self) -> Int? { if self is :both(at, _) | :removed(at) { at } else { none } }
-pub fn Pair.right(self) -> Int? { if self is :both(_, at) | :added(at) { at } else { none } }
+pub fn Pair.left(self) -> Int? {
+  if self is :both(at, _) | :removed(at) { at } else { none }
+}
+
+pub fn Pair.right(self) -> Int? {
+  if self is :both(_, at) | :added(at) { at } else { none }
+}
 
 // Pairs the items that are equal, and then the ones between those in order, if `can_pair` allows.
 // Every item is in one pair, and both lists keep their order.

@@ -1,5 +1,5 @@
-// Finds the line numbers that a program jumps to. Moving one of those changes what's cut, so they're
-// the only ones that can't be ignored.
+// Finds the line numbers that a program jumps to. Moving one of those changes what's cut, so
+// they're the only ones that can't be ignored.
 import ./words { Line }
 
 // Removes every line number that nothing jumps to.
@@ -24,7 +24,8 @@ fn numbers_jumped_to(line: Line) -> List<Text> {
 
   // G70 to G73 are a lathe's cycles over the lines from P to Q. Without a P, they're other things.
   has_p = line.words.any(word => word.starts_with("P"))
-  letters = if has_p and line.words.any(word => word is "M97" | "M99" | "G70" | "G71" | "G72" | "G73") {
+  letters = if has_p
+      and line.words.any(word => word is "M97" | "M99" | "G70" | "G71" | "G72" | "G73") {
     "PQ"
   } else if line.words.has("M98") {
     "HQ"

@@ -6,13 +6,13 @@ fn kept_after(line: Str) -> Text {
 }
 
 test kept_after {
-  "G4 P10" => ""
-  "M98 P10" => ""
-  "G73 Z-1 Q10" => ""
-  "M99 P010" => "N10"
-  "M98 P10 Q20" => "N20"
-  "G71 P10 Q30" => "N10 N30"
+  "G4 P10"                => ""
+  "M98 P10"               => ""
+  "G73 Z-1 Q10"           => ""
+  "M99 P010"              => "N10"
+  "M98 P10 Q20"           => "N20"
+  "G71 P10 Q30"           => "N10 N30"
   "IF [#1 EQ 10] goto 20" => "N20"
-  "GOTO #1" => "N10 N20 N30"
-  "M99 P#1" => "N10 N20 N30"
+  "GOTO #1"               => "N10 N20 N30"
+  "M99 P#1"               => "N10 N20 N30"
 }

@@ -9,12 +9,15 @@ import server/config
 import server/http
 import server/members
 import server/saved_state
+import server/saved_state_disk
 import ./accounts
+import ./files
 import ./machines
 import ./state { database, lead_role }
 
 fn add_routes(edit router: http.Router<Text>) {
   accounts.add_routes(edit router)
+  files.add_routes(edit router)
   machines.add_routes(edit router)
   router.health("/healthz", () => true)
 }
@@ -31,7 +34,7 @@ fn main() {
 
   // Check the settings first, since opening the data may upgrade it, and that can't be undone.
   http_config.validate(host)
-  with saved_state.Store = database.open() {
+  with saved_state.Store = saved_state_disk.open(database) {
     members.add_admin_from_env("LEAD_NAME", "LEAD_PASSWORD", database, role: lead_role)
     cores.each(config.core_count(port), _ => {
       http.serve(

@@ -1,6 +1,6 @@
 // These tests run the real server on a simulated network, disk and clock.
 import json
-import server/scenarios { Reply, TestClient, anonymous, as_user, kill, start }
+import server/scenarios { Reply, TestClient, anonymous, as_user, kill, power_loss, start }
 
 const lead_settings: List<Text> = ["LEAD_NAME=lead", "LEAD_PASSWORD=tourbillon+cage"]
 
@@ -36,5 +36,45 @@ test "a new password replaces the one in the settings, and ends old sessions" wi
     start([])
     expect try_login("tourbillon+cage").status() == 401
     expect try_login("balance spring").status() == 200
+  })
+}
+
+fn upload(lead: TestClient, program: Str, bytes: [u8]) -> Text {
+  lead.call_with_bytes("POST", "/programs/{program}/files", bytes).text_at("id")
+}
+
+test "any bytes come back as they were uploaded, even after a power failure" with scenarios {
+  with_server(() => {
+    lead = log_in()
+    bytes = concat(["%\r\nX1.500 (", List.filled_by(256, byte => u8(byte)), "  \r"])
+    id = upload(lead, "bridge.nc", bytes)
+
+    power_loss()
+    start([])
+    expect lead.get("/files/{id}/content").bytes() == bytes
+    expect lead.get("/files/{id}").int_at("size") == bytes.size
+    expect anonymous().get("/files/{id}/content").status() == 401
+    expect lead.get("/files/nothing/content").status() == 404
+  })
+}
+
+test "files are listed newest first, in pages, and by program" with scenarios {
+  with_server(() => {
+    lead = log_in()
+    ids = ["bridge", "plate", "bridge"].map(program => upload(lead, program, "X1"))
+    first = lead.get("/files?limit=2")
+    expect first.text_at("files.0.id") == ids[2] and first.text_at("files.1.id") == ids[1]
+    expect lead.get("/files?from={first.text_at("next")}").text_at("files.0.id") == ids[0]
+    expect lead.get("/files?program=bridge").int_at("files.size") == 2
+  })
+}
+
+test "a file that's too large is refused whole" with scenarios {
+  with_server(() => {
+    lead = log_in()
+    path = "/programs/bridge/files"
+    expect lead.call_with_bytes("POST", path, "\n".repeat(250_001)).status() == 413
+    expect lead.call_with_bytes("POST", path, " ".repeat((4 << 20) + 1)).status() == 413
+    expect lead.get("/files").int_at("files.size") == 0
   })
 }

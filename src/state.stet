@@ -18,8 +18,29 @@ fn is_name(text: Str) -> Bool {
 
 pub data Machine { added_at: Moment }
 
-pub type State { pub machines: store.Table<Text, Machine> = store.Table() }
+// One upload. Its bytes are in `State.contents`, under the same id.
+pub data File { program: Text, size: Int, uploaded_at: Moment }
+
+pub data Contents { bytes: List<u8> }
+
+pub data FileIndexes { program: store.Index<Text> }
+
+pub FileIndexes is store.Indexes<Text, File> {
+  fn add_keys(edit self, _id: Text, file: File) { @program.add(file.program) }
+}
+
+pub type State {
+  pub machines: store.Table<Text, Machine> = store.Table(),
+  pub files: store.Table<Text, File, store.InMemory, FileIndexes> = store.Table(),
+  pub contents: store.Table<Text, Contents, store.OnDisk> = store.Table(),
+}
+
 pub State is store.Tables
+
+pub fn State.bytes_of(self, id: Str) -> List<u8> {
+  contents = @contents.get(id) else panic("a file is saved together with its bytes")
+  contents.bytes
+}
 
 pub const database = saved_state.Database<State>.new()
 
@@ -28,11 +49,15 @@ pub State is saved_state.Stored {
 
   fn rules(before: State, after: State, edit tx: Tx) {
     // A new table won't compile until it's listed here.
-    State { machines } = after
+    State { machines, files, contents } = after
     is_lead = tx.role >= lead_role
 
     lead_adds_machines =
       machines.all_changes(before.machines, (_, old_row, _) => is_lead and old_row is none)
     tx.guard_rule("only the lead adds a machine, and none is removed", lead_adds_machines)
+
+    uploads_are_kept = contents.all_changes(before.contents, (_, old_row, _) => old_row is none)
+      and files.all_changes(before.files, (_, old_row, _) => old_row is none)
+    tx.guard_rule("an upload is never changed or removed", uploads_are_kept)
   }
 }

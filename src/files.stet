@@ -1,0 +1,83 @@
+// The routes that store files and show them to the lead.
+import error
+import json { Json }
+import server/http { Created, Reply, Request, Response, Staff }
+import server/saved_state { Tx }
+import server/verbs { Verbs }
+import ./state { Contents, database, File, Name, State }
+import ./words
+
+// Together, these bound the time and memory that a comparison takes.
+const max_file_bytes = 4 << 20
+const max_file_lines = 250_000
+
+pub const upload_options = http.Options { max_body: max_file_bytes, time_limit: 60s }
+
+pub fn add_routes(edit router: http.Router<Text>) {
+  router.with(upload_options, group => group.write("POST /programs/:program/files", upload))
+  router.read("GET /files", list)
+  router.read("GET /files/:id", show)
+  router.read("GET /files/:id/content", download)
+}
+
+data FileView is Json { id: Text, program: Text, size: Int, uploaded_at: Moment }
+
+fn view(id: Str, file: File) -> FileView {
+  FileView { id, program: file.program, size: file.size, uploaded_at: file.uploaded_at }
+}
+
+fn check_size(request: Request, bytes: [u8]) {
+  if request.compute(() => words.split_lines(bytes).size) > max_file_lines {
+    fail error.new(413, "A file may have at most {max_file_lines} lines.", code: "too_many_lines")
+  }
+}
+
+fn save(edit state: State, edit tx: Tx, program: Str, bytes: [u8]) -> Response {
+  id = tx.new_id()
+  file = File { program, size: bytes.size, uploaded_at: tx.now }
+  state.files.insert(id, file)
+  state.contents.insert(id, Contents { bytes })
+  Created(view(id, file)).respond()
+}
+
+fn upload(lead: Staff<Text>, request: Request, program: Name, body: http.Body) -> Response {
+  check_size(request, body.bytes)
+  database.write(request, lead, (state, tx) => save(edit state, edit tx, program, body.bytes))
+}
+
+pub type PageSize = Int where 1 <= it <= 500
+
+data FilesWanted is http.Query { program: Text?, from: Text = "", limit: PageSize = 100 }
+
+data FilePage { files: List<FileView>, next: Text? }
+FilePage is Json { writes_null = true }
+
+// Lists the newest first.
+fn list(_: Staff<Text>, request: Request, wanted: FilesWanted) -> FilePage {
+  database.read(request, state => {
+    page = match wanted.program {
+      some(program) => state.files
+        .all_with_key(it => it.program, program)
+        .reversed()
+        .page(wanted.from, wanted.limit, (id, file) => view(id, file))
+      none =>
+        state.files.all().reversed().page(wanted.from, wanted.limit, (id, file) => view(id, file))
+    }
+
+    FilePage { files: page.items, next: page.next }
+  })
+}
+
+fn show(_: Staff<Text>, request: Request, id: Str) -> FileView {
+  database.read(request, state => view(id, error.found(state.files.get(id))))
+}
+
+fn download(_: Staff<Text>, request: Request, id: Str) -> Response {
+  database.read(request, state => as_download(state, id))
+}
+
+fn as_download(state: State, id: Str) -> Response {
+  file = error.found(state.files.get(id))
+  http.user_file_download("application/octet-stream", file.program, state.bytes_of(id))
+    .header("x-file-id", id)
+}

@@ -78,3 +78,32 @@ test "a file that's too large is refused whole" with scenarios {
     expect lead.get("/files").int_at("files.size") == 0
   })
 }
+
+fn new_key(lead: TestClient, machine: Str) -> TestClient {
+  as_user(machine).with_login(lead.post("/machines/{machine}/key", ""), token_at: "key")
+}
+
+fn add_machine(lead: TestClient, name: Str) -> TestClient {
+  expect lead.post("/machines", json.object().put("name", name).finish()).status() == 201
+  new_key(lead, name)
+}
+
+test "a key works for its own machine only, until it's replaced or revoked" with scenarios {
+  with_server(() => {
+    lead = log_in()
+    (mill, lathe) = (add_machine(lead, "mill"), add_machine(lead, "lathe"))
+    expect lead.get("/machines").text_at("machines.1.name") == "mill"
+    expect mill.get("/machines/mill").status() == 200
+    expect lathe.get("/machines/mill").status() == 404
+    expect mill.post("/machines/mill/key", "").status() == 401
+    expect lead.post("/machines/press/key", "").status() == 404
+
+    renewed = new_key(lead, "mill")
+    expect mill.get("/machines/mill").status() == 401
+    expect renewed.get("/machines/mill").status() == 200
+
+    expect lead.delete("/machines/mill/key").status() == 204
+    expect renewed.get("/machines/mill").status() == 401
+    expect lathe.get("/machines/lathe").status() == 200
+  })
+}

@@ -1,0 +1,15 @@
+// Who may act for a machine. Every other route takes `Staff`, and so is for the lead alone.
+import error
+import server/api_keys
+import server/http { SignedIn }
+import ./state { database, lead_role }
+
+// A machine's key works only on routes that have these options. To the library, each machine is a
+// team with one key.
+pub const lead_or_machine = http.Options { caller_kinds: ["_", "team_key"] }
+
+// Another machine gets 404, as if this one didn't exist.
+pub fn check_acts_for(caller: SignedIn<Text>, machine: Str) {
+  is_allowed = caller.role >= lead_role or api_keys.team_of(database.members(), caller) == machine
+  if not (is_allowed and database.state().machines.has(machine)) { fail error.not_found() }
+}

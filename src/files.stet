@@ -76,7 +76,7 @@ fn download(_: Staff<Text>, request: Request, id: Str) -> Response {
   database.read(request, state => as_download(state, id))
 }
 
-fn as_download(state: State, id: Str) -> Response {
+pub fn as_download(state: State, id: Str) -> Response {
   file = error.found(state.files.get(id))
   http.user_file_download("application/octet-stream", file.program, state.bytes_of(id))
     .header("x-file-id", id)

@@ -11,12 +11,14 @@ import server/members
 import server/saved_state
 import server/saved_state_disk
 import ./accounts
+import ./approvals
 import ./files
 import ./machines
 import ./state { database, lead_role }
 
 fn add_routes(edit router: http.Router<Text>) {
   accounts.add_routes(edit router)
+  approvals.add_routes(edit router)
   files.add_routes(edit router)
   machines.add_routes(edit router)
   router.health("/healthz", () => true)

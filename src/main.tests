@@ -107,3 +107,31 @@ test "a key works for its own machine only, until it's replaced or revoked" with
     expect lathe.get("/machines/lathe").status() == 200
   })
 }
+
+fn approve(client: TestClient, machine: Str, program: Str, file: Str) -> Reply {
+  client.put("/machines/{machine}/programs/{program}", json.object().put("file", file).finish())
+}
+
+test "a machine downloads the file that the lead chose for it" with scenarios {
+  with_server(() => {
+    lead = log_in()
+    (mill, lathe) = (add_machine(lead, "mill"), add_machine(lead, "lathe"))
+    (first, second) = (upload(lead, "bridge", "X1"), upload(lead, "bridge", "X2"))
+    expect mill.get("/machines/mill/programs/bridge").text_at("error") == "not_approved"
+
+    expect approve(lead, "mill", "bridge", first).status() == 200
+    expect approve(lead, "lathe", "bridge", second).status() == 200
+    download = mill.get("/machines/mill/programs/bridge")
+    expect download.body == "X1" and download.header("x-file-id") == first
+    expect lathe.get("/machines/lathe/programs/bridge").body == "X2"
+    expect mill.get("/machines/mill/programs").text_at("programs.0.file") == first
+
+    expect approve(mill, "mill", "bridge", second).status() == 401
+    expect approve(lead, "mill", "plate", second).text_at("error") == "wrong_program"
+    expect approve(lead, "press", "bridge", second).status() == 404
+    expect lathe.get("/machines/mill/programs/bridge").status() == 404
+    expect lathe.get("/machines/mill/programs").status() == 404
+    expect mill.get("/files/{second}/content").status() == 401
+    expect mill.get("/machines/mill/programs/bridge").body == "X1"
+  })
+}

@@ -29,10 +29,14 @@ pub FileIndexes is store.Indexes<Text, File> {
   fn add_keys(edit self, _id: Text, file: File) { @program.add(file.program) }
 }
 
+// The id of the file that a machine downloads, and that its returns are compared with.
+pub data Approval { file: Text, approved_at: Moment }
+
 pub type State {
   pub machines: store.Table<Text, Machine> = store.Table(),
   pub files: store.Table<Text, File, store.InMemory, FileIndexes> = store.Table(),
   pub contents: store.Table<Text, Contents, store.OnDisk> = store.Table(),
+  pub approvals: store.Table<(Text, Text), Approval> = store.Table(),  // by machine and program
 }
 
 pub State is store.Tables
@@ -49,7 +53,7 @@ pub State is saved_state.Stored {
 
   fn rules(before: State, after: State, edit tx: Tx) {
     // A new table won't compile until it's listed here.
-    State { machines, files, contents } = after
+    State { machines, files, contents, approvals } = after
     is_lead = tx.role >= lead_role
 
     lead_adds_machines =
@@ -59,5 +63,14 @@ pub State is saved_state.Stored {
     uploads_are_kept = contents.all_changes(before.contents, (_, old_row, _) => old_row is none)
       and files.all_changes(before.files, (_, old_row, _) => old_row is none)
     tx.guard_rule("an upload is never changed or removed", uploads_are_kept)
+
+    lead_approves = approvals.all_changes(before.approvals, (_, _, _) => is_lead)
+    tx.guard_rule("only the lead changes what a machine downloads", lead_approves)
+
+    approved_file_fits = approvals.all_changes(before.approvals, ((_, program), _, approval) => {
+      approval is some(chosen) and files.get(chosen.file) is some(file) and file.program == program
+    })
+
+    tx.guard_rule("an approved file belongs to its program", approved_file_fits)
   }
 }

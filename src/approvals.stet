@@ -1,0 +1,72 @@
+// The routes for the approved file of each program on each machine, which is the one that it
+// downloads next.
+import error
+import json { Json }
+import server/http { Request, Response, SignedIn, Staff }
+import server/verbs { Verbs }
+import ./access
+import ./files { PageSize }
+import ./state { Approval, database, Name, State }
+
+pub fn add_routes(edit router: http.Router<Text>) {
+  router.write("PUT /machines/:machine/programs/:program", approve)
+  router.with(access.lead_or_machine, group => {
+    group.read("GET /machines/:machine/programs", list)
+    group.read("GET /machines/:machine/programs/:program", download)
+  })
+}
+
+// Returns the id of the machine's approved file, or fails with 404.
+pub fn approved_file(state: State, machine: Str, program: Str) -> Text {
+  approval = state.approvals.get((machine, program)) else fail error.new(
+    404,
+    "No file of that program is approved for this machine.",
+    code: "not_approved",
+  )
+  approval.file
+}
+
+data Choice is Json { file: Text }
+data ApprovalView is Json { program: Text, file: Text, approved_at: Moment }
+
+fn approve(
+  lead: Staff<Text>,
+  request: Request,
+  machine: Name,
+  program: Name,
+  choice: Choice,
+) -> Response {
+  database.write(request, lead, (state, tx) => {
+    _ = error.found(state.machines.get(machine))
+    file = error.found(state.files.get(choice.file))
+    if file.program != program {
+      fail error.conflict("That file belongs to another program.", code: "wrong_program")
+    }
+
+    state.approvals.put((machine, program), Approval { file: choice.file, approved_at: tx.now })
+    http.json_of(200, ApprovalView { program, file: choice.file, approved_at: tx.now })
+  })
+}
+
+data Wanted is http.Query { from: Text = "", limit: PageSize = 100 }
+
+data ApprovalPage { programs: List<ApprovalView>, next: Text? }
+ApprovalPage is Json { writes_null = true }
+
+fn list(caller: SignedIn<Text>, request: Request, machine: Name, wanted: Wanted) -> ApprovalPage {
+  access.check_acts_for(caller, machine)
+  database.read(request, state => {
+    page = state.approvals.all()
+      .under(machine)
+      .page(wanted.from, wanted.limit, ((_, program), row) => {
+        ApprovalView { program, file: row.file, approved_at: row.approved_at }
+      })
+
+    ApprovalPage { programs: page.items, next: page.next }
+  })
+}
+
+fn download(caller: SignedIn<Text>, request: Request, machine: Name, program: Name) -> Response {
+  access.check_acts_for(caller, machine)
+  database.read(request, state => files.as_download(state, approved_file(state, machine, program)))
+}

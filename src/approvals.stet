@@ -43,6 +43,10 @@ fn approve(
       fail error.conflict("That file belongs to another program.", code: "wrong_program")
     }
 
+    if file.returned is not none {
+      fail error.conflict("That returned file hasn't been accepted.", code: "not_accepted")
+    }
+
     state.approvals.put((machine, program), Approval { file: choice.file, approved_at: tx.now })
     http.json_of(200, ApprovalView { program, file: choice.file, approved_at: tx.now })
   })

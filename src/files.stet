@@ -4,7 +4,9 @@ import json { Json }
 import server/http { Created, Reply, Request, Response, Staff }
 import server/saved_state { Tx }
 import server/verbs { Verbs }
+import ./review { Return, Status }
 import ./state { Contents, database, File, Name, State }
+import ./verdict { Verdict }
 import ./words
 
 // Together, these bound the time and memory that a comparison takes.
@@ -20,21 +22,46 @@ pub fn add_routes(edit router: http.Router<Text>) {
   router.read("GET /files/:id/content", download)
 }
 
-data FileView is Json { id: Text, program: Text, size: Int, uploaded_at: Moment }
-
-fn view(id: Str, file: File) -> FileView {
-  FileView { id, program: file.program, size: file.size, uploaded_at: file.uploaded_at }
+// The last three fields are only for a returned file.
+data FileView is Json {
+  id: Text,
+  program: Text,
+  size: Int,
+  uploaded_at: Moment,
+  status: Status,
+  machine: Text?,
+  compared_with: Text?,
+  verdict: Verdict?,
 }
 
-fn check_size(request: Request, bytes: [u8]) {
+fn view(id: Str, file: File) -> FileView {
+  FileView {
+    id,
+    program: file.program,
+    size: file.size,
+    uploaded_at: file.uploaded_at,
+    status: file.status(),
+    machine: file.returned?.machine,
+    compared_with: file.returned?.compared_with,
+    verdict: file.returned?.verdict,
+  }
+}
+
+pub fn check_size(request: Request, bytes: [u8]) {
   if request.compute(() => words.split_lines(bytes).size) > max_file_lines {
     fail error.new(413, "A file may have at most {max_file_lines} lines.", code: "too_many_lines")
   }
 }
 
-fn save(edit state: State, edit tx: Tx, program: Str, bytes: [u8]) -> Response {
+pub fn save(
+  edit state: State,
+  edit tx: Tx,
+  program: Str,
+  bytes: [u8],
+  returned: Return?,
+) -> Response {
   id = tx.new_id()
-  file = File { program, size: bytes.size, uploaded_at: tx.now }
+  file = File { program, size: bytes.size, uploaded_at: tx.now, returned }
   state.files.insert(id, file)
   state.contents.insert(id, Contents { bytes })
   Created(view(id, file)).respond()
@@ -42,12 +69,18 @@ fn save(edit state: State, edit tx: Tx, program: Str, bytes: [u8]) -> Response {
 
 fn upload(lead: Staff<Text>, request: Request, program: Name, body: http.Body) -> Response {
   check_size(request, body.bytes)
-  database.write(request, lead, (state, tx) => save(edit state, edit tx, program, body.bytes))
+  database.write(request, lead, (state, tx) => save(edit state, edit tx, program, body.bytes, none))
 }
 
 pub type PageSize = Int where 1 <= it <= 500
 
-data FilesWanted is http.Query { program: Text?, from: Text = "", limit: PageSize = 100 }
+data FilesWanted is http.Query {
+  machine: Text?,
+  program: Text?,
+  status: Status?,
+  from: Text = "",
+  limit: PageSize = 100,
+}
 
 data FilePage { files: List<FileView>, next: Text? }
 FilePage is Json { writes_null = true }
@@ -55,15 +88,9 @@ FilePage is Json { writes_null = true }
 // Lists the newest first.
 fn list(_: Staff<Text>, request: Request, wanted: FilesWanted) -> FilePage {
   database.read(request, state => {
-    page = match wanted.program {
-      some(program) => state.files
-        .all_with_key(it => it.program, program)
-        .reversed()
-        .page(wanted.from, wanted.limit, (id, file) => view(id, file))
-      none =>
-        state.files.all().reversed().page(wanted.from, wanted.limit, (id, file) => view(id, file))
-    }
-
+    filter = (wanted.machine else "", wanted.program else "", wanted.status?.name else "")
+    rows = state.files.all_with_key(it => it.filter, filter).reversed()
+    page = rows.page(wanted.from, wanted.limit, (id, file) => view(id, file))
     FilePage { files: page.items, next: page.next }
   })
 }

@@ -1,5 +1,6 @@
 // These tests run the real server on a simulated network, disk and clock.
 import json
+import tasks
 import server/scenarios { Reply, TestClient, anonymous, as_user, kill, power_loss, start }
 
 const lead_settings: List<Text> = ["LEAD_NAME=lead", "LEAD_PASSWORD=tourbillon+cage"]
@@ -133,5 +134,83 @@ test "a machine downloads the file that the lead chose for it" with scenarios {
     expect lathe.get("/machines/mill/programs").status() == 404
     expect mill.get("/files/{second}/content").status() == 401
     expect mill.get("/machines/mill/programs/bridge").body == "X1"
+  })
+}
+
+const bridge = "T1 S9000\nG1 X1.25 Y0 F80\nX2 Y0\n"
+const tidied_bridge = "(tidied)\nN1 T1 S9000\nN2 G1 X1.2500 Y0 F80\nN3 X2\n"
+const faster_bridge = "T1 S9000\nG1 X1.25 Y0 F95\nX2 Y0\n"
+const wider_bridge = "T1 S9000\nG1 X1.251 Y0 F80\nX2 Y0\n"
+
+// A workshop whose mill has `bridge` approved, as the file `original`.
+data Workshop { lead: TestClient, mill: TestClient, original: Text }
+
+fn open_workshop() -> Workshop {
+  lead = log_in()
+  mill = add_machine(lead, "mill")
+  original = upload(lead, "bridge", bridge)
+  expect approve(lead, "mill", "bridge", original).status() == 200
+  Workshop { lead, mill, original }
+}
+
+fn send_back(client: TestClient, text: Str) -> Reply {
+  client.call_with_bytes("POST", "/machines/mill/programs/bridge/returns", text)
+}
+
+fn Workshop.download(self) -> Text { @mill.get("/machines/mill/programs/bridge").body }
+
+test "a returned file is kept and judged, and isn't downloaded" with scenarios {
+  with_server(() => {
+    shop = open_workshop()
+    for (text, judged, status) in [
+      (bridge, "identical", "pending"),
+      (tidied_bridge, "cosmetic", "pending"),
+      (faster_bridge, "speed", "pending"),
+      (wider_bridge, "shape", "quarantined"),
+      ("", "shape", "quarantined"),
+    ] {
+      reply = send_back(shop.mill, text)
+      expect reply.text_at("verdict") == judged and reply.text_at("status") == status
+      expect reply.text_at("compared_with") == shop.original
+
+      id = reply.text_at("id")
+      expect shop.lead.get("/files/{id}/content").body == text
+      expect approve(shop.lead, "mill", "bridge", id).text_at("error") == "not_accepted"
+      expect shop.download() == bridge
+    }
+
+    expect shop.lead.get("/files?status=quarantined").int_at("files.size") == 2
+    expect shop.lead.get("/files?machine=mill&program=bridge").int_at("files.size") == 5
+    expect shop.lead.get("/files?machine=lathe&status=pending").int_at("files.size") == 0
+  })
+}
+
+test "only a machine or the lead sends back its programs, once they're approved" with scenarios {
+  with_server(() => {
+    shop = open_workshop()
+    lathe = add_machine(shop.lead, "lathe")
+    expect send_back(lathe, bridge).status() == 404
+    expect send_back(anonymous(), bridge).status() == 401
+    expect send_back(shop.lead, bridge).text_at("machine") == "mill"
+    expect lathe.post("/machines/lathe/programs/bridge/returns", "X1", :text).status() == 404
+    expect send_back(shop.mill, "\n".repeat(250_001)).status() == 413
+  })
+}
+
+// This runs many times, with a crash, a power loss or a disk fault at each write in turn.
+test "whatever fails, an acknowledged return is kept and a retry doesn't add another"
+    with scenarios {
+  with_server(() => {
+    shop = open_workshop()
+    senders = ["a", "b"].map(key => shop.mill.with_header("idempotency-key", key))
+    replies = simulate(() => tasks.map_index(2, at => send_back(senders[at], "X{at}")))
+    for at, reply in replies {
+      if reply.end is :status(201) {
+        expect shop.lead.get("/files/{reply.text_at("id")}/content").body == "X{at}"
+      }
+    }
+
+    for at, sender in senders { expect send_back(sender, "X{at}").status() == 201 }
+    expect shop.lead.get("/files?status=quarantined").int_at("files.size") == 2
   })
 }

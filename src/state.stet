@@ -1,6 +1,7 @@
 // The stored data, and the rules that every change to it has to follow.
 import server/saved_state { Tx }
 import server/store
+import ./review { Return, Status }
 
 // The role of a workshop lead.
 pub const lead_role = 1
@@ -18,15 +19,26 @@ fn is_name(text: Str) -> Bool {
 
 pub data Machine { added_at: Moment }
 
-// One upload. Its bytes are in `State.contents`, under the same id.
-pub data File { program: Text, size: Int, uploaded_at: Moment }
+// One upload. Its bytes are in `State.contents`, under the same id. `returned` is none if it's the
+// lead's own.
+pub data File { program: Text, size: Int, uploaded_at: Moment, returned: Return? = none }
+
+pub fn File.status(self) -> Status { @returned?.status() else :original }
 
 pub data Contents { bytes: List<u8> }
 
-pub data FileIndexes { program: store.Index<Text> }
+// Files are found by any mix of machine, program and status, where "" stands for any.
+pub data FileIndexes { filter: store.Index<(Text, Text, Text)> }
 
 pub FileIndexes is store.Indexes<Text, File> {
-  fn add_keys(edit self, _id: Text, file: File) { @program.add(file.program) }
+  fn add_keys(edit self, _id: Text, file: File) {
+    for program in ["", file.program] {
+      for status in ["", file.status().name] {
+        @filter.add(("", program, status))
+        if file.returned is some(returned) { @filter.add((returned.machine, program, status)) }
+      }
+    }
+  }
 }
 
 // The id of the file that a machine downloads, and that its returns are compared with.
@@ -44,6 +56,13 @@ pub State is store.Tables
 pub fn State.bytes_of(self, id: Str) -> List<u8> {
   contents = @contents.get(id) else panic("a file is saved together with its bytes")
   contents.bytes
+}
+
+// Counts a machine's files that the lead hasn't decided on.
+pub fn State.count_waiting(self, machine: Str) -> Int {
+  [Status.pending, :quarantined].sum(
+    status => @files.count_by(it => it.filter, (machine, "", status.name))
+  )
 }
 
 pub const database = saved_state.Database<State>.new()
@@ -64,13 +83,20 @@ pub State is saved_state.Stored {
       and files.all_changes(before.files, (_, old_row, _) => old_row is none)
     tx.guard_rule("an upload is never changed or removed", uploads_are_kept)
 
+    lead_adds_originals =
+      files.all_changes(before.files, (_, _, new_row) => is_lead or new_row?.returned is not none)
+    tx.guard_rule("only the lead uploads an original", lead_adds_originals)
+
     lead_approves = approvals.all_changes(before.approvals, (_, _, _) => is_lead)
     tx.guard_rule("only the lead changes what a machine downloads", lead_approves)
 
     approved_file_fits = approvals.all_changes(before.approvals, ((_, program), _, approval) => {
-      approval is some(chosen) and files.get(chosen.file) is some(file) and file.program == program
+      approval is some(chosen)
+        and files.get(chosen.file) is some(file)
+        and file.program == program
+        and file.returned is none
     })
 
-    tx.guard_rule("an approved file belongs to its program", approved_file_fits)
+    tx.guard_rule("an approved file is an original of its program", approved_file_fits)
   }
 }

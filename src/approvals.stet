@@ -43,7 +43,7 @@ fn approve(
       fail error.conflict("That file belongs to another program.", code: "wrong_program")
     }
 
-    if file.returned is not none {
+    if file.status() is not :original | :accepted {
       fail error.conflict("That returned file hasn't been accepted.", code: "not_accepted")
     }
 

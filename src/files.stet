@@ -22,8 +22,8 @@ pub fn add_routes(edit router: http.Router<Text>) {
   router.read("GET /files/:id/content", download)
 }
 
-// The last three fields are only for a returned file.
-data FileView is Json {
+// The last four fields are only for a returned file.
+pub data FileView is Json {
   id: Text,
   program: Text,
   size: Int,
@@ -32,9 +32,10 @@ data FileView is Json {
   machine: Text?,
   compared_with: Text?,
   verdict: Verdict?,
+  decided_at: Moment?,
 }
 
-fn view(id: Str, file: File) -> FileView {
+pub fn view(id: Str, file: File) -> FileView {
   FileView {
     id,
     program: file.program,
@@ -44,6 +45,7 @@ fn view(id: Str, file: File) -> FileView {
     machine: file.returned?.machine,
     compared_with: file.returned?.compared_with,
     verdict: file.returned?.verdict,
+    decided_at: file.returned?.decision?.decided_at,
   }
 }
 

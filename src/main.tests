@@ -214,3 +214,110 @@ test "whatever fails, an acknowledged return is kept and a retry doesn't add ano
     expect shop.lead.get("/files?status=quarantined").int_at("files.size") == 2
   })
 }
+
+fn decide(client: TestClient, file: Str, choice: Str) -> Reply {
+  client.post("/files/{file}/decision", json.object().put("choice", choice).finish())
+}
+
+test "an accepted edit is what that machine downloads next, and the lead can go back"
+    with scenarios {
+  with_server(() => {
+    shop = open_workshop()
+    lathe = add_machine(shop.lead, "lathe")
+    expect approve(shop.lead, "lathe", "bridge", shop.original).status() == 200
+    faster = send_back(shop.mill, faster_bridge).text_at("id")
+    expect decide(shop.mill, faster, "accept").status() == 401
+    expect decide(shop.lead, shop.original, "accept").text_at("error") == "not_returned"
+
+    expect decide(shop.lead, faster, "accept").text_at("status") == "accepted"
+    expect shop.download() == faster_bridge
+    expect lathe.get("/machines/lathe/programs/bridge").body == bridge
+    expect send_back(shop.mill, faster_bridge).text_at("verdict") == "identical"
+    expect decide(shop.lead, faster, "reject").text_at("error") == "already_decided"
+
+    expect approve(shop.lead, "lathe", "bridge", faster).status() == 200
+    expect approve(shop.lead, "mill", "bridge", shop.original).status() == 200
+    expect shop.download() == bridge
+  })
+}
+
+test "a quarantined file is downloaded only once it's released" with scenarios {
+  with_server(() => {
+    shop = open_workshop()
+    wider = send_back(shop.mill, wider_bridge).text_at("id")
+    expect decide(shop.lead, wider, "accept").text_at("error") == "quarantined"
+    expect shop.download() == bridge
+    expect decide(shop.lead, wider, "release").text_at("status") == "accepted"
+    expect shop.download() == wider_bridge
+  })
+}
+
+test "a rejected file is kept, but can never be approved" with scenarios {
+  with_server(() => {
+    shop = open_workshop()
+    faster = send_back(shop.mill, faster_bridge).text_at("id")
+    expect decide(shop.lead, faster, "reject").text_at("status") == "rejected"
+    expect decide(shop.lead, faster, "release").text_at("error") == "already_decided"
+    expect approve(shop.lead, "mill", "bridge", faster).text_at("error") == "not_accepted"
+    expect shop.download() == bridge
+    expect shop.lead.get("/files/{faster}/content").body == faster_bridge
+  })
+}
+
+test "an old edit replaces a newer approval only if the lead names it" with scenarios {
+  with_server(() => {
+    shop = open_workshop()
+    tidied = send_back(shop.mill, tidied_bridge).text_at("id")
+    revised = upload(shop.lead, "bridge", wider_bridge)
+    expect approve(shop.lead, "mill", "bridge", revised).status() == 200
+    expect decide(shop.lead, tidied, each("accept", "release")).text_at("error") == "outdated"
+    expect shop.download() == wider_bridge
+
+    named = json.object().put("choice", "accept").put("replaces", revised).finish()
+    expect shop.lead.post("/files/{tidied}/decision", named).status() == 200
+    expect shop.download() == tidied_bridge
+  })
+}
+
+test "when two edits are accepted at once, one wins and the other is outdated" with scenarios {
+  with_server(() => {
+    shop = open_workshop()
+    texts = [tidied_bridge, faster_bridge]
+    ids = texts.map(text => send_back(shop.mill, text).text_at("id"))
+    replies =
+      simulate(only: [], () => tasks.map_index(2, at => decide(shop.lead, ids[at], "accept")))
+    winner = if replies[0].status() == 200 { 0 } else { 1 }
+    expect replies[1 - winner].text_at("error") == "outdated"
+    expect shop.download() == texts[winner]
+  })
+}
+
+test "an edit that races with a new approval can't undo it" with scenarios {
+  with_server(() => {
+    shop = open_workshop()
+    revised = upload(shop.lead, "bridge", wider_bridge)
+    replies = simulate(only: [], () => tasks.map_index(2, at => {
+      if at == 0 {
+        send_back(shop.mill, tidied_bridge)
+      } else {
+        approve(shop.lead, "mill", "bridge", revised)
+      }
+    }))
+
+    is_early = replies[0].text_at("compared_with") == shop.original
+    refusal = decide(shop.lead, replies[0].text_at("id"), "accept").text_at("error")
+    expect refusal == if is_early { "outdated" } else { "quarantined" }
+    expect shop.download() == wider_bridge
+  })
+}
+
+test "whatever fails, a decision and the download agree" with scenarios {
+  with_server(() => {
+    shop = open_workshop()
+    faster = send_back(shop.mill, faster_bridge).text_at("id")
+    reply = simulate(() => decide(shop.lead, faster, "accept"))
+    is_accepted = shop.lead.get("/files/{faster}").text_at("status") == "accepted"
+    expect is_accepted or reply.end is not :status(200)
+    expect shop.download() == if is_accepted { faster_bridge } else { bridge }
+  })
+}

@@ -1,15 +1,17 @@
 // The routes for files that the machines send back.
 import error
-import server/http { Request, Response, SignedIn }
+import json { Json }
+import server/http { Request, Response, SignedIn, Staff }
 import server/verbs { Verbs }
 import ./access
 import ./approvals
 import ./files
-import ./review { Return }
-import ./state { database, Name }
+import ./review { Choice, Decision, Refusal, Return }
+import ./state { Approval, database, File, Name }
 import ./verdict
 
 pub fn add_routes(edit router: http.Router<Text>) {
+  router.write("POST /files/:id/decision", decide)
   router.with(access.lead_or_machine, shared => {
     shared.with(files.upload_options, group => {
       group.write("POST /machines/:machine/programs/:program/returns", send_back)
@@ -52,4 +54,44 @@ fn send_back(
 
     files.save(edit state, edit tx, program, body.bytes, returned)
   })
+}
+
+data NewDecision is Json { choice: Choice, replaces: Text? }
+
+// Accepting a file makes it the one that its machine downloads next.
+fn decide(lead: Staff<Text>, request: Request, id: Str, new: NewDecision) -> Response {
+  database.write(request, lead, (state, tx) => {
+    file = error.found(state.files.get(id))
+    returned = file.returned
+      else fail error.conflict("That file wasn't sent back by a machine.", code: "not_returned")
+    approved_now = approvals.approved_file(state, returned.machine, file.program)
+    if returned.refusal(new.choice, approved_now, new.replaces) is some(reason) {
+      fail refused(reason)
+    }
+
+    decision = Decision { choice: new.choice, decided_at: tx.now }
+    decided = File { ..file, returned: Return { ..returned, decision } }
+    state.files.put(id, decided)
+    if new.choice is not :reject {
+      state.approvals.put((returned.machine, file.program), Approval {
+        file: id,
+        approved_at: tx.now,
+      })
+    }
+
+    http.json_of(200, files.view(id, decided))
+  })
+}
+
+fn refused(reason: Refusal) -> error.Error {
+  match reason {
+    :already_decided =>
+      error.conflict("That file has already been decided on.", code: "already_decided")
+    :quarantined =>
+      error.conflict("That file is quarantined, so it has to be released.", code: "quarantined")
+    :outdated => error.conflict(
+      "Another file is approved now. To replace it, name it in `replaces`.",
+      code: "outdated",
+    )
+  }
 }

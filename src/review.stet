@@ -1,13 +1,36 @@
-// Where a returned file stands with the lead.
+// Where a returned file stands with the lead, and which decisions are allowed.
 import ./verdict { Verdict }
+
+// `:release` accepts a file even if it's quarantined.
+pub type Choice = accept | release | reject
+pub data Decision { choice: Choice, decided_at: Moment }
 
 // What's known of a file that a machine sent back. `compared_with` is the file that was approved
 // for that machine when it arrived.
-pub data Return { machine: Text, compared_with: Text, verdict: Verdict }
+pub data Return { machine: Text, compared_with: Text, verdict: Verdict, decision: Decision? = none }
+  where verdict is not :shape or decision?.choice != :accept
 
 // An `:original` is a file that the lead uploaded.
-pub type Status = original | pending | quarantined
+pub type Status = original | pending | quarantined | accepted | rejected
 
 pub fn Return.status(self) -> Status {
-  if @verdict is :shape { :quarantined } else { :pending }
+  match @decision?.choice {
+    none => if @verdict is :shape { :quarantined } else { :pending }
+    some(:accept | :release) => :accepted
+    some(:reject) => :rejected
+  }
+}
+
+pub type Refusal = already_decided | quarantined | outdated
+
+// Returns why the lead can't make this choice, or none if they can. `approved_now` is the machine's
+// approved file, and `replaces` is the one that the lead says they mean to replace.
+pub fn Return.refusal(self, choice: Choice, approved_now: Str, replaces: Str?) -> Refusal? {
+  if @decision is not none { return :already_decided }
+  if choice is :reject { return none }
+  if @verdict is :shape and choice is not :release { return :quarantined }
+
+  // The verdict says nothing about a file that was approved after this one arrived.
+  if approved_now != (replaces else @compared_with) { return :outdated }
+  none
 }

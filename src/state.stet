@@ -80,23 +80,42 @@ pub State is saved_state.Stored {
     tx.guard_rule("only the lead adds a machine, and none is removed", lead_adds_machines)
 
     uploads_are_kept = contents.all_changes(before.contents, (_, old_row, _) => old_row is none)
-      and files.all_changes(before.files, (_, old_row, _) => old_row is none)
-    tx.guard_rule("an upload is never changed or removed", uploads_are_kept)
+      and files.all_changes(before.files, (_, old_row, new_row) => {
+        old_file = old_row else return true
+        new_row is some(new_file) and only_gains_decision(old_file, new_file)
+      })
 
-    lead_adds_originals =
-      files.all_changes(before.files, (_, _, new_row) => is_lead or new_row?.returned is not none)
-    tx.guard_rule("only the lead uploads an original", lead_adds_originals)
+    tx.guard_rule("an upload, its verdict and its decision are never changed", uploads_are_kept)
+
+    lead_decides = files.all_changes(before.files, (_, _, new_row) => {
+      is_lead
+        or (new_row is some(file) and file.returned is some(returned) and returned.decision is none)
+    })
+
+    tx.guard_rule("only the lead uploads an original or decides on a return", lead_decides)
 
     lead_approves = approvals.all_changes(before.approvals, (_, _, _) => is_lead)
     tx.guard_rule("only the lead changes what a machine downloads", lead_approves)
 
-    approved_file_fits = approvals.all_changes(before.approvals, ((_, program), _, approval) => {
+    only_cleared_files = approvals.all_changes(before.approvals, ((_, program), _, approval) => {
       approval is some(chosen)
         and files.get(chosen.file) is some(file)
         and file.program == program
-        and file.returned is none
+        and is_cleared(file)
     })
 
-    tx.guard_rule("an approved file is an original of its program", approved_file_fits)
+    tx.guard_rule("a machine downloads only a cleared file of its program", only_cleared_files)
   }
+}
+
+fn only_gains_decision(before: File, after: File) -> Bool {
+  returned = after.returned else return before == after
+  before == after or before == File { ..after, returned: Return { ..returned, decision: none } }
+}
+
+// This is worded apart from `Return.refusal` and `status`, so that it would catch a slip in them.
+fn is_cleared(file: File) -> Bool {
+  returned = file.returned else return true
+  choice = returned.decision?.choice
+  choice == :release or (choice == :accept and returned.verdict is not :shape)
 }

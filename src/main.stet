@@ -14,6 +14,7 @@ import ./accounts
 import ./approvals
 import ./files
 import ./machines
+import ./reports
 import ./returns
 import ./state { database, lead_role }
 
@@ -22,6 +23,7 @@ fn add_routes(edit router: http.Router<Text>) {
   approvals.add_routes(edit router)
   files.add_routes(edit router)
   machines.add_routes(edit router)
+  reports.add_routes(edit router)
   returns.add_routes(edit router)
   router.health("/healthz", () => true)
 }

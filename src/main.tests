@@ -321,3 +321,48 @@ test "whatever fails, a decision and the download agree" with scenarios {
     expect shop.download() == if is_accepted { faster_bridge } else { bridge }
   })
 }
+
+test "the lead sees each change with its kind and its lines, worst first" with scenarios {
+  with_server(() => {
+    shop = open_workshop()
+    id = send_back(shop.mill, "T1 S9000 (spot)\nG1 X1.2510 Y0 F80\nF95\nX2 Y0\n").text_at("id")
+    report = shop.lead.get("/files/{id}/changes")
+    expect report.text_at("verdict") == "shape"
+    expect report.json_at("counts") == `{"shape":1,"speed":1,"cosmetic":1}`
+    expect report.json_at("changes.0")
+      == `{"kind":"shape","about":"position",`
+        + `"approved":{"line":2,"text":"G1 X1.25 Y0 F80","words":"X1.25"},`
+        + `"returned":{"line":2,"text":"G1 X1.2510 Y0 F80","words":"X1.251"}}`
+    expect report.text_at("changes.1.returned.text") == "F95"
+    expect report.text_at("changes.2.returned.text") == "T1 S9000 (spot)"
+    expect shop.mill.get("/files/{id}/changes").status() == 401
+
+    expect shop.lead.get("/files/{id}/changes?limit=2").int_at("next") == 2
+    last_page = shop.lead.get("/files/{id}/changes?limit=2&from=2")
+    expect last_page.text_at("changes.0.kind") == "cosmetic" and last_page.json_at("next") == "null"
+    expect shop.lead.get("/files/{id}/changes?from=9").int_at("changes.size") == 0
+  })
+}
+
+test "the lead can compare any two files" with scenarios {
+  with_server(() => {
+    shop = open_workshop()
+    faster = upload(shop.lead, "bridge", faster_bridge)
+    path = "/files/{faster}/changes"
+    expect shop.lead.get("{path}?against={shop.original}").text_at("verdict") == "speed"
+    expect shop.lead.get("{path}?against=nothing").status() == 404
+    expect shop.lead.get(path).status() == 400
+  })
+}
+
+test "an empty file and a huge line can both be reported" with scenarios {
+  with_server(() => {
+    shop = open_workshop()
+    empty = send_back(shop.mill, "").text_at("id")
+    expect shop.lead.get("/files/{empty}/changes").json_at("changes.0.returned") == "null"
+
+    long = send_back(shop.mill, "{bridge}({"é".repeat(2_000)})").text_at("id")
+    shown = shop.lead.get("/files/{long}/changes").text_at("changes.0.returned.text")
+    expect shown == "({"é".repeat(499)}…"
+  })
+}

@@ -3,6 +3,7 @@ import error
 import json { Json }
 import server/http { Created, Reply, Request, Response, Staff }
 import server/saved_state { Tx }
+import server/slots
 import server/verbs { Verbs }
 import ./review { Return, Status }
 import ./state { Contents, database, File, Name, State }
@@ -13,10 +14,18 @@ import ./words
 const max_file_bytes = 4 << 20
 const max_file_lines = 250_000
 
-pub const upload_options = http.Options { max_body: max_file_bytes, time_limit: 60s }
+// For routes that take or compare files. Two ordinary files of the largest size take about 300 MB
+// to compare, and the worst that we could make take 1.3 GB.
+pub const large_work = http.Options { max_body: max_file_bytes, time_limit: 60s, memory: 2 << 30 }
+
+// Runs two comparisons at a time, so that many large files at once can't use up the memory.
+pub fn compare_in_turn<T: Copy + Owned>(request: Request, compare: pure fn() -> T) -> T {
+  slots.run_when_free("comparing", () => 2, 30s, () => request.compute(compare))
+    else fail error.new(429, "Too many files are being compared. Try again soon.", code: "busy")
+}
 
 pub fn add_routes(edit router: http.Router<Text>) {
-  router.with(upload_options, group => group.write("POST /programs/:program/files", upload))
+  router.with(large_work, group => group.write("POST /programs/:program/files", upload))
   router.read("GET /files", list)
   router.read("GET /files/:id", show)
   router.read("GET /files/:id/content", download)

@@ -12,7 +12,7 @@ import ./verdict { Verdict }
 import ./words
 
 pub fn add_routes(edit router: http.Router<Text>) {
-  router.with(http.Options { time_limit: 60s }, group => group.read("GET /files/:id/changes", show))
+  router.with(files.large_work, group => group.read("GET /files/:id/changes", show))
 }
 
 // `against` is another file to compare with, in place of the one that was approved at the time.
@@ -47,7 +47,7 @@ fn show(_: Staff<Text>, request: Request, id: Str, wanted: Wanted) -> Report {
     (other, state.bytes_of(other), state.bytes_of(id))
   })
 
-  request.compute(() => report(compared_with, approved, returned, wanted))
+  files.compare_in_turn(request, () => report(compared_with, approved, returned, wanted))
 }
 
 fn report(compared_with: Str, approved: [u8], returned: [u8], wanted: Wanted) -> Report {

@@ -13,7 +13,7 @@ import ./verdict
 pub fn add_routes(edit router: http.Router<Text>) {
   router.write("POST /files/:id/decision", decide)
   router.with(access.lead_or_machine, shared => {
-    shared.with(files.upload_options, group => {
+    shared.with(files.large_work, group => {
       group.write("POST /machines/:machine/programs/:program/returns", send_back)
     })
   })
@@ -41,7 +41,7 @@ fn send_back(
   returned = Return {
     machine,
     compared_with,
-    verdict: request.compute(() => verdict.of_files(approved, body.bytes)),
+    verdict: files.compare_in_turn(request, () => verdict.of_files(approved, body.bytes)),
   }
 
   database.write(request, caller, (state, tx) => {

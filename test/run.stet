@@ -1,0 +1,79 @@
+// Runs the largest files that are allowed through the built server, with real sockets and a real
+// disk. It starts in an empty folder, with the program's path in PROGRAM and its address in URL.
+import exec
+import json
+import settings
+import unix
+import web
+
+const largest_file = 4 << 20
+const most_lines = 250_000
+
+// Starts the server, and waits until it says that it's ready.
+fn start() -> exec.Child {
+  program = settings.program("PROGRAM") else panic("PROGRAM isn't set")
+  options = exec.Start {
+    output: :pipe,
+    error: :inherit,
+    overrides: exec.any_environment(),
+    env: [
+      exec.Variable { name: "LEAD_NAME", value: "lead" },
+      exec.Variable { name: "LEAD_PASSWORD", value: "tourbillon cage" },
+    ],
+  }
+
+  :started(server) = exec.start(program, options) else panic("the server didn't start")
+  if Exec.stream(server, :output)?.next() is none { panic("the server didn't start") }
+  server
+}
+
+// A program with the most lines and bytes, each of whose lines changes five axes.
+fn densest_program(last_line: Str) -> Text {
+  var text = ""
+  for at in 0..most_lines - 1 {
+    text.add(if at % 2 == 0 { "X1Y1Z1A1B1\n" } else { "X2Y2Z2A2B2\n" })
+  }
+
+  text.add(last_line)
+  text.pad_end(largest_file)
+}
+
+fn send_file(api: web.Client, path: Url, text: Str) -> Text {
+  api.post(path, :bytes("text/plain", text)).json().at("id").text()
+}
+
+fn main() {
+  url = settings.url("URL") else panic("URL isn't set")
+  var api = web.Client { site: web.site(url), timeout: 60s }, server = start()
+  login = api.post("/login", :json(`{"name":"lead","password":"tourbillon cage"}`))
+  api.auth = web.bearer_from_secret(copy login.json().at("token").text(), url)
+  _ = api.post("/machines", :json(`{"name":"mill"}`))
+
+  original = send_file(api, "/programs/plate/files", densest_program("X3"))
+  choice = json.object().put("file", original).finish()
+  _ = api.request("/machines/mill/programs/plate", web.Request {
+    method: "PUT",
+    body: :json(choice),
+  })
+
+  edited = densest_program("X3.001")
+  returned = send_file(api, "/machines/mill/programs/plate/returns", edited)
+  reply = api.get("/files/{returned}/changes")
+  report = reply.json()
+  if report.at("verdict").text() != "shape" { panic("the micron was missed") }
+  if report.at("changes").item(0).at("returned").at("line").int() != most_lines {
+    panic("the micron is on the wrong line")
+  }
+
+  // The file and the decision are really on the disk.
+  _ = api.post("/files/{returned}/decision", :json(`{"choice":"release"}`))
+  _ = exec.stop(server, :kill, 0s)
+  server = start()
+  if api.get("/machines/mill/programs/plate").body != edited.bytes { panic("the file has changed") }
+
+  // On Windows, :term is a kill.
+  stopped = exec.stop(server, :term, 10s)
+  if stopped is not :exited(0) and Process.system() is not :windows {
+    panic("the server didn't stop cleanly")
+  }
+}

@@ -1,6 +1,8 @@
 // These tests run the real server on a simulated network, disk and clock.
 import json
 import tasks
+import server/access_test { Customer }
+import server/request_search
 import server/scenarios { Reply, TestClient, anonymous, as_user, kill, power_loss, start }
 
 const lead_settings: List<Text> = ["LEAD_NAME=lead", "LEAD_PASSWORD=tourbillon+cage"]
@@ -364,5 +366,53 @@ test "an empty file and a huge line can both be reported" with scenarios {
     long = send_back(shop.mill, "{bridge}({"é".repeat(2_000)})").text_at("id")
     shown = shop.lead.get("/files/{long}/changes").text_at("changes.0.returned.text")
     expect shown == "({"é".repeat(499)}…"
+  })
+}
+
+// To the generated tests below, each machine is a customer, and the lead serves them all.
+fn set_up_machine(name: Str) -> Customer {
+  lead = log_in()
+  machine = add_machine(lead, name)
+  expect approve(lead, name, "{name}-part", upload(lead, "{name}-part", "({name}) X1 F80")).status()
+    == 200
+  path = "/machines/{name}/programs/{name}-part/returns"
+  ids = ["X1 F90", "X2"].map(edited => machine.post(path, "({name}) {edited}", :text).text_at("id"))
+  expect decide(lead, ids[0], "accept").status() == 200
+  Customer {
+    people: [machine],
+    staff: [lead],
+    staff_only: [
+      "/logout",
+      "/password",
+      "/files/*",
+      "/programs/*",
+      "/machines",
+      "/machines/:machine/key",
+      "PUT /machines/:machine/programs/:program",
+    ],
+  }
+}
+
+test "each route keeps machines apart, and keeps them out of the lead's routes" with scenarios {
+  set_time_limit(5m)
+  access_test.run(with_server, set_up_machine)
+}
+
+test "no sequence of requests breaks a rule, panics or gets a 500" (seed: request_search.Seed)
+    with scenarios {
+  request_search.run(with_server, seed, set_up_machine)
+}
+
+test "a machine can have only so many files waiting, until the lead decides on one" with scenarios {
+  set_time_limit(2m)
+  with_server(() => {
+    shop = open_workshop()
+    ids = List.filled_by(
+      1_000,
+      at => send_back(shop.mill, if at % 2 == 0 { bridge } else { "" }).text_at("id"),
+    )
+    expect send_back(shop.mill, bridge).text_at("error") == "too_many_waiting"
+    expect decide(shop.lead, ids[0], "reject").status() == 200
+    expect send_back(shop.mill, bridge).status() == 201
   })
 }

@@ -32,6 +32,7 @@ test "a new password replaces the one in the settings, and ends old sessions" wi
   with_server(() => {
     lead = log_in()
     change = `{"password":"tourbillon+cage","new_password":"balance spring"}`
+    expect add_machine(lead, "lathe").put("/password", change).status() == 401
     expect lead.put("/password", change).status() == 200
     expect lead.post("/machines", `{"name":"mill"}`).status() == 401
 
@@ -383,7 +384,6 @@ fn set_up_machine(name: Str) -> Customer {
     staff: [lead],
     staff_only: [
       "/logout",
-      "/password",
       "/files/*",
       "/programs/*",
       "/machines",
@@ -395,7 +395,9 @@ fn set_up_machine(name: Str) -> Customer {
 
 test "each route keeps machines apart, and keeps them out of the lead's routes" with scenarios {
   set_time_limit(5m)
-  access_test.run(with_server, set_up_machine)
+
+  // A new password would end the set-up's own sessions, so that route has a scene of its own.
+  access_test.run(with_server, set_up_machine, [:untested("PUT /password")])
 }
 
 test "no sequence of requests breaks a rule, panics or gets a 500" (seed: request_search.Seed)

@@ -26,6 +26,20 @@ pub type Refusal = already_decided | quarantined | outdated
 // Returns why the lead can't make this choice, or none if they can. `approved_now` is the machine's
 // approved file, and `replaces` is the one that the lead says they mean to replace.
 pub fn Return.refusal(self, choice: Choice, approved_now: Str, replaces: Str?) -> Refusal? {
+  // A decision is final, and a file that's waiting can always be rejected.
+  claim if @decision is not none { result is not none }
+  claim if @decision is none and choice is :reject { result is none }
+
+  // Nothing replaces a file that the lead hasn't either seen it compared with, or named.
+  claim if result is none and choice is not :reject {
+    approved_now == @compared_with or replaces == approved_now
+  }
+
+  // An up-to-date file can be released, and can be accepted just if it's not a shape change.
+  claim if @decision is none and approved_now == @compared_with and replaces is none {
+    (result is none) == (choice is not :accept or @verdict is not :shape)
+  }
+
   if @decision is not none { return :already_decided }
   if choice is :reject { return none }
   if @verdict is :shape and choice is not :release { return :quarantined }

@@ -77,7 +77,9 @@ pub State is saved_state.Stored {
 
     lead_adds_machines =
       machines.all_changes(before.machines, (_, old_row, _) => is_lead and old_row is none)
-    tx.guard_rule("only the lead adds a machine, and none is removed", lead_adds_machines)
+    kept_lead_adds_machines =
+      tx.keeps_rule("only the lead adds a machine, and none is removed", lead_adds_machines)
+    proved require kept_lead_adds_machines
 
     uploads_are_kept = contents.all_changes(before.contents, (_, old_row, _) => old_row is none)
       and files.all_changes(before.files, (_, old_row, new_row) => {
@@ -85,17 +87,23 @@ pub State is saved_state.Stored {
         new_row is some(new_file) and only_gains_decision(old_file, new_file)
       })
 
-    tx.guard_rule("an upload, its verdict and its decision are never changed", uploads_are_kept)
+    kept_uploads_are_kept =
+      tx.keeps_rule("an upload, its verdict and its decision are never changed", uploads_are_kept)
+    proved require kept_uploads_are_kept
 
     lead_decides = files.all_changes(before.files, (_, _, new_row) => {
       is_lead
         or (new_row is some(file) and file.returned is some(returned) and returned.decision is none)
     })
 
-    tx.guard_rule("only the lead uploads an original or decides on a return", lead_decides)
+    kept_lead_decides =
+      tx.keeps_rule("only the lead uploads an original or decides on a return", lead_decides)
+    proved require kept_lead_decides
 
     lead_approves = approvals.all_changes(before.approvals, (_, _, _) => is_lead)
-    tx.guard_rule("only the lead changes what a machine downloads", lead_approves)
+    kept_lead_approves =
+      tx.keeps_rule("only the lead changes what a machine downloads", lead_approves)
+    proved require kept_lead_approves
 
     only_cleared_files = approvals.all_changes(before.approvals, ((_, program), _, approval) => {
       approval is some(chosen)
@@ -104,7 +112,9 @@ pub State is saved_state.Stored {
         and is_cleared(file)
     })
 
-    tx.guard_rule("a machine downloads only a cleared file of its program", only_cleared_files)
+    kept_only_cleared_files =
+      tx.keeps_rule("a machine downloads only a cleared file of its program", only_cleared_files)
+    proved require kept_only_cleared_files
   }
 }
 

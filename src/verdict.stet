@@ -10,7 +10,30 @@ pub fn of_files(approved: [u8], returned: [u8]) -> Verdict {
   of_steps(moves.read(approved).steps, moves.read(returned).steps)
 }
 
+// The two programs have the same steps, apart from their F and S.
+spec fn cuts_the_same(approved: [Step], returned: [Step]) -> Bool {
+  approved.size == returned.size and every at in 0..approved.size {
+    approved[at].kind == returned[at].kind
+      and approved[at].once == returned[at].once
+      and every slot: Slot {
+        slot is :feed | :spindle or approved[at].values.get(slot) == returned[at].values.get(slot)
+      }
+  }
+}
+
+spec fn runs_as_fast(approved: [Step], returned: [Step]) -> Bool {
+  approved.size == returned.size and every at in 0..approved.size {
+    approved[at].values.get(:feed) == returned[at].values.get(:feed)
+      and approved[at].values.get(:spindle) == returned[at].values.get(:spindle)
+  }
+}
+
 fn of_steps(approved: [Step], returned: [Step]) -> Verdict {
+  claim (result is not :shape) == cuts_the_same(approved, returned)
+  claim (result is :cosmetic)
+    == (cuts_the_same(approved, returned) and runs_as_fast(approved, returned))
+  claim result is not :identical
+
   if approved.size != returned.size { return :shape }
   var verdict = Verdict.cosmetic
   for at, step in approved {

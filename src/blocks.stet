@@ -86,25 +86,25 @@ const longest_value = 256
 
 fn role_of(word: Str) -> Role {
   if word.size > longest_value { return :unrecognized(:takes_arguments) }
-  match word[0] {
-    'X' => :value(:x)
-    'Y' => :value(:y)
-    'Z' => :value(:z)
-    'A' => :value(:a)
-    'B' => :value(:b)
-    'C' => :value(:c)
-    'T' => :value(:tool)
-    'F' => :value(:feed)
-    'S' => :value(:spindle)
-    'I' | 'J' | 'K' | 'R' => :arc
-    'G' => g_role(word[1..])
-    'M' => :unrecognized(m_effect(word[1..]))
-    'O' => :unrecognized(:leaves)
+  match word.first_bytes(1) {
+    "X" => :value(:x)
+    "Y" => :value(:y)
+    "Z" => :value(:z)
+    "A" => :value(:a)
+    "B" => :value(:b)
+    "C" => :value(:c)
+    "T" => :value(:tool)
+    "F" => :value(:feed)
+    "S" => :value(:spindle)
+    "I" | "J" | "K" | "R" => :arc
+    "G" => g_role(word.trim_prefix("G"))
+    "M" => :unrecognized(m_effect(word.trim_prefix("M")))
+    "O" => :unrecognized(:leaves)
     // On a lathe, these four move an axis by a distance.
-    'U' => :unrecognized(:shifts(:x))
-    'V' => :unrecognized(:shifts(:y))
-    'W' => :unrecognized(:shifts(:z))
-    'H' => :unrecognized(:shifts(:c))
+    "U" => :unrecognized(:shifts(:x))
+    "V" => :unrecognized(:shifts(:y))
+    "W" => :unrecognized(:shifts(:z))
+    "H" => :unrecognized(:shifts(:c))
     else => :unrecognized(:harmless)
   }
 }

@@ -55,22 +55,118 @@ fn Program.run(edit self, held: Values, block: Block, line: Int) -> Values {
     }
   }
 
-  // A tool change is a step of its own, so "T2 X1" is the same on one line as on two.
-  if changes(held, block, :tool) {
-    var tool = Values {}
-    tool.set(:tool, block.values.get(:tool))
-    @steps.push(Step { kind: :tool_change, line, values: tool })
-  }
+  outcome = follow(held, block, line)
+  if outcome.tool_change is some(step) { @steps.push(step) }
+  if outcome.step is some(step) { @steps.push(step) }
+  outcome.held
+}
 
+// A tool change is a step of its own, so "T2 X1" is the same on one line as on two.
+pub data Outcome { tool_change: Step?, step: Step?, held: Values }
+
+pub fn follow(held: Values, block: Block, line: Int) -> Outcome {
   values = values_during(held, block)
   is_move = axes.any(axis => moves_along(held, block, axis))
-  if is_move or not block.once.is_empty() {
-    once = words_that_count_once(held, block)
-    is_arc = once.any(word => blocks.aspect_of(word) is :position)
-    @steps.push(Step { kind: if is_move or is_arc { :move } else { :command }, line, values, once })
+  once = block.once + distances(held, block) + pitch_words(values)
+  Outcome {
+    tool_change: if changes(held, block, :tool) {
+      tool_step(block.values.get(:tool), line)
+    } else {
+      none
+    },
+    step: if is_move or not block.once.is_empty() {
+      line_step(is_move, values, once, line)
+    } else {
+      none
+    },
+    held: values_after(values, block),
+  }
+}
+
+fn tool_step(tool: Frozen<Text>?, line: Int) -> Step {
+  var values = Values {}
+  values.set(:tool, tool)
+  Step { kind: :tool_change, line, values }
+}
+
+fn line_step(is_move: Bool, values: Values, once: [Text], line: Int) -> Step {
+  is_arc = once.any(word => blocks.aspect_of(word) is :position)
+  kind = if is_move or is_arc { StepKind.move } else { :command }
+
+  // Only words that have the same letter depend on their order.
+  Step { kind, line, values, once: once.sorted_by(word => word.first_bytes(1)) }
+}
+
+// A position that differs from the one in force is always in the line's step.
+pub proof fn a_new_position_is_seen(
+  held: Values,
+  block: Block,
+  axis: Slot,
+  target: Frozen<Text>,
+  line: Int,
+) {
+  require axis.aspect is :position and block.values.get(axis) == target and held.get(axis) != target
+
+  claim follow(held, block, line).step is some(step)
+    and (step.values.get(axis) == target or step.once.has(target.value))
+
+  prove moves_along(held, block, axis)
+  prove axes.any(it => moves_along(held, block, it))
+  prove if is_incremental(held, block) { distances(held, block).has(target.value) }
+  prove if not is_incremental(held, block) { values_during(held, block).get(axis) == target }
+}
+
+// So is every word that counts once, and a new tool always makes a step.
+pub proof fn other_words_are_seen(held: Values, block: Block, line: Int) {
+  claim every word in block.once {
+    follow(held, block, line).step is some(step) and step.once.has(word)
   }
 
-  values_after(values, block)
+  claim if block.values.get(:tool) is some(tool) and held.get(:tool) != tool {
+    follow(held, block, line).tool_change is some(step) and step.values.get(:tool) == tool
+  }
+}
+
+// A line does the same with or without a tool, feed or speed that's in force. So it does with a
+// position, on an absolute move outside a cycle whose axis is still measured in the same way.
+pub proof fn a_value_in_force_can_be_left_out(
+  held: Values,
+  full: Block,
+  short: Block,
+  slot: Slot,
+  line: Int,
+) {
+  require slot.aspect is not :mode and full.values.get(slot) == held.get(slot)
+  require short.values.get(slot) is none
+  require every other: Slot {
+    other == slot or short.values.get(other) == full.values.get(other)
+  }
+
+  require short == Block { ..full, values: short.values }
+  require if slot.aspect is :position {
+    not held.holds(:distance, "G91")
+      and not full.values.holds(:distance, "G91")
+      and held.get(:cycle) is none
+      and full.values.get(:cycle) is none
+      and not full.shifted.has(slot)
+      and every frame in [Slot.units, :work_offset] {
+        full.values.get(frame) is none or full.values.get(frame) == held.get(frame)
+      }
+  }
+
+  claim follow(held, short, line) == follow(held, full, line)
+
+  prove every other: Slot {
+    value_during(held, short, other) == value_during(held, full, other)
+  }
+
+  prove every axis in axes {
+    moves_along(held, short, axis) == moves_along(held, full, axis)
+  }
+
+  prove changes(held, short, :tool) == changes(held, full, :tool)
+  prove identical(values_during(held, short), values_during(held, full))
+  prove identical(distances(held, short), distances(held, full))
 }
 
 const axes: [Slot; 6] = [:x, :y, :z, :a, :b, :c]
@@ -117,32 +213,31 @@ fn value_during(held: Values, block: Block, slot: Slot) -> Frozen<Text>? {
 }
 
 fn values_during(held: Values, block: Block) -> Values {
+  claim every slot: Slot { result.get(slot) == value_during(held, block, slot) }
+
   var values = Values {}
   for slot in Slot.all { values.set(slot, value_during(held, block, slot)) }
   values
 }
 
+// An incremental move's positions count once.
+fn distances(held: Values, block: Block) -> List<Text> {
+  var found = List<Text>()
+  if not is_incremental(held, block) { return found }
+  for axis in axes {
+    if block.values.get(axis) is some(distance) { found.push(distance.value) }
+  }
+
+  found
+}
+
 const threading_cycles: [Str] = ["G32", "G33", "G34", "G74", "G76", "G84", "G92"]
 
-fn words_that_count_once(held: Values, block: Block) -> List<Text> {
-  var once = copy block.once
-  if is_incremental(held, block) {
-    for axis in axes {
-      if block.values.get(axis) is some(distance) { once.push(distance.value) }
-    }
-  }
-
-  // A thread's pitch comes from the feed and the spindle's speed, so there they're part of the
-  // shape.
-  if setting(held, block, :cycle) is some(cycle) and threading_cycles.has(cycle.value) {
-    for slot in [Slot.feed, :spindle] {
-      if setting(held, block, slot) is some(speed) { once.push(speed.value) }
-    }
-  }
-
-  // Only words that have the same letter depend on their order.
-  once.sort_by(word => word[0])
-  once
+// A thread's pitch comes from the feed and the spindle's speed, so there they're part of the shape.
+fn pitch_words(values: Values) -> List<Text> {
+  is_threading = values.get(:cycle) is some(cycle) and threading_cycles.has(cycle.value)
+  if not is_threading { return [] }
+  [Slot.feed, :spindle].filter_map(slot => values.get(slot).map(speed => speed.value))
 }
 
 fn values_after(during: Values, block: Block) -> Values {

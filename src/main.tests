@@ -347,6 +347,20 @@ test "the lead sees each change with its kind and its lines, worst first" with s
   })
 }
 
+test "a cut that's dropped from a subprogram is quarantined, and shown at its line" with scenarios {
+  with_server(() => {
+    shop = open_workshop()
+    pocket = "G91\nM98 P2\nG90\nM30\nO2\nG1 Z-0.05 F30\nZ-0.05\nM99\n"
+    expect approve(shop.lead, "mill", "bridge", upload(shop.lead, "bridge", pocket)).status() == 200
+    reply = send_back(shop.mill, pocket.replace("\nZ-0.05", ""))
+    expect reply.text_at("verdict") == "shape" and reply.text_at("status") == "quarantined"
+
+    report = shop.lead.get("/files/{reply.text_at("id")}/changes")
+    expect report.json_at("counts") == `{"shape":1,"speed":0,"cosmetic":0}`
+    expect report.int_at("changes.0.approved.line") == 7
+  })
+}
+
 test "the lead can compare any two files" with scenarios {
   with_server(() => {
     shop = open_workshop()

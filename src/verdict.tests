@@ -88,6 +88,69 @@ test "a line number counts only if something jumps to it" {
   expect judge("X1, N20 X1, X2, M99 P20", "X1, N20, X2, M99 P20") == :shape
 }
 
+// Like `judge`, with bars between the lines, since a macro line may have commas.
+fn judge_bars(approved: Str, returned: Str) -> Verdict {
+  (one, other) = (approved.replace("|", "\n"), returned.replace("|", "\n"))
+  expect of_files(one, other) == of_files(other, one)
+  of_files(one, other)
+}
+
+// Judges a program against itself without the part that's between < and >.
+fn judge_without(marked: Str) -> Verdict {
+  [before, part, after] = marked.replace(">", "<").split('<').list() else panic("no part is marked")
+  judge_bars("{before}{part}{after}", "{before}{after}")
+}
+
+test "a repeated position is a cut if G91, a cycle or G66 may have come from another line" {
+  program = each(
+    "G91|M98 P2|G90|M30|O2|G1 Z-0.05 F30|<Z-0.05|>M99",
+    "G90|M98 P2|G1 X1|<X1|>M30|O2|G91 G28 Z0|M99",
+    "G90|N1 X1|<X1|>G91|GOTO 1",
+    "G81 Z-1 R1|M98 P1|G80|M30|O1|X1|<X1|>M99",
+    "G66 P9000|X1|<X1|>G67",
+    "G66 P9000|G80|G0 X1|<X1|>G67",
+    "G66 P9000|M98 P2|G67|M30|O2|G0 X1|<X1|>M99",
+    "G66 P2|G90 X1|G67|G1 X2|<X2|>M30|O2|G91|M99",
+    "G90|G65 P2|X1|<X1|>M30|O2|G91|M99",
+    "G90|M98 P#1|X1|<X1|>M30|O2|G91 X#2|M99",
+    "G91|M98 P2|G90|M30|:2|X1|<X1|>M99",
+    "G87 Z-1 R1|M98 P1|G80|M30|O1|X1|<X1|>M99",
+    "G90|WHILE [#1 LT 3] DO 1|X1|<X1|>G91|END 1",
+    "G91|WHILE [#1 LT 3] DO 1|G90|END 1|X1<|X1>",
+    "X1|<X1|>G91|M99",
+    "X1|<X1|>IF [#1 EQ 1] GOTO 5|M30|N5 G91|M99",
+    "O1|X1|<X1|>M30|O2|G91|M98 P1",
+    "M98 P2|X1 Y1|X2< Y1>|G91 G28 Z0",
+    "M98 P2|/G90|X1|<X1|>G91 G28 Z0",
+    "#1=91|G#1|G1 X1<|X1>",
+  )
+  expect judge_without(program) == :shape
+}
+
+test "G91 and a cycle can't be left out where other lines may have ended them" {
+  expect judge_without("G91|M98 P2|<G91 >X1|M30|O2|G90|M99") == :shape
+  expect judge_without("G81 Z-1 R1|M98 P2|<G81 >X1|M30|O2|G80|M99") == :shape
+}
+
+test "a repeated position is still no cut where none of those can be on" {
+  program = each(
+    "%|O1|G1 X1 Y1|X2< Y1>|G91 G28 Z0|M30|%",
+    "M98 P2|G90 G1 X1 Y1|X2< Y1>|G91 G28 Z0|M30",
+    "M98 P2|G1 X1 Y1|X2< Y1>|M30",
+    "M98 P2|X1|<X1|>(G91 G81)",
+    "G91|M98 P2|M30|O2 G90|X1|<X1|>M99",
+    "X1|<X1|>M97 P5|M30|N5 G91 X1|M99",
+    "G81 Z-1 R1|M98 P2|M30|O2|X1 Y1|X2< Y1>|M99",
+    "G81 Z-1 R1|M98 P2|M30|O2|G80|X1|<X1|>M99",
+    "G81 Z-1 R1|M98 P2|M30|O2|G0 X1|<X1|>M99",
+    "N1 X1|<X1|>IF [#1 GT 0] GOTO 1",
+    "G50 S900|#5221=3|/M30|N1 X1|<X1|>G91",
+    "G66 P9000|X1 Y1|X2< Y1>|G67",
+    "G66 P9000|X1|G67|M98 P2|X2<|X2>",
+  )
+  expect judge_without(program) == :cosmetic
+}
+
 // A model of the spec's own words, which works on whole microns and never sees any text.
 type Letter = x | y | z | t | f | s
 type Microns = Int where 999 <= it <= 1001

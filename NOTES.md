@@ -1,21 +1,11 @@
 # Notes
 
 ## Open questions
-- **Which controls does the workshop use?** We assume the common ISO codes, in which G90 and G91 mean
-  absolute and incremental. Some lathes use G90 and G94 as cutting cycles. On those, leaving out a
-  position or a G0 just after such a cycle could wrongly be called cosmetic.
-- **Is `X1` the same as `X1.`?** Yes, since the spec compares exact decimals. A control that reads a
-  number without a point as microns would disagree, and such an edit is called cosmetic.
-- **Is a position still in force after a tool change?** After a plain T word it is, as the spec says.
-  After M6 it isn't. On a lathe where T alone applies new offsets, that's too lenient.
-- **Is a value still in force after a word that may have changed it?** We say no, so leaving out the
-  second X5 of `X5`, `G28`, `X5` is a shape change. Where we can't tell, we'd rather quarantine a
-  harmless edit than pass a harmful one. The cases are under "Reading a program".
-- **Must an unrecognized word have changed to quarantine a file?** We read it that way. One that's
-  added, removed, edited or moved quarantines. One that's the same in both files doesn't.
-- **Can the lead release a quarantined file?** Yes, but only by saying so in the decision.
-- **Is a file approved for the workshop, or for one machine?** For one machine. Accepting an edit
-  from one machine changes nothing for the others.
+- **Can a file's first program start with G91 or a cycle on?** The owner's rule leaves that program
+  out. But a file may go back there, by M99 in the main program or by calling it. We then treat its
+  start as a jump's target, since rule 8 would otherwise be broken.
+- **Is each move under G66 a call?** We say so if the file has an M99, and so may hold the macro.
+  Otherwise only the G66 line is, and values stay in force from one move to the next.
 
 ## Rules that must always hold
 1. A file comes back byte for byte as it was uploaded, and is never changed or deleted.
@@ -26,6 +16,7 @@
    lead hasn't released.
 6. Accepting an old edit never silently undoes a newer approval.
 7. A machine can't read or send back another machine's programs.
+8. A return that drops or adds a cut is quarantined, in whatever order the file's own lines run.
 
 ## Reading a program
 - A comment is in parentheses or after a semicolon. A line ends at LF, CR LF or CR.
@@ -34,10 +25,18 @@
 - X, Y, Z, A, B and C are positions, T is the tool, and F and S are speeds. These persist, and so do
   the modes that src/blocks.stet lists, such as G0 to G3, G20 and G54. A changed mode is a shape change.
 - I, J, K and R count on their own line only. So does every unrecognized word, including each M code.
-- Under G91 every position is a move, and in a cycle so is every line that has a position.
+- An unrecognized word quarantines a file only if it's added, removed, edited or moved.
+- Under G91 every position is a move. In a cycle, and from G66 to G67, so is every line that has a
+  position. A G code that we don't know counts as a cycle, and one such as `G#1` as G91 too.
+- Control may arrive from elsewhere after a call (M97, M98, M198, G65, G66), at a jump's target, after
+  a loop's DO or END, and at the start of each program but the first. No value is in force there.
+  - If the file has G91 anywhere, it counts as on until the next G90.
+  - If the file has a cycle anywhere, one counts as on until G80 or G0 to G3.
+  - G66 and threading count as on if they're on at any of the file's calls, jumps or returns.
+  - Only a line of plain words ends any of those.
 - No position is in force after a change of units, work offset or cycle, after M0, M1 or M6, or after
   a G code that homes the machine or that we don't know. U, V, W, H, G43, G44 and G49 affect one axis.
-- No value is in force after a subprogram's call, start or end, after G50, or at a jump's target.
+- No value is in force after an O word or G50, and no position after G67.
 - A line that has anything but words, such as a macro, `%`, a leading `/` or an unclosed comment, is
   compared whole, and no value is in force after it. Parentheses with no blank before them are part
   of such a line. The same goes, apart from the parentheses, for G10, G65, G66 and a word of over 256
@@ -48,6 +47,7 @@
 - Speeds are compared at each move, at each unrecognized word and at the end of the file.
 
 ## The service
+- A file is approved for one machine. Accepting one machine's edit changes nothing for the others.
 - Every return waits for the lead, even an identical one. A decision is final, but the lead can
   approve an earlier file again.
 - A return is refused if the machine has no approved file of that program, or has 1,000 returns

@@ -61,6 +61,13 @@ A return's `verdict` is `identical`, `cosmetic`, `speed` or `shape`. A file's `s
 and `from` with the last page's `next`. A write may have an `idempotency-key` header, which makes it
 safe to retry. `GET /healthz` needs no sign-in. NOTES.md says how programs are read.
 
+## Limits
+
+- Modes set by another file aren't known, whether it calls this one or is called by it.
+- The common ISO codes are assumed. So lathes that cut by G90 or G94, or apply offsets by T alone,
+  aren't fully covered: an omitted position could be called cosmetic there.
+- `X1` equals `X1.`, though some controls read a number without a point as microns.
+
 ## What's proved
 
 - No route changes or removes a stored file, its verdict or a decision on it.
@@ -73,13 +80,16 @@ safe to retry. `GET /healthz` needs no sign-in. NOTES.md says how programs are r
   and `cosmetic` just when F and S are the same too.
 - Once a line's words are sorted out, its new positions, new tool and unrecognized words all reach
   its steps. Leaving out a tool, feed or speed that's in force changes nothing, and nor does leaving
-  out a position on an absolute move outside a cycle, if the line keeps the same units and offsets.
+  out a position where G91, a cycle and G66 are known to be off, if the line keeps the same units and
+  offsets.
 
 ## What's only tested
 
 - Reading a file into steps: comments, line numbers, exact decimals, what each G and M code means,
   and carrying values from one line to the next. Numbers are checked against a decimal library, and
   whole verdicts against a model of the spec.
+- Which modes may be on after a call or a jump. Generated programs are run on a model of a control,
+  and every omission that changes its cuts has to be `shape`.
 - That the routes store the bytes and verdict that they were given, make the check on a decision, and
   send the approved file, even with crashes, disk faults and races.
 - The list of changes that the lead reads. The verdict doesn't depend on it.

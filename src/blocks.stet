@@ -68,7 +68,7 @@ table g_role(number: Str) -> Role {
   "9" or "61" or "64"                  => :unrecognized(:harmless)
   "43" or "44" or "49"                 => :unrecognized(:shifts(:z))
   "4"                                  => :unrecognized(:dwells)
-  "28" or "30" or "52" or "53"         => :unrecognized(:relocates)
+  "28" or "30" or "52" or "53" or "67" => :unrecognized(:relocates)
   "80"                                 => :unrecognized(:ends_cycle)
   "50"                                 => :unrecognized(:leaves)
   "10" or "65" or "66"                 => :unrecognized(:takes_arguments)
@@ -123,13 +123,16 @@ pub data Block {
   once: List<Text> = [],  // words that count on this line only, and so are never left out
   shifted: List<Slot> = [],
   ends_cycle: Bool = false,
+  modal_call: Bool? = none,  // whether G66 is on from here, if this line says
   relocates: Bool = false,
   leaves: Bool = false,
 }
 
 pub fn block_of(line: Line) -> Block {
   var block = Block {}, is_opaque = not line.is_readable, dwells = false
-  for word in line.words {
+  for at, word in line.words {
+    if line.is_in_name(at) { continue }
+    if word is "G66" | "G66.1" | "G67" { block.modal_call = word != "G67" }
     effect = match role_of(word) {
       :value(slot) => {
         block.put(slot, word)
@@ -155,7 +158,7 @@ pub fn block_of(line: Line) -> Block {
     }
   }
 
-  if is_opaque { return opaque_block(line, block.values) }
+  if is_opaque { return opaque_block(line, block) }
   if block.values.get(:motion) is not none { block.ends_cycle = true }
   if dwells or block.relocates { block.unset_positions() }
   block
@@ -177,11 +180,14 @@ fn Block.unset_positions(edit self) {
   }
 }
 
-// A line that we can't follow is compared whole. It may still begin a cycle or incremental moves,
-// and both make the lines after it stricter, so we assume that it does.
-fn opaque_block(line: Line, named: Values) -> Block {
-  var values = Values {}
-  values.set(:cycle, named.get(:cycle))
-  if line.words.has("G91") { values.set(:distance, Frozen.of("G91")) }
-  Block { values, once: [line.words.join("")], leaves: true }
+// A line that we can't follow is compared whole. It may still begin a cycle, incremental moves or
+// G66, and those make the lines after it stricter, so we assume that it does, and ends none of
+// them.
+fn opaque_block(line: Line, named: Block) -> Block {
+  var block = Block { once: [line.words.join("")], leaves: true }
+  block.values.set(:cycle, named.values.get(:cycle))
+  if named.once.has("G") { block.put(:distance, "G") }  // G#1 may be any code.
+  if line.words.has("G91") { block.values.set(:distance, Frozen.of("G91")) }
+  if named.modal_call == true { block.modal_call = true }
+  block
 }

@@ -72,6 +72,9 @@ fn Control.move(edit self, line: Code) -> Bool {
   has_position
 }
 
+fn is_loop_end(line: Code) -> Bool { line.any(word => word is "WHILE [#1 LT 3] DO 1" | "END 1") }
+
+// A control stops if it can't find a target, or the other end of a loop.
 fn Control.steer(edit self, program: [Code], word: Str) {
   match word {
     "M98 P1" => @call(program, "O1")
@@ -80,10 +83,14 @@ fn Control.steer(edit self, program: [Code], word: Str) {
     "GOTO 5" | "M99 P5" => @go_to(program, "N5")
     "IF [#1 GT 0] GOTO 5" => if @choices.chance(0.5) { @go_to(program, "N5") }
     "WHILE [#1 LT 3] DO 1" => if @choices.chance(0.5) {
-      @go_to(program, "END 1")
-      @next += 1
+      end = program[@next..].find_where(is_loop_end).map(at => @next + at)
+      @next = if end is some(at) and program[at] == ["END 1"] { at + 1 } else { program.size }
     }
-    "END 1" => @go_to(program, "WHILE [#1 LT 3] DO 1")
+    "END 1" => {
+      start = program[..@next - 1].find_last_where(is_loop_end)
+      @next = if start is some(at) and program[at] != ["END 1"] { at } else { program.size }
+      @turns += 1
+    }
     "M99" => {
       @next = @callers.pop() else 0  // A main program starts again.
       @turns += 1
@@ -99,7 +106,6 @@ fn Control.call(edit self, program: [Code], target: Str) {
   @go_to(program, target)
 }
 
-// A control stops if it can't find the target.
 fn Control.go_to(edit self, program: [Code], target: Str) {
   @next = program.find_where(line => line.has(target)) else program.size
   @turns += 1

@@ -1,8 +1,7 @@
-// Finds the line numbers that a program jumps to. Moving one of those changes what's cut, so
-// they're the only ones that can't be ignored.
+// Finds where a program's lines may run out of order: its calls, jumps, loops and returns.
 import ./words { Line }
 
-// Removes every line number that nothing jumps to.
+// Removes every line number that nothing jumps to. Moving one of the others changes what's cut.
 pub fn drop_unused_labels(edit lines: List<Line>) {
   var targets = Set<Text>()
   for line in lines {
@@ -23,8 +22,7 @@ fn numbers_jumped_to(line: Line) -> List<Text> {
   }
 
   // G70 to G73 are a lathe's cycles over the lines from P to Q. Without a P, they're other things.
-  has_p = line.words.any(word => word.starts_with("P"))
-  letters = if has_p
+  letters = if has_p(line)
       and line.words.any(word => word is "M97" | "M99" | "G70" | "G71" | "G72" | "G73") {
     "PQ"
   } else if line.words.has("M98") {
@@ -34,4 +32,96 @@ fn numbers_jumped_to(line: Line) -> List<Text> {
   }
 
   line.words.filter(word => letters.bytes.has(word[0])).map(word => copy word[1..])
+}
+
+fn has_p(line: Line) -> Bool { line.words.any(word => word.starts_with("P")) }
+
+fn calls(line: Line) -> Bool {
+  line.words.any(word => word is "M97" | "M98" | "M198" | "G65")
+}
+
+fn jumps(line: Line) -> Bool { line.has_name("GOTO") or (returns(line) and has_p(line)) }
+fn loops(line: Line) -> Bool { line.has_name("DO") or line.has_name("END") }
+pub fn returns(line: Line) -> Bool { line.words.has("M99") }
+
+fn always_ends(line: Line) -> Bool {
+  line.is_readable and line.words.any(word => word is "M2" | "M30" | "M99")
+}
+
+pub fn may_go_elsewhere(line: Line) -> Bool {
+  calls(line) or jumps(line) or loops(line) or returns(line)
+}
+
+// Whether control may reach the next line from elsewhere. A loop jumps back to just after its DO
+// and out to just after its END, and what follows a program's end is another program.
+pub fn leads_to_arrival(line: Line) -> Bool {
+  calls(line) or line.words.has("G66") or loops(line) or always_ends(line)
+}
+
+// The number of the program that this line begins, if it's an O line.
+pub fn program_number(line: Line) -> u64? {
+  (try (try line.words.first()).strip_prefix("O")).to_u64()
+}
+
+// The position of the line that begins the file's first program, with or without an O word.
+pub fn first_program(lines: [Line]) -> Int? {
+  lines.find_where(line => not (line.words.is_empty() or line.words.any(word => word[0] == '%')))
+}
+
+// Whether the file may go back to its own start.
+pub fn restarts(lines: [Line]) -> Bool {
+  start = first_program(lines) else return false
+  is_called = program_number(lines[start]) is some(number)
+    and lines.any(line => calls(line) and line.words.has("P{number}"))
+  is_called or (lines.any(returns) and returns_uncalled(lines))
+}
+
+// Whether an M99 may be reached with no caller to return to, which starts the file again.
+fn returns_uncalled(lines: [Line]) -> Bool {
+  var labeled = Map<Text, Int>()
+  for at, line in reverse lines {
+    if line.label is some(label) { labeled[label] = at }
+  }
+
+  // A subprogram's M99 with a P may lead to a line of the main program.
+  var pending: List<Int> = [0], is_seen = List.filled(lines.size, false)
+  for at, line in lines {
+    if returns(line) and has_p(line) { pending.push(at) }
+  }
+
+  other_ends = loop_ends(lines)
+  while pending.pop() is some(at) {
+    if at == lines.size or is_seen[at] { continue }
+    is_seen[at] = true
+    line = lines[at]
+    if not always_ends(line) { pending.push(at + 1) }
+    if other_ends.get(at) is some(end) { pending.push(end) }
+    if jumps(line) {
+      for number in numbers_jumped_to(line) {
+        if number.to_u64() is none { return true }  // It could be any line.
+        pending.push(labeled.get("N{number}") else continue)
+      }
+    } else if returns(line) {
+      return true
+    }
+  }
+
+  false
+}
+
+// For the position of each DO or END, the position of the other end of its loop.
+fn loop_ends(lines: [Line]) -> Map<Int, Int> {
+  var open = Map<Text, Int>(), ends = Map<Int, Int>()
+  for at, line in lines {
+    if not loops(line) { continue }
+    number = line.words[line.words.size - 1][1..]
+    if line.has_name("DO") {
+      open[number] = at
+    } else if open.swap_remove(number) is some(start) {
+      ends[start] = at
+      ends[at] = start
+    }
+  }
+
+  ends
 }

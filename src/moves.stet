@@ -1,6 +1,7 @@
 // Follows a program as a control would, and lists its effective steps.
 import ./blocks { Block, Slot, Values }
 import ./jumps
+import ./modes { Modes }
 import ./words { Line }
 
 // A `:command` has words that count once, but no position. The `:end` has the values left in force.
@@ -27,28 +28,53 @@ pub fn Program.line_that_set(self, step: Int, slot: Slot) -> Int {
   mentions[mentions.partition_point(mention => mention.first_step <= step) - 1].line
 }
 
+// What's carried from one line to the next: the values that are surely in force, and the modes that
+// may be.
+pub data Held { values: Values = Values {}, maybe: Modes = Modes {} }
+
+// Control may arrive from elsewhere with any values in force, and with these modes on too.
+fn Held.on_arrival(self, brought: Modes) -> Held { Held { maybe: @maybe.union(brought) } }
+
 pub fn read(file: [u8]) -> Program {
-  var program = Program {}, held = Values {}
+  var program = Program {}, held = Held {}
   var lines = words.split_lines(file).map(line => words.read_line(line))
   jumps.drop_unused_labels(edit lines)
+  brought = modes.on_arrival(lines)
+  first_program = jumps.first_program(lines)
+  has_subprogram = lines.any(jumps.returns)
+  if jumps.restarts(lines) { held = held.on_arrival(brought) }
+
   for at, line in lines {
     program.code.push(line.words.join(" "))
-
-    // A jump may arrive here with any values in force.
     if line.label is some(label) {
       program.code[at].insert(0, "{label} ")
-      held = program.run(held, Block { once: [label], leaves: true }, at + 1)
+      held = program.run(held, Block { once: [label] }, at + 1).on_arrival(brought)
     }
 
-    held = program.run(held, blocks.block_of(line), at + 1)
+    block = blocks.block_of(line)
+    held = program.run(held, block, at + 1)
+
+    // Under G66, each move may call one of this file's subprograms.
+    calls_macro = held.maybe.modal_call and has_subprogram and may_move(block)
+    if jumps.leads_to_arrival(line) or calls_macro {
+      held = held.on_arrival(brought)
+    } else if jumps.program_number(line) is not none and at != first_program {
+      held = held.on_arrival(brought.during(block))
+    }
   }
 
-  program.steps.push(Step { kind: :end, line: lines.size, values: held })
+  program.steps.push(Step { kind: :end, line: lines.size, values: held.values })
   program
 }
 
-// Adds a line's steps, and returns the values that it leaves in force.
-fn Program.run(edit self, held: Values, block: Block, line: Int) -> Values {
+fn may_move(block: Block) -> Bool {
+  block.leaves
+    or block.relocates
+    or axes.any(axis => block.values.get(axis) is not none or block.shifted.has(axis))
+}
+
+// Adds a line's steps, and returns what it leaves in force.
+fn Program.run(edit self, held: Held, block: Block, line: Int) -> Held {
   for slot in Slot.all {
     if block.values.get(slot) is not none {
       @mentions[Int(slot)].push(Mention { line, first_step: @steps.size })
@@ -62,12 +88,12 @@ fn Program.run(edit self, held: Values, block: Block, line: Int) -> Values {
 }
 
 // A tool change is a step of its own, so "T2 X1" is the same on one line as on two.
-pub data Outcome { tool_change: Step?, step: Step?, held: Values }
+pub data Outcome { tool_change: Step?, step: Step?, held: Held }
 
-pub fn follow(held: Values, block: Block, line: Int) -> Outcome {
+pub fn follow(held: Held, block: Block, line: Int) -> Outcome {
   values = values_during(held, block)
   is_move = axes.any(axis => moves_along(held, block, axis))
-  once = block.once + distances(held, block) + pitch_words(values)
+  once = block.once + distances(held, block) + pitch_words(held, block)
   Outcome {
     tool_change: if changes(held, block, :tool) {
       tool_step(block.values.get(:tool), line)
@@ -79,7 +105,7 @@ pub fn follow(held: Values, block: Block, line: Int) -> Outcome {
     } else {
       none
     },
-    held: values_after(values, block),
+    held: held_after(held, values, block),
   }
 }
 
@@ -99,13 +125,15 @@ fn line_step(is_move: Bool, values: Values, once: [Text], line: Int) -> Step {
 
 // A position that differs from the one in force is always in the line's step.
 pub proof fn a_new_position_is_seen(
-  held: Values,
+  held: Held,
   block: Block,
   axis: Slot,
   target: Frozen<Text>,
   line: Int,
 ) {
-  require axis.aspect is :position and block.values.get(axis) == target and held.get(axis) != target
+  require axis.aspect is :position
+    and block.values.get(axis) == target
+    and held.values.get(axis) != target
 
   claim follow(held, block, line).step is some(step)
     and (step.values.get(axis) == target or step.once.has(target.value))
@@ -117,26 +145,26 @@ pub proof fn a_new_position_is_seen(
 }
 
 // So is every word that counts once, and a new tool always makes a step.
-pub proof fn other_words_are_seen(held: Values, block: Block, line: Int) {
+pub proof fn other_words_are_seen(held: Held, block: Block, line: Int) {
   claim every word in block.once {
     follow(held, block, line).step is some(step) and step.once.has(word)
   }
 
-  claim if block.values.get(:tool) is some(tool) and held.get(:tool) != tool {
+  claim if block.values.get(:tool) is some(tool) and held.values.get(:tool) != tool {
     follow(held, block, line).tool_change is some(step) and step.values.get(:tool) == tool
   }
 }
 
 // A line does the same with or without a tool, feed or speed that's in force. So it does with a
-// position, on an absolute move outside a cycle whose axis is still measured in the same way.
+// position, on an absolute move outside a cycle and G66, if its axis is measured in the same way.
 pub proof fn a_value_in_force_can_be_left_out(
-  held: Values,
+  held: Held,
   full: Block,
   short: Block,
   slot: Slot,
   line: Int,
 ) {
-  require slot.aspect is not :mode and full.values.get(slot) == held.get(slot)
+  require slot.aspect is not :mode and full.values.get(slot) == held.values.get(slot)
   require short.values.get(slot) is none
   require every other: Slot {
     other == slot or short.values.get(other) == full.values.get(other)
@@ -144,13 +172,10 @@ pub proof fn a_value_in_force_can_be_left_out(
 
   require short == Block { ..full, values: short.values }
   require if slot.aspect is :position {
-    not held.holds(:distance, "G91")
-      and not full.values.holds(:distance, "G91")
-      and held.get(:cycle) is none
-      and full.values.get(:cycle) is none
+    held.maybe.during(full) == Modes {}
       and not full.shifted.has(slot)
       and every frame in [Slot.units, :work_offset] {
-        full.values.get(frame) is none or full.values.get(frame) == held.get(frame)
+        full.values.get(frame) is none or full.values.get(frame) == held.values.get(frame)
       }
   }
 
@@ -172,47 +197,48 @@ pub proof fn a_value_in_force_can_be_left_out(
 const axes: [Slot; 6] = [:x, :y, :z, :a, :b, :c]
 
 // The value that a line gives a slot, or else the one that the slot had.
-fn setting(held: Values, block: Block, slot: Slot) -> Frozen<Text>? {
+fn setting(held: Held, block: Block, slot: Slot) -> Frozen<Text>? {
   if block.values.get(slot) is some(word) { return word }
-  if slot is :cycle and block.ends_cycle { none } else { held.get(slot) }
+  if slot is :cycle and block.ends_cycle { none } else { held.values.get(slot) }
 }
 
-fn changes(held: Values, block: Block, slot: Slot) -> Bool {
-  setting(held, block, slot) != held.get(slot)
+fn changes(held: Held, block: Block, slot: Slot) -> Bool {
+  setting(held, block, slot) != held.values.get(slot)
 }
 
 // Under G91 a position is a distance, so repeating it moves the tool again.
-fn is_incremental(held: Values, block: Block) -> Bool {
-  setting(held, block, :distance) is some(word) and word.value == "G91"
-}
+fn is_incremental(held: Held, block: Block) -> Bool { held.maybe.during(block).incremental }
 
 // Where an axis is known to be as a line begins to move. The same number is another place in other
 // units or under another offset, and a cycle doesn't leave the tool where it says.
-fn known_position(held: Values, block: Block, axis: Slot) -> Frozen<Text>? {
+fn known_position(held: Held, block: Block, axis: Slot) -> Frozen<Text>? {
   is_lost = changes(held, block, :units)
     or changes(held, block, :work_offset)
     or changes(held, block, :cycle)
+    or (held.maybe.cycle and not held.maybe.during(block).cycle)
     or block.shifted.has(axis)
-  if is_lost { none } else { held.get(axis) }
+  if is_lost { none } else { held.values.get(axis) }
 }
 
-fn moves_along(held: Values, block: Block, axis: Slot) -> Bool {
+fn moves_along(held: Held, block: Block, axis: Slot) -> Bool {
   target = block.values.get(axis)
   if target is none { return false }
 
-  // A cycle drills or cuts again at each position that it's given, even the same one.
-  is_incremental(held, block)
-    or setting(held, block, :cycle) is not none
+  // A cycle or G66 drills or cuts again at each position that it's given, even the same one.
+  maybe = held.maybe.during(block)
+  maybe.incremental
+    or maybe.cycle
+    or maybe.modal_call
     or target != known_position(held, block, axis)
 }
 
-fn value_during(held: Values, block: Block, slot: Slot) -> Frozen<Text>? {
+fn value_during(held: Held, block: Block, slot: Slot) -> Frozen<Text>? {
   if slot.aspect is not :position { return setting(held, block, slot) }
   target = block.values.get(slot) else return known_position(held, block, slot)
   if is_incremental(held, block) { none } else { target }
 }
 
-fn values_during(held: Values, block: Block) -> Values {
+fn values_during(held: Held, block: Block) -> Values {
   claim every slot: Slot { result.get(slot) == value_during(held, block, slot) }
 
   var values = Values {}
@@ -221,7 +247,7 @@ fn values_during(held: Values, block: Block) -> Values {
 }
 
 // An incremental move's positions count once.
-fn distances(held: Values, block: Block) -> List<Text> {
+fn distances(held: Held, block: Block) -> List<Text> {
   var found = List<Text>()
   if not is_incremental(held, block) { return found }
   for axis in axes {
@@ -231,28 +257,24 @@ fn distances(held: Values, block: Block) -> List<Text> {
   found
 }
 
-const threading_cycles: [Str] = ["G32", "G33", "G34", "G74", "G76", "G84", "G92"]
-
 // A thread's pitch comes from the feed and the spindle's speed, so there they're part of the shape.
-fn pitch_words(values: Values) -> List<Text> {
-  is_threading = values.get(:cycle) is some(cycle) and threading_cycles.has(cycle.value)
-  if not is_threading { return [] }
-  [Slot.feed, :spindle].filter_map(slot => values.get(slot).map(speed => speed.value))
+fn pitch_words(held: Held, block: Block) -> List<Text> {
+  if not held.maybe.during(block).threading { return [] }
+  [Slot.feed, :spindle].filter_map(slot => setting(held, block, slot).map(speed => speed.value))
 }
 
-fn values_after(during: Values, block: Block) -> Values {
-  var values = copy during
+fn held_after(held: Held, during: Values, block: Block) -> Held {
+  var after = Held { values: during, maybe: held.maybe.during(block) }
   if block.relocates or block.leaves {
-    for axis in axes { values.set(axis, none) }
+    for axis in axes { after.values.set(axis, none) }
   }
 
   if block.leaves {
     for slot in Slot.all {
-      // These two only make the comparison stricter, so it's safer to keep them.
       is_kept = slot is :cycle or (slot is :distance and during.holds(slot, "G91"))
-      if not is_kept { values.set(slot, none) }
+      if not is_kept { after.values.set(slot, none) }
     }
   }
 
-  values
+  after
 }

@@ -33,9 +33,9 @@ test "a position isn't in force once something else may have moved the tool" {
   expect steps_of("G54 X1, G55, Z1") == "X1 G54, Z1 G55"
 }
 
-test "no value is in force after a subprogram, but G91 is assumed to be" {
+test "no value is in force after a subprogram, but its positions may be distances" {
   expect steps_of("G90 X1 F5, M98 P1, Z1") == "X1 F5 G90, X1 F5 G90 M98 P1, Z1"
-  expect steps_of("G91, M98 P1, Z1") == "G91 M98 P1, G91 Z1"
+  expect steps_of("G91, M98 P1, Z1, Z1") == "G91 M98 P1, Z1, Z1"
 }
 
 test "the last step has the values that no move used" {

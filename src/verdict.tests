@@ -119,6 +119,9 @@ test "a repeated position is a cut if G91, a cycle or G66 may have come from ano
     "G91|WHILE [#1 LT 3] DO 1|G90|END 1|X1<|X1>",
     "X1|<X1|>G91|M99",
     "X1|<X1|>IF [#1 EQ 1] GOTO 5|M30|N5 G91|M99",
+    "X1|<X1|>WHILE [#1 LT 3] DO 1|M30|END 1|G91|M99",
+    "X1|<X1|>GOTO 5|M30|O2|N5 G91|M99",
+    "X1|<X1|>M98 P2|M30|N5 M99|O2|G91|M99 P5",
     "O1|X1|<X1|>M30|O2|G91|M98 P1",
     "M98 P2|X1 Y1|X2< Y1>|G91 G28 Z0",
     "M98 P2|/G90|X1|<X1|>G91 G28 Z0",
@@ -132,6 +135,13 @@ test "G91 and a cycle can't be left out where other lines may have ended them" {
   expect judge_without("G81 Z-1 R1|M98 P2|<G81 >X1|M30|O2|G80|M99") == :shape
 }
 
+test "an F in a subprogram is a pitch only if a tapping cycle can reach it" {
+  during = "G84 Z-1 R1 F50|M98 P2|G80|M30|O2|X1 F70|M99"
+  after = "G84 Z-1 R1 F50|G80|M98 P2|M30|O2|X1 F70|M99"
+  expect judge_bars(during, during.replace("F70", "F80")) == :shape
+  expect judge_bars(after, after.replace("F70", "F80")) == :speed
+}
+
 test "a repeated position is still no cut where none of those can be on" {
   program = each(
     "%|O1|G1 X1 Y1|X2< Y1>|G91 G28 Z0|M30|%",
@@ -140,6 +150,7 @@ test "a repeated position is still no cut where none of those can be on" {
     "M98 P2|X1|<X1|>(G91 G81)",
     "G91|M98 P2|M30|O2 G90|X1|<X1|>M99",
     "X1|<X1|>M97 P5|M30|N5 G91 X1|M99",
+    "X1|<X1|>GOTO 5|N5 M98 P2|M30|O2|N5 G91 X1|M99",
     "G81 Z-1 R1|M98 P2|M30|O2|X1 Y1|X2< Y1>|M99",
     "G81 Z-1 R1|M98 P2|M30|O2|G80|X1|<X1|>M99",
     "G81 Z-1 R1|M98 P2|M30|O2|G0 X1|<X1|>M99",

@@ -4,10 +4,24 @@
 // and the same exact decimal. No number is ever converted, so nothing is rounded.
 
 const number_chars = ascii_set("0123456789.+- \t")
+const non_letters = ascii_set_where(byte => not byte.is_letter())
 
 // `label` is the line number, such as N10. If a line has anything but words, as a macro does, it
 // isn't readable, and `words` has those other pieces too, in the order that they were written.
 pub data Line { label: Text?, words: List<Text>, is_readable: Bool }
+
+// Whether the piece at this position is a letter of a name, as the G of GOTO is.
+pub fn Line.is_in_name(self, at: Int) -> Bool {
+  is_lone_letter(@words[at])
+    and ((at > 0 and is_lone_letter(@words[at - 1]))
+      or (@words.get(at + 1) is some(next) and next[0].is_letter()))
+}
+
+fn is_lone_letter(piece: Str) -> Bool { piece.size == 1 and piece[0].is_letter() }
+
+pub fn Line.has_name(self, name: Str) -> Bool {
+  not @is_readable and @words.join("").upper_ascii().split_in(non_letters).has(name)
+}
 
 // Splits a file at each LF, CR LF or lone CR, since controls differ in which they write.
 pub fn split_lines(file: [u8]) -> List<[u8]> {

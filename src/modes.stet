@@ -1,0 +1,52 @@
+// Tracks the modes that make a repeated position a cut, or a speed a pitch. A file can't always
+// settle whether one is on, so each counts for as long as it may be.
+import ./blocks { Block }
+import ./jumps
+import ./words { Line }
+
+pub data Modes {
+  incremental: Bool = false,  // G91
+  cycle: Bool = false,
+  threading: Bool = false,
+  modal_call: Bool = false,  // G66, which calls a macro after each move
+}
+
+pub fn Modes.union(self, other: Modes) -> Modes {
+  Modes {
+    incremental: @incremental or other.incremental,
+    cycle: @cycle or other.cycle,
+    threading: @threading or other.threading,
+    modal_call: @modal_call or other.modal_call,
+  }
+}
+
+const threading_cycles: [Str] = ["G32", "G33", "G34", "G74", "G76", "G84", "G92"]
+
+// A line's own words take effect before it moves.
+pub fn Modes.during(self, block: Block) -> Modes {
+  var modes = self
+  if block.values.get(:distance) is some(word) { modes.incremental = word.value != "G90" }
+  if block.values.get(:cycle) is some(word) {
+    modes.cycle = true
+    modes.threading = threading_cycles.has(word.value)
+  } else if block.ends_cycle {
+    modes.cycle = false
+    modes.threading = false
+  }
+
+  if block.modal_call is some(is_on) { modes.modal_call = is_on }
+  modes
+}
+
+// The modes that may be on when control arrives from elsewhere in the file. G91 and a cycle count
+// if the file has them anywhere. Threading and G66 count if they're on at a call, jump or return.
+pub fn on_arrival(lines: [Line]) -> Modes {
+  var here = Modes {}, found = Modes {}
+  for line in lines {
+    here = here.during(blocks.block_of(line))
+    anywhere = Modes { incremental: here.incremental, cycle: here.cycle }
+    found = found.union(if jumps.may_go_elsewhere(line) { here } else { anywhere })
+  }
+
+  found
+}

@@ -162,6 +162,50 @@ test "a repeated position is still no cut where none of those can be on" {
   expect judge_without(program) == :cosmetic
 }
 
+test "zeros, blanks and comments don't quarantine a macro line or a skippable one" {
+  approved = "#1 = 0.25 (DEPTH)|/M8 (COOLANT)|G1 Z[#1 + 0.1]"
+  returned = "#1=.250(DEPTH OF CUT)|/M08(OIL)|G1Z[#1+0.10]"
+  expect judge_bars(approved, returned) == :cosmetic
+  expect judge_bars(approved, returned.replace(".250", ".251")) == :shape
+  expect judge_bars(approved, returned.replace("+", "-")) == :shape
+}
+
+test judge_bars {
+  "#1=0.25|G1 Z#1", "#1=0.250|G1 Z#1"                    => :cosmetic
+  "#1 = 0.25", "#1=0.25"                                 => :cosmetic
+  "#1=5 (DEPTH)", "#1=5(DEPTH)"                          => :cosmetic
+  "#1=+5", "#01=5."                                      => :cosmetic
+  "G1 X - 1", "G1X-1"                                    => :cosmetic
+  "CYCLE81 (2, 0, 1.0, - 5) (a)", "CYCLE81(2,0,1,-5)(b)" => :cosmetic
+  "IF [#1 GT +1] GOTO 05 (a)", "IF[#1GT1]GOTO5(b)"       => :cosmetic
+  "IF [#1 EQ 1] THEN M99 (a)", "IF[#1EQ1]THENM99(b)"     => :cosmetic
+  "#1=#2 AND 3 (a)", "#1=#2AND3(b)"                      => :cosmetic
+  "N5 /(a) M8", "/N6 (b) M8"                             => :cosmetic
+  "% (a)", "%(b)"                                        => :cosmetic
+  "Z (a) [(b) #1]", "Z[#1]"                              => :cosmetic
+
+  "CYCLE81 (2,0,1,-5)", "CYCLE81 (2,0,1,-6)"             => :shape
+  "POCKET_1 (2)", "POCKET_1 (3)"                         => :shape
+  "BLEND1 (2)", "BLEND1 (3)"                             => :shape
+  "X=COS(30)", "X=COS(45)"                               => :shape
+  "X = ((1+2) / (3))", "X = ((1+2) / (4))"               => :shape
+  "X (#1) - 2", "X (#2) - 2"                             => :shape
+  "X[(1+2)*3]", "X[(1+4)*3]"                             => :shape
+  "X=FIX(1;2)", "X=FIX(1;3)"                             => :shape
+  "X=DEPTH + 1", "X=DEPTH1"                              => :shape
+  "GOTO (#1)", "GOTO (#2)"                               => :shape
+  "#1=#2+1", "#1=#21"                                    => :shape
+  "#1=#2-0", "#1=#20"                                    => :shape
+  "#1=10", "#1=1"                                        => :shape
+  "#10=1", "#1=1"                                        => :shape
+  "#1=1 0", "#1=10"                                      => :shape
+  "#1=1(a)0", "#1=10"                                    => :shape
+  "#1=1. 5", "#1=1.5"                                    => :shape
+  "#1=1.0.5", "#1=1.5"                                   => :shape
+  "#1=5 (open", "#1=5 (opened"                           => :shape
+  "/X1 F80", "/X1 F90"                                   => :shape
+}
+
 // A model of the spec's own words, which works on whole microns and never sees any text.
 type Letter = x | y | z | t | f | s
 type Microns = Int where 999 <= it <= 1001

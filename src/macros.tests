@@ -1,0 +1,81 @@
+// Draws lines that have more than plain words, and spells each in many ways. Two lines have to be
+// judged by what they say, however they're spelled.
+import random { Rng }
+import ./verdict
+
+// Blanks separate the tokens. Each n is a number and each o an operator, and a comment may stand
+// wherever there's a tilde.
+const forms: [Str] = [
+  "~ # n ~ = n ~",
+  "# n = - n ~ o # n ~",
+  "# n = # n MOD n ~",
+  "# n = n ~ n",
+  "G 1 ~ Z [ # n ~ o n ~ ] ~ F n ~",
+  "X - n ~ Y - # n ~",
+  "X = COS ( n ) ~ o ( n o ( n ) ) ~",
+  "CYCLE81 ( n , n , - n ) ~",
+  "IF [ # n EQ n ~ ] ~ GOTO n ~",
+  "IF [ # n LT - n ] THEN # n = n ~",
+  "WHILE [ # n GT n ] DO n ~",
+  "END n ~",
+  "~ / ~ M n ~",
+  "/ X - n ~ Y n ~",
+  "/ ~ # n = n ~",
+  "G 65 P n ~ A n ~",
+]
+
+// Each row has ways to spell one number.
+const numbers: [Str] = [
+  "0 00 0. .0 0.00",
+  "1 01 1. 1.0",
+  "10 010 10. 10.00",
+  "0.1 .1 .10 00.100",
+  "1.01 01.010",
+]
+
+const operators: [Str] = ["+", "-", "*", "/"]
+
+// A token is given as the ways to spell it.
+fn draw_token(edit rng: Rng, symbol: Str) -> Text {
+  match symbol {
+    "n" => pick(edit rng, numbers)
+    "o" => pick(edit rng, operators)
+    else => symbol
+  }
+}
+
+fn pick(edit rng: Rng, choices: [Str]) -> Text { choices[rng.below(choices.size)] }
+
+fn spelled(edit rng: Rng, tokens: [Text]) -> Text {
+  var line = "", is_after_number = false
+  for token in tokens {
+    line.add(pick(edit rng, ["", "", " ", " \t"]))
+    if token == "~" {
+      line.add(pick(edit rng, ["", "(DEPTH)", "(1; X2)", "(A) (+3)", "()"]))
+      continue
+    }
+
+    if is_after_number and numbers.has(token) { line.add(" ") }
+    is_after_number = numbers.has(token)
+    line.add(pick(edit rng, token.words().list()))
+  }
+
+  line + pick(edit rng, ["", " ", ";(note"])
+}
+
+test "no spelling quarantines a line, and any other number or operator does" (seed: u32) {
+  var rng = random.new(seed)
+  for form in forms {
+    symbols = form.words().list()
+    tokens = symbols.map(symbol => draw_token(edit rng, symbol))
+    for at, symbol in symbols {
+      var edited = copy tokens
+      edited[at] = draw_token(edit rng, symbol)
+      (one, other) = (spelled(edit rng, tokens), spelled(edit rng, edited))
+      judged = verdict.of_files(one, other)
+      is_right = if edited == tokens { judged is :identical | :cosmetic } else { judged is :shape }
+      if not is_right { Log.line("{one} against {other} is {judged}") }
+      expect is_right
+    }
+  }
+}

@@ -6,6 +6,9 @@
   start as a jump's target, since rule 8 would otherwise be broken.
 - **Is each move under G66 a call?** We say so if the file has an M99, and so may hold the macro.
   Otherwise only the G66 line is, and values stay in force from one move to the next.
+- **Are parentheses a comment just after `[`, or after a letter with no number?** Only if a number,
+  `#` or `[` comes next, as in `Z(DEPTH)#1`. In `X(#1)` or `X[(1+2)*3]` they hold a position, and
+  ignoring them would break rule 2.
 
 ## Rules that must always hold
 1. A file comes back byte for byte as it was uploaded, and is never changed or deleted.
@@ -38,9 +41,12 @@
   a G code that homes the machine or that we don't know. U, V, W, H, G43, G44 and G49 affect one axis.
 - No value is in force after an O word or G50, and no position after G67.
 - A line that has anything but words, such as a macro, `%`, a leading `/` or an unclosed comment, is
-  compared whole, and no value is in force after it. Parentheses with no blank before them are part
-  of such a line. The same goes, apart from the parentheses, for G10, G65, G66 and a word of over 256
-  characters.
+  compared whole, and no value is in force after it. The same goes for G10, G65, G66 and a word of
+  over 256 characters.
+- On a line that has anything but words, numbers are exact decimals too, and a blank matters only
+  between two numbers. Parentheses are part of the line after an operator or a name, such as COS or
+  CYCLE81, with or without a blank. Elsewhere they're a comment, also after GOTO, DO or END and its
+  number. Any other edit to the line is a shape change.
 - A line number is an N word at the start of a line. It counts if a GOTO, M97 to M99 or G70 to G73
   refers to it.
 - While threading or tapping, F and S set the pitch, so changing them is a shape change.

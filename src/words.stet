@@ -2,8 +2,10 @@
 //
 // Each word is given one spelling, so that two words are equal just when they have the same letter
 // and the same exact decimal. No number is ever converted, so nothing is rounded.
+import ./comments
 
 const number_chars = ascii_set("0123456789.+- \t")
+const digits_and_point = ascii_set("0123456789.")
 const non_letters = ascii_set_where(byte => not byte.is_letter())
 
 // `label` is the line number, such as N10. If a line has anything but words, as a macro does, it
@@ -37,52 +39,26 @@ pub fn split_lines(file: [u8]) -> List<[u8]> {
 }
 
 pub fn read_line(line: [u8]) -> Line {
-  plain = read_code(without_comments(line, keeps_attached: false))
+  plain = read_code(comments.removed(line, is_macro: false))
   if plain.is_readable { return plain }
 
   // In a line such as X=SIN(30), the parentheses may not be a comment.
-  read_code(without_comments(line, keeps_attached: true))
-}
-
-// Removes what's in parentheses or after a semicolon. A parenthesis that isn't closed is kept, and
-// with `keeps_attached`, so is one that has no blank before it.
-fn without_comments(line: [u8], keeps_attached: Bool) -> List<u8> {
-  var code = List<u8>(), at = 0
-  while at < line.size and line[at] != ';' {
-    if line[at] != '(' {
-      code.push(line[at])
-      at += 1
-      continue
-    }
-
-    length = line[at..].find(')') else {
-      code.extend(line[at..])
-      break
-    }
-
-    is_attached = code.last() is some(before) and not before.is_space()
-    if keeps_attached and is_attached {
-      code.extend(line[at..at + length + 1])
-    } else {
-      code.push(' ')
-    }
-
-    at += length + 1
-  }
-
-  code
+  read_code(comments.removed(line, is_macro: true))
 }
 
 // Each piece is one character and whatever follows it that could be part of a number. So "X1 0" and
 // "X1.0.5" are each one piece, which isn't a word.
 fn read_code(code: [u8]) -> Line {
-  var line = Line { label: none, words: [], is_readable: true }, rest = code.trim()
+  var line = Line { label: none, words: [], is_readable: true }, rest = code.trim_start()
   while not rest.is_empty() {
     end = rest.skip(1, number_chars)
     piece = rest[..end].trim()
+
+    // The plus of DEPTH+1 is an operator, and mustn't be dropped as a word's is.
+    is_sum = piece.has('+') and comments.ends_in_name(code[..code.size - rest.size + 1])
     rest = rest[end..].trim_start()
-    word = read_word(piece) else {
-      line.words.push(escaped(piece))
+    word = (if is_sum { none } else { read_word(piece) }) else {
+      line.words.push(respelled(piece))
       line.is_readable = false
       continue
     }
@@ -127,11 +103,33 @@ fn shortest_decimal(written: Str) -> Text? {
 
 fn is_digits(text: Str) -> Bool { text.bytes.all(byte => byte.is_digit()) }
 
-// Turns any bytes into text, without making two different pieces equal.
-fn escaped(piece: [u8]) -> Text {
-  var text = ""
-  for byte in piece {
-    if byte is ' '..='~' and byte != '\\' { text.push(byte) } else { text.add("\\x{byte.hex(2)}") }
+// After one of these, a sign belongs to the number. Elsewhere it may be an operator.
+const before_signs = ascii_set("=[(,*/")
+
+// Gives a piece that isn't a word one spelling, with each number at its shortest, and a blank only
+// between two numbers. Other bytes are escaped, so that different pieces stay different.
+fn respelled(piece: [u8]) -> Text {
+  var text = "", at = 0, is_after_number = false
+  while at < piece.size {
+    byte = piece[at]
+    has_sign = byte is '+' | '-' and text.size == 1 and before_signs.has(text[0])
+    end = piece.skip(if has_sign { at + 1 } else { at }, digits_and_point)
+    if end > at {
+      if is_after_number { text.push(' ') }
+      number = piece[at..end].utf8() else panic("a number is ASCII")
+      text.add(shortest_decimal(number) else number)
+      is_after_number = true
+    } else if not byte.is_space() {
+      if byte is ' '..='~' and byte != '\\' {
+        text.push(byte)
+      } else {
+        text.add("\\x{byte.hex(2)}")
+      }
+
+      is_after_number = false
+    }
+
+    at = max(end, at + 1)
   }
 
   text

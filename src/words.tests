@@ -19,7 +19,7 @@ test "a line that has anything but words isn't readable" {
   expect not read_line(line).is_readable
 }
 
-test "in an unreadable line, only parentheses that stand apart are a comment" {
+test "in an unreadable line, parentheses are a comment unless they follow an operator or a name" {
   expect read_line("#1=5 (old)") == read_line("#1=5 (new)")
   expect read_line("X=COS(30)") != read_line("X=COS(45)")
 }

@@ -1,0 +1,72 @@
+// Tells a line's comments from its code.
+
+// Returns a line without what's in parentheses or after a semicolon. A parenthesis that isn't
+// closed is kept. A macro line also keeps those that are part of it, and loses blanks after a sign.
+pub fn removed(line: [u8], is_macro: Bool) -> List<u8> {
+  var code = List<u8>(), at = 0, depth = 0, last_comment = 0
+  while at < line.size and (line[at] != ';' or depth > 0) {
+    byte = line[at]
+    if byte == '(' and not (is_macro and opens_code(code, last_comment, line[at + 1..])) {
+      length = line[at..].find(')') else {
+        code.extend(line[at..])
+        break
+      }
+
+      code.push(' ')
+      last_comment = code.size
+      at += length + 1
+      continue
+    }
+
+    if byte == '(' { depth += 1 }
+    if byte == ')' and depth > 0 { depth -= 1 }
+    is_spare = is_macro and byte.is_space() and code.last() is some('+' | '-')
+    if not is_spare { code.push(byte) }
+    at += 1
+  }
+
+  code
+}
+
+const operators = ascii_set("=+-*/#,(<>^&|!")
+const parentheses = ascii_set("()")
+const operand_starts = ascii_set("0123456789.#[")
+const label_chars = ascii_set("Nn0123456789. \t")
+
+// Whether a parenthesis between `code` and `rest` is part of a macro line. It only looks back as
+// far as the last comment, so that a line of many comments is quick to read.
+fn opens_code(code: [u8], last_comment: Int, rest: [u8]) -> Bool {
+  before = code[last_comment..].trim_end()
+  last = before.last() else return false
+
+  // A slash with only a line number before it marks a line that may be skipped.
+  if last == '/' {
+    return not code[..last_comment + before.size - 1].trim_end_chars(label_chars).is_empty()
+  }
+
+  if operators.has(last) or ends_in_name(before) { return true }
+  if last != '[' and not last.is_letter() { return false }
+
+  // A value has to come next. It's in the parentheses, as in X(#1), unless it follows them.
+  end = rest.find_in(parentheses) else return true
+  rest[end] == '('
+    or not (rest[end + 1..].trim_start().first() is some(next) and operand_starts.has(next))
+}
+
+const number_chars = ascii_set("0123456789. \t")
+const name_chars = ascii_set_where(byte => byte.is_letter() or byte.is_digit() or byte == '_')
+
+// These are followed by a number that isn't part of a name. TO is for GO TO.
+const keywords: [Str] = [
+  "GOTO", "TO", "DO", "END", "EQ", "NE", "GT", "GE", "LT", "LE", "AND", "OR", "XOR", "MOD",
+]
+
+// Whether code ends in a name, such as COS or CYCLE81, and not in a word or a keyword, as G1X2 and
+// GOTO5 do. A control that drops blanks joins THEN to what follows it.
+pub fn ends_in_name(code: [u8]) -> Bool {
+  stem = code.trim_end_chars(number_chars)
+  stem[stem.trim_end_chars(name_chars).size..].upper_ascii().split_in(number_chars).any(letters => {
+    name = letters.strip_prefix("THEN") else letters
+    name.size > 1 and not keywords.any(keyword => keyword.bytes == name)
+  })
+}

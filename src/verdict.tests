@@ -206,6 +206,71 @@ test judge_bars {
   "/X1 F80", "/X1 F90"                                   => :shape
 }
 
+test "a value stays in force past a skippable line, a variable or G43's H" {
+  program = each(
+    "G1 X1 F80|/M8|<G1 F80 >X2",
+    "G1 X1 F80|#1=2|<G1 F80 >X2",
+    "G0 X1 C0|G43 H1 Z5|X2< C0>",
+    "C0|H1 G44 Z5<|C0>",
+    "X1|/X1<|X1>",
+    "X1 Y1|/X2|X3< Y1>",
+    "G1 X1|/G28|<G1 >X2",
+    "X1|N5 #0999 = [#5221 + sqrt[2]] MOD 3 (note)<|X1>",
+    "X1|/#1=COS(30)<|X1>",
+    "/M30|X1|<X1|>G91",
+  )
+  expect judge_without(program) == :cosmetic
+}
+
+test "a value isn't in force if it depends on whether a line is skipped" {
+  program = each(
+    "X1|/X2<|X2>",
+    "X1|/X2<|X1>",
+    "/G91|<G91 >X1",
+    "/G81 Z#1|<G81 >X1",
+    "G91|/G90|X1<|X1>",
+    "G81|/G80|X1<|X1>",
+    "G66 P1|/G67|X1<|X1>",
+    "G1|/G81|<G1 >X1",
+    "M98 P1|<G90|>/G91|X1",
+    "G90|/M98 P1|X1|<X1|>G91",
+    "/2 N1 X1|X1|<X1|>G91|GOTO 1",
+  )
+  expect judge_without(program) == :shape
+}
+
+test "no position is in force after other lines that can't be followed" {
+  line = each(
+    "/G28",
+    "#5221=3",
+    "#0=1",
+    "#1000=1",
+    "#[#1]=2",
+    "#1.5=2",
+    "#1=2 X#1",
+    "#1=2 G28",
+    "#1=2 #5221=3",
+    "#1=2 GOTO 5",
+    "#1=PROBE(2)",
+    "#1=2 (3",
+    "#1=",
+    "IF [#1 EQ 1] THEN #2=3",
+    "/Y#1",
+    "/G65 P1",
+    "/2 M8",
+  )
+  expect judge_without("X1|{line}<|X1>") == :shape
+  expect judge_without("C0|H90<|C0>") == :shape
+}
+
+test "a thread's pitch may be set before a variable or a skippable line" {
+  expect judge_bars("F50|#1=2|G84 Z-1 R1", "F60|#1=2|G84 Z-1 R1") == :shape
+  expect judge_bars("S500 M3|/M8|G84 Z-1 R1 F125", "S600 M3|/M8|G84 Z-1 R1 F125") == :shape
+  expect judge_bars("F50|/F70|G84 Z-1 R1", "F60|/F70|G84 Z-1 R1") == :shape
+  expect judge_bars("F50|/G84 Z-1 R1", "F60|/G84 Z-1 R1") == :shape
+  expect judge_without("F50|/F70|G84 Z-1 R1< F50>") == :shape
+}
+
 // A model of the spec's own words, which works on whole microns and never sees any text.
 type Letter = x | y | z | t | f | s
 type Microns = Int where 999 <= it <= 1001

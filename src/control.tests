@@ -8,23 +8,28 @@ type Code = List<Text>
 
 type Control {
   choices: Rng,  // decides each condition
+  skips: Int,    // a bit for each skippable line that's reached, set to skip it
   next: Int = 0,
   callers: List<Int> = [],
   turns: Int = 0,
-  place: [Int; 2] = [100, 100],
+  place: [Int; 3] = [100; 3],
   is_incremental: Bool = false,
   motion: Text = "",
   cycle: Text = "",
   calls_after_moves: Bool = false,
   macro_depth: Int? = none,  // how many callers were waiting when G66's macro was called
+  feed: Text = "",
   cuts: List<Text> = [],
+  feeds: List<Text> = [],  // at each line that has a position
+  pitches: List<Text> = [],
 }
 
-fn run(program: [Code], seed: Int) -> Control {
-  var control = Control { choices: random.new(seed) }
+fn run(program: [Code], way: Int) -> Control {
+  var control = Control { choices: random.new(way), skips: way }
   while control.next < program.size and control.turns < 12 {
     line = program[control.next]
     control.next += 1
+    if line.has("/") and control.skips_line() { continue }
     for word in line { control.set_mode(word) }
     has_moved = control.move(line)
     for word in line { control.steer(program, word) }
@@ -38,6 +43,12 @@ fn run(program: [Code], seed: Int) -> Control {
   control
 }
 
+fn Control.skips_line(edit self) -> Bool {
+  is_skipped = @skips % 2 == 1
+  @skips /= 2
+  is_skipped
+}
+
 fn Control.set_mode(edit self, word: Str) {
   match word {
     "G0" | "G1" => {
@@ -48,6 +59,7 @@ fn Control.set_mode(edit self, word: Str) {
     "G81" | "G84" => @cycle = word
     "G90" | "G91" => @is_incremental = word == "G91"
     "G66 P3" | "G67" => @calls_after_moves = word != "G67"
+    "F1" | "F2" => @feed = word
     else => {}
   }
 }
@@ -57,18 +69,20 @@ fn Control.move(edit self, line: Code) -> Bool {
   from = copy @place
   var has_position = false
   for word in line {
-    axis = "XY".find(word[0]) else continue
+    axis = "XYC".find(word[0]) else continue
     number = word[1..].to_int() else panic("the model's positions are whole numbers")
     @place[axis] = if @is_incremental { @place[axis] + number } else { number }
     has_position = true
   }
 
   if has_position and not @cycle.is_empty() {
-    @cuts.push("{@cycle} {@place[0]} {@place[1]}")
+    @cuts.push("{@cycle} {@place}")
   } else if @place != from {
-    @cuts.push("{@motion} {@place[0]} {@place[1]}")
+    @cuts.push("{@motion} {@place}")
   }
 
+  if has_position { @feeds.push(@feed) }
+  if has_position and @cycle == "G84" { @pitches.push(@feed) }
   has_position
 }
 
@@ -179,6 +193,18 @@ const modes_and_jumps: [Str] = [
   "IF [#1 GT 0] GOTO 5",
   "WHILE [#1 LT 3] DO 1",
   "END 1",
+  "#1=2",
+  "/_X2",
+  "/_G90",
+  "/_G91",
+  "/_G1",
+  "/_G80",
+  "/_G81",
+  "/_G66 P3",
+  "/_G67",
+  "/_M98 P2",
+  "/_M30",
+  "/_M99",
 ]
 
 test "an edit that drops, adds or moves a cut is quarantined, however the lines run" (seed: u32) {
@@ -192,4 +218,40 @@ test "an edit that drops, adds or moves a cut is quarantined, however the lines 
       }
     }
   }
+}
+
+const values_and_asides: [Str] = [
+  "G1_F1_X1_C1", "G0_X2_C1", "F2_X1", "/_M8", "/_X2", "/_C1", "/_G1_F1", "/_G0", "/_F2", "#1=2",
+  "#999=[#1+2]", "G43_H1",
+]
+
+type Sample = Int where 0 <= it < values_and_asides.size
+
+// Three lines can be skipped in eight ways.
+fn runs(program: [Code]) -> List<Control> { List.filled_by(8, way => run(program, way)) }
+
+test "a value can be left out just if it's in force whichever lines are skipped" (
+  picks: [Sample; 3],
+) {
+  before = [code_of("G1_F1_X1_C1")] + picks.map(at => code_of(values_and_asides[at]))
+  short = before + [code_of("Y9")]
+  for word in ["G0", "G1", "F1", "F2", "X1", "X2", "C1"] {
+    full = before + [code_of("{word}_Y9")]
+    expected = if runs(full).map(it => it.cuts) != runs(short).map(it => it.cuts) {
+      Verdict.shape
+    } else if runs(full).map(it => it.feeds) != runs(short).map(it => it.feeds) {
+      :speed
+    } else {
+      :cosmetic
+    }
+
+    expect_verdict(full, short, expected)
+  }
+}
+
+test "a changed feed is a shape change just if it can reach a tap" (picks: [Sample; 3]) {
+  rest = picks.map(at => code_of(values_and_asides[at])) + [code_of("G84_Y9")]
+  (slow, fast) = ([code_of("F1_Y1")] + rest, [code_of("F2_Y1")] + rest)
+  has_same_pitch = runs(slow).map(it => it.pitches) == runs(fast).map(it => it.pitches)
+  expect_verdict(slow, fast, if has_same_pitch { :speed } else { :shape })
 }

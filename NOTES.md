@@ -1,6 +1,9 @@
 # Notes
 
 ## Open questions
+- **Should an F or S count as a pitch across a call, or a line that can't be followed?** The owner
+  asked for those lines to stay as they are. So changing the S of `S500`, `G0 X#1`, `G84 Z-1 F125` is
+  only a speed change, though it does change the thread.
 - **Can a file's first program start with G91 or a cycle on?** The owner's rule leaves that program
   out. But a file may go back there, by M99 in the main program or by calling it. We then treat its
   start as a jump's target, since rule 8 would otherwise be broken.
@@ -36,20 +39,25 @@
   - If the file has G91 anywhere, it counts as on until the next G90.
   - If the file has a cycle anywhere, one counts as on until G80 or G0 to G3.
   - G66 and threading count as on if they're on at any of the file's calls, jumps or returns.
-  - Only a line of plain words ends any of those.
+  - Only a line of plain words that can't be skipped ends any of those.
 - No position is in force after a change of units, work offset or cycle, after M0, M1 or M6, or after
   a G code that homes the machine or that we don't know. U, V, W, H, G43, G44 and G49 affect one axis.
+  An H on a line with G43 or G44 leaves C in force.
 - No value is in force after an O word or G50, and no position after G67.
 - A line that has anything but words, such as a macro, `%`, a leading `/` or an unclosed comment, is
   compared whole, and no value is in force after it. The same goes for G10, G65, G66 and a word of
-  over 256 characters.
+  over 256 characters. But two kinds, though they're compared whole, leave values in force:
+  - A line that only sets one variable numbered from 1 to 999, by arithmetic and the usual functions,
+    leaves them all.
+  - A line of plain words with a leading `/` leaves those that are the same whether it runs or not.
 - On a line that has anything but words, numbers are exact decimals too, and a blank matters only
   between two numbers. Parentheses are part of the line after an operator or a name, such as COS or
   CYCLE81, with or without a blank. Elsewhere they're a comment, also after GOTO, DO or END and its
   number. Any other edit to the line is a shape change.
 - A line number is an N word at the start of a line. It counts if a GOTO, M97 to M99 or G70 to G73
   refers to it.
-- While threading or tapping, F and S set the pitch, so changing them is a shape change.
+- While threading or tapping, F and S set the pitch, so changing them is a shape change. That goes
+  for one that only a skippable line has replaced too, which the lead is shown as `F50?`.
 - Speeds are compared at each move, at each unrecognized word and at the end of the file.
 
 ## The service

@@ -88,8 +88,8 @@ safe to retry. `GET /healthz` needs no sign-in. NOTES.md says how programs are r
 - Reading a file into steps: comments, line numbers, exact decimals, what each G and M code means,
   and carrying values from one line to the next. Numbers are checked against a decimal library, and
   whole verdicts against a model of the spec. Generated macro lines are spelled in many ways.
-- Which modes may be on after a call or a jump. Generated programs are run on a model of a control,
-  and every omission that changes its cuts has to be `shape`.
+- What's in force after a call, a jump, a variable or a skippable line. Generated programs are run on
+  a model of a control, and every omission that changes its cuts has to be `shape`.
 - That the routes store the bytes and verdict that they were given, make the check on a decision, and
   send the approved file, even with crashes, disk faults and races.
 - The list of changes that the lead reads. The verdict doesn't depend on it.

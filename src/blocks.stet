@@ -117,7 +117,7 @@ pub fn aspect_of(word: Str) -> Aspect {
   }
 }
 
-// What one line asks for.
+// What one line asks for, unless it's skipped.
 pub data Block {
   values: Values = Values {},
   once: List<Text> = [],  // words that count on this line only, and so are never left out
@@ -129,6 +129,7 @@ pub data Block {
 }
 
 pub fn block_of(line: Line) -> Block {
+  if only_sets_a_variable(line) { return Block { once: [line.words.join("")] } }
   var block = Block {}, is_opaque = not line.is_readable, dwells = false
   for at, word in line.words {
     if line.is_in_name(at) { continue }
@@ -161,7 +162,30 @@ pub fn block_of(line: Line) -> Block {
   if is_opaque { return opaque_block(line, block) }
   if block.values.get(:motion) is not none { block.ends_cycle = true }
   if dwells or block.relocates { block.unset_positions() }
+
+  // Here an H chooses the tool's length, and doesn't turn C.
+  if block.once.any(word => word is "G43" | "G44") { block.shifted.retain(axis => axis is not :c) }
   block
+}
+
+const arithmetic = ascii_set("0123456789. #+-*/,[]()")
+
+const functions: [Str] = [
+  "SIN", "COS", "TAN", "ASIN", "ACOS", "ATAN", "ATN", "SQRT", "SQR", "ABS", "BIN", "BCD", "ROUND",
+  "RND", "FIX", "FUP", "LN", "EXP", "POW", "ADP", "AND", "OR", "XOR", "MOD", "EQ", "NE", "GT", "GE",
+  "LT", "LE",
+]
+
+// The variables from 1 to 999 only hold numbers. Others may set an offset or a mode.
+fn only_sets_a_variable(line: Line) -> Bool {
+  if line.is_readable { return false }
+  code = line.words.join("").upper_ascii()
+  (variable, rest) = (code.trim_prefix("/").strip_prefix("#") else return false).cut('=')
+  value = rest else return false
+  variable.to_u64() is some(1..=999)
+    and not value.is_empty()
+    and value.count("(") == value.count(")")
+    and value.split_in(arithmetic).all(name => name.is_empty() or functions.has(name))
 }
 
 // If a line gives a slot two values, the last holds, and the first is still compared.

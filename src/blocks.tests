@@ -15,7 +15,8 @@ test sorted_out {
   "G999 X1 F5"               => "F5 G999 | G999 X1"
   "G65 P9000 F3"             => " | G65P9000F3"
   "G91 X#1 F5"               => "G91 | G91X#1F5"
-  "/G90 X1"                  => " | /G90X1"
+  "/G90 X1"                  => "X1 G90 | /"
+  "/G90 X#1"                 => " | /G90X#1"
 }
 
 test "a number that no control could hold doesn't persist" {

@@ -45,7 +45,9 @@ fn loops(line: Line) -> Bool { line.has_name("DO") or line.has_name("END") }
 pub fn returns(line: Line) -> Bool { line.words.has("M99") }
 
 fn always_ends(line: Line) -> Bool {
-  line.is_readable and line.words.any(word => word is "M2" | "M30" | "M99")
+  line.is_readable
+    and not line.is_skippable()
+    and line.words.any(word => word is "M2" | "M30" | "M99")
 }
 
 pub fn may_go_elsewhere(line: Line) -> Bool {

@@ -28,9 +28,30 @@ pub fn Program.line_that_set(self, step: Int, slot: Slot) -> Int {
   mentions[mentions.partition_point(mention => mention.first_step <= step) - 1].line
 }
 
-// What's carried from one line to the next: the values that are surely in force, and the modes that
-// may be.
-pub data Held { values: Values = Values {}, maybe: Modes = Modes {} }
+// What's carried from one line to the next.
+pub data Held {
+  values: Values = Values {},  // those that are surely in force
+  maybe: Modes = Modes {},
+  speeds_if_skipped: Values = Values {},  // an F or S that only skippable lines have replaced
+}
+
+const speeds: [Slot; 2] = [:feed, :spindle]
+
+// What's left after a skippable line, given what it leaves if it runs.
+fn Held.whether_or_not(self, ran: Held) -> Held {
+  var after = Held { maybe: @maybe.union(ran.maybe) }
+  for slot in Slot.all {
+    if @values.get(slot) == ran.values.get(slot) { after.values.set(slot, @values.get(slot)) }
+  }
+
+  // G0 to G3 would end a cycle that the line may have begun, so they can't be left out.
+  if @values.get(:cycle) != ran.values.get(:cycle) { after.values.set(:motion, none) }
+  for slot in speeds {
+    after.speeds_if_skipped.set(slot, @values.get(slot) else @speeds_if_skipped.get(slot))
+  }
+
+  after
+}
 
 // Control may arrive from elsewhere with any values in force, and with these modes on too.
 fn Held.on_arrival(self, brought: Modes) -> Held { Held { maybe: @maybe.union(brought) } }
@@ -52,15 +73,21 @@ pub fn read(file: [u8]) -> Program {
     }
 
     block = blocks.block_of(line)
-    held = program.run(held, block, at + 1)
+    var ran = if line.is_skippable() {
+      program.run_skippable(held, block, line.words.join(""), at + 1)
+    } else {
+      program.run(held, block, at + 1)
+    }
 
     // Under G66, each move may call one of this file's subprograms.
-    calls_macro = held.maybe.modal_call and has_subprogram and may_move(block)
+    calls_macro = ran.maybe.modal_call and has_subprogram and may_move(block)
     if jumps.leads_to_arrival(line) or calls_macro {
-      held = held.on_arrival(brought)
+      ran = ran.on_arrival(brought)
     } else if jumps.program_number(line) is not none and at != first_program {
-      held = held.on_arrival(brought.during(block))
+      ran = ran.on_arrival(brought.during(block))
     }
+
+    held = if line.is_skippable() { held.whether_or_not(ran) } else { ran }
   }
 
   program.steps.push(Step { kind: :end, line: lines.size, values: held.values })
@@ -85,6 +112,14 @@ fn Program.run(edit self, held: Held, block: Block, line: Int) -> Held {
   if outcome.tool_change is some(step) { @steps.push(step) }
   if outcome.step is some(step) { @steps.push(step) }
   outcome.held
+}
+
+// A skippable line is compared whole, with the values from before it. Returns what it leaves in
+// force if it runs.
+fn Program.run_skippable(edit self, held: Held, block: Block, take whole: Text, line: Int) -> Held {
+  ran = follow(held, block, line).held
+  _ = @run(Held { ..held, maybe: held.maybe.union(ran.maybe) }, Block { once: [whole] }, line)
+  ran
 }
 
 // A tool change is a step of its own, so "T2 X1" is the same on one line as on two.
@@ -260,7 +295,10 @@ fn distances(held: Held, block: Block) -> List<Text> {
 // A thread's pitch comes from the feed and the spindle's speed, so there they're part of the shape.
 fn pitch_words(held: Held, block: Block) -> List<Text> {
   if not held.maybe.during(block).threading { return [] }
-  [Slot.feed, :spindle].filter_map(slot => setting(held, block, slot).map(speed => speed.value))
+  speeds.filter_map(slot => {
+    setting(held, block, slot).map(speed => speed.value)
+      else held.speeds_if_skipped.get(slot).map(speed => "{speed.value}?")
+  })
 }
 
 fn held_after(held: Held, during: Values, block: Block) -> Held {
@@ -274,6 +312,8 @@ fn held_after(held: Held, during: Values, block: Block) -> Held {
       is_kept = slot is :cycle or (slot is :distance and during.holds(slot, "G91"))
       if not is_kept { after.values.set(slot, none) }
     }
+  } else {
+    after.speeds_if_skipped = held.speeds_if_skipped
   }
 
   after

@@ -8,9 +8,11 @@ const number_chars = ascii_set("0123456789.+- \t")
 const digits_and_point = ascii_set("0123456789.")
 const non_letters = ascii_set_where(byte => not byte.is_letter())
 
-// `label` is the line number, such as N10. If a line has anything but words, as a macro does, it
-// isn't readable, and `words` has those other pieces too, in the order that they were written.
+// `label` is the line number, such as N10. If a line has anything but words and a leading slash, as
+// a macro does, it isn't readable, and `words` has those other pieces too, in their written order.
 pub data Line { label: Text?, words: List<Text>, is_readable: Bool }
+
+pub fn Line.is_skippable(self) -> Bool { @words.first() is some(piece) and piece.starts_with("/") }
 
 // Whether the piece at this position is a letter of a name, as the G of GOTO is.
 pub fn Line.is_in_name(self, at: Int) -> Bool {
@@ -59,12 +61,12 @@ fn read_code(code: [u8]) -> Line {
     rest = rest[end..].trim_start()
     word = (if is_sum { none } else { read_word(piece) }) else {
       line.words.push(respelled(piece))
-      line.is_readable = false
+      if line.words != ["/"] { line.is_readable = false }
       continue
     }
 
     // A slash marks a line that the operator may skip, and comes before its number.
-    is_first = line.words.is_empty() or line.words == ["/"]
+    is_first = line.words.is_empty() or (line.words.size == 1 and line.is_skippable())
     if word.starts_with("N") and is_first and line.label is none {
       line.label = word
     } else {

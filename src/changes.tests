@@ -37,6 +37,11 @@ test "words that count once are listed together" {
   expect listed("X1 Q5", "X1") == "shape unrecognized 1:Q5 1:"
 }
 
+test "a hole that's dropped is listed, even if the rest of its line stays" {
+  expect listed("G81 X1, X1 M8", "G81 X1, M8") == "shape position 2:X1 M8 2:M8"
+  expect listed("G66 P1, X1, M8", "G66 P1, X1, X1 M8") == "shape position 3:M8 3:X1 M8"
+}
+
 test "shape changes come before speed changes" {
   expect listed("X1 F80, X2", "X1 F90, X3") == "shape position 2:X2 2:X3, speed feed 1:F80 1:F90"
 }

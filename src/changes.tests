@@ -59,7 +59,7 @@ test "an edit that makes a real change last longer isn't cosmetic" {
 const sample_lines: [Str] = [
   "X1", "X2", "X1 Y1", "Y2 F80", "F90", "S900 M3", "T1", "T2 M6", "G0", "G1 Z1", "G2 I1", "G90",
   "G91", "G28 X1", "G4 X1", "G55", "G81 Z1", "G80", "G32 Z1", "U1", "M98 P1", "N5 X1", "GOTO 5",
-  "#1=2", "(note)", "",
+  "#1=2", "/M8", "/X2 F70", "/G91", "G84 Z1", "G66 P1", "G67", "G43 H1", "O1", "M99", "(note)", "",
 ]
 
 type Sample = Int where 0 <= it < sample_lines.size

@@ -1,6 +1,7 @@
 // A model of a control, which really runs a program: it calls, jumps and loops, and notes each cut.
 // It shares no code with the service, which has to judge a program without running it.
 import random { Rng }
+import ./changes
 import ./verdict { Verdict }
 
 // A line's words, or a whole macro statement as one word.
@@ -217,6 +218,19 @@ test "an edit that drops, adds or moves a cut is quarantined, however the lines 
         expect_verdict(full, short, :shape)
       }
     }
+  }
+}
+
+test "the worst change that's listed for any omission is its verdict" (seed: u32) {
+  var rng = random.new(seed)
+  full = draw_programs(edit rng, modes_and_jumps).map(line => {
+    if line.has("X1") and rng.chance(0.5) { line + code_of("F1_M8") } else { copy line }
+  })
+
+  for short in omissions(full) {
+    (one, other) = (written(full), written(short))
+    expect changes.between(one, other).first()?.kind.name == verdict.of_files(one, other).name
+    expect changes.between(other, one).first()?.kind.name == verdict.of_files(other, one).name
   }
 }
 

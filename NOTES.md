@@ -23,6 +23,8 @@
 6. Accepting an old edit never silently undoes a newer approval.
 7. A machine can't read or send back another machine's programs.
 8. A return that drops or adds a cut is quarantined, in whatever order the file's own lines run.
+9. Comments and extra zeros never quarantine a file, on macro and skippable lines too.
+10. The worst change that the lead is shown for a new return agrees with its verdict.
 
 ## Reading a program
 - A comment is in parentheses or after a semicolon. A line ends at LF, CR LF or CR.
@@ -66,6 +68,8 @@
   approve an earlier file again.
 - A return is refused if the machine has no approved file of that program, or has 1,000 returns
   waiting.
+- A stored verdict stays as it is. A list of changes, and the verdict in that reply, follow today's
+  rules, so for an older return they may differ from it.
 - A changed value is listed once for as long as it lasts. A change of line endings isn't listed, and
   a line is shown only up to 1,000 bytes.
 - A name has 1 to 100 letters, digits, dots, dashes or underscores, and doesn't begin with a dot.

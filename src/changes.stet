@@ -75,10 +75,7 @@ fn Report.add_steps(edit self, approved: Program, returned: Program) {
   )
   for pair in pairs + [:both(old_words.size, new_words.size)] {
     match pair {
-      :both(left, right) => {
-        @add_values(approved, left, returned, right)
-        @add_words_that_count_once(approved.steps[left], returned.steps[right])
-      }
+      :both(left, right) => @add_pair(approved, left, returned, right)
       :removed(left) => {
         step = approved.steps[left]
         @add(:shape, about(step), Side { line: step.line, words: old_words[left] }, none)
@@ -88,6 +85,23 @@ fn Report.add_steps(edit self, approved: Program, returned: Program) {
         @add(:shape, about(step), none, Side { line: step.line, words: new_words[right] })
       }
     }
+  }
+}
+
+fn Report.add_pair(edit self, approved: Program, left: Int, returned: Program, right: Int) {
+  (before, after) = (approved.steps[left], returned.steps[right])
+  listed = @changes.size
+  @add_values(approved, left, returned, right)
+  @add_words_that_count_once(before, after)
+
+  // In a cycle, a repeated position changes no value, and only makes its step a move.
+  if before.kind != after.kind and not @changes[listed..].any(change => change.kind is :shape) {
+    @add(
+      :shape,
+      :position,
+      Side { line: before.line, words: approved.code[before.line - 1] },
+      Side { line: after.line, words: returned.code[after.line - 1] },
+    )
   }
 }
 

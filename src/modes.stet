@@ -43,8 +43,12 @@ pub fn Modes.during(self, block: Block) -> Modes {
 pub fn on_arrival(lines: [Line]) -> Modes {
   var here = Modes {}, found = Modes {}
   for line in lines {
-    ran = here.during(blocks.block_of(line))
-    here = if line.is_skippable() { here.union(ran) } else { ran }
+    // Only a G word changes a mode, and most lines have none.
+    if line.words.any(word => word[0] == 'G') {
+      ran = here.during(blocks.block_of(line))
+      here = if line.is_skippable() { here.union(ran) } else { ran }
+    }
+
     anywhere = Modes { incremental: here.incremental, cycle: here.cycle }
     found = found.union(if jumps.may_go_elsewhere(line) { here } else { anywhere })
   }

@@ -24,7 +24,8 @@ pub fn Line.is_in_name(self, at: Int) -> Bool {
 fn is_lone_letter(piece: Str) -> Bool { piece.size == 1 and piece[0].is_letter() }
 
 pub fn Line.has_name(self, name: Str) -> Bool {
-  not @is_readable and @words.join("").upper_ascii().split_in(non_letters).has(name)
+  may_have_it = @words.any(piece => piece.size == 1 and piece[0].upper_ascii() == name[0])
+  may_have_it and @words.join("").upper_ascii().split_in(non_letters).has(name)
 }
 
 // Splits a file at each LF, CR LF or lone CR, since controls differ in which they write.

@@ -207,7 +207,9 @@ pub proof fn a_value_in_force_can_be_left_out(
 
   require short == Block { ..full, values: short.values }
   require if slot.aspect is :position {
-    held.maybe.during(full) == Modes {}
+    held.values.get(:cycle) is none
+      and not held.maybe.cycle
+      and held.maybe.during(full) == Modes {}
       and not full.shifted.has(slot)
       and every frame in [Slot.units, :work_offset] {
         full.values.get(frame) is none or full.values.get(frame) == held.values.get(frame)
@@ -216,6 +218,7 @@ pub proof fn a_value_in_force_can_be_left_out(
 
   claim follow(held, short, line) == follow(held, full, line)
 
+  prove identical(held.maybe.during(short), held.maybe.during(full))
   prove every other: Slot {
     value_during(held, short, other) == value_during(held, full, other)
   }
@@ -309,6 +312,7 @@ fn held_after(held: Held, during: Values, block: Block) -> Held {
 
   if block.leaves {
     for slot in Slot.all {
+      // A line that can't be followed is taken to end neither of these.
       is_kept = slot is :cycle or (slot is :distance and during.holds(slot, "G91"))
       if not is_kept { after.values.set(slot, none) }
     }

@@ -11,7 +11,9 @@
   Otherwise only the G66 line is, and values stay in force from one move to the next.
 - **Are parentheses a comment just after `[`, or after a letter with no number?** Only if a number,
   `#` or `[` comes next, as in `Z(DEPTH)#1`. In `X(#1)` or `X[(1+2)*3]` they hold a position, and
-  ignoring them would break rule 2.
+  ignoring them would break rule 2. But `X(#1)-2` is plain words without them, and is read as `X-2`.
+- **Does the G90 of `G90 X#1` count as the next G90?** We say no, since a line that can't be followed
+  ends no mode. So after a call, an omitted position may still be quarantined past it.
 
 ## Rules that must always hold
 1. A file comes back byte for byte as it was uploaded, and is never changed or deleted.

@@ -1,3 +1,5 @@
+import ./judging { judge_bars, judge_without }
+
 // Compares two programs whose lines are separated by commas. Their order mustn't matter.
 fn judge(approved: Str, returned: Str) -> Verdict {
   (one, other) = (approved.replace(",", "\n"), returned.replace(",", "\n"))
@@ -86,19 +88,6 @@ test "a line number counts only if something jumps to it" {
   expect judge("GOTO 20, N10 X1, N20 X2", "GOTO 20, N20 X1, N30 X2") == :shape
   expect judge("GOTO 20, N10 X1, N20 X2", "GOTO 20, N15 X1, N20 X2") == :cosmetic
   expect judge("X1, N20 X1, X2, M99 P20", "X1, N20, X2, M99 P20") == :shape
-}
-
-// Like `judge`, with bars between the lines, since a macro line may have commas.
-fn judge_bars(approved: Str, returned: Str) -> Verdict {
-  (one, other) = (approved.replace("|", "\n"), returned.replace("|", "\n"))
-  expect of_files(one, other) == of_files(other, one)
-  of_files(one, other)
-}
-
-// Judges a program against itself without the part that's between < and >.
-fn judge_without(marked: Str) -> Verdict {
-  [before, part, after] = marked.replace(">", "<").split('<').list() else panic("no part is marked")
-  judge_bars("{before}{part}{after}", "{before}{after}")
 }
 
 test "a repeated position is a cut if G91, a cycle or G66 may have come from another line" {

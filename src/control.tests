@@ -7,22 +7,34 @@ import ./verdict { Verdict }
 // A line's words, or a whole macro statement as one word.
 type Code = List<Text>
 
+// Where the machine's X, Y, Z and C are, whatever the units and offsets.
+type Place = [Int; 4]
+
+const home: Place = [100; 4]
+
 type Control {
   choices: Rng,  // decides each condition
   skips: Int,    // a bit for each skippable line that's reached, set to skip it
   next: Int = 0,
   callers: List<Int> = [],
   turns: Int = 0,
-  place: [Int; 3] = [100; 3],
+  place: Place = home,
+  unit: Int = 1,
+  work_offset: Int = 0,
+  local_offset: Place = [0; 4],
+  tool_length: Int = 0,
   is_incremental: Bool = false,
   motion: Text = "",
   cycle: Text = "",
+  plane: Text = "",
   calls_after_moves: Bool = false,
   macro_depth: Int? = none,  // how many callers were waiting when G66's macro was called
+  tool: Text = "",
   feed: Text = "",
+  spindle: Text = "",
   cuts: List<Text> = [],
-  feeds: List<Text> = [],  // at each line that has a position
-  pitches: List<Text> = [],
+  speeds: List<Text> = [],   // at each cut
+  pitches: List<Text> = [],  // the speeds at each cut of a thread
 }
 
 fn run(program: [Code], way: Int) -> Control {
@@ -52,39 +64,71 @@ fn Control.skips_line(edit self) -> Bool {
 
 fn Control.set_mode(edit self, word: Str) {
   match word {
-    "G0" | "G1" => {
+    "G0" | "G1" | "G2" | "G3" | "G33" => {
       @motion = word
       @cycle = ""
     }
     "G80" => @cycle = ""
-    "G81" | "G84" => @cycle = word
+    "G81" | "G83" | "G84" => @cycle = word
+    "G17" | "G18" => @plane = word
+    "G20" | "G21" => @unit = if word == "G20" { 25 } else { 1 }
+    "G54" | "G55" => @work_offset = if word == "G55" { 1_000 } else { 0 }
+    "G10 L2 P1 X3" => @work_offset = 3_000
+    "G43" | "G49" => @tool_length = if word == "G43" { 300 } else { 0 }
     "G90" | "G91" => @is_incremental = word == "G91"
     "G66 P3" | "G67" => @calls_after_moves = word != "G67"
+    "T1" | "T2" => @tool = word
     "F1" | "F2" => @feed = word
+    "S1" | "S2" => @spindle = word
     else => {}
   }
 }
 
+// Every variable holds 7.
+fn number_of(word: Str) -> Int {
+  word[1..].replace("#1", "7").to_int() else panic("the model's positions are whole numbers")
+}
+
 // Returns whether the line has a position.
 fn Control.move(edit self, line: Code) -> Bool {
+  if line.has("G4") { return false }
   from = copy @place
   var has_position = false
   for word in line {
-    axis = "XYC".find(word[0]) else continue
-    number = word[1..].to_int() else panic("the model's positions are whole numbers")
-    @place[axis] = if @is_incremental { @place[axis] + number } else { number }
+    if word.starts_with("WHILE") { continue }
+    axis = ("XYZCUVW".find(word[0]) else continue) % 4
+    length = number_of(word) * @unit
+    if line.has("G52") {
+      @local_offset[axis] = length
+      continue
+    }
+
+    is_distance = @is_incremental or "UVW".has(word[0])
+    start = if line.has("G53") { 0 } else if is_distance { @place[axis] } else { @origin(axis) }
+    @place[axis] = start + length
     has_position = true
   }
 
+  arc = line.filter(word => word is "I1" | "I2" | "R1").join("")
   if has_position and not @cycle.is_empty() {
-    @cuts.push("{@cycle} {@place}")
+    @cut(@cycle)
+  } else if @motion is "G2" | "G3" and not arc.is_empty() {
+    @cut("{@motion} {@plane} {arc} {@unit}")
   } else if @place != from {
-    @cuts.push("{@motion} {@place}")
+    @cut(@motion)
   }
 
-  if has_position { @feeds.push(@feed) }
-  if has_position and @cycle == "G84" { @pitches.push(@feed) }
   has_position
+}
+
+fn Control.origin(self, axis: Int) -> Int {
+  @work_offset + @local_offset[axis] + if axis == 2 { @tool_length } else { 0 }
+}
+
+fn Control.cut(edit self, how: Str) {
+  @cuts.push("{how} {@tool} {@place}")
+  @speeds.push("{@feed} {@spindle}")
+  if how is "G33" | "G84" { @pitches.push("{@feed} {@spindle}") }
 }
 
 fn is_loop_end(line: Code) -> Bool { line.any(word => word is "WHILE [#1 LT 3] DO 1" | "END 1") }
@@ -93,7 +137,7 @@ fn is_loop_end(line: Code) -> Bool { line.any(word => word is "WHILE [#1 LT 3] D
 fn Control.steer(edit self, program: [Code], word: Str) {
   match word {
     "M98 P1" => @call(program, "O1")
-    "M98 P2" | "G65 P2" => @call(program, "O2")
+    "M98 P2" | "M198 P2" | "G65 P2" => @call(program, "O2")
     "M97 P5" => @call(program, "N5")
     "GOTO 5" | "M99 P5" => @go_to(program, "N5")
     "IF [#1 GT 0] GOTO 5" => if @choices.chance(0.5) { @go_to(program, "N5") }
@@ -111,7 +155,11 @@ fn Control.steer(edit self, program: [Code], word: Str) {
       @turns += 1
       if @macro_depth == @callers.size { @macro_depth = none }
     }
-    "M30" => @next = program.size
+    "M2" | "M30" => @next = program.size
+    "G28" | "G30" | "M0" | "M6" => {
+      @place = home
+      @cuts.push("{word} {@tool}")
+    }
     else => {}
   }
 }
@@ -221,6 +269,119 @@ test "an edit that drops, adds or moves a cut is quarantined, however the lines 
   }
 }
 
+const machining: [Str] = [
+  "Z1", "X1_Z1", "Y1_Z2", "U1", "V1", "W1", "T1", "T1_X1", "T2_M6", "S1", "S1_F1_X2", "S2_Z1",
+  "F2_X1", "G1_Z1", "G2_X1_I1", "G3_X2_R1", "I1", "G17", "G18", "G20", "G21", "G21_X1", "G54",
+  "G55", "G55_X1", "G43_H1", "G43_H1_Z1", "G49", "G52_X1", "G53_X1", "G10 L2 P1 X3", "G28_Z1",
+  "G30_X1", "M0", "G4_X1", "G33_Z1", "G83_Z1", "Z#1",
+]
+
+const detours: [Str] = [
+  "M98 P2",
+  "M198 P2",
+  "G65 P2",
+  "G66 P3",
+  "M97 P5",
+  "IF [#1 GT 0] GOTO 5",
+  "/_M98 P2",
+  "/_M2",
+]
+
+// Draws programs in which a few kinds of machining meet calls, jumps and skippable lines.
+fn draw_machining(edit rng: Rng) -> List<Code> {
+  few = rng.sample(machining, 3) + rng.sample(modes_and_jumps, 1) + rng.sample(detours, 1)
+  var lines = draw_programs(edit rng, few)
+  target = rng.below(lines.size)
+  for at, edit line in lines {
+    if line[0][0] is 'O' | 'N' | '/' or line[0] is "M30" | "M99" { continue }
+    if at == target { line.insert(0, "N5") }
+    if rng.chance(0.15) { line.insert(0, "/") }
+  }
+
+  lines
+}
+
+const swaps: [(Str, Str)] = [
+  ("X1", "X2"),
+  ("Y1", "Y2"),
+  ("Z1", "Z2"),
+  ("T1", "T2"),
+  ("F1", "F2"),
+  ("S1", "S2"),
+  ("I1", "I2"),
+  ("G2", "G3"),
+  ("G17", "G18"),
+  ("G20", "G21"),
+  ("G54", "G55"),
+  ("G90", "G91"),
+]
+
+// The omissions, and the program with each word changed in turn, and each line moved up by one.
+fn small_edits(program: [Code]) -> List<List<Code>> {
+  var all = omissions(program)
+  for at, line in program {
+    for (one, other) in swaps {
+      word = line.find_where(it => it == one or it == other) else continue
+      var changed = copy program
+      changed[at][word] = if line[word] == one { other } else { one }
+      all.push(changed)
+    }
+
+    if at == 0 or line == program[at - 1] { continue }
+    var moved = copy program
+    moved.swap(at - 1, at)
+    all.push(moved)
+  }
+
+  all
+}
+
+test "no edit that changes a cut or its speed is missed, with tools, arcs, units and offsets" (
+  seed: u32,
+) {
+  var rng = random.new(seed)
+  for _ in 0..10 {
+    approved = draw_machining(edit rng)
+    before = List.filled_by(4, way => run(approved, way))
+    for returned in small_edits(approved) {
+      after = List.filled_by(4, way => run(returned, way))
+      if before.map(it => it.cuts) != after.map(it => it.cuts) {
+        expect_verdict(approved, returned, :shape)
+      } else if before.map(it => it.speeds) != after.map(it => it.speeds) {
+        expect verdict.of_files(written(approved), written(returned)) is :speed | :shape
+      }
+    }
+  }
+}
+
+test "the worst change that's listed for any small edit is its verdict" (seed: u32) {
+  var rng = random.new(seed)
+  approved = draw_machining(edit rng)
+  for returned in small_edits(approved) {
+    (one, other) = (written(approved), written(returned))
+    expect changes.between(one, other).first()?.kind.name == verdict.of_files(one, other).name
+  }
+}
+
+test "comments, zeros and unused line numbers are cosmetic, however the lines run" (seed: u32) {
+  var rng = random.new(seed)
+  for _ in 0..10 {
+    approved = draw_machining(edit rng)
+    var returned = List<Code>()
+    for at, line in approved {
+      var padded = line.map(word => if word == "/" { "/" } else { "{word}.00 (G91 M99)" })
+      if not line.has("N5") {
+        padded.insert(if line[0] == "/" { 1 } else { 0 }, "N{100 + at}")
+      }
+
+      returned.push(["(X{at})"])
+      returned.push(padded)
+    }
+
+    expect_verdict(approved, returned, :cosmetic)
+  }
+}
+
 test "the worst change that's listed for any omission is its verdict" (seed: u32) {
   var rng = random.new(seed)
   full = draw_programs(edit rng, modes_and_jumps).map(line => {
@@ -244,16 +405,14 @@ type Sample = Int where 0 <= it < values_and_asides.size
 // Three lines can be skipped in eight ways.
 fn runs(program: [Code]) -> List<Control> { List.filled_by(8, way => run(program, way)) }
 
-test "a value can be left out just if it's in force whichever lines are skipped" (
-  picks: [Sample; 3],
-) {
-  before = [code_of("G1_F1_X1_C1")] + picks.map(at => code_of(values_and_asides[at]))
+// Each of these words can be left out of one more move just if that changes none of the runs.
+fn expect_exact_omissions(before: [Code], words: Str) {
   short = before + [code_of("Y9")]
-  for word in ["G0", "G1", "F1", "F2", "X1", "X2", "C1"] {
+  for word in words.words() {
     full = before + [code_of("{word}_Y9")]
     expected = if runs(full).map(it => it.cuts) != runs(short).map(it => it.cuts) {
       Verdict.shape
-    } else if runs(full).map(it => it.feeds) != runs(short).map(it => it.feeds) {
+    } else if runs(full).map(it => it.speeds) != runs(short).map(it => it.speeds) {
       :speed
     } else {
       :cosmetic
@@ -261,6 +420,33 @@ test "a value can be left out just if it's in force whichever lines are skipped"
 
     expect_verdict(full, short, expected)
   }
+}
+
+test "a value can be left out just if it's in force whichever lines are skipped" (
+  picks: [Sample; 3],
+) {
+  before = [code_of("G1_F1_X1_C1")] + picks.map(at => code_of(values_and_asides[at]))
+  expect_exact_omissions(before, "G0 G1 F1 F2 X1 X2 C1")
+}
+
+// The service adds up no distances, so the W is too long to land on another of these positions.
+const tools_and_frames: [Str] = [
+  "X1_Z1", "Z2", "W5", "T1_S1", "T2", "S2", "M6", "G2_X2_I1", "G20", "G55", "G28", "G4_X2",
+]
+
+type Setting = Int where 0 <= it < tools_and_frames.size
+
+test "the same goes for Z, the tool and the spindle's speed, past arcs, units and offsets" (
+  picks: [(Setting, Bool); 3],
+) {
+  lines = picks.map(((at, is_skippable)) => {
+    code_of("{if is_skippable { "/_" } else { "" }}{tools_and_frames[at]}")
+  })
+
+  expect_exact_omissions(
+    [code_of("G21_G54_G1_T1_S1_X1_Z1")] + lines,
+    "X1 X2 Z1 Z2 T1 T2 S1 S2 G1 G2 G20 G21 G54 G55",
+  )
 }
 
 test "a changed feed is a shape change just if it can reach a tap" (picks: [Sample; 3]) {

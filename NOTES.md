@@ -46,11 +46,14 @@
   - Only a line of plain words that can't be skipped ends any of those.
 - No position is in force after a change of units, work offset or cycle, after M0, M1 or M6, or after
   a G code that homes the machine or that we don't know. U, V, W, H, G43, G44 and G49 affect one axis.
-  An H on a line with G43 or G44 leaves C in force.
+  An H on a line with G43 or G44 leaves C in force. The X of `X1 U1` isn't in force afterwards.
+- A line that names a cycle and then ends it, as `G81 G0` does, differs from one with the other order,
+  and leaves neither in force.
 - No value is in force after an O word or G50, and no position after G67.
 - A line that has anything but words, such as a macro, `%`, a leading `/` or an unclosed comment, is
   compared whole, and no value is in force after it. The same goes for G10, G65, G66 and a word of
-  over 256 characters. But two kinds, though they're compared whole, leave values in force:
+  over 256 characters. G91 and a cycle alone stay in force, unless the line is a call or names their
+  end. And two kinds, though they're compared whole, leave other values in force:
   - A line that only sets one variable numbered from 1 to 999, by arithmetic and the usual functions,
     leaves them all.
   - A line of plain words with a leading `/` leaves those that are the same whether it runs or not.

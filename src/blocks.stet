@@ -45,7 +45,8 @@ type Role = value(Slot) | arc | unrecognized(Effect)
 // What an unrecognized word may do to the values around it.
 type Effect =
   | harmless
-  | shifts(Slot)  // It moves one axis, or changes where that axis is measured from.
+  | nudges(Slot)  // It moves one axis by a distance.
+  | shifts(Slot)  // It changes where one axis is measured from.
   | dwells        // An X on its line is a time.
   | relocates     // It may leave the tool anywhere.
   | begins_cycle  // It may also give the next lines' positions another meaning.
@@ -101,10 +102,10 @@ fn role_of(word: Str) -> Role {
     "M" => :unrecognized(m_effect(word.trim_prefix("M")))
     "O" => :unrecognized(:leaves)
     // On a lathe, these four move an axis by a distance.
-    "U" => :unrecognized(:shifts(:x))
-    "V" => :unrecognized(:shifts(:y))
-    "W" => :unrecognized(:shifts(:z))
-    "H" => :unrecognized(:shifts(:c))
+    "U" => :unrecognized(:nudges(:x))
+    "V" => :unrecognized(:nudges(:y))
+    "W" => :unrecognized(:nudges(:z))
+    "H" => :unrecognized(:nudges(:c))
     else => :unrecognized(:harmless)
   }
 }
@@ -120,8 +121,9 @@ pub fn aspect_of(word: Str) -> Aspect {
 // What one line asks for, unless it's skipped.
 pub data Block {
   values: Values = Values {},
-  once: List<Text> = [],  // words that count on this line only, and so are never left out
-  shifted: List<Slot> = [],
+  once: List<Text> = [],     // words that count on this line only, and so are never left out
+  shifted: List<Slot> = [],  // axes whose earlier positions no longer hold
+  unsure: List<Slot> = [],   // values that aren't in force after this line, even if it names them
   ends_cycle: Bool = false,
   modal_call: Bool? = none,  // whether G66 is on from here, if this line says
   relocates: Bool = false,
@@ -134,7 +136,9 @@ pub fn block_of(line: Line) -> Block {
   for at, word in line.words {
     if line.is_in_name(at) { continue }
     if word is "G66" | "G66.1" | "G67" { block.modal_call = word != "G67" }
-    effect = match role_of(word) {
+    role = role_of(word)
+    if role is :value(:motion) | :unrecognized(:ends_cycle) { block.end_cycle() }
+    effect = match role {
       :value(slot) => {
         block.put(slot, word)
         continue
@@ -145,7 +149,11 @@ pub fn block_of(line: Line) -> Block {
 
     block.once.push(word)
     match effect {
-      :harmless => {}
+      :harmless | :ends_cycle => {}
+      :nudges(axis) => {
+        block.shifted.push_unique(axis)
+        block.unsure.push_unique(axis)
+      }
       :shifts(axis) => block.shifted.push_unique(axis)
       :dwells => dwells = true
       :relocates => block.relocates = true
@@ -153,18 +161,20 @@ pub fn block_of(line: Line) -> Block {
         block.put(:cycle, word)
         block.relocates = true
       }
-      :ends_cycle => block.ends_cycle = true
       :leaves => block.leaves = true
       :takes_arguments => is_opaque = true
     }
   }
 
   if is_opaque { return opaque_block(line, block) }
-  if block.values.get(:motion) is not none { block.ends_cycle = true }
   if dwells or block.relocates { block.unset_positions() }
 
   // Here an H chooses the tool's length, and doesn't turn C.
-  if block.once.any(word => word is "G43" | "G44") { block.shifted.retain(axis => axis is not :c) }
+  if block.once.any(word => word is "G43" | "G44") {
+    block.shifted.retain(axis => axis is not :c)
+    block.unsure.retain(axis => axis is not :c)
+  }
+
   block
 }
 
@@ -194,6 +204,15 @@ fn Block.put(edit self, slot: Slot, word: Str) {
   @values.set(slot, Frozen.of(copy word))
 }
 
+// Controls differ on whether "G81 G0" drills, so it mustn't pass for "G0 G81", which does.
+fn Block.end_cycle(edit self) {
+  @ends_cycle = true
+  if @values.get(:cycle) is some(cycle) and not @unsure.has(:cycle) {
+    @once.push(cycle.value)
+    @unsure.extend([:cycle, :motion])
+  }
+}
+
 // The X in "G28 X0" or "G4 X1" isn't where the tool ends up, so it mustn't persist.
 fn Block.unset_positions(edit self) {
   for slot in Slot.all {
@@ -213,5 +232,9 @@ fn opaque_block(line: Line, named: Block) -> Block {
   if named.once.has("G") { block.put(:distance, "G") }  // G#1 may be any code.
   if line.words.has("G91") { block.values.set(:distance, Frozen.of("G91")) }
   if named.modal_call == true { block.modal_call = true }
+
+  // If it does end one, a later line that names that mode turns it on again.
+  if named.ends_cycle { block.unsure.push(:cycle) }
+  if line.words.has("G90") or named.once.has("G") { block.unsure.push(:distance) }
   block
 }

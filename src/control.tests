@@ -354,6 +354,29 @@ test "no edit that changes a cut or its speed is missed, with tools, arcs, units
   }
 }
 
+// Lines that have a variable, or two words that pull different ways.
+const mixed_lines: [Str] = [
+  "G90_X#1", "G91_X#1", "G0_Z#1", "G80_Z#1", "G81_Z#1", "X1_U1", "Z1_W1", "G43_H1_Z1_W1", "G81_G80",
+  "G80_G81", "G81_G0_X1", "G0_G81_X1",
+]
+
+const modal_moves: [Str] = ["X1", "Z1", "G0_X1", "G81_X1", "G90_X1", "G91_X1"]
+
+test "no edit that changes a cut is missed on either side of a mixed line" {
+  for first in modal_moves {
+    for last in modal_moves {
+      programs = mixed_lines.map(line => [first, line, last].map(code_of))
+      for approved in programs {
+        for returned in small_edits(approved) + programs {
+          if run(approved, 0).cuts != run(returned, 0).cuts {
+            expect_verdict(approved, returned, :shape)
+          }
+        }
+      }
+    }
+  }
+}
+
 test "the worst change that's listed for any small edit is its verdict" (seed: u32) {
   var rng = random.new(seed)
   approved = draw_machining(edit rng)

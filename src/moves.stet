@@ -306,6 +306,7 @@ fn pitch_words(held: Held, block: Block) -> List<Text> {
 
 fn held_after(held: Held, during: Values, block: Block) -> Held {
   var after = Held { values: during, maybe: held.maybe.during(block) }
+  for slot in block.unsure { after.values.set(slot, none) }
   if block.relocates or block.leaves {
     for axis in axes { after.values.set(axis, none) }
   }

@@ -124,6 +124,29 @@ test "G91 and a cycle can't be left out where other lines may have ended them" {
   expect judge_without("G81 Z-1 R1|M98 P2|<G81 >X1|M30|O2|G80|M99") == :shape
 }
 
+test "nor can they after a line that names their end, even if it can't be followed" {
+  expect judge_without("G91 X1|G90 X#1|<G91 >X1") == :shape
+  expect judge_without("G91 G#1|<G91 >X1") == :shape
+  expect judge_without("G81 X1 Z-1|G0 Z#1|<G81 >X2") == :shape
+  expect judge_without("G81 X1 Z-1|G80 Z#1|<G81 >X2") == :shape
+  expect judge_without("G91 X1|X#1|<G91 >X1") == :cosmetic
+  expect judge_without("G81 X1 Z-1|X#1|<G81 >X2") == :cosmetic
+}
+
+test "a position isn't in force if its own line also moves that axis by a distance" {
+  expect judge_without(each("X1 U1<|X1>", "V1 Y1<|Y1>", "G43 H1 Z1 W1<|Z1>", "C1 H1<|C1>"))
+    == :shape
+  expect judge_without("G43 H1 Z1 C1<|Z1 C1>") == :cosmetic
+}
+
+test "it matters whether a line ends a cycle before or after it names one" {
+  expect judge_bars("G80 G81 X1", "G81 G80 X1") == :shape
+  expect judge_bars("G0 G81 X1", "G81 G0 X1") == :shape
+  expect judge_without("G81 G0 X1|<G81 >X2") == :shape
+  expect judge_without("G81 G0 X1|<G0 >X2") == :shape
+  expect judge_without("G0 G81 X1|<G81 >X2") == :cosmetic
+}
+
 test "an F in a subprogram is a pitch only if a tapping cycle can reach it" {
   during = "G84 Z-1 R1 F50|M98 P2|G80|M30|O2|X1 F70|M99"
   after = "G84 Z-1 R1 F50|G80|M98 P2|M30|O2|X1 F70|M99"

@@ -64,7 +64,9 @@
 - A line number is an N word at the start of a line. It counts if a GOTO, M97 to M99 or G70 to G73
   refers to it.
 - While threading or tapping, F and S set the pitch, so changing them is a shape change. That goes
-  for one that only a skippable line has replaced too, which the lead is shown as `F50?`.
+  for one that only a skippable line has replaced too, which the lead is shown as `F50?`. Only G0 to G3,
+  G80 or a drilling cycle that we know ends that.
+- G66.1 is read as G66 is.
 - Speeds are compared at each move, at each unrecognized word and at the end of the file.
 
 ## The service

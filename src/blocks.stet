@@ -72,7 +72,7 @@ table g_role(number: Str) -> Role {
   "28" or "30" or "52" or "53" or "67" => :unrecognized(:relocates)
   "80"                                 => :unrecognized(:ends_cycle)
   "50"                                 => :unrecognized(:leaves)
-  "10" or "65" or "66"                 => :unrecognized(:takes_arguments)
+  "10" or "65" or "66" or "66.1"       => :unrecognized(:takes_arguments)
   else                                 => :unrecognized(:begins_cycle)
 }
 
@@ -126,9 +126,12 @@ pub data Block {
   unsure: List<Slot> = [],   // values that aren't in force after this line, even if it names them
   ends_cycle: Bool = false,
   modal_call: Bool? = none,  // whether G66 is on from here, if this line says
+  threading: Bool? = none,   // likewise for threading or tapping
   relocates: Bool = false,
   leaves: Bool = false,
 }
+
+const threading_cycles: [Str] = ["G32", "G33", "G34", "G74", "G76", "G84", "G92"]
 
 pub fn block_of(line: Line) -> Block {
   if only_sets_a_variable(line) { return Block { once: [line.words.join("")] } }
@@ -136,10 +139,12 @@ pub fn block_of(line: Line) -> Block {
   for at, word in line.words {
     if line.is_in_name(at) { continue }
     if word is "G66" | "G66.1" | "G67" { block.modal_call = word != "G67" }
+    if threading_cycles.has(word) { block.threading = true }
     role = role_of(word)
     if role is :value(:motion) | :unrecognized(:ends_cycle) { block.end_cycle() }
     effect = match role {
       :value(slot) => {
+        if slot is :cycle { block.end_threading() }
         block.put(slot, word)
         continue
       }
@@ -207,10 +212,16 @@ fn Block.put(edit self, slot: Slot, word: Str) {
 // Controls differ on whether "G81 G0" drills, so it mustn't pass for "G0 G81", which does.
 fn Block.end_cycle(edit self) {
   @ends_cycle = true
+  @end_threading()
   if @values.get(:cycle) is some(cycle) and not @unsure.has(:cycle) {
     @once.push(cycle.value)
     @unsure.extend([:cycle, :motion])
   }
+}
+
+// A threading code counts whatever else is on its line.
+fn Block.end_threading(edit self) {
+  if @threading is none { @threading = false }
 }
 
 // The X in "G28 X0" or "G4 X1" isn't where the tool ends up, so it mustn't persist.
@@ -232,6 +243,7 @@ fn opaque_block(line: Line, named: Block) -> Block {
   if named.once.has("G") { block.put(:distance, "G") }  // G#1 may be any code.
   if line.words.has("G91") { block.values.set(:distance, Frozen.of("G91")) }
   if named.modal_call == true { block.modal_call = true }
+  if named.threading == true { block.threading = true }
 
   // If it does end one, a later line that names that mode turns it on again.
   if named.ends_cycle { block.unsure.push(:cycle) }

@@ -26,7 +26,9 @@ const mode_groups: [Str] = [
 ]
 
 const drilling_cycles = "G73 G74 G81 G82 G83 G84 G85 G86 G89"
-const other_known_g_codes = "G4 G9 G10 G28 G30 G43 G44 G49 G50 G52 G53 G61 G64 G65 G66 G67 G80"
+
+const other_known_g_codes =
+  "G4 G9 G10 G28 G30 G43 G44 G49 G50 G52 G53 G61 G64 G65 G66 G66.1 G67 G80"
 
 // A G code that we don't know counts as a cycle too.
 fn counts_as_cycle(code: Str) -> Bool {
@@ -51,7 +53,7 @@ table expected_loss(code: Str) -> Str {
   "G54" or "G55" or "G56" or "G57" or "G58" or "G59" => "XYZABC"
   "G28" or "G30" or "G52" or "G53" or "G67" => "XYZABC"
   "M0" or "M1" or "M6"                      => "XYZABC"
-  "G10" or "G50" or "G65" or "G66" or "O1"  => "XYZABCTFS"
+  "G10" or "G50" or "G65" or "G66" or "G66.1" or "O1" => "XYZABCTFS"
   "M2" or "M30" or "M97" or "M98" or "M99" or "M198" => "XYZABCTFS"
   else                                      => ""
 }
@@ -96,7 +98,7 @@ test "a mode stays in force until another of its group replaces it" {
 
 test "a repeated position is a cut after just G91, G66 and the cycles" {
   expect all_codes().filter(code => judge_without("{code}|X1<|X1>") == :shape)
-    == all_codes().filter(code => counts_as_cycle(code) or code is "G66" | "G91")
+    == all_codes().filter(code => counts_as_cycle(code) or code is "G66" | "G66.1" | "G91")
 }
 
 // The codes after which a repeated position is no longer a cut.
@@ -105,12 +107,12 @@ fn codes_that_end(mode: Str) -> Text {
 }
 
 test codes_that_end {
-  "G91"       => "G90"
-  "G82"       => "G0 G1 G2 G3 G80"
-  "G83"       => "G0 G1 G2 G3 G80"
-  "G199"      => "G0 G1 G2 G3 G80"
-  "G66"       => "G67"
-  "G66.1|G80" => "G67"
+  "G91"   => "G90"
+  "G82"   => "G0 G1 G2 G3 G80"
+  "G83"   => "G0 G1 G2 G3 G80"
+  "G199"  => "G0 G1 G2 G3 G80"
+  "G66"   => "G67"
+  "G66.1" => "G67"
 }
 
 test "F and S set a pitch under just the threading and tapping codes" {
@@ -122,20 +124,33 @@ test "F and S set a pitch under just the threading and tapping codes" {
   })
 
   // On the lines of the others, an F is an argument.
-  expected = "G32 G33 G34 G74 G76 G84 G92" + if is_on_its_line { " G10 G65 G66" } else { "" }
+  expected = "G32 G33 G34 G74 G76 G84 G92" + if is_on_its_line { " G10 G65 G66 G66.1" } else { "" }
   expect found.sorted() == listed(expected).sorted()
+}
+
+test "tapping ends at just a plain move, G80 or a cycle that we know cuts no thread" {
+  found = all_codes().filter(code => judge_bars("G84|{code}|X1 F1", "G84|{code}|X1 F2") == :speed)
+  expect found.join(" ") == "G0 G1 G2 G3 G73 G80 G81 G82 G83 G85 G86 G89"
+}
+
+test "nothing ends tapping on its own line, a skippable one or one that can't be followed" {
+  program = each("G84 ?", "? G84", "G84 ? X#1", "G84|/?", "G84|? X#1")
+  for code in all_codes() {
+    start = program.replace("?", code)
+    expect "{start} {judge_bars("{start}|X1 F1", "{start}|X1 F2")}" == "{start} shape"
+  }
 }
 
 test "a position is left in force unless a code on its line gives it another meaning" {
   found = all_codes()
     .filter(code => not counts_as_cycle(code) and judge_without("{code} A1<|A1>") == :shape)
   expect found.join(" ")
-    == "G4 G10 G28 G30 G50 G52 G53 G65 G66 G67 G91 M0 M1 M2 M6 M30 M97 M98 M99 M198 O1"
+    == "G4 G10 G28 G30 G50 G52 G53 G65 G66 G67 G91 G66.1 M0 M1 M2 M6 M30 M97 M98 M99 M198 O1"
 }
 
 test "a later G91 may be on after just a call, or a program's end or start" {
   found = all_codes().filter(code => judge_without("G90|{code}|G67 G80|X1|<X1|>G91") == :shape)
-  expect found.join(" ") == "G65 G66 G91 M2 M30 M97 M98 M99 M198 O1"
+  expect found.join(" ") == "G65 G66 G91 G66.1 M2 M30 M97 M98 M99 M198 O1"
 }
 
 // The codes that make a line number count, when one of these words is on their line.

@@ -20,20 +20,17 @@ pub fn Modes.union(self, other: Modes) -> Modes {
   }
 }
 
-const threading_cycles: [Str] = ["G32", "G33", "G34", "G74", "G76", "G84", "G92"]
-
 // A line's own words take effect before it moves.
 pub fn Modes.during(self, block: Block) -> Modes {
   var modes = self
   if block.values.get(:distance) is some(word) { modes.incremental = word.value != "G90" }
-  if block.values.get(:cycle) is some(word) {
+  if block.values.get(:cycle) is not none {
     modes.cycle = true
-    modes.threading = threading_cycles.has(word.value)
   } else if block.ends_cycle {
     modes.cycle = false
-    modes.threading = false
   }
 
+  if block.threading is some(is_on) { modes.threading = is_on }
   if block.modal_call is some(is_on) { modes.modal_call = is_on }
   modes
 }

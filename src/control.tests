@@ -28,7 +28,8 @@ type Control {
   cycle: Text = "",
   plane: Text = "",
   calls_after_moves: Bool = false,
-  macro_depth: Int? = none,  // how many callers were waiting when G66's macro was called
+  macro_depth: Int? = none,      // how many callers were waiting when G66's macro was called
+  profile_start: Place? = none,  // where G71 goes back to after its last line
   tool: Text = "",
   feed: Text = "",
   spindle: Text = "",
@@ -45,6 +46,7 @@ fn run(program: [Code], way: Int) -> Control {
     if line.has("/") and control.skips_line() { continue }
     for word in line { control.set_mode(word) }
     has_moved = control.move(line)
+    if line.has("N5") and control.profile_start.take() is some(start) { control.place = start }
     for word in line { control.steer(program, word) }
     if has_moved and control.calls_after_moves and control.macro_depth is none {
       control.cuts.push("macro")
@@ -137,8 +139,12 @@ fn is_loop_end(line: Code) -> Bool { line.any(word => word is "WHILE [#1 LT 3] D
 fn Control.steer(edit self, program: [Code], word: Str) {
   match word {
     "M98 P1" => @call(program, "O1")
-    "M98 P2" | "M198 P2" | "G65 P2" => @call(program, "O2")
+    "M98 P2" | "M198 P2" | "G65 P2" | "G65 P2 M2" => @call(program, "O2")
     "M97 P5" => @call(program, "N5")
+    "G71 P5 Q5" => {
+      @profile_start = @place
+      @go_to(program, "N5")
+    }
     "GOTO 5" | "M99 P5" => @go_to(program, "N5")
     "IF [#1 GT 0] GOTO 5" => if @choices.chance(0.5) { @go_to(program, "N5") }
     "WHILE [#1 LT 3] DO 1" => if @choices.chance(0.5) {
@@ -285,6 +291,8 @@ const detours: [Str] = [
   "IF [#1 GT 0] GOTO 5",
   "/_M98 P2",
   "/_M2",
+  "G65 P2 M2",
+  "G71 P5 Q5",
 ]
 
 // Draws programs in which a few kinds of machining meet calls, jumps and skippable lines.

@@ -21,9 +21,8 @@ fn numbers_jumped_to(line: Line) -> List<Text> {
     return [copy number]
   }
 
-  // G70 to G73 are a lathe's cycles over the lines from P to Q. Without a P, they're other things.
-  letters = if has_p(line)
-      and line.words.any(word => word is "M97" | "M99" | "G70" | "G71" | "G72" | "G73") {
+  letters = if runs_profile(line)
+      or (has_p(line) and line.words.any(word => word is "M97" | "M99")) {
     "PQ"
   } else if line.words.has("M98") {
     "HQ"
@@ -36,18 +35,31 @@ fn numbers_jumped_to(line: Line) -> List<Text> {
 
 fn has_p(line: Line) -> Bool { line.words.any(word => word.starts_with("P")) }
 
+// G70 to G73 are a lathe's cycles over the lines from P to Q. Without a P, or with a fraction,
+// they're other things, such as a mill's pecking.
+fn runs_profile(line: Line) -> Bool {
+  has_p(line)
+    and line.words.any(word => word is "G70" | "G71" | "G72" | "G73")
+    and not line.words.any(word => word[0] is 'P' | 'Q' and word.has('.'))
+}
+
 fn calls(line: Line) -> Bool {
   line.words.any(word => word is "M97" | "M98" | "M198" | "G65")
 }
 
-fn jumps(line: Line) -> Bool { line.has_name("GOTO") or (returns(line) and has_p(line)) }
+fn jumps(line: Line) -> Bool {
+  line.has_name("GOTO") or (returns(line) and has_p(line)) or runs_profile(line)
+}
+
 fn loops(line: Line) -> Bool { line.has_name("DO") or line.has_name("END") }
 pub fn returns(line: Line) -> Bool { line.words.has("M99") }
 
+// On a macro's call, an M word is only an argument.
 fn always_ends(line: Line) -> Bool {
   line.is_readable
     and not line.is_skippable()
     and line.words.any(word => word is "M2" | "M30" | "M99")
+    and not line.words.any(word => word is "G65" | "G66" | "G66.1")
 }
 
 pub fn may_go_elsewhere(line: Line) -> Bool {
@@ -58,6 +70,19 @@ pub fn may_go_elsewhere(line: Line) -> Bool {
 // and out to just after its END, and what follows a program's end is another program.
 pub fn leads_to_arrival(line: Line) -> Bool {
   calls(line) or line.words.any(word => word is "G66" | "G66.1") or loops(line) or always_ends(line)
+}
+
+// The line numbers at which G70 to G73 stop, and take the tool back to where they began.
+pub fn cycle_ends(lines: [Line]) -> Set<Text> {
+  var labels = Set<Text>()
+  for line in lines {
+    if not runs_profile(line) { continue }
+    for word in line.words {
+      if word.strip_prefix("Q") is some(number) { labels.add("N{number}") }
+    }
+  }
+
+  labels
 }
 
 // The number of the program that this line begins, if it's an O line.

@@ -9,6 +9,7 @@ test kept_after {
   "G4 P10"                => ""
   "M98 P10"               => ""
   "G73 Z-1 Q10"           => ""
+  "G73 Z-1 P10 Q0.5"      => ""
   "M99 P010"              => "N10"
   "M98 P10 Q20"           => "N20"
   "G71 P10 Q30"           => "N10 N30"

@@ -63,6 +63,7 @@ pub fn read(file: [u8]) -> Program {
   brought = modes.on_arrival(lines)
   first_program = jumps.first_program(lines)
   has_subprogram = lines.any(jumps.returns)
+  cycle_ends = jumps.cycle_ends(lines)
   if jumps.restarts(lines) { held = held.on_arrival(brought) }
 
   for at, line in lines {
@@ -88,6 +89,9 @@ pub fn read(file: [u8]) -> Program {
     }
 
     held = if line.is_skippable() { held.whether_or_not(ran) } else { ran }
+    if line.label is some(label) and cycle_ends.has(label) {
+      held = program.run(held, Block { once: [label] }, at + 1).on_arrival(brought)
+    }
   }
 
   program.steps.push(Step { kind: :end, line: lines.size, values: held.values })

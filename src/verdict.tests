@@ -111,6 +111,7 @@ test "a repeated position is a cut if G91, a cycle or G66 may have come from ano
     "X1|<X1|>WHILE [#1 LT 3] DO 1|M30|END 1|G91|M99",
     "X1|<X1|>GOTO 5|M30|O2|N5 G91|M99",
     "X1|<X1|>M98 P2|M30|N5 M99|O2|G91|M99 P5",
+    "X1|<X1|>G71 P5 Q5|M30|N5 X1|G91|M99",
     "O1|X1|<X1|>M30|O2|G91|M98 P1",
     "M98 P2|X1 Y1|X2< Y1>|G91 G28 Z0",
     "M98 P2|/G90|X1|<X1|>G91 G28 Z0",
@@ -145,6 +146,16 @@ test "it matters whether a line ends a cycle before or after it names one" {
   expect judge_without("G81 G0 X1|<G81 >X2") == :shape
   expect judge_without("G81 G0 X1|<G0 >X2") == :shape
   expect judge_without("G0 G81 X1|<G81 >X2") == :cosmetic
+}
+
+test "a lathe's cycle leaves the tool where it began, and not where its last line ends" {
+  expect judge_without("G71 P10 Q20|N10 G1 X1|N20 G1 X5<|X5>") == :shape
+  expect judge_bars("G71 P5 Q5|N5 G21|X1", "G71 P5 Q5|N5 G20|X1") == :shape
+  expect judge_without("G71 P10 Q20|N10 G1 X1<|X1>|N20 G1 X5") == :cosmetic
+}
+
+test "a macro's M argument doesn't end the program" {
+  expect judge_without("X1|<X1|>{each("G65", "G66", "G66.1")} P9 M2|G67 G91|M99") == :shape
 }
 
 test "an F in a subprogram is a pitch only if a tapping cycle can reach it" {

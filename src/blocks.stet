@@ -121,9 +121,10 @@ pub fn aspect_of(word: Str) -> Aspect {
 // What one line asks for, unless it's skipped.
 pub data Block {
   values: Values = Values {},
-  once: List<Text> = [],     // words that count on this line only, and so are never left out
-  shifted: List<Slot> = [],  // axes whose earlier positions no longer hold
-  unsure: List<Slot> = [],   // values that aren't in force after this line, even if it names them
+  once: List<Text> = [],      // words that count on this line only, and so are never left out
+  shifted: List<Slot> = [],   // axes whose earlier positions no longer hold
+  unsure: List<Slot> = [],    // values that aren't in force after this line, even if it names them
+  may_keep: List<Slot> = [],  // modes that this line names, but may really leave as they were
   ends_cycle: Bool = false,
   modal_call: Bool? = none,  // whether G66 is on from here, if this line says
   threading: Bool? = none,   // likewise for threading or tapping
@@ -164,6 +165,7 @@ pub fn block_of(line: Line) -> Block {
       :relocates => block.relocates = true
       :begins_cycle => {
         block.put(:cycle, word)
+        block.may_keep = [:cycle]
         block.relocates = true
       }
       :leaves => block.leaves = true
@@ -242,6 +244,10 @@ fn opaque_block(line: Line, named: Block) -> Block {
   block.values.set(:cycle, named.values.get(:cycle))
   if named.once.has("G") { block.put(:distance, "G") }  // G#1 may be any code.
   if line.words.has("G91") { block.values.set(:distance, Frozen.of("G91")) }
+  for slot in [Slot.cycle, :distance] {
+    if block.values.get(slot) is not none { block.may_keep.push(slot) }
+  }
+
   if named.modal_call == true { block.modal_call = true }
   if named.threading == true { block.threading = true }
 

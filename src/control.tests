@@ -297,7 +297,9 @@ const detours: [Str] = [
 
 // Draws programs in which a few kinds of machining meet calls, jumps and skippable lines.
 fn draw_machining(edit rng: Rng) -> List<Code> {
-  few = rng.sample(machining, 3) + rng.sample(modes_and_jumps, 1) + rng.sample(detours, 1)
+  few = rng.sample(machining + mixed_lines, 3)
+    + rng.sample(modes_and_jumps, 1)
+    + rng.sample(detours, 1)
   var lines = draw_programs(edit rng, few)
   target = rng.below(lines.size)
   for at, edit line in lines {
@@ -362,13 +364,14 @@ test "no edit that changes a cut or its speed is missed, with tools, arcs, units
   }
 }
 
-// Lines that have a variable, or two words that pull different ways.
+// Lines that have a variable, a code that the service doesn't know, or two words that pull
+// different ways.
 const mixed_lines: [Str] = [
   "G90_X#1", "G91_X#1", "G0_Z#1", "G80_Z#1", "G81_Z#1", "X1_U1", "Z1_W1", "G43_H1_Z1_W1", "G81_G80",
-  "G80_G81", "G81_G0_X1", "G0_G81_X1",
+  "G80_G81", "G81_G0_X1", "G0_G81_X1", "G69", "G69_G0", "G0_G69",
 ]
 
-const modal_moves: [Str] = ["X1", "Z1", "G0_X1", "G81_X1", "G90_X1", "G91_X1"]
+const modal_moves: [Str] = ["X1", "Z1", "G0_X1", "G81", "G81_X1", "G90_X1", "G91_X1"]
 
 test "no edit that changes a cut is missed on either side of a mixed line" {
   for first in modal_moves {

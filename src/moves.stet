@@ -132,7 +132,7 @@ pub data Outcome { tool_change: Step?, step: Step?, held: Held }
 pub fn follow(held: Held, block: Block, line: Int) -> Outcome {
   values = values_during(held, block)
   is_move = axes.any(axis => moves_along(held, block, axis))
-  once = block.once + distances(held, block) + pitch_words(held, block)
+  once = block.once + distances(held, block) + pitch_words(held, block) + covered_modes(held, block)
   Outcome {
     tool_change: if changes(held, block, :tool) {
       tool_step(block.values.get(:tool), line)
@@ -305,6 +305,14 @@ fn pitch_words(held: Held, block: Block) -> List<Text> {
   speeds.filter_map(slot => {
     setting(held, block, slot).map(speed => speed.value)
       else held.speeds_if_skipped.get(slot).map(speed => "{speed.value}?")
+  })
+}
+
+// An unknown code takes the cycle's slot, but the cycle that it covers may still be on.
+fn covered_modes(held: Held, block: Block) -> List<Text> {
+  block.may_keep.filter_map(slot => {
+    if slot is :cycle and block.ends_cycle { return none }
+    held.values.get(slot).map(word => word.value)
   })
 }
 

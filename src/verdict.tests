@@ -148,6 +148,13 @@ test "it matters whether a line ends a cycle before or after it names one" {
   expect judge_without("G0 G81 X1|<G81 >X2") == :cosmetic
 }
 
+test "a changed mode can't hide behind a line that may not replace it" {
+  expect judge_bars("G81|G54.1 P1|X1", "G82|G54.1 P1|X1") == :shape
+  expect judge_without("G0 Z5|G81 X1 Z-1|<G0 >G54.1 P2 X2") == :shape
+  expect judge_bars("G90|G#1|X1", "G91|G#1|X1") == :shape
+  expect judge_bars("G90|/2 G91|X1", "G91|/2 G91|X1") == :shape
+}
+
 test "a lathe's cycle leaves the tool where it began, and not where its last line ends" {
   expect judge_without("G71 P10 Q20|N10 G1 X1|N20 G1 X5<|X5>") == :shape
   expect judge_bars("G71 P5 Q5|N5 G21|X1", "G71 P5 Q5|N5 G20|X1") == :shape

@@ -1,8 +1,9 @@
 // Reads a cutting program's bytes as lines of words, such as G1 and X-0.25.
 //
 // Each word is given one spelling, so that two words are equal just when they have the same letter
-// and the same exact decimal. No number is ever converted, so nothing is rounded.
+// and the same exact decimal.
 import ./comments
+import ./decimals
 
 const number_chars = ascii_set("0123456789.+- \t")
 const digits_and_point = ascii_set("0123456789.")
@@ -81,30 +82,26 @@ fn read_code(code: [u8]) -> Line {
 fn read_word(piece: [u8]) -> Text? {
   letter = try piece.first()
   if not letter.is_letter() { return none }
-  number = try shortest_decimal(try piece[1..].trim().utf8())
+  number = try decimals.shortest(try piece[1..].trim().utf8())
   "{Char(letter.upper_ascii())}{number}"
 }
 
-// Spells a decimal with no plus sign and no spare zeros. Returns none if it isn't a decimal.
-fn shortest_decimal(written: Str) -> Text? {
-  is_negative = written.starts_with("-")
-  unsigned = if is_negative { written[1..] } else { written.trim_prefix("+") }
-  (before_point, after_point) = unsigned.cut('.')
-  var whole = before_point, fraction = after_point else ""
-  if whole.is_empty() and fraction.is_empty() { return none }
-  if not (is_digits(whole) and is_digits(fraction)) { return none }
+// Two words are read alike just when they have the same letter, in either case, and equal numbers.
+pub proof fn read_alike_just_when_equal(one: [u8], other: [u8]) {
+  claim if read_word(one) is some(word) and read_word(other) is some(other_word) {
+    (word == other_word)
+      == (one[0].upper_ascii() == other[0].upper_ascii()
+        and decimals.are_equal(one[1..].trim(), other[1..].trim()))
+  }
 
-  while whole.strip_prefix("0") is some(shorter) { whole = shorter }
-  while fraction.strip_suffix("0") is some(shorter) { fraction = shorter }
-  if whole.is_empty() and fraction.is_empty() { return "0" }
-
-  var number = if is_negative { "-" } else { "" }
-  number.add(if whole.is_empty() { "0" } else { whole })
-  if not fraction.is_empty() { number.add(".{fraction}") }
-  number
+  if read_word(one) is some(word)
+      and read_word(other) is some(other_word)
+      and one[1..].trim().utf8() is some(number)
+      and other[1..].trim().utf8() is some(other_number) {
+    decimals.spelled_alike_just_when_equal(number, other_number)
+    prove word[0] == one[0].upper_ascii() and other_word[0] == other[0].upper_ascii()
+  }
 }
-
-fn is_digits(text: Str) -> Bool { text.bytes.all(byte => byte.is_digit()) }
 
 // After one of these, a sign belongs to the number. Elsewhere it may be an operator.
 const before_signs = ascii_set("=[(,*/")
@@ -120,7 +117,7 @@ fn respelled(piece: [u8]) -> Text {
     if end > at {
       if is_after_number { text.push(' ') }
       number = piece[at..end].utf8() else panic("a number is ASCII")
-      text.add(shortest_decimal(number) else number)
+      text.add(decimals.shortest(number) else number)
       is_after_number = true
     } else if not byte.is_space() {
       if byte is ' '..='~' and byte != '\\' {

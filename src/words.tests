@@ -1,5 +1,3 @@
-import decimal
-
 fn words_of(line: Str) -> Text { read_line(line).words.join(" ") }
 
 test words_of {
@@ -39,24 +37,6 @@ test lines_of {
   "a\nb\r\nc\rd"   => "[a][b][c][d]"
   "a\r\n\r\n\n\rb" => "[a][][][][b]"
   "a\r\n"          => "[a]"
-}
-
-// Every text of up to `size` characters that a number could be made of.
-fn spellings(size: Int) -> List<Text> {
-  if size == 0 { return [""] }
-  var all: List<Text> = [""]
-  for rest in spellings(size - 1) {
-    for first in "+-.019".chars { all.push("{first}{rest}") }
-  }
-
-  all
-}
-
-test "two numbers are spelled alike just when std's exact decimals are equal" {
-  for written in spellings(6) {
-    exact = decimal.Unbounded.read(written)
-    expect shortest_decimal(written) == exact.map(number => number.text())
-  }
 }
 
 test "any bytes can be read" (file: List<u8>) {

@@ -29,6 +29,8 @@ pub table Slot | aspect: Aspect {
   retract_mode | :mode
 }
 
+pub const axes: [Slot; 6] = [:x, :y, :z, :a, :b, :c]
+
 // The word that each slot holds, if any. Thousands of moves may share one word.
 pub data Values { words: [Frozen<Text>?; Slot.all.size] = [none; Slot.all.size] }
 

@@ -73,7 +73,7 @@ pub fn leads_to_arrival(line: Line) -> Bool {
 }
 
 // The line numbers at which G70 to G73 stop, and take the tool back to where they began.
-pub fn cycle_ends(lines: [Line]) -> Set<Text> {
+pub fn profile_ends(lines: [Line]) -> Set<Text> {
   var labels = Set<Text>()
   for line in lines {
     if not runs_profile(line) { continue }

@@ -1,5 +1,8 @@
 // Follows a program as a control would, and lists its effective steps.
-import ./blocks { Block, Slot, Values }
+part proofs/scripts
+
+import ./blocks { axes, Block, Slot, Values }
+import ./cues { Cue, Layout }
 import ./jumps
 import ./modes { Modes }
 import ./words { Line }
@@ -57,73 +60,95 @@ fn Held.whether_or_not(self, ran: Held) -> Held {
 fn Held.on_arrival(self, brought: Modes) -> Held { Held { maybe: @maybe.union(brought) } }
 
 pub fn read(file: [u8]) -> Program {
-  var program = Program {}, held = Held {}
+  claim result.steps == Script.of(lines_of(file)).steps()
+
+  of_lines(lines_of(file))
+}
+
+// A file's lines, without comments or the line numbers that nothing jumps to.
+pub fn lines_of(file: [u8]) -> List<Line> {
   var lines = words.split_lines(file).map(line => words.read_line(line))
   jumps.drop_unused_labels(edit lines)
-  brought = modes.on_arrival(lines)
-  first_program = jumps.first_program(lines)
-  has_subprogram = lines.any(jumps.returns)
-  cycle_ends = jumps.cycle_ends(lines)
-  if jumps.restarts(lines) { held = held.on_arrival(brought) }
+  lines
+}
 
+fn of_lines(lines: [Line]) -> Program {
+  claim result.steps == Script.of(lines).steps()
+
+  layout = Layout.of(lines)
+  var program = Program {}, held = Held { maybe: layout.at_start }
+  spec script = Script.of(lines)
   for at, line in lines {
+    invariant held == script.held_before(at) and program.steps == script.steps_before(at)
+
     program.code.push(line.words.join(" "))
-    if line.label is some(label) {
-      program.code[at].insert(0, "{label} ")
-      held = program.run(held, Block { once: [label] }, at + 1).on_arrival(brought)
-    }
-
-    block = blocks.block_of(line)
-    var ran = if line.is_skippable() {
-      program.run_skippable(held, block, line.words.join(""), at + 1)
-    } else {
-      program.run(held, block, at + 1)
-    }
-
-    // Under G66, each move may call one of this file's subprograms.
-    calls_macro = ran.maybe.modal_call and has_subprogram and may_move(block)
-    if jumps.leads_to_arrival(line) or calls_macro {
-      ran = ran.on_arrival(brought)
-    } else if jumps.program_number(line) is not none and at != first_program {
-      ran = ran.on_arrival(brought.during(block))
-    }
-
-    held = if line.is_skippable() { held.whether_or_not(ran) } else { ran }
-    if line.label is some(label) and cycle_ends.has(label) {
-      held = program.run(held, Block { once: [label] }, at + 1).on_arrival(brought)
-    }
+    if line.label is some(label) { program.code[at].insert(0, "{label} ") }
+    held = program.add_line(held, layout.cue(line, at), at + 1)
   }
 
   program.steps.push(Step { kind: :end, line: lines.size, values: held.values })
   program
 }
 
-fn may_move(block: Block) -> Bool {
-  block.leaves
-    or block.relocates
-    or axes.any(axis => block.values.get(axis) is not none or block.shifted.has(axis))
+// Adds a line's steps, and returns what it leaves in force. A number that's jumped to is a step
+// too, so that the values which lapse there are still compared.
+fn Program.add_line(edit self, take before: Held, cue: Cue, line: Int) -> Held {
+  claim @steps == old @steps + steps_of_line(before, cue, line)
+  claim result == carried(before, cue)
+
+  var held = before
+  if cue.label is some(label) {
+    @steps.push(marker(held, label, line))
+    held = held.on_arrival(cue.brought)
+  }
+
+  Outcome { tool_change, step, held: ran } = follow(held, cue.block, line)
+  if cue.skippable is some(whole) {
+    @steps.push(skippable_step(held, cue.block, whole, line))
+  } else {
+    @note_mentions(cue.block, line)
+    if take tool_change is some(found) { @steps.push(found) }
+    if take step is some(found) { @steps.push(found) }
+  }
+
+  held = settled(held, ran, cue)
+  if cue.profile_end is some(label) {
+    @steps.push(marker(held, label, line))
+    held = held.on_arrival(cue.brought)
+  }
+
+  held
 }
 
-// Adds a line's steps, and returns what it leaves in force.
-fn Program.run(edit self, held: Held, block: Block, line: Int) -> Held {
+fn Program.note_mentions(edit self, block: Block, line: Int) {
   for slot in Slot.all {
     if block.values.get(slot) is not none {
       @mentions[Int(slot)].push(Mention { line, first_step: @steps.size })
     }
   }
-
-  outcome = follow(held, block, line)
-  if outcome.tool_change is some(step) { @steps.push(step) }
-  if outcome.step is some(step) { @steps.push(step) }
-  outcome.held
 }
 
-// A skippable line is compared whole, with the values from before it. Returns what it leaves in
-// force if it runs.
-fn Program.run_skippable(edit self, held: Held, block: Block, take whole: Text, line: Int) -> Held {
-  ran = follow(held, block, line).held
-  _ = @run(Held { ..held, maybe: held.maybe.union(ran.maybe) }, Block { once: [whole] }, line)
-  ran
+// A step that has just this text, and the values in force.
+fn marker(held: Held, text: Str, line: Int) -> Step {
+  line_step(false, held.values, [copy text] + pitch_words(held, Block {}), line)
+}
+
+// A skippable line is compared whole, with the values from before it.
+fn skippable_step(held: Held, block: Block, whole: Str, line: Int) -> Step {
+  marker(Held { ..held, maybe: held.maybe.union(held.maybe.during(block)) }, whole, line)
+}
+
+// What reaches the next line, given what this one leaves in force if it runs.
+fn settled(before: Held, take ran: Held, cue: Cue) -> Held {
+  after = if cue.leads_to_arrival or (cue.may_call_macro and ran.maybe.modal_call) {
+    ran.on_arrival(cue.brought)
+  } else if cue.begins_later_program {
+    ran.on_arrival(cue.brought.during(cue.block))
+  } else {
+    ran
+  }
+
+  if cue.skippable is none { after } else { before.whether_or_not(after) }
 }
 
 // A tool change is a step of its own, so "T2 X1" is the same on one line as on two.
@@ -235,8 +260,6 @@ pub proof fn a_value_in_force_can_be_left_out(
   prove identical(values_during(held, short), values_during(held, full))
   prove identical(distances(held, short), distances(held, full))
 }
-
-const axes: [Slot; 6] = [:x, :y, :z, :a, :b, :c]
 
 // The value that a line gives a slot, or else the one that the slot had.
 fn setting(held: Held, block: Block, slot: Slot) -> Frozen<Text>? {

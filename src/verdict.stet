@@ -1,13 +1,23 @@
 // Decides how serious the difference between two programs is.
 import ./blocks { Slot }
-import ./moves { Step }
+import ./moves { Script, Step }
 
 // From the least serious to the most. `:identical` means the same bytes.
 pub type Verdict = identical | cosmetic | speed | shape
 
 pub fn of_files(approved: [u8], returned: [u8]) -> Verdict {
+  claim (result is :identical) == (approved == returned)
+  claim if approved != returned {
+    result == verdict_on(Script.of(moves.lines_of(approved)), Script.of(moves.lines_of(returned)))
+  }
+
   if approved == returned { return :identical }
   of_steps(moves.read(approved).steps, moves.read(returned).steps)
+}
+
+spec fn verdict_on(approved: Script, returned: Script) -> Verdict {
+  if not cuts_the_same(approved.steps(), returned.steps()) { return :shape }
+  if runs_as_fast(approved.steps(), returned.steps()) { :cosmetic } else { :speed }
 }
 
 // The two programs have the same steps, apart from their F and S.

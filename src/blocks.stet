@@ -41,6 +41,16 @@ pub fn Values.holds(self, slot: Slot, word: Str) -> Bool {
   @words[Int(slot)] is some(held) and held.value == word
 }
 
+pub proof fn equal_in_each_slot(one: Values, other: Values) {
+  require every slot: Slot { one.get(slot) == other.get(slot) }
+
+  claim one == other
+
+  prove every at in 0..Slot.all.size { one.words[at] == other.words[at] } by {
+    prove one.get(Slot.all[at]) == other.get(Slot.all[at])
+  }
+}
+
 // A `:value` persists, and an `:arc` word counts for its own line only. The rest are unrecognized.
 type Role = value(Slot) | arc | unrecognized(Effect)
 

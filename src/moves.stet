@@ -1,5 +1,5 @@
 // Follows a program as a control would, and lists its effective steps.
-part proofs/scripts
+part proofs/carrying, proofs/scripts
 
 import ./blocks { axes, Block, Slot, Values }
 import ./cues { Cue, Layout }
@@ -42,6 +42,13 @@ const speeds: [Slot; 2] = [:feed, :spindle]
 
 // What's left after a skippable line, given what it leaves if it runs.
 fn Held.whether_or_not(self, ran: Held) -> Held {
+  claim result.maybe == @maybe.union(ran.maybe)
+  claim every slot: Slot {
+    if result.values.get(slot) is some(word) {
+      @values.get(slot) == word and ran.values.get(slot) == word
+    }
+  }
+
   var after = Held { maybe: @maybe.union(ran.maybe) }
   for slot in Slot.all {
     if @values.get(slot) == ran.values.get(slot) { after.values.set(slot, @values.get(slot)) }
@@ -259,6 +266,15 @@ pub proof fn a_value_in_force_can_be_left_out(
   prove changes(held, short, :tool) == changes(held, full, :tool)
   prove identical(values_during(held, short), values_during(held, full))
   prove identical(distances(held, short), distances(held, full))
+  prove identical(pitch_words(held, short), pitch_words(held, full))
+  prove identical(covered_modes(held, short), covered_modes(held, full))
+
+  spec during = values_during(held, full)
+  blocks.equal_in_each_slot(
+    held_after(held, during, short).values,
+    held_after(held, during, full).values,
+  )
+  prove identical(held_after(held, during, short), held_after(held, during, full))
 }
 
 // The value that a line gives a slot, or else the one that the slot had.
@@ -339,9 +355,30 @@ fn covered_modes(held: Held, block: Block) -> List<Text> {
   })
 }
 
+spec fn lapses(during: Values, block: Block, slot: Slot) -> Bool {
+  block.unsure.has(slot)
+    or (block.relocates and slot.aspect is :position)
+    or (block.leaves
+      and slot is not :cycle
+      and not (slot is :distance and during.holds(slot, "G91")))
+}
+
 fn held_after(held: Held, during: Values, block: Block) -> Held {
+  claim result.maybe == held.maybe.during(block)
+  claim result.speeds_if_skipped == if block.leaves { Values {} } else { held.speeds_if_skipped }
+  claim every slot: Slot {
+    result.values.get(slot) == if lapses(during, block, slot) { none } else { during.get(slot) }
+  }
+
   var after = Held { values: during, maybe: held.maybe.during(block) }
-  for slot in block.unsure { after.values.set(slot, none) }
+  for at, unsure in block.unsure {
+    invariant every slot: Slot {
+      after.values.get(slot) == if block.unsure[..at].has(slot) { none } else { during.get(slot) }
+    }
+
+    after.values.set(unsure, none)
+  }
+
   if block.relocates or block.leaves {
     for axis in axes { after.values.set(axis, none) }
   }

@@ -98,6 +98,9 @@ table m_effect(number: Str) -> Effect {
 const longest_value = 256
 
 fn role_of(word: Str) -> Role {
+  claim if result is :value(slot) { word.get(0) == letter_of(slot) }
+  claim if result is :unrecognized(:begins_cycle) { word.get(0) == 'G' }
+
   if word.size > longest_value { return :unrecognized(:takes_arguments) }
   match word.first_bytes(1) {
     "X" => :value(:x)
@@ -144,12 +147,51 @@ pub data Block {
   leaves: Bool = false,
 }
 
+spec fn Block.keeps(self, word: Text) -> Bool {
+  @once.has(word) or any slot: Slot { @values.holds(slot, word) }
+}
+
+spec fn Values.come_from(self, words: [Text]) -> Bool {
+  every slot: Slot {
+    if @get(slot) is some(word) {
+      words.has(word.value) and word.value.get(0) == letter_of(slot)
+    }
+  }
+}
+
+spec fn letter_of(slot: Slot) -> u8 {
+  match slot {
+    :x => 'X'
+    :y => 'Y'
+    :z => 'Z'
+    :a => 'A'
+    :b => 'B'
+    :c => 'C'
+    :tool => 'T'
+    :feed => 'F'
+    :spindle => 'S'
+    else => 'G'
+  }
+}
+
 const threading_cycles: [Str] = ["G32", "G33", "G34", "G74", "G76", "G84", "G92"]
 
 pub fn block_of(line: Line) -> Block {
+  // No word is lost: the line is compared whole, or else each of its words is a value or counts
+  // once.
+  claim result.once == [line.words.join("")]
+    or every word in line.words { word.size == 1 or result.keeps(word) }
+
+  // Nor is a value made up, or kept under another letter.
+  claim result.values.come_from(line.words)
+
   if only_sets_a_variable(line) { return Block { once: [line.words.join("")] } }
   var block = Block {}, is_opaque = not line.is_readable, dwells = false
   for at, word in line.words {
+    invariant every earlier in line.words[..at] { earlier.size == 1 or block.keeps(earlier) }
+    invariant block.values.come_from(line.words)
+    invariant every kept in block.once { line.words.has(kept) }
+
     if line.is_in_name(at) { continue }
     if word is "G66" | "G66.1" | "G67" { block.modal_call = word != "G67" }
     if threading_cycles.has(word) { block.threading = true }
@@ -219,12 +261,22 @@ fn only_sets_a_variable(line: Line) -> Bool {
 
 // If a line gives a slot two values, the last holds, and the first is still compared.
 fn Block.put(edit self, slot: Slot, word: Str) {
+  claim @keeps(word) and every kept: Text { @keeps(kept) or not (old self).keeps(kept) }
+  claim every kept in @once { (old @once).has(kept) or (old @values).holds(slot, kept) }
+  claim @values.holds(slot, word)
+  claim every other: Slot {
+    other == slot or @values.get(other) == (old @values).get(other)
+  }
+
   if @values.get(slot) is some(earlier) and earlier.value != word { @once.push(earlier.value) }
   @values.set(slot, Frozen.of(copy word))
 }
 
 // Controls differ on whether "G81 G0" drills, so it mustn't pass for "G0 G81", which does.
 fn Block.end_cycle(edit self) {
+  claim every kept: Text { @keeps(kept) or not (old self).keeps(kept) }
+  claim every kept in @once { (old @once).has(kept) or @values.holds(:cycle, kept) }
+
   @ends_cycle = true
   @end_threading()
   if @values.get(:cycle) is some(cycle) and not @unsure.has(:cycle) {
@@ -240,7 +292,17 @@ fn Block.end_threading(edit self) {
 
 // The X in "G28 X0" or "G4 X1" isn't where the tool ends up, so it mustn't persist.
 fn Block.unset_positions(edit self) {
+  claim every kept: Text { @keeps(kept) or not (old self).keeps(kept) }
+  claim every slot: Slot {
+    @values.get(slot) is none or @values.get(slot) == (old @values).get(slot)
+  }
+
   for slot in Slot.all {
+    invariant every kept: Text { @keeps(kept) or not (old self).keeps(kept) }
+    invariant every other: Slot {
+      @values.get(other) is none or @values.get(other) == (old @values).get(other)
+    }
+
     if slot.aspect is :position and @values.get(slot) is some(word) {
       @once.push(word.value)
       @values.set(slot, none)

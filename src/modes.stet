@@ -20,6 +20,31 @@ pub fn Modes.union(self, other: Modes) -> Modes {
   }
 }
 
+// The modes under which a repeated position cuts again.
+pub type Repeater = incremental | cycle | modal_call
+
+pub spec fn Modes.has(self, mode: Repeater) -> Bool {
+  match mode {
+    :incremental => @incremental
+    :cycle => @cycle
+    :modal_call => @modal_call
+  }
+}
+
+// Whether a line turns this mode on or off, if it does either.
+pub spec fn Repeater.set_by(self, block: Block) -> Bool? {
+  match self {
+    :incremental => if block.values.get(:distance) is some(word) {
+      word.value != "G90"
+    } else {
+      none
+    }
+    :cycle if block.values.get(:cycle) is not none => true
+    :cycle => if block.ends_cycle { false } else { none }
+    :modal_call => block.modal_call
+  }
+}
+
 // A line's own words take effect before it moves.
 pub fn Modes.during(self, block: Block) -> Modes {
   var modes = self
@@ -35,11 +60,24 @@ pub fn Modes.during(self, block: Block) -> Modes {
   modes
 }
 
+spec fn covers(modes: Modes, block: Block) -> Bool {
+  (modes.incremental or Repeater.incremental.set_by(block) != true)
+    and (modes.cycle or Repeater.cycle.set_by(block) != true)
+}
+
 // The modes that may be on when control arrives from elsewhere in the file. G91 and a cycle count
 // if the file has them anywhere. Threading and G66 count if they're on at a call, jump or return.
 pub fn on_arrival(lines: [Line]) -> Modes {
+  claim every line in lines {
+    if blocks.block_of(line) returns block { covers(result, block) }
+  }
+
   var here = Modes {}, found = Modes {}
-  for line in lines {
+  for at, line in lines {
+    invariant every earlier in lines[..at] {
+      if blocks.block_of(earlier) returns block { covers(found, block) }
+    }
+
     // Only a G word changes a mode, and most lines have none.
     if line.words.any(word => word[0] == 'G') {
       ran = here.during(blocks.block_of(line))

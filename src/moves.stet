@@ -1,10 +1,10 @@
 // Follows a program as a control would, and lists its effective steps.
-part proofs/carrying, proofs/scripts
+part proofs/carrying, proofs/runs, proofs/scripts
 
 import ./blocks { axes, Block, Slot, Values }
 import ./cues { Cue, Layout }
 import ./jumps
-import ./modes { Modes }
+import ./modes { Modes, Repeater }
 import ./words { Line }
 
 // A `:command` has words that count once, but no position. The `:end` has the values left in force.

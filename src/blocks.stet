@@ -147,6 +147,17 @@ pub data Block {
   leaves: Bool = false,
 }
 
+pub spec fn Block.differs_only_in(self, other: Block, slot: Slot) -> Bool {
+  other == Block { ..self, values: other.values }
+    and every rest: Slot { rest == slot or other.values.get(rest) == @values.get(rest) }
+}
+
+// The two lines name the same values, and do the same to a cycle.
+pub spec fn Block.has_the_values_of(self, other: Block) -> Bool {
+  (@values, @ends_cycle, @threading, @may_keep)
+    == (other.values, other.ends_cycle, other.threading, other.may_keep)
+}
+
 spec fn Block.keeps(self, word: Text) -> Bool {
   @once.has(word) or any slot: Slot { @values.holds(slot, word) }
 }

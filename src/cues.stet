@@ -1,5 +1,5 @@
 // Says how control may reach and leave each of a file's lines, which depends on all the others.
-import ./blocks { axes, Block }
+import ./blocks { Block }
 import ./jumps
 import ./modes { Modes }
 import ./words { Line }
@@ -12,7 +12,7 @@ pub data Cue {
   label: Text?,            // its number, if something jumps to it
   profile_end: Text?,      // its number, if a lathe's cycle stops after it
   leads_to_arrival: Bool,  // whether control may reach the next line from elsewhere
-  may_call_macro: Bool,    // Under G66, each move may call one of this file's subprograms.
+  has_subprogram: Bool,    // whether the file has one
   begins_later_program: Bool,
 }
 
@@ -37,22 +37,14 @@ pub fn Layout.of(lines: [Line]) -> Layout {
 }
 
 pub fn Layout.cue(self, line: Line, at: Int) -> Cue {
-  block = blocks.block_of(line)
-  may_call_macro = @has_subprogram and may_move(block)
   Cue {
-    block,
+    block: blocks.block_of(line),
     skippable: if line.is_skippable() { line.words.join("") } else { none },
     brought: @brought,
     label: line.label,
     profile_end: if line.label is some(label) and @profile_ends.has(label) { label } else { none },
     leads_to_arrival: jumps.leads_to_arrival(line),
-    may_call_macro,
+    has_subprogram: @has_subprogram,
     begins_later_program: jumps.program_number(line) is not none and at != @first_program,
   }
-}
-
-fn may_move(block: Block) -> Bool {
-  block.leaves
-    or block.relocates
-    or axes.any(axis => block.values.get(axis) is not none or block.shifted.has(axis))
 }

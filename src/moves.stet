@@ -1,5 +1,5 @@
 // Follows a program as a control would, and lists its effective steps.
-part proofs/carrying, proofs/runs, proofs/scripts
+part proofs/carrying, proofs/edited_steps, proofs/runs, proofs/scripts
 
 import ./blocks { axes, Block, Slot, Values }
 import ./cues { Cue, Layout }
@@ -147,7 +147,9 @@ fn skippable_step(held: Held, block: Block, whole: Str, line: Int) -> Step {
 
 // What reaches the next line, given what this one leaves in force if it runs.
 fn settled(before: Held, take ran: Held, cue: Cue) -> Held {
-  after = if cue.leads_to_arrival or (cue.may_call_macro and ran.maybe.modal_call) {
+  // Under G66, each move may call one of this file's subprograms.
+  calls_macro = ran.maybe.modal_call and cue.has_subprogram and may_move(cue.block)
+  after = if cue.leads_to_arrival or calls_macro {
     ran.on_arrival(cue.brought)
   } else if cue.begins_later_program {
     ran.on_arrival(cue.brought.during(cue.block))
@@ -156,6 +158,12 @@ fn settled(before: Held, take ran: Held, cue: Cue) -> Held {
   }
 
   if cue.skippable is none { after } else { before.whether_or_not(after) }
+}
+
+fn may_move(block: Block) -> Bool {
+  block.leaves
+    or block.relocates
+    or axes.any(axis => block.values.get(axis) is not none or block.shifted.has(axis))
 }
 
 // A tool change is a step of its own, so "T2 X1" is the same on one line as on two.
@@ -242,15 +250,7 @@ pub proof fn a_value_in_force_can_be_left_out(
   }
 
   require short == Block { ..full, values: short.values }
-  require if slot.aspect is :position {
-    held.values.get(:cycle) is none
-      and not held.maybe.cycle
-      and held.maybe.during(full) == Modes {}
-      and not full.shifted.has(slot)
-      and every frame in [Slot.units, :work_offset] {
-        full.values.get(frame) is none or full.values.get(frame) == held.values.get(frame)
-      }
-  }
+  require if slot.aspect is :position { is_plain_move(held, full) and not full.shifted.has(slot) }
 
   claim follow(held, short, line) == follow(held, full, line)
 

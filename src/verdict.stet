@@ -1,4 +1,6 @@
 // Decides how serious the difference between two programs is.
+part proofs/edits
+
 import ./blocks { Slot }
 import ./moves { Script, Step }
 

@@ -28,7 +28,7 @@ spec fn leaves_alone(held: Held, cue: Cue, slot: Slot) -> Bool {
   cue.skippable is none
     and cue.label is none
     and not (leads_elsewhere(cue) or cue.block.leaves)
-    and not (cue.may_call_macro and held.maybe.during(cue.block).modal_call)
+    and not (cue.has_subprogram and held.maybe.during(cue.block).modal_call)
     and not cue.block.unsure.has(slot)
     and if slot.aspect is :position {
       not (cue.block.relocates or cue.block.shifted.has(slot)) and is_plain_move(held, cue.block)

@@ -3,7 +3,7 @@
 part of moves
 
 // A file's lines once they're sorted out, and the modes that may be on as it starts.
-pub spec data Script { at_start: Modes, cues: List<Cue> }
+pub data Script { at_start: Modes, cues: List<Cue> }
 
 pub spec fn Script.of(lines: List<Line>) -> Script {
   opaque

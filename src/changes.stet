@@ -2,6 +2,7 @@
 import ./align
 import ./blocks { Aspect, Slot, Values }
 import ./moves { Program, Step }
+import ./verdict
 import ./words
 
 pub type Kind = shape | speed | cosmetic
@@ -15,12 +16,34 @@ pub data Change { kind: Kind, about: Aspect?, approved: Side?, returned: Side? }
 // Returns the shape changes, then the speed changes and then the cosmetic ones, each in the order
 // of the program.
 pub fn between(approved_file: [u8], returned_file: [u8]) -> List<Change> {
-  (approved, returned) = (moves.read(approved_file), moves.read(returned_file))
-  var report = Report {}
-  report.add_steps(approved, returned)
+  // The first change that the lead sees agrees with the verdict.
+  claim if verdict.of_files(approved_file, returned_file) returns judged {
+    (result.first()?.kind == :shape) == (judged is :shape)
+      and (result.first()?.kind == :speed) == (judged is :speed)
+  }
 
-  // A line that reads differently is cosmetic, unless its new words are part of a real change.
-  (old_lines, new_lines) = (words.split_lines(approved_file), words.split_lines(returned_file))
+  (approved, returned) = (moves.read(approved_file), moves.read(returned_file))
+  var report = Report.of_steps(approved, returned)
+  report.add_cosmetic(
+    approved,
+    words.split_lines(approved_file),
+    returned,
+    words.split_lines(returned_file),
+  )
+  report.changes.sort_by_int(change => Int(change.kind))
+  report.changes
+}
+
+// A line that reads differently is cosmetic, unless its new words are part of a real change.
+fn Report.add_cosmetic(
+  edit self,
+  approved: Program,
+  old_lines: [[u8]],
+  returned: Program,
+  new_lines: [[u8]],
+) {
+  claim @lists(:shape) == (old self).lists(:shape) and @lists(:speed) == (old self).lists(:speed)
+
   pairs = align.pairs(
     approved.code,
     returned.code,
@@ -30,22 +53,19 @@ pub fn between(approved_file: [u8], returned_file: [u8]) -> List<Change> {
     is_cosmetic = match pair {
       :both(left, right) if approved.code[left] == returned.code[right] =>
         old_lines[left] != new_lines[right]
-      :both(left, right) => not (report.old_lines.has(left + 1) or report.new_lines.has(right + 1))
-      :removed(left) => not report.old_lines.has(left + 1)
-      :added(right) => not report.new_lines.has(right + 1)
+      :both(left, right) => not (@old_lines.has(left + 1) or @new_lines.has(right + 1))
+      :removed(left) => not @old_lines.has(left + 1)
+      :added(right) => not @new_lines.has(right + 1)
     }
 
     if not is_cosmetic { continue }
-    report.changes.push(Change {
+    @changes.push(Change {
       kind: :cosmetic,
       about: none,
       approved: pair.left().map(at => Side { line: at + 1, words: approved.code[at] }),
       returned: pair.right().map(at => Side { line: at + 1, words: returned.code[at] }),
     })
   }
-
-  report.changes.sort_by_int(change => Int(change.kind))
-  report.changes
 }
 
 type Report {
@@ -60,20 +80,79 @@ type Report {
   new_lines: Set<Int> = Set(),
 }
 
+spec fn Report.lists(self, kind: Kind) -> Bool {
+  any change in @changes { change.kind == kind }
+}
+
+// Each difference that's remembered from the last pair of steps has been listed.
+spec fn Report.is_up_to_date(self) -> Bool {
+  every slot: Slot {
+    @approved.get(slot) == @returned.get(slot) or @lists(kind_of(slot))
+  }
+}
+
+spec fn kind_of(slot: Slot) -> Kind {
+  if slot is :feed | :spindle { :speed } else { :shape }
+}
+
+spec fn differ_in(one: Step, other: Step, slots: [Slot], kind: Kind) -> Bool {
+  any slot in slots {
+    kind_of(slot) == kind and one.values.get(slot) != other.values.get(slot)
+  }
+}
+
 fn Report.add(edit self, kind: Kind, about: Aspect, take approved: Side?, take returned: Side?) {
+  claim every other: Kind { @lists(other) == (other == kind or (old self).lists(other)) }
+
   if approved is some(side) { @old_lines.add(side.line) }
   if returned is some(side) { @new_lines.add(side.line) }
   @changes.push(Change { kind, about, approved, returned })
 }
 
-fn Report.add_steps(edit self, approved: Program, returned: Program) {
+fn Report.of_steps(approved: Program, returned: Program) -> Report {
+  claim result.lists(:shape) == not verdict.cuts_the_same(approved.steps, returned.steps)
+  claim result.lists(:shape)
+    or result.lists(:speed) == not verdict.runs_as_fast(approved.steps, returned.steps)
+
+  var report = Report {}
+  if verdict.of_steps(approved.steps, returned.steps) is :shape {
+    report.add_aligned_steps(approved, returned)
+    return report
+  }
+
+  // The steps already line up.
+  for at in 0..approved.steps.size {
+    invariant report.is_up_to_date() and not report.lists(:shape)
+    invariant report.lists(:speed) == not every earlier in 0..at {
+      verdict.is_as_fast(approved.steps[earlier], returned.steps[earlier])
+    }
+
+    report.add_pair(approved, at, returned, at)
+  }
+
+  report
+}
+
+fn Report.add_aligned_steps(edit self, approved: Program, returned: Program) {
+  proved require @is_up_to_date()
+  claim @lists(:shape) or verdict.cuts_the_same(approved.steps, returned.steps)
+
   (old_words, new_words) = (new_shape_words(approved), new_shape_words(returned))
   pairs = align.pairs(
     old_words,
     new_words,
     (left, right) => approved.steps[left].kind == returned.steps[right].kind,
   )
-  for pair in pairs + [:both(old_words.size, new_words.size)] {
+  with_ends = pairs + [:both(old_words.size, new_words.size)]
+  for done, pair in with_ends {
+    invariant @is_up_to_date()
+    invariant @lists(:shape) or every at in 0..done {
+      with_ends[at] is :both(left, right)
+        and approved.steps.get(left) is some(one)
+        and returned.steps.get(right) is some(other)
+        and verdict.is_same_cut(one, other)
+    }
+
     match pair {
       :both(left, right) => @add_pair(approved, left, returned, right)
       :removed(left) => {
@@ -89,6 +168,16 @@ fn Report.add_steps(edit self, approved: Program, returned: Program) {
 }
 
 fn Report.add_pair(edit self, approved: Program, left: Int, returned: Program, right: Int) {
+  require 0 <= left < approved.steps.size and 0 <= right < returned.steps.size
+  proved require @is_up_to_date()
+  claim @is_up_to_date()
+  claim @lists(:shape)
+    == ((old self).lists(:shape)
+      or not verdict.is_same_cut(approved.steps[left], returned.steps[right]))
+  claim @lists(:speed)
+    == ((old self).lists(:speed)
+      or not verdict.is_as_fast(approved.steps[left], returned.steps[right]))
+
   (before, after) = (approved.steps[left], returned.steps[right])
   listed = @changes.size
   @add_values(approved, left, returned, right)
@@ -108,6 +197,8 @@ fn Report.add_pair(edit self, approved: Program, left: Int, returned: Program, r
 // What each step but the end brings to the shape that the one before didn't have. Steps are lined
 // up by these, since one edited value may stay in force for the rest of the file.
 fn new_shape_words(program: Program) -> List<Text> {
+  claim result.size == program.steps.size - 1
+
   var all = List<Text>(), before = Values {}
   for step in program.steps[..program.steps.size - 1] {
     var new = List<Text>()
@@ -136,10 +227,26 @@ fn about(step: Step) -> Aspect {
 
 // A difference is reported once, at the lines that began it, however many moves it lasts for.
 fn Report.add_values(edit self, approved: Program, left: Int, returned: Program, right: Int) {
+  require 0 <= left < approved.steps.size and 0 <= right < returned.steps.size
+  proved require @is_up_to_date()
+  claim @is_up_to_date()
+  claim every kind: Kind {
+    @lists(kind)
+      == ((old self).lists(kind)
+        or differ_in(approved.steps[left], returned.steps[right], Slot.all, kind))
+  }
+
   (before, after) = (approved.steps[left], returned.steps[right])
-  for slot in Slot.all {
-    if before.kind is :tool_change and slot is not :tool { continue }
+  for done, slot in Slot.all {
+    invariant @is_up_to_date()
+    invariant every kind: Kind {
+      @lists(kind) == ((old self).lists(kind) or differ_in(before, after, Slot.all[..done], kind))
+    }
+
     (old_word, new_word) = (before.values.get(slot), after.values.get(slot))
+
+    // A tool change has no other values, so it doesn't end a difference in those.
+    if before.kind is :tool_change and slot is not :tool and old_word == new_word { continue }
     is_reported = @approved.get(slot) == old_word and @returned.get(slot) == new_word
     @approved.set(slot, old_word)
     @returned.set(slot, new_word)

@@ -23,24 +23,28 @@ spec fn verdict_on(approved: Script, returned: Script) -> Verdict {
 }
 
 // The two programs have the same steps, apart from their F and S.
-spec fn cuts_the_same(approved: [Step], returned: [Step]) -> Bool {
-  approved.size == returned.size and every at in 0..approved.size {
-    approved[at].kind == returned[at].kind
-      and approved[at].once == returned[at].once
-      and every slot: Slot {
-        slot is :feed | :spindle or approved[at].values.get(slot) == returned[at].values.get(slot)
-      }
+pub spec fn cuts_the_same(approved: [Step], returned: [Step]) -> Bool {
+  approved.size == returned.size
+    and every at in 0..approved.size { is_same_cut(approved[at], returned[at]) }
+}
+
+pub spec fn is_same_cut(one: Step, other: Step) -> Bool {
+  one.kind == other.kind and one.once == other.once and every slot: Slot {
+    slot is :feed | :spindle or one.values.get(slot) == other.values.get(slot)
   }
 }
 
-spec fn runs_as_fast(approved: [Step], returned: [Step]) -> Bool {
-  approved.size == returned.size and every at in 0..approved.size {
-    approved[at].values.get(:feed) == returned[at].values.get(:feed)
-      and approved[at].values.get(:spindle) == returned[at].values.get(:spindle)
-  }
+pub spec fn runs_as_fast(approved: [Step], returned: [Step]) -> Bool {
+  approved.size == returned.size
+    and every at in 0..approved.size { is_as_fast(approved[at], returned[at]) }
 }
 
-fn of_steps(approved: [Step], returned: [Step]) -> Verdict {
+pub spec fn is_as_fast(one: Step, other: Step) -> Bool {
+  one.values.get(:feed) == other.values.get(:feed)
+    and one.values.get(:spindle) == other.values.get(:spindle)
+}
+
+pub fn of_steps(approved: [Step], returned: [Step]) -> Verdict {
   claim (result is not :shape) == cuts_the_same(approved, returned)
   claim (result is :cosmetic)
     == (cuts_the_same(approved, returned) and runs_as_fast(approved, returned))

@@ -3,8 +3,12 @@
 // Returns a line without what's in parentheses or after a semicolon. A parenthesis that isn't
 // closed is kept. A macro line also keeps those that are part of it, and loses blanks after a sign.
 pub fn removed(line: [u8], is_macro: Bool) -> List<u8> {
+  claim is_macro or result == plain_code(line)
+
   var code = List<u8>(), at = 0, depth = 0, last_comment = 0
   while at < line.size and (line[at] != ';' or depth > 0) {
+    invariant is_macro or (depth == 0 and code + plain_code(line[at..]) == plain_code(line))
+
     byte = line[at]
     if byte == '(' and not (is_macro and opens_code(code, last_comment, line[at + 1..])) {
       length = line[at..].find(')') else {
@@ -26,6 +30,24 @@ pub fn removed(line: [u8], is_macro: Bool) -> List<u8> {
   }
 
   code
+}
+
+// A line that isn't a macro, with a blank for each comment in parentheses.
+pub spec fn plain_code(line: [u8]) -> [u8] {
+  if line.size == 0 or line[0] == ';' { return [] }
+  if line[0] != '(' { return [line[0]] + plain_code(line[1..]) }
+  end = line.find(')') else return line
+  [' '] + plain_code(line[end + 1..])
+}
+
+pub proof fn note_is_dropped(code: [u8], note: [u8], rest: [u8]) {
+  require not code.has('(')
+
+  claim plain_code(code + [';'] + note) == plain_code(code)
+  claim note.has(')')
+    or plain_code(code + ['('] + note + [')'] + rest) == plain_code(code + [' '] + rest)
+
+  if code.size > 0 { note_is_dropped(code[1..], note, rest) }
 }
 
 const operators = ascii_set("=+-*/#,(<>^&|!")

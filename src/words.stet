@@ -50,6 +50,21 @@ pub fn read_line(line: [u8]) -> Line {
   read_code(comments.removed(line, is_macro: true))
 }
 
+// A line of plain words reads the same with any comment at its end, or in place of a blank.
+pub proof fn a_comment_is_ignored(bare: [u8], noted: [u8], code: [u8], note: [u8], rest: [u8]) {
+  require not code.has('(')
+  require (bare == code and noted == code + [';'] + note)
+    or (bare == code + [' '] + rest
+      and noted == code + ['('] + note + [')'] + rest
+      and not note.has(')'))
+
+  claim if read_code(comments.removed(bare, is_macro: false)).is_readable {
+    read_line(noted) == read_line(bare)
+  }
+
+  comments.note_is_dropped(code, note, rest)
+}
+
 // Each piece is one character and whatever follows it that could be part of a number. So "X1 0" and
 // "X1.0.5" are each one piece, which isn't a word.
 fn read_code(code: [u8]) -> Line {

@@ -1,6 +1,13 @@
 // Proves the verdict on an edit to one line, wherever it is in a program.
 part of verdict
 
+// Two files whose lines are read alike differ only cosmetically.
+pub proof fn only_the_words_count(approved: [u8], returned: [u8]) {
+  claim if moves.lines_of(approved) == moves.lines_of(returned) {
+    of_files(approved, returned) is :identical | :cosmetic
+  }
+}
+
 // A line that names another new position or tool is a shape change, whatever follows it.
 pub proof fn a_changed_value_is_quarantined(
   approved: Script,

@@ -26,6 +26,19 @@ pub fn approved_file(state: State, machine: Str, program: Str) -> Text {
   approval.file
 }
 
+pub data ApprovedFile { id: Text, bytes: List<u8> }
+
+pub fn with_contents(state: State, machine: Str, program: Str) -> ApprovedFile {
+  claim succeeds == (state.approvals.row((machine, program)) is not none)
+  claim if succeeds {
+    state.approvals.row((machine, program))?.file == result.id
+      and state.contents.row(result.id)?.bytes == result.bytes
+  }
+
+  id = approved_file(state, machine, program)
+  ApprovedFile { id, bytes: state.bytes_of(id) }
+}
+
 data Choice is Json { file: Text }
 data ApprovalView is Json { program: Text, file: Text, approved_at: Moment }
 

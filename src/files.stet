@@ -71,6 +71,16 @@ pub fn save(
   bytes: [u8],
   returned: Return?,
 ) -> Response {
+  claim if succeeds {
+    any id: Text {
+      (old state).files.row(id) is none
+        and state.files.differs_only_at((old state).files, id)
+        and state.files.row(id) is some(file)
+        and (file.program, file.returned) == (program, returned)
+        and state.contents.row(id)?.bytes == bytes
+    }
+  }
+
   id = tx.new_id()
   file = File { program, size: bytes.size, uploaded_at: tx.now, returned }
   state.files.insert(id, file)
@@ -79,6 +89,10 @@ pub fn save(
 }
 
 fn upload(lead: Staff<Text>, request: Request, program: Name, body: http.Body) -> Response {
+  claim before save(_, _, saved_program, bytes, returned) {
+    saved_program == program and bytes == body.bytes and returned is none
+  }
+
   check_size(request, body.bytes)
   database.write(request, lead, (state, tx) => save(edit state, edit tx, program, body.bytes, none))
 }

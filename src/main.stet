@@ -18,6 +18,9 @@ import ./reports
 import ./returns
 import ./state { database, lead_role }
 
+// These two claim what they save, so a new way to add a file needs such a claim too.
+claim never uses files.save except [files.upload, returns.send_back]
+
 fn add_routes(edit router: http.Router<Text>) {
   accounts.add_routes(edit router)
   approvals.add_routes(edit router)

@@ -29,19 +29,34 @@ fn send_back(
   program: Name,
   body: http.Body,
 ) -> Response {
+  // What's saved is the body, under this machine and program, with the verdict on it and on the
+  // file that was read as approved for them.
+  claim before files.save(_, _, saved_program, bytes, saved) {
+    saved_program == program
+      and bytes == body.bytes
+      and any approvals.with_contents(_, read_machine, read_program) returned approved {
+        (read_machine, read_program) == (machine, program)
+          and any verdict.of_files(one, other) returned judged {
+            one == approved.bytes
+              and other == bytes
+              and saved is some(it)
+              and it.machine == machine
+              and it.compared_with == approved.id
+              and it.verdict == judged
+          }
+      }
+  }
+
   access.check_acts_for(caller, machine)
   files.check_size(request, body.bytes)
-  (compared_with, approved) = database.read(request, state => {
-    id = approvals.approved_file(state, machine, program)
-    (id, state.bytes_of(id))
-  })
+  approved = database.read(request, state => approvals.with_contents(state, machine, program))
 
   // Comparing is too slow to do in the change, so the lead may approve another file meanwhile. The
   // return then stands as if it had arrived just before that.
   returned = Return {
     machine,
-    compared_with,
-    verdict: files.compare_in_turn(request, () => verdict.of_files(approved, body.bytes)),
+    compared_with: approved.id,
+    verdict: files.compare_in_turn(request, () => verdict.of_files(approved.bytes, body.bytes)),
   }
 
   database.write(request, caller, (state, tx) => {

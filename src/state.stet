@@ -91,6 +91,12 @@ pub State is saved_state.Stored {
       tx.keeps_rule("an upload, its verdict and its decision are never changed", uploads_are_kept)
     proved require kept_uploads_are_kept
 
+    files_have_bytes =
+      files.all_changes(before.files, (id, old_row, _) => old_row is not none or contents.has(id))
+    kept_files_have_bytes =
+      tx.keeps_rule("a file is saved together with its bytes", files_have_bytes)
+    proved require kept_files_have_bytes
+
     lead_decides = files.all_changes(before.files, (_, _, new_row) => {
       is_lead
         or (new_row is some(file) and file.returned is some(returned) and returned.decision is none)

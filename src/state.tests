@@ -41,7 +41,10 @@ fn may_approve(role: Int, program: Str, file: Str) -> Bool {
 }
 
 fn may_put(role: Int, id: Str, file: File) -> Bool {
-  is_allowed(role, state => state.files.put(id, file))
+  is_allowed(role, state => {
+    if not state.files.has(id) { state.contents.put(id, Contents { bytes: "X2".bytes }) }
+    state.files.put(id, file)
+  })
 }
 
 test "only the lead adds a machine, and none is removed" {
@@ -58,6 +61,10 @@ test "an upload, its verdict and its decision are never changed" {
   expect not may_put(lead_role, "quarantined", sent_back(:cosmetic, none))
   expect not may_put(lead_role, "quarantined", original())
   expect not may_put(lead_role, "rejected", sent_back(:speed, :accept))
+}
+
+test "a file is saved together with its bytes" {
+  expect not is_allowed(lead_role, state => state.files.put("new", original()))
 }
 
 test "only the lead uploads an original or decides on a return" {

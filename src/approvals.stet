@@ -6,7 +6,7 @@ import server/http { Request, Response, SignedIn, Staff }
 import server/verbs { Verbs }
 import ./access
 import ./files { PageSize }
-import ./state { Approval, database, Name, State }
+import ./state { database, Name, State }
 
 pub fn add_routes(edit router: http.Router<Text>) {
   router.write("PUT /machines/:machine/programs/:program", approve)
@@ -60,7 +60,7 @@ fn approve(
       fail error.conflict("That returned file hasn't been accepted.", code: "not_accepted")
     }
 
-    state.approvals.put((machine, program), Approval { file: choice.file, approved_at: tx.now })
+    state.approve(machine, program, choice.file, tx.now)
     http.json_of(200, ApprovalView { program, file: choice.file, approved_at: tx.now })
   })
 }

@@ -16,10 +16,13 @@ import ./files
 import ./machines
 import ./reports
 import ./returns
-import ./state { database, lead_role }
+import ./state { database, lead_role, State }
 
 // These two claim what they save, so a new way to add a file needs such a claim too.
 claim never uses files.save except [files.upload, returns.send_back]
+
+// An approval changes only if the lead chooses a file for it, or by a decision that's checked.
+claim never uses State.approve except [approvals.approve, returns.apply_decision]
 
 fn add_routes(edit router: http.Router<Text>) {
   accounts.add_routes(edit router)

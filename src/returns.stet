@@ -7,7 +7,7 @@ import ./access
 import ./approvals
 import ./files
 import ./review { Choice, Decision, Refusal, Return }
-import ./state { Approval, database, File, Name }
+import ./state { database, File, Name, State }
 import ./verdict
 
 pub fn add_routes(edit router: http.Router<Text>) {
@@ -73,29 +73,53 @@ fn send_back(
 
 data NewDecision is Json { choice: Choice, replaces: Text? }
 
-// Accepting a file makes it the one that its machine downloads next.
 fn decide(lead: Staff<Text>, request: Request, id: Str, new: NewDecision) -> Response {
+  claim before apply_decision(_, decided_id, decision, _) { decided_id == id and decision == new }
+
   database.write(request, lead, (state, tx) => {
-    file = error.found(state.files.get(id))
-    returned = file.returned
-      else fail error.conflict("That file wasn't sent back by a machine.", code: "not_returned")
-    approved_now = approvals.approved_file(state, returned.machine, file.program)
-    if returned.refusal(new.choice, approved_now, new.replaces) is some(reason) {
-      fail refused(reason)
-    }
-
-    decision = Decision { choice: new.choice, decided_at: tx.now }
-    decided = File { ..file, returned: Return { ..returned, decision } }
-    state.files.put(id, decided)
-    if new.choice is not :reject {
-      state.approvals.put((returned.machine, file.program), Approval {
-        file: id,
-        approved_at: tx.now,
-      })
-    }
-
-    http.json_of(200, files.view(id, decided))
+    http.json_of(200, files.view(id, apply_decision(edit state, id, new, tx.now)))
   })
+}
+
+// Accepting a file makes it the one that its machine downloads next.
+fn apply_decision(edit state: State, id: Str, new: NewDecision, now: Moment) -> File {
+  // An approval is replaced only by the file that's accepted, only for that file's machine and
+  // program, and only if the file was compared with it or the lead names it.
+  claim every key: (Text, Text) {
+    if state.approvals.row(key) != (old state).approvals.row(key) {
+      new.choice is not :reject
+        and state.approvals.row(key)?.file == id
+        and (old state).files.row(id) is some(file)
+        and file.returned is some(returned)
+        and key == (returned.machine, file.program)
+        and (old state).approvals.row(key) is some(replaced)
+        and (replaced.file == returned.compared_with or new.replaces == replaced.file)
+    }
+  }
+
+  // A file that's waiting and up to date can be released, and its machine then has it.
+  claim if (old state).files.row(id) is some(file) and file.returned is some(returned) {
+    if returned.decision is none
+        and new == NewDecision { choice: :release, replaces: none }
+        and (old state).approvals.row((returned.machine, file.program))?.file
+          == returned.compared_with {
+      succeeds and state.approvals.row((returned.machine, file.program))?.file == id
+    }
+  }
+
+  file = error.found(state.files.get(id))
+  returned = file.returned
+    else fail error.conflict("That file wasn't sent back by a machine.", code: "not_returned")
+  approved_now = approvals.approved_file(state, returned.machine, file.program)
+  if returned.refusal(new.choice, approved_now, new.replaces) is some(reason) {
+    fail refused(reason)
+  }
+
+  decision = Decision { choice: new.choice, decided_at: now }
+  decided = File { ..file, returned: Return { ..returned, decision } }
+  state.files.put(id, decided)
+  if new.choice is not :reject { state.approve(returned.machine, file.program, id, now) }
+  decided
 }
 
 fn refused(reason: Refusal) -> error.Error {

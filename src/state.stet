@@ -48,7 +48,9 @@ pub type State {
   pub machines: store.Table<Text, Machine> = store.Table(),
   pub files: store.Table<Text, File, store.InMemory, FileIndexes> = store.Table(),
   pub contents: store.Table<Text, Contents, store.OnDisk> = store.Table(),
-  pub approvals: store.Table<(Text, Text), Approval> = store.Table(),  // by machine and program
+
+  // By machine and program. Only `approve` changes it, and src/main.stet limits who calls that.
+  pub readonly approvals: store.Table<(Text, Text), Approval> = store.Table(),
 }
 
 pub State is store.Tables
@@ -56,6 +58,10 @@ pub State is store.Tables
 pub fn State.bytes_of(self, id: Str) -> List<u8> {
   contents = @contents.get(id) else panic("a file is saved together with its bytes")
   contents.bytes
+}
+
+pub fn State.approve(edit self, machine: Str, program: Str, file: Str, now: Moment) {
+  @approvals.put((machine, program), Approval { file, approved_at: now })
 }
 
 // Counts a machine's files that the lead hasn't decided on.

@@ -6,7 +6,7 @@ import server/http { Request, Response, SignedIn, Staff }
 import server/verbs { Verbs }
 import ./access
 import ./files { PageSize }
-import ./state { database, Name, State }
+import ./state { Approval, database, Name, State }
 
 pub fn add_routes(edit router: http.Router<Text>) {
   router.write("PUT /machines/:machine/programs/:program", approve)
@@ -72,18 +72,44 @@ ApprovalPage is Json { writes_null = true }
 
 fn list(caller: SignedIn<Text>, request: Request, machine: Name, wanted: Wanted) -> ApprovalPage {
   access.check_acts_for(caller, machine)
-  database.read(request, state => {
-    page = state.approvals.all()
-      .under(machine)
-      .page(wanted.from, wanted.limit, ((_, program), row) => {
-        ApprovalView { program, file: row.file, approved_at: row.approved_at }
-      })
+  database.read(request, state => page_for(state, machine, wanted))
+}
 
-    ApprovalPage { programs: page.items, next: page.next }
-  })
+fn page_for(state: State, machine: Str, wanted: Wanted) -> ApprovalPage {
+  // A machine's list has only its own approvals.
+  claim if succeeds {
+    every shown in result.programs {
+      state.approvals.row((machine, shown.program))
+        == Approval { file: shown.file, approved_at: shown.approved_at }
+    }
+  }
+
+  page = state.approvals.all()
+    .under(machine)
+    .page(wanted.from, wanted.limit, ((_, program), row) => {
+      ApprovalView { program, file: row.file, approved_at: row.approved_at }
+    })
+
+  ApprovalPage { programs: page.items, next: page.next }
 }
 
 fn download(caller: SignedIn<Text>, request: Request, machine: Name, program: Name) -> Response {
+  claim if succeeds {
+    any download_for(_, read_machine, read_program) returned reply {
+      (read_machine, read_program) == (machine, program) and identical(reply, result)
+    }
+  }
+
   access.check_acts_for(caller, machine)
-  database.read(request, state => files.as_download(state, approved_file(state, machine, program)))
+  database.read(request, state => download_for(state, machine, program))
+}
+
+pub fn download_for(state: State, machine: Str, program: Str) -> Response {
+  // The bytes that are sent are those of the file that's approved for this machine.
+  claim before http.user_file_download(_, _, bytes) {
+    state.approvals.row((machine, program)) is some(approval)
+      and state.contents.row(approval.file)?.bytes == bytes
+  }
+
+  files.as_download(state, approved_file(state, machine, program))
 }

@@ -6,7 +6,7 @@ import server/auth
 import server/http { Created, Reply, Request, Response, SignedIn, Staff }
 import server/verbs { Verbs }
 import ./access
-import ./state { database, Machine, Name }
+import ./state { database, Machine, Name, State }
 
 pub fn add_routes(edit router: http.Router<Text>) {
   router.write("POST /machines", add)
@@ -17,7 +17,7 @@ pub fn add_routes(edit router: http.Router<Text>) {
 }
 
 data NewMachine is Json { name: Name }
-data MachineView is Json { name: Text, added_at: Moment }
+pub data MachineView is Json { name: Text, added_at: Moment }
 data MachineList is Json { machines: List<MachineView> }
 
 fn add(lead: Staff<Text>, request: Request, new: NewMachine) -> Response {
@@ -42,9 +42,11 @@ fn list(_: Staff<Text>, request: Request) -> MachineList {
 
 fn show(caller: SignedIn<Text>, request: Request, machine: Name) -> MachineView {
   access.check_acts_for(caller, machine)
-  database.read(request, state => {
-    MachineView { name: machine, added_at: error.found(state.machines.get(machine)).added_at }
-  })
+  database.read(request, state => view_for(state, machine))
+}
+
+pub fn view_for(state: State, machine: Str) -> MachineView {
+  MachineView { name: machine, added_at: error.found(state.machines.get(machine)).added_at }
 }
 
 // Ends the machine's old key. Only the new one's hash is stored, so it's shown just this once.

@@ -10,10 +10,12 @@ import server/http
 import server/members
 import server/saved_state
 import server/saved_state_disk
+import ./access
 import ./accounts
 import ./approvals
 import ./files
 import ./machines
+import ./proofs/privacy
 import ./reports
 import ./returns
 import ./state { database, lead_role, State }
@@ -24,7 +26,33 @@ claim never uses files.save except [files.upload, returns.send_back]
 // An approval changes only if the lead chooses a file for it, or by a decision that's checked.
 claim never uses State.approve except [approvals.approve, returns.apply_decision]
 
+// What a machine's routes read and save is for the machine that its caller may act for.
+claim before machines.view_for(_, machine) inside http.run_route {
+  access.check_acts_for(machine: machine) returned _
+}
+
+claim before approvals.page_for(_, machine, _) inside http.run_route {
+  access.check_acts_for(machine: machine) returned _
+}
+
+claim before approvals.download_for(_, machine, _) inside http.run_route {
+  access.check_acts_for(machine: machine) returned _
+}
+
+claim before approvals.with_contents(_, machine, _) inside http.run_route {
+  access.check_acts_for(machine: machine) returned _
+}
+
 fn add_routes(edit router: http.Router<Text>) {
+  // Every other route is for the lead alone.
+  claim before http.Router.adds(_, route, _) {
+    route.entry is :staff
+      or route.text is "POST /login" | "POST /logout" | "PUT /password" | "GET /healthz"
+        | "GET /machines/:machine" | "GET /machines/:machine/programs"
+        | "GET /machines/:machine/programs/:program"
+        | "POST /machines/:machine/programs/:program/returns"
+  }
+
   accounts.add_routes(edit router)
   approvals.add_routes(edit router)
   files.add_routes(edit router)

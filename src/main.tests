@@ -4,6 +4,7 @@ import tasks
 import server/access_test { Customer }
 import server/request_search
 import server/scenarios { Reply, TestClient, anonymous, as_user, kill, power_loss, start }
+import server/two_worlds
 
 const lead_settings: List<Text> = ["LEAD_NAME=lead", "LEAD_PASSWORD=tourbillon+cage"]
 
@@ -414,6 +415,43 @@ test "each route keeps machines apart, and keeps them out of the lead's routes" 
   access_test.run(with_server, set_up_machine, [:untested("PUT /password")])
 }
 
+test "a machine can't tell that another has a program, or has sent it back" with scenarios {
+  set_time_limit(2m)
+  two_worlds.run(with_server, worlds => {
+    shop = open_workshop()
+    other = add_machine(shop.lead, "mill2")
+    _ = worlds.secretly(owner: other, outsiders: [shop.mill, anonymous()], () => {
+      for program in ["bridge", "escapement"] {
+        expect approve(shop.lead, "mill2", program, upload(shop.lead, program, wider_bridge))
+            .status()
+          == 200
+      }
+
+      other.post("/machines/mill2/programs/bridge/returns", faster_bridge, :text)
+    })
+
+    expect send_back(shop.mill, wider_bridge).text_at("verdict") == "shape"
+    for outsider in [shop.mill, anonymous()] {
+      expect outsider.delete("/machines/mill2/key").status() == 401
+    }
+
+    worlds.also_get(["/machines/mill/programs?limit=1", "/machines/mill/programs/escapement"])
+  })
+}
+
+test "a machine gets no reply of another's by its name's case or its idempotency key"
+    with scenarios {
+  with_server(() => {
+    shop = open_workshop()
+    other = add_machine(shop.lead, "Mill").with_header("idempotency-key", "same")
+    expect approve(shop.lead, "Mill", "bridge", shop.original).status() == 200
+    expect send_back(shop.mill.with_header("idempotency-key", "same"), bridge).status() == 201
+    expect send_back(other, bridge).status() == 404
+    expect other.post("/machines/Mill/programs/bridge/returns", bridge, :text).text_at("machine")
+      == "Mill"
+  })
+}
+
 test "no sequence of requests breaks a rule, panics or gets a 500" (seed: request_search.Seed)
     with scenarios {
   request_search.run(with_server, seed, set_up_machine)
@@ -428,6 +466,12 @@ test "a machine can have only so many files waiting, until the lead decides on o
       at => send_back(shop.mill, if at % 2 == 0 { bridge } else { "" }).text_at("id"),
     )
     expect send_back(shop.mill, bridge).text_at("error") == "too_many_waiting"
+
+    // Another machine can't tell.
+    lathe = add_machine(shop.lead, "lathe")
+    expect approve(shop.lead, "lathe", "bridge", shop.original).status() == 200
+    expect lathe.post("/machines/lathe/programs/bridge/returns", bridge, :text).status() == 201
+
     expect decide(shop.lead, ids[0], "reject").status() == 200
     expect send_back(shop.mill, bridge).status() == 201
   })

@@ -45,10 +45,6 @@ pub proof fn equal_in_each_slot(one: Values, other: Values) {
   require every slot: Slot { one.get(slot) == other.get(slot) }
 
   claim one == other
-
-  prove every at in 0..Slot.all.size { one.words[at] == other.words[at] } by {
-    prove one.get(Slot.all[at]) == other.get(Slot.all[at])
-  }
 }
 
 // A `:value` persists, and an `:arc` word counts for its own line only. The rest are unrecognized.
@@ -199,7 +195,6 @@ pub fn block_of(line: Line) -> Block {
   if only_sets_a_variable(line) { return Block { once: [line.words.join("")] } }
   var block = Block {}, is_opaque = not line.is_readable, dwells = false
   for at, word in line.words {
-    invariant every earlier in line.words[..at] { earlier.size == 1 or block.keeps(earlier) }
     invariant block.values.come_from(line.words)
     invariant every kept in block.once { line.words.has(kept) }
 
@@ -309,11 +304,6 @@ fn Block.unset_positions(edit self) {
   }
 
   for slot in Slot.all {
-    invariant every kept: Text { @keeps(kept) or not (old self).keeps(kept) }
-    invariant every other: Slot {
-      @values.get(other) is none or @values.get(other) == (old @values).get(other)
-    }
-
     if slot.aspect is :position and @values.get(slot) is some(word) {
       @once.push(word.value)
       @values.set(slot, none)

@@ -122,7 +122,6 @@ fn Report.of_steps(approved: Program, returned: Program) -> Report {
 
   // The steps already line up.
   for at in 0..approved.steps.size {
-    invariant report.is_up_to_date() and not report.lists(:shape)
     invariant report.lists(:speed) == not every earlier in 0..at {
       verdict.is_as_fast(approved.steps[earlier], returned.steps[earlier])
     }
@@ -145,7 +144,6 @@ fn Report.add_aligned_steps(edit self, approved: Program, returned: Program) {
   )
   with_ends = pairs + [:both(old_words.size, new_words.size)]
   for done, pair in with_ends {
-    invariant @is_up_to_date()
     invariant @lists(:shape) or every at in 0..done {
       with_ends[at] is :both(left, right)
         and approved.steps.get(left) is some(one)

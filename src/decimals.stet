@@ -10,8 +10,6 @@ pub fn shortest(written: Str) -> Text? {
   unsigned = if is_negative { written[1..] } else { written.trim_prefix("+") }
   (before_point, after_point) = unsigned.cut('.')
   var whole = before_point, fraction = after_point else ""
-  prove is_negative == has_minus(written)
-  prove unsigned == without_sign(written)
   prove whole == whole_of(written) and fraction == fraction_of(written)
   if whole.is_empty() and fraction.is_empty() { return none }
   if not (is_digits(whole) and is_digits(fraction)) { return none }

@@ -64,10 +64,7 @@ pub proof fn no_value_is_stale(script: Script, slot: Slot, skipped: [Int], at: I
     last_read(script.cues, slot, skipped, at) == word
   }
 
-  if script.cues.get(at - 1) is some(cue) {
-    no_value_is_stale(script, slot, skipped, at - 1)
-    where_a_value_comes_from(script.held_before(at - 1), cue, slot)
-  }
+  if script.cues.get(at - 1) is some(cue) { no_value_is_stale(script, slot, skipped, at - 1) }
 }
 
 // The last word for this slot on the lines that ran, unless other code may have run since, or the
@@ -85,12 +82,4 @@ spec fn upsets(block: Block, slot: Slot) -> Bool {
     or (block.leaves and slot is not :cycle | :distance)
     or (slot.aspect is :position
       and (block.relocates or (block.shifted.has(slot) and block.values.get(slot) is none)))
-}
-
-proof fn where_a_value_comes_from(held: Held, cue: Cue, slot: Slot) {
-  claim if carried(held, cue).values.get(slot) is some(word) {
-    not (leads_elsewhere(cue) or upsets(cue.block, slot))
-      and (cue.block.values.get(slot) else entered(held, cue).values.get(slot)) == word
-      and (cue.skippable is none or entered(held, cue).values.get(slot) == word)
-  }
 }

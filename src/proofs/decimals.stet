@@ -76,6 +76,8 @@ proof fn spelling_reads_back(written: [u8]) {
 
   whole = without_leading_zeros(whole_of(written))
   fraction = without_trailing_zeros(fraction_of(written))
+
+  // The whole part has no sign or point, so a spelling can be split in only one way.
   parts_read_back(has_minus(written) and whole.size + fraction.size > 0, whole, fraction)
 }
 

@@ -26,8 +26,6 @@ pub proof fn no_cut_is_taken_for_a_repeat(
   }
 
   mode_is_noticed(script, run, mode)
-  prove moves_along(held, script.cues[at].block, axis)
-  prove axes.any(it => moves_along(held, script.cues[at].block, it))
 }
 
 // A run starts at the top. It goes on to the next line, or jumps to any at which control may
@@ -75,9 +73,6 @@ proof fn mode_is_noticed(script: Script, run: [Visit], mode: Repeater) {
   earlier = run[..run.size - 1]
   if is_on_after(script.cues, earlier, mode) { mode_is_noticed(script, earlier, mode) }
   mode_is_carried(script.held_before(at), script.cues[at], mode)
-  if at > 0 {
-    mode_is_carried(script.held_before(at - 1), script.cues[at - 1], mode)
-  }
 }
 
 proof fn mode_is_carried(held: Held, cue: Cue, mode: Repeater) {

@@ -388,6 +388,29 @@ test "no edit that changes a cut is missed on either side of a mixed line" {
   }
 }
 
+// Each reaches its two ? lines from elsewhere, after the ! line has run.
+const round_trips: [Str] = [
+  "N5|?|?|!|GOTO 5",
+  "N5|?|?|!|M99 P5",
+  "!|M97 P5|G90_G1|M30|N5|?|?|M99",
+  "!|M198 P2|G90_G1|M2|O2|?|?|M99",
+  "?|/_M98 P2|?|M30|O2|!|M99",
+  "WHILE [#1 LT 3] DO 1|?|?|!|END 1",
+  "?|?|!|M99",
+]
+
+// Drawn programs seldom have a mode, a jump and its target all in the right order.
+test "no omitted cut is missed, for each kind of line after each kind of jump" {
+  (trip, mode) = (each(round_trips), each("G91", "G81", "G20", "G55", "T2"))
+  for line in machining + mixed_lines {
+    full = trip.replace("?", line).replace("!", mode).split('|').map(code_of)
+    cuts = runs(full).map(it => it.cuts)
+    for short in omissions(full) {
+      if runs(short).map(it => it.cuts) != cuts { expect_verdict(full, short, :shape) }
+    }
+  }
+}
+
 test "the worst change that's listed for any small edit is its verdict" (seed: u32) {
   var rng = random.new(seed)
   approved = draw_machining(edit rng)

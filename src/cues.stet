@@ -37,14 +37,18 @@ pub fn Layout.of(lines: [Line]) -> Layout {
 }
 
 pub fn Layout.cue(self, line: Line, at: Int) -> Cue {
+  begins_later_program = jumps.program_number(line) is not none and at != @first_program
+
+  // A call arrives at the O word, and so before any other words on its line.
+  is_call_target = begins_later_program and line.words.size > 1
   Cue {
     block: blocks.block_of(line),
     skippable: if line.is_skippable() { line.words.join("") } else { none },
     brought: @brought,
-    label: line.label,
+    label: if is_call_target and line.label is none { line.words[0] } else { line.label },
     profile_end: if line.label is some(label) and @profile_ends.has(label) { label } else { none },
     leads_to_arrival: jumps.leads_to_arrival(line),
     has_subprogram: @has_subprogram,
-    begins_later_program: jumps.program_number(line) is not none and at != @first_program,
+    begins_later_program,
   }
 }

@@ -161,6 +161,11 @@ test "a lathe's cycle leaves the tool where it began, and not where its last lin
   expect judge_without("G71 P10 Q20|N10 G1 X1<|X1>|N20 G1 X5") == :cosmetic
 }
 
+test "no value is in force on the O line of a later program" {
+  expect judge_without("M98 P2|X1|O2< X1>|M99") == :shape
+  expect judge_without("N5 G90|M98 P2|G91|GOTO 5|O2 <G91 >X1|M99") == :shape
+}
+
 test "a macro's M argument doesn't end the program" {
   expect judge_without("X1|<X1|>{each("G65", "G66", "G66.1")} P9 M2|G67 G91|M99") == :shape
 }

@@ -14,6 +14,8 @@
   ignoring them would break rule 2. But `X(#1)-2` is plain words without them, and is read as `X-2`.
 - **Does the G90 of `G90 X#1` count as the next G90?** We say no, since a line that can't be followed
   ends no mode. So after a call, an omitted position may still be quarantined past it.
+- **Does `G81 G0 X1` drill?** Controls differ, so we say that it may, and that it isn't the same line as
+  `G0 G81 X1`. A G code that we don't know counts as a cycle, so swapping `G69 G80` quarantines too.
 
 ## Rules that must always hold
 1. A file comes back byte for byte as it was uploaded, and is never changed or deleted.
@@ -48,9 +50,8 @@
 - No position is in force after a change of units, work offset or cycle, after M0, M1 or M6, or after
   a G code that homes the machine or that we don't know. U, V, W, H, G43, G44 and G49 affect one axis.
   An H on a line with G43 or G44 leaves C in force. The X of `X1 U1` isn't in force afterwards.
-- A line that names a cycle and then ends it, as `G81 G0` does, differs from one with the other order,
-  and leaves neither in force.
-- No value is in force after an O word or G50, and no position after G67.
+- A line that names a cycle and then ends it, as `G81 G0` does, leaves neither in force.
+- No value but G91 or a cycle is in force after G50 or the first O word, and no position after G67.
 - A line that has anything but words, such as a macro, `%`, a leading `/` or an unclosed comment, is
   compared whole, and no value is in force after it. The same goes for G10, G65, G66 and a word of
   over 256 characters. G91 and a cycle alone stay in force, unless the line is a call or names their
@@ -63,7 +64,7 @@
   CYCLE81, with or without a blank. Elsewhere they're a comment, also after GOTO, DO or END and its
   number. Any other edit to the line is a shape change.
 - A line number is an N word at the start of a line. It counts if a GOTO, M97 to M99 or G70 to G73
-  refers to it.
+  refers to it. A G70 to G73 with a fraction in its P or Q refers to none.
 - While threading or tapping, F and S set the pitch, so changing them is a shape change. That goes
   for one that only a skippable line has replaced too, which the lead is shown as `F50?`. Only G0 to G3,
   G80 or a drilling cycle that we know ends that.

@@ -70,27 +70,65 @@ safe to retry. `GET /healthz` needs no sign-in. NOTES.md says how programs are r
 
 ## What's proved
 
+The proofs take the server library's word for storing rows, and for who has signed in.
+
+**Files and decisions**
 - No route changes or removes a stored file, its verdict or a decision on it.
+- An upload is saved with the bytes that were sent. A return is also saved with the verdict on those
+  bytes and on the file that was approved for its machine.
 - Only the lead adds a machine or an original, decides on a return, or changes what's approved.
 - A file is approved only for its own program, and only if it's an original or the lead accepted it.
   One that was judged a shape change has to have been released.
-- The check on a decision refuses one that would replace a file which the return wasn't compared
-  with, unless the lead names that file.
-- Given two programs' steps, the verdict is `shape` just when they differ in anything but F and S,
-  and `cosmetic` just when F and S are the same too.
-- Once a line's words are sorted out, its new positions, new tool and unrecognized words all reach
-  its steps. Leaving out a tool, feed or speed that's in force changes nothing, and nor does leaving
-  out a position where G91, a cycle and G66 are known to be off, if the line keeps the same units and
-  offsets.
+- A decision changes no approval but that of its own machine and program. It replaces only the file
+  that the return was compared with, or the one that the lead names.
+
+**Machines are kept apart**
+- Every route is for the lead alone, but for the four in the machine's table above, the three for the
+  lead's account, and `/healthz`.
+- The lookups behind those four are made only for the lead, or for the machine whose key was sent.
+- The list has only that machine's approvals, and a download is made from its approved file's bytes.
+- Its details, its download, the file that its return is compared with, and the refusals of those,
+  don't depend on another machine's approvals or on any other file.
+
+**Reading a line**
+- Two words are read alike just when they have the same letter and equal numbers, of any length.
+- A line of plain words reads the same with a comment after a semicolon, or in place of a blank.
+- Sorting out a line's words loses none of them, and keeps no value under the wrong letter.
+
+**The verdict**
+
+These start from a file's lines once they're sorted out, and its jumps once they're found.
+- The verdict is `identical` just when the bytes are. Otherwise it's `shape` just when the files' steps
+  differ in anything but F and S, and `cosmetic` just when F and S are the same too.
+- The first change in the list is a shape change just when the verdict is `shape`, and a speed change
+  just when it's `speed`.
+- A value persists through any number of lines that don't name or disturb it. One that's taken to be
+  in force is the last that was read for its letter, whichever lines are skipped.
+- In whatever order the lines run, a position that's reached under G91 or a cycle counts as a move,
+  even a repeated one. So it does under G66, if that's known to be on at each jump. This leaves out
+  positions on O lines, and on lines that are compared whole.
+- On a line that can't be skipped, anywhere in a program:
+  - Changing one new position or tool to another new one is `shape`, whatever follows.
+  - So is changing an arc's word or an unrecognized one, if the line keeps its values and its cycle.
+  - Leaving out a tool, feed or speed that's in force is `cosmetic`. So is leaving out a position, if
+    G91, a cycle and G66 are known to be off, and the line keeps the same units and offsets.
+
+## What's checked as it runs
+
+- That the diff library keeps two files' steps and lines in order. If not, listing the changes fails.
 
 ## What's only tested
 
-- Reading a file into steps: comments, line numbers, exact decimals, what each G and M code means,
-  and carrying values from one line to the next. Numbers are checked against a decimal library, and
-  whole verdicts against a model of the spec. Generated macro lines are spelled in many ways.
-- What's in force after a call, a jump, a variable or a skippable line. Generated programs are run on
-  a model of a control, and every omission that changes its cuts has to be `shape`.
-- That the routes store the bytes and verdict that they were given, make the check on a decision, and
-  send the approved file, even with crashes, disk faults and races.
-- The list of changes that the lead reads. The verdict doesn't depend on it.
-- That a machine can't reach another's programs.
+- Splitting a file into lines and words, and dropping the line numbers that nothing jumps to.
+- Comments, blanks and zeros on macro lines. Generated ones are spelled in many ways.
+- What each code means, and so which words persist. Tests try G0 to G199, M0 to M199 and each letter.
+- Where control may jump, and which jumps bring G66 or threading.
+- The verdict on other edits, such as a line that's added, dropped or moved, a changed mode, or a
+  thread's pitch. Generated programs with tools, arcs, units, offsets, calls, jumps and skippable
+  lines are run on a model of a control, and each edit that changes its cuts has to be `shape`. The
+  model is our own reading of the ISO codes, and hasn't been compared with a real control.
+- The rest of the list of changes, with its lines and words.
+- That the routes accept good requests and send what they've looked up, even with crashes, disk faults
+  and races.
+- That a machine learns nothing of another's programs from a list's pages, its quota, or the reply
+  to a return. Timing isn't covered.

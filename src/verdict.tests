@@ -155,6 +155,18 @@ test "a changed mode can't hide behind a line that may not replace it" {
   expect judge_bars("G90|/2 G91|X1", "G91|/2 G91|X1") == :shape
 }
 
+test "a mode can't be left out after a code that may have replaced it" {
+  program = each(
+    "G54 X1|G54.1 P1|G0 X2|<G54 >X3",
+    "G54 P1|G0 X2|<G54 >X3",
+    "G54 X1|G54 P1< X1>",
+    "G40 X1|G41.1 D1|G1 X2|<G40 >X3",
+    "G21 X1|G70|G1 X2|<G21 >X3",
+    "G1 X1|G32 Z1|G80|<G1 >X3",
+  )
+  expect judge_without(program) == :shape
+}
+
 test "a lathe's cycle leaves the tool where it began, and not where its last line ends" {
   expect judge_without("G71 P10 Q20|N10 G1 X1|N20 G1 X5<|X5>") == :shape
   expect judge_bars("G71 P5 Q5|N5 G21|X1", "G71 P5 Q5|N5 G20|X1") == :shape

@@ -66,6 +66,29 @@ test "each code puts just its own values out of force" {
   }
 }
 
+// The first code of each group that can't be left out after this line.
+fn modes_lost_after(line: Str) -> Text {
+  mode_groups
+    .map(group => copy group.cut(' ').0)
+    .filter(mode => judge_without("{mode}|{line}|G80|<{mode} >X1") != :cosmetic)
+    .join(" ")
+}
+
+fn expected_mode_loss(code: Str) -> Text {
+  if expected_loss(code) == "XYZABCTFS" { return "G0 G17 G20 G40 G54 G90 G93 G96 G98" }
+  if code is "G32" | "G33" | "G34" | "G76" | "G92" { return "G0" }
+  if counts_as_cycle(code) { "G0 G17 G20 G40 G54 G93 G96 G98" } else { "" }
+}
+
+test "a code that we don't know may replace any mode but G90, and one that we know only its own" {
+  for code in all_codes() {
+    if "{mode_groups.join(" ")} {drilling_cycles}".words().has(code) { continue }
+    for line in [code, "/{code}"] {
+      expect "{line}: {modes_lost_after(line)}" == "{line}: {expected_mode_loss(code)}"
+    }
+  }
+}
+
 test "adding or removing any code is a shape change, and respelling it isn't" {
   for code in all_codes() {
     expect judge_without("X1|<{code} >X2") == :shape

@@ -75,6 +75,7 @@ fn Control.set_mode(edit self, word: Str) {
     "G17" | "G18" => @plane = word
     "G20" | "G21" => @unit = if word == "G20" { 25 } else { 1 }
     "G54" | "G55" => @work_offset = if word == "G55" { 1_000 } else { 0 }
+    "G54.1 P1" | "G54 P1" => @work_offset = 2_000
     "G10 L2 P1 X3" => @work_offset = 3_000
     "G43" | "G49" => @tool_length = if word == "G43" { 300 } else { 0 }
     "G90" | "G91" => @is_incremental = word == "G91"
@@ -368,10 +369,10 @@ test "no edit that changes a cut or its speed is missed, with tools, arcs, units
 // different ways.
 const mixed_lines: [Str] = [
   "G90_X#1", "G91_X#1", "G0_Z#1", "G80_Z#1", "G81_Z#1", "X1_U1", "Z1_W1", "G43_H1_Z1_W1", "G81_G80",
-  "G80_G81", "G81_G0_X1", "G0_G81_X1", "G69", "G69_G0", "G0_G69",
+  "G80_G81", "G81_G0_X1", "G0_G81_X1", "G69", "G69_G0", "G0_G69", "G54.1 P1_G0", "G54 P1_X1",
 ]
 
-const modal_moves: [Str] = ["X1", "Z1", "G0_X1", "G81", "G81_X1", "G90_X1", "G91_X1"]
+const modal_moves: [Str] = ["X1", "Z1", "G0_X1", "G81", "G81_X1", "G90_X1", "G91_X1", "G54_X1"]
 
 test "no edit that changes a cut is missed on either side of a mixed line" {
   for first in modal_moves {

@@ -57,7 +57,7 @@ type Effect =
   | shifts(Slot)  // It changes where one axis is measured from.
   | dwells        // An X on its line is a time.
   | relocates     // It may leave the tool anywhere.
-  | begins_cycle  // It may also give the next lines' positions another meaning.
+  | begins_cycle  // It may also replace a mode, or give the next lines' positions another meaning.
   | ends_cycle
   | leaves           // Code that isn't on this line may run next, and change anything.
   | takes_arguments  // Nothing on its line has its usual meaning.
@@ -183,6 +183,13 @@ spec fn letter_of(slot: Slot) -> u8 {
 
 const threading_cycles: [Str] = ["G32", "G33", "G34", "G74", "G76", "G84", "G92"]
 
+// A code that we don't know may belong to a mode's group, as G54.1 and G41.1 do. Threading is a
+// kind of motion. src/modes.stet tracks G91 and the cycle.
+fn may_replace(code: Str, slot: Slot) -> Bool {
+  if threading_cycles.has(code) { return slot is :motion }
+  slot.aspect is :mode and slot is not :cycle | :distance
+}
+
 pub fn block_of(line: Line) -> Block {
   // No word is lost: the line is compared whole, or else each of its words is a value or counts
   // once.
@@ -227,6 +234,9 @@ pub fn block_of(line: Line) -> Block {
         block.put(:cycle, word)
         block.may_keep = [:cycle]
         block.relocates = true
+        for slot in Slot.all {
+          if may_replace(word, slot) { block.unsure.push_unique(slot) }
+        }
       }
       :leaves => block.leaves = true
       :takes_arguments => is_opaque = true
@@ -240,6 +250,15 @@ pub fn block_of(line: Line) -> Block {
   if block.once.any(word => word is "G43" | "G44") {
     block.shifted.retain(axis => axis is not :c)
     block.unsure.retain(axis => axis is not :c)
+  }
+
+  // If no other code takes the P, "G54 P1" is another offset than G54.
+  if block.values.get(:work_offset) is some(offset)
+      and block.once.any(word => word.starts_with("P"))
+      and not (dwells or block.leaves or block.values.get(:cycle) is not none) {
+    block.once.push(offset.value)
+    block.unsure.push(:work_offset)
+    block.shifted.extend(axes)
   }
 
   block

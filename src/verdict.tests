@@ -167,6 +167,10 @@ test "a mode can't be left out after a code that may have replaced it" {
   expect judge_without(program) == :shape
 }
 
+test "a P that belongs to another code chooses no work offset" {
+  expect judge_without("G54 X1|<G54 >{each("M98", "G4", "G82 Z-1")} P2") == :cosmetic
+}
+
 test "a lathe's cycle leaves the tool where it began, and not where its last line ends" {
   expect judge_without("G71 P10 Q20|N10 G1 X1|N20 G1 X5<|X5>") == :shape
   expect judge_bars("G71 P5 Q5|N5 G21|X1", "G71 P5 Q5|N5 G20|X1") == :shape

@@ -177,6 +177,12 @@ test "a lathe's cycle leaves the tool where it began, and not where its last lin
   expect judge_without("G71 P10 Q20|N10 G1 X1<|X1>|N20 G1 X5") == :cosmetic
 }
 
+test "G70 comes back with what its lines have left in force" {
+  expect judge_without("N10 G1 X1|N20 X2 F1|G0 X9 F2|G70 P10 Q20|G1 X20< F2>") == :speed
+  expect judge_without("N10 G1 X1|N20 G91 X2|G90 X9|G70 P10 Q20|<G90 >G1 X20") == :shape
+  expect judge_without("N10 G1 X1|N20 G91 X2|G90 X9|G70 P10 Q20|G1 X20<|X20>") == :shape
+}
+
 test "no value is in force on the O line of a later program" {
   expect judge_without("M98 P2|X1|O2< X1>|M99") == :shape
   expect judge_without("N5 G90|M98 P2|G91|GOTO 5|O2 <G91 >X1|M99") == :shape

@@ -29,7 +29,8 @@ type Control {
   plane: Text = "",
   calls_after_moves: Bool = false,
   macro_depth: Int? = none,      // how many callers were waiting when G66's macro was called
-  profile_start: Place? = none,  // where G71 goes back to after its last line
+  profile_start: Place? = none,  // where G70 or G71 goes back to after its last line
+  after_profile: Int? = none,    // the line that follows G70
   tool: Text = "",
   feed: Text = "",
   spindle: Text = "",
@@ -46,7 +47,11 @@ fn run(program: [Code], way: Int) -> Control {
     if line.has("/") and control.skips_line() { continue }
     for word in line { control.set_mode(word) }
     has_moved = control.move(line)
-    if line.has("N5") and control.profile_start.take() is some(start) { control.place = start }
+    if line.has("N5") and control.profile_start.take() is some(start) {
+      control.place = start
+      control.next = control.after_profile.take() else control.next
+    }
+
     for word in line { control.steer(program, word) }
     if has_moved and control.calls_after_moves and control.macro_depth is none {
       control.cuts.push("macro")
@@ -142,8 +147,9 @@ fn Control.steer(edit self, program: [Code], word: Str) {
     "M98 P1" => @call(program, "O1")
     "M98 P2" | "M198 P2" | "G65 P2" | "G65 P2 M2" => @call(program, "O2")
     "M97 P5" => @call(program, "N5")
-    "G71 P5 Q5" => {
+    "G70 P5 Q5" | "G71 P5 Q5" => {
       @profile_start = @place
+      if word.starts_with("G70") { @after_profile = @next }
       @go_to(program, "N5")
     }
     "GOTO 5" | "M99 P5" => @go_to(program, "N5")
@@ -293,6 +299,7 @@ const detours: [Str] = [
   "/_M98 P2",
   "/_M2",
   "G65 P2 M2",
+  "G70 P5 Q5",
   "G71 P5 Q5",
 ]
 
@@ -398,6 +405,7 @@ const round_trips: [Str] = [
   "?|/_M98 P2|?|M30|O2|!|M99",
   "WHILE [#1 LT 3] DO 1|?|?|!|END 1",
   "?|?|!|M99",
+  "?|G70 P5 Q5|G1|?|Y9|M30|N5_!",
 ]
 
 // Drawn programs seldom have a mode, a jump and its target all in the right order.

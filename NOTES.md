@@ -40,9 +40,9 @@
 - An unrecognized word quarantines a file only if it's added, removed, edited or moved.
 - Under G91 every position is a move. In a cycle, and from G66 to G67, so is every line that has a
   position. A G code that we don't know counts as a cycle, and one such as `G#1` as G91 too.
-- Control may arrive from elsewhere after a call (M97, M98, M198, G65, G66), at a jump's target, after
-  a loop's DO or END, after the last line that G70 to G73 run, and at the start of each program but
-  the first. No value is in force there.
+- Control may arrive from elsewhere after a call (M97, M98, M198, G65, G66, a lathe's G70), at a jump's
+  target, after a loop's DO or END, after the last line that G70 to G73 run, and at the start of each
+  program but the first. No value is in force there.
   - If the file has G91 anywhere, it counts as on until the next G90.
   - If the file has a cycle anywhere, one counts as on until G80 or G0 to G3.
   - G66 and threading count as on if they're on at any of the file's calls, jumps or returns.

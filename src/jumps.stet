@@ -69,7 +69,11 @@ pub fn may_go_elsewhere(line: Line) -> Bool {
 // Whether control may reach the next line from elsewhere. A loop jumps back to just after its DO
 // and out to just after its END, and what follows a program's end is another program.
 pub fn leads_to_arrival(line: Line) -> Bool {
-  calls(line) or line.words.any(word => word is "G66" | "G66.1") or loops(line) or always_ends(line)
+  calls(line)
+    or line.words.any(word => word is "G66" | "G66.1")
+    or (line.words.has("G70") and runs_profile(line))
+    or loops(line)
+    or always_ends(line)
 }
 
 // The line numbers at which G70 to G73 stop, and take the tool back to where they began.

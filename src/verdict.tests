@@ -84,6 +84,10 @@ test "an F that sets a thread's pitch or a macro's argument isn't a speed" {
   expect judge("G32 Z-5 F0.25, G1 X1 F80", "G32 Z-5 F0.25, G1 X1 F90") == :speed
 }
 
+test "rigid tapping has a pitch too" {
+  expect judge("G84.2 Z-1 R1 F50", "G84.2 Z-1 R1 F60") == :shape
+}
+
 test "a line number counts only if something jumps to it" {
   expect judge("GOTO 20, N10 X1, N20 X2", "GOTO 20, N20 X1, N30 X2") == :shape
   expect judge("GOTO 20, N10 X1, N20 X2", "GOTO 20, N15 X1, N20 X2") == :cosmetic

@@ -2,10 +2,10 @@
 // it notices one that gains a meaning as well as one that loses it.
 import ./judging { judge_bars, judge_without }
 
-// G0 to G199, M0 to M199, two codes with a point, and each letter that holds no lasting value.
+// G0 to G199, M0 to M199, some codes with a point, and each letter that holds no lasting value.
 fn all_codes() -> List<Text> {
   List.filled_by(200, number => "G{number}")
-    + ["G54.1", "G66.1"]
+    + listed("G33.1 G41.1 G54.1 G66.1 G84.2 G84.3")
     + List.filled_by(200, number => "M{number}")
     + "DEHIJKLOPQRUVW".char_list().map(letter => "{letter}1")
 }
@@ -26,6 +26,10 @@ const mode_groups: [Str] = [
 ]
 
 const drilling_cycles = "G73 G74 G81 G82 G83 G84 G85 G86 G89"
+
+// ISO 6983 has G33 to G35, G63 and G84. The others are those of Fanuc's mills and lathes, but for
+// LinuxCNC's G33.1.
+const threading_codes = "G32 G33 G33.1 G34 G35 G36 G63 G74 G76 G78 G84 G84.2 G84.3 G88 G92"
 
 const other_known_g_codes =
   "G4 G9 G10 G28 G30 G43 G44 G49 G50 G52 G53 G61 G64 G65 G66 G66.1 G67 G80"
@@ -76,7 +80,7 @@ fn modes_lost_after(line: Str) -> Text {
 
 fn expected_mode_loss(code: Str) -> Text {
   if expected_loss(code) == "XYZABCTFS" { return "G0 G17 G20 G40 G54 G90 G93 G96 G98" }
-  if code is "G32" | "G33" | "G34" | "G76" | "G92" { return "G0" }
+  if listed(threading_codes).has(code) { return "G0" }
   if counts_as_cycle(code) { "G0 G17 G20 G40 G54 G93 G96 G98" } else { "" }
 }
 
@@ -147,7 +151,7 @@ test "F and S set a pitch under just the threading and tapping codes" {
   })
 
   // On the lines of the others, an F is an argument.
-  expected = "G32 G33 G34 G74 G76 G84 G92" + if is_on_its_line { " G10 G65 G66 G66.1" } else { "" }
+  expected = threading_codes + if is_on_its_line { " G10 G65 G66 G66.1" } else { "" }
   expect found.sorted() == listed(expected).sorted()
 }
 

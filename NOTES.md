@@ -71,6 +71,7 @@
 - While threading or tapping, F and S set the pitch, so changing them is a shape change. That goes
   for one that only a skippable line has replaced too, which the lead is shown as `F50?`. Only G0 to G3,
   G80 or a drilling cycle that we know ends that.
+- G32 to G36, G33.1, G63, G74, G76, G78, G84, G84.2, G84.3, G88 and G92 count as threading or tapping.
 - G66.1 is read as G66 is.
 - Speeds are compared at each move, at each unrecognized word and at the end of the file.
 

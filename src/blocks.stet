@@ -181,7 +181,10 @@ spec fn letter_of(slot: Slot) -> u8 {
   }
 }
 
-const threading_cycles: [Str] = ["G32", "G33", "G34", "G74", "G76", "G84", "G92"]
+const threading_cycles: [Str] = [
+  "G32", "G33", "G33.1", "G34", "G35", "G36", "G63", "G74", "G76", "G78", "G84", "G84.2", "G84.3",
+  "G88", "G92",
+]
 
 // A code that we don't know may belong to a mode's group, as G54.1 and G41.1 do. Threading is a
 // kind of motion. src/modes.stet tracks G91 and the cycle.

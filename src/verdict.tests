@@ -267,6 +267,16 @@ test judge_bars {
   "/X1 F80", "/X1 F90"                                   => :shape
 }
 
+test "a name isn't a number or a comment" {
+  expect judge_bars(`T="MILL_05"|M6`, `T="MILL_5"|M6`) == :shape
+  expect judge_bars(`T="6 (FLAT)"`, `T="6 (BALL)"`) == :shape
+  expect judge_bars(`T="A;B" X1`, `T="A;B" X2`) == :shape
+  expect judge_bars("M98 <REV1.10>", "M98 <REV1.1>") == :shape
+  expect judge_bars("POCKET_01(2)", "POCKET_1(2)") == :shape
+  expect judge_bars("Z=DEPTH-0", "Z=DEPTH0") == :shape
+  expect judge_bars("<BRIDGE> (a)", "<BRIDGE> (b)") == :cosmetic
+}
+
 test "a value stays in force past a skippable line, a variable or G43's H" {
   program = each(
     "G1 X1 F80|/M8|<G1 F80 >X2",

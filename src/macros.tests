@@ -2,6 +2,7 @@
 // judged by what they say, however they're spelled.
 import random { Rng }
 import ./verdict
+import ./words
 
 // Blanks separate the tokens. Each n is a number and each o an operator, and a comment may stand
 // wherever there's a tilde.
@@ -77,5 +78,32 @@ test "no spelling quarantines a line, and any other number or operator does" (se
       if not is_right { Log.line("{one} against {other} is {judged}") }
       expect is_right
     }
+  }
+}
+
+// Every name of up to three of these characters.
+fn names_from(chars: Str) -> List<Text> {
+  ones = chars.char_list().map(char => "{char}")
+  twos = ones.flat_map(first => ones.map(last => first + last))
+  ones + twos + twos.flat_map(start => ones.map(last => start + last))
+}
+
+test "any edit to a name quarantines its line, and the rest of the line is read as ever" {
+  (form, chars) = each(
+    (`T="?"`, "01.a +;()<"),
+    (`MSG("?")`, "0Aa ;()"),
+    ("M98 <?>", "01.Aa+_"),
+    ("<?>", "01.A-"),
+    ("Z#<?>", "01a_"),
+    ("POCKET?(2)", "01A_"),
+    ("Z=[_?]", "01A_"),
+  )
+  lines = names_from(chars).map(name => form.replace("?", name))
+  readings = lines.map(line => words.read_line(line).words.join(""))
+  expect Set.of(readings).size == lines.size
+  for line in lines {
+    expect verdict.of_files(line, lines[0]) == if line == lines[0] { :identical } else { :shape }
+    expect verdict.of_files("{line} X1", "N5 {line}(1/4\" <A>)X01.0 ;\"") == :cosmetic
+    expect verdict.of_files("{line} X1", "{line} X1.001") == :shape
   }
 }

@@ -66,6 +66,8 @@
   between two numbers. Parentheses are part of the line after an operator or a name, such as COS or
   CYCLE81, with or without a blank. Elsewhere they're a comment, also after GOTO, DO or END and its
   number. Any other edit to the line is a shape change.
+- Text in double quotes, and a name in angle brackets such as `<REV1.10>`, is compared byte for byte.
+  Nothing in it is a comment. The digits of a bare name count too, so POCKET01 isn't POCKET1.
 - A line number is an N word at the start of a line. It counts if a GOTO, M97 to M99 or G70 to G73
   refers to it. A G70 to G73 with a fraction in its P or Q refers to none.
 - While threading or tapping, F and S set the pitch, so changing them is a shape change. That goes

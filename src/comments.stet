@@ -5,19 +5,26 @@
 pub fn removed(line: [u8], is_macro: Bool) -> List<u8> {
   claim is_macro or result == plain_code(line)
 
-  var code = List<u8>(), at = 0, depth = 0, last_comment = 0
+  var code = List<u8>(), at = 0, depth = 0, last_break = 0
   while at < line.size and (line[at] != ';' or depth > 0) {
     invariant is_macro or (depth == 0 and code + plain_code(line[at..]) == plain_code(line))
 
+    if is_macro and quoted_size(line[at..]) is some(size) {
+      code.extend(line[at..at + size])
+      last_break = code.size
+      at += size
+      continue
+    }
+
     byte = line[at]
-    if byte == '(' and not (is_macro and opens_code(code, last_comment, line[at + 1..])) {
+    if byte == '(' and not (is_macro and opens_code(code, last_break, line[at + 1..])) {
       length = line[at..].find(')') else {
         code.extend(line[at..])
         break
       }
 
       code.push(' ')
-      last_comment = code.size
+      last_break = code.size
       at += length + 1
       continue
     }
@@ -50,20 +57,32 @@ pub proof fn note_is_dropped(code: [u8], note: [u8], rest: [u8]) {
   if code.size > 0 { note_is_dropped(code[1..], note, rest) }
 }
 
+const bracketed_chars =
+  ascii_set_where(byte => byte.is_letter() or byte.is_digit() or byte is '_' | '.' | '+' | '-')
+
+// The size of the quoted text that code begins with, such as "MILL_05" or <REV1.10>. Nothing in it
+// is a comment or a number.
+pub fn quoted_size(code: [u8]) -> Size? {
+  if code.first() == '"' { return (try code[1..].find('"')) + 2 }
+  if code.first() != '<' { return none }
+  end = code.skip(1, bracketed_chars)
+  if end > 1 and code.get(end) == '>' { end + 1 } else { none }
+}
+
 const operators = ascii_set("=+-*/#,(<>^&|!")
 const parentheses = ascii_set("()")
 const operand_starts = ascii_set("0123456789.#[")
 const label_chars = ascii_set("Nn0123456789. \t")
 
 // Whether a parenthesis between `code` and `rest` is part of a macro line. It only looks back as
-// far as the last comment, so that a line of many comments is quick to read.
-fn opens_code(code: [u8], last_comment: Int, rest: [u8]) -> Bool {
-  before = code[last_comment..].trim_end()
+// far as the last comment or quoted text, so that a line of many comments is quick to read.
+fn opens_code(code: [u8], last_break: Int, rest: [u8]) -> Bool {
+  before = code[last_break..].trim_end()
   last = before.last() else return false
 
   // A slash with only a line number before it marks a line that may be skipped.
   if last == '/' {
-    return not code[..last_comment + before.size - 1].trim_end_chars(label_chars).is_empty()
+    return not code[..last_break + before.size - 1].trim_end_chars(label_chars).is_empty()
   }
 
   if operators.has(last) or ends_in_name(before) { return true }
@@ -76,6 +95,7 @@ fn opens_code(code: [u8], last_comment: Int, rest: [u8]) -> Bool {
 }
 
 const number_chars = ascii_set("0123456789. \t")
+const name_letters = ascii_set_where(byte => byte.is_letter() or byte == '_')
 const name_chars = ascii_set_where(byte => byte.is_letter() or byte.is_digit() or byte == '_')
 
 // These are followed by a number that isn't part of a name. TO is for GO TO.
@@ -83,12 +103,33 @@ const keywords: [Str] = [
   "GOTO", "TO", "DO", "END", "EQ", "NE", "GT", "GE", "LT", "LE", "AND", "OR", "XOR", "MOD",
 ]
 
+// A control that drops blanks joins THEN to what follows it.
+fn is_name(letters: [u8]) -> Bool {
+  if letters.size < 2 { return letters == "_".bytes }
+  upper = letters.upper_ascii()
+  name = upper.strip_prefix("THEN") else upper
+  name.size > 1 and not keywords.any(keyword => keyword.bytes == name)
+}
+
 // Whether code ends in a name, such as COS or CYCLE81, and not in a word or a keyword, as G1X2 and
-// GOTO5 do. A control that drops blanks joins THEN to what follows it.
-pub fn ends_in_name(code: [u8]) -> Bool {
+// GOTO5 do.
+fn ends_in_name(code: [u8]) -> Bool {
   stem = code.trim_end_chars(number_chars)
-  stem[stem.trim_end_chars(name_chars).size..].upper_ascii().split_in(number_chars).any(letters => {
-    name = letters.strip_prefix("THEN") else letters
-    name.size > 1 and not keywords.any(keyword => keyword.bytes == name)
-  })
+  stem[stem.trim_end_chars(name_chars).size..].split_in(number_chars).any(is_name)
+}
+
+// Which bytes of some code belong to a name.
+pub fn in_names(code: [u8]) -> List<Bool> {
+  var found = List<Bool>()
+  while found.size < code.size {
+    rest = code[found.size..]
+    letters = rest[..rest.skip(0, name_letters)]
+    if is_name(letters) {
+      found.grow_by(rest.skip(0, name_chars), true)
+    } else {
+      found.grow_by(max(letters.size, 1), false)
+    }
+  }
+
+  found
 }

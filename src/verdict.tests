@@ -273,6 +273,8 @@ test "a name isn't a number or a comment" {
   expect judge_bars(`T="A;B" X1`, `T="A;B" X2`) == :shape
   expect judge_bars("M98 <REV1.10>", "M98 <REV1.1>") == :shape
   expect judge_bars("POCKET_01(2)", "POCKET_1(2)") == :shape
+  expect judge_bars("Z=DEPTH01+0.5", "Z=DEPTH1+0.5") == :shape
+  expect judge_bars("Z=DEPTH01+0.5", "Z=DEPTH01 + .50") == :cosmetic
   expect judge_bars("Z=DEPTH-0", "Z=DEPTH0") == :shape
   expect judge_bars("<BRIDGE> (a)", "<BRIDGE> (b)") == :cosmetic
 }

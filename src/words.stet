@@ -65,19 +65,30 @@ pub proof fn a_comment_is_ignored(bare: [u8], noted: [u8], code: [u8], note: [u8
   comments.note_is_dropped(code, note, rest)
 }
 
-// Each piece is one character and whatever follows it that could be part of a number. So "X1 0" and
-// "X1.0.5" are each one piece, which isn't a word.
+// Each piece is a quoted text, or one character and whatever follows it that could be part of a
+// number. So "X1 0" and "X1.0.5" are each one piece, which isn't a word.
 fn read_code(code: [u8]) -> Line {
   var line = Line { label: none, words: [], is_readable: true }, rest = code.trim_start()
+  in_names = comments.in_names(code)
   while not rest.is_empty() {
+    if comments.quoted_size(rest) is some(size) {
+      line.words.push(escaped(rest[..size]))
+      line.is_readable = false
+      rest = rest[size..].trim_start()
+      continue
+    }
+
     end = rest.skip(1, number_chars)
     piece = rest[..end].trim()
 
-    // The plus of DEPTH+1 is an operator, and mustn't be dropped as a word's is.
-    is_sum = piece.has('+') and comments.ends_in_name(code[..code.size - rest.size + 1])
+    // Unlike a word, POCKET01 mustn't lose its zero, nor DEPTH+1 its sign.
+    is_in_name = in_names[code.size - rest.size]
+    keeps_zeros =
+      is_in_name and piece.get(1) == '0' and not piece[..piece.skip(1, digits_and_point)].has('.')
+    is_sum = is_in_name and (piece.has('+') or piece.has('-'))
     rest = rest[end..].trim_start()
-    word = (if is_sum { none } else { read_word(piece) }) else {
-      line.words.push(respelled(piece))
+    word = (if keeps_zeros or is_sum { none } else { read_word(piece) }) else {
+      line.words.push(respelled(piece, keeps_zeros))
       if line.words != ["/"] { line.is_readable = false }
       continue
     }
@@ -122,8 +133,8 @@ pub proof fn read_alike_just_when_equal(one: [u8], other: [u8]) {
 const before_signs = ascii_set("=[(,*/")
 
 // Gives a piece that isn't a word one spelling, with each number at its shortest, and a blank only
-// between two numbers. Other bytes are escaped, so that different pieces stay different.
-fn respelled(piece: [u8]) -> Text {
+// between two numbers. With `keeps_zeros`, its first digits are part of a name, and not a number.
+fn respelled(piece: [u8], keeps_zeros: Bool) -> Text {
   var text = "", at = 0, is_after_number = false
   while at < piece.size {
     byte = piece[at]
@@ -132,19 +143,26 @@ fn respelled(piece: [u8]) -> Text {
     if end > at {
       if is_after_number { text.push(' ') }
       number = piece[at..end].utf8() else panic("a number is ASCII")
-      text.add(decimals.shortest(number) else number)
+      text.add(
+        if keeps_zeros and at == 1 { copy number } else { decimals.shortest(number) else number }
+      )
       is_after_number = true
     } else if not byte.is_space() {
-      if byte is ' '..='~' and byte != '\\' {
-        text.push(byte)
-      } else {
-        text.add("\\x{byte.hex(2)}")
-      }
-
+      text.add(escaped([byte]))
       is_after_number = false
     }
 
     at = max(end, at + 1)
+  }
+
+  text
+}
+
+// Different bytes stay different, in any encoding.
+fn escaped(bytes: [u8]) -> Text {
+  var text = ""
+  for byte in bytes {
+    if byte is ' '..='~' and byte != '\\' { text.push(byte) } else { text.add("\\x{byte.hex(2)}") }
   }
 
   text

@@ -344,6 +344,15 @@ test "a thread's pitch may be set before a variable or a skippable line" {
   expect judge_without("F50|/F70|G84 Z-1 R1< F50>") == :shape
 }
 
+test "a thread's pitch may be set before a loop, a jump's target or a call" {
+  program = each(
+    "S500 M3|WHILE [#1 LT 3] DO 1|G84 Z-1 R1 F125|G80|END 1",
+    "S500 M3|N5 G84 Z-1 R1 F125|G80|IF [#1 LT 3] GOTO 5",
+    "S500 M3|M98 P2|M30|O2|G84 Z-1 R1 F125|G80|M99",
+  )
+  expect judge_bars(program, program.replace("S500", "S600")) == :shape
+}
+
 // A model of the spec's own words, which works on whole microns and never sees any text.
 type Letter = x | y | z | t | f | s
 type Microns = Int where 999 <= it <= 1001

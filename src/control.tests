@@ -521,3 +521,33 @@ test "a changed feed is a shape change just if it can reach a tap" (picks: [Samp
   has_same_pitch = runs(slow).map(it => it.pitches) == runs(fast).map(it => it.pitches)
   expect_verdict(slow, fast, if has_same_pitch { :speed } else { :shape })
 }
+
+// In each, the ? line can run with the speeds of the ! line.
+const ways_to_tap: [Str] = [
+  "!|N5|?|G80|IF [#1 GT 0] GOTO 5",
+  "!|/_F2_S2|N5_?|G80|IF [#1 GT 0] GOTO 5",
+  "N5|?|G80|!|GOTO 5",
+  "!|WHILE [#1 LT 3] DO 1|?|G80|END 1",
+  "WHILE [#1 LT 3] DO 1|?|G80|!|END 1",
+  "!|M98 P2|M30|O2|?|G80|M99",
+  "!_M98 P2|M30|O2_?|G80|M99",
+  "!|/_G65 P2|M30|O2|/_F2_S2|?|G80|M99",
+  "M98 P2|?|G80|M30|O2|!|M99",
+  "!|G66 P3|X1|G67|M30|O3|?|G80|M99",
+  "G66 P3|!|X1|G67|M30|O3|?|G80|M99",
+  "G70 P5 Q5|?|G80|M30|N5_!",
+  "!|O2|?",
+  "?|G80|!|M99",
+]
+
+test "wherever control goes, a changed speed is a shape change just if a tap doesn't name its own" {
+  (way, tap) = (each(ways_to_tap), each("G84_Y9", "G84_Y9_F1", "G84_Y9_S1", "G84_Y9_F1_S1"))
+  for speed in ["F", "S"] {
+    [slow, fast] = ["1", "2"].map(
+      number => way.replace("?", tap).replace("!", speed + number).split('|').map(code_of)
+    ) else panic("there are two numbers")
+    has_same_pitch = runs(slow).map(it => it.pitches) == runs(fast).map(it => it.pitches)
+    expect has_same_pitch == tap.contains(speed)
+    expect_verdict(slow, fast, if has_same_pitch { :speed } else { :shape })
+  }
+}

@@ -1,9 +1,9 @@
 # Notes
 
 ## Open questions
-- **Should an F or S count as a pitch across a call, or a line that can't be followed?** The owner
-  asked for those lines to stay as they are. So changing the S of `S500`, `G0 X#1`, `G84 Z-1 F125` is
-  only a speed change, though it does change the thread.
+- **Should an F or S count as a pitch across a line that can't be followed?** The owner asked for
+  those lines to stay as they are. So changing the S of `S500`, `G0 X#1`, `G84 Z-1 F125` is only a
+  speed change, though it does change the thread.
 - **Can a file's first program start with G91 or a cycle on?** The owner's rule leaves that program
   out. But a file may go back there, by M99 in the main program or by calling it. We then treat its
   start as a jump's target, since rule 8 would otherwise be broken.
@@ -73,6 +73,8 @@
 - While threading or tapping, F and S set the pitch, so changing them is a shape change. That goes
   for one that only a skippable line has replaced too, which the lead is shown as `F50?`. Only G0 to G3,
   G80 or a drilling cycle that we know ends that.
+- If a thread's F or S isn't named after the last place where control may arrive, it may come from
+  anywhere. That letter then counts as a pitch at each of the file's calls, jumps, loops and returns.
 - G32 to G36, G33.1, G63, G74, G76, G78, G84, G84.2, G84.3, G88 and G92 count as threading or tapping.
 - G66.1 is read as G66 is.
 - Speeds are compared at each move, at each unrecognized word and at the end of the file.

@@ -30,6 +30,7 @@ pub table Slot | aspect: Aspect {
 }
 
 pub const axes: [Slot; 6] = [:x, :y, :z, :a, :b, :c]
+pub const speeds: [Slot; 2] = [:feed, :spindle]
 
 // The word that each slot holds, if any. Thousands of moves may share one word.
 pub data Values { words: [Frozen<Text>?; Slot.all.size] = [none; Slot.all.size] }
@@ -141,6 +142,10 @@ pub data Block {
   threading: Bool? = none,   // likewise for threading or tapping
   relocates: Bool = false,
   leaves: Bool = false,
+
+  // These depend on the rest of the file, so src/cues.stet fills them in.
+  departs: Bool = false,      // whether control may go elsewhere from here
+  borrowed: List<Slot> = [],  // the speeds that a thread there may take
 }
 
 pub spec fn Block.differs_only_in(self, other: Block, slot: Slot) -> Bool {
@@ -148,10 +153,12 @@ pub spec fn Block.differs_only_in(self, other: Block, slot: Slot) -> Bool {
     and every rest: Slot { rest == slot or other.values.get(rest) == @values.get(rest) }
 }
 
-// The two lines name the same values, and do the same to a cycle.
+// The two lines name the same values, and do the same to a cycle and to a thread elsewhere.
 pub spec fn Block.has_the_values_of(self, other: Block) -> Bool {
   (@values, @ends_cycle, @threading, @may_keep)
-    == (other.values, other.ends_cycle, other.threading, other.may_keep)
+      == (other.values, other.ends_cycle, other.threading, other.may_keep)
+    and @borrowed == other.borrowed
+    and (@borrowed.size == 0 or (@departs, @modal_call) == (other.departs, other.modal_call))
 }
 
 spec fn Block.keeps(self, word: Text) -> Bool {
@@ -181,7 +188,7 @@ spec fn letter_of(slot: Slot) -> u8 {
   }
 }
 
-const threading_cycles: [Str] = [
+pub const threading_cycles: [Str] = [
   "G32", "G33", "G33.1", "G34", "G35", "G36", "G63", "G74", "G76", "G78", "G84", "G84.2", "G84.3",
   "G88", "G92",
 ]

@@ -1,7 +1,8 @@
 // Says how control may reach and leave each of a file's lines, which depends on all the others.
-import ./blocks { Block }
+import ./blocks { Block, Slot }
 import ./jumps
 import ./modes { Modes }
+import ./pitches
 import ./words { Line }
 
 // All that's needed to follow one line.
@@ -23,6 +24,7 @@ pub type Layout {
   first_program: Int?,
   has_subprogram: Bool,
   profile_ends: Set<Text>,
+  borrowed: List<Slot>,
 }
 
 pub fn Layout.of(lines: [Line]) -> Layout {
@@ -33,6 +35,7 @@ pub fn Layout.of(lines: [Line]) -> Layout {
     first_program: jumps.first_program(lines),
     has_subprogram: lines.any(jumps.returns),
     profile_ends: jumps.profile_ends(lines),
+    borrowed: pitches.borrowed(lines),
   }
 }
 
@@ -42,7 +45,11 @@ pub fn Layout.cue(self, line: Line, at: Int) -> Cue {
   // A call arrives at the O word, and so before any other words on its line.
   is_call_target = begins_later_program and line.words.size > 1
   Cue {
-    block: blocks.block_of(line),
+    block: Block {
+      ..blocks.block_of(line),
+      departs: begins_later_program or jumps.may_go_elsewhere(line),
+      borrowed: @borrowed,
+    },
     skippable: if line.is_skippable() { line.words.join("") } else { none },
     brought: @brought,
     label: if is_call_target and line.label is none { line.words[0] } else { line.label },

@@ -1,7 +1,7 @@
 // Follows a program as a control would, and lists its effective steps.
 part proofs/carrying, proofs/edited_steps, proofs/runs, proofs/scripts
 
-import ./blocks { axes, Block, Slot, Values }
+import ./blocks { axes, Block, Slot, speeds, Values }
 import ./cues { Cue, Layout }
 import ./jumps
 import ./modes { Modes, Repeater }
@@ -37,8 +37,6 @@ pub data Held {
   maybe: Modes = Modes {},
   speeds_if_skipped: Values = Values {},  // an F or S that only skippable lines have replaced
 }
-
-const speeds: [Slot; 2] = [:feed, :spindle]
 
 // What's left after a skippable line, given what it leaves if it runs.
 fn Held.whether_or_not(self, ran: Held) -> Held {
@@ -105,7 +103,7 @@ fn Program.add_line(edit self, take before: Held, cue: Cue, line: Int) -> Held {
 
   var held = before
   if cue.label is some(label) {
-    @steps.push(marker(held, label, line))
+    @steps.push(label_step(held, cue.block.borrowed, label, line))
     held = held.on_arrival(cue.brought)
   }
 
@@ -120,7 +118,7 @@ fn Program.add_line(edit self, take before: Held, cue: Cue, line: Int) -> Held {
 
   held = settled(held, ran, cue)
   if cue.profile_end is some(label) {
-    @steps.push(marker(held, label, line))
+    @steps.push(label_step(held, cue.block.borrowed, label, line))
     held = held.on_arrival(cue.brought)
   }
 
@@ -136,13 +134,18 @@ fn Program.note_mentions(edit self, block: Block, line: Int) {
 }
 
 // A step that has just this text, and the values in force.
-fn marker(held: Held, text: Str, line: Int) -> Step {
-  line_step(false, held.values, [copy text] + pitch_words(held, Block {}), line)
+fn marker(held: Held, departs: Bool, borrowed: [Slot], text: Str, line: Int) -> Step {
+  line_step(false, held.values, [copy text] + pitch_words(held, Block { departs, borrowed }), line)
+}
+
+fn label_step(held: Held, borrowed: [Slot], label: Str, line: Int) -> Step {
+  marker(held, true, borrowed, label, line)
 }
 
 // A skippable line is compared whole, with the values from before it.
 fn skippable_step(held: Held, block: Block, whole: Str, line: Int) -> Step {
-  marker(Held { ..held, maybe: held.maybe.union(held.maybe.during(block)) }, whole, line)
+  either = Held { ..held, maybe: held.maybe.union(held.maybe.during(block)) }
+  marker(either, block.departs, block.borrowed, whole, line)
 }
 
 // What reaches the next line, given what this one leaves in force if it runs.
@@ -339,9 +342,13 @@ fn distances(held: Held, block: Block) -> List<Text> {
 }
 
 // A thread's pitch comes from the feed and the spindle's speed, so there they're part of the shape.
+// So they are on the way to a thread that doesn't name its own.
 fn pitch_words(held: Held, block: Block) -> List<Text> {
-  if not held.maybe.during(block).threading { return [] }
+  maybe = held.maybe.during(block)
+  lends = not block.borrowed.is_empty() and (block.departs or maybe.modal_call)
+  if not (maybe.threading or lends) { return [] }
   speeds.filter_map(slot => {
+    if not (maybe.threading or block.borrowed.has(slot)) { return none }
     setting(held, block, slot).map(speed => speed.value)
       else held.speeds_if_skipped.get(slot).map(speed => "{speed.value}?")
   })

@@ -353,6 +353,14 @@ test "a thread's pitch may be set before a loop, a jump's target or a call" {
   expect judge_bars(program, program.replace("S500", "S600")) == :shape
 }
 
+test "other speeds stay speeds if each tap has its own" {
+  program = each(
+    "S9000 F80|M98 P2|S500 M3|G84 Z-1 R1 F125|M98 P2|G80|M30|O2|X1|M99",
+    "S9000 F80|M98 P2|M30|O2|S#1 M3|G84 Z-1 R1 F#2|G80|M99",
+  )
+  expect judge_bars(program, program.replace("S9000 F80", "S9500 F90")) == :speed
+}
+
 // A model of the spec's own words, which works on whole microns and never sees any text.
 type Letter = x | y | z | t | f | s
 type Microns = Int where 999 <= it <= 1001

@@ -46,13 +46,13 @@ spec fn carried(held: Held, cue: Cue) -> Held {
 }
 
 spec fn steps_of_line(held: Held, cue: Cue, line: Int) -> [Step] {
-  markers(held, cue.label, line)
+  markers(held, cue, cue.label, line)
     + own_steps(entered(held, cue), cue, line)
-    + markers(finished(held, cue), cue.profile_end, line)
+    + markers(finished(held, cue), cue, cue.profile_end, line)
 }
 
-spec fn markers(held: Held, text: Text?, line: Int) -> [Step] {
-  if text is some(found) { [marker(held, found, line)] } else { [] }
+spec fn markers(held: Held, cue: Cue, label: Text?, line: Int) -> [Step] {
+  if label is some(found) { [label_step(held, cue.block.borrowed, found, line)] } else { [] }
 }
 
 spec fn own_steps(held: Held, cue: Cue, line: Int) -> [Step] {

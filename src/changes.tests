@@ -56,6 +56,11 @@ test "an edit that makes a real change last longer isn't cosmetic" {
   expect listed("X1 F80, X2 F80", "X1 F90, X2") == "speed feed 1:F80 1:F90"
 }
 
+test "the feed of a move that's added or removed is shown with it, and isn't cosmetic" {
+  expect listed("X1 F80, X2 F80", "X1 F80, F200, X5, X2 F80") == "shape position - 3:X5 F200"
+  expect listed("X1 F80, F200, X5, X2 F80", "X1 F80, X2 F80") == "shape position 3:X5 F200 -"
+}
+
 const sample_lines: [Str] = [
   "X1", "X2", "X1 Y1", "Y2 F80", "F90", "S900 M3", "T1", "T2 M6", "G0", "G1 Z1", "G2 I1", "G90",
   "G91", "G28 X1", "G4 X1", "G55", "G81 Z1", "G80", "G32 Z1", "U1", "M98 P1", "N5 X1", "GOTO 5",

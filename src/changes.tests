@@ -87,3 +87,15 @@ test "the most serious change that's listed is the verdict" (lines: List<Sample>
     }
   }
 }
+
+test "a line that an added or removed step depends on is never listed as cosmetic" {
+  start = "G1 G17 G21 G40 G54 G90 G94 G97 G98 F1 S1"
+  setting = each("G0", "G18", "G20", "G41", "G55", "G81", "G91", "G95", "G96", "G99", "F2", "S2")
+  for step in ["X5", "M8", "T2\nX5", "/X5", "#1=2"] {
+    for rest in ["", "{start} X2", "{start} M9"] {
+      (short, long) = ("{start} X1\n{rest}", "{start} X1\n{setting}\n{step}\n{rest}")
+      expect not between(short, long).any(it => it.kind is :cosmetic and it.returned?.line == 2)
+      expect not between(long, short).any(it => it.kind is :cosmetic and it.approved?.line == 2)
+    }
+  }
+}

@@ -87,7 +87,8 @@
   waiting.
 - A stored verdict stays as it is. A list of changes, and the verdict in that reply, follow today's
   rules, so for an older return they may differ from it.
-- A changed value is listed once for as long as it lasts. A change of line endings isn't listed, and
-  a line is shown only up to 1,000 bytes.
+- A changed value is listed once for as long as it lasts, but a pitch at each move. An added or dropped
+  move is shown with its new modes and speeds. A change of line endings isn't listed, and a line is
+  shown only up to 1,000 bytes.
 - A name has 1 to 100 letters, digits, dots, dashes or underscores, and doesn't begin with a dot.
 - To add another lead, or after a lost password, start the server with a new `LEAD_NAME`.

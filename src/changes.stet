@@ -154,12 +154,12 @@ fn Report.add_aligned_steps(edit self, approved: Program, returned: Program) {
     match pair {
       :both(left, right) => @add_pair(approved, left, returned, right)
       :removed(left) => {
-        step = approved.steps[left]
-        @add(:shape, about(step), Side { line: step.line, words: old_words[left] }, none)
+        side = lone_side(approved, left, old_words[left], edit @old_lines)
+        @add(:shape, about(approved.steps[left]), side, none)
       }
       :added(right) => {
-        step = returned.steps[right]
-        @add(:shape, about(step), none, Side { line: step.line, words: new_words[right] })
+        side = lone_side(returned, right, new_words[right], edit @new_lines)
+        @add(:shape, about(returned.steps[right]), none, side)
       }
     }
   }
@@ -212,6 +212,24 @@ fn new_shape_words(program: Program) -> List<Text> {
   }
 
   all
+}
+
+// Shows a step that only one file has, with any speed that's new to it. The lines that set its new
+// values have a part in that change, so they're added to `involved`.
+fn lone_side(program: Program, at: Int, shape_words: Str, edit involved: Set<Int>) -> Side {
+  step = program.steps[at]
+  var side = Side { line: step.line, words: shape_words }
+  if step.kind is :tool_change { return side }
+
+  earlier = program.steps[..at].last_where(it => it.kind is not :tool_change)
+  for slot in Slot.all {
+    word = step.values.get(slot) else continue
+    if earlier is some(before) and before.values.get(slot) == word { continue }
+    involved.add(program.line_that_set(at, slot))
+    if slot.aspect.is_speed() and not step.once.has(word.value) { side.words.add(" {word.value}") }
+  }
+
+  side
 }
 
 fn about(step: Step) -> Aspect {

@@ -3,6 +3,7 @@
 import exec
 import json
 import settings
+import tasks
 import unix
 import web
 
@@ -10,7 +11,7 @@ const largest_file = 4 << 20
 const most_lines = 250_000
 
 // Starts the server, and waits until it says that it's ready.
-fn start() -> exec.Child {
+fn start(memory: Str) -> exec.Child {
   program = settings.program("PROGRAM") else panic("PROGRAM isn't set")
   options = exec.Start {
     output: :pipe,
@@ -19,6 +20,7 @@ fn start() -> exec.Child {
     env: [
       exec.Variable { name: "LEAD_NAME", value: "lead" },
       exec.Variable { name: "LEAD_PASSWORD", value: "tourbillon cage" },
+      exec.Variable { name: "STET_MEMORY", value: memory },
     ],
   }
 
@@ -42,20 +44,29 @@ fn send_file(api: web.Client, path: Url, text: Str) -> Text {
   api.post(path, :bytes("text/plain", text)).json().at("id").text()
 }
 
+fn approve(api: web.Client, program: Str, text: Str) {
+  original = send_file(api, "/programs/{program}/files", text)
+  choice = json.object().put("file", original).finish()
+  _ = api.request("/machines/mill/programs/{program}", web.Request {
+    method: "PUT",
+    body: :json(choice),
+  })
+}
+
+// They wouldn't fit in memory if each held the approved file while it waited for its turn.
+fn send_many_small_returns(api: web.Client) {
+  approve(api, "dial", "X1".pad_end(largest_file))
+  _ = tasks.map_index(300, at => send_file(api, "/machines/mill/programs/dial/returns", "X{at}"))
+}
+
 fn main() {
   url = settings.url("URL") else panic("URL isn't set")
-  var api = web.Client { site: web.site(url), timeout: 60s }, server = start()
+  var api = web.Client { site: web.site(url), timeout: 60s }, server = start("4G")
   login = api.post("/login", :json(`{"name":"lead","password":"tourbillon cage"}`))
   api.auth = web.bearer_from_secret(copy login.json().at("token").text(), url)
   _ = api.post("/machines", :json(`{"name":"mill"}`))
 
-  original = send_file(api, "/programs/plate/files", densest_program("X3"))
-  choice = json.object().put("file", original).finish()
-  _ = api.request("/machines/mill/programs/plate", web.Request {
-    method: "PUT",
-    body: :json(choice),
-  })
-
+  approve(api, "plate", densest_program("X3"))
   edited = densest_program("X3.001")
   returned = send_file(api, "/machines/mill/programs/plate/returns", edited)
   reply = api.get("/files/{returned}/changes")
@@ -68,8 +79,10 @@ fn main() {
   // The file and the decision are really on the disk.
   _ = api.post("/files/{returned}/decision", :json(`{"choice":"release"}`))
   _ = exec.stop(server, :kill, 0s)
-  server = start()
+  server = start("768M")
   if api.get("/machines/mill/programs/plate").body != edited.bytes { panic("the file has changed") }
+
+  send_many_small_returns(api)
 
   // On Windows, :term is a kill.
   stopped = exec.stop(server, :term, 10s)

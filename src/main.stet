@@ -26,6 +26,9 @@ claim never uses files.save except [files.upload, returns.send_back]
 // An approval changes only if the lead chooses a file for it, or by a decision that's checked.
 claim never uses State.approve except [approvals.approve, returns.apply_decision]
 
+// Files are loaded for a comparison only once it has its turn, so those that wait hold none.
+claim before State.bytes_of(_, _) inside files.compare_in_turn, files.as_download { true }
+
 // What a machine's routes read and save is for the machine that its caller may act for.
 claim before machines.view_for(_, machine) inside http.run_route {
   access.check_acts_for(machine: machine) returned _

@@ -19,8 +19,8 @@ const max_file_lines = 250_000
 pub const large_work = http.Options { max_body: max_file_bytes, time_limit: 60s, memory: 2 << 30 }
 
 // Runs two comparisons at a time, so that many large files at once can't use up the memory.
-pub fn compare_in_turn<T: Copy + Owned>(request: Request, compare: pure fn() -> T) -> T {
-  slots.run_when_free("comparing", () => 2, 30s, () => request.compute(compare))
+pub fn compare_in_turn<T>(load_and_compare: fn() -> T fails error.Error) -> T {
+  slots.run_when_free("comparing", () => 2, 30s, load_and_compare)
     else fail error.new(429, "Too many files are being compared. Try again soon.", code: "busy")
 }
 

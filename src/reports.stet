@@ -35,7 +35,7 @@ data Report {
 Report is Json { writes_null = true }
 
 fn show(_: Staff<Text>, request: Request, id: Str, wanted: Wanted) -> Report {
-  (compared_with, approved, returned) = database.read(request, state => {
+  compared_with = database.read(request, state => {
     file = error.found(state.files.get(id))
     other = wanted.against
       else file.returned?.compared_with
@@ -44,10 +44,14 @@ fn show(_: Staff<Text>, request: Request, id: Str, wanted: Wanted) -> Report {
         code: "not_returned",
       )
     _ = error.found(state.files.get(other))
-    (other, state.bytes_of(other), state.bytes_of(id))
+    other
   })
 
-  files.compare_in_turn(request, () => report(compared_with, approved, returned, wanted))
+  files.compare_in_turn(() => {
+    (approved, returned) =
+      database.read(request, state => (state.bytes_of(compared_with), state.bytes_of(id)))
+    request.compute(() => report(compared_with, approved, returned, wanted))
+  })
 }
 
 fn report(compared_with: Str, approved: [u8], returned: [u8], wanted: Wanted) -> Report {

@@ -49,16 +49,15 @@ fn send_back(
 
   access.check_acts_for(caller, machine)
   files.check_size(request, body.bytes)
-  approved = database.read(request, state => approvals.with_contents(state, machine, program))
 
   // Comparing is too slow to do in the change, so the lead may approve another file meanwhile. The
   // return then stands as if it had arrived just before that.
-  returned = Return {
-    machine,
-    compared_with: approved.id,
-    verdict: files.compare_in_turn(request, () => verdict.of_files(approved.bytes, body.bytes)),
-  }
+  (compared_with, judgment) = files.compare_in_turn(() => {
+    approved = database.read(request, state => approvals.with_contents(state, machine, program))
+    (approved.id, request.compute(() => verdict.of_files(approved.bytes, body.bytes)))
+  })
 
+  returned = Return { machine, compared_with, verdict: judgment }
   database.write(request, caller, (state, tx) => {
     if state.count_waiting(machine) >= max_waiting_per_machine {
       fail error.conflict(

@@ -55,12 +55,18 @@ fn show(_: Staff<Text>, request: Request, id: Str, wanted: Wanted) -> Report {
 }
 
 fn report(compared_with: Str, approved: [u8], returned: [u8], wanted: Wanted) -> Report {
+  claim if verdict.of_files(approved, returned) returns judged { result.verdict == judged }
+
   all = changes.between(approved, returned)
   rest = all[min(wanted.from, all.size)..]
   (old_lines, new_lines) = (words.split_lines(approved), words.split_lines(returned))
   Report {
     compared_with,
-    verdict: verdict.of_files(approved, returned),
+    verdict: match all.first()?.kind {
+      some(:shape) => :shape
+      some(:speed) => :speed
+      else => if approved == returned { :identical } else { :cosmetic }
+    },
     counts: Counts {
       shape: all.count(change => change.kind is :shape),
       speed: all.count(change => change.kind is :speed),

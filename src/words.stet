@@ -148,7 +148,7 @@ fn respelled(piece: [u8], keeps_zeros: Bool) -> Text {
       )
       is_after_number = true
     } else if not byte.is_space() {
-      text.add(escaped([byte]))
+      add_escaped(edit text, byte)
       is_after_number = false
     }
 
@@ -158,12 +158,13 @@ fn respelled(piece: [u8], keeps_zeros: Bool) -> Text {
   text
 }
 
-// Different bytes stay different, in any encoding.
 fn escaped(bytes: [u8]) -> Text {
   var text = ""
-  for byte in bytes {
-    if byte is ' '..='~' and byte != '\\' { text.push(byte) } else { text.add("\\x{byte.hex(2)}") }
-  }
-
+  for byte in bytes { add_escaped(edit text, byte) }
   text
+}
+
+// Different bytes stay different, in any encoding.
+fn add_escaped(edit text: Text, byte: u8) {
+  if byte is ' '..='~' and byte != '\\' { text.push(byte) } else { text.add("\\x{byte.hex(2)}") }
 }

@@ -79,6 +79,8 @@ The proofs take the server library's word for storing rows, and for who has sign
 - Only the lead adds a machine or an original, decides on a return, or changes what's approved.
 - A file is approved only for its own program, and only if it's an original or the lead accepted it.
   One that was judged a shape change has to have been released.
+- The decision that's stored is the one that the lead sent, on that file alone. A file that the lead
+  chooses is approved for just the machine and program that they name.
 - A decision changes no approval but that of its own machine and program. It replaces only the file
   that the return was compared with, or the one that the lead names.
 

@@ -49,6 +49,10 @@ fn approve(
   program: Name,
   choice: Choice,
 ) -> Response {
+  claim before State.approve(_, chosen_machine, chosen_program, file, _) {
+    (chosen_machine, chosen_program, file) == (machine, program, choice.file)
+  }
+
   database.write(request, lead, (state, tx) => {
     _ = error.found(state.machines.get(machine))
     file = error.found(state.files.get(choice.file))

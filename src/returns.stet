@@ -96,6 +96,12 @@ fn apply_decision(edit state: State, id: Str, new: NewDecision, now: Moment) -> 
     }
   }
 
+  // The decision that's stored is the lead's choice, and it's stored on that file alone.
+  claim if succeeds {
+    state.files.differs_only_at((old state).files, id)
+      and state.files.row(id)?.returned?.decision?.choice == new.choice
+  }
+
   // A file that's waiting and up to date can be released, and its machine then has it.
   claim if (old state).files.row(id) is some(file) and file.returned is some(returned) {
     if returned.decision is none

@@ -99,3 +99,63 @@ test "a line that an added or removed step depends on is never listed as cosmeti
     }
   }
 }
+
+// A whole program, laid out as a post-processor for a Fanuc mill writes one.
+const main_plate = """
+  %
+  O1042 (MAIN PLATE, DIAL SIDE)
+  (T1 D=1.5 CR=0. - FLAT END MILL)
+  N10 G90 G94 G17 G49 G40 G80
+  N15 G21
+  N20 G28 G91 Z0.
+  N25 G90
+  N30 T1 M06
+  N35 S24000 M03
+  N40 G54.1 P1
+  N45 G00 X4.25 Y-0.15
+  N50 G43 Z5. H01
+  N55 G01 Z-0.35 F120.
+  N60 G41 X5. Y-0.15 D01 F240.
+  N65 G03 X5. Y-0.15 I-5. J0.15
+  N70 G01 G40 X4.25
+  N75 G00 Z5.
+  N80 T2 M06 (TAP S0.8)
+  N85 S1000 M03
+  N90 G54
+  N95 M98 P1043
+  N100 M30
+
+  O1043
+  G90 G00 X8.1 Y2.
+  G98 G84 Z-1.2 R1. F200.
+  X-8.1
+  G80
+  M99
+  %
+  """
+
+fn plate_with(written: Str, edited: Str) -> Text {
+  worst = between(main_plate, main_plate.replace(written, edited)).first() else return "none"
+  "{worst.kind}"
+}
+
+test plate_with {
+  "\n", "\r\n"        => "none"
+  " ", ""             => "cosmetic"
+  "DIAL", "TRAIN"     => "cosmetic"
+  "Y-0.15 D01", "D1"  => "cosmetic"
+  "F240.", "F260."    => "speed"
+  "S24000", "S22000"  => "speed"
+  "Z-0.35", "Z-0.351" => "shape"
+  "D01", "D02"        => "shape"
+  "N90 G54\n", ""     => "shape"
+  "S1000", "S900"     => "shape"
+}
+
+test "a damaged program can still be compared" (at: Size, length: u8, noise: List<u8>) {
+  start = at % main_plate.size
+  rest = main_plate.bytes[min(start + Int(length), main_plate.size)..]
+  damaged = concat([main_plate.bytes[..start], noise, rest])
+  has_shape_change = between(main_plate, damaged).any(change => change.kind is :shape)
+  expect has_shape_change == (verdict.of_files(damaged, main_plate) is :shape)
+}

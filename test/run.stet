@@ -55,7 +55,7 @@ fn approve(api: web.Client, program: Str, text: Str) {
 
 // They wouldn't fit in memory if each held the approved file while it waited for its turn.
 fn send_many_small_returns(api: web.Client) {
-  approve(api, "dial", "X1".pad_end(largest_file))
+  approve(api, "dial", "X1;".pad_end(largest_file))
   _ = tasks.map_index(300, at => send_file(api, "/machines/mill/programs/dial/returns", "X{at}"))
 }
 

@@ -1,6 +1,24 @@
 # Notes
 
 ## Open questions
+- **Do any of these edits matter on the workshop's controls?** Each is called cosmetic, since the spec
+  ignores comments and a value that's in force. We could quarantine any of them instead.
+  - Leaving out the second C0.5 of `X10 C0.5`, `Z-5 C0.5`. On many lathes that drops a chamfer.
+  - Editing the text of `G47 (SWISS MADE)`, which a Haas engraves, or the file's name in `M98 (a.nc)`.
+  - Editing the Y of `X1;Y2;`, if a semicolon ends a block there.
+  - Leaving out an unchanged position where G40 to G42 start or end compensation, or an unchanged Z
+    after a new H that has no G43.
+  - Leaving out an unchanged position with or after an M code that we don't know, such as M60.
+  - Leaving out a repeated F under G93, or the S2000 that follows `G92 S2000`.
+- **Should more stay in force around a drilling cycle?** Leaving out the X and Y of `G81 X1 Y1 Z-1`
+  quarantines the file even if the tool is there already. So does leaving out a repeated R, or an
+  unchanged Y after G80. To pass those, we'd have to know which axis drills.
+- **May comments nest?** We end one at its first `)`, so editing the FLAT of `(TOOL (3MM) FLAT)`
+  quarantines the file. If we let them nest, an edit could hide there on a control that doesn't.
+- **Does G80 end G32's threading, and G1 end G63's tapping?** We say so. If not, a changed F after
+  them changes the thread, and is only a speed change.
+- **Should a lead's account be removable?** None is. A new `LEAD_NAME` leaves the old account working,
+  so a lead who has left keeps their access.
 - **Should an F or S count as a pitch across a line that can't be followed?** The owner asked for
   those lines to stay as they are. So changing the S of `S500`, `G0 X#1`, `G84 Z-1 F125` is only a
   speed change, though it does change the thread.
@@ -11,7 +29,8 @@
   Otherwise only the G66 line is, and values stay in force from one move to the next.
 - **Are parentheses a comment just after `[`, or after a letter with no number?** Only if a number,
   `#` or `[` comes next, as in `Z(DEPTH)#1`. In `X(#1)` or `X[(1+2)*3]` they hold a position, and
-  ignoring them would break rule 2. But `X(#1)-2` is plain words without them, and is read as `X-2`.
+  ignoring them would break rule 2. But `X(#1)-2` is plain words without them, and is read as `X-2`,
+  so changing its #1 is cosmetic. And editing the comment of `Z(DEPTH)-#1` quarantines the file.
 - **Does the G90 of `G90 X#1` count as the next G90?** We say no, since a line that can't be followed
   ends no mode. So after a call, an omitted position may still be quarantined past it.
 - **Does `G81 G0 X1` drill?** Controls differ, so we say that it may, and that it isn't the same line as
@@ -83,6 +102,7 @@
 - A file is approved for one machine. Accepting one machine's edit changes nothing for the others.
 - Every return waits for the lead, even an identical one. A decision is final, but the lead can
   approve an earlier file again.
+- Two comparisons run at a time. One that has waited 30 s for its turn gets 429, and nothing is stored.
 - A return is refused if the machine has no approved file of that program, or has 1,000 returns
   waiting.
 - A stored verdict stays as it is. A list of changes, and the verdict in that reply, follow today's

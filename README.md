@@ -11,7 +11,8 @@ workshop lead reads the changes, and decides which file each machine downloads n
 
 That adds the lead's account the first time. It listens on `HOST` and `PORT` (127.0.0.1:8080), and
 keeps its data in `DATA` (./data). Comparing two of the largest files (4 MiB, 250,000 lines) usually
-takes about a second and 300 MB. Give it 4 GB to cover the worst ones, two at a time.
+takes about a second and 300 MB. Give it 4 GB to cover the worst ones, two at a time. On a slow or
+busy machine those can use up a comparison's 10 s of processor time, and get a 500.
 
 In another shell, the lead adds a machine and approves a program for it:
 
@@ -65,8 +66,11 @@ safe to retry. `GET /healthz` needs no sign-in. NOTES.md says how programs are r
 
 - Modes set by another file aren't known, whether it calls this one or is called by it.
 - The common ISO codes are assumed. So lathes that cut by G90 or G94, or apply offsets by T alone,
-  aren't fully covered: an omitted position could be called cosmetic there.
+  aren't fully covered: an omitted position, G0, G90 or G94 could be called cosmetic there. Nor are
+  calls and jumps followed in other dialects, such as G72.1, M96 or `GOTOB START`.
+- A comment is ignored even where a control acts on it, as in engraving by `G47 (SWISS MADE)`.
 - `X1` equals `X1.`, though some controls read a number without a point as microns.
+- The open questions in NOTES.md name other edits that pass, though they matter on some controls.
 
 ## What's proved
 
@@ -109,7 +113,7 @@ These start from a file's lines once they're sorted out, and its jumps once they
 - In whatever order the lines run, a position that's reached under G91 or a cycle counts as a move,
   even a repeated one. So it does under G66, if that's known to be on at each jump. This leaves out
   positions on O lines, and on lines that are compared whole.
-- On a line that can't be skipped, anywhere in a program:
+- On a line that can't be skipped, anywhere in a program, if the edit leaves its jumps as they were:
   - Changing one new position or tool to another new one is `shape`, whatever follows.
   - So is changing an arc's word or an unrecognized one, if the line keeps its values and its cycle,
     and passes the same speeds on to any thread.
@@ -123,9 +127,10 @@ These start from a file's lines once they're sorted out, and its jumps once they
 ## What's only tested
 
 - Splitting a file into lines and words, and dropping the line numbers that nothing jumps to.
-- Comments, blanks and zeros on macro lines. Generated ones are spelled in many ways.
-- What each code means, and so which words persist. Tests try G0 to G199, M0 to M199 and each letter.
-- Where control may jump, and which jumps bring G66 or threading.
+- Comments, blanks, zeros and names on macro lines. Generated ones are spelled in many ways.
+- What each code means, and so which words and modes persist. Tests try G0 to G199, M0 to M199 and
+  each letter.
+- Where control may jump, and which jumps bring G66, threading or a thread's F and S.
 - The verdict on other edits, such as a line that's added, dropped or moved, a changed mode, or a
   thread's pitch. Generated programs with tools, arcs, units, offsets, calls, jumps and skippable
   lines are run on a model of a control, and each edit that changes its cuts has to be `shape`. The

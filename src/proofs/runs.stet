@@ -75,6 +75,8 @@ proof fn mode_is_noticed(script: Script, run: [Visit], mode: Repeater) {
   mode_is_carried(script.held_before(at), script.cues[at], mode)
 }
 
+// The step of that induction: a mode that may be on still may after the next line, unless that
+// line surely ends it.
 proof fn mode_is_carried(held: Held, cue: Cue, mode: Repeater) {
   spec was_on = entered(held, cue).maybe.has(mode)
   spec is_on = carried(held, cue).maybe.has(mode)

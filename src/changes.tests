@@ -42,6 +42,16 @@ test "a hole that's dropped is listed, even if the rest of its line stays" {
   expect listed("G66 P1, X1, M8", "G66 P1, X1, X1 M8") == "shape position 3:M8 3:X1 M8"
 }
 
+test "each chamfer that's dropped, added or changed is listed once, at its line" {
+  both = "G1 Z0 F0.02, X10 C0.5, Z-5 C0.5, X12"
+  first = "G1 Z0 F0.02, X10 C0.5, Z-5, X12"
+  expect listed(both, first) == "shape position 3:C0.5 3:"
+  expect listed(first, both) == "shape position 3: 3:C0.5"
+  expect listed(both, both.replace("C0.5", "C0.6"))
+    == "shape position 2:C0.5 2:C0.6, shape position 3:C0.5 3:C0.6"
+  expect listed("G1 Z0", "G1 Z0, X10 C0.5") == "shape position - 2:X10 C0.5, shape position 1: 2:X10, shape position 1: 2:C0.5"
+}
+
 test "shape changes come before speed changes" {
   expect listed("X1 F80, X2", "X1 F90, X3") == "shape position 2:X2 2:X3, speed feed 1:F80 1:F90"
 }

@@ -361,6 +361,14 @@ test "other speeds stay speeds if each tap has its own" {
   expect judge_bars(program, program.replace("S9000 F80", "S9500 F90")) == :speed
 }
 
+test "a repeated C may be a chamfer, in a file that has no Y" {
+  turned = "G1 Z0 F0.02 (Y IS UNUSED)|X10 C0.5|Z-5 ?|X12"
+  expect judge_without(turned.replace("?", "<C0.5>")) == :shape
+  expect judge_bars(turned.replace("?", "C0.5"), turned.replace("?", "C.50")) == :cosmetic
+  expect judge_without("G0 X1 C0|G43 H1 Z5|X2< C0>") == :cosmetic
+  expect judge_without("G1 X1 Y1 C90 F80|X2< C90>") == :cosmetic
+}
+
 // A model of the spec's own words, which works on whole microns and never sees any text.
 type Letter = x | y | z | t | f | s
 type Microns = Int where 999 <= it <= 1001

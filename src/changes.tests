@@ -49,7 +49,8 @@ test "each chamfer that's dropped, added or changed is listed once, at its line"
   expect listed(first, both) == "shape position 3: 3:C0.5"
   expect listed(both, both.replace("C0.5", "C0.6"))
     == "shape position 2:C0.5 2:C0.6, shape position 3:C0.5 3:C0.6"
-  expect listed("G1 Z0", "G1 Z0, X10 C0.5") == "shape position - 2:X10 C0.5, shape position 1: 2:X10, shape position 1: 2:C0.5"
+  expect listed("G1 Z0", "G1 Z0, X10 C0.5")
+    == "shape position - 2:X10 C0.5, shape position 1: 2:X10, shape position 1: 2:C0.5"
 }
 
 test "shape changes come before speed changes" {

@@ -13,8 +13,9 @@ type Place = [Int; 4]
 const home: Place = [100; 4]
 
 type Control {
-  choices: Rng,  // decides each condition
-  skips: Int,    // a bit for each skippable line that's reached, set to skip it
+  choices: Rng,    // decides each condition
+  skips: Int,      // a bit for each skippable line that's reached, set to skip it
+  is_lathe: Bool,  // whether a C is a chamfer, except under G0
   next: Int = 0,
   callers: List<Int> = [],
   turns: Int = 0,
@@ -40,7 +41,8 @@ type Control {
 }
 
 fn run(program: [Code], way: Int) -> Control {
-  var control = Control { choices: random.new(way), skips: way }
+  is_lathe = not program.any(line => line.any(word => word.starts_with("Y")))
+  var control = Control { choices: random.new(way), skips: way, is_lathe }
   while control.next < program.size and control.turns < 12 {
     line = program[control.next]
     control.next += 1
@@ -104,6 +106,11 @@ fn Control.move(edit self, line: Code) -> Bool {
   var has_position = false
   for word in line {
     if word.starts_with("WHILE") { continue }
+    if word.starts_with("C") and @is_lathe and @motion != "G0" {
+      @cut("chamfer {word}")
+      continue
+    }
+
     axis = ("XYZCUVW".find(word[0]) else continue) % 4
     length = number_of(word) * @unit
     if line.has("G52") {
@@ -286,7 +293,7 @@ const machining: [Str] = [
   "Z1", "X1_Z1", "Y1_Z2", "U1", "V1", "W1", "T1", "T1_X1", "T2_M6", "S1", "S1_F1_X2", "S2_Z1",
   "F2_X1", "G1_Z1", "G2_X1_I1", "G3_X2_R1", "I1", "G17", "G18", "G20", "G21", "G21_X1", "G54",
   "G55", "G55_X1", "G43_H1", "G43_H1_Z1", "G49", "G52_X1", "G53_X1", "G10 L2 P1 X3", "G28_Z1",
-  "G30_X1", "M0", "G4_X1", "G33_Z1", "G83_Z1", "Z#1",
+  "G30_X1", "M0", "G4_X1", "G33_Z1", "G83_Z1", "Z#1", "G1_X2_C2", "G1_Z1_C2", "G0_C1",
 ]
 
 const detours: [Str] = [
@@ -493,6 +500,30 @@ test "a value can be left out just if it's in force whichever lines are skipped"
 ) {
   before = [code_of("G1_F1_X1_C1")] + picks.map(at => code_of(values_and_asides[at]))
   expect_exact_omissions(before, "G0 G1 F1 F2 X1 X2 C1")
+}
+
+const turning: [Str] = [
+  "G0", "G1", "G2_X2_I1", "X3_C1", "Z1_C2", "/_G0", "/_G1", "/_Z2_C1", "Z#1", "G1_Z#1", "#1=2",
+  "G91", "G55", "M98 P2", "N5", "Y1",
+]
+
+test "no chamfer can be dropped, whatever comes before it" {
+  (first, second) = (each("G0_X1_C1", "G1_X1_C1"), each(turning))
+  for third in turning {
+    for last in ["C1", "Z9_C1", "Z9_C1_M8"] {
+      program = "{first}|{second}|{third}|?|IF [#1 GT 0] GOTO 5|M30|O2|G1|M99"
+      full = program.replace("?", last).split('|').map(code_of)
+      var short = copy full
+      short[3].retain(word => word != "C1")
+      if runs(full).map(chamfers) != runs(short).map(chamfers) {
+        expect_verdict(full, short, :shape)
+      }
+    }
+  }
+}
+
+fn chamfers(control: Control) -> List<Text> {
+  control.cuts.filter(cut => cut.starts_with("chamfer"))
 }
 
 // The service adds up no distances, so the W is too long to land on another of these positions.

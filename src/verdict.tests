@@ -369,6 +369,32 @@ test "a repeated C may be a chamfer, in a file that has no Y" {
   expect judge_without("G1 X1 Y1 C90 F80|X2< C90>") == :cosmetic
 }
 
+// The verdict on leaving out a repeated C, in a file that ends with this line.
+fn without_c_above(line: Str) -> Verdict {
+  judge_bars("G1 X1 C1|X2 C1|{line}", "G1 X1 C1|X2|{line}")
+}
+
+test without_c_above {
+  "y0"            => :cosmetic
+  "/Y1"           => :cosmetic
+  "X#1 Y1"        => :cosmetic
+  "Y#1"           => :cosmetic
+  "Y-[#1]"        => :cosmetic
+  "(Y1) ; Y1"     => :shape
+  "(NO (OLD) Y1)" => :shape
+  "(Y1"           => :shape
+  "CYCLE81(2)"    => :shape
+  "BODY1"         => :shape
+  "Y_AXIS=1"      => :shape
+  `T="Y1"`        => :shape
+  "G47 P0 (Y1)"   => :shape
+}
+
+test "a repeated C can be left out just where G0 is surely in force" {
+  expect judge_without(each("G1 C1|G0 X2< C1>", "G1 C1|G0|/M8|X2< C1>", "G0 C1<|C1>")) == :cosmetic
+  expect judge_without(each("C1|X2< C1>", "G0 C1|G1 X2< C1>", "G0 C1|/G1|X2< C1>")) == :shape
+}
+
 // A model of the spec's own words, which works on whole microns and never sees any text.
 type Letter = x | y | z | t | f | s
 type Microns = Int where 999 <= it <= 1001

@@ -3,7 +3,6 @@
 ## Open questions
 - **Do any of these edits matter on the workshop's controls?** Each is called cosmetic, since the spec
   ignores comments and a value that's in force. We could quarantine any of them instead.
-  - Leaving out the second C0.5 of `X10 C0.5`, `Z-5 C0.5`. On many lathes that drops a chamfer.
   - Editing the text of `G47 (SWISS MADE)`, which a Haas engraves, or the file's name in `M98 (a.nc)`.
   - Editing the Y of `X1;Y2;`, if a semicolon ends a block there.
   - Leaving out an unchanged position where G40 to G42 start or end compensation, or an unchanged Z
@@ -55,6 +54,8 @@
   of a line's words, unless they have the same letter.
 - X, Y, Z, A, B and C are positions, T is the tool, and F and S are speeds. These persist, and so do
   the modes that src/blocks.stet lists, such as G0 to G3, G20 and G54. A changed mode is a shape change.
+- In a file that has no Y word, C may be a chamfer. So every C counts there, even a repeated one, unless
+  G0 is surely in force on its line. `Y#1` is a Y word, but a Y in a comment, a text or a name isn't.
 - I, J, K and R count on their own line only. So does every unrecognized word, including each M code.
 - An unrecognized word quarantines a file only if it's added, removed, edited or moved.
 - Under G91 every position is a move. In a cycle, and from G66 to G67, so is every line that has a

@@ -69,6 +69,9 @@ safe to retry. `GET /healthz` needs no sign-in. NOTES.md says how programs are r
   aren't fully covered: an omitted position, G0, G90 or G94 could be called cosmetic there. Nor are
   calls and jumps followed in other dialects, such as G72.1, M96 or `GOTOB START`.
 - A comment is ignored even where a control acts on it, as in engraving by `G47 (SWISS MADE)`.
+- C is only an axis in a file that has a Y word, so a repeated chamfer that's dropped there is cosmetic.
+  In a file with none, every C counts unless G0 is in force. Under G0, one that repeats the last C can
+  be left out, even if that one was a chamfer.
 - `X1` equals `X1.`, though some controls read a number without a point as microns.
 - The open questions in NOTES.md name other edits that pass, though they matter on some controls.
 
@@ -118,7 +121,8 @@ These start from a file's lines once they're sorted out, and its jumps once they
   - So is changing an arc's word or an unrecognized one, if the line keeps its values and its cycle,
     and passes the same speeds on to any thread.
   - Leaving out a tool, feed or speed that's in force is `cosmetic`. So is leaving out a position, if
-    G91, a cycle and G66 are known to be off, and the line keeps the same units and offsets.
+    G91, a cycle and G66 are known to be off, and the line keeps the same units and offsets. That doesn't
+    go for a C that may be a chamfer.
 
 ## What's checked as it runs
 

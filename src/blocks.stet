@@ -144,8 +144,9 @@ pub data Block {
   leaves: Bool = false,
 
   // These depend on the rest of the file, so src/cues.stet fills them in.
-  departs: Bool = false,      // whether control may go elsewhere from here
-  borrowed: List<Slot> = [],  // the speeds that a thread there may take
+  departs: Bool = false,       // whether control may go elsewhere from here
+  borrowed: List<Slot> = [],   // the speeds that a thread there may take
+  may_be_lathe: Bool = false,  // whether the file has no Y word
 }
 
 pub spec fn Block.differs_only_in(self, other: Block, slot: Slot) -> Bool {

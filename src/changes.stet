@@ -179,7 +179,7 @@ fn Report.add_pair(edit self, approved: Program, left: Int, returned: Program, r
   (before, after) = (approved.steps[left], returned.steps[right])
   listed = @changes.size
   @add_values(approved, left, returned, right)
-  @add_words_that_count_once(before, after)
+  @add_words_that_count_once(before, after, listed)
 
   // In a cycle, a repeated position changes no value, and only makes its step a move.
   if before.kind != after.kind and not @changes[listed..].any(change => change.kind is :shape) {
@@ -203,7 +203,9 @@ fn new_shape_words(program: Program) -> List<Text> {
     for slot in Slot.all {
       word = step.values.get(slot) else continue
       is_new = step.kind is :tool_change or (slot is not :tool and before.get(slot) != word)
-      if is_new and not slot.aspect.is_speed() { new.push(word.value) }
+      if is_new and not (slot.aspect.is_speed() or step.once.has(word.value)) {
+        new.push(word.value)
+      }
     }
 
     new.extend(step.once)
@@ -284,17 +286,19 @@ fn value_side(program: Program, at: Int, slot: Slot) -> Side {
   Side { line: program.line_that_set(at, slot), words: word.value }
 }
 
-fn Report.add_words_that_count_once(edit self, before: Step, after: Step) {
+// The changes from position `listed` on are those of the same two steps.
+fn Report.add_words_that_count_once(edit self, before: Step, after: Step, listed: Size) {
   if before.once == after.once { return }
   var same = 0
   while before.once.get(same) == after.once.get(same) { same += 1 }
 
   // If a word was added or removed, it's the longer list that has it here.
   word = if before.once.size > after.once.size { before.once[same] } else { after.once[same] }
-  @add(
-    :shape,
-    blocks.aspect_of(word),
-    Side { line: before.line, words: before.once.join(" ") },
-    Side { line: after.line, words: after.once.join(" ") },
-  )
+  aspect = blocks.aspect_of(word)
+  approved = Side { line: before.line, words: before.once.join(" ") }
+  returned = Side { line: after.line, words: after.once.join(" ") }
+
+  // A chamfer is a value too, and may have been listed as one.
+  if @changes[listed..].has(Change { kind: :shape, about: aspect, approved, returned }) { return }
+  @add(:shape, aspect, approved, returned)
 }

@@ -25,6 +25,7 @@ pub type Layout {
   has_subprogram: Bool,
   profile_ends: Set<Text>,
   borrowed: List<Slot>,
+  may_be_lathe: Bool,
 }
 
 pub fn Layout.of(lines: [Line]) -> Layout {
@@ -36,6 +37,7 @@ pub fn Layout.of(lines: [Line]) -> Layout {
     has_subprogram: lines.any(jumps.returns),
     profile_ends: jumps.profile_ends(lines),
     borrowed: pitches.borrowed(lines),
+    may_be_lathe: lines.all(line => line.find_word('Y') is none),
   }
 }
 
@@ -49,6 +51,7 @@ pub fn Layout.cue(self, line: Line, at: Int) -> Cue {
       ..blocks.block_of(line),
       departs: begins_later_program or jumps.may_go_elsewhere(line),
       borrowed: @borrowed,
+      may_be_lathe: @may_be_lathe,
     },
     skippable: if line.is_skippable() { line.words.join("") } else { none },
     brought: @brought,

@@ -238,7 +238,8 @@ pub proof fn other_words_are_seen(held: Held, block: Block, line: Int) {
 }
 
 // A line does the same with or without a tool, feed or speed that's in force. So it does with a
-// position, on an absolute move outside a cycle and G66, if its axis is measured in the same way.
+// position, on an absolute move outside a cycle and G66, if its axis is measured in the same way
+// and it can't be a chamfer.
 pub proof fn a_value_in_force_can_be_left_out(
   held: Held,
   full: Block,
@@ -254,6 +255,7 @@ pub proof fn a_value_in_force_can_be_left_out(
 
   require short == Block { ..full, values: short.values }
   require if slot.aspect is :position { is_plain_move(held, full) and not full.shifted.has(slot) }
+  require not may_be_chamfer(held, full, slot)
 
   claim follow(held, short, line) == follow(held, full, line)
 
@@ -293,6 +295,18 @@ fn changes(held: Held, block: Block, slot: Slot) -> Bool {
 // Under G91 a position is a distance, so repeating it moves the tool again.
 fn is_incremental(held: Held, block: Block) -> Bool { held.maybe.during(block).incremental }
 
+// On a lathe, C may be the size of a chamfer, which is cut only where it's named. It may be an axis
+// there too, so it still persists.
+pub fn may_be_chamfer(held: Held, block: Block, slot: Slot) -> Bool {
+  slot is :c
+    and block.may_be_lathe
+    and not (setting(held, block, :motion) is some(motion) and motion.value == "G0")
+}
+
+fn is_distance(held: Held, block: Block, axis: Slot) -> Bool {
+  is_incremental(held, block) or may_be_chamfer(held, block, axis)
+}
+
 // Where an axis is known to be as a line begins to move. The same number is another place in other
 // units or under another offset, and a cycle doesn't leave the tool where it says.
 fn known_position(held: Held, block: Block, axis: Slot) -> Frozen<Text>? {
@@ -310,7 +324,7 @@ fn moves_along(held: Held, block: Block, axis: Slot) -> Bool {
 
   // A cycle or G66 drills or cuts again at each position that it's given, even the same one.
   maybe = held.maybe.during(block)
-  maybe.incremental
+  is_distance(held, block, axis)
     or maybe.cycle
     or maybe.modal_call
     or target != known_position(held, block, axis)
@@ -330,12 +344,13 @@ fn values_during(held: Held, block: Block) -> Values {
   values
 }
 
-// An incremental move's positions count once.
+// An incremental move's positions count once, and so does a chamfer.
 fn distances(held: Held, block: Block) -> List<Text> {
   var found = List<Text>()
-  if not is_incremental(held, block) { return found }
   for axis in axes {
-    if block.values.get(axis) is some(distance) { found.push(distance.value) }
+    if block.values.get(axis) is some(distance) and is_distance(held, block, axis) {
+      found.push(distance.value)
+    }
   }
 
   found

@@ -139,9 +139,9 @@ test "nor can they after a line that names their end, even if it can't be follow
 }
 
 test "a position isn't in force if its own line also moves that axis by a distance" {
-  expect judge_without(each("X1 U1<|X1>", "V1 Y1<|Y1>", "G43 H1 Z1 W1<|Z1>", "C1 H1<|C1>"))
+  expect judge_without(each("X1 U1<|X1>", "V1 Y1<|Y1>", "G43 H1 Z1 W1<|Z1>", "G0 C1 H1<|C1>"))
     == :shape
-  expect judge_without("G43 H1 Z1 C1<|Z1 C1>") == :cosmetic
+  expect judge_without("G0 G43 H1 Z1 C1<|Z1 C1>") == :cosmetic
 }
 
 test "it matters whether a line ends a cycle before or after it names one" {
@@ -284,7 +284,7 @@ test "a value stays in force past a skippable line, a variable or G43's H" {
     "G1 X1 F80|/M8|<G1 F80 >X2",
     "G1 X1 F80|#1=2|<G1 F80 >X2",
     "G0 X1 C0|G43 H1 Z5|X2< C0>",
-    "C0|H1 G44 Z5<|C0>",
+    "G0 C0|H1 G44 Z5<|C0>",
     "X1|/X1<|X1>",
     "X1 Y1|/X2|X3< Y1>",
     "G1 X1|/G28|<G1 >X2",
@@ -333,7 +333,7 @@ test "no position is in force after other lines that can't be followed" {
     "/2 M8",
   )
   expect judge_without("X1|{line}<|X1>") == :shape
-  expect judge_without("C0|H90<|C0>") == :shape
+  expect judge_without("G0 C0|H90<|C0>") == :shape
 }
 
 test "a thread's pitch may be set before a variable or a skippable line" {

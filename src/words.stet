@@ -29,6 +29,27 @@ pub fn Line.has_name(self, name: Str) -> Bool {
   may_have_it and @words.join("").upper_ascii().split_in(non_letters).has(name)
 }
 
+// The position of the first word that gives this letter a number or a variable, as Y1 and Y#1 do.
+pub fn Line.find_word(self, letter: u8) -> Size? {
+  var found: Size? = none, depth = 0
+  for at, piece in @words {
+    match piece[0].upper_ascii() {
+      '(' => depth += 1
+      ')' if depth > 0 => depth -= 1
+      ')' => found = none  // That was the tail of a nested comment.
+      first => if first == letter and depth == 0 and found is none and @is_word(at) { found = at }
+    }
+  }
+
+  found
+}
+
+// The Y of BODY1 or Y_AXIS isn't a word.
+fn Line.is_word(self, at: Int) -> Bool {
+  if at > 0 and (is_lone_letter(@words[at - 1]) or @words[at - 1] == "_") { return false }
+  @words[at].size > 1 or (@words.get(at + 1) is some(next) and next[0] is '#' | '[' | '(' | '=')
+}
+
 // Splits a file at each LF, CR LF or lone CR, since controls differ in which they write.
 pub fn split_lines(file: [u8]) -> List<[u8]> {
   var lines = List<[u8]>(), start = 0

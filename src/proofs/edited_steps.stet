@@ -18,6 +18,7 @@ pub spec fn Script.omits_value_in_force(self, shorter: Script, at: Int, slot: Sl
     and full.differs_only_in(short, slot)
     and full.values.get(slot) == @held_at(at).values.get(slot)
     and short.values.get(slot) is none
+    and not may_be_chamfer(@held_at(at), full, slot)
     and if slot.aspect is :position {
       is_plain_move(@held_at(at), full) and not full.shifted.has(slot)
     }

@@ -53,6 +53,11 @@ test "each chamfer that's dropped, added or changed is listed once, at its line"
     == "shape position - 2:X10 C0.5, shape position 1: 2:X10, shape position 1: 2:C0.5"
 }
 
+test "a changed engraving is shown with its text" {
+  expect listed("G47 P0 (No 1)", "G47 P0 (No 01)")
+    == "shape unrecognized 1:(No 1) G47 P0 1:(No 01) G47 P0"
+}
+
 test "shape changes come before speed changes" {
   expect listed("X1 F80, X2", "X1 F90, X3") == "shape position 2:X2 2:X3, speed feed 1:F80 1:F90"
 }

@@ -395,6 +395,24 @@ test "a repeated C can be left out just where G0 is surely in force" {
   expect judge_without(each("C1|X2< C1>", "G0 C1|G1 X2< C1>", "G0 C1|/G1|X2< C1>")) == :shape
 }
 
+fn engraving_with(part: Str, edited: Str) -> Verdict {
+  line = "G47 P0 (SWISS MADE) X1 Y1 Z-0.05 F40"
+  judge_bars(line, line.replace(part, edited))
+}
+
+test engraving_with {
+  "SWISS MADE", "SWISS"      => :shape
+  "SWISS MADE", "Swiss Made" => :shape
+  "SWISS MADE", "SWISSMADE"  => :shape
+  "Z-0.05", "Z-.050"         => :cosmetic
+  "F40", "F50"               => :speed
+}
+
+test "the parentheses of an M98 name its program, unless something else does" {
+  expect judge_bars("M98 (a.nc)", "M98 (b.nc)") == :shape
+  expect judge_bars("M98 P2 (ROUGH)", "M98 P2 (ROUGHING)") == :cosmetic
+}
+
 // A model of the spec's own words, which works on whole microns and never sees any text.
 type Letter = x | y | z | t | f | s
 type Microns = Int where 999 <= it <= 1001

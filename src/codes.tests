@@ -191,3 +191,8 @@ test codes_that_jump_by {
   "Q5"    => "M98"
   "H5"    => "M98"
 }
+
+test "parentheses are a comment beside every code but G47 and M98" {
+  found = all_codes().filter(code => judge_bars("{code} (A)", "{code} (B)") != :cosmetic)
+  expect found.join(" ") == "G47 M98"
+}

@@ -1,6 +1,7 @@
 // Draws lines that have more than plain words, and spells each in many ways. Two lines have to be
 // judged by what they say, however they're spelled.
 import random { Rng }
+import ./moves
 import ./verdict
 import ./words
 
@@ -106,4 +107,35 @@ test "any edit to a name quarantines its line, and the rest of the line is read 
     expect verdict.of_files("{line} X1", "N5 {line}(1/4\" <A>)X01.0 ;\"") == :cosmetic
     expect verdict.of_files("{line} X1", "{line} X1.001") == :shape
   }
+}
+
+test "any edit to a text that's engraved or called quarantines its line" {
+  form = each(
+    "G47 P0 (?) X1",
+    "(?) g047.0",
+    "/G47 (A) (?)",
+    "G47 X#1 (?)",
+    "G47 (A (B) ?)",
+    "G47 (?",
+    "M98 (?) L2",
+    "/M98 (?)",
+    "IF [#1 GT 0] M98 (?)",
+    "M98 (? (x86) P2)",
+  )
+  lines = names_from("01.Aa ;\"é").map(text => form.replace("?", text))
+  steps = lines.map(line => moves.read(line).steps[0].once)
+  expect Set.of(steps).size == lines.size
+  for line in lines[1..] { expect verdict.of_files(line, lines[0]) == :shape }
+}
+
+test "a text isn't code, and the rest of its line is read as ever" {
+  (code, text) = (each("G47 P0", "M98", "G47 Z#1"), each("X2 G91", "GOTO", "END 1", "A (B", "P1;"))
+  program = "{code} ({text}) X1.0 ; (old)\nN1 G1 X1 F1\nX1"
+  expect verdict.of_files(program, "{code}({text})X1;(new)\nG1 X1 F1") == :cosmetic
+  expect verdict.of_files(program, program.replace("F1", "F2")) == :speed
+}
+
+test "parentheses are still a comment on an M98 that names its program" {
+  line = each("M98 P2", "P2 M98", "/M98 P2", "M98 P#1", "m98 p[#1]", "M98 <A>", `M98 "a.nc"`)
+  expect verdict.of_files("{line} (ROUGH)", "(FINE) {line}") == :cosmetic
 }

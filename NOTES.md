@@ -3,7 +3,6 @@
 ## Open questions
 - **Do any of these edits matter on the workshop's controls?** Each is called cosmetic, since the spec
   ignores comments and a value that's in force. We could quarantine any of them instead.
-  - Editing the text of `G47 (SWISS MADE)`, which a Haas engraves, or the file's name in `M98 (a.nc)`.
   - Editing the Y of `X1;Y2;`, if a semicolon ends a block there.
   - Leaving out an unchanged position where G40 to G42 start or end compensation, or an unchanged Z
     after a new H that has no G43.
@@ -50,6 +49,9 @@
 
 ## Reading a program
 - A comment is in parentheses or after a semicolon. A line ends at LF, CR LF or CR.
+- On a line with G47, and on an M98 line with no P word, quoted name or `<name>`, text in
+  parentheses is compared byte for byte, even if it's nested. After a semicolon it's still a comment,
+  and parentheses that hold a value, as in `X=COS(30)`, are read as on any other line.
 - A word's case, the blanks around it, leading zeros and a plus sign don't matter. Nor does the order
   of a line's words, unless they have the same letter.
 - X, Y, Z, A, B and C are positions, T is the tool, and F and S are speeds. These persist, and so do

@@ -68,7 +68,8 @@ safe to retry. `GET /healthz` needs no sign-in. NOTES.md says how programs are r
 - The common ISO codes are assumed. So lathes that cut by G90 or G94, or apply offsets by T alone,
   aren't fully covered: an omitted position, G0, G90 or G94 could be called cosmetic there. Nor are
   calls and jumps followed in other dialects, such as G72.1, M96 or `GOTOB START`.
-- A comment is ignored even where a control acts on it, as in engraving by `G47 (SWISS MADE)`.
+- Text in parentheses counts on a line with G47, and on an M98 line that names its program in no other
+  way. Any other comment is ignored, even where a control acts on it.
 - C is only an axis in a file that has a Y word, so a repeated chamfer that's dropped there is cosmetic.
   In a file with none, every C counts unless G0 is in force. Under G0, one that repeats the last C can
   be left out, even if that one was a chamfer.
@@ -101,7 +102,8 @@ The proofs take the server library's word for storing rows, and for who has sign
 
 **Reading a line**
 - Two words are read alike just when they have the same letter and equal numbers, of any length.
-- A line of plain words reads the same with a comment after a semicolon, or in place of a blank.
+- A line of plain words reads the same with a comment after a semicolon, or in place of a blank. If it
+  takes a text, as G47 does, parentheses change only that text.
 - Sorting out a line's words loses none of them, and keeps no value under the wrong letter.
 
 **The verdict**

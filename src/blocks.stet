@@ -204,13 +204,14 @@ fn may_replace(code: Str, slot: Slot) -> Bool {
 pub fn block_of(line: Line) -> Block {
   // No word is lost: the line is compared whole, or else each of its words is a value or counts
   // once.
-  claim result.once == [line.words.join("")]
+  claim result.once == [line.whole()]
     or every word in line.words { word.size == 1 or result.keeps(word) }
+  claim result.once == [line.whole()] or line.text.is_empty() or result.once.has(line.text)
 
   // Nor is a value made up, or kept under another letter.
   claim result.values.come_from(line.words)
 
-  if only_sets_a_variable(line) { return Block { once: [line.words.join("")] } }
+  if only_sets_a_variable(line) { return Block { once: [line.whole()] } }
   var block = Block {}, is_opaque = not line.is_readable, dwells = false
   for at, word in line.words {
     invariant block.values.come_from(line.words)
@@ -255,6 +256,7 @@ pub fn block_of(line: Line) -> Block {
   }
 
   if is_opaque { return opaque_block(line, block) }
+  if not line.text.is_empty() { block.once.push(line.text) }
   if dwells or block.relocates { block.unset_positions() }
 
   // Here an H chooses the tool's length, and doesn't turn C.
@@ -345,7 +347,7 @@ fn Block.unset_positions(edit self) {
 // G66, and those make the lines after it stricter, so we assume that it does, and ends none of
 // them.
 fn opaque_block(line: Line, named: Block) -> Block {
-  var block = Block { once: [line.words.join("")], leaves: true }
+  var block = Block { once: [line.whole()], leaves: true }
   block.values.set(:cycle, named.values.get(:cycle))
   if named.once.has("G") { block.put(:distance, "G") }  // G#1 may be any code.
   if line.words.has("G91") { block.values.set(:distance, Frozen.of("G91")) }

@@ -96,7 +96,8 @@ test "a code that we don't know may replace any mode but G90, and one that we kn
 test "adding or removing any code is a shape change, and respelling it isn't" {
   for code in all_codes() {
     expect judge_without("X1|<{code} >X2") == :shape
-    expect judge_bars("X1|{code} X2", "X1|{code[..1].lower_ascii()}0{code[1..]} (note) X2")
+    note = if code is "G47" | "M98" { "" } else { "(note)" }
+    expect judge_bars("X1|{code} X2", "X1|{code[..1].lower_ascii()}0{code[1..]} {note} X2")
       == :cosmetic
   }
 }

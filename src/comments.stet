@@ -1,11 +1,14 @@
 // Tells a line's comments from its code.
 
+// `text_starts` has the position in the line of each parenthesis that opens text, and not a value.
+pub data Stripped { code: List<u8>, text_starts: List<Int> }
+
 // Returns a line without what's in parentheses or after a semicolon. A parenthesis that isn't
 // closed is kept. A macro line also keeps those that are part of it, and loses blanks after a sign.
-pub fn removed(line: [u8], is_macro: Bool) -> List<u8> {
-  claim is_macro or result == plain_code(line)
+pub fn removed(line: [u8], is_macro: Bool) -> Stripped {
+  claim is_macro or result.code == plain_code(line)
 
-  var code = List<u8>(), at = 0, depth = 0, last_break = 0
+  var code = List<u8>(), text_starts = List<Int>(), at = 0, depth = 0, last_break = 0
   while at < line.size and (line[at] != ';' or depth > 0) {
     invariant is_macro or (depth == 0 and code + plain_code(line[at..]) == plain_code(line))
 
@@ -18,6 +21,7 @@ pub fn removed(line: [u8], is_macro: Bool) -> List<u8> {
 
     byte = line[at]
     if byte == '(' and not (is_macro and opens_code(code, last_break, line[at + 1..])) {
+      text_starts.push(at)
       length = line[at..].find(')') else {
         code.extend(line[at..])
         break
@@ -29,6 +33,11 @@ pub fn removed(line: [u8], is_macro: Bool) -> List<u8> {
       continue
     }
 
+    // After a name and a blank, as in "Z=DEPTH (SWISS MADE)", it may open either.
+    if byte == '(' and code.last() is some(' ' | '\t') and ends_in_name(code[last_break..]) {
+      text_starts.push(at)
+    }
+
     if byte == '(' { depth += 1 }
     if byte == ')' and depth > 0 { depth -= 1 }
     is_spare = is_macro and byte.is_space() and code.last() is some('+' | '-')
@@ -36,7 +45,7 @@ pub fn removed(line: [u8], is_macro: Bool) -> List<u8> {
     at += 1
   }
 
-  code
+  Stripped { code, text_starts }
 }
 
 // A line that isn't a macro, with a blank for each comment in parentheses.
@@ -55,6 +64,36 @@ pub proof fn note_is_dropped(code: [u8], note: [u8], rest: [u8]) {
     or plain_code(code + ['('] + note + [')'] + rest) == plain_code(code + [' '] + rest)
 
   if code.size > 0 { note_is_dropped(code[1..], note, rest) }
+}
+
+// Returns the texts in the parentheses at these positions, for a code that acts on them. Unlike a
+// comment, a text may nest.
+pub fn texts(line: [u8], starts: [Int]) -> List<u8> {
+  var found = List<u8>(), end = 0, is_balanced = true
+  for start in starts {
+    if start < end { continue }
+    rest = line[start..]
+
+    // From one that isn't balanced, as in "(A (B) X1", each ends where a comment would.
+    last = if is_balanced { matching_end(rest) } else { none }
+    is_balanced = last is not none
+    end = start + (last else rest.find(')') else (rest.size - 1)) + 1
+    found.extend(line[start..end])
+  }
+
+  found
+}
+
+// The position of the parenthesis that closes the first one.
+fn matching_end(text: [u8]) -> Size? {
+  var depth = 0
+  for at, byte in text {
+    if byte == '(' { depth += 1 }
+    if byte == ')' { depth -= 1 }
+    if depth == 0 { return at }
+  }
+
+  none
 }
 
 const bracketed_chars =

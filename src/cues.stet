@@ -53,7 +53,7 @@ pub fn Layout.cue(self, line: Line, at: Int) -> Cue {
       borrowed: @borrowed,
       may_be_lathe: @may_be_lathe,
     },
-    skippable: if line.is_skippable() { line.words.join("") } else { none },
+    skippable: if line.is_skippable() { line.whole() } else { none },
     brought: @brought,
     label: if is_call_target and line.label is none { line.words[0] } else { line.label },
     profile_end: if line.label is some(label) and @profile_ends.has(label) { label } else { none },

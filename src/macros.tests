@@ -115,6 +115,7 @@ test "any edit to a text that's engraved or called quarantines its line" {
     "(?) g047.0",
     "/G47 (A) (?)",
     "G47 X#1 (?)",
+    "G47 Z=DEPTH (?)",
     "G47 (A (B) ?)",
     "G47 (?",
     "M98 (?) L2",
@@ -133,6 +134,11 @@ test "a text isn't code, and the rest of its line is read as ever" {
   program = "{code} ({text}) X1.0 ; (old)\nN1 G1 X1 F1\nX1"
   expect verdict.of_files(program, "{code}({text})X1;(new)\nG1 X1 F1") == :cosmetic
   expect verdict.of_files(program, program.replace("F1", "F2")) == :speed
+}
+
+test "parentheses that hold a value aren't part of a text" {
+  line = "G47 P0 (A) {each("X=COS(30)", "X[(#1+30)*2]", "X[#1/(30)]")}"
+  expect verdict.of_files(line, line.replace("30", "30.0")) == :cosmetic
 }
 
 test "parentheses are still a comment on an M98 that names its program" {

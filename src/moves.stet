@@ -87,6 +87,7 @@ fn of_lines(lines: [Line]) -> Program {
     invariant held == script.held_before(at) and program.steps == script.steps_before(at)
 
     program.code.push(line.words.join(" "))
+    if not line.text.is_empty() { program.code[at].add(" {line.text}") }
     if line.label is some(label) { program.code[at].insert(0, "{label} ") }
     held = program.add_line(held, layout.cue(line, at), at + 1)
   }

@@ -11,7 +11,11 @@ const non_letters = ascii_set_where(byte => not byte.is_letter())
 
 // `label` is the line number, such as N10. If a line has anything but words and a leading slash, as
 // a macro does, it isn't readable, and `words` has those other pieces too, in their written order.
-pub data Line { label: Text?, words: List<Text>, is_readable: Bool }
+// `text` is what it engraves or calls by its parentheses, and is empty if those are only comments.
+pub data Line { label: Text?, words: List<Text>, is_readable: Bool, text: Text = "" }
+
+// All that's compared of a line that's compared whole.
+pub fn Line.whole(self) -> Text { @words.join("") + @text }
 
 pub fn Line.is_skippable(self) -> Bool { @words.first() is some(piece) and piece.starts_with("/") }
 
@@ -64,14 +68,36 @@ pub fn split_lines(file: [u8]) -> List<[u8]> {
 }
 
 pub fn read_line(line: [u8]) -> Line {
-  plain = read_code(comments.removed(line, is_macro: false))
-  if plain.is_readable { return plain }
+  var stripped = comments.removed(line, is_macro: false), found = read_code(stripped.code)
 
   // In a line such as X=SIN(30), the parentheses may not be a comment.
-  read_code(comments.removed(line, is_macro: true))
+  if not found.is_readable {
+    stripped = comments.removed(line, is_macro: true)
+    found = read_code(stripped.code)
+  }
+
+  if not stripped.text_starts.is_empty() and found.takes_text() {
+    found.text = escaped(comments.texts(line, stripped.text_starts))
+  }
+
+  found
 }
 
-// A line of plain words reads the same with any comment at its end, or in place of a blank.
+// G47 engraves what's in parentheses, and M98 calls it if it has no other name to call.
+fn Line.takes_text(self) -> Bool {
+  @has_code("G47")
+    or (@has_code("M98")
+      and @find_word('P') is none
+      and @words.all(piece => comments.quoted_size(piece) is none))
+}
+
+// The tail of a nested text may have joined its piece, as the 2 of "M98 (a(1)2.nc)" does.
+fn Line.has_code(self, code: Str) -> Bool {
+  @words.any(piece => piece.cut(' ').0.equals_no_case_ascii(code))
+}
+
+// A line of plain words reads the same with any comment at its end, or in place of a blank. Only
+// its text may differ, if it takes one and gains parentheses.
 pub proof fn a_comment_is_ignored(bare: [u8], noted: [u8], code: [u8], note: [u8], rest: [u8]) {
   require not code.has('(')
   require (bare == code and noted == code + [';'] + note)
@@ -79,8 +105,11 @@ pub proof fn a_comment_is_ignored(bare: [u8], noted: [u8], code: [u8], note: [u8
       and noted == code + ['('] + note + [')'] + rest
       and not note.has(')'))
 
-  claim if read_code(comments.removed(bare, is_macro: false)).is_readable {
+  claim if read_code(comments.removed(bare, is_macro: false).code).is_readable {
     read_line(noted) == read_line(bare)
+      or (read_line(bare).takes_text()
+        and bare != code
+        and read_line(noted) == Line { ..read_line(bare), text: read_line(noted).text })
   }
 
   comments.note_is_dropped(code, note, rest)

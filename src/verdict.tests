@@ -353,6 +353,15 @@ test "a thread's pitch may be set before a loop, a jump's target or a call" {
   expect judge_bars(program, program.replace("S500", "S600")) == :shape
 }
 
+test "a thread's pitch may be set before a line that can't be followed" {
+  program = "S500 M3|{each("G0 X#1", "G10 L2 P1 X0", "G0 X#1|Y#2")}|G84 Z-1 R1 F125"
+  expect judge_bars(program, program.replace("S500", "S600")) == :shape
+  expect judge_bars("F0.25|G0 X#1|G32 Z-1", "F0.3|G0 X#1|G32 Z-1") == :shape
+
+  replaced = "S9000 M3|G1 X#1 F80|S500|G84 Z-1 R1 F125"
+  expect judge_bars(replaced, replaced.replace("S9000", "S8000")) == :speed
+}
+
 test "other speeds stay speeds if each tap has its own" {
   program = each(
     "S9000 F80|M98 P2|S500 M3|G84 Z-1 R1 F125|M98 P2|G80|M30|O2|X1|M99",

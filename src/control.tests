@@ -88,8 +88,8 @@ fn Control.set_mode(edit self, word: Str) {
     "G90" | "G91" => @is_incremental = word == "G91"
     "G66 P3" | "G67" => @calls_after_moves = word != "G67"
     "T1" | "T2" => @tool = word
-    "F1" | "F2" => @feed = word
-    "S1" | "S2" => @spindle = word
+    "F1" | "F2" | "F#1" => @feed = word
+    "S1" | "S2" | "S#1" => @spindle = word
     else => {}
   }
 }
@@ -566,6 +566,7 @@ const ways_to_tap: [Str] = [
   "M98 P2|?|G80|M30|O2|!|M99",
   "!|G66 P3|X1|G67|M30|O3|?|G80|M99",
   "G66 P3|!|X1|G67|M30|O3|?|G80|M99",
+  "G66 P3|M98 P2|G67|M30|O2|!|X1|?|G80|M99|O3|M99",
   "G70 P5 Q5|?|G80|M30|N5_!",
   "!|O2|?",
   "?|G80|!|M99",
@@ -574,11 +575,80 @@ const ways_to_tap: [Str] = [
 test "wherever control goes, a changed speed is a shape change just if a tap doesn't name its own" {
   (way, tap) = (each(ways_to_tap), each("G84_Y9", "G84_Y9_F1", "G84_Y9_S1", "G84_Y9_F1_S1"))
   for speed in ["F", "S"] {
-    [slow, fast] = ["1", "2"].map(
-      number => way.replace("?", tap).replace("!", speed + number).split('|').map(code_of)
-    ) else panic("there are two numbers")
+    (slow, fast) = at_two_speeds(way.replace("?", tap), speed)
     has_same_pitch = runs(slow).map(it => it.pitches) == runs(fast).map(it => it.pitches)
     expect has_same_pitch == tap.contains(speed)
     expect_verdict(slow, fast, if has_same_pitch { :speed } else { :shape })
+  }
+}
+
+// The model takes no speed from a macro's argument, a limit on the spindle or a dwell's time.
+const before_threads: [Str] = [
+  "M8",
+  "G1_X#1",
+  "G10 L2 P1 X3",
+  "#5221=3",
+  "#1=2",
+  "%",
+  "G69",
+  "G50",
+  "F1",
+  "S1_X2",
+  "F1_X#1",
+  "X#1_S1",
+  "F#1",
+  "S#1",
+  "/_F1_S1",
+  "/_X#1_F1_S1",
+  "/_X#1",
+  "G10 F1 S1",
+  "G50 S1",
+  "G4 F1",
+  "IF [#1 GT 9] THEN F1 S1",
+  "#5221=REF1+POS1",
+]
+
+// A program's two versions, with a 1 and then a 2 for the number of the speed that's at its !.
+fn at_two_speeds(program: Str, speed: Str) -> (List<Code>, List<Code>) {
+  (slow, fast) = (program.replace("!", "{speed}1"), program.replace("!", "{speed}2"))
+  (slow.split('|').map(code_of), fast.split('|').map(code_of))
+}
+
+test "whatever lines come between, a changed speed is a shape change just if it reaches a thread" {
+  (thread, speed) = (each("G84_Y9", "G33_Z#1"), each("F", "S"))
+  for first in before_threads {
+    for second in before_threads {
+      (slow, fast) = at_two_speeds("!_Y1|{first}|{second}|{thread}", speed)
+      has_same_pitch = runs(slow).map(it => it.pitches) == runs(fast).map(it => it.pitches)
+      expect_verdict(slow, fast, if has_same_pitch { :speed } else { :shape })
+    }
+  }
+}
+
+test "no changed pitch is missed where such lines meet calls, jumps and loops" {
+  way = each(ways_to_tap)
+  for line in before_threads {
+    for marked in [way.replace("!|", "!|{line}|"), way.replace("?", "{line}|?")] {
+      for speed in ["F", "S"] {
+        (slow, fast) = at_two_speeds(marked.replace("?", "G84_Y9"), speed)
+        if runs(slow).map(it => it.pitches) != runs(fast).map(it => it.pitches) {
+          expect_verdict(slow, fast, :shape)
+        }
+      }
+    }
+  }
+}
+
+test "no edit that changes a pitch is missed, however the lines run" (seed: u32) {
+  var rng = random.new(seed)
+  for _ in 0..10 {
+    few = rng.sample(before_threads, 1) + rng.sample(modes_and_jumps, 1) + rng.sample(detours, 1)
+    approved = draw_programs(edit rng, few + ["F2_S2", "G84_Z1"])
+    pitches = List.filled_by(4, way => run(approved, way).pitches)
+    for returned in small_edits(approved) {
+      if List.filled_by(4, way => run(returned, way).pitches) != pitches {
+        expect_verdict(approved, returned, :shape)
+      }
+    }
   }
 }

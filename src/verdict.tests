@@ -362,6 +362,24 @@ test "a thread's pitch may be set before a line that can't be followed" {
   expect judge_bars(replaced, replaced.replace("S9000", "S8000")) == :speed
 }
 
+fn with_s600(program: Str) -> Verdict { judge_bars(program, program.replace("S500", "S600")) }
+
+test with_s600 {
+  "G50 S500|G84 Z-1 F1"                            => :shape
+  "S500|G92 S2000|G80|G33 Z-1 F1"                  => :shape
+  "S500|G#1 S1|G84 Z-1 F1"                         => :shape
+  "S500|X1 /S1|G84 Z-1 F1"                         => :shape
+  "S500|(WAS (OLD) S1)|G84 Z-1 F1"                 => :shape
+  "S500|S[#4119/2]|G84 Z-1 F1"                     => :shape
+  "S500|X#1|/G84 Z-1 F1"                           => :shape
+  "G66 P3|G84 X1 F1 S1|X2|G80 G67|M30|O3|S500|M99" => :shape
+  "S500 M3|G92 X1 Z-1 F1 S1"                       => :speed
+  "S500|X[#1/2] s1|G84 Z-1 F1"                     => :speed
+  "S500|X#1|G84 Z#2 F1 S1"                         => :speed
+  "S500|G84 Z#2 F1 S1"                             => :speed
+  "S500|X#1|M30|O2|G84 Z-1 F1"                     => :speed
+}
+
 test "other speeds stay speeds if each tap has its own" {
   program = each(
     "S9000 F80|M98 P2|S500 M3|G84 Z-1 R1 F125|M98 P2|G80|M30|O2|X1|M99",

@@ -17,9 +17,6 @@
   them changes the thread, and is only a speed change.
 - **Should a lead's account be removable?** None is. A new `LEAD_NAME` leaves the old account working,
   so a lead who has left keeps their access.
-- **Should an F or S count as a pitch across a line that can't be followed?** The owner asked for
-  those lines to stay as they are. So changing the S of `S500`, `G0 X#1`, `G84 Z-1 F125` is only a
-  speed change, though it does change the thread.
 - **Can a file's first program start with G91 or a cycle on?** The owner's rule leaves that program
   out. But a file may go back there, by M99 in the main program or by calling it. We then treat its
   start as a jump's target, since rule 8 would otherwise be broken.
@@ -46,6 +43,8 @@
 8. A return that drops or adds a cut is quarantined, in whatever order the file's own lines run.
 9. Comments and extra zeros never quarantine a file, on macro and skippable lines too.
 10. The worst change that the lead is shown for a new return agrees with its verdict.
+11. A return that changes a thread's pitch is quarantined, whatever lines lie between the F or S and
+    the thread.
 
 ## Reading a program
 - A comment is in parentheses or after a semicolon. A line ends at LF, CR LF or CR.
@@ -68,6 +67,7 @@
   - If the file has G91 anywhere, it counts as on until the next G90.
   - If the file has a cycle anywhere, one counts as on until G80 or G0 to G3.
   - G66 and threading count as on if they're on at any of the file's calls, jumps or returns.
+  - Each move under G66 is a call too, if the file has an M99 and so may hold the macro.
   - Only a line of plain words that can't be skipped ends any of those.
 - No position is in force after a change of units, work offset or cycle, after M0, M1 or M6, or after
   a G code that homes the machine or that we don't know. U, V, W, H, G43, G44 and G49 affect one axis.
@@ -93,8 +93,12 @@
 - A line number is an N word at the start of a line. It counts if a GOTO, M97 to M99 or G70 to G73
   refers to it. A G70 to G73 with a fraction in its P or Q refers to none.
 - While threading or tapping, F and S set the pitch, so changing them is a shape change. That goes
-  for one that only a skippable line has replaced too, which the lead is shown as `F50?`. Only G0 to G3,
-  G80 or a drilling cycle that we know ends that.
+  for one that isn't in force but may still be set, which the lead is shown as `F50?`. Only G0 to G3,
+  G80 or a drilling cycle that we know ends threading.
+- An F or S is surely replaced by a later one, even `F#1` or the F80 of `X#1 F80`. It isn't by one after
+  a `/` or an IF, on a line with G10, G65 or G66, or beside #4109 or #4119, which hold F and S. Nor is it
+  by the F of G4, the S of G50, or the S of a G92 with no X, Z, U or W. Both may be the pitch then.
+- The lead is shown `F?x2` if two lines may have replaced a pitch's F, and likewise for S.
 - If a thread's F or S isn't named after the last place where control may arrive, it may come from
   anywhere. That letter then counts as a pitch at each of the file's calls, jumps, loops and returns.
 - G32 to G36, G33.1, G63, G74, G76, G78, G84, G84.2, G84.3, G88 and G92 count as threading or tapping.

@@ -130,6 +130,13 @@ pub fn aspect_of(word: Str) -> Aspect {
   }
 }
 
+// What a line does to F, or to S.
+pub type SpeedUse =
+  | usual           // If it names one, that's among its values.
+  | doubtful        // Likewise, but the letter may mean something else here.
+  | replaced        // It's compared whole, and surely sets one.
+  | maybe_replaced  // It's compared whole, and may set one.
+
 // What one line asks for, unless it's skipped.
 pub data Block {
   values: Values = Values {},
@@ -143,7 +150,11 @@ pub data Block {
   relocates: Bool = false,
   leaves: Bool = false,
 
-  // These depend on the rest of the file, so src/cues.stet fills them in.
+  // src/cues.stet fills in the rest.
+  feed_use: SpeedUse = :usual,
+  spindle_use: SpeedUse = :usual,
+
+  // These depend on the rest of the file.
   departs: Bool = false,       // whether control may go elsewhere from here
   borrowed: List<Slot> = [],   // the speeds that a thread there may take
   may_be_lathe: Bool = false,  // whether the file has no Y word

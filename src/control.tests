@@ -602,8 +602,8 @@ const before_threads: [Str] = [
   "/_X#1_F1_S1",
   "/_X#1",
   "G10 F1 S1",
-  "G50 S1",
-  "G4 F1",
+  "G50 S9",
+  "G4 F9",
   "IF [#1 GT 9] THEN F1 S1",
   "#5221=REF1+POS1",
 ]

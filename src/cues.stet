@@ -36,7 +36,7 @@ pub fn Layout.of(lines: [Line]) -> Layout {
     first_program: jumps.first_program(lines),
     has_subprogram: lines.any(jumps.returns),
     profile_ends: jumps.profile_ends(lines),
-    borrowed: pitches.borrowed(lines),
+    borrowed: pitches.borrowed(lines, brought),
     may_be_lathe: lines.all(line => line.find_word('Y') is none),
   }
 }
@@ -46,9 +46,14 @@ pub fn Layout.cue(self, line: Line, at: Int) -> Cue {
 
   // A call arrives at the O word, and so before any other words on its line.
   is_call_target = begins_later_program and line.words.size > 1
+  block = blocks.block_of(line)
+  (feed_use, spindle_use) =
+    (pitches.use_of(line, block, :feed), pitches.use_of(line, block, :spindle))
   Cue {
     block: Block {
-      ..blocks.block_of(line),
+      ..block,
+      feed_use,
+      spindle_use,
       departs: begins_later_program or jumps.may_go_elsewhere(line),
       borrowed: @borrowed,
       may_be_lathe: @may_be_lathe,

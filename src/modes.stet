@@ -72,6 +72,7 @@ pub fn on_arrival(lines: [Line]) -> Modes {
     if blocks.block_of(line) returns block { covers(result, block) }
   }
 
+  has_subprogram = lines.any(jumps.returns)
   var here = Modes {}, found = Modes {}
   for at, line in lines {
     invariant every earlier in lines[..at] {
@@ -84,7 +85,9 @@ pub fn on_arrival(lines: [Line]) -> Modes {
       here = if line.is_skippable() { here.union(ran) } else { ran }
     }
 
-    anywhere = Modes { incremental: here.incremental, cycle: here.cycle }
+    // Under G66, each move of a thread may be a call.
+    threading = here.threading and here.modal_call and has_subprogram
+    anywhere = Modes { incremental: here.incremental, cycle: here.cycle, threading }
     found = found.union(if jumps.may_go_elsewhere(line) { here } else { anywhere })
   }
 

@@ -5,6 +5,7 @@ import ./blocks { axes, Block, Slot, speeds, Values }
 import ./cues { Cue, Layout }
 import ./jumps
 import ./modes { Modes, Repeater }
+import ./pitches { Lingering }
 import ./words { Line }
 
 // A `:command` has words that count once, but no position. The `:end` has the values left in force.
@@ -35,7 +36,8 @@ pub fn Program.line_that_set(self, step: Int, slot: Slot) -> Int {
 pub data Held {
   values: Values = Values {},  // those that are surely in force
   maybe: Modes = Modes {},
-  speeds_if_skipped: Values = Values {},  // an F or S that only skippable lines have replaced
+  feed: Lingering = Lingering {},
+  spindle: Lingering = Lingering {},
 }
 
 // What's left after a skippable line, given what it leaves if it runs.
@@ -47,17 +49,18 @@ fn Held.whether_or_not(self, ran: Held) -> Held {
     }
   }
 
-  var after = Held { maybe: @maybe.union(ran.maybe) }
+  var after = Held {
+    maybe: @maybe.union(ran.maybe),
+    feed: @feed.whether_or_not(ran.feed),
+    spindle: @spindle.whether_or_not(ran.spindle),
+  }
+
   for slot in Slot.all {
     if @values.get(slot) == ran.values.get(slot) { after.values.set(slot, @values.get(slot)) }
   }
 
   // G0 to G3 would end a cycle that the line may have begun, so they can't be left out.
   if @values.get(:cycle) != ran.values.get(:cycle) { after.values.set(:motion, none) }
-  for slot in speeds {
-    after.speeds_if_skipped.set(slot, @values.get(slot) else @speeds_if_skipped.get(slot))
-  }
-
   after
 }
 
@@ -363,11 +366,24 @@ fn pitch_words(held: Held, block: Block) -> List<Text> {
   maybe = held.maybe.during(block)
   lends = not block.borrowed.is_empty() and (block.departs or maybe.modal_call)
   if not (maybe.threading or lends) { return [] }
-  speeds.filter_map(slot => {
-    if not (maybe.threading or block.borrowed.has(slot)) { return none }
-    setting(held, block, slot).map(speed => speed.value)
-      else held.speeds_if_skipped.get(slot).map(speed => "{speed.value}?")
-  })
+  var found = List<Text>()
+  for speed in speeds {
+    if not (maybe.threading or block.borrowed.has(speed)) { continue }
+    found.append(
+      lingering(held, block, speed).words(speed, setting(held, block, speed) is not none)
+    )
+  }
+
+  found
+}
+
+fn lingering(held: Held, block: Block, speed: Slot) -> Lingering {
+  (named, in_force) = (block.values.get(speed), held.values.get(speed))
+  if speed is :feed {
+    held.feed.during(block.feed_use, named, in_force)
+  } else {
+    held.spindle.during(block.spindle_use, named, in_force)
+  }
 }
 
 // An unknown code takes the cycle's slot, but the cycle that it covers may still be on.
@@ -388,12 +404,19 @@ spec fn lapses(during: Values, block: Block, slot: Slot) -> Bool {
 
 fn held_after(held: Held, during: Values, block: Block) -> Held {
   claim result.maybe == held.maybe.during(block)
-  claim result.speeds_if_skipped == if block.leaves { Values {} } else { held.speeds_if_skipped }
+  claim result.feed == lingering(held, block, :feed)
+  claim result.spindle == lingering(held, block, :spindle)
   claim every slot: Slot {
     result.values.get(slot) == if lapses(during, block, slot) { none } else { during.get(slot) }
   }
 
-  var after = Held { values: during, maybe: held.maybe.during(block) }
+  var after = Held {
+    values: during,
+    maybe: held.maybe.during(block),
+    feed: lingering(held, block, :feed),
+    spindle: lingering(held, block, :spindle),
+  }
+
   for at, unsure in block.unsure {
     invariant every slot: Slot {
       after.values.get(slot) == if block.unsure[..at].has(slot) { none } else { during.get(slot) }
@@ -412,8 +435,6 @@ fn held_after(held: Held, during: Values, block: Block) -> Held {
       is_kept = slot is :cycle or (slot is :distance and during.holds(slot, "G91"))
       if not is_kept { after.values.set(slot, none) }
     }
-  } else {
-    after.speeds_if_skipped = held.speeds_if_skipped
   }
 
   after

@@ -1,31 +1,98 @@
-// Finds the speeds that a thread may take from elsewhere in its file. Wherever control may leave a
-// line, those count as a pitch.
-import ./blocks { Slot, speeds }
+// Finds the speeds that a thread may take though they aren't in force: those that may still be set
+// from the lines above it, and those from elsewhere in its file.
+import ./blocks { Block, Slot, speeds, SpeedUse }
 import ./jumps
+import ./modes { Modes }
 import ./words { Line }
 
+// What the control may still have for F, or for S, whether or not that's in force.
+pub data Lingering {
+  last: Frozen<Text>? = none,
+  covered: Frozen<Text>? = none,  // what it had before, if `last` may not have been a speed
+
+  // How many lines may have replaced those. Each is compared whole, so counting them is enough.
+  rivals: Int = 0,
+}
+
+pub fn Lingering.during(
+  self,
+  use: SpeedUse,
+  named: Frozen<Text>?,
+  in_force: Frozen<Text>?,
+) -> Lingering {
+  match use {
+    :replaced => Lingering {}
+    :maybe_replaced => @with_rival()
+    _ if named is none or named == in_force => self
+    :usual => Lingering { last: named }
+    :doubtful => Lingering { ..self, last: named, covered: @covered else @last }
+  }
+}
+
+// What's left after a skippable line, given what it leaves if it runs.
+pub fn Lingering.whether_or_not(self, ran: Lingering) -> Lingering {
+  if ran == self { self } else { @with_rival() }
+}
+
+fn Lingering.with_rival(self) -> Lingering { Lingering { ..self, rivals: @rivals + 1 } }
+
+// The words that stand for this speed as a pitch.
+pub fn Lingering.words(self, speed: Slot, is_in_force: Bool) -> List<Text> {
+  var found = List<Text>()
+  if @last is some(word) {
+    found.push(if is_in_force { word.value } else { "{word.value}?" })
+  }
+
+  if @covered is some(word) { found.push("{word.value}?") }
+  if @rivals > 0 { found.push("{Char(letter_of(speed))}?x{@rivals}") }
+  found
+}
+
+fn letter_of(speed: Slot) -> u8 {
+  if speed is :feed { 'F' } else { 'S' }
+}
+
+pub fn use_of(line: Line, block: Block, speed: Slot) -> SpeedUse {
+  if block.once.is_empty() { return :usual }
+
+  // Any such letter may begin a word, as the F of THENF80 does.
+  has_letter = line.words.any(piece => piece[0].upper_ascii() == letter_of(speed))
+  if has_letter and block.leaves and block.values.get(speed) is none {
+    return if always_sets(line, speed) { :replaced } else { :maybe_replaced }
+  }
+
+  if may_mean_otherwise(line, speed) { :doubtful } else { :usual }
+}
+
 // Returns the speeds that aren't named between some line that begins a thread and the last place
-// above it at which control may arrive.
-pub fn borrowed(lines: [Line]) -> List<Slot> {
+// above it at which control may arrive. Wherever control may leave a line, those count as a pitch.
+pub fn borrowed(lines: [Line], brought: Modes) -> List<Slot> {
   var found = List<Slot>()
   if not lines.any(begins_thread) { return found }
 
   (first_program, profile_ends) = (jumps.first_program(lines), jumps.profile_ends(lines))
   var unnamed = List<Slot>(), calls_after_moves = false
-  if jumps.restarts(lines) { unnamed.extend(speeds) }
   for at, line in lines {
     begins_later_program = jumps.program_number(line) is not none and at != first_program
-    if line.label is not none or begins_later_program { unnamed = copy speeds[..] }
-    unnamed.retain(speed => not always_names(line, speed))
+    if line.label is not none or begins_later_program or (at == 0 and jumps.restarts(lines)) {
+      unnamed = copy speeds[..]
+      if brought.modal_call { calls_after_moves = true }
+    }
+
+    unnamed.retain(speed => not always_sets(line, speed))
     if begins_thread(line) {
       for speed in unnamed { found.push_unique(speed) }
     }
 
-    if line.words.has("G67") and not line.is_skippable() { calls_after_moves = false }
+    if line.words.has("G67") and line.is_readable and not line.is_skippable() {
+      calls_after_moves = false
+    }
+
     if line.words.any(word => word is "G66" | "G66.1") { calls_after_moves = true }
     ends_profile = line.label is some(label) and profile_ends.has(label)
     if calls_after_moves or ends_profile or jumps.leads_to_arrival(line) {
       unnamed = copy speeds[..]
+      if brought.modal_call { calls_after_moves = true }
     }
   }
 
@@ -36,9 +103,29 @@ fn begins_thread(line: Line) -> Bool {
   line.words.any(word => word[0] == 'G' and blocks.threading_cycles.has(word))
 }
 
-// A variable will do, as in S#1.
-fn always_names(line: Line, speed: Slot) -> Bool {
-  letter = if speed is :feed { "F" } else { "S" }
-  at = line.words.find_last_where(word => word.starts_with(letter)) else return false
-  not (line.is_in_name(at) or line.is_skippable() or line.has_name("IF"))
+// A variable will do, as in S#1, but for the one that holds the speed itself.
+fn always_sets(line: Line, speed: Slot) -> Bool {
+  at = line.find_word(letter_of(speed)) else return false
+  own_variable = if speed is :feed { "#4109" } else { "#4119" }
+
+  // Some controls can skip the rest of a line, as in "X1 /F80".
+  follows_slash = line.words[..at].find("/") is some(slash) and line.words[slash + 1][0].is_letter()
+  not (follows_slash
+    or line.is_skippable()
+    or line.has_name("IF")
+    or may_mean_otherwise(line, speed)
+    or line.words.any(piece => piece.starts_with(own_variable)))
+}
+
+// Whether this letter may be an argument here, a dwell's time or a limit on the spindle.
+fn may_mean_otherwise(line: Line, speed: Slot) -> Bool {
+  line.words.any(word => match word {
+    "G" | "G10" | "G65" | "G66" | "G66.1" => true
+    "G4" => speed is :feed
+    "G50" => speed is :spindle
+    else => false
+  })
+    or (speed is :spindle
+      and line.words.has("G92")
+      and not line.words.any(word => word[0] is 'X' | 'Z' | 'U' | 'W'))
 }

@@ -358,8 +358,17 @@ test "a thread's pitch may be set before a line that can't be followed" {
   expect judge_bars(program, program.replace("S500", "S600")) == :shape
   expect judge_bars("F0.25|G0 X#1|G32 Z-1", "F0.3|G0 X#1|G32 Z-1") == :shape
 
+  // The second F1 can be left out, so it replaces nothing.
+  expect judge_bars("F2|G4 F1|F1|G84 Z-1", "F3|G4 F1|F1|G84 Z-1") == :shape
+
   replaced = "S9000 M3|G1 X#1 F80|S500|G84 Z-1 R1 F125"
   expect judge_bars(replaced, replaced.replace("S9000", "S8000")) == :speed
+}
+
+test "it matters which lines may have replaced a thread's pitch" {
+  rival = each("/F1", "/X#1 F1", "IF [#1 GT 0] THEN F1")
+  expect judge_bars("{rival}|F2|X#1|G84 Z-1", "F2|{rival}|X#1|G84 Z-1") == :shape
+  expect judge_without("F2|{rival}|<F2|>/F3|G84 Z-1") == :shape
 }
 
 fn with_s600(program: Str) -> Verdict { judge_bars(program, program.replace("S500", "S600")) }
@@ -367,6 +376,7 @@ fn with_s600(program: Str) -> Verdict { judge_bars(program, program.replace("S50
 test with_s600 {
   "G50 S500|G84 Z-1 F1"                            => :shape
   "S500|G92 S2000|G80|G33 Z-1 F1"                  => :shape
+  "S500|G92 S1|G80|S1|G33 Z-1 F1"                  => :shape
   "S500|G#1 S1|G84 Z-1 F1"                         => :shape
   "S500|X1 /S1|G84 Z-1 F1"                         => :shape
   "S500|(WAS (OLD) S1)|G84 Z-1 F1"                 => :shape

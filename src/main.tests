@@ -3,18 +3,22 @@ import json
 import tasks
 import server/access_test { Customer }
 import server/request_search
-import server/scenarios { Reply, TestClient, anonymous, as_user, kill, power_loss, start }
+import server/scenarios {
+  Reply, TestClient, anonymous, as_user, checkpoint, kill, power_loss, start,
+}
 import server/two_worlds
 
 const lead_settings: List<Text> = ["LEAD_NAME=lead", "LEAD_PASSWORD=tourbillon+cage"]
 
 fn with_server(scene: fn()) { scenarios.run(main, settings: lead_settings, scene) }
 
-fn try_login(password: Str) -> Reply {
-  anonymous().post("/login", json.object().put("name", "lead").put("password", password).finish())
+fn try_login(password: Str, name: Str = "lead") -> Reply {
+  anonymous().post("/login", json.object().put("name", name).put("password", password).finish())
 }
 
-fn log_in() -> TestClient { as_user("lead").with_login(try_login("tourbillon+cage")) }
+fn log_in(name: Str = "lead") -> TestClient {
+  as_user(name).with_login(try_login("tourbillon+cage", name))
+}
 
 test "only the lead adds a machine, and it outlasts a crash" with scenarios {
   with_server(() => {
@@ -382,6 +386,54 @@ test "an empty file and a huge line can both be reported" with scenarios {
     long = send_back(shop.mill, "{bridge}({"é".repeat(2_000)})").text_at("id")
     shown = shop.lead.get("/files/{long}/changes").text_at("changes.0.returned.text")
     expect shown == "({"é".repeat(499)}…"
+  })
+}
+
+fn expect_shut_out(lead: TestClient) {
+  expect lead.get("/files").status() == 401
+  expect try_login("tourbillon+cage").status() == 401
+}
+
+test "a removed lead is shut out for good, and what they did stays" with scenarios {
+  with_server(() => {
+    shop = open_workshop()
+    faster = send_back(shop.mill, faster_bridge).text_at("id")
+    expect decide(shop.lead, faster, "accept").status() == 200
+    files = shop.lead.get("/files").body
+
+    start(["LEAD_NAME=bea", "REMOVE_LEAD=lead"])
+    bea = log_in("bea")
+    for setting in ["LEAD_NAME=bea", "REMOVE_LEAD=", "LEAD_NAME=lead", "LEAD_NAME=Lead"] {
+      expect_shut_out(shop.lead)
+      expect bea.get("/files").body == files
+      expect shop.download() == faster_bridge
+      start([setting])
+    }
+
+    expect_shut_out(shop.lead)
+  })
+}
+
+test "the last lead can't be removed" with scenarios {
+  with_server(() => {
+    start(["LEAD_NAME=bea", "REMOVE_LEAD=lead"])
+    kill()
+    since = checkpoint()
+    start(["LEAD_NAME=lead", "REMOVE_LEAD=bea"])
+    expect since.exit_codes() == [2] and since.was_logged("no lead would be left")
+
+    start(["REMOVE_LEAD="])
+    expect log_in("bea").get("/files").status() == 200
+  })
+}
+
+test "removing someone who isn't a lead only logs a warning" with scenarios {
+  with_server(() => {
+    shop = open_workshop()
+    since = checkpoint()
+    start(["REMOVE_LEAD=mill"])
+    expect since.was_logged("REMOVE_LEAD")
+    expect shop.lead.get("/files").status() == 200 and shop.download() == bridge
   })
 }
 

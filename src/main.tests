@@ -414,6 +414,41 @@ test "a removed lead is shut out for good, and what they did stays" with scenari
   })
 }
 
+test "a removed lead gets 401 on every route, and another lead keeps their session" with scenarios {
+  with_server(() => {
+    shop = open_workshop()
+    start(["LEAD_NAME=bea"])
+    (bea, second_session) = (log_in("bea"), log_in())
+    start(["REMOVE_LEAD=LEAD"])
+    power_loss()
+    start(["LEAD_NAME=lead", "REMOVE_LEAD="])
+
+    routes = scenarios.served_routes().filter(((_, path)) => path is not "/login" | "/healthz")
+    expect routes.has(("POST", "/files/:id/decision"))
+    for (method, pattern) in routes {
+      for path in scenarios.fill_in_path(pattern, ["mill", "bridge", shop.original]) {
+        for removed in [shop.lead, second_session] {
+          expect removed.call(method, path, "").status() == 401
+        }
+      }
+    }
+
+    expect bea.get("/files").status() == 200
+    expect send_back(shop.mill, faster_bridge).status() == 201
+  })
+}
+
+test "whatever fails as it starts, the server never serves a lead that it was to remove"
+    with scenarios {
+  with_server(() => {
+    shop = open_workshop()
+    simulate(() => start(["LEAD_NAME=bea", "REMOVE_LEAD=lead"]))
+    expect_shut_out(shop.lead)
+    expect log_in("bea").get("/files").int_at("files.size") == 1
+    expect shop.download() == bridge
+  })
+}
+
 test "the last lead can't be removed" with scenarios {
   with_server(() => {
     start(["LEAD_NAME=bea", "REMOVE_LEAD=lead"])

@@ -15,8 +15,6 @@
   quarantines the file. If we let them nest, an edit could hide there on a control that doesn't.
 - **Does G80 end G32's threading, and G1 end G63's tapping?** We say so. If not, a changed F after
   them changes the thread, and is only a speed change.
-- **Should a lead's account be removable?** None is. A new `LEAD_NAME` leaves the old account working,
-  so a lead who has left keeps their access.
 - **Can a file's first program start with G91 or a cycle on?** The owner's rule leaves that program
   out. But a file may go back there, by M99 in the main program or by calling it. We then treat its
   start as a jump's target, since rule 8 would otherwise be broken.
@@ -45,6 +43,7 @@
 10. The worst change that the lead is shown for a new return agrees with its verdict.
 11. A return that changes a thread's pitch is quarantined, whatever lines lie between the F or S and
     the thread.
+12. A removed lead can do nothing, and no machine loses its key or its programs by that.
 
 ## Reading a program
 - A comment is in parentheses or after a semicolon. A line ends at LF, CR LF or CR.
@@ -119,3 +118,4 @@
   shown only up to 1,000 bytes.
 - A name has 1 to 100 letters, digits, dots, dashes or underscores, and doesn't begin with a dot.
 - To add another lead, or after a lost password, start the server with a new `LEAD_NAME`.
+- `REMOVE_LEAD` ignores a name's case, as logging in does. If it's empty, it's as if it weren't set.

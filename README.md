@@ -36,6 +36,14 @@ The lead reads the changes, and releases the file, which the machine then downlo
     curl -H "$LEAD" $U/files/$BACK/decision --json '{"choice":"release"}'
     curl -H "$MILL" $U/machines/mill/programs/bridge.nc
 
+To remove a lead who has left, name them in `REMOVE_LEAD`. Any new `LEAD_NAME` is added first:
+
+    LEAD_NAME=bea LEAD_PASSWORD='balance spring' REMOVE_LEAD=lead tmp/main
+
+Their password and tokens then get 401 for good, and `LEAD_NAME` won't add that name again. Files,
+decisions, approvals, machines' keys and other leads stay as they were. If the name isn't a lead's,
+the server logs a warning and starts. If no lead would be left, it removes nobody and exits with 2.
+
 ## Routes
 
 | For the lead | |

@@ -1,9 +1,32 @@
-// The lead's account. Nobody can sign up: `main` adds the lead from its settings.
+// The leads' accounts. Nobody can sign up: `main` adds and removes leads by its settings.
+import logging
+import settings
 import server/account
 import server/http { Anyone, NoLimit, Request, Response, SignedIn }
 import server/members
+import server/rules
 import server/verbs { Verbs }
-import ./state { database }
+import ./state { database, lead_role }
+
+// The library never adds a removed lead's name again. A machine's key belongs to the machine, so it
+// outlasts the lead who made it.
+pub fn remove_lead(name: Str) {
+  was_lead = database.change(rules.no_caller(), (_, tx) => {
+    lead = tx.members.by_name(name) else return false
+    if not tx.members.list().items.any(other => other.id != lead.id and other.role >= lead_role) {
+      fail settings.invalid("REMOVE_LEAD", "no lead would be left, so nobody was removed")
+    }
+
+    members.remove_account(edit tx, lead.id, members.allowed_by_app(), database)
+    true
+  })
+
+  if was_lead {
+    logging.info("removed the lead {name}")
+  } else {
+    logging.warn("REMOVE_LEAD: {name} isn't a lead, so nobody was removed")
+  }
+}
 
 pub fn add_routes(edit router: http.Router<Text>) {
   router.write("POST /logout", log_out)

@@ -73,6 +73,7 @@ fn main() {
   system.private_file_modes()  // so that this machine's other users can't read what it saves
   host = settings.host("HOST") else "127.0.0.1"
   port = settings.port("PORT") else 8080
+  leaving_lead = settings.text("REMOVE_LEAD")
   http_config = http.Config {
     max_body: 65_536,
     staff_role: lead_role,
@@ -83,6 +84,7 @@ fn main() {
   http_config.validate(host)
   with saved_state.Store = saved_state_disk.open(database) {
     members.add_admin_from_env("LEAD_NAME", "LEAD_PASSWORD", database, role: lead_role)
+    if leaving_lead is some(name) { accounts.remove_lead(name) }
     cores.each(config.core_count(port), _ => {
       http.serve(
         host,

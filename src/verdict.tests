@@ -171,6 +171,25 @@ test "a mode can't be left out after a code that may have replaced it" {
   expect judge_without(program) == :shape
 }
 
+test "values stay in force after G54.1 and G69" {
+  expect judge_without("G0 G54.1 P2 X1 Y1|G1 Z-0.2 F80|X2< Y1>") == :cosmetic
+  expect judge_without("G21 G17 G40 G69 G80 G90|G0 X1 Y1|<G17 >G2 X2 Y2 R1 F80") == :cosmetic
+
+  rest = "X1 Y1|G1 Z-0.2 F80|X2 Y1"
+  expect judge_bars("G0 G54.1 P2 {rest}", "G54.1 P2 G0 {rest}") == :cosmetic
+}
+
+test "earlier positions and offsets don't, and a cycle goes on" {
+  program = each(
+    "G54|G54.1 P1|G0 X2|<G54 >X3",
+    "G0 G54.1 P1 X1|G54.1 P2<|X1>",
+    "G68 X0 Y0 R30|G0 X1|G69<|X1>",
+    "G81 X1 Z-1 R1|G54.1 P2|X1<|X1>",
+  )
+  expect judge_without(program) == :shape
+  expect judge_bars("G0 G54.1 P1 X1|G54.1 P2|X1", "G0 G54.1 P1 X1|G54.1 P3|X1") == :shape
+}
+
 test "a P that belongs to another code chooses no work offset" {
   expect judge_without("G54 X1|<G54 >{each("M98", "G4", "G82 Z-1")} P2") == :cosmetic
 }

@@ -32,7 +32,7 @@ const drilling_cycles = "G73 G74 G81 G82 G83 G84 G85 G86 G89"
 const threading_codes = "G32 G33 G33.1 G34 G35 G36 G63 G74 G76 G78 G84 G84.2 G84.3 G88 G92"
 
 const other_known_g_codes =
-  "G4 G9 G10 G28 G30 G43 G44 G49 G50 G52 G53 G61 G64 G65 G66 G66.1 G67 G80"
+  "G4 G9 G10 G28 G30 G43 G44 G49 G50 G52 G53 G54.1 G61 G64 G65 G66 G66.1 G67 G69 G80"
 
 // A G code that we don't know counts as a cycle too.
 fn counts_as_cycle(code: Str) -> Bool {
@@ -56,6 +56,7 @@ table expected_loss(code: Str) -> Str {
   "G20" or "G21" or "G91"                   => "XYZABC"
   "G54" or "G55" or "G56" or "G57" or "G58" or "G59" => "XYZABC"
   "G28" or "G30" or "G52" or "G53" or "G67" => "XYZABC"
+  "G54.1" or "G69"                          => "XYZABC"
   "M0" or "M1" or "M6"                      => "XYZABC"
   "G10" or "G50" or "G65" or "G66" or "G66.1" or "O1" => "XYZABCTFS"
   "M2" or "M30" or "M97" or "M98" or "M99" or "M198" => "XYZABCTFS"
@@ -80,6 +81,7 @@ fn modes_lost_after(line: Str) -> Text {
 
 fn expected_mode_loss(code: Str) -> Text {
   if expected_loss(code) == "XYZABCTFS" { return "G0 G17 G20 G40 G54 G90 G93 G96 G98" }
+  if code == "G54.1" { return "G54" }
   if listed(threading_codes).has(code) { return "G0" }
   if counts_as_cycle(code) { "G0 G17 G20 G40 G54 G93 G96 G98" } else { "" }
 }
@@ -173,7 +175,7 @@ test "a position is left in force unless a code on its line gives it another mea
   found = all_codes()
     .filter(code => not counts_as_cycle(code) and judge_without("{code} A1<|A1>") == :shape)
   expect found.join(" ")
-    == "G4 G10 G28 G30 G50 G52 G53 G65 G66 G67 G91 G66.1 M0 M1 M2 M6 M30 M97 M98 M99 M198 O1"
+    == "G4 G10 G28 G30 G50 G52 G53 G65 G66 G67 G69 G91 G66.1 M0 M1 M2 M6 M30 M97 M98 M99 M198 O1"
 }
 
 test "a later G91 may be on after just a call, or a program's end or start" {

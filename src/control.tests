@@ -22,6 +22,7 @@ type Control {
   place: Place = home,
   unit: Int = 1,
   work_offset: Int = 0,
+  rotation: Int = 0,  // stands for how far G68 displaces each position
   local_offset: Place = [0; 4],
   tool_length: Int = 0,
   is_incremental: Bool = false,
@@ -83,6 +84,8 @@ fn Control.set_mode(edit self, word: Str) {
     "G20" | "G21" => @unit = if word == "G20" { 25 } else { 1 }
     "G54" | "G55" => @work_offset = if word == "G55" { 1_000 } else { 0 }
     "G54.1 P1" | "G54 P1" => @work_offset = 2_000
+    "G54.1 P2" => @work_offset = 4_000
+    "G68 R30" | "G69" => @rotation = if word == "G69" { 0 } else { 10_000 }
     "G10 L2 P1 X3" => @work_offset = 3_000
     "G43" | "G49" => @tool_length = if word == "G43" { 300 } else { 0 }
     "G90" | "G91" => @is_incremental = word == "G91"
@@ -137,7 +140,7 @@ fn Control.move(edit self, line: Code) -> Bool {
 }
 
 fn Control.origin(self, axis: Int) -> Int {
-  @work_offset + @local_offset[axis] + if axis == 2 { @tool_length } else { 0 }
+  @work_offset + @rotation + @local_offset[axis] + if axis == 2 { @tool_length } else { 0 }
 }
 
 fn Control.cut(edit self, how: Str) {
@@ -384,6 +387,7 @@ test "no edit that changes a cut or its speed is missed, with tools, arcs, units
 const mixed_lines: [Str] = [
   "G90_X#1", "G91_X#1", "G0_Z#1", "G80_Z#1", "G81_Z#1", "X1_U1", "Z1_W1", "G43_H1_Z1_W1", "G81_G80",
   "G80_G81", "G81_G0_X1", "G0_G81_X1", "G69", "G69_G0", "G0_G69", "G54.1 P1_G0", "G54 P1_X1",
+  "G54.1 P2_X1", "G54_G54.1 P1", "G54.1 P1_G54", "G68 R30",
 ]
 
 const modal_moves: [Str] = ["X1", "Z1", "G0_X1", "G81", "G81_X1", "G90_X1", "G91_X1", "G54_X1"]
@@ -544,6 +548,12 @@ test "the same goes for Z, the tool and the spindle's speed, past arcs, units an
     [code_of("G21_G54_G1_T1_S1_X1_Z1")] + lines,
     "X1 X2 Z1 Z2 T1 T2 S1 S2 G1 G2 G20 G21 G54 G55",
   )
+}
+
+test "the same goes for positions and modes, past G54.1 and G69" {
+  line = each("G54.1 P2", "G54.1 P2_X1", "G0_G54.1 P2_X2_Z1", "G54.1 P2_G0_Z2", "G69", "G69_G0")
+  before = ["G68 R30", "G21_G54_G1_T1_S1_X1_Z1", "{each("", "/_")}{line}", each("M8", "Z1", "X2")]
+  expect_exact_omissions(before.map(it => code_of(it)), "X1 X2 Z1 Z2 T1 S1 G0 G1 G21 G54")
 }
 
 test "a changed feed is a shape change just if it can reach a tap" (picks: [Sample; 3]) {

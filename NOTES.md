@@ -71,9 +71,12 @@
 - No position is in force after a change of units, work offset or cycle, after M0, M1 or M6, or after
   a G code that homes the machine or that we don't know. U, V, W, H, G43, G44 and G49 affect one axis.
   An H on a line with G43 or G44 leaves C in force. The X of `X1 U1` isn't in force afterwards.
-- No mode but G90 or G91 is in force after a G code that we don't know, such as G54.1, even one that's
+- No mode but G90 or G91 is in force after a G code that we don't know, such as G41.1, even one that's
   named on its line. A code that we know cuts a thread replaces only G0 to G3.
 - G54 to G59 choose another work offset if their line has a P that no other code takes.
+- G54.1 chooses a work offset by its P, and counts even if it's repeated. The positions on its line are
+  in force afterwards, and earlier ones aren't. No position is in force after G69. Neither code replaces
+  any other mode, or begins or ends a cycle.
 - A line that names a cycle and then ends it, as `G81 G0` does, leaves neither in force.
 - No value but G91 or a cycle is in force after G50 or the first O word, and no position after G67.
 - A line that has anything but words, such as a macro, `%`, a leading `/` or an unclosed comment, is

@@ -71,6 +71,7 @@ table g_role(number: Str) -> Role {
   "20" or "21"                         => :value(:units)
   "40" or "41" or "42"                 => :value(:compensation)
   "54" or "55" or "56" or "57" or "58" or "59" => :value(:work_offset)
+  "54.1"                               => :value(:work_offset)
   "90" or "91"                         => :value(:distance)
   "93" or "94" or "95"                 => :value(:feed_mode)
   "96" or "97"                         => :value(:spindle_mode)
@@ -79,6 +80,7 @@ table g_role(number: Str) -> Role {
   "43" or "44" or "49"                 => :unrecognized(:shifts(:z))
   "4"                                  => :unrecognized(:dwells)
   "28" or "30" or "52" or "53" or "67" => :unrecognized(:relocates)
+  "69"                                 => :unrecognized(:relocates)
   "80"                                 => :unrecognized(:ends_cycle)
   "50"                                 => :unrecognized(:leaves)
   "10" or "65" or "66" or "66.1"       => :unrecognized(:takes_arguments)
@@ -205,8 +207,8 @@ pub const threading_cycles: [Str] = [
   "G88", "G92",
 ]
 
-// A code that we don't know may belong to a mode's group, as G54.1 and G41.1 do. Threading is a
-// kind of motion. src/modes.stet tracks G91 and the cycle.
+// A code that we don't know may belong to a mode's group, as G41.1 does. Threading is a kind of
+// motion. src/modes.stet tracks G91 and the cycle.
 fn may_replace(code: Str, slot: Slot) -> Bool {
   if threading_cycles.has(code) { return slot is :motion }
   slot.aspect is :mode and slot is not :cycle | :distance
@@ -276,10 +278,10 @@ pub fn block_of(line: Line) -> Block {
     block.unsure.retain(axis => axis is not :c)
   }
 
-  // If no other code takes the P, "G54 P1" is another offset than G54.
-  if block.values.get(:work_offset) is some(offset)
-      and block.once.any(word => word.starts_with("P"))
-      and not (dwells or block.leaves or block.values.get(:cycle) is not none) {
+  // G54.1 chooses an offset by its P. So does "G54 P1", if no other code takes the P.
+  has_spare_p = block.once.any(word => word.starts_with("P"))
+    and not (dwells or block.leaves or block.values.get(:cycle) is not none)
+  if block.values.get(:work_offset) is some(offset) and (has_spare_p or line.words.has("G54.1")) {
     block.once.push(offset.value)
     block.unsure.push(:work_offset)
     block.shifted.extend(axes)

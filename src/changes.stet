@@ -200,15 +200,14 @@ fn new_shape_words(program: Program) -> List<Text> {
   var all = List<Text>(), before = Values {}
   for step in program.steps[..program.steps.size - 1] {
     var new = List<Text>()
+    once = step.words()
     for slot in Slot.all {
       word = step.values.get(slot) else continue
       is_new = step.kind is :tool_change or (slot is not :tool and before.get(slot) != word)
-      if is_new and not (slot.aspect.is_speed() or step.once.has(word.value)) {
-        new.push(word.value)
-      }
+      if is_new and not (slot.aspect.is_speed() or once.has(word.value)) { new.push(word.value) }
     }
 
-    new.extend(step.once)
+    new.append(once)
     all.push(new.join(" "))
     if step.kind is not :tool_change { before = step.values }
   }
@@ -228,7 +227,9 @@ fn lone_side(program: Program, at: Int, shape_words: Str, edit involved: Set<Int
     word = step.values.get(slot) else continue
     if earlier is some(before) and before.values.get(slot) == word { continue }
     involved.add(program.line_that_set(at, slot))
-    if slot.aspect.is_speed() and not step.once.has(word.value) { side.words.add(" {word.value}") }
+    if slot.aspect.is_speed() and not step.words().has(word.value) {
+      side.words.add(" {word.value}")
+    }
   }
 
   side
@@ -288,17 +289,28 @@ fn value_side(program: Program, at: Int, slot: Slot) -> Side {
 
 // The changes from position `listed` on are those of the same two steps.
 fn Report.add_words_that_count_once(edit self, before: Step, after: Step, listed: Size) {
-  if before.once == after.once { return }
-  var same = 0
-  while before.once.get(same) == after.once.get(same) { same += 1 }
+  if before.once == after.once and before.implied == after.implied { return }
+  aspect = blocks.aspect_of(
+    if before.once == after.once {
+      first_difference(before.implied, after.implied)
+    } else {
+      first_difference(before.once, after.once)
+    }
+  )
 
-  // If a word was added or removed, it's the longer list that has it here.
-  word = if before.once.size > after.once.size { before.once[same] } else { after.once[same] }
-  aspect = blocks.aspect_of(word)
-  approved = Side { line: before.line, words: before.once.join(" ") }
-  returned = Side { line: after.line, words: after.once.join(" ") }
+  approved = Side { line: before.line, words: before.words().join(" ") }
+  returned = Side { line: after.line, words: after.words().join(" ") }
 
   // A chamfer is a value too, and may have been listed as one.
   if @changes[listed..].has(Change { kind: :shape, about: aspect, approved, returned }) { return }
   @add(:shape, aspect, approved, returned)
+}
+
+// If a word was added or removed, it's the longer list that has it.
+fn first_difference(before: [Text], after: [Text]) -> Text {
+  require before != after
+
+  var same = 0
+  while before.get(same) == after.get(same) { same += 1 }
+  if before.size > after.size { before[same] } else { after[same] }
 }

@@ -13,7 +13,19 @@ pub type StepKind = tool_change | move | command | end
 
 // Something that the machine does, with all the values that are in force as it does it. So a step
 // is the same whether a line repeats those values or leaves them out. Lines are counted from 1.
-pub data Step { kind: StepKind, line: Int, values: Values, once: List<Text> = [] }
+pub data Step {
+  kind: StepKind,
+  line: Int,
+  values: Values,
+  once: List<Text> = [],     // its line's words that count once, whatever is in force
+  implied: List<Text> = [],  // those that count because of what's in force, such as a pitch
+}
+
+// Both kinds of word, as the lead is shown them.
+pub fn Step.words(self) -> List<Text> { by_letter(@once + @implied) }
+
+// Only words that have the same letter depend on their order.
+fn by_letter(unsorted: [Text]) -> List<Text> { unsorted.sorted_by(word => word.first_bytes(1)) }
 
 // A line that names a slot's value, and the position of the first step that can have used it.
 data Mention { line: Int, first_step: Int }
@@ -139,7 +151,7 @@ fn Program.note_mentions(edit self, block: Block, line: Int) {
 
 // A step that has just this text, and the values in force.
 fn marker(held: Held, departs: Bool, borrowed: [Slot], text: Str, line: Int) -> Step {
-  line_step(false, held.values, [copy text] + pitch_words(held, Block { departs, borrowed }), line)
+  line_step(false, held.values, [copy text], pitch_words(held, Block { departs, borrowed }), line)
 }
 
 fn label_step(held: Held, borrowed: [Slot], label: Str, line: Int) -> Step {
@@ -179,7 +191,7 @@ pub data Outcome { tool_change: Step?, step: Step?, held: Held }
 pub fn follow(held: Held, block: Block, line: Int) -> Outcome {
   values = values_during(held, block)
   is_move = axes.any(axis => moves_along(held, block, axis))
-  once = block.once + distances(held, block) + pitch_words(held, block) + covered_modes(held, block)
+  implied = distances(held, block) + pitch_words(held, block) + covered_modes(held, block)
   Outcome {
     tool_change: if changes(held, block, :tool) {
       tool_step(block.values.get(:tool), line)
@@ -187,7 +199,7 @@ pub fn follow(held: Held, block: Block, line: Int) -> Outcome {
       none
     },
     step: if is_move or not block.once.is_empty() {
-      line_step(is_move, values, once, line)
+      line_step(is_move, values, block.once, implied, line)
     } else {
       none
     },
@@ -201,12 +213,10 @@ fn tool_step(tool: Frozen<Text>?, line: Int) -> Step {
   Step { kind: :tool_change, line, values }
 }
 
-fn line_step(is_move: Bool, values: Values, once: [Text], line: Int) -> Step {
+fn line_step(is_move: Bool, values: Values, once: [Text], implied: [Text], line: Int) -> Step {
   is_arc = once.any(word => blocks.aspect_of(word) is :position)
   kind = if is_move or is_arc { StepKind.move } else { :command }
-
-  // Only words that have the same letter depend on their order.
-  Step { kind, line, values, once: once.sorted_by(word => word.first_bytes(1)) }
+  Step { kind, line, values, once: by_letter(once), implied: by_letter(implied) }
 }
 
 // A position that differs from the one in force is always in the line's step.
@@ -222,7 +232,7 @@ pub proof fn a_new_position_is_seen(
     and held.values.get(axis) != target
 
   claim follow(held, block, line).step is some(step)
-    and (step.values.get(axis) == target or step.once.has(target.value))
+    and (step.values.get(axis) == target or step.implied.has(target.value))
 
   prove moves_along(held, block, axis)
   prove axes.any(it => moves_along(held, block, it))

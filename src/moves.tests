@@ -4,7 +4,7 @@ fn steps_of(lines: Str) -> Text {
   steps
     .map(step => {
       values = Slot.all.filter_map(slot => step.values.get(slot).map(word => word.value))
-      (values + step.once).join(" ")
+      (values + step.words()).join(" ")
     })
     .join(", ")
 }

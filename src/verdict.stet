@@ -29,9 +29,11 @@ pub spec fn cuts_the_same(approved: [Step], returned: [Step]) -> Bool {
 }
 
 pub spec fn is_same_cut(one: Step, other: Step) -> Bool {
-  one.kind == other.kind and one.once == other.once and every slot: Slot {
-    slot is :feed | :spindle or one.values.get(slot) == other.values.get(slot)
-  }
+  one.kind == other.kind
+    and (one.once, one.implied) == (other.once, other.implied)
+    and every slot: Slot {
+      slot is :feed | :spindle or one.values.get(slot) == other.values.get(slot)
+    }
 }
 
 pub spec fn runs_as_fast(approved: [Step], returned: [Step]) -> Bool {
@@ -63,6 +65,7 @@ pub fn of_steps(approved: [Step], returned: [Step]) -> Verdict {
 fn has_same_shape(one: Step, other: Step) -> Bool {
   one.kind == other.kind
     and one.once == other.once
+    and one.implied == other.implied
     and Slot.all.all(
       slot => slot.aspect.is_speed() or one.values.get(slot) == other.values.get(slot)
     )

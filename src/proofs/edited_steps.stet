@@ -45,6 +45,7 @@ pub spec fn Outcome.differs_in_shape(self, other: Outcome) -> Bool {
     and @step is some(one)
     and other.step is some(another)
     and (one.once != another.once
+      or one.implied != another.implied
       or any axis in axes { one.values.get(axis) != another.values.get(axis) })
 }
 
@@ -78,20 +79,12 @@ pub proof fn other_words_differ(held: Held, one: Block, other: Block, word: Text
   require one.once.count_of(word) != other.once.count_of(word)
 
   claim follow(held, one, line).differs_in_shape(follow(held, other, line))
-
-  prove identical(distances(held, one), distances(held, other))
-  prove identical(pitch_words(held, one), pitch_words(held, other))
-  prove identical(covered_modes(held, one), covered_modes(held, other))
-
-  words_are_counted(held, one, word, line)
-  words_are_counted(held, other, word, line)
 }
 
 proof fn words_are_counted(held: Held, block: Block, word: Text, line: Int) {
   claim if follow(held, block, line).step is some(step) {
-    step.once.count_of(word)
-      == block.once.count_of(word)
-        + distances(held, block).count_of(word)
+    step.implied.count_of(word)
+      == distances(held, block).count_of(word)
         + pitch_words(held, block).count_of(word)
         + covered_modes(held, block).count_of(word)
   }

@@ -128,8 +128,7 @@ These start from a file's lines once they're sorted out, and its jumps once they
   positions on O lines, and on lines that are compared whole.
 - On a line that can't be skipped, anywhere in a program, if the edit leaves its jumps as they were:
   - Changing one new position or tool to another new one is `shape`, whatever follows.
-  - So is changing an arc's word or an unrecognized one, if the line keeps its values and its cycle,
-    and passes the same speeds on to any thread.
+  - So is changing an arc's word or an unrecognized one, if the line keeps its values and its cycle.
   - Leaving out a tool, feed or speed that's in force is `cosmetic`. So is leaving out a position, if
     G91, a cycle and G66 are known to be off, and the line keeps the same units and offsets. That doesn't
     go for a C that may be a chamfer.

@@ -134,10 +134,9 @@ pub fn aspect_of(word: Str) -> Aspect {
 
 // What a line does to F, or to S.
 pub type SpeedUse =
-  | usual           // If it names one, that's among its values.
-  | doubtful        // Likewise, but the letter may mean something else here.
-  | replaced        // It's compared whole, and surely sets one.
-  | maybe_replaced  // It's compared whole, and may set one.
+  | usual     // If one is among its values, it sets that.
+  | doubtful  // Likewise, but the letter may mean something else here.
+  | replaced  // It's compared whole, and surely sets one.
 
 // What one line asks for, unless it's skipped.
 pub data Block {
@@ -167,12 +166,10 @@ pub spec fn Block.differs_only_in(self, other: Block, slot: Slot) -> Bool {
     and every rest: Slot { rest == slot or other.values.get(rest) == @values.get(rest) }
 }
 
-// The two lines name the same values, and do the same to a cycle and to a thread elsewhere.
+// The two lines name the same values, and do the same to a cycle.
 pub spec fn Block.has_the_values_of(self, other: Block) -> Bool {
   (@values, @ends_cycle, @threading, @may_keep)
-      == (other.values, other.ends_cycle, other.threading, other.may_keep)
-    and @borrowed == other.borrowed
-    and (@borrowed.size == 0 or (@departs, @modal_call) == (other.departs, other.modal_call))
+    == (other.values, other.ends_cycle, other.threading, other.may_keep)
 }
 
 spec fn Block.keeps(self, word: Text) -> Bool {

@@ -7,10 +7,14 @@ pub data Stripped { code: List<u8>, text_starts: List<Int> }
 // closed is kept. A macro line also keeps those that are part of it, and loses blanks after a sign.
 pub fn removed(line: [u8], is_macro: Bool) -> Stripped {
   claim is_macro or result.code == plain_code(line)
+  claim is_macro or result.text_starts.is_empty() or opens_before_semicolon(line)
 
   var code = List<u8>(), text_starts = List<Int>(), at = 0, depth = 0, last_break = 0
   while at < line.size and (line[at] != ';' or depth > 0) {
     invariant is_macro or (depth == 0 and code + plain_code(line[at..]) == plain_code(line))
+    invariant is_macro
+      or opens_before_semicolon(line)
+        == (text_starts.size > 0 or opens_before_semicolon(line[at..]))
 
     if is_macro and quoted_size(line[at..]) is some(size) {
       code.extend(line[at..at + size])
@@ -56,10 +60,15 @@ pub spec fn plain_code(line: [u8]) -> [u8] {
   [' '] + plain_code(line[end + 1..])
 }
 
+pub spec fn opens_before_semicolon(line: [u8]) -> Bool {
+  line.size > 0 and line[0] != ';' and (line[0] == '(' or opens_before_semicolon(line[1..]))
+}
+
 pub proof fn note_is_dropped(code: [u8], note: [u8], rest: [u8]) {
   require not code.has('(')
 
   claim plain_code(code + [';'] + note) == plain_code(code)
+  claim not (opens_before_semicolon(code) or opens_before_semicolon(code + [';'] + note))
   claim note.has(')')
     or plain_code(code + ['('] + note + [')'] + rest) == plain_code(code + [' '] + rest)
 

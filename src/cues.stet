@@ -15,6 +15,7 @@ pub data Cue {
   leads_to_arrival: Bool,  // whether control may reach the next line from elsewhere
   has_subprogram: Bool,    // whether the file has one
   begins_later_program: Bool,
+  rivals: List<Slot>,  // the speeds that it may or may not set
 }
 
 // What a file's lines say about it as a whole.
@@ -47,6 +48,7 @@ pub fn Layout.cue(self, line: Line, at: Int) -> Cue {
   // A call arrives at the O word, and so before any other words on its line.
   is_call_target = begins_later_program and line.words.size > 1
   block = blocks.block_of(line)
+  rivals = pitches.rivals(line, block)
   (feed_use, spindle_use) =
     (pitches.use_of(line, block, :feed), pitches.use_of(line, block, :spindle))
   Cue {
@@ -65,5 +67,6 @@ pub fn Layout.cue(self, line: Line, at: Int) -> Cue {
     leads_to_arrival: jumps.leads_to_arrival(line),
     has_subprogram: @has_subprogram,
     begins_later_program,
+    rivals,
   }
 }

@@ -61,12 +61,7 @@ fn Held.whether_or_not(self, ran: Held) -> Held {
     }
   }
 
-  var after = Held {
-    maybe: @maybe.union(ran.maybe),
-    feed: @feed.whether_or_not(ran.feed),
-    spindle: @spindle.whether_or_not(ran.spindle),
-  }
-
+  var after = Held { maybe: @maybe.union(ran.maybe), feed: @feed, spindle: @spindle }
   for slot in Slot.all {
     if @values.get(slot) == ran.values.get(slot) { after.values.set(slot, @values.get(slot)) }
   }
@@ -133,6 +128,8 @@ fn Program.add_line(edit self, take before: Held, cue: Cue, line: Int) -> Held {
   }
 
   held = settled(held, ran, cue)
+  if is_rival(cue, :feed, held) { held.feed.rivals += 1 }
+  if is_rival(cue, :spindle, held) { held.spindle.rivals += 1 }
   if cue.profile_end is some(label) {
     @steps.push(label_step(held, cue.block.borrowed, label, line))
     held = held.on_arrival(cue.brought)
@@ -177,6 +174,11 @@ fn settled(before: Held, take ran: Held, cue: Cue) -> Held {
   }
 
   if cue.skippable is none { after } else { before.whether_or_not(after) }
+}
+
+// A skippable line that repeats the speed in force can't have replaced it.
+fn is_rival(cue: Cue, speed: Slot, after: Held) -> Bool {
+  cue.rivals.has(speed) and after.values.get(speed) is none
 }
 
 fn may_move(block: Block) -> Bool {

@@ -22,19 +22,11 @@ pub fn Lingering.during(
 ) -> Lingering {
   match use {
     :replaced => Lingering {}
-    :maybe_replaced => @with_rival()
     _ if named is none or named == in_force => self
     :usual => Lingering { last: named }
     :doubtful => Lingering { ..self, last: named, covered: @covered else @last }
   }
 }
-
-// What's left after a skippable line, given what it leaves if it runs.
-pub fn Lingering.whether_or_not(self, ran: Lingering) -> Lingering {
-  if ran == self { self } else { @with_rival() }
-}
-
-fn Lingering.with_rival(self) -> Lingering { Lingering { ..self, rivals: @rivals + 1 } }
 
 // The words that stand for this speed as a pitch.
 pub fn Lingering.words(self, speed: Slot, is_in_force: Bool) -> List<Text> {
@@ -54,14 +46,18 @@ fn letter_of(speed: Slot) -> u8 {
 
 pub fn use_of(line: Line, block: Block, speed: Slot) -> SpeedUse {
   if block.once.is_empty() { return :usual }
-
-  // Any such letter may begin a word, as the F of THENF80 does.
-  has_letter = line.words.any(piece => piece[0].upper_ascii() == letter_of(speed))
-  if has_letter and block.leaves and block.values.get(speed) is none {
-    return if always_sets(line, speed) { :replaced } else { :maybe_replaced }
-  }
-
+  if block.values.get(speed) is none and always_sets(line, speed) { return :replaced }
   if may_mean_otherwise(line, speed) { :doubtful } else { :usual }
+}
+
+// The speeds that a line may or may not set. On one that can't be followed, any F or S may begin a
+// word, as in THENF80.
+pub fn rivals(line: Line, block: Block) -> List<Slot> {
+  speeds.filter(speed => {
+    (line.is_skippable() or (block.leaves and block.values.get(speed) is none))
+      and line.words.any(piece => piece[0].upper_ascii() == letter_of(speed))
+      and not always_sets(line, speed)
+  })
 }
 
 // Returns the speeds that aren't named between some line that begins a thread and the last place

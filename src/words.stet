@@ -105,11 +105,14 @@ pub proof fn a_comment_is_ignored(bare: [u8], noted: [u8], code: [u8], note: [u8
       and noted == code + ['('] + note + [')'] + rest
       and not note.has(')'))
 
-  claim if read_code(comments.removed(bare, is_macro: false).code).is_readable {
-    read_line(noted) == read_line(bare)
-      or (read_line(bare).takes_text()
-        and bare != code
-        and read_line(noted) == Line { ..read_line(bare), text: read_line(noted).text })
+  claim if read_code(comments.removed(bare, is_macro: false).code) returns plain
+      and plain.is_readable
+      and read_line(bare) returns without
+      and read_line(noted) returns with_note {
+    with_note == without
+      or (bare != code
+        and plain.takes_text()
+        and with_note == Line { ..without, text: with_note.text })
   }
 
   comments.note_is_dropped(code, note, rest)

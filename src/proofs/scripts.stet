@@ -37,7 +37,21 @@ pub spec fn entered(held: Held, cue: Cue) -> Held {
 
 spec fn finished(held: Held, cue: Cue) -> Held {
   start = entered(held, cue)
-  settled(start, held_after(start, values_during(start, cue.block), cue.block), cue)
+  after = settled(start, held_after(start, values_during(start, cue.block), cue.block), cue)
+  Held {
+    ..after,
+    feed: counted(after.feed, is_rival(cue, :feed, after)),
+    spindle: counted(after.spindle, is_rival(cue, :spindle, after)),
+  }
+}
+
+// No file has enough lines for the count to overflow, but a spec needs a value even then.
+spec fn counted(speed: Lingering, has_rival: Bool) -> Lingering {
+  if has_rival and speed.rivals < Int.max_value() {
+    Lingering { ..speed, rivals: speed.rivals + 1 }
+  } else {
+    speed
+  }
 }
 
 spec fn carried(held: Held, cue: Cue) -> Held {

@@ -126,6 +126,8 @@ These start from a file's lines once they're sorted out, and its jumps once they
 - In whatever order the lines run, a position that's reached under G91 or a cycle counts as a move,
   even a repeated one. So it does under G66, if that's known to be on at each jump. This leaves out
   positions on O lines, and on lines that are compared whole.
+- A file that has more or fewer of some unrecognized word or arc's word is `shape`, even if that changes
+  its jumps, as when a line is made into a call. A line that's compared whole counts as one word.
 - On a line that can't be skipped, anywhere in a program, if the edit leaves its jumps as they were:
   - Changing one new position or tool to another new one is `shape`, whatever follows.
   - So is changing an arc's word or an unrecognized one, if the line keeps its values and its cycle.

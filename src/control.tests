@@ -662,3 +662,14 @@ test "no edit that changes a pitch is missed, however the lines run" (seed: u32)
     }
   }
 }
+
+test "making a line into a call or a jump is a shape change, in any program that taps" (seed: u32) {
+  var rng = random.new(seed)
+  lines = draw_programs(edit rng, rng.sample(modes_and_jumps, 2) + ["S1", "F2", "G84_Z1_F1"])
+  for at in 0..lines.size {
+    (above, below) = (lines[..at], lines[at..] + [code_of("G84_Z1")])
+    for detour in detours {
+      expect_verdict(above + [code_of("M8")] + below, above + [code_of(detour)] + below, :shape)
+    }
+  }
+}

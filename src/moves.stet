@@ -1,5 +1,5 @@
 // Follows a program as a control would, and lists its effective steps.
-part proofs/carrying, proofs/edited_steps, proofs/runs, proofs/scripts
+part proofs/carrying, proofs/counts, proofs/edited_steps, proofs/runs, proofs/scripts
 
 import ./blocks { axes, Block, Slot, speeds, Values }
 import ./cues { Cue, Layout }
@@ -76,6 +76,9 @@ fn Held.on_arrival(self, brought: Modes) -> Held { Held { maybe: @maybe.union(br
 
 pub fn read(file: [u8]) -> Program {
   claim result.steps == Script.of(lines_of(file)).steps()
+  claim every word: Text {
+    count_in_steps(result.steps, word) == Script.of(lines_of(file)).count(word)
+  }
 
   of_lines(lines_of(file))
 }
@@ -89,12 +92,18 @@ pub fn lines_of(file: [u8]) -> List<Line> {
 
 fn of_lines(lines: [Line]) -> Program {
   claim result.steps == Script.of(lines).steps()
+  claim every word: Text {
+    count_in_steps(result.steps, word) == Script.of(lines).count(word)
+  }
 
   layout = Layout.of(lines)
   var program = Program {}, held = Held { maybe: layout.at_start }
   spec script = Script.of(lines)
   for at, line in lines {
     invariant held == script.held_before(at) and program.steps == script.steps_before(at)
+    invariant every word: Text {
+      count_in_steps(program.steps, word) == script.count_before(word, at)
+    }
 
     program.code.push(line.words.join(" "))
     if not line.text.is_empty() { program.code[at].add(" {line.text}") }
@@ -111,6 +120,9 @@ fn of_lines(lines: [Line]) -> Program {
 fn Program.add_line(edit self, take before: Held, cue: Cue, line: Int) -> Held {
   claim @steps == old @steps + steps_of_line(before, cue, line)
   claim result == carried(before, cue)
+  claim every word: Text {
+    count_in_steps(@steps, word) == count_in_steps(old @steps, word) + count_in_line(cue, word)
+  }
 
   var held = before
   if cue.label is some(label) {
@@ -119,6 +131,7 @@ fn Program.add_line(edit self, take before: Held, cue: Cue, line: Int) -> Held {
   }
 
   Outcome { tool_change, step, held: ran } = follow(held, cue.block, line)
+  proof own_words_are_kept(held, cue.block, line)
   if cue.skippable is some(whole) {
     @steps.push(skippable_step(held, cue.block, whole, line))
   } else {
@@ -152,11 +165,15 @@ fn marker(held: Held, departs: Bool, borrowed: [Slot], text: Str, line: Int) -> 
 }
 
 fn label_step(held: Held, borrowed: [Slot], label: Str, line: Int) -> Step {
+  claim result.once == [label]
+
   marker(held, true, borrowed, label, line)
 }
 
 // A skippable line is compared whole, with the values from before it.
 fn skippable_step(held: Held, block: Block, whole: Str, line: Int) -> Step {
+  claim result.once == [whole]
+
   either = Held { ..held, maybe: held.maybe.union(held.maybe.during(block)) }
   marker(either, block.departs, block.borrowed, whole, line)
 }

@@ -13,6 +13,13 @@ pub fn of_files(approved: [u8], returned: [u8]) -> Verdict {
     result == verdict_on(Script.of(moves.lines_of(approved)), Script.of(moves.lines_of(returned)))
   }
 
+  // A file that gains or loses an unrecognized word is quarantined, even if that changes its jumps.
+  claim every word: Text {
+    result is :shape
+      or Script.of(moves.lines_of(approved)).count(word)
+        == Script.of(moves.lines_of(returned)).count(word)
+  }
+
   if approved == returned { return :identical }
   of_steps(moves.read(approved).steps, moves.read(returned).steps)
 }

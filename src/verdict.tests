@@ -390,6 +390,11 @@ test "it matters which lines may have replaced a thread's pitch" {
   expect judge_without("F2|{rival}|<F2|>/F3|G84 Z-1") == :shape
 }
 
+test "a line that's made into a call above a tap is a shape change" {
+  program = "S500 M3|M8|G84 Z-1 R1 F125"
+  expect judge_bars(program, program.replace("M8", "M98 P2")) == :shape
+}
+
 fn with_s600(program: Str) -> Verdict { judge_bars(program, program.replace("S500", "S600")) }
 
 test with_s600 {

@@ -1,33 +1,9 @@
 # Notes
 
 ## Open questions
-- **Do any of these edits matter on the workshop's controls?** Each is called cosmetic, since the spec
-  ignores comments and a value that's in force. We could quarantine any of them instead.
-  - Editing the Y of `X1;Y2;`, if a semicolon ends a block there.
-  - Leaving out an unchanged position where G40 to G42 start or end compensation, or an unchanged Z
-    after a new H that has no G43.
-  - Leaving out an unchanged position with or after an M code that we don't know, such as M60.
-  - Leaving out a repeated F under G93, or the S2000 that follows `G92 S2000`.
-- **Should more stay in force around a drilling cycle?** Leaving out the X and Y of `G81 X1 Y1 Z-1`
-  quarantines the file even if the tool is there already. So does leaving out a repeated R, or an
-  unchanged Y after G80. To pass those, we'd have to know which axis drills.
-- **May comments nest?** We end one at its first `)`, so editing the FLAT of `(TOOL (3MM) FLAT)`
-  quarantines the file. If we let them nest, an edit could hide there on a control that doesn't.
-- **Does G80 end G32's threading, and G1 end G63's tapping?** We say so. If not, a changed F after
-  them changes the thread, and is only a speed change.
-- **Can a file's first program start with G91 or a cycle on?** The owner's rule leaves that program
-  out. But a file may go back there, by M99 in the main program or by calling it. We then treat its
-  start as a jump's target, since rule 8 would otherwise be broken.
-- **Is each move under G66 a call?** We say so if the file has an M99, and so may hold the macro.
-  Otherwise only the G66 line is, and values stay in force from one move to the next.
-- **Are parentheses a comment just after `[`, or after a letter with no number?** Only if a number,
-  `#` or `[` comes next, as in `Z(DEPTH)#1`. In `X(#1)` or `X[(1+2)*3]` they hold a position, and
-  ignoring them would break rule 2. But `X(#1)-2` is plain words without them, and is read as `X-2`,
-  so changing its #1 is cosmetic. And editing the comment of `Z(DEPTH)-#1` quarantines the file.
-- **Does the G90 of `G90 X#1` count as the next G90?** We say no, since a line that can't be followed
-  ends no mode. So after a call, an omitted position may still be quarantined past it.
-- **Does `G81 G0 X1` drill?** Controls differ, so we say that it may, and that it isn't the same line as
-  `G0 G81 X1`. A G code that we don't know counts as a cycle, so swapping `G69 G80` quarantines too.
+- **Does `F#1` or `S#1` surely replace a speed?** We say so, since a tap with `S#1` has always counted
+  as naming its own. But the variable may be empty, or hold a speed that `#1=#4109` saved. The earlier
+  speed is then the pitch, and changing it is only a speed change, against rule 11.
 
 ## Rules that must always hold
 1. A file comes back byte for byte as it was uploaded, and is never changed or deleted.
@@ -46,7 +22,8 @@
 12. A removed lead can do nothing, and no machine loses its key or its programs by that.
 
 ## Reading a program
-- A comment is in parentheses or after a semicolon. A line ends at LF, CR LF or CR.
+- A comment is in parentheses or after a semicolon. It ends at its first `)`, so editing the FLAT of
+  `(TOOL (3MM) FLAT)` quarantines the file. A line ends at LF, CR LF or CR.
 - On a line with G47, and on an M98 line with no P word, quoted name or `<name>`, text in
   parentheses is compared byte for byte, even if it's nested. After a semicolon it's still a comment,
   and parentheses that hold a value, as in `X=COS(30)`, are read as on any other line.
@@ -55,19 +32,23 @@
 - X, Y, Z, A, B and C are positions, T is the tool, and F and S are speeds. These persist, and so do
   the modes that src/blocks.stet lists, such as G0 to G3, G20 and G54. A changed mode is a shape change.
 - In a file that has no Y word, C may be a chamfer. So every C counts there, even a repeated one, unless
-  G0 is surely in force on its line. `Y#1` is a Y word, but a Y in a comment, a text or a name isn't.
+  G0 is surely in force on its line, as it still is in a drilling cycle that follows it. `Y#1` is a Y
+  word, but a Y in a comment, a text or a name isn't.
 - I, J, K and R count on their own line only. So does every unrecognized word, including each M code.
 - An unrecognized word quarantines a file only if it's added, removed, edited or moved.
 - Under G91 every position is a move. In a cycle, and from G66 to G67, so is every line that has a
   position. A G code that we don't know counts as a cycle, and one such as `G#1` as G91 too.
+- A cycle's positions can't be left out of the line that begins it, even if the tool is there already.
+  Nor can a repeated R, or an unchanged position after G80.
 - Control may arrive from elsewhere after a call (M97, M98, M198, G65, G66, a lathe's G70), at a jump's
   target, after a loop's DO or END, after the last line that G70 to G73 run, and at the start of each
-  program but the first. No value is in force there.
+  program but the first. The first counts too if the file may go back there, by M99 in the main program
+  or by calling it. No value is in force in those places.
   - If the file has G91 anywhere, it counts as on until the next G90.
   - If the file has a cycle anywhere, one counts as on until G80 or G0 to G3.
   - G66 and threading count as on if they're on at any of the file's calls, jumps or returns.
   - Each move under G66 is a call too, if the file has an M99 and so may hold the macro.
-  - Only a line of plain words that can't be skipped ends any of those.
+  - Only a line of plain words that can't be skipped ends any of those, so `G90 X#1` doesn't.
 - No position is in force after a change of units, work offset or cycle, after M0, M1 or M6, or after
   a G code that homes the machine or that we don't know. U, V, W, H, G43, G44 and G49 affect one axis.
   An H on a line with G43 or G44 leaves C in force. The X of `X1 U1` isn't in force afterwards.
@@ -77,7 +58,8 @@
 - G54.1 chooses a work offset by its P, and counts even if it's repeated. The positions on its line are
   in force afterwards, and earlier ones aren't. No position is in force after G69. Neither code replaces
   any other mode, or begins or ends a cycle.
-- A line that names a cycle and then ends it, as `G81 G0` does, leaves neither in force.
+- A line that names a cycle and then ends it, as `G81 G0` does, leaves neither in force. It may drill,
+  and isn't the same line as `G0 G81`.
 - No value but G91 or a cycle is in force after G50 or the first O word, and no position after G67.
 - A line that has anything but words, such as a macro, `%`, a leading `/` or an unclosed comment, is
   compared whole, and no value is in force after it. The same goes for G10, G65, G66 and a word of
@@ -88,8 +70,9 @@
   - A line of plain words with a leading `/` leaves those that are the same whether it runs or not.
 - On a line that has anything but words, numbers are exact decimals too, and a blank matters only
   between two numbers. Parentheses are part of the line after an operator or a name, such as COS or
-  CYCLE81, with or without a blank. Elsewhere they're a comment, also after GOTO, DO or END and its
-  number. Any other edit to the line is a shape change.
+  CYCLE81, with or without a blank. So they are after `[` or a letter with no number, unless a number,
+  `#` or `[` comes next, as in `Z(DEPTH)#1`. Elsewhere they're a comment, also after GOTO, DO or END and
+  its number. Any other edit to the line is a shape change.
 - Text in double quotes, and a name in angle brackets such as `<REV1.10>`, is compared byte for byte.
   Nothing in it is a comment. The digits of a bare name count too, so POCKET01 isn't POCKET1.
 - A line number is an N word at the start of a line. It counts if a GOTO, M97 to M99 or G70 to G73

@@ -82,7 +82,18 @@ safe to retry. `GET /healthz` needs no sign-in. NOTES.md says how programs are r
   In a file with none, every C counts unless G0 is in force. Under G0, one that repeats the last C can
   be left out, even if that one was a chamfer.
 - `X1` equals `X1.`, though some controls read a number without a point as microns.
-- The open questions in NOTES.md name other edits that pass, though they matter on some controls.
+- These edits are cosmetic, though they matter on some controls:
+  - Editing the Y of `X1;Y2;`, where a semicolon ends a block.
+  - Editing the #1 of `X(#1)-2`, which is read as `X-2`.
+  - Leaving out an unchanged position where G40 to G42 start or end compensation, or an unchanged Z
+    after a new H that has no G43.
+  - Leaving out an unchanged position with or after an M code that we don't know, such as M60.
+  - Leaving out a repeated F under G93, or the S2000 that follows `G92 S2000`.
+- These are only speed changes, though they may change a thread:
+  - A changed F or S after G80, on a control where that doesn't end G32, or after G1 where that doesn't
+    end G63.
+  - One that's replaced by a variable, as in `F#1`, if that's empty or holds the earlier speed.
+  - One before a thread whose code is a variable, as in `G#1`.
 
 ## What's proved
 
@@ -143,15 +154,17 @@ These start from a file's lines once they're sorted out, and its jumps once they
 
 - Splitting a file into lines and words, and dropping the line numbers that nothing jumps to.
 - Comments, blanks, zeros and names on macro lines. Generated ones are spelled in many ways.
+- Finding the text of a G47 or an M98, and whether a file has a Y word.
 - What each code means, and so which words and modes persist. Tests try G0 to G199, M0 to M199 and
   each letter.
 - Where control may jump, and which jumps bring G66, threading or a thread's F and S.
-- The verdict on other edits, such as a line that's added, dropped or moved, a changed mode, or a
-  thread's pitch. Generated programs with tools, arcs, units, offsets, calls, jumps and skippable
+- The verdict on other edits, such as a line that's added, dropped or moved, a changed mode, a chamfer
+  or a thread's pitch. Generated programs with tools, arcs, units, offsets, calls, jumps and skippable
   lines are run on a model of a control, and each edit that changes its cuts has to be `shape`. The
   model is our own reading of the ISO codes, and hasn't been compared with a real control.
 - The rest of the list of changes, with its lines and words.
 - That the routes accept good requests and send what they've looked up, even with crashes, disk faults
   and races.
+- Removing a lead, after which every route refuses them, and machines keep their keys.
 - That a machine learns nothing of another's programs from a list's pages, its quota, or the reply
   to a return. Timing isn't covered.

@@ -227,7 +227,7 @@ fn lone_side(program: Program, at: Int, shape_words: Str, edit involved: Set<Int
     word = step.values.get(slot) else continue
     if earlier is some(before) and before.values.get(slot) == word { continue }
     involved.add(program.line_that_set(at, slot))
-    if slot.aspect.is_speed() and not step.words().has(word.value) {
+    if slot.aspect.is_speed() and not (step.once.has(word.value) or step.implied.has(word.value)) {
       side.words.add(" {word.value}")
     }
   }

@@ -25,7 +25,10 @@ pub data Step {
 pub fn Step.words(self) -> List<Text> { by_letter(@once + @implied) }
 
 // Only words that have the same letter depend on their order.
-fn by_letter(unsorted: [Text]) -> List<Text> { unsorted.sorted_by(word => word.first_bytes(1)) }
+fn by_letter(take all: List<Text>) -> List<Text> {
+  if all.size > 1 { all.sort_by(word => word.first_bytes(1)) }
+  all
+}
 
 // A line that names a slot's value, and the position of the first step that can have used it.
 data Mention { line: Int, first_step: Int }
@@ -232,7 +235,13 @@ fn tool_step(tool: Frozen<Text>?, line: Int) -> Step {
   Step { kind: :tool_change, line, values }
 }
 
-fn line_step(is_move: Bool, values: Values, once: [Text], implied: [Text], line: Int) -> Step {
+fn line_step(
+  is_move: Bool,
+  values: Values,
+  once: [Text],
+  take implied: List<Text>,
+  line: Int,
+) -> Step {
   is_arc = once.any(word => blocks.aspect_of(word) is :position)
   kind = if is_move or is_arc { StepKind.move } else { :command }
   Step { kind, line, values, once: by_letter(once), implied: by_letter(implied) }

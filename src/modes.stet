@@ -74,11 +74,7 @@ pub fn on_arrival(lines: [Line]) -> Modes {
 
   has_subprogram = lines.any(jumps.returns)
   var here = Modes {}, found = Modes {}
-  for at, line in lines {
-    invariant every earlier in lines[..at] {
-      if blocks.block_of(earlier) returns block { covers(found, block) }
-    }
-
+  for line in lines {
     // Only a G word changes a mode, and most lines have none.
     if line.words.any(word => word[0] == 'G') {
       ran = here.during(blocks.block_of(line))

@@ -72,6 +72,8 @@ proof fn mode_is_noticed(script: Script, run: [Visit], mode: Repeater) {
 
   earlier = run[..run.size - 1]
   if is_on_after(script.cues, earlier, mode) { mode_is_noticed(script, earlier, mode) }
+
+  // The prover can do without this, but it shows why the mode reaches the next line.
   mode_is_carried(script.held_before(at), script.cues[at], mode)
 }
 

@@ -161,6 +161,10 @@ pub data Block {
   may_be_lathe: Bool = false,  // whether the file has no Y word
 }
 
+pub fn Block.may_move(self) -> Bool {
+  @leaves or @relocates or axes.any(axis => @values.get(axis) is not none or @shifted.has(axis))
+}
+
 pub spec fn Block.differs_only_in(self, other: Block, slot: Slot) -> Bool {
   other == Block { ..self, values: other.values }
     and every rest: Slot { rest == slot or other.values.get(rest) == @values.get(rest) }

@@ -184,7 +184,7 @@ fn skippable_step(held: Held, block: Block, whole: Str, line: Int) -> Step {
 // What reaches the next line, given what this one leaves in force if it runs.
 fn settled(before: Held, take ran: Held, cue: Cue) -> Held {
   // Under G66, each move may call one of this file's subprograms.
-  calls_macro = ran.maybe.modal_call and cue.has_subprogram and may_move(cue.block)
+  calls_macro = ran.maybe.modal_call and cue.has_subprogram and cue.block.may_move()
   after = if cue.leads_to_arrival or calls_macro {
     ran.on_arrival(cue.brought)
   } else if cue.begins_later_program {
@@ -199,12 +199,6 @@ fn settled(before: Held, take ran: Held, cue: Cue) -> Held {
 // A skippable line that repeats the speed in force can't have replaced it.
 fn is_rival(cue: Cue, speed: Slot, after: Held) -> Bool {
   cue.rivals.has(speed) and after.values.get(speed) is none
-}
-
-fn may_move(block: Block) -> Bool {
-  block.leaves
-    or block.relocates
-    or axes.any(axis => block.values.get(axis) is not none or block.shifted.has(axis))
 }
 
 // A tool change is a step of its own, so "T2 X1" is the same on one line as on two.

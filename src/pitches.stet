@@ -67,6 +67,7 @@ pub fn borrowed(lines: [Line], brought: Modes) -> List<Slot> {
   if not lines.any(begins_thread) { return found }
 
   (first_program, profile_ends) = (jumps.first_program(lines), jumps.profile_ends(lines))
+  has_subprogram = lines.any(jumps.returns)
   var unnamed = List<Slot>(), calls_after_moves = false
   for at, line in lines {
     begins_later_program = jumps.program_number(line) is not none and at != first_program
@@ -86,7 +87,8 @@ pub fn borrowed(lines: [Line], brought: Modes) -> List<Slot> {
 
     if line.words.any(word => word is "G66" | "G66.1") { calls_after_moves = true }
     ends_profile = line.label is some(label) and profile_ends.has(label)
-    if calls_after_moves or ends_profile or jumps.leads_to_arrival(line) {
+    calls_macro = calls_after_moves and has_subprogram and blocks.block_of(line).may_move()
+    if calls_macro or ends_profile or jumps.leads_to_arrival(line) {
       unnamed = copy speeds[..]
       if brought.modal_call { calls_after_moves = true }
     }

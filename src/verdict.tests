@@ -395,6 +395,11 @@ test "a line that's made into a call above a tap is a shape change" {
   expect judge_bars(program, program.replace("M8", "M98 P2")) == :shape
 }
 
+test "a tap's speed that's in force can be left out where G66 may be on" {
+  rest = each("M30", "M30|O2|M99")
+  expect judge_without("S9|G66 P1|M98 P2|G67|M98 P2|S5 M3|G84 Z1 F1< S5>|G80|{rest}") == :cosmetic
+}
+
 fn with_s600(program: Str) -> Verdict { judge_bars(program, program.replace("S500", "S600")) }
 
 test with_s600 {

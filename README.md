@@ -11,8 +11,7 @@ workshop lead reads the changes, and decides which file each machine downloads n
 
 That adds the lead's account the first time. It listens on `HOST` and `PORT` (127.0.0.1:8080), and
 keeps its data in `DATA` (./data). Comparing two of the largest files (4 MiB, 250,000 lines) usually
-takes about a second and 300 MB. Give it 4 GB to cover the worst ones, two at a time. On a slow or
-busy machine those can use up a comparison's 10 s of processor time, and get a 500.
+takes about a second and 300 MB. Give it 4 GB to cover the worst ones, two at a time.
 
 In another shell, the lead adds a machine and approves a program for it:
 
@@ -94,6 +93,8 @@ safe to retry. `GET /healthz` needs no sign-in. NOTES.md says how programs are r
     end G63.
   - One that's replaced by a variable, as in `F#1`, if that's empty or holds the earlier speed.
   - One before a thread whose code is a variable, as in `G#1`.
+- On a slow or busy machine, a contrived pair of the largest files can use up a comparison's 10 s of
+  processor time, and get a 500.
 
 ## What's proved
 

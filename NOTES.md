@@ -1,9 +1,12 @@
 # Notes
 
 ## Open questions
-- **Does `F#1` or `S#1` surely replace a speed?** We say so, since a tap with `S#1` has always counted
-  as naming its own. But the variable may be empty, or hold a speed that `#1=#4109` saved. The earlier
-  speed is then the pitch, and changing it is only a speed change, against rule 11.
+- **Should a cut keep its own speed if its partner has none,** as when a return drops the only S? That
+  isn't among the reasons to keep one, and no word may be removed, so we answer `cannot_take`.
+- **Does a thread that only the return has hold speeds back?** We say that a cut keeps its own if its
+  partner cuts a thread, since that F is a pitch. The cuts before it take their partners' speeds.
+- **Should G98 and G99 count as feed modes when speeds are taken?** We count only G93 to G95, as asked.
+  But on many lathes G99 makes F a feed per turn, and such an F would be taken into a G98 file.
 
 ## Rules that must always hold
 1. A file comes back byte for byte as it was uploaded, and is never changed or deleted.
@@ -18,8 +21,12 @@
 9. Comments and extra zeros never quarantine a file, on macro and skippable lines too.
 10. The worst change that the lead is shown for a new return agrees with its verdict.
 11. A return that changes a thread's pitch is quarantined, whatever lines lie between the F or S and
-    the thread.
+    the thread. The exception is an F or S that a variable has replaced, as in `F#1` or `S#1`, even if
+    that's empty or holds the earlier speed.
 12. A removed lead can do nothing, and no machine loses its key or its programs by that.
+13. A file made by taking a return's speeds cuts exactly the shape of its approved file, threads included.
+14. None of its cuts runs at an F or S that the cut has in neither file.
+15. No machine downloads it until the lead accepts it.
 
 ## Reading a program
 - A comment is in parentheses or after a semicolon. It ends at its first `)`, so editing the FLAT of
@@ -89,6 +96,28 @@
 - G32 to G36, G33.1, G63, G74, G76, G78, G84, G84.2, G84.3, G88 and G92 count as threading or tapping.
 - G66.1 is read as G66 is.
 - Speeds are compared at each move, at each unrecognized word and at the end of the file.
+
+## Taking a return's speeds
+- A cut is any move but a G0 outside a cycle. `X#1`, `/X1`, `U1` and `G28 Z0` are moves. The positions of
+  G10, G65 and G66 aren't, nor those of G4, G50 and G52 on a line without G0 to G3.
+- A cut's partner is the return's cut that the list of changes lines it up with. It runs at its partner's
+  F and S. It keeps its own if it has no partner, if `tools` is given and lacks its tool, or if the two
+  differ in their tool or in the last named units, feed mode or spindle mode. Naming none differs from
+  naming one.
+- A cut's tool is the last T named, so T0101 is 101. In a file that has M6, a T counts only once an M6
+  runs, on its line or later. A cut before any tool has none.
+- "Last" and "first" follow the file's calls, jumps and loops, so a subprogram has its caller's tool and
+  speeds. Another file that's called may change F and S, but is taken to leave the tool and modes alone.
+- From an F or S that may set a thread's pitch to the end of that thread, that letter stays as approved.
+  If the approved file gives the thread none, none is added on the way to it.
+- The new file has the approved file's bytes. Only F and S words are edited or added, and never on a line
+  that's compared whole, or where that letter may not be a speed.
+  - A word's number is edited to suit the first cut that it governs. If it suits that cut already, or
+    governs none, it stays.
+  - A cut that then needs another value gains a blank, the capital letter and the number, straight after
+    its line's last word, F before S.
+  - A number is spelled as in the file that it comes from.
+- The new file counts among its machine's 1,000 waiting returns, and gets 413 if it would be over 4 MiB.
 
 ## The service
 - A file is approved for one machine. Accepting one machine's edit changes nothing for the others.

@@ -5,7 +5,7 @@
 import ./comments
 import ./decimals
 
-const number_chars = ascii_set("0123456789.+- \t")
+pub const number_chars = ascii_set("0123456789.+- \t")
 const digits_and_point = ascii_set("0123456789.")
 const non_letters = ascii_set_where(byte => not byte.is_letter())
 
@@ -158,7 +158,7 @@ fn read_code(code: [u8]) -> Line {
   line
 }
 
-fn read_word(piece: [u8]) -> Text? {
+pub fn read_word(piece: [u8]) -> Text? {
   letter = try piece.first()
   if not letter.is_letter() { return none }
   number = try decimals.shortest(try piece[1..].trim().utf8())

@@ -16,7 +16,7 @@ pub fn drop_unused_labels(edit lines: List<Line>) {
   }
 }
 
-fn numbers_jumped_to(line: Line) -> List<Text> {
+pub fn numbers_jumped_to(line: Line) -> List<Text> {
   if not line.is_readable and line.words.join("").upper_ascii().cut_text("GOTO").1 is some(number) {
     return [copy number]
   }
@@ -37,17 +37,17 @@ fn has_p(line: Line) -> Bool { line.words.any(word => word.starts_with("P")) }
 
 // G70 to G73 are a lathe's cycles over the lines from P to Q. Without a P, or with a fraction,
 // they're other things, such as a mill's pecking.
-fn runs_profile(line: Line) -> Bool {
+pub fn runs_profile(line: Line) -> Bool {
   has_p(line)
     and line.words.any(word => word is "G70" | "G71" | "G72" | "G73")
     and not line.words.any(word => word[0] is 'P' | 'Q' and word.has('.'))
 }
 
-fn calls(line: Line) -> Bool {
+pub fn calls(line: Line) -> Bool {
   line.words.any(word => word is "M97" | "M98" | "M198" | "G65")
 }
 
-fn jumps(line: Line) -> Bool {
+pub fn jumps(line: Line) -> Bool {
   line.has_name("GOTO") or (returns(line) and has_p(line)) or runs_profile(line)
 }
 
@@ -55,7 +55,7 @@ fn loops(line: Line) -> Bool { line.has_name("DO") or line.has_name("END") }
 pub fn returns(line: Line) -> Bool { line.words.has("M99") }
 
 // On a macro's call, an M word is only an argument.
-fn always_ends(line: Line) -> Bool {
+pub fn always_ends(line: Line) -> Bool {
   line.is_readable
     and not line.is_skippable()
     and line.words.any(word => word is "M2" | "M30" | "M99")
@@ -95,8 +95,10 @@ pub fn program_number(line: Line) -> u64? {
 }
 
 // The position of the line that begins the file's first program, with or without an O word.
-pub fn first_program(lines: [Line]) -> Int? {
-  lines.find_where(line => not (line.words.is_empty() or line.words.any(word => word[0] == '%')))
+pub fn first_program(lines: [Line]) -> Int? { lines.find_where(has_code) }
+
+pub fn has_code(line: Line) -> Bool {
+  not (line.words.is_empty() or line.words.any(word => word[0] == '%'))
 }
 
 // Whether the file may go back to its own start.
@@ -141,7 +143,7 @@ fn returns_uncalled(lines: [Line]) -> Bool {
 }
 
 // For the position of each DO or END, the position of the other end of its loop.
-fn loop_ends(lines: [Line]) -> Map<Int, Int> {
+pub fn loop_ends(lines: [Line]) -> Map<Int, Int> {
   var open = Map<Text, Int>(), ends = Map<Int, Int>()
   for at, line in lines {
     if not loops(line) { continue }

@@ -94,7 +94,7 @@ table m_effect(number: Str) -> Effect {
 }
 
 // No control holds a longer number. One that persisted would be compared again at every move.
-const longest_value = 256
+pub const longest_value = 256
 
 fn role_of(word: Str) -> Role {
   claim if result is :value(slot) { word.get(0) == letter_of(slot) }
@@ -129,6 +129,15 @@ pub fn aspect_of(word: Str) -> Aspect {
     :value(slot) => slot.aspect
     :arc => :position
     :unrecognized(_) => :unrecognized
+  }
+}
+
+// The modes that a G word sets. One that we don't know may be a kind of motion, or a cycle.
+pub fn modes_set_by(word: Str) -> List<Slot> {
+  match role_of(word) {
+    :value(slot) => [slot]
+    :unrecognized(:begins_cycle) => [:motion, :cycle]
+    else => []
   }
 }
 

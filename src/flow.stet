@@ -148,7 +148,7 @@ fn Flow.find_entries(edit self, lines: [Line]) {
   var is_reached = List.filled(@size(), false)
   @mark_from(0, edit is_reached)
   for at, stretch in @stretches {
-    if is_reached[stretch] or not jumps.has_code(lines[at]) { continue }
+    if is_reached[stretch] or lines[at].words.all(word => word == "%") { continue }
     @entries.push(stretch)
     @mark_from(stretch, edit is_reached)
   }

@@ -95,10 +95,8 @@ pub fn program_number(line: Line) -> u64? {
 }
 
 // The position of the line that begins the file's first program, with or without an O word.
-pub fn first_program(lines: [Line]) -> Int? { lines.find_where(has_code) }
-
-pub fn has_code(line: Line) -> Bool {
-  not (line.words.is_empty() or line.words.any(word => word[0] == '%'))
+pub fn first_program(lines: [Line]) -> Int? {
+  lines.find_where(line => not (line.words.is_empty() or line.words.any(word => word[0] == '%')))
 }
 
 // Whether the file may go back to its own start.

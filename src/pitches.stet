@@ -40,7 +40,7 @@ pub fn Lingering.words(self, speed: Slot, is_in_force: Bool) -> List<Text> {
   found
 }
 
-fn letter_of(speed: Slot) -> u8 {
+pub fn letter_of(speed: Slot) -> u8 {
   if speed is :feed { 'F' } else { 'S' }
 }
 
@@ -102,21 +102,16 @@ fn begins_thread(line: Line) -> Bool {
 }
 
 // A variable will do, as in S#1, but for the one that holds the speed itself.
-fn always_sets(line: Line, speed: Slot) -> Bool {
+pub fn always_sets(line: Line, speed: Slot) -> Bool {
   at = line.find_word(letter_of(speed)) else return false
   own_variable = if speed is :feed { "#4109" } else { "#4119" }
-
-  // Some controls can skip the rest of a line, as in "X1 /F80".
-  follows_slash = line.words[..at].find("/") is some(slash) and line.words[slash + 1][0].is_letter()
-  not (follows_slash
-    or line.is_skippable()
-    or line.has_name("IF")
+  not (line.is_optional_at(at)
     or may_mean_otherwise(line, speed)
     or line.words.any(piece => piece.starts_with(own_variable)))
 }
 
 // Whether this letter may be an argument here, a dwell's time or a limit on the spindle.
-fn may_mean_otherwise(line: Line, speed: Slot) -> Bool {
+pub fn may_mean_otherwise(line: Line, speed: Slot) -> Bool {
   line.words.any(word => match word {
     "G" | "G10" | "G65" | "G66" | "G66.1" => true
     "G4" => speed is :feed

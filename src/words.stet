@@ -49,9 +49,16 @@ pub fn Line.find_word(self, letter: u8) -> Size? {
 }
 
 // The Y of BODY1 or Y_AXIS isn't a word.
-fn Line.is_word(self, at: Int) -> Bool {
+pub fn Line.is_word(self, at: Int) -> Bool {
   if at > 0 and (is_lone_letter(@words[at - 1]) or @words[at - 1] == "_") { return false }
   @words[at].size > 1 or (@words.get(at + 1) is some(next) and next[0] is '#' | '[' | '(' | '=')
+}
+
+// Whether the word at this position may not run, though its line is reached.
+pub fn Line.is_optional_at(self, at: Size) -> Bool {
+  // Some controls can skip the rest of a line, as in "X1 /F80".
+  follows_slash = @words[..at].find("/") is some(slash) and @words[slash + 1][0].is_letter()
+  follows_slash or @is_skippable() or @has_name("IF")
 }
 
 // Splits a file at each LF, CR LF or lone CR, since controls differ in which they write.

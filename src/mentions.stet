@@ -1,0 +1,140 @@
+// Finds the lines that name a speed, a tool or a mode, even among those that are compared whole.
+import ./blocks { Slot, speeds }
+import ./pitches
+import ./rewriting
+import ./tracks { Certainty, Mention, Value, Word }
+import ./words { Line }
+
+pub type Mentions {
+  by_slot: List<List<Mention>> = Slot.all.map(_ => List<Mention>()),
+  pub readonly tool_changes: List<Mention> = [],  // each M6
+  pub readonly unsure_lines: Set<Int> = Set(),
+  pub readonly formulas: List<(Int, Text)> = [],  // with their lines
+}
+
+pub fn Mentions.of(file: [u8], lines: [Line]) -> Mentions {
+  var found = Mentions {}
+  for at, written in words.split_lines(file) {
+    line = lines[at]
+    if line.is_skippable() {
+      found.add_line(at, written, Line { ..line, words: line.words[1..] }, :unless_skipped)
+    } else {
+      found.add_line(at, written, line, :sure)
+    }
+  }
+
+  found
+}
+
+pub fn Mentions.get(self, slot: Slot) -> [Mention] { @by_slot[Int(slot)] }
+
+// Whether the line's other letters are arguments, and so name no position, tool or M code.
+pub fn has_arguments(line: Line) -> Bool {
+  line.words.any(word => word is "G10" | "G65" | "G66" | "G66.1")
+}
+
+fn Mentions.add_line(edit self, at: Int, written: [u8], line: Line, at_best: Certainty) {
+  for speed in speeds {
+    value = value_of(pitches.letter_of(speed), written, line) else continue
+    certainty = if pitches.always_sets(line, speed) { at_best } else { :doubtful }
+    @add(speed, Mention { line: at, value, certainty })
+  }
+
+  @add_modes(at, line, at_best)
+  if has_arguments(line) { return }
+  if value_of('T', written, line) is some(value) {
+    @add(:tool, Mention {
+      line: at,
+      value,
+      certainty: certainty_at(line.find_word('T'), line, at_best),
+    })
+  }
+
+  if line.words.find("M6") is some(word) {
+    certainty = certainty_at(word, line, at_best)
+    if certainty is not :sure { @unsure_lines.add(at) }
+    @tool_changes.push(Mention { line: at, value: Value.of("M6"), certainty })
+  }
+}
+
+fn Mentions.add_modes(edit self, at: Int, line: Line, at_best: Certainty) {
+  var names_cycle = false
+  for position, piece in line.words {
+    if piece[0].upper_ascii() != 'G' or line.is_in_name(position) { continue }
+    word = piece.upper_ascii()
+    slots = blocks.modes_set_by(word)
+    certainty = if line.is_word(position) {
+      certainty_at(position, line, at_best)
+    } else {
+      :doubtful
+    }
+
+    for slot in slots {
+      @add(slot, Mention { line: at, value: Value.of(word), certainty })
+    }
+
+    // "G81 G0" may drill.
+    if slots.has(:cycle) { names_cycle = true }
+    if (word == "G80" or slots.has(:motion)) and not names_cycle {
+      @add(:cycle, Mention { line: at, value: :unset, certainty })
+    }
+  }
+}
+
+// If a line gives a slot two values, the last holds.
+fn Mentions.add(edit self, slot: Slot, take mention: Mention) {
+  if mention.certainty is not :sure { @unsure_lines.add(mention.line) }
+  if mention.value is :formula(text) { @formulas.push((mention.line, text.value)) }
+  edit earlier = @by_slot[Int(slot)]
+  if earlier.last()?.line == mention.line {
+    _ = earlier.pop()
+    if mention.certainty is :doubtful { mention.value = :mixed }
+  }
+
+  earlier.push(mention)
+}
+
+// `word` is none if the letter is joined to a name.
+fn certainty_at(word: Size?, line: Line, at_best: Certainty) -> Certainty {
+  if word is some(at) and not line.is_optional_at(at) { at_best } else { :doubtful }
+}
+
+fn value_of(letter: u8, written: [u8], line: Line) -> Value? {
+  text = if line.is_readable {
+    try line.words.last_where(word => word[0] == letter)
+  } else {
+    try phrase_of(letter, line)
+  }
+
+  // It would be compared again at every cut.
+  if text.size > blocks.longest_value { return :mixed }
+  number = rewriting.spelling(written, text) else return :formula(Frozen.of(text))
+  :word(Frozen.of(Word { shortest: text, number: Frozen.of(number) }))
+}
+
+const before_operand = ascii_set("=+-*/#[(")
+
+// The part of a macro line that gives this letter its value, such as F80 or F[#1*2]. It's the whole
+// line if that isn't clear.
+fn phrase_of(letter: u8, line: Line) -> Text? {
+  whole = line.whole().upper_ascii()
+  start = line.find_word(letter) else {
+    return if whole.contains("THEN{Char(letter)}") { whole } else { none }
+  }
+
+  var end: Int? = none, depth = 0
+  for at in start + 1..line.words.size {
+    (first, previous) = (line.words[at][0].upper_ascii(), line.words[at - 1])
+    if first == letter and line.is_word(at) { return whole }
+    if first is '[' | '(' { depth += 1 }
+    if first is ']' | ')' { depth -= 1 }
+
+    // A comma begins a corner's size, as in ",R0.5".
+    is_next_word = (first == ',' or (first.is_letter() and line.is_word(at)))
+      and depth == 0
+      and not before_operand.has(previous[previous.size - 1])
+    if is_next_word and end is none { end = at }
+  }
+
+  line.words[start..end else line.words.size].join("").upper_ascii()
+}

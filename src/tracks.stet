@@ -1,0 +1,142 @@
+// Follows one value, such as F or the tool, along every way through a program. src/moves.stet lets
+// a value lapse wherever there's doubt, but this asks what the control really has at each line.
+import ./flow { Flow }
+
+// `number` is spelled as it is in the file.
+pub data Word { shortest: Text, number: Frozen<Text> }
+
+pub type Value =
+  | unset  // whatever the control had before this file
+  | word(Frozen<Word>)
+  | formula(Frozen<Text>)  // such as F#1
+  | mixed                  // It depends on which lines have run.
+
+pub fn Value.of(word: Str) -> Value {
+  :word(Frozen.of(Word { shortest: word, number: Frozen.of(copy word[1..]) }))
+}
+
+pub fn Value.is_surely(self, other: Value) -> Bool {
+  match self {
+    :unset => other is :unset
+    :word(word) => other is :word(it) and it.shortest == word.shortest
+    :formula(_) => self == other
+    :mixed => false
+  }
+}
+
+pub fn Value.is_surely_not(self, other: Value) -> Bool {
+  self is :unset | :word(_) and other is :unset | :word(_) and not @is_surely(other)
+}
+
+pub type Certainty = sure | unless_skipped | doubtful
+
+// Lines are counted from 0. One whose mention isn't sure has to be the first of its stretch.
+pub data Mention { line: Int, value: Value, certainty: Certainty }
+
+data Stretch {
+  at_start: Value? = none,  // This allows for `unsure`. It's none if nothing leads here.
+  unsure: Mention? = none,
+  last_set: Value? = none,
+}
+
+fn Stretch.at_end(self) -> Value? { @last_set else @at_start }
+
+// Adds a value that the stretch may begin with, and returns whether that's news.
+fn Stretch.admit(edit self, value: Value) -> Bool {
+  if @at_start is some(known) and (known is :mixed or known.is_surely(value)) { return false }
+  @at_start = if @at_start is none { value } else { :mixed }
+  true
+}
+
+pub type Track { flow: Frozen<Flow>, mentions: List<Mention>, stretches: List<Stretch> }
+
+// With `is_speed`, another file that's called may change the value.
+pub fn Track.of(flow: Frozen<Flow>, take mentions: List<Mention>, is_speed: Bool = false) -> Track {
+  var stretches = List.filled(flow.size(), Stretch {})
+  for mention in mentions {
+    edit stretch = stretches[flow.stretches[mention.line]]
+    if mention.certainty is :sure {
+      stretch.last_set = mention.value
+    } else {
+      stretch.unsure = mention
+      stretch.at_start = mention.value
+    }
+  }
+
+  for entry in flow.entries { _ = stretches[entry].admit(:unset) }
+  if is_speed {
+    for _, call in flow.outside_calls { stretches[call.resumes_at].at_start = :mixed }
+  }
+
+  flow.carry_forward((from, to) => {
+    stretches[from].at_end() is some(value) and stretches[to].admit(value)
+  })
+
+  Track { flow, mentions, stretches }
+}
+
+// The value as a line with code runs, once its own words have taken effect.
+pub fn Track.at(self, line: Int) -> Value {
+  @set_in_stretch(line)
+    else @stretches[@flow.stretches[line]].at_start
+    else panic("all code can be reached from an entry")
+}
+
+fn Track.set_in_stretch(self, line: Int) -> Value? {
+  last = try @mentions.get(@mentions.partition_point(mention => mention.line <= line) - 1)
+  holds = match last.certainty {
+    :sure => @flow.stretches[last.line] == @flow.stretches[line]
+    :unless_skipped => last.line == line
+    :doubtful => false
+  }
+
+  if holds { last.value } else { none }
+}
+
+// Says where two files surely have the same value, even if it isn't known which.
+pub type Comparison {
+  one: read Track,
+  other: read Track,
+  has_same_variables: Bool,
+  may_start_apart: List<Bool>?,  // by stretch, if the files' stretches correspond
+}
+
+pub fn Comparison.of(one: Track, other: Track, has_same_variables: Bool) -> Comparison {
+  var found = Comparison { one, other, has_same_variables, may_start_apart: none }
+  if not one.flow.matches(other.flow.value) { return found }
+
+  var is_apart = List.filled_by(one.flow.size(), at => {
+    (ours, theirs) = (one.stretches[at].unsure, other.stretches[at].unsure)
+    ours?.certainty != theirs?.certainty or not found.are_alike(ours?.value, theirs?.value)
+  })
+
+  one.flow.carry_forward((from, to) => {
+    (ours, theirs) = (one.stretches[from], other.stretches[from])
+    (is_apart[from] or ours.last_set is not none or theirs.last_set is not none)
+      and not found.are_alike(ours.at_end(), theirs.at_end())
+      and not replace(edit is_apart[to], true)
+  })
+
+  found.may_start_apart = is_apart
+  found
+}
+
+fn Comparison.are_alike(self, ours: Value?, theirs: Value?) -> Bool {
+  value = ours else return theirs is none
+  theirs is some(it) and value.is_surely(it) and (@has_same_variables or value is not :formula(_))
+}
+
+// Whether a line of each file has the same value, whichever way they're both reached.
+pub fn Comparison.agrees_at(self, line: Int, other_line: Int) -> Bool {
+  if @are_alike(@one.at(line), @other.at(other_line)) { return true }
+  stretch = @one.flow.stretches[line]
+  @may_start_apart is some(is_apart)
+    and not is_apart[stretch]
+    and @other.flow.stretches[other_line] == stretch
+    and @one.set_in_stretch(line) is none
+    and @other.set_in_stretch(other_line) is none
+}
+
+pub fn Comparison.differs_at(self, line: Int, other_line: Int) -> Bool {
+  @one.at(line).is_surely_not(@other.at(other_line))
+}

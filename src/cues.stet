@@ -18,6 +18,11 @@ pub data Cue {
   rivals: List<Slot>,  // the speeds that it may or may not set
 }
 
+// Under G66, each move may call one of this file's subprograms.
+pub fn Cue.is_followed_by_arrival(self, during: Modes) -> Bool {
+  @leads_to_arrival or (during.modal_call and @has_subprogram and @block.may_move())
+}
+
 // What a file's lines say about it as a whole.
 pub type Layout {
   pub readonly at_start: Modes,

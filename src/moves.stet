@@ -93,7 +93,7 @@ pub fn lines_of(file: [u8]) -> List<Line> {
   lines
 }
 
-fn of_lines(lines: [Line]) -> Program {
+pub fn of_lines(lines: [Line]) -> Program {
   claim result.steps == Script.of(lines).steps()
   claim every word: Text {
     count_in_steps(result.steps, word) == Script.of(lines).count(word)
@@ -182,10 +182,8 @@ fn skippable_step(held: Held, block: Block, whole: Str, line: Int) -> Step {
 }
 
 // What reaches the next line, given what this one leaves in force if it runs.
-fn settled(before: Held, take ran: Held, cue: Cue) -> Held {
-  // Under G66, each move may call one of this file's subprograms.
-  calls_macro = ran.maybe.modal_call and cue.has_subprogram and cue.block.may_move()
-  after = if cue.leads_to_arrival or calls_macro {
+pub fn settled(before: Held, take ran: Held, cue: Cue) -> Held {
+  after = if cue.is_followed_by_arrival(ran.maybe) {
     ran.on_arrival(cue.brought)
   } else if cue.begins_later_program {
     ran.on_arrival(cue.brought.during(cue.block))

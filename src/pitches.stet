@@ -104,10 +104,13 @@ fn begins_thread(line: Line) -> Bool {
 // A variable will do, as in S#1, but for the one that holds the speed itself.
 pub fn always_sets(line: Line, speed: Slot) -> Bool {
   at = line.find_word(letter_of(speed)) else return false
-  own_variable = if speed is :feed { "#4109" } else { "#4119" }
-  not (line.is_optional_at(at)
-    or may_mean_otherwise(line, speed)
-    or line.words.any(piece => piece.starts_with(own_variable)))
+  not (line.is_optional_at(at) or may_mean_otherwise(line, speed) or reads(line, speed))
+}
+
+// Whether a line has the variable that holds this speed.
+pub fn reads(line: Line, speed: Slot) -> Bool {
+  variable = if speed is :feed { "#4109" } else { "#4119" }
+  line.words.any(piece => piece.starts_with(variable))
 }
 
 // Whether this letter may be an argument here, a dwell's time or a limit on the spindle.

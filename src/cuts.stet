@@ -1,0 +1,109 @@
+// Finds a file's cuts, and the speeds, tool and modes that each runs with.
+import ./blocks { Slot }
+import ./flow { Flow }
+import ./jumps
+import ./mentions { Mentions }
+import ./moves { Step }
+import ./pitches
+import ./threads { Threads }
+import ./tracks { Mention, Track, Value }
+import ./variables
+import ./words { Line }
+
+// The modes that say what the numbers of F and S mean.
+const scale_modes: [Slot] = [:units, :feed_mode, :spindle_mode]
+
+// Lines are counted from 0.
+pub data Survey {
+  lines: List<Line>,
+  cuts: Set<Int>,  // their lines, in order
+  flow: Frozen<Flow>,
+  threads: Threads,
+  inputs: List<(Int, Text)>,
+  feed: Track,
+  spindle: Track,
+  tool: Track,
+  scales: List<Track>,
+}
+
+pub fn Survey.of(file: [u8], take lines: List<Line>, steps: [Step]) -> Survey {
+  (named, threads) = (Mentions.of(file, lines), Threads.of(lines))
+  flow = Frozen.of(Flow.of(lines, named.unsure_lines, threads.macro_moves))
+  Survey {
+    cuts: cuts_among(lines, steps, flow, named),
+    inputs: variables.inputs(lines, named.formulas, flow.value),
+    feed: Track.of(flow, named.get(:feed), is_speed: true),
+    spindle: Track.of(flow, named.get(:spindle), is_speed: true),
+    tool: tool_track(flow, named),
+    scales: scale_modes.map(mode => Track.of(flow, named.get(mode))),
+    lines,
+    flow,
+    threads,
+  }
+}
+
+pub fn Survey.speed(self, speed: Slot) -> read Track {
+  if speed is :feed { @feed } else { @spindle }
+}
+
+// A mill calls up its next tool early, so there a T counts only once an M6 runs.
+fn tool_track(flow: Frozen<Flow>, named: Mentions) -> Track {
+  called_up = Track.of(flow, named.get(:tool))
+  if named.tool_changes.is_empty() { return called_up }
+  Track.of(flow, named.tool_changes.map(it => Mention { ..it, value: called_up.at(it.line) }))
+}
+
+// A move that may or may not be a G0 counts as a cut.
+fn cuts_among(lines: [Line], steps: [Step], flow: Frozen<Flow>, named: Mentions) -> Set<Int> {
+  (motion, cycle) = (Track.of(flow, named.get(:motion)), Track.of(flow, named.get(:cycle)))
+  (rapid, may_be_lathe) = (Value.of("G0"), lines.all(line => line.find_word('Y') is none))
+  var found = Set<Int>()
+  for step in steps {
+    at = line_run_by(step, lines) else continue
+    is_rapid = motion.at(at).is_surely(rapid) and cycle.at(at) is :unset
+    if not is_rapid and is_move(lines[at], step, may_be_lathe) { found.add(at) }
+  }
+
+  found
+}
+
+// The line whose words this step carries out, unless it's only for a tool or a jump's target.
+pub fn line_run_by(step: Step, lines: [Line]) -> Int? {
+  if step.kind is :tool_change | :end { return none }
+  line = lines[step.line - 1]
+  only_marks_a_place = step.kind is :command
+    and step.once is [word]
+    and (line.label == word
+      or line.words.all(piece => piece == "%")
+      or (jumps.program_number(line) is not none and line.words[0] == word))
+  if only_marks_a_place { none } else { step.line - 1 }
+}
+
+fn is_move(line: Line, step: Step, may_be_lathe: Bool) -> Bool {
+  // These give a time or an offset by a position's letter.
+  stays_put = line.words.any(word => word is "G4" | "G50" | "G52")
+    and not line.words.any(word => word is "G0" | "G1" | "G2" | "G3")
+  if stays_put or mentions.has_arguments(line) { return false }
+
+  has_letter = (if is_compared_whole(line) { "UVWXYZABCIJKR" } else { "UVW" }).bytes.any(
+    letter => line.find_word(letter) is not none
+  )
+  turns_c = may_be_lathe
+    and line.find_word('H') is not none
+    and not line.words.any(word => word is "G43" | "G44" | "M98")
+  has_letter or turns_c or (step.kind is :move and not is_compared_whole(line))
+}
+
+fn is_compared_whole(line: Line) -> Bool {
+  not line.is_readable
+    or line.is_skippable()
+    or mentions.has_arguments(line)
+    or line.words.any(word => word.size > blocks.longest_value)
+}
+
+// Whether a word for this speed may be edited or added on the line.
+pub fn Survey.can_edit(self, at: Int, speed: Slot) -> Bool {
+  not (is_compared_whole(@lines[at])
+    or pitches.may_mean_otherwise(@lines[at], speed)
+    or @threads.may_be_pitch(at, speed))
+}

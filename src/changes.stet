@@ -137,11 +137,7 @@ fn Report.add_aligned_steps(edit self, approved: Program, returned: Program) {
   claim @lists(:shape) or verdict.cuts_the_same(approved.steps, returned.steps)
 
   (old_words, new_words) = (new_shape_words(approved), new_shape_words(returned))
-  pairs = align.pairs(
-    old_words,
-    new_words,
-    (left, right) => approved.steps[left].kind == returned.steps[right].kind,
-  )
+  pairs = paired_by(approved, old_words, returned, new_words)
   with_ends = pairs + [:both(old_words.size, new_words.size)]
   for done, pair in with_ends {
     invariant @lists(:shape) or every at in 0..done {
@@ -163,6 +159,24 @@ fn Report.add_aligned_steps(edit self, approved: Program, returned: Program) {
       }
     }
   }
+}
+
+// Lines up two programs' steps, all but their ends, as the list of changes does.
+pub fn step_pairs(approved: Program, returned: Program) -> List<align.Pair> {
+  paired_by(approved, new_shape_words(approved), returned, new_shape_words(returned))
+}
+
+fn paired_by(
+  approved: Program,
+  old_words: [Text],
+  returned: Program,
+  new_words: [Text],
+) -> List<align.Pair> {
+  align.pairs(
+    old_words,
+    new_words,
+    (left, right) => approved.steps[left].kind == returned.steps[right].kind,
+  )
 }
 
 fn Report.add_pair(edit self, approved: Program, left: Int, returned: Program, right: Int) {

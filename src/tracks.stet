@@ -75,6 +75,10 @@ pub fn Track.of(flow: Frozen<Flow>, take mentions: List<Mention>, is_speed: Bool
   Track { flow, mentions, stretches }
 }
 
+pub fn Track.mapped(self, change: fn(Value) -> Value) -> Track {
+  Track.of(@flow, @mentions.map(mention => Mention { ..mention, value: change(mention.value) }))
+}
+
 // The value as a line with code runs, once its own words have taken effect.
 pub fn Track.at(self, line: Int) -> Value {
   @set_in_stretch(line)

@@ -1,0 +1,110 @@
+// Decides whose speeds each of an approved file's cuts is to run at: its own, or its partner's.
+import ./blocks { Slot }
+import ./changes
+import ./cuts { Survey }
+import ./moves { Program }
+import ./pitches
+import ./tracks { Comparison, Value }
+import ./words { Line }
+
+// Each Int is a line of the return.
+pub type Whose =
+  | own
+  | partner(Int)
+  | both(Int)    // It isn't known which, so they have to be the same.
+  | either(Int)  // Nothing is edited for its sake, but it may follow its partner.
+
+// What a line of the approved file needs of one speed.
+pub data Need { line: Int, whose: Whose }
+
+// The line of the return that the list of changes shows beside each approved one.
+pub fn paired_lines(
+  approved: Program,
+  old_lines: [Line],
+  returned: Program,
+  new_lines: [Line],
+) -> Map<Int, Int> {
+  Map.of_pairs(changes.step_pairs(approved, returned).filter_map(pair => {
+    :both(left, right) = pair else return none
+    line = try cuts.line_run_by(approved.steps[left], old_lines)
+    (line, try cuts.line_run_by(returned.steps[right], new_lines))
+  }))
+}
+
+pub type Partners {
+  approved: read Survey,
+  returned: read Survey,
+  paired: Map<Int, Int>,
+  of_cuts: List<Need>,  // leaving threads aside
+}
+
+pub fn Partners.of(
+  approved: Survey,
+  returned: Survey,
+  take paired: Map<Int, Int>,
+  tools: List<u64>?,
+) -> Partners {
+  has_same_variables = approved.inputs == returned.inputs
+  var contexts = List<Comparison>()
+  contexts.push(Comparison.of(approved.tool, returned.tool, has_same_variables))
+  for at, scale in approved.scales {
+    contexts.push(Comparison.of(scale, returned.scales[at], has_same_variables))
+  }
+
+  // All the tools that are wanted become one, since a subprogram may run with several.
+  (names, wanted) = (Set.of((tools else []).map(number => "T{number}")), Value.of("T"))
+  choice = approved.tool.mapped(tool => match tool {
+    :word(word) => if names.has(word.shortest) { wanted } else { :unset }
+    else => tool
+  })
+
+  of_cuts = approved.cuts.map(line => {
+    partner = paired.get(line) else return Need { line, whose: :own }
+    tool = if tools is none { wanted } else { choice.at(line) }
+    whose: Whose = if not returned.cuts.has(partner)
+        or tool is :unset
+        or contexts.any(it => it.differs_at(line, partner)) {
+      :own
+    } else if tool is :word(_) and contexts.all(it => it.agrees_at(line, partner)) {
+      :partner(partner)
+    } else {
+      :both(partner)
+    }
+
+    Need { line, whose }
+  })
+
+  Partners { approved, returned, paired, of_cuts }
+}
+
+// What each cut needs, in the order of the file.
+pub fn Partners.cut_needs(self, speed: Slot) -> List<Need> {
+  @of_cuts.map(need => {
+    is_pitch = @approved.threads.may_be_pitch(need.line, speed)
+    whose: Whose = match need.whose {
+      // One subprogram may hold the holes for a tap and for a drill, whose speed may be taken.
+      :partner(partner) if is_pitch => :either(partner)
+      :partner(partner) | :both(partner) if is_pitch or @returned.threads.cutting.has(partner) =>
+        :own
+      else => need.whose
+    }
+
+    Need { ..need, whose }
+  })
+}
+
+// Another file that's called may cut at the speed that it's left, and a macro that reads a speed
+// may use it for anything.
+pub fn Partners.other_needs(self, speed: Slot) -> List<Need> {
+  var found = @approved.flow.outside_calls.map((line, call) => {
+    partner = @paired.get(line) else return Need { line, whose: :own }
+    calls_the_same = @returned.flow.outside_calls.get(partner)?.name == call.name
+    Need { line, whose: if calls_the_same { :either(partner) } else { :own } }
+  })
+
+  for at, line in @approved.lines {
+    if pitches.reads(line, speed) { found.push(Need { line: at, whose: :own }) }
+  }
+
+  found
+}

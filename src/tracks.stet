@@ -80,22 +80,72 @@ pub fn Track.mapped(self, change: fn(Value) -> Value) -> Track {
 }
 
 // The value as a line with code runs, once its own words have taken effect.
-pub fn Track.at(self, line: Int) -> Value {
-  @set_in_stretch(line)
-    else @stretches[@flow.stretches[line]].at_start
-    else panic("all code can be reached from an entry")
+pub fn Track.at(self, line: Int) -> Value { @given(@last_mention(line), line) }
+
+// The value that it would have without its own words.
+pub fn Track.before(self, line: Int) -> Value { @given(@last_mention(line - 1), line) }
+
+fn Track.given(self, last: Mention?, line: Int) -> Value {
+  if last is some(mention) and @holds_at(mention, line) { return mention.value }
+  @stretches[@flow.stretches[line]].at_start else panic("all code can be reached from an entry")
 }
 
-fn Track.set_in_stretch(self, line: Int) -> Value? {
-  last = try @mentions.get(@mentions.partition_point(mention => mention.line <= line) - 1)
-  holds = match last.certainty {
+fn Track.last_mention(self, line: Int) -> Mention? {
+  @mentions.get(@mentions.partition_point(mention => mention.line <= line) - 1)
+}
+
+fn Track.holds_at(self, last: Mention, line: Int) -> Bool {
+  match last.certainty {
     :sure => @flow.stretches[last.line] == @flow.stretches[line]
     :unless_skipped => last.line == line
     :doubtful => false
   }
-
-  if holds { last.value } else { none }
 }
+
+fn Track.set_in_stretch(self, line: Int) -> Mention? {
+  last = try @last_mention(line)
+  if @holds_at(last, line) { last } else { none }
+}
+
+// What's left at the end of a stretch.
+pub fn Track.after(self, stretch: Int) -> Value? { @stretches[stretch].at_end() }
+
+// Pairs each line that surely sets the value with the first of these cuts that may run with it.
+pub fn Track.first_governed(self, cuts: Set<Int>) -> Map<Int, Int> {
+  var found = Map<Int, Int>(), opening = Map<Int, Int>()
+  for cut in cuts {
+    match @set_in_stretch(cut) {
+      some(mention) => if mention.certainty is :sure { _ = found.get_or_insert(mention.line, cut) }
+      none => _ = opening.get_or_insert(@flow.stretches[cut], cut)
+    }
+  }
+
+  var ahead = Map<Int, Int>()
+  @flow.carry_backward((from, to) => {
+    passed_on = if @stretches[from].last_set is none { ahead.get(from) } else { none }
+    cut = opening.get(from) else passed_on else return false
+    if ahead.has(to) { return false }
+    ahead[to] = cut
+    true
+  })
+
+  for _, mention in reverse @mentions {
+    cut = ahead.swap_remove(@flow.stretches[mention.line]) else continue
+    if mention.certainty is :sure { _ = found.get_or_insert(mention.line, cut) }
+  }
+
+  found
+}
+
+// A speed's track once these lines name these values.
+pub fn Track.with_speeds(self, named: [Mention]) -> Track {
+  var all = named + @mentions
+  all.sort_by_int(mention => mention.line)
+  all.dedup_by(mention => mention.line)
+  Track.of(@flow, all, is_speed: true)
+}
+
+pub fn Track.is_named_on(self, line: Int) -> Bool { @last_mention(line)?.line == line }
 
 // Says where two files surely have the same value, even if it isn't known which.
 pub type Comparison {

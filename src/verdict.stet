@@ -69,7 +69,7 @@ pub fn of_steps(approved: [Step], returned: [Step]) -> Verdict {
   verdict
 }
 
-fn has_same_shape(one: Step, other: Step) -> Bool {
+pub fn has_same_shape(one: Step, other: Step) -> Bool {
   one.kind == other.kind
     and one.once == other.once
     and one.implied == other.implied

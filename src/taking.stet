@@ -1,0 +1,147 @@
+// Makes a file that cuts an approved file's shape at a return's speeds. It plans the edits, and
+// then reads the new file afresh, and refuses it unless it has that shape and those speeds.
+import ./blocks { Slot, speeds }
+import ./cuts { Survey }
+import ./moves { Program, Step }
+import ./partners { Need, Partners }
+import ./pitches
+import ./rewriting { Edit }
+import ./tracks { Comparison, Mention, Value, Word }
+import ./verdict
+
+pub type Refusal =
+  | nothing_to_take
+  | cannot_take(Int)  // an approved line that's in the way, counted from 1
+  | too_large
+
+pub fn speeds_taken(
+  approved_file: [u8],
+  returned_file: [u8],
+  tools: List<u64>?,
+  max_bytes: Int,
+) -> List<u8> {
+  claim if succeeds { result.size <= max_bytes }
+  claim if succeeds and verdict.of_files(approved_file, result) returns judged { judged is :speed }
+
+  (program, approved) = read(approved_file)
+  (returned, paired) = read_beside(program, approved, returned_file)
+  pairing = Partners.of(approved, returned, paired, tools)
+  edits = speeds.flat_map(speed => planned(approved, returned, pairing.cut_needs(speed), speed))
+  if edits.is_empty() {
+    check_speeds(approved, approved, returned, pairing)
+    fail Refusal.nothing_to_take
+  }
+
+  file = rewriting.applied(approved_file, edits, max_bytes) else fail Refusal.too_large
+  (made_program, made) = read(file)
+  check_speeds(made, approved, returned, pairing)
+  if verdict.of_steps(program.steps, made_program.steps) is not :speed {
+    line = first_reshaped(program.steps, made_program.steps) else (edits[0].line + 1)
+    fail Refusal.cannot_take(line)
+  }
+
+  file
+}
+
+fn read(file: [u8]) -> (Program, Survey) {
+  claim result.0.steps == moves.Script.of(moves.lines_of(file)).steps()
+
+  lines = moves.lines_of(file)
+  program = moves.of_lines(lines)
+  survey = Survey.of(file, lines, program.steps)
+  (program, survey)
+}
+
+// The return's steps take much memory, and are needed only to line the two files up.
+fn read_beside(program: Program, approved: Survey, file: [u8]) -> (Survey, Map<Int, Int>) {
+  (returned_program, returned) = read(file)
+  paired = partners.paired_lines(program, approved.lines, returned_program, returned.lines)
+  (returned, paired)
+}
+
+// The word that each of some lines is to have.
+type Wording = Map<Int, Frozen<Word>>
+
+fn planned(approved: Survey, returned: Survey, needs: [Need], speed: Slot) -> List<Edit> {
+  (ours, theirs) = (approved.speed(speed), returned.speed(speed))
+  edited = edited_words(approved, returned, needs, speed)
+  var added = Wording()
+  for Need { line, whose } in needs {
+    wanted = if whose is :partner(at) { theirs.at(at) } else { ours.at(line) }
+    :word(word) = wanted else continue
+    if approved.can_edit(line, speed) and not ours.is_named_on(line) { added[line] = word }
+  }
+
+  // Every cut starts with a word, and loses it if it would have that speed anyway. It takes a
+  // second round to see that past a subprogram whose cuts have lost theirs.
+  for _ in 0..2 {
+    track = ours.with_speeds(as_mentions(edited) + as_mentions(added))
+    added.retain((line, word) => not track.before(line).is_surely(:word(word)))
+  }
+
+  letter = pitches.letter_of(speed)
+  [edited, added].flat_map(all => all.map((line, word) => Edit {
+    line,
+    letter,
+    number: word.number,
+  }))
+}
+
+fn as_mentions(wording: Wording) -> List<Mention> {
+  wording.map((line, word) => Mention { line, value: :word(word), certainty: :sure })
+}
+
+// The approved words that don't suit the first cut that they govern.
+fn edited_words(approved: Survey, returned: Survey, needs: [Need], speed: Slot) -> Wording {
+  (ours, theirs) = (approved.speed(speed), returned.speed(speed))
+  whose = Map.of(needs, need => (need.line, need.whose))
+  flows_match = approved.flow.matches(returned.flow.value)
+  var found = Wording()
+  for line, cut in ours.first_governed(approved.cuts) {
+    some(:partner(partner)) = whose.get(cut) else continue
+    var wanted = theirs.at(partner)
+
+    // Where several words may govern a cut, each takes the one that the return has in its place.
+    if ours.at(cut) is :mixed or wanted is :mixed {
+      if not flows_match { continue }
+      in_its_place = theirs.after(approved.flow.stretches[line]) else continue
+      if wanted is not :mixed and not wanted.is_surely(in_its_place) { continue }
+      wanted = in_its_place
+    }
+
+    :word(word) = wanted else continue
+    if approved.can_edit(line, speed) and not ours.at(line).is_surely(wanted) { found[line] = word }
+  }
+
+  found
+}
+
+fn check_speeds(made: Survey, approved: Survey, returned: Survey, pairing: Partners) {
+  var unmet = List<Int>()
+  for speed in speeds {
+    own = Comparison.of(made.speed(speed), approved.speed(speed), made.inputs == approved.inputs)
+    theirs = Comparison.of(made.speed(speed), returned.speed(speed), made.inputs == returned.inputs)
+    for Need { line, whose } in pairing.cut_needs(speed) + pairing.other_needs(speed) {
+      is_met = match whose {
+        :own => own.agrees_at(line, line)
+        :partner(at) => theirs.agrees_at(line, at)
+        :both(at) => own.agrees_at(line, line) and theirs.agrees_at(line, at)
+        :either(at) => own.agrees_at(line, line) or theirs.agrees_at(line, at)
+      }
+
+      if not is_met { unmet.push(line) }
+    }
+  }
+
+  if unmet.min() is some(line) { fail Refusal.cannot_take(line + 1) }
+}
+
+fn first_reshaped(approved: [Step], made: [Step]) -> Int? {
+  for at, step in approved {
+    if not (made.get(at) is some(other) and verdict.has_same_shape(step, other)) {
+      return step.line
+    }
+  }
+
+  none
+}

@@ -1,0 +1,138 @@
+// The new file, or the refusal. Bars separate the lines.
+fn taken(approved: Str, returned: Str, tools: List<u64>? = none) -> Text {
+  (one, other) = (approved.replace("|", "\n"), returned.replace("|", "\n"))
+  made = speeds_taken(one, other, tools, 1_000) catch refusal {
+    return match refusal {
+      :nothing_to_take => "nothing"
+      :cannot_take(line) => "line {line}"
+      :too_large => "too large"
+    }
+  }
+
+  expect verdict.of_files(one, made) is :speed
+  made.utf8_lossy().replace("\n", "|")
+}
+
+const slot = "G21 G90|T1 M6|S18000 M3|G0 X0 Y0|G1 Z-0.25 F60.|X4.2 F180. (SLOT)|Y6.|G0 Z5.|T2 M6|"
+  + "S22000 M3|G0 X1. Y1.|G83 X1. Y1. Z-1.2 R0.5 Q0.1 F40.|G80|M30"
+
+test "the speeds of all tools or of some are taken, and the depth is left" {
+  approved = slot.replace("T1 M6", each("T1 M6", "T1 M6|T2"))
+  (first, second) = (approved.replace("F180.", "F150."), approved.replace("S22000", "S20000"))
+  both = first.replace("S22000", "S20000")
+  returned = both.replace(" (SLOT)", "").replace("Z-0.25", "Z-0.253").replace("F60.", "F60.0")
+  expect taken(approved, returned) == both
+  expect taken(approved, returned, [2, 1]) == both
+  expect taken(approved, returned, [1]) == first
+  expect taken(approved, returned, [2]) == second
+  expect taken(approved, returned, [7]) == "nothing"
+}
+
+test "a cut gains a word only if it needs another value, and the line endings stay" {
+  approved = "G1 X1 F80\r|X2 (CORNER)\r|X3\r|X4"
+  expect taken(approved, "G1 X1 F120|X3|X4") == "G1 X1 F120\r|X2 F80 (CORNER)\r|X3 F120\r|X4"
+  expect taken(approved, "G1 X1.001 F80|X2 s900 f40.|X3|X4")
+    == "G1 X1 F80\r|X2 F40. S900 (CORNER)\r|X3\r|X4"
+  expect taken(approved, "G1 X1 F80|X1.5 F40|X2 F80|X3|X4") == "nothing"
+}
+
+test "a cut keeps its speeds if its partner has another tool or feed mode, or it isn't wanted" {
+  approved = "G21 G54|T1 M6|S9000 M3|G1 X1 F80|T2 M6|S5000 M3|G1 X2 F30"
+  expect taken(approved, "G21 G55|T3 M6|S12000 M3|G1 X1 F100|T2 M6|S5000 M3|G1 X2 F25")
+    == approved.replace("F30", "F25")
+  expect taken("G94 G1 X1 F80|X2", "G95 G1 X1 F0.01|X2") == "nothing"
+  expect taken("G21|%|G1 X1 F80", "G20|%|G1 X1 F3") == "nothing"
+  expect taken("T0101|X1 F80.|T0202|X2", "T0101|X1 F70|T0202|X2", [101])
+    == "T0101|X1 F70|T0202|X2 F80."
+}
+
+test "a word suits the first cut that it governs" {
+  expect taken("F1|F2|G0 X1|G1 X2|F3|G0 X3", "F4|F5|G0 X1|G1 X2 F6|F7|G0 X3")
+    == "F1|F6|G0 X1|G1 X2|F3|G0 X3"
+  expect taken("F1|G4 X1|G1 X2", "F1|G4 X1|G1 X2 F2") == "F2|G4 X1|G1 X2"
+  expect taken("G1 X1 F1|X2 F1.0|X3 F3", "G1 X1 F2.|X2|X3") == "G1 X1 F2.|X2 F2.|X3 F2."
+  expect taken("G1 X1 F1|S5 M5", "G1 X1 F1|S6 M5") == "nothing"
+  expect taken("", "") == "nothing" and taken("X1 F1", "") == "nothing"
+}
+
+test "a letter stays as approved from a pitch to its thread's end" {
+  expect taken("S9000 M3|G1 X1 F80|S500|G84 Z-1 R1 F125", "S8000 M3|G1 X1 F70|S600|G84 Z-1 R1 F150")
+    == "S8000 M3|G1 X1 F70|S500|G84 Z-1 R1 F125"
+  expect taken("S500 M3|G1 X1 F80|G84 Z-1 R1 F125", "S600 M3|G1 X1 F70|G84 Z-1 R1 F125")
+    == "S500 M3|G1 X1 F70|G84 Z-1 R1 F125"
+  expect taken("S5|G84 Z1 F1|X1|G80|G1 X2", "S6|G84 Z1 F2|X1|G80|G1 X2")
+    == "S5|G84 Z1 F1|X1|G80|G1 X2 F2 S6"
+  expect taken("G1 X1 F8|G32 Z1 F1", "G1 X1 F7 S6|G32 Z1 F1") == "G1 X1 F7|G32 Z1 F1"
+  expect taken("G1 X1 F8|X#1|G32 Z1", "G1 X1 F7|X#1|G32 Z1") == "nothing"
+  expect taken("G1 X1 F8|G32 Z1 F#1", "G1 X1 F7|G32 Z1 F#1") == "G1 X1 F7|G32 Z1 F#1"
+  expect taken("G81 Z1 F40", "G84 Z1 F125") == "nothing"
+}
+
+test "a line that's compared whole is never edited, but may run at a new speed" {
+  approved = "G1 X1 F80|G1 X#1|G1 X2 F90"
+  expect taken(approved, "G1 X1.001 F70|G1 X#1|G1 X2 F90") == "G1 X1 F70|G1 X#1|G1 X2 F90"
+  expect taken(approved, "G1 X1 F70|G1 X2 F90") == "line 2"
+  expect taken("G1 X1 F80|G0 X#1|G1 X2 F90", "G1 X1 F70|G1 X2 F90") == "G1 X1 F70|G0 X#1|G1 X2 F90"
+  expect taken("X1 F1|X#1 F2", "X1 F3|X#1 F4") == "line 2"
+  expect taken("X1 F1|/X2 F2", "X1 F1|/X2 F4") == "line 2"
+  expect taken("X1 F1|/X2 F2|X3", "X1 F3|/X2 F2|X3") == "X1 F3|/X2 F2|X3"
+  expect taken("X#1 F2.|Y1|Y2", "X#1 F2|Y1 F3") == "X#1 F2.|Y1 F3|Y2 F2."
+}
+
+test "nor is a letter that may not be a speed" {
+  expect taken("G50 S20|G96 S15|X1", "G50 S25|G96 S16|X1") == "G50 S20|G96 S16|X1"
+  expect taken("X1 F8|G4 F2|X2", "X1 F7|G4 F2|X2") == "X1 F7|G4 F2|X2"
+  expect taken("X1 F8|G4 F2|X2", "X1 F7|G4 F3|X2") == "line 3"
+  expect taken("X1 F8|X2", "X1 F8|G4 F3|X2") == "line 2"
+}
+
+test "a speed can't be taken away" {
+  expect taken("G1 X1|X2|X3", "G1 X1 S900|X3") == "line 2"
+  expect taken("S900|G1 X1 F80", "G1 X1 F70") == "line 2"
+}
+
+test "a variable's speed is the same only if it's set in the same way" {
+  expect taken("#1=8|Z1 F#1|X1 F5", "#1=8|Z2 F#1|X1 F4") == "#1=8|Z1 F#1|X1 F4"
+  expect taken("#1=8|Z1 F#1|X1 F5", "#1=7|Z1 F#1|X1 F4") == "line 2"
+  expect taken("F#1|X1", "F#1|X1 F4") == "F#1|X1 F4"
+  expect taken("F#1|X1|X2", "F#1|X1 F4") == "line 3"
+  expect taken("X1 F8|#1=#4109|G32 Z1 F#1", "X1 F7|#1=#4109|G32 Z1 F#1") == "line 2"
+}
+
+test "speeds are taken across calls, loops and a lathe's cycles" {
+  marked = each(
+    "S?|M98 P2|M30|O2|G1 X1 F?|M99",
+    "T1 M6|S?|M98 P2|T2 M6|S3|M98 P3|X3|M30|O2|X1|M99|O3|X2|M99",
+    "T1 M6|G81 Z1 F?|M98 P2|T2 M6|G83 Z2 F3|M98 P2|M30|O2|X1|X2|M99",
+    "G81 Z1 F?|M98 P2|G80|G84 Z2 F3 S3|M98 P2|G80|G1 X3 S?|M30|O2|X1|X2|M99",
+    "F?|M98 P2|F3|M98 P2|M30|O2|X1|M99",
+    "S?|G65 P9810 Z1|G1 X1 F?|M98 P9|X2",
+    "F?|WHILE [#1 LT 3] DO 1|X1|X2 F3?|END 1|X3",
+    "S? F?|G66 P9|X1|X2|G67",
+    "T0101 S?|G71 P1 Q2 U1 F?|N1 G0 X1|N2 G1 Z1 F0.?|T0202 S3|G70 P1 Q2",
+  )
+  expect taken(marked.replace("?", "1"), marked.replace("?", "2")) == marked.replace("?", "2")
+}
+
+test "a subprogram has its caller's tool" {
+  marked = "T1 M6|M98 P2|T2 M6|X1 F?|M30|O2|X2 F!|M99"
+  (approved, returned) =
+    (marked.replace("?", "1").replace("!", "1"), marked.replace("?", "2").replace("!", "2"))
+  expect taken(approved, returned, [1]) == marked.replace("?", "1").replace("!", "2")
+  expect taken(approved.replace("M30", "M98 P2|M30"), returned.replace("M30", "M98 P2|M30"), [1])
+    == "line 8"
+}
+
+test "no speed reaches a subprogram or another file that it reached in neither file" {
+  expect taken("X1 F8|M98 P2|M30|O2|X2|M99", "X1 F7|F8|M98 P2|M30|O2|X2|M99")
+    == "X1 F7|M98 P2|M30|O2|X2 F8|M99"
+  expect taken("X1 F8|M98 P9", "X1 F7|F8|M98 P9") == "line 2"
+}
+
+test "a file that wouldn't be judged a speed change is refused" {
+  expect taken("X1 F5|X2 F1 F1", "X1 F6|X2 F2") == "line 2"
+}
+
+test "a long number can't make too large a file" {
+  expect taken("X1 F1", "X1 F2.{"0".repeat(1_000)}") == "too large"
+}

@@ -2,6 +2,9 @@
 // It shares no code with the service, which has to judge a program without running it.
 import random { Rng }
 import ./changes
+import ./moves
+import ./partners
+import ./taking
 import ./verdict { Verdict }
 
 // A line's words, or a whole macro statement as one word.
@@ -39,17 +42,32 @@ type Control {
   cuts: List<Text> = [],
   speeds: List<Text> = [],   // at each cut
   pitches: List<Text> = [],  // the speeds at each cut of a thread
+  loaded: Text = "",         // the tool at the last M6
+  visits: List<Visit> = [],
 }
+
+// One run of one line.
+data Visit { line: Int, is_cut: Bool, tool: Text, speeds: [Text; 2] }
 
 fn run(program: [Code], way: Int) -> Control {
   is_lathe = not program.any(line => line.any(word => word.starts_with("Y")))
+  has_m6 = program.any(line => line.has("M6"))
   var control = Control { choices: random.new(way), skips: way, is_lathe }
   while control.next < program.size and control.turns < 12 {
     line = program[control.next]
     control.next += 1
     if line.has("/") and control.skips_line() { continue }
     for word in line { control.set_mode(word) }
+    if line.has("M6") { control.loaded = control.tool }
+    earlier_cuts = control.cuts.size
     has_moved = control.move(line)
+    control.visits.push(Visit {
+      line: control.next - 1,
+      is_cut: control.cuts[earlier_cuts..].any(cut => not cut.starts_with("G0")),
+      tool: if has_m6 { control.loaded } else { control.tool },
+      speeds: [control.feed, control.spindle],
+    })
+
     if line.has("N5") and control.profile_start.take() is some(start) {
       control.place = start
       control.next = control.after_profile.take() else control.next
@@ -670,6 +688,120 @@ test "making a line into a call or a jump is a shape change, in any program that
     (above, below) = (lines[..at], lines[at..] + [code_of("G84_Z1")])
     for detour in detours {
       expect_verdict(above + [code_of("M8")] + below, above + [code_of(detour)] + below, :shape)
+    }
+  }
+}
+
+const speed_words: [Str] = ["F1", "F2", "S1", "S2"]
+
+// Edits, adds and drops speeds, and moves or drops a few cuts. Each line keeps its place.
+fn retuned(edit rng: Rng, program: [Code]) -> List<Code> {
+  var lines = copy program
+  for edit line in lines {
+    if line.any(word => word.contains(" ") or word.starts_with("O")) { continue }
+    if rng.chance(0.2) {
+      speed = speed_words[rng.below(speed_words.size)]
+      line.retain(word => word[0] != speed[0])
+      if rng.chance(0.9) { line.push(speed) }
+    }
+
+    if rng.chance(0.1) and line.find("X1") is some(at) {
+      if rng.chance(0.5) { line[at] = "X3" } else { _ = line.remove(at) }
+    }
+  }
+
+  lines
+}
+
+// The approved program with the speed words of a file that was made from it.
+fn with_words_of(made: Str, approved: [Code]) -> List<Code> {
+  var lines = copy approved
+  for at, text in made.lines() {
+    if text == lines[at].join(" ") { continue }
+    lines[at].retain(word => not speed_words.has(word))
+    expect text.words().filter(word => not speed_words.has(word)).join(" ") == lines[at].join(" ")
+    for word in text.words() {
+      if speed_words.has(word) { lines[at].push(word) }
+    }
+  }
+
+  lines
+}
+
+// The model takes the service's word for which lines are partners, and for nothing else.
+fn expect_speeds_taken(approved: [Code], returned: [Code], tools: List<u64>?) {
+  (one, other) = (written(approved), written(returned))
+  file = taking.speeds_taken(one, other, tools, 9_999) catch refusal {
+    if refusal is :cannot_take(line) {
+      expect 1 <= line <= approved.size and approved != returned
+      return
+    }
+
+    copy one.bytes
+  }
+
+  made = with_words_of(file.utf8_lossy(), approved)
+  paired = partners.paired_lines(
+    moves.read(one),
+    moves.lines_of(one),
+    moves.read(other),
+    moves.lines_of(other),
+  )
+  for way in 0..8 {
+    (own, theirs, new) = (run(approved, way), run(returned, way), run(made, way))
+    expect (new.cuts, new.pitches) == (own.cuts, own.pitches)
+
+    // Under G66, a cut that's dropped takes its call with it.
+    runs_alike = theirs.visits.map(it => it.line) == own.visits.map(it => it.line)
+    for at, visit in own.visits {
+      if not visit.is_cut { continue }
+      partner = paired.get(visit.line)
+      var allowed: List<Visit> = [visit]
+      if partner is not none and (tools is none or visit.tool == "T1") {
+        if partner != visit.line or not runs_alike { continue }
+        if theirs.visits[at].is_cut and not one.contains("G84") { allowed.clear() }
+        allowed.push(theirs.visits[at])
+      }
+
+      is_right =
+        [0, 1].all(letter => allowed.any(it => it.speeds[letter] == new.visits[at].speeds[letter]))
+      if not is_right {
+        Log.line("{[one, other, written(made)].join(" > ").replace("\n", "|")}")
+      }
+
+      expect is_right
+    }
+  }
+}
+
+const tooling: [Str] = [
+  "T1", "T2", "T1_M6", "T2_M6", "M6", "/_T1", "/_T2_M6", "G0_X3", "G1_Z1_F1", "G20", "U1",
+]
+
+test "a file made from a return's speeds has each cut's speed right, however the lines run" (
+  seed: u32,
+) {
+  var rng = random.new(seed)
+  for _ in 0..30 {
+    few = rng.sample(tooling, 2)
+      + rng.sample(before_threads + ["G84_Z1", "G84_Z1_F1", "G84_Z1_F1_S1"], 2)
+      + rng.sample(modes_and_jumps, 2)
+      + rng.sample(detours, 1)
+    var approved = draw_programs(edit rng, few + ["F2_S2"])
+    approved.insert(1, code_of("T1_F1_S1"))
+    approved.insert(rng.between(2, approved.size), code_of("N5_Z2"))
+    returned = retuned(edit rng, approved)
+    expect_speeds_taken(approved, returned, none)
+    expect_speeds_taken(approved, returned, [1])
+  }
+}
+
+test "no pitch is changed by taking speeds, wherever control goes" {
+  way = each(ways_to_tap)
+  for line in before_threads {
+    for speed in ["F", "S"] {
+      (slow, fast) = at_two_speeds(way.replace("!", "!_G1_Y1").replace("?", "{line}|G84_Y9"), speed)
+      expect_speeds_taken(slow, fast, none)
     }
   }
 }

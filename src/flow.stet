@@ -166,9 +166,10 @@ fn Flow.called(self) -> List<Bool> {
   is_called
 }
 
+// A return leads only to what follows a call, and that has a link from the call itself.
 fn Flow.mark_from(self, start: Int, edit marks: List<Bool>) {
   if replace(edit marks[start], true) { return }
-  walk(@links, start, none, (_, to) => not replace(edit marks[to], true))
+  walk(@links, start, :back, (_, to) => not replace(edit marks[to], true))
 }
 
 fn Flow.add_stretch(edit self) -> Int {
@@ -236,7 +237,7 @@ pub fn Flow.carry_backward(self, carry: fn(Int, Int) -> Bool) {
   }
 }
 
-fn walk(links: [List<Link>], start: Int, barred: LinkKind?, goes_on: fn(Int, Int) -> Bool) {
+fn walk(links: [List<Link>], start: Int, barred: LinkKind, goes_on: fn(Int, Int) -> Bool) {
   var pending: List<Int> = [start]
   while pending.pop() is some(from) {
     for link in links[from] {

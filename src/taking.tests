@@ -51,6 +51,8 @@ test "a word suits the first cut that it governs" {
     == "F1|F6|G0 X1|G1 X2|F3|G0 X3"
   expect taken("F1|G4 X1|G1 X2", "F1|G4 X1|G1 X2 F2") == "F2|G4 X1|G1 X2"
   expect taken("G1 X1 F1|X2 F1.0|X3 F3", "G1 X1 F2.|X2|X3") == "G1 X1 F2.|X2 F2.|X3 F2."
+  expect taken("F1|M98 P2|X1|M30|O2|X2|M99", "F2|M98 P2|F3|X1|M30|O2|X2|M99")
+    == "F2|M98 P2|X1 F3|M30|O2|X2|M99"
   expect taken("G1 X1 F1|S5 M5", "G1 X1 F1|S6 M5") == "nothing"
   expect taken("", "") == "nothing" and taken("X1 F1", "") == "nothing"
 }

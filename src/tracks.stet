@@ -166,9 +166,13 @@ pub fn Comparison.of(one: Track, other: Track, has_same_variables: Bool) -> Comp
 
   one.flow.carry_forward((from, to) => {
     (ours, theirs) = (one.stretches[from], other.stretches[from])
-    (is_apart[from] or ours.last_set is not none or theirs.last_set is not none)
-      and not found.are_alike(ours.at_end(), theirs.at_end())
-      and not replace(edit is_apart[to], true)
+    ends_apart = if ours.last_set is none and theirs.last_set is none {
+      is_apart[from]
+    } else {
+      not found.are_alike(ours.at_end(), theirs.at_end())
+    }
+
+    ends_apart and not replace(edit is_apart[to], true)
   })
 
   found.may_start_apart = is_apart

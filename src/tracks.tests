@@ -21,17 +21,18 @@ fn feed_at_x1(program: Str) -> Value {
 }
 
 test feed_at_x1 {
-  "M30|X1 (A (B) AT 50%)"      => :unset
-  "X1|F1"                   => :unset
-  "F1|X#1|X1|F2"            => Value.of("F1")
-  "F1|/F2|X1"               => :mixed
-  "F1|/F1|X1"               => Value.of("F1")
-  "F1|/X1 F2"               => Value.of("F2")
-  "F1|M98 P2|M30|O2|X1|M99" => Value.of("F1")
-  "F1|M98 P2|X1|M30|O2|M99" => Value.of("F1")
-  "F1|M98 P9|X1"            => :mixed
-  "F1|M30|O2|X1|M99"        => :unset
-  "M30|O2|/F1|X1|M99"       => :mixed
+  "M98 P3|M30|O2|X1|M98 P3|M98 P2|M99|O3|M99" => :unset
+  "M30|X1 (A (B) AT 50%)"                     => :unset
+  "X1|F1"                                     => :unset
+  "F1|X#1|X1|F2"                              => Value.of("F1")
+  "F1|/F2|X1"                                 => :mixed
+  "F1|/F1|X1"                                 => Value.of("F1")
+  "F1|/X1 F2"                                 => Value.of("F2")
+  "F1|M98 P2|M30|O2|X1|M99"                   => Value.of("F1")
+  "F1|M98 P2|X1|M30|O2|M99"                   => Value.of("F1")
+  "F1|M98 P9|X1"                              => :mixed
+  "F1|M30|O2|X1|M99"                          => :unset
+  "M30|O2|/F1|X1|M99"                         => :mixed
 }
 
 fn agree(one: Str, other: Str) -> Bool {
@@ -43,6 +44,8 @@ test "two files agree on a mixed value if all that may lead to it is the same" {
   expect agree("F1|/F2|X1", "F3|X2|F1|/F2|X1")
   expect agree("F1|M98 P9|X1|F2", "F1|M98 P9|X1|F3")
   expect agree("F1|N5 X1|F2|GOTO 5", "F1|N5 X1|F3|F2|GOTO 5")
+  calls = "F1|M98 P2|X1|M98 P3|M30|O2|?|M99|O3|F2|M99"
+  expect not agree(calls.replace("?", "M8"), calls.replace("?", "F2"))
   expect not agree("F1|N5 X1|F2|GOTO 5", "F1|N5 X1|F3|GOTO 5")
   expect not agree("F1|M98 P9|X1", each("F2|M98 P9|X1", "F1|M98 P8|X1", "F1|X1|M98 P9"))
   expect not agree("F1|/F2|X1", each("F3|/F2|X1", "F1|/F3|X1", "F1|F2|X1", "F1|/F2|X1 F2"))

@@ -11,7 +11,7 @@ import ./verdict { Verdict }
 import ./words
 
 // Together, these bound the time and memory that a comparison takes.
-const max_file_bytes = 4 << 20
+pub const max_file_bytes = 4 << 20
 const max_file_lines = 250_000
 
 // For routes that take or compare files. Two ordinary files of the largest size take about 300 MB
@@ -31,7 +31,7 @@ pub fn add_routes(edit router: http.Router<Text>) {
   router.read("GET /files/:id/content", download)
 }
 
-// The last four fields are only for a returned file.
+// The last five fields are only for a returned file.
 pub data FileView is Json {
   id: Text,
   program: Text,
@@ -42,6 +42,7 @@ pub data FileView is Json {
   compared_with: Text?,
   verdict: Verdict?,
   decided_at: Moment?,
+  made_from: Text?,
 }
 
 pub fn view(id: Str, file: File) -> FileView {
@@ -55,6 +56,7 @@ pub fn view(id: Str, file: File) -> FileView {
     compared_with: file.returned?.compared_with,
     verdict: file.returned?.verdict,
     decided_at: file.returned?.decision?.decided_at,
+    made_from: file.returned?.made_from,
   }
 }
 

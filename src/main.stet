@@ -20,8 +20,8 @@ import ./reports
 import ./returns
 import ./state { database, lead_role, State }
 
-// These two claim what they save, so a new way to add a file needs such a claim too.
-claim never uses files.save except [files.upload, returns.send_back]
+// These three claim what they save, so a new way to add a file needs such a claim too.
+claim never uses files.save except [files.upload, returns.send_back, returns.take_speeds]
 
 // An approval changes only if the lead chooses a file for it, or by a decision that's checked.
 claim never uses State.approve except [approvals.approve, returns.apply_decision]

@@ -389,6 +389,129 @@ test "an empty file and a huge line can both be reported" with scenarios {
   })
 }
 
+const slot = """
+  G21 G90
+  T1 M6
+  S18000 M3
+  G0 X0 Y0
+  G1 Z-0.25 F60.
+  X4.2 F180. (SLOT)
+  Y6.
+  G0 Z5.
+  T2 M6
+  S22000 M3
+  G0 X1. Y1.
+  G83 X1. Y1. Z-1.2 R0.5 Q0.1 F40.
+  G80
+  M30
+  """
+
+const slower_slot = slot.replace("F180.", "F150.").replace("S22000", "S20000")
+
+const deeper_slot =
+  slower_slot.replace(" (SLOT)", "").replace("Z-0.25", "Z-0.253").replace("F60.", "F60.0")
+
+// Approves one text, sends the other back, and returns that one's id.
+fn Workshop.edited(self, approved: Str, returned: Str) -> Text {
+  expect approve(@lead, "mill", "bridge", upload(@lead, "bridge", approved)).status() == 200
+  send_back(@mill, returned).text_at("id")
+}
+
+fn take_speeds(client: TestClient, file: Str, body: Str = `{}`) -> Reply {
+  client.post("/files/{file}/speeds", body)
+}
+
+test "a return's speeds make a new file, which is downloaded once it's accepted" with scenarios {
+  with_server(() => {
+    shop = open_workshop()
+    deeper = shop.edited(slot, deeper_slot)
+    before = shop.lead.get("/files/{deeper}")
+    reply = take_speeds(shop.lead, deeper)
+    expect reply.status() == 201
+    expect ["status", "verdict", "machine", "program"].map(field => reply.text_at(field)).join(" ")
+      == "pending speed mill bridge"
+    expect reply.text_at("compared_with") == before.text_at("compared_with")
+    expect reply.text_at("made_from") == deeper and not before.contains("made_from")
+
+    made = reply.text_at("id")
+    expect shop.lead.get("/files/{made}/changes").json_at("counts")
+      == `{"shape":0,"speed":2,"cosmetic":0}`
+    expect shop.lead.get("/files?machine=mill&status=pending").text_at("files.0.id") == made
+    expect approve(shop.lead, "mill", "bridge", made).text_at("error") == "not_accepted"
+    expect shop.download() == slot
+    expect decide(shop.lead, made, "accept").text_at("made_from") == deeper
+    expect shop.download() == slower_slot
+    expect before.text_at("status") == "quarantined"
+    expect shop.lead.get("/files/{deeper}").body == before.body
+  })
+}
+
+test "the lead may name the tools, and a refusal stores nothing" with scenarios {
+  with_server(() => {
+    shop = open_workshop()
+    deeper = shop.edited(slot, deeper_slot)
+    made = take_speeds(shop.lead, deeper, `{"tools":[1]}`).text_at("id")
+    expect shop.lead.get("/files/{made}/content").body == slot.replace("F180.", "F150.")
+
+    blocked = shop.edited("G1 X1 F80\nG1 X#1\nG1 X2 F90", "G1 X1 F70\nG1 X2 F90")
+    files = shop.lead.get("/files").body
+    refusal = take_speeds(shop.lead, blocked)
+    expect refusal.contains("line 2 ")
+    for (reply, code) in [
+      (refusal, "cannot_take"),
+      (take_speeds(shop.lead, deeper, `{"tools":[7]}`), "nothing_to_take"),
+      (take_speeds(shop.lead, shop.original), "not_returned"),
+    ] {
+      expect reply.status() == 409 and reply.text_at("error") == code
+    }
+
+    for tools in ["[]", "null", "1", "[1.5]", "[-1]", `["1"]`, "[null]"] {
+      expect take_speeds(shop.lead, deeper, `{"tools":?}`.replace("?", tools)).status() == 400
+    }
+
+    expect take_speeds(shop.mill, deeper).status() == 401
+    expect take_speeds(shop.lead, "nothing").status() == 404
+    expect shop.lead.get("/files").body == files
+  })
+}
+
+test "a rejected return's speeds can be taken, but don't silently undo a newer approval"
+    with scenarios {
+  with_server(() => {
+    shop = open_workshop()
+    deeper = shop.edited(slot, deeper_slot)
+    expect decide(shop.lead, deeper, "reject").status() == 200
+    expect approve(shop.lead, "mill", "bridge", shop.original).status() == 200
+    made = take_speeds(shop.lead, deeper).text_at("id")
+    expect decide(shop.lead, made, "accept").text_at("error") == "outdated"
+
+    named = json.object().put("choice", "accept").put("replaces", shop.original).finish()
+    expect shop.lead.post("/files/{made}/decision", named).status() == 200
+    power_loss()
+    start([])
+    expect shop.download() == slower_slot
+    expect shop.lead.get("/files/{made}").text_at("made_from") == deeper
+    expect shop.lead.get("/files").text_at("files.0.made_from") == deeper
+  })
+}
+
+test "whatever fails, speeds are taken once, even as the return is rejected" with scenarios {
+  with_server(() => {
+    shop = open_workshop()
+    edited = send_back(shop.mill, wider_bridge.replace("F80", "F95")).text_at("id")
+    taker = shop.lead.with_header("idempotency-key", "a")
+    replies = simulate(() => tasks.map_index(2, at => {
+      if at == 0 { take_speeds(taker, edited) } else { decide(shop.lead, edited, "reject") }
+    }))
+
+    made = take_speeds(taker, edited).text_at("id")
+    expect replies[0].end is not :status(201) or replies[0].text_at("id") == made
+    expect shop.lead.get("/files?status=pending").int_at("files.size") == 1
+    expect shop.lead.get("/files/{made}/content").body == faster_bridge
+    expect shop.download() == bridge
+  })
+}
+
 fn expect_shut_out(lead: TestClient) {
   expect lead.get("/files").status() == 401
   expect try_login("tourbillon+cage").status() == 401
@@ -476,10 +599,14 @@ test "removing someone who isn't a lead only logs a warning" with scenarios {
 fn set_up_machine(name: Str) -> Customer {
   lead = log_in()
   machine = add_machine(lead, name)
-  expect approve(lead, name, "{name}-part", upload(lead, "{name}-part", "({name}) X1 F80")).status()
+  expect approve(lead, name, "{name}-part", upload(lead, "{name}-part", "({name}) T1 X1 F80"))
+      .status()
     == 200
   path = "/machines/{name}/programs/{name}-part/returns"
-  ids = ["X1 F90", "X2"].map(edited => machine.post(path, "({name}) {edited}", :text).text_at("id"))
+  ids = ["T1 X1 F90", "X2"].map(
+    edited => machine.post(path, "({name}) {edited}", :text).text_at("id")
+  )
+  expect take_speeds(lead, ids[0], `{"tools":[1]}`).status() == 201
   expect decide(lead, ids[0], "accept").status() == 200
   Customer {
     people: [machine],
@@ -517,8 +644,10 @@ test "a machine can't tell that another has a program, or has sent it back" with
       other.post("/machines/mill2/programs/bridge/returns", faster_bridge, :text)
     })
 
-    expect send_back(shop.mill, wider_bridge).text_at("verdict") == "shape"
+    wider = send_back(shop.mill, wider_bridge)
+    expect wider.text_at("verdict") == "shape"
     for outsider in [shop.mill, anonymous()] {
+      expect take_speeds(outsider, wider.text_at("id")).status() == 401
       expect outsider.delete("/machines/mill2/key").status() == 401
     }
 
@@ -541,6 +670,7 @@ test "a machine gets no reply of another's by its name's case or its idempotency
 
 test "no sequence of requests breaks a rule, panics or gets a 500" (seed: request_search.Seed)
     with scenarios {
+  set_time_limit(2m)
   request_search.run(with_server, seed, set_up_machine)
 }
 
@@ -548,11 +678,10 @@ test "a machine can have only so many files waiting, until the lead decides on o
   set_time_limit(2m)
   with_server(() => {
     shop = open_workshop()
-    ids = List.filled_by(
-      1_000,
-      at => send_back(shop.mill, if at % 2 == 0 { bridge } else { "" }).text_at("id"),
-    )
+    texts = [bridge, "", faster_bridge]
+    ids = List.filled_by(1_000, at => send_back(shop.mill, texts[at % 3]).text_at("id"))
     expect send_back(shop.mill, bridge).text_at("error") == "too_many_waiting"
+    expect take_speeds(shop.lead, ids[2]).text_at("error") == "too_many_waiting"
 
     // Another machine can't tell.
     lathe = add_machine(shop.lead, "lathe")
@@ -561,5 +690,10 @@ test "a machine can have only so many files waiting, until the lead decides on o
 
     expect decide(shop.lead, ids[0], "reject").status() == 200
     expect send_back(shop.mill, bridge).status() == 201
+
+    // A file that's made from a return's speeds takes a place too.
+    expect decide(shop.lead, ids[1], "reject").status() == 200
+    expect take_speeds(shop.lead, ids[2]).status() == 201
+    expect send_back(shop.mill, bridge).text_at("error") == "too_many_waiting"
   })
 }

@@ -8,10 +8,12 @@ import ./approvals
 import ./files
 import ./review { Choice, Decision, Refusal, Return }
 import ./state { database, File, Name, State }
+import ./taking
 import ./verdict
 
 pub fn add_routes(edit router: http.Router<Text>) {
   router.write("POST /files/:id/decision", decide)
+  router.with(files.large_work, group => group.write("POST /files/:id/speeds", take_speeds))
   router.with(access.lead_or_machine, shared => {
     shared.with(files.large_work, group => {
       group.write("POST /machines/:machine/programs/:program/returns", send_back)
@@ -59,15 +61,76 @@ fn send_back(
 
   returned = Return { machine, compared_with, verdict: judgment }
   database.write(request, caller, (state, tx) => {
-    if state.count_waiting(machine) >= max_waiting_per_machine {
-      fail error.conflict(
-        "Too many of this machine's files are waiting for the lead.",
-        code: "too_many_waiting",
-      )
-    }
-
+    check_room(state, machine)
     files.save(edit state, edit tx, program, body.bytes, returned)
   })
+}
+
+fn check_room(state: State, machine: Str) {
+  if state.count_waiting(machine) >= max_waiting_per_machine {
+    fail error.conflict(
+      "Too many of this machine's files are waiting for the lead.",
+      code: "too_many_waiting",
+    )
+  }
+}
+
+fn as_return(file: File) -> Return {
+  file.returned
+    else fail error.conflict("That file wasn't sent back by a machine.", code: "not_returned")
+}
+
+type Tools = List<u64> where not it.is_empty(), "must name at least one tool"
+
+data SpeedsWanted { tools: Tools? }
+SpeedsWanted is Json { null_is_none = false }
+
+fn take_speeds(lead: Staff<Text>, request: Request, id: Str, wanted: SpeedsWanted) -> Response {
+  // What's saved is undecided, and was made from this return and the file that it's compared with.
+  claim before files.save(_, _, _, bytes, saved) {
+    saved is some(it)
+      and it.decision is none
+      and it.verdict is :speed
+      and it.made_from == id
+      and any taking.speeds_taken(one, other, _, _) returned made {
+        bytes == made
+          and any State.bytes_of(_, read_id) returned found {
+            read_id == it.compared_with and found == one
+          }
+          and any State.bytes_of(_, read_id) returned found { read_id == id and found == other }
+      }
+  }
+
+  // None of what's used here can change before the write.
+  file = database.read(request, state => error.found(state.files.get(id)))
+  Return { machine, compared_with, .. } = as_return(file)
+  contents = files.compare_in_turn(() => {
+    (approved, returned) =
+      database.read(request, state => (state.bytes_of(compared_with), state.bytes_of(id)))
+    request.compute(() => {
+      taking.speeds_taken(approved, returned, wanted.tools, files.max_file_bytes) catch reason {
+        fail not_taken(reason)
+      }
+    })
+  })
+
+  details = Return { machine, compared_with, verdict: :speed, made_from: id }
+  database.write(request, lead, (state, tx) => {
+    check_room(state, machine)
+    files.save(edit state, edit tx, file.program, contents, details)
+  })
+}
+
+fn not_taken(reason: taking.Refusal) -> error.Error {
+  match reason {
+    :nothing_to_take => error.conflict("No cut's speed would change.", code: "nothing_to_take")
+    :cannot_take(line) => error.conflict(
+      "The speeds can't surely be taken, because line {line} of the approved file is in the way.",
+      code: "cannot_take",
+    )
+    :too_large =>
+      error.new(413, "A file may have at most {files.max_file_bytes} bytes.", code: "too_large")
+  }
 }
 
 data NewDecision is Json { choice: Choice, replaces: Text? }
@@ -113,8 +176,7 @@ fn apply_decision(edit state: State, id: Str, new: NewDecision, now: Moment) -> 
   }
 
   file = error.found(state.files.get(id))
-  returned = file.returned
-    else fail error.conflict("That file wasn't sent back by a machine.", code: "not_returned")
+  returned = as_return(file)
   approved_now = approvals.approved_file(state, returned.machine, file.program)
   if returned.refusal(new.choice, approved_now, new.replaces) is some(reason) {
     fail refused(reason)

@@ -6,9 +6,15 @@ pub type Choice = accept | release | reject
 pub data Decision { choice: Choice, decided_at: Moment }
 
 // What's known of a file that a machine sent back. `compared_with` is the file that was approved
-// for that machine when it arrived.
-pub data Return { machine: Text, compared_with: Text, verdict: Verdict, decision: Decision? = none }
-  where verdict is not :shape or decision?.choice != :accept
+// for that machine when it arrived. A file that the lead made from a return's speeds counts as a
+// return too, and has that one's id in `made_from`.
+pub data Return {
+  machine: Text,
+  compared_with: Text,
+  verdict: Verdict,
+  decision: Decision? = none,
+  made_from: Text? = none,
+} where verdict is not :shape or decision?.choice != :accept
 
 // An `:original` is a file that the lead uploaded.
 pub type Status = original | pending | quarantined | accepted | rejected

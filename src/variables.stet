@@ -21,7 +21,9 @@ pub fn inputs(lines: [Line], formulas: [(Int, Text)], flow: Flow) -> List<(Int, 
     for number in numbers_in(found[done].1) {
       // One with no number, such as #[#1], may be any.
       for variable in if number.is_empty() { setters.keys() } else { [number] } {
-        for at in setters.swap_remove(variable) else continue { found.push((at, lines[at].whole())) }
+        for at in setters.swap_remove(variable) else continue {
+          found.push((at, lines[at].whole()))
+        }
       }
     }
 

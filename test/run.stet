@@ -59,6 +59,18 @@ fn send_many_small_returns(api: web.Client) {
   _ = tasks.map_index(300, at => send_file(api, "/machines/mill/programs/dial/returns", "X{at}"))
 }
 
+// Every line has a speed to edit, and the last has a changed position too.
+fn take_speeds_of_the_largest_file(api: web.Client) {
+  cuts = "G1X1Y1Z1F1?S?\nG1X2Y2Z2F2?S?\n".repeat(most_lines / 2 - 1) + "X3F3?\nX4.000F4?"
+  marked = cuts.pad_end(largest_file)
+  faster = marked.replace("?", "9")
+  approve(api, "wheel", marked.replace("?", "5"))
+  returned =
+    send_file(api, "/machines/mill/programs/wheel/returns", faster.replace("X4.000", "X4.001"))
+  made = api.post("/files/{returned}/speeds", :json(`{}`)).json().at("id").text()
+  if api.get("/files/{made}/content").body != faster.bytes { panic("the wrong file was made") }
+}
+
 fn main() {
   url = settings.url("URL") else panic("URL isn't set")
   var api = web.Client { site: web.site(url), timeout: 60s }, server = start("4G")
@@ -75,6 +87,8 @@ fn main() {
   if report.at("changes").item(0).at("returned").at("line").int() != most_lines {
     panic("the micron is on the wrong line")
   }
+
+  take_speeds_of_the_largest_file(api)
 
   // The file and the decision are really on the disk.
   _ = api.post("/files/{returned}/decision", :json(`{"choice":"release"}`))

@@ -100,15 +100,11 @@ fn Flow.call(edit self, here: Int, target: Str, may_repeat: Bool) {
 
 // G70 comes back from the line that its Q names. G71 to G73 may go on after that one.
 fn Flow.add_profile_run(edit self, here: Int, line: Line) -> Int {
-  next = @add_after(here)
+  (next, comes_back) = (@add_after(here), line.words.has("G70"))
   for word in line.words {
     if word.strip_prefix("P") is some(first) { @leave(here, label_name(first)) }
     last = word.strip_prefix("Q") else continue
-    if line.words.has("G70") {
-      @arrive("after N{last}", next)
-    } else {
-      @leave(here, "past N{last}")
-    }
+    if comes_back { @arrive("after N{last}", next) } else { @leave(here, "past N{last}") }
   }
 
   next

@@ -40,35 +40,28 @@ fn Mentions.add_line(edit self, at: Int, written: [u8], line: Line, at_best: Cer
     @add(speed, Mention { line: at, value, certainty })
   }
 
-  @add_modes(at, line, at_best)
+  sure_size = line.sure_size()
+  @add_modes(at, line, sure_size, at_best)
   if has_arguments(line) { return }
   if value_of('T', written, line) is some(value) {
-    @add(:tool, Mention {
-      line: at,
-      value,
-      certainty: certainty_at(line.find_word('T'), line, at_best),
-    })
+    is_sure = line.find_word('T') is some(position) and position < sure_size
+    @add(:tool, Mention { line: at, value, certainty: if is_sure { at_best } else { :doubtful } })
   }
 
-  if line.words.find("M6") is some(word) {
-    certainty = certainty_at(word, line, at_best)
+  if line.words.find("M6") is some(position) {
+    certainty = if position < sure_size { at_best } else { :doubtful }
     if certainty is not :sure { @unsure_lines.add(at) }
     @tool_changes.push(Mention { line: at, value: Value.of("M6"), certainty })
   }
 }
 
-fn Mentions.add_modes(edit self, at: Int, line: Line, at_best: Certainty) {
+fn Mentions.add_modes(edit self, at: Int, line: Line, sure_size: Int, at_best: Certainty) {
   var names_cycle = false
   for position, piece in line.words {
     if piece[0].upper_ascii() != 'G' or line.is_in_name(position) { continue }
     word = piece.upper_ascii()
     slots = blocks.modes_set_by(word)
-    certainty = if line.is_word(position) {
-      certainty_at(position, line, at_best)
-    } else {
-      :doubtful
-    }
-
+    certainty = if position < sure_size and line.is_word(position) { at_best } else { :doubtful }
     for slot in slots {
       @add(slot, Mention { line: at, value: Value.of(word), certainty })
     }
@@ -92,11 +85,6 @@ fn Mentions.add(edit self, slot: Slot, take mention: Mention) {
   }
 
   earlier.push(mention)
-}
-
-// `word` is none if the letter is joined to a name.
-fn certainty_at(word: Size?, line: Line, at_best: Certainty) -> Certainty {
-  if word is some(at) and not line.is_optional_at(at) { at_best } else { :doubtful }
 }
 
 fn value_of(letter: u8, written: [u8], line: Line) -> Value? {

@@ -104,7 +104,7 @@ fn begins_thread(line: Line) -> Bool {
 // A variable will do, as in S#1, but for the one that holds the speed itself.
 pub fn always_sets(line: Line, speed: Slot) -> Bool {
   at = line.find_word(letter_of(speed)) else return false
-  not (line.is_optional_at(at) or may_mean_otherwise(line, speed) or reads(line, speed))
+  at < line.sure_size() and not (may_mean_otherwise(line, speed) or reads(line, speed))
 }
 
 // Whether a line has the variable that holds this speed.

@@ -2,11 +2,12 @@
 // then reads the new file afresh, and refuses it unless it has that shape and those speeds.
 import ./blocks { Slot, speeds }
 import ./cuts { Survey }
+import ./mentions { Mentions }
 import ./moves { Program, Step }
 import ./partners { Need, Partners }
 import ./pitches
 import ./rewriting { Edit }
-import ./tracks { Comparison, Mention, Value, Word }
+import ./tracks { Comparison, Mention, Track, Value, Word }
 import ./verdict
 
 pub type Refusal =
@@ -27,17 +28,14 @@ pub fn speeds_taken(
   (returned, paired) = read_beside(program, approved, returned_file)
   pairing = Partners.of(approved, returned, paired, tools)
   edits = speeds.flat_map(speed => planned(approved, returned, pairing.cut_needs(speed), speed))
-  if edits.is_empty() {
-    check_speeds(approved, approved, returned, pairing)
-    fail Refusal.nothing_to_take
-  }
-
   file = rewriting.applied(approved_file, edits, max_bytes) else fail Refusal.too_large
-  (made_program, made) = read(file)
-  check_speeds(made, approved, returned, pairing)
-  if verdict.of_steps(program.steps, made_program.steps) is not :speed {
-    line = first_reshaped(program.steps, made_program.steps) else (edits[0].line + 1)
-    fail Refusal.cannot_take(line)
+  lines = moves.lines_of(file)
+  check_speeds(Mentions.of(file, lines), approved, returned, pairing)
+  first_edit = edits.first() else fail Refusal.nothing_to_take
+
+  made = moves.of_lines(lines)
+  if verdict.of_steps(program.steps, made.steps) is not :speed {
+    fail Refusal.cannot_take(first_reshaped(program.steps, made.steps) else (first_edit.line + 1))
   }
 
   file
@@ -116,11 +114,13 @@ fn edited_words(approved: Survey, returned: Survey, needs: [Need], speed: Slot) 
   found
 }
 
-fn check_speeds(made: Survey, approved: Survey, returned: Survey, pairing: Partners) {
+// The new file has the approved one's flow and variables, since only plain F and S words differ.
+fn check_speeds(named: Mentions, approved: Survey, returned: Survey, pairing: Partners) {
   var unmet = List<Int>()
   for speed in speeds {
-    own = Comparison.of(made.speed(speed), approved.speed(speed), made.inputs == approved.inputs)
-    theirs = Comparison.of(made.speed(speed), returned.speed(speed), made.inputs == returned.inputs)
+    made = Track.of(approved.flow, named.get(speed), is_speed: true)
+    own = Comparison.of(made, approved.speed(speed), has_same_variables: true)
+    theirs = Comparison.of(made, returned.speed(speed), approved.inputs == returned.inputs)
     for Need { line, whose } in pairing.cut_needs(speed) + pairing.other_needs(speed) {
       is_met = match whose {
         :own => own.agrees_at(line, line)

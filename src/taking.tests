@@ -138,3 +138,8 @@ test "a file that wouldn't be judged a speed change is refused" {
 test "a long number can't make too large a file" {
   expect taken("X1 F1", "X1 F2.{"0".repeat(1_000)}") == "too large"
 }
+
+test "a line of very many words takes no longer than as many lines" {
+  line = "{each("G1", "Q1").repeat(100_000)}G71P1"
+  expect speeds_taken("X1F1\n{line}", "X1F2\n{line}", none, 1 << 20).starts_with("X1F2")
+}

@@ -54,11 +54,13 @@ pub fn Line.is_word(self, at: Int) -> Bool {
   @words[at].size > 1 or (@words.get(at + 1) is some(next) and next[0] is '#' | '[' | '(' | '=')
 }
 
-// Whether the word at this position may not run, though its line is reached.
-pub fn Line.is_optional_at(self, at: Size) -> Bool {
+// How many of a line's pieces surely run once it's reached.
+pub fn Line.sure_size(self) -> Size {
+  if @is_skippable() or @has_name("IF") { return 0 }
+
   // Some controls can skip the rest of a line, as in "X1 /F80".
-  follows_slash = @words[..at].find("/") is some(slash) and @words[slash + 1][0].is_letter()
-  follows_slash or @is_skippable() or @has_name("IF")
+  slash = @words.find("/") else return @words.size
+  if @words.get(slash + 1) is some(next) and next[0].is_letter() { slash } else { @words.size }
 }
 
 // Splits a file at each LF, CR LF or lone CR, since controls differ in which they write.

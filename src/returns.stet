@@ -91,13 +91,18 @@ SpeedsWanted is Json { null_is_none = false }
 
 fn take_speeds(lead: Staff<Text>, request: Request, id: Str, wanted: SpeedsWanted) -> Response {
   // What's saved is undecided, and was made from this return and the file that it's compared with.
-  claim before files.save(_, _, _, bytes, saved) {
+  claim before files.save(_, _, program, bytes, saved) {
     saved is some(it)
       and it.decision is none
       and it.verdict is :speed
       and it.made_from == id
-      and any taking.speeds_taken(one, other, _, _) returned made {
+      and any as_return(source) returned sent {
+        (program, it.machine, it.compared_with)
+          == (source.program, sent.machine, sent.compared_with)
+      }
+      and any taking.speeds_taken(one, other, tools, _) returned made {
         bytes == made
+          and tools == wanted.tools
           and any State.bytes_of(_, read_id) returned found {
             read_id == it.compared_with and found == one
           }

@@ -11,7 +11,8 @@ workshop lead reads the changes, and decides which file each machine downloads n
 
 That adds the lead's account the first time. It listens on `HOST` and `PORT` (127.0.0.1:8080), and
 keeps its data in `DATA` (./data). Comparing two of the largest files (4 MiB, 250,000 lines) usually
-takes about a second and 300 MB. Give it 4 GB to cover the worst ones, two at a time.
+takes about a second and 300 MB. Give it 4 GB to cover the worst ones, two at a time. Taking a
+return's speeds takes about three times as long as listing its changes.
 
 In another shell, the lead adds a machine and approves a program for it:
 
@@ -23,9 +24,9 @@ In another shell, the lead adds a machine and approves a program for it:
     FILE=$(printf 'T1 S9000\nG1 X1.25 F80\n' | curl -s -H "$LEAD" $U/programs/bridge.nc/files --data-binary @- | field id)
     curl -H "$LEAD" -X PUT $U/machines/mill/programs/bridge.nc --json "{\"file\":\"$FILE\"}"
 
-The machine downloads it, and sends it back one micron wider:
+The machine downloads it, and sends it back one micron wider and a little faster:
 
-    BACK=$(curl -s -H "$MILL" $U/machines/mill/programs/bridge.nc | sed s/X1.25/X1.251/ |
+    BACK=$(curl -s -H "$MILL" $U/machines/mill/programs/bridge.nc | sed 's/X1.25 F80/X1.251 F90/' |
       curl -s -H "$MILL" $U/machines/mill/programs/bridge.nc/returns --data-binary @- | field id)
 
 The lead reads the changes, and releases the file, which the machine then downloads:
@@ -34,6 +35,11 @@ The lead reads the changes, and releases the file, which the machine then downlo
     curl -H "$LEAD" $U/files/$BACK/changes
     curl -H "$LEAD" $U/files/$BACK/decision --json '{"choice":"release"}'
     curl -H "$MILL" $U/machines/mill/programs/bridge.nc
+
+To have a return's feeds and spindle speeds without its shape changes, the lead makes a new file from
+it, and then accepts that one:
+
+    curl -H "$LEAD" $U/files/$BACK/speeds --json '{"tools":[1]}'
 
 To remove a lead who has left, name them in `REMOVE_LEAD`. Any new `LEAD_NAME` is added first:
 
@@ -57,6 +63,7 @@ the server logs a warning and starts. If no lead would be left, it removes nobod
 | `GET /files/:id`, `GET /files/:id/content` | Shows a file's details, or its bytes. |
 | `GET /files/:id/changes` | Lists its changes, worst first. `against` names another file to compare with. |
 | `POST /files/:id/decision` | `choice` is `accept`, `reject`, or `release` to accept a quarantined file. If another file has been approved since this one arrived, `replaces` has to name it. |
+| `POST /files/:id/speeds` | Makes a new `pending` return: the file that this one was compared with, at this one's speeds. Its `made_from` is this one's id. The body is `{}`, or lists the `tools` whose speeds are wanted. |
 
 | For that machine's key, or the lead | |
 |-|-|
@@ -68,6 +75,28 @@ A return's `verdict` is `identical`, `cosmetic`, `speed` or `shape`. A file's `s
 `pending`, `quarantined`, `accepted` or `rejected`. Lists of files, programs and changes take `limit`,
 and `from` with the last page's `next`. A write may have an `idempotency-key` header, which makes it
 safe to retry. `GET /healthz` needs no sign-in. NOTES.md says how programs are read.
+
+## When speeds aren't taken
+
+NOTES.md says which speeds are taken, and how they're written. A refusal stores nothing. An original
+gets 409 `not_returned`, and a return that would change no cut's speed gets 409 `nothing_to_take`.
+It's 409 `cannot_take`, with an approved line that's in the way, if:
+
+- A cut needs another speed, but its line is compared whole, as `X#1` and `/X1` are, or the letter may
+  not be a speed there.
+- A cut needs a speed that can't be written as a number, and wouldn't surely have it anyway. That's:
+  - No speed at all, as when the return drops the only S, or adds one above a cut that has to keep none.
+  - A variable, as in `F#1`. It's the same in both files only if they set and use alike all the variables
+    behind their speeds and tools.
+  - One that depends on which lines ran, or that another file, G4's F, G50's S or a macro's argument may
+    have replaced. It's the same in both files only if all that may lead to it is, and they have the same
+    calls, jumps and loops, and the same places where a speed, tool or mode may or may not be set.
+  - One of over 256 characters.
+- A cut's speed may differ from its partner's, and it isn't sure that its tool is wanted, or that the two
+  have the same tool and modes. So it goes for a subprogram that two tools share, if only one is named.
+- Another file would be called at a speed that it's called at in neither file.
+- A macro reads F or S, by #4109 or #4119, where that would change.
+- The new file wouldn't be judged `speed`, as if one F of `F80 F80` were edited.
 
 ## Limits
 
@@ -93,8 +122,10 @@ safe to retry. `GET /healthz` needs no sign-in. NOTES.md says how programs are r
     end G63.
   - One that's replaced by a variable, as in `F#1`, if that's empty or holds the earlier speed.
   - One before a thread whose code is a variable, as in `G#1`.
+- Those limits apply to taking speeds too. That also doesn't see a move with no position word, such as
+  `CYCLE81(…)`, or that a lathe's G98 and G99 change what F means.
 - On a slow or busy machine, a contrived pair of the largest files can use up a comparison's 10 s of
-  processor time, and get a 500.
+  processor time, and get a 500. Taking speeds has 60 s and 2 GB.
 
 ## What's proved
 
@@ -104,6 +135,8 @@ The proofs take the server library's word for storing rows, and for who has sign
 - No route changes or removes a stored file, its verdict or a decision on it.
 - An upload is saved with the bytes that were sent. A return is also saved with the verdict on those
   bytes and on the file that was approved for its machine.
+- A file made from a return's speeds is saved undecided, and with the bytes that were made from that
+  return and from the file in its `compared_with`.
 - Only the lead adds a machine or an original, decides on a return, or changes what's approved.
 - A file is approved only for its own program, and only if it's an original or the lead accepted it.
   One that was judged a shape change has to have been released.
@@ -150,6 +183,9 @@ These start from a file's lines once they're sorted out, and its jumps once they
 ## What's checked as it runs
 
 - That the diff library keeps two files' steps and lines in order. If not, listing the changes fails.
+- That a file made from a return's speeds is judged `speed` against its approved file, and so has its
+  shape and pitches. It's proved that none is saved without passing that check.
+- That each of its cuts has the speeds that were chosen for it, once the new file is read back.
 
 ## What's only tested
 
@@ -164,6 +200,9 @@ These start from a file's lines once they're sorted out, and its jumps once they
   lines are run on a model of a control, and each edit that changes its cuts has to be `shape`. The
   model is our own reading of the ISO codes, and hasn't been compared with a real control.
 - The rest of the list of changes, with its lines and words.
+- Which speeds are taken and how they're written: finding the cuts, their partners, tools and speeds, and
+  leaving the other bytes alone. Files made from generated programs are run on the model control, where
+  each has to have the approved cuts and pitches, and each cut its own or its partner's speeds.
 - That the routes accept good requests and send what they've looked up, even with crashes, disk faults
   and races.
 - Removing a lead, after which every route refuses them, and machines keep their keys.

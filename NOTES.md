@@ -1,12 +1,12 @@
 # Notes
 
 ## Open questions
-- **Should a cut keep its own speed if its partner has none,** as when a return drops the only S? That
-  isn't among the reasons to keep one, and no word may be removed, so we answer `cannot_take`.
-- **Does a thread that only the return has hold speeds back?** We say that a cut keeps its own if its
-  partner cuts a thread, since that F is a pitch. The cuts before it take their partners' speeds.
-- **Should G98 and G99 count as feed modes when speeds are taken?** We count only G93 to G95, as asked.
-  But on many lathes G99 makes F a feed per turn, and such an F would be taken into a G98 file.
+- **May `edited_from` name a file of the right program that was never approved for that machine?** We
+  answer `bad_edited_from`. The machine can't have downloaded it, a verdict would tell it about another
+  machine's file (rule 7), and a quarantined file could come back as `identical` to itself (rule 5).
+- **What about a file that was replaced before the service had `edited_from`?** No record of replaced
+  approvals was kept then. We allow one if a return of that machine was compared with it, or it's that
+  machine's own accepted return. For any other, the lead can approve it again, and then the newer one.
 
 ## Rules that must always hold
 1. A file comes back byte for byte as it was uploaded, and is never changed or deleted.
@@ -27,6 +27,9 @@
 13. A file made by taking a return's speeds cuts exactly the shape of its approved file, threads included.
 14. None of its cuts runs at an F or S that the cut has in neither file.
 15. No machine downloads it until the lead accepts it.
+16. A return's verdict, and any file made from its speeds, rest on the file in its `compared_with`.
+17. A return without `edited_from` is compared with the file that's approved when it arrives.
+18. A return is compared only with a file that is or was approved for its machine and program.
 
 ## Reading a program
 - A comment is in parentheses or after a semicolon. It ends at its first `)`, so editing the FLAT of
@@ -98,12 +101,16 @@
 - Speeds are compared at each move, at each unrecognized word and at the end of the file.
 
 ## Taking a return's speeds
+- The approved file here is the one in the return's `compared_with`, even if another is approved now.
 - A cut is any move but a G0 outside a cycle. `X#1`, `/X1`, `U1` and `G28 Z0` are moves. The positions of
   G10, G65 and G66 aren't, nor those of G4, G50 and G52 on a line without G0 to G3.
 - A cut's partner is the return's cut that the list of changes lines it up with. It runs at its partner's
   F and S. It keeps its own if it has no partner, if `tools` is given and lacks its tool, or if the two
   differ in their tool or in the last named units, feed mode or spindle mode. Naming none differs from
   naming one.
+- G98 and G99 are a mode of their own, beside G93 to G95. In every file, a cut keeps its own speeds if
+  the last named of the two differs from its partner's.
+- A cut keeps its own speeds if its partner alone cuts a thread. The cuts before it take their partners'.
 - A cut's tool is the last T named, so T0101 is 101. In a file that has M6, a T counts only once an M6
   runs, on its line or later. A cut before any tool has none.
 - "Last" and "first" follow the file's calls, jumps and loops, so a subprogram has its caller's tool and
@@ -125,7 +132,8 @@
   approve an earlier file again.
 - Two comparisons run at a time. One that has waited 30 s for its turn gets 429, and nothing is stored.
 - A return is refused if the machine has no approved file of that program, or has 1,000 returns
-  waiting.
+  waiting. The first is 404 `not_approved`, whatever `edited_from` says.
+- An empty `edited_from` gets `bad_edited_from`, so that a script that lost the id is noticed.
 - A stored verdict stays as it is. A list of changes, and the verdict in that reply, follow today's
   rules, so for an older return they may differ from it.
 - A changed value is listed once for as long as it lasts, but a pitch at each move. An added or dropped

@@ -123,7 +123,9 @@ It's 409 `cannot_take`, with an approved line that's in the way, if:
   - One that's replaced by a variable, as in `F#1`, if that's empty or holds the earlier speed.
   - One before a thread whose code is a variable, as in `G#1`.
 - Those limits apply to taking speeds too. That also doesn't see a move with no position word, such as
-  `CYCLE81(…)`, or that a lathe's G98 and G99 change what F means.
+  `CYCLE81(…)`.
+- A cut keeps its own speeds if it differs from its partner in G98 or G99, since on a lathe they change
+  what F means. On a mill, where they only choose a retract height, such an edit holds speeds back too.
 - On a slow or busy machine, a contrived pair of the largest files can use up a comparison's 10 s of
   processor time, and get a 500. Taking speeds has 60 s and 2 GB.
 

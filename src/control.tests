@@ -38,6 +38,7 @@ type Control {
   after_profile: Int? = none,    // the line that follows G70
   tool: Text = "",
   feed: Text = "",
+  feed_mode: Text = "",
   spindle: Text = "",
   cuts: List<Text> = [],
   speeds: List<Text> = [],   // at each cut
@@ -47,7 +48,7 @@ type Control {
 }
 
 // One run of one line.
-data Visit { line: Int, is_cut: Bool, tool: Text, speeds: [Text; 2] }
+data Visit { line: Int, is_cut: Bool, tool: Text, feed_mode: Text, speeds: [Text; 2] }
 
 fn run(program: [Code], way: Int) -> Control {
   is_lathe = not program.any(line => line.any(word => word.starts_with("Y")))
@@ -65,6 +66,7 @@ fn run(program: [Code], way: Int) -> Control {
       line: control.next - 1,
       is_cut: control.cuts[earlier_cuts..].any(cut => not cut.starts_with("G0")),
       tool: if has_m6 { control.loaded } else { control.tool },
+      feed_mode: control.feed_mode,
       speeds: [control.feed, control.spindle],
     })
 
@@ -107,6 +109,7 @@ fn Control.set_mode(edit self, word: Str) {
     "G10 L2 P1 X3" => @work_offset = 3_000
     "G43" | "G49" => @tool_length = if word == "G43" { 300 } else { 0 }
     "G90" | "G91" => @is_incremental = word == "G91"
+    "G98" | "G99" => @feed_mode = word
     "G66 P3" | "G67" => @calls_after_moves = word != "G67"
     "T1" | "T2" => @tool = word
     "F1" | "F2" | "F#1" => @feed = word
@@ -694,7 +697,8 @@ test "making a line into a call or a jump is a shape change, in any program that
 
 const speed_words: [Str] = ["F1", "F2", "S1", "S2"]
 
-// Edits, adds and drops speeds, and moves or drops a few cuts. Each line keeps its place.
+// Edits, adds and drops speeds, swaps some feed modes, and moves or drops a few cuts. Each line
+// keeps its place.
 fn retuned(edit rng: Rng, program: [Code]) -> List<Code> {
   var lines = copy program
   for edit line in lines {
@@ -703,6 +707,10 @@ fn retuned(edit rng: Rng, program: [Code]) -> List<Code> {
       speed = speed_words[rng.below(speed_words.size)]
       line.retain(word => word[0] != speed[0])
       if rng.chance(0.9) { line.push(speed) }
+    }
+
+    if line.find_where(word => word is "G98" | "G99") is some(at) and rng.chance(0.3) {
+      line[at] = if line[at] == "G98" { "G99" } else { "G98" }
     }
 
     if rng.chance(0.1) and line.find("X1") is some(at) {
@@ -759,8 +767,10 @@ fn expect_speeds_taken(approved: [Code], returned: [Code], tools: List<u64>?) {
       var allowed: List<Visit> = [visit]
       if partner is not none and (tools is none or visit.tool == "T1") {
         if partner != visit.line or not runs_alike { continue }
-        if theirs.visits[at].is_cut and not one.contains("G84") { allowed.clear() }
-        allowed.push(theirs.visits[at])
+        if theirs.visits[at].feed_mode == visit.feed_mode {
+          if theirs.visits[at].is_cut and not one.contains("G84") { allowed.clear() }
+          allowed.push(theirs.visits[at])
+        }
       }
 
       is_right =
@@ -793,6 +803,17 @@ test "a file made from a return's speeds has each cut's speed right, however the
     returned = retuned(edit rng, approved)
     expect_speeds_taken(approved, returned, none)
     expect_speeds_taken(approved, returned, [1])
+  }
+}
+
+test "no speed is taken between G98 and G99, however the lines run" (seed: u32) {
+  var rng = random.new(seed)
+  for _ in 0..30 {
+    few = rng.sample(modes_and_jumps, 1) + rng.sample(detours, 1)
+    var approved = draw_programs(edit rng, few + ["G98", "G99_Z1_F2", "/_G98", "G98_Z#1"])
+    approved.insert(1, code_of("G99_F1_S1"))
+    approved.insert(rng.between(2, approved.size), code_of("N5_Z2"))
+    expect_speeds_taken(approved, retuned(edit rng, approved), none)
   }
 }
 

@@ -10,8 +10,9 @@ import ./tracks { Mention, Track, Value }
 import ./variables
 import ./words { Line }
 
-// The modes that say what the numbers of F and S mean.
-const scale_modes: [Slot] = [:units, :feed_mode, :spindle_mode]
+// The modes that say what the numbers of F and S mean. A mill's retract modes, G98 and G99, make F
+// a feed per minute or per turn on a lathe.
+const scale_modes: [Slot] = [:units, :feed_mode, :spindle_mode, :retract_mode]
 
 // Lines are counted from 0.
 pub data Survey {

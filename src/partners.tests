@@ -14,7 +14,7 @@ test "a partner may have moved, but has to be a cut" {
 }
 
 test "a cut keeps its own if its partner has another tool or scale, or cuts a thread" {
-  other = each("T2", "G20", "G93", "G95", "G96", "G32", "G84")
+  other = each("T2", "G20", "G93", "G95", "G96", "G98", "G99", "G32", "G84")
   expect whose_feeds("T1 G21 G94 G97|X1", "T1 G21 G94 G97|{other} X1") == [:own]
   expect whose_feeds("X1", "{other} X1") == [:own]
 }
@@ -27,5 +27,5 @@ test "only the tools that are named are wanted" {
 }
 
 test "if a partner's tool or scale isn't known to be the same, the speeds have to be" {
-  expect whose_feeds("T1 G21|X1", "T1 G21|/{each("T2", "G20")}|X1") == [:both(2)]
+  expect whose_feeds("T1 G21|X1", "T1 G21|/{each("T2", "G20", "G99")}|X1") == [:both(2)]
 }

@@ -46,6 +46,23 @@ test "a cut keeps its speeds if its partner has another tool or feed mode, or it
     == "T0101|X1 F70|T0202|X2 F80."
 }
 
+test "a feed per minute isn't taken for a feed per turn, by G98 and G99" {
+  approved = "G99|T0101|S4000 M3|G1 X1 F0.01|T0202|G1 X2 F0.02"
+  expect taken(approved, "G98|T0101|S4000 M3|G1 X1 F40|G99|T0202|G1 X2 F0.03")
+    == approved.replace("F0.02", "F0.03")
+  expect taken("G98|G1 X1 F1|G99|X2", "G98|G1 X1 F40|X2") == "G98|G1 X1 F40|G99|X2 F1"
+  expect taken("G99|M98 P2|M30|O2|X1 F1|M99", "G98|M98 P2|M30|O2|X1 F40|M99") == "nothing"
+  expect taken("G99|X1 F1", "G99|/G98|X1 F40") == "line 2"
+}
+
+test "the last named of G98 and G99 counts, beside G93 to G95, and on a mill too" {
+  expect taken("G94 G98|G1 X1 F80", "G95 G98|G1 X1 F0.01") == "nothing"
+  expect taken("G98 G94|G1 X1 F80", "G99 G94|G1 X1 F0.01") == "nothing"
+  expect taken("G99|G1 X1 F1", "G98 G99|G1 X1 F2") == "G99|G1 X1 F2"
+  expect taken("G99|G1 X1 F1", "G1 X1 F2") == "nothing"
+  expect taken("G98 G81 Y1 Z-1 R1 F40 S1", "G99 G81 Y1 Z-1 R1 F50 S2") == "nothing"
+}
+
 test "a word suits the first cut that it governs" {
   expect taken("F1|F2|G0 X1|G1 X2|F3|G0 X3", "F4|F5|G0 X1|G1 X2 F6|F7|G0 X3")
     == "F1|F6|G0 X1|G1 X2|F3|G0 X3"

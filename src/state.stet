@@ -44,6 +44,9 @@ pub FileIndexes is store.Indexes<Text, File> {
 // The id of the file that a machine downloads, and that its returns are compared with.
 pub data Approval { file: Text, approved_at: Moment }
 
+// A file that a machine no longer downloads, but may still have in its control.
+pub data PastApproval { replaced_at: Moment }
+
 pub type State {
   pub machines: store.Table<Text, Machine> = store.Table(),
   pub files: store.Table<Text, File, store.InMemory, FileIndexes> = store.Table(),
@@ -51,6 +54,9 @@ pub type State {
 
   // By machine and program. Only `approve` changes it, and src/main.stet limits who calls that.
   pub readonly approvals: store.Table<(Text, Text), Approval> = store.Table(),
+
+  // By machine, program and file.
+  pub readonly past_approvals: store.Table<(Text, Text, Text), PastApproval> = store.Table(),
 }
 
 pub State is store.Tables
@@ -61,7 +67,16 @@ pub fn State.bytes_of(self, id: Str) -> List<u8> {
 }
 
 pub fn State.approve(edit self, machine: Str, program: Str, file: Str, now: Moment) {
+  if @approvals.get((machine, program)) is some(replaced) {
+    @past_approvals.put((machine, program, replaced.file), PastApproval { replaced_at: now })
+  }
+
   @approvals.put((machine, program), Approval { file, approved_at: now })
+}
+
+// Whether the machine can download this file as that program, or once could.
+pub fn State.was_ever_approved(self, machine: Str, program: Str, file: Str) -> Bool {
+  @approvals.get((machine, program))?.file == file or @past_approvals.has((machine, program, file))
 }
 
 // Counts a machine's files that the lead hasn't decided on.
@@ -78,7 +93,7 @@ pub State is saved_state.Stored {
 
   fn rules(before: State, after: State, edit tx: Tx) {
     // A new table won't compile until it's listed here.
-    State { machines, files, contents, approvals } = after
+    State { machines, files, contents, approvals, past_approvals } = after
     is_lead = tx.role >= lead_role
 
     lead_adds_machines =
@@ -127,6 +142,27 @@ pub State is saved_state.Stored {
     kept_only_cleared_files =
       tx.keeps_rule("a machine downloads only a cleared file of its program", only_cleared_files)
     proved require kept_only_cleared_files
+
+    none_is_forgotten = approvals.all_changes(
+      before.approvals,
+      ((machine, program), old_row, _) => {
+        replaced = old_row else return true
+        past_approvals.has((machine, program, replaced.file))
+      },
+    )
+
+    kept_none_is_forgotten = tx.keeps_rule("a replaced approval is remembered", none_is_forgotten)
+    proved require kept_none_is_forgotten
+
+    past_is_true = past_approvals.all_changes(
+      before.past_approvals,
+      ((machine, program, file), _, new_row) => {
+        new_row is not none and before.approvals.get((machine, program))?.file == file
+      },
+    )
+
+    kept_past_is_true = tx.keeps_rule("no past approval is made up or removed", past_is_true)
+    proved require kept_past_is_true
   }
 }
 

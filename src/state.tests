@@ -15,7 +15,7 @@ fn sent_back(judged: Verdict, choice: Choice?) -> File {
 }
 
 // Returns whether the rules let someone with this role make the edit, in a workshop that has a file
-// with each status.
+// with each status, and a lathe that has had two of them.
 fn is_allowed(role: Int, make_edit: fn(edit State)) -> Bool {
   var before = State {}
   before.machines.put("mill", Machine { added_at: then })
@@ -26,6 +26,7 @@ fn is_allowed(role: Int, make_edit: fn(edit State)) -> Bool {
   before.files.put("accepted", sent_back(:speed, :accept))
   before.files.put("released", sent_back(:shape, :release))
   before.files.put("rejected", sent_back(:speed, :reject))
+  for file in ["original", "accepted"] { before.approve("lathe", "bridge", file, then) }
 
   var after = copy before, tx = saved_state.fake_tx("someone", then, role)
   make_edit(edit after)
@@ -86,4 +87,28 @@ test "only the lead approves, and only a cleared file of that program" {
   }
 
   expect not may_approve(lead_role, "bridge", each("pending", "quarantined", "rejected", "missing"))
+}
+
+test "a replaced approval is remembered" {
+  approval = Approval { file: "released", approved_at: then }
+  expect is_allowed(lead_role, state => state.approve("lathe", "bridge", "released", then))
+  expect not is_allowed(lead_role, state => state.approvals.put(("lathe", "bridge"), approval))
+}
+
+test "no past approval is made up or removed" {
+  past = PastApproval { replaced_at: then }
+  real = ("lathe", "bridge", "original")
+  made_up = each(("mill", "bridge", "accepted"), ("lathe", "bridge", "released"))
+  expect not is_allowed(lead_role, state => state.past_approvals.put(made_up, past))
+  expect not is_allowed(lead_role, state => state.past_approvals.remove(real))
+}
+
+test "a file was approved only for the machine and program that it was chosen for" {
+  var state = State {}
+  for file in ["a", "b", "c"] { state.approve("mill", "bridge", file, then) }
+
+  file = each("a", "b", "c", "d")
+  expect state.was_ever_approved("mill", "bridge", file) == (file != "d")
+  expect not state.was_ever_approved("lathe", "bridge", file)
+  expect not state.was_ever_approved("mill", "plate", file)
 }

@@ -28,14 +28,28 @@ pub fn approved_file(state: State, machine: Str, program: Str) -> Text {
 
 pub data ApprovedFile { id: Text, bytes: List<u8> }
 
-pub fn with_contents(state: State, machine: Str, program: Str) -> ApprovedFile {
-  claim succeeds == (state.approvals.row((machine, program)) is not none)
+// The file that a machine's return is compared with: the one that it names, or else the one that's
+// approved now.
+pub fn with_contents(state: State, machine: Str, program: Str, edited_from: Str?) -> ApprovedFile {
+  spec approved_now = state.approvals.row((machine, program))?.file
+  claim succeeds
+    == (approved_now is some(id) and state.was_ever_approved(machine, program, edited_from else id))
   claim if succeeds {
-    state.approvals.row((machine, program))?.file == result.id
+    (edited_from else approved_now) == result.id
       and state.contents.row(result.id)?.bytes == result.bytes
   }
 
-  id = approved_file(state, machine, program)
+  current = approved_file(state, machine, program)
+  id = edited_from else current
+
+  // Every other id gets the same refusal, so that it tells nothing of other machines' files.
+  if not state.was_ever_approved(machine, program, id) {
+    fail error.conflict(
+      "`edited_from` has to name a file that is or was approved for this machine and program.",
+      code: "bad_edited_from",
+    )
+  }
+
   ApprovedFile { id, bytes: state.bytes_of(id) }
 }
 

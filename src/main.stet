@@ -42,7 +42,7 @@ claim before approvals.download_for(_, machine, _) inside http.run_route {
   access.check_acts_for(machine: machine) returned _
 }
 
-claim before approvals.with_contents(_, machine, _) inside http.run_route {
+claim before approvals.with_contents(_, machine, _, _) inside http.run_route {
   access.check_acts_for(machine: machine) returned _
 }
 

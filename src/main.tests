@@ -512,6 +512,152 @@ test "whatever fails, speeds are taken once, even as the return is rejected" wit
   })
 }
 
+const first_cut = "S9000 M3\nG1 X1 F80"
+const second_cut = "S7000 M3\nG1 X1 F80"
+
+// The mill downloads `first_cut`, and the lead then approves `second_cut`. Returns their ids.
+fn Workshop.revise(self) -> (Text, Text) {
+  (first, second) = (upload(@lead, "bridge", first_cut), upload(@lead, "bridge", second_cut))
+  expect approve(@lead, "mill", "bridge", first).status() == 200
+  expect @mill.get("/machines/mill/programs/bridge").header("x-file-id") == first
+  expect approve(@lead, "mill", "bridge", second).status() == 200
+  (first, second)
+}
+
+fn send_edit_of(client: TestClient, file: Str, text: Str) -> Reply {
+  client.call_with_bytes("POST", "/machines/mill/programs/bridge/returns?edited_from={file}", text)
+}
+
+fn decide_to_replace(lead: TestClient, file: Str, choice: Str, replaces: Str) -> Reply {
+  body = json.object().put("choice", choice).put("replaces", replaces).finish()
+  lead.post("/files/{file}/decision", body)
+}
+
+test "a return is compared with the file that it was edited from" with scenarios {
+  with_server(() => {
+    shop = open_workshop()
+    (first, second) = shop.revise()
+    faster = "S9000 M3\nG1 X1 F85"
+    reply = send_edit_of(shop.mill, first, faster)
+    expect reply.text_at("status") == "pending" and reply.text_at("verdict") == "speed"
+    expect reply.text_at("compared_with") == first
+
+    id = reply.text_at("id")
+    report = shop.lead.get("/files/{id}/changes")
+    expect report.int_at("changes.size") == 1
+    expect report.text_at("changes.0.approved.words") == "F80"
+    expect report.text_at("changes.0.returned.words") == "F85"
+
+    for other in [send_back(shop.mill, faster), send_edit_of(shop.mill, second, faster)] {
+      expect other.text_at("compared_with") == second
+      expect shop.lead.get("/files/{other.text_at("id")}/changes").json_at("counts")
+        == `{"shape":0,"speed":2,"cosmetic":0}`
+    }
+
+    expect decide(shop.lead, id, "accept").text_at("error") == "outdated"
+    expect decide_to_replace(shop.lead, id, "accept", first).text_at("error") == "outdated"
+    expect shop.download() == second_cut
+    expect decide_to_replace(shop.lead, id, "accept", second).status() == 200
+    expect shop.download() == faster
+  })
+}
+
+test "its speeds are taken into that file, and neither silently undoes the newer one"
+    with scenarios {
+  with_server(() => {
+    shop = open_workshop()
+    (first, second) = shop.revise()
+    reply = send_edit_of(shop.mill, first, "S9000 M3\nG1 X1.001 F85")
+    expect reply.text_at("status") == "quarantined"
+
+    wider = reply.text_at("id")
+    made = take_speeds(shop.lead, wider)
+    expect made.text_at("compared_with") == first
+    expect shop.lead.get("/files/{made.text_at("id")}/content").body == "S9000 M3\nG1 X1 F85"
+
+    expect decide(shop.lead, made.text_at("id"), "accept").text_at("error") == "outdated"
+    expect decide(shop.lead, wider, "release").text_at("error") == "outdated"
+    expect decide_to_replace(shop.lead, wider, "release", second).status() == 200
+  })
+}
+
+test "any file that the machine has had can be named, even after a power failure" with scenarios {
+  with_server(() => {
+    shop = open_workshop()
+    (first, second) = shop.revise()
+    faster = "S7000 M3\nG1 X1 F90"
+    accepted = send_back(shop.mill, faster).text_at("id")
+    expect decide(shop.lead, accepted, "accept").status() == 200
+    expect shop.download() == faster
+    expect approve(shop.lead, "mill", "bridge", second).status() == 200
+
+    power_loss()
+    start([])
+    expect send_edit_of(shop.mill, accepted, faster).text_at("verdict") == "identical"
+    expect send_edit_of(shop.mill, first, first_cut).text_at("verdict") == "identical"
+  })
+}
+
+test "every file that the machine never had gets the same refusal, which stores nothing"
+    with scenarios {
+  with_server(() => {
+    shop = open_workshop()
+    lathe = add_machine(shop.lead, "lathe")
+    (plate, lathes) = (upload(shop.lead, "plate", bridge), upload(shop.lead, "bridge", bridge))
+    expect approve(shop.lead, "mill", "plate", plate).status() == 200
+    expect approve(shop.lead, "lathe", "bridge", lathes).status() == 200
+    lathes_edit = lathe.post("/machines/lathe/programs/bridge/returns", bridge, :text).text_at("id")
+    expect decide(shop.lead, lathes_edit, "accept").status() == 200
+
+    unused = upload(shop.lead, "bridge", bridge)
+    own = [bridge, faster_bridge, wider_bridge].map(it => send_back(shop.mill, it).text_at("id"))
+    expect decide(shop.lead, own[0], "reject").status() == 200
+
+    files = shop.lead.get("/files").body
+    refusal = send_edit_of(shop.mill, "nope", bridge)
+    expect refusal.status() == 409 and refusal.text_at("error") == "bad_edited_from"
+    for id in own + [plate, lathes, lathes_edit, unused, "", "%00", "a".repeat(20_000)] {
+      for sender in [shop.mill, shop.lead] {
+        reply = send_edit_of(sender, id, wider_bridge)
+        expect reply.status() == 409 and reply.body == refusal.body
+      }
+    }
+
+    expect send_edit_of(lathe, shop.original, bridge).status() == 404
+    unapproved = "/machines/lathe/programs/plate/returns?edited_from={plate}"
+    expect lathe.post(unapproved, bridge, :text).text_at("error") == "not_approved"
+    expect shop.lead.get("/files").body == files
+
+    // Another machine's edit can be named once the lead has given it to this one.
+    for id in [lathes_edit, unused] {
+      expect approve(shop.lead, "mill", "bridge", id).status() == 200
+    }
+
+    expect send_edit_of(shop.mill, lathes_edit, bridge).text_at("compared_with") == lathes_edit
+  })
+}
+
+test "whatever fails, an edit keeps the file that it names, even as that's replaced"
+    with scenarios {
+  with_server(() => {
+    shop = open_workshop()
+    revised = upload(shop.lead, "bridge", wider_bridge)
+    sender = shop.mill.with_header("idempotency-key", "a")
+    replies = simulate(() => tasks.map_index(2, at => {
+      if at == 0 {
+        send_edit_of(sender, shop.original, faster_bridge)
+      } else {
+        approve(shop.lead, "mill", "bridge", revised)
+      }
+    }))
+
+    expect replies[0].end is not :status(409)
+    retry = send_edit_of(sender, shop.original, faster_bridge)
+    expect retry.text_at("compared_with") == shop.original and retry.text_at("verdict") == "speed"
+    expect shop.lead.get("/files?machine=mill").int_at("files.size") == 1
+  })
+}
+
 fn expect_shut_out(lead: TestClient) {
   expect lead.get("/files").status() == 401
   expect try_login("tourbillon+cage").status() == 401

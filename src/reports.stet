@@ -15,7 +15,7 @@ pub fn add_routes(edit router: http.Router<Text>) {
   router.with(files.large_work, group => group.read("GET /files/:id/changes", show))
 }
 
-// `against` is another file to compare with, in place of the one that was approved at the time.
+// `against` is another file to compare with, in place of the one in its `compared_with`.
 data Wanted is http.Query { against: Text?, from: Size = 0, limit: PageSize = 100 }
 
 data SideView { line: Int, text: Text, words: Text }

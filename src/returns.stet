@@ -28,20 +28,26 @@ pub fn add_routes(edit router: http.Router<Text>) {
 // Stops a machine that has gone wrong from filling the disk.
 const max_waiting_per_machine = 1_000
 
+// An empty id is refused like any other, and isn't taken to be missing.
+data Origin { edited_from: Text? }
+Origin is http.Query { null_is_none = false }
+
 fn send_back(
   caller: SignedIn<Text>,
   request: Request,
   machine: Name,
   program: Name,
+  origin: Origin,
   body: http.Body,
 ) -> Response {
   // What's saved is the body, under this machine and program, with the verdict on it and on the
-  // file that was read as approved for them.
+  // file that was read for them and for `edited_from`.
   claim before files.save(_, _, saved_program, bytes, saved) {
     saved_program == program
       and bytes == body.bytes
-      and any approvals.with_contents(_, read_machine, read_program) returned approved {
+      and any approvals.with_contents(_, read_machine, read_program, named) returned approved {
         (read_machine, read_program) == (machine, program)
+          and named == origin.edited_from
           and any verdict.of_files(one, other) returned judged {
             one == approved.bytes
               and other == bytes
@@ -59,7 +65,10 @@ fn send_back(
   // Comparing is too slow to do in the change, so the lead may approve another file meanwhile. The
   // return then stands as if it had arrived just before that.
   (compared_with, judgment) = files.compare_in_turn(() => {
-    approved = database.read(request, state => approvals.with_contents(state, machine, program))
+    approved = database.read(request, state => {
+      approvals.with_contents(state, machine, program, origin.edited_from)
+    })
+
     (approved.id, request.compute(() => verdict.of_files(approved.bytes, body.bytes)))
   })
 

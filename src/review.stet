@@ -5,9 +5,9 @@ import ./verdict { Verdict }
 pub type Choice = accept | release | reject
 pub data Decision { choice: Choice, decided_at: Moment }
 
-// What's known of a file that a machine sent back. `compared_with` is the file that was approved
-// for that machine when it arrived. A file that the lead made from a return's speeds counts as a
-// return too, and has that one's id in `made_from`.
+// What's known of a file that a machine sent back. `compared_with` is the file that it said it was
+// edited from, or else the one that was approved for that machine when it arrived. A file that the
+// lead made from a return's speeds counts as a return too, and has that one's id in `made_from`.
 pub data Return {
   machine: Text,
   compared_with: Text,
@@ -50,7 +50,7 @@ pub fn Return.refusal(self, choice: Choice, approved_now: Str, replaces: Str?) -
   if choice is :reject { return none }
   if @verdict is :shape and choice is not :release { return :quarantined }
 
-  // The verdict says nothing about a file that was approved after this one arrived.
+  // The verdict says nothing about any file but the one that this was compared with.
   if approved_now != (replaces else @compared_with) { return :outdated }
   none
 }

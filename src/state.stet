@@ -41,7 +41,7 @@ pub FileIndexes is store.Indexes<Text, File> {
   }
 }
 
-// The id of the file that a machine downloads, and that its returns are compared with.
+// The id of the file that a machine downloads, and that its returns are compared with by default.
 pub data Approval { file: Text, approved_at: Moment }
 
 // A file that a machine no longer downloads, but may still have in its control.

@@ -6,6 +6,7 @@ import ../machines
 import ../state { Contents, File, State }
 
 // An approval for another machine, or a new or changed file that this machine isn't approved for.
+// A file that it once was approved for is a secret too, unless it names that one in `edited_from`.
 pub type Secret =
   | approval(machine: Text, program: Text, file: Text, at: Moment)
   | file(id: Text, details: File, contents: Contents)
@@ -32,15 +33,20 @@ pub fn downloading_tells_nothing(edit state: State, asked: Asked, secret: Secret
 }
 
 // This covers the file that a return is compared with, and so its verdict.
-pub fn comparing_tells_nothing(edit state: State, asked: Asked, secret: Secret) -> ProofOnly<Bool>
-    fails nothing {
+pub fn comparing_tells_nothing(
+  edit state: State,
+  asked: Asked,
+  edited_from: Str?,
+  secret: Secret,
+) -> ProofOnly<Bool> fails nothing {
   claim result
 
   is_hidden(
     edit state,
     asked,
     secret,
-    seen => approvals.with_contents(seen, asked.machine, asked.program),
+    seen => approvals.with_contents(seen, asked.machine, asked.program, edited_from),
+    edited_from,
   )
 }
 
@@ -49,10 +55,12 @@ inline fn is_hidden<T: Copy + Owned>(
   asked: Asked,
   secret: Secret,
   look: fn(State) -> T fails error.Error,
+  edited_from: Str? = none,
 ) -> ProofOnly<Bool> {
   is_its_own = match secret {
     :approval(machine, _, _, _) => machine == asked.machine
     :file(id, _, _) => state.approvals.get((asked.machine, asked.program))?.file == id
+      or (edited_from == id and state.was_ever_approved(asked.machine, asked.program, id))
   }
 
   if is_its_own { return proof_only(true) }

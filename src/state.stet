@@ -27,18 +27,39 @@ pub fn File.status(self) -> Status { @returned?.status() else :original }
 
 pub data Contents { bytes: List<u8> }
 
-// Files are found by any mix of machine, program and status, where "" stands for any.
-pub data FileIndexes { filter: store.Index<(Text, Text, Text)> }
+pub data FileIndexes {
+  // Files are found by any mix of machine, program and status, where "" stands for any.
+  filter: store.Index<(Text, Text, Text)>,
+
+  // The machine, program and file of each approval that a return shows to have been made.
+  shown_approval: store.Index<(Text, Text, Text)>,
+}
 
 pub FileIndexes is store.Indexes<Text, File> {
-  fn add_keys(edit self, _id: Text, file: File) {
+  fn add_keys(edit self, id: Text, file: File) {
+    claim every key: (Text, Text, Text) {
+      @shown_approval.has(key)
+        == ((old self).shown_approval.has(key) or shows_approval(id, file, key.0, key.1, key.2))
+    }
+
     for program in ["", file.program] {
       for status in ["", file.status().name] {
         @filter.add(("", program, status))
         if file.returned is some(returned) { @filter.add((returned.machine, program, status)) }
       }
     }
+
+    returned = file.returned else return
+    @shown_approval.add((returned.machine, file.program, returned.compared_with))
+    if returned.status() is :accepted { @shown_approval.add((returned.machine, file.program, id)) }
   }
+}
+
+spec fn shows_approval(id: Str, file: File, machine: Str, program: Str, approved: Str) -> Bool {
+  file.returned is some(returned)
+    and (returned.machine, file.program) == (machine, program)
+    and (approved == returned.compared_with
+      or (approved == id and returned.decision?.choice is some(:accept | :release)))
 }
 
 // The id of the file that a machine downloads, and that its returns are compared with by default.
@@ -74,9 +95,19 @@ pub fn State.approve(edit self, machine: Str, program: Str, file: Str, now: Mome
   @approvals.put((machine, program), Approval { file, approved_at: now })
 }
 
-// Whether the machine can download this file as that program, or once could.
+// Whether the machine can download this file as that program, or once could. Old data has no
+// `past_approvals`, and there only the machine's returns can show what it had.
 pub fn State.was_ever_approved(self, machine: Str, program: Str, file: Str) -> Bool {
-  @approvals.get((machine, program))?.file == file or @past_approvals.has((machine, program, file))
+  claim result
+    == (@approvals.row((machine, program))?.file == file
+      or @past_approvals.row((machine, program, file)) is not none
+      or any id: Text {
+        @files.row(id) is some(row) and shows_approval(id, row, machine, program, file)
+      })
+
+  @approvals.get((machine, program))?.file == file
+    or @past_approvals.has((machine, program, file))
+    or @files.count_by(it => it.shown_approval, (machine, program, file)) > 0
 }
 
 // Counts a machine's files that the lead hasn't decided on.

@@ -112,3 +112,18 @@ test "a file was approved only for the machine and program that it was chosen fo
   expect not state.was_ever_approved("lathe", "bridge", file)
   expect not state.was_ever_approved("mill", "plate", file)
 }
+
+test "in data that has no past approvals, a machine's returns show what it had" {
+  var state = State {}
+  choice: Choice? = each(none, :reject, :accept, :release)
+  state.files.put("edit", sent_back(:speed, choice))
+  state.files.put("unused", original())
+
+  expect state.was_ever_approved("mill", "bridge", "original")
+  expect state.was_ever_approved("mill", "bridge", "edit") == (choice is some(:accept | :release))
+  expect not state.was_ever_approved("mill", "bridge", "unused")
+  for file in ["original", "edit"] {
+    expect not state.was_ever_approved("lathe", "bridge", file)
+    expect not state.was_ever_approved("mill", "plate", file)
+  }
+}

@@ -6,7 +6,6 @@ import ../machines
 import ../state { Contents, File, State }
 
 // An approval for another machine, or a new or changed file that this machine isn't approved for.
-// A file that it once was approved for is a secret too, unless it names that one in `edited_from`.
 pub type Secret =
   | approval(machine: Text, program: Text, file: Text, at: Moment)
   | file(id: Text, details: File, contents: Contents)
@@ -59,8 +58,8 @@ inline fn is_hidden<T: Copy + Owned>(
 ) -> ProofOnly<Bool> {
   is_its_own = match secret {
     :approval(machine, _, _, _) => machine == asked.machine
-    :file(id, _, _) => state.approvals.get((asked.machine, asked.program))?.file == id
-      or (edited_from == id and state.was_ever_approved(asked.machine, asked.program, id))
+    :file(id, details, _) => state.approvals.get((asked.machine, asked.program))?.file == id
+      or (edited_from is some(named) and is_its_past(state, asked, named, id, details))
   }
 
   if is_its_own { return proof_only(true) }
@@ -75,6 +74,14 @@ inline fn is_hidden<T: Copy + Owned>(
 
   after = outcome(() => look(state))
   proof_only(identical(before, after))
+}
+
+// A machine that names a file may also learn of that one, if it once had it, and of its own
+// returns.
+fn is_its_past(state: State, asked: Asked, named: Str, id: Str, details: File) -> Bool {
+  (id == named and state.was_ever_approved(asked.machine, asked.program, id))
+    or details.returned?.machine == asked.machine
+    or state.files.get(id)?.returned?.machine == asked.machine
 }
 
 type Outcome<T> = found(T) | refused(error.Error)

@@ -194,6 +194,15 @@ pub State is saved_state.Stored {
 
     kept_past_is_true = tx.keeps_rule("no past approval is made up or removed", past_is_true)
     proved require kept_past_is_true
+
+    // A route chooses that file before its change begins, so this is checked and not proved.
+    compared_with_its_own = files.all_changes(before.files, (_, _, new_row) => {
+      file = new_row else return true
+      returned = file.returned else return true
+      before.was_ever_approved(returned.machine, file.program, returned.compared_with)
+    })
+
+    tx.guard_rule("a return is compared with a file that its machine had", compared_with_its_own)
   }
 }
 

@@ -103,6 +103,13 @@ test "no past approval is made up or removed" {
   expect not is_allowed(lead_role, state => state.past_approvals.remove(real))
 }
 
+test "a return is compared with a file that its machine had" {
+  compared_with = each("original", "accepted", "released", "quarantined", "missing", "new")
+  returned = Return { machine: "lathe", compared_with, verdict: :speed }
+  expect may_put(each(machine_role, lead_role), "new", File { ..original(), returned })
+    == (compared_with is "original" | "accepted")
+}
+
 test "a file was approved only for the machine and program that it was chosen for" {
   var state = State {}
   for file in ["a", "b", "c"] { state.approve("mill", "bridge", file, then) }

@@ -71,6 +71,13 @@ fn take_speeds_of_the_largest_file(api: web.Client) {
   if api.get("/files/{made}/content").body != faster.bytes { panic("the wrong file was made") }
 }
 
+// The micron is seen against the file that's named, though the approved one has it by now.
+fn send_an_edit_of_a_replaced_file(api: web.Client, replaced: Str, edited: Str) {
+  path: Url = "/machines/mill/programs/plate/returns?edited_from={replaced}"
+  reply = api.post(path, :bytes("text/plain", edited))
+  if reply.json().at("verdict").text() != "shape" { panic("the wrong file was compared") }
+}
+
 fn main() {
   url = settings.url("URL") else panic("URL isn't set")
   var api = web.Client { site: web.site(url), timeout: 60s }, server = start("4G")
@@ -90,8 +97,10 @@ fn main() {
 
   take_speeds_of_the_largest_file(api)
 
-  // The file and the decision are really on the disk.
   _ = api.post("/files/{returned}/decision", :json(`{"choice":"release"}`))
+  send_an_edit_of_a_replaced_file(api, report.at("compared_with").text(), edited)
+
+  // The file and the decision are really on the disk.
   _ = exec.stop(server, :kill, 0s)
   server = start("768M")
   if api.get("/machines/mill/programs/plate").body != edited.bytes { panic("the file has changed") }

@@ -41,6 +41,16 @@ it, and then accepts that one:
 
     curl -H "$LEAD" $U/files/$BACK/speeds --json '{"tools":[1]}'
 
+A program may stay in a control while the lead approves a newer one. So a return can say which file it
+was edited from, by the `x-file-id` of its download. It's then compared with that file, and shows only
+the machinist's changes:
+
+    printf 'T1 S9000\nG1 X1.25 F85\n' |
+      curl -H "$MILL" "$U/machines/mill/programs/bridge.nc/returns?edited_from=$FILE" --data-binary @-
+
+The file has to be one that is or was approved for that machine and program. Any other id gets 409
+`bad_edited_from`, and nothing is stored.
+
 To remove a lead who has left, name them in `REMOVE_LEAD`. Any new `LEAD_NAME` is added first:
 
     LEAD_NAME=bea LEAD_PASSWORD='balance spring' REMOVE_LEAD=lead tmp/main
@@ -62,14 +72,14 @@ the server logs a warning and starts. If no lead would be left, it removes nobod
 | `GET /files` | Lists files, newest first. Filter by `machine`, `program` or `status`. |
 | `GET /files/:id`, `GET /files/:id/content` | Shows a file's details, or its bytes. |
 | `GET /files/:id/changes` | Lists its changes, worst first. `against` names another file to compare with. |
-| `POST /files/:id/decision` | `choice` is `accept`, `reject`, or `release` to accept a quarantined file. If another file has been approved since this one arrived, `replaces` has to name it. |
+| `POST /files/:id/decision` | `choice` is `accept`, `reject`, or `release` to accept a quarantined file. If the file that's approved now isn't this one's `compared_with`, `replaces` has to name it. |
 | `POST /files/:id/speeds` | Makes a new `pending` return: the file that this one was compared with, at this one's speeds. Its `made_from` is this one's id. The body is `{}`, or lists the `tools` whose speeds are wanted. |
 
 | For that machine's key, or the lead | |
 |-|-|
 | `GET /machines/:machine`, `GET /machines/:machine/programs` | Shows the machine, or lists its approved files. |
 | `GET /machines/:machine/programs/:program` | Downloads the approved file. Its id is in `x-file-id`. |
-| `POST /machines/:machine/programs/:program/returns` | Stores the body, and compares it with the approved file. |
+| `POST /machines/:machine/programs/:program/returns` | Stores the body, and compares it with the file that `?edited_from=` names, or else with the approved one. That file's id is its `compared_with`. |
 
 A return's `verdict` is `identical`, `cosmetic`, `speed` or `shape`. A file's `status` is `original`,
 `pending`, `quarantined`, `accepted` or `rejected`. Lists of files, programs and changes take `limit`,
@@ -136,7 +146,11 @@ The proofs take the server library's word for storing rows, and for who has sign
 **Files and decisions**
 - No route changes or removes a stored file, its verdict or a decision on it.
 - An upload is saved with the bytes that were sent. A return is also saved with the verdict on those
-  bytes and on the file that was approved for its machine.
+  bytes and on the file in its `compared_with`. That's the one that `edited_from` names, or else the one
+  that was approved for its machine.
+- If a machine has the program, the lookup of `edited_from` succeeds just for a file that's approved for
+  them, is on record as replaced there, is one of their accepted returns, or is one that a return of theirs
+  was compared with. Each approval that's replaced is put on that record for good, and nothing else is.
 - A file made from a return's speeds is saved undecided, and with the bytes that were made from that
   return and from the file in its `compared_with`.
 - Only the lead adds a machine or an original, decides on a return, or changes what's approved.
@@ -153,7 +167,8 @@ The proofs take the server library's word for storing rows, and for who has sign
 - The lookups behind those four are made only for the lead, or for the machine whose key was sent.
 - The list has only that machine's approvals, and a download is made from its approved file's bytes.
 - Its details, its download, the file that its return is compared with, and the refusals of those,
-  don't depend on another machine's approvals or on any other file.
+  don't depend on another machine's approvals or on any other file. With `edited_from`, they may also
+  depend on its own returns, and on the file that it names if it has had that one.
 
 **Reading a line**
 - Two words are read alike just when they have the same letter and equal numbers, of any length.
@@ -184,6 +199,7 @@ These start from a file's lines once they're sorted out, and its jumps once they
 
 ## What's checked as it runs
 
+- That a return is saved only with a `compared_with` that its machine has had for that program.
 - That the diff library keeps two files' steps and lines in order. If not, listing the changes fails.
 - That a file made from a return's speeds is judged `speed` against its approved file, and so has its
   shape and pitches. It's proved that none is saved without passing that check.
@@ -204,7 +220,8 @@ These start from a file's lines once they're sorted out, and its jumps once they
 - The rest of the list of changes, with its lines and words.
 - Which speeds are taken and how they're written: finding the cuts, their partners, tools and speeds, and
   leaving the other bytes alone. Files made from generated programs are run on the model control, where
-  each has to have the approved cuts and pitches, and each cut its own or its partner's speeds.
+  each has to have the approved cuts and pitches, and each cut its own or its partner's speeds. It has
+  to have its own where the two differ in G98 or G99.
 - That the routes accept good requests and send what they've looked up, even with crashes, disk faults
   and races.
 - Removing a lead, after which every route refuses them, and machines keep their keys.

@@ -148,9 +148,9 @@ The proofs take the server library's word for storing rows, and for who has sign
 - An upload is saved with the bytes that were sent. A return is also saved with the verdict on those
   bytes and on the file in its `compared_with`. That's the one that `edited_from` names, or else the one
   that was approved for its machine.
-- If a machine has the program, the lookup of `edited_from` succeeds just for a file that's approved for
-  them, is on record as replaced there, is one of their accepted returns, or is one that a return of theirs
-  was compared with. Each approval that's replaced is put on that record for good, and nothing else is.
+- `edited_from` can name just the files that the machine is known to have had for that program: the
+  approved one, a replaced one, its own accepted returns, and any that its returns were compared with.
+- Whenever an approval is replaced, that's recorded for good. No such record is made up.
 - A file made from a return's speeds is saved undecided, and with the bytes that were made from that
   return and from the file in its `compared_with`.
 - Only the lead adds a machine or an original, decides on a return, or changes what's approved.
@@ -166,32 +166,36 @@ The proofs take the server library's word for storing rows, and for who has sign
   lead's account, and `/healthz`.
 - The lookups behind those four are made only for the lead, or for the machine whose key was sent.
 - The list has only that machine's approvals, and a download is made from its approved file's bytes.
-- Its details, its download, the file that its return is compared with, and the refusals of those,
-  don't depend on another machine's approvals or on any other file. With `edited_from`, they may also
-  depend on its own returns, and on the file that it names if it has had that one.
+- A machine's details, its download and the file that its return is compared with don't depend on another
+  machine's approvals, or on any other file. Nor does a refusal of those. With `edited_from`, they may
+  also depend on the machine's own returns, and on the named file if the machine has had it.
 
 **Reading a line**
 - Two words are read alike just when they have the same letter and equal numbers, of any length.
 - A line of plain words reads the same with a comment after a semicolon, or in place of a blank. If it
   takes a text, as G47 does, parentheses change only that text.
-- Sorting out a line's words loses none of them, and keeps no value under the wrong letter.
+- Every word of a line is kept for comparing, and no value is kept under the wrong letter.
 
 **The verdict**
 
-These start from a file's lines once they're sorted out, and its jumps once they're found.
-- The verdict is `identical` just when the bytes are. Otherwise it's `shape` just when the files' steps
-  differ in anything but F and S, and `cosmetic` just when F and S are the same too.
+A file is judged by its steps: its moves, tool changes and other commands, each with the values in force.
+These proofs take for granted how its lines are read, what each code means and where it may jump. Those
+are only tested. So "any changed position or tool quarantines the file" is proved just for the edits below.
+- The verdict is `identical` just when the bytes are. Otherwise it's `cosmetic` if the steps are the same,
+  `speed` if they differ only in an F or S that isn't taken for a thread's pitch, and else `shape`.
 - The first change in the list is a shape change just when the verdict is `shape`, and a speed change
   just when it's `speed`.
-- A value persists through any number of lines that don't name or disturb it. One that's taken to be
-  in force is the last that was read for its letter, whichever lines are skipped.
+- A value persists until a line names another, or puts it in doubt as a call does. NOTES.md lists those
+  lines. For a position, this is proved only while G91, a cycle and G66 are off.
+- A value that's taken to be in force is the last that was read for its letter, whichever lines are skipped.
 - In whatever order the lines run, a position that's reached under G91 or a cycle counts as a move,
   even a repeated one. So it does under G66, if that's known to be on at each jump. This leaves out
   positions on O lines, and on lines that are compared whole.
 - A file that has more or fewer of some unrecognized word or arc's word is `shape`, even if that changes
   its jumps, as when a line is made into a call. A line that's compared whole counts as one word.
 - On a line that can't be skipped, anywhere in a program, if the edit leaves its jumps as they were:
-  - Changing one new position or tool to another new one is `shape`, whatever follows.
+  - Changing the number of one position or tool is `shape`, whatever follows, if neither number was in
+    force already.
   - So is changing an arc's word or an unrecognized one, if the line keeps its values and its cycle.
   - Leaving out a tool, feed or speed that's in force is `cosmetic`. So is leaving out a position, if
     G91, a cycle and G66 are known to be off, and the line keeps the same units and offsets. That doesn't
@@ -204,6 +208,10 @@ These start from a file's lines once they're sorted out, and its jumps once they
 - That a file made from a return's speeds is judged `speed` against its approved file, and so has its
   shape and pitches. It's proved that none is saved without passing that check.
 - That each of its cuts has the speeds that were chosen for it, once the new file is read back.
+
+Those speeds come from the cut's partner, which is the return's cut that it's lined up with. Nothing proves
+or checks that this is the right cut, and after a shape change it may not be (see REVIEWS.md). So read the
+new file's changes before you accept it.
 
 ## What's only tested
 
@@ -221,9 +229,10 @@ These start from a file's lines once they're sorted out, and its jumps once they
 - Which speeds are taken and how they're written: finding the cuts, their partners, tools and speeds, and
   leaving the other bytes alone. Files made from generated programs are run on the model control, where
   each has to have the approved cuts and pitches, and each cut its own or its partner's speeds. It has
-  to have its own where the two differ in G98 or G99.
+  to have its own where the two differ in G98 or G99. The model takes the service's word for the partners.
 - That the routes accept good requests and send what they've looked up, even with crashes, disk faults
   and races.
+- That a download's `x-file-id` is the id of the file that was sent.
 - Removing a lead, after which every route refuses them, and machines keep their keys.
 - That a machine learns nothing of another's programs from a list's pages, its quota, or the reply
   to a return. Timing isn't covered.

@@ -59,3 +59,63 @@ They don't name these:
 - `G10 L50|N1320 P1 R5|G11` with N1321 is `cosmetic`, though there N says which parameter is set.
 - A misspelled `?edited-from=` is ignored. An old edit is then compared with the newer file, so accepting
   it undoes the lead's changes without `replaces`.
+
+## 2027-01-08, at 8bcecdc
+
+The code is as it was at the review above, so its bugs stand. This one looked elsewhere, on the built server:
+- Each F and S edited in turn in 15 hand-written mill and lathe programs, with taps, subprograms, loops and probing.
+- Lower-case macros, print statements, and omitted values beside other codes.
+- Thousands of edits at once, in repetitive files and in a 230,000-line surface.
+- Odd queries and JSON, paging, uploads cut short, a changed password, two servers on one folder, and each
+  data file cut short or with a bit flipped. These showed no bug, and no data was silently lost.
+
+### Bugs, worst first
+
+1. **In lower case, a dropped cut or a moved jump target is `cosmetic`, if a variable gives the code or the target.**
+   - Approve `#1=91|g#1|g1 x1 f80|x1|m30`, and send it back without the line `x1`.
+   - It should be `shape`, as it is in capitals. The tool stops 1 mm short (rule 8), and NOTES.md says that
+     case doesn't matter and that `G#1` counts as G91.
+   - It was `cosmetic`, and so wasn't quarantined. So was dropping an `x1` from
+     `#1=81|g0 x0 y0 z1|g#1 z-1 r1 f50|x1|x1|g80`.
+   - Approve `#1=10|g1 x0 f80|m97 p#1|m30|x2|n10 x3|m99`, and move `n10` up to the `x2` line, which adds a
+     cut. That was `cosmetic` too, and is `shape` in capitals. So it goes for `m99 p#1` and `g71 p#1 q#2`.
+2. **The text of a print statement is read as words, which can hide a changed pitch.**
+   - Approve `S500 M3|G1 X1 F80|DPRNT[TAP*S0.8]|G84 Z-2 R1 F100|G80`, and send it back with S600 for S500.
+   - It should be `shape`, as it is with `DPRNT[TAP*0.8]`. That line only prints, so the tap's pitch goes from
+     0.2 to 0.167 (rule 11). Taking speeds should leave S500 (rule 13).
+   - It was `speed`, and taking its speeds made a file that taps at S600. So it goes for F0.2 to F0.3 in
+     `G99|G0 X1 Z0|G1 X0.8 F0.2|DPRNT[FEED*F#1[13]]|G32 Z-1`.
+   - Approve `T0101|S4000 M3|DPRNT[M6*STUD]|G1 X1 F0.01|T0202|G1 X2 F0.02`, send back F0.03 and F0.04, and take
+     its speeds with `"tools":[101]`. Only F0.01 should change, as with `DPRNT[STUD]`. T0202 got F0.04 too.
+3. **Leaving out a position that's in force quarantines the file, if its line has M0, M1 or M6.**
+   - Approve `G0 X1 Y1 Z1|X1 Y1 Z20 M0|X3`, and send it back with `Z20 M0` as its second line.
+   - It should be `cosmetic`, as it is with M8, or with M0 on the next line. SPEC.md says that this never
+     counts as a change, and NOTES.md puts positions in doubt only after those codes.
+   - It was quarantined as a changed position. README.md's "Leaving out…", under what's proved, reads as if
+     it covered this edit.
+
+The earlier bugs 1 and 4 need no added or dropped line. With every Z of the large surface raised by 0.002,
+and F220 for F200, over 3,000 changes were listed as cosmetic, and the made file had F200 in some places.
+
+### Gaps for the owner to decide
+
+Each was tried, and none is listed above. README.md or NOTES.md names these:
+- A lathe on which M6 closes the chuck has no tools, as far as taking speeds goes. With the approved
+  `M6|T0101|S4000 M3|G1 X1 F0.01`, a return with T0303 and F0.2 gives T0101 that feed.
+- Taking speeds doesn't see a lathe's G90 after a G0, or a G71 with no U or W, as a cut. Sending back S6000 and
+  F0.02 for `S4000 M3|G0 X5 Z1|G71 P10 Q20 D0.2 F0.05|N10 G0 X1|N20 G1 Z-2 F0.01` made S6000 with the old F0.05.
+- A changed pitch is only `speed`, and is taken, under a code that isn't in NOTES.md's list, such as G84.1,
+  G184 or a shop's own macro code. So it is in a G1 after G63.
+- These are `cosmetic`:
+  - Dropping an X1 from `O2000|G1 X1 F80|X1|M99`, which another file may call under G91.
+  - Dropping the last X1 of `G91|IF[#1EQ1]THEN|G90|ENDIF|G1 X1 F80|X1`.
+  - Dropping an unchanged Z after a new H, or the S2000 after `G92 S2000`.
+
+They don't name these:
+- A lowered spindle limit is left behind with no warning. Sending back `G50 S3000|G96 S90` for
+  `G50 S6000|G96 S60` made `G50 S6000|G96 S90`, which at small diameters turns faster than either file.
+- These are `cosmetic`:
+  - Dropping the second A45 of `G1 X1 Z0 F0.02|X2 A45|Z-3|X3 A45`. On many lathes A is that line's taper angle.
+  - Moving a line number that only another file jumps to, as by `M98 P2000 Q100` or `M99 P100`.
+  - Dropping the second S100 of `G96 S100|…|G97 S100`, or the second F2 of `G1 X1 F80|G4 F2|X2 F2`.
+- A byte order mark or a closing Ctrl-Z, which an editor or a transfer may add, quarantines the file.

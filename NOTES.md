@@ -1,12 +1,7 @@
 # Notes
 
 ## Open questions
-- **May `edited_from` name a file of the right program that was never approved for that machine?** We
-  answer `bad_edited_from`. The machine can't have downloaded it, a verdict would tell it about another
-  machine's file (rule 7), and a quarantined file could come back as `identical` to itself (rule 5).
-- **What about a file that was replaced before the service had `edited_from`?** No record of replaced
-  approvals was kept then. We allow one if a return of that machine was compared with it, or it's that
-  machine's own accepted return. For any other, the lead can approve it again, and then the newer one.
+None.
 
 ## Rules that must always hold
 1. A file comes back byte for byte as it was uploaded, and is never changed or deleted.
@@ -133,6 +128,9 @@
 - Two comparisons run at a time. One that has waited 30 s for its turn gets 429, and nothing is stored.
 - A return is refused if the machine has no approved file of that program, or has 1,000 returns
   waiting. The first is 404 `not_approved`, whatever `edited_from` says.
+- A file that was replaced before the service had `edited_from` can be named only if a return of that
+  machine was compared with it, or it's that machine's own accepted return. For any other, the lead can
+  approve it again, and then the newer one.
 - An empty `edited_from` gets `bad_edited_from`, so that a script that lost the id is noticed.
 - A stored verdict stays as it is. A list of changes, and the verdict in that reply, follow today's
   rules, so for an older return they may differ from it.

@@ -298,6 +298,14 @@ test "a name isn't a number or a comment" {
   expect judge_bars("<BRIDGE> (a)", "<BRIDGE> (b)") == :cosmetic
 }
 
+test "a variable may give a code or a jump's target in lower case too" {
+  expect judge_without("#1=91|g#1|g1 x1 f80|<x1|>m30") == :shape
+  expect judge_without("#1=81|g0 x0 y0 z1|g#1 z-1 r1 f50|x1|<x1|>g80") == :shape
+
+  start = "#1=10|g1 x0 f80|{each("m97 p#1", "m99 p#1", "g71 p#1 q#2")}|m30"
+  expect judge_bars("{start}|x2|n10 x3|m99", "{start}|n10 x2|x3|m99") == :shape
+}
+
 test "a value stays in force past a skippable line, a variable or G43's H" {
   program = each(
     "G1 X1 F80|/M8|<G1 F80 >X2",

@@ -1,6 +1,7 @@
 // Draws lines that have more than plain words, and spells each in many ways. Two lines have to be
 // judged by what they say, however they're spelled.
 import random { Rng }
+import ./judging { judge_bars }
 import ./moves
 import ./verdict
 import ./words
@@ -144,4 +145,38 @@ test "parentheses that hold a value aren't part of a text" {
 test "parentheses are still a comment on an M98 that names its program" {
   line = each("M98 P2", "P2 M98", "/M98 P2", "M98 P#1", "m98 p[#1]", "M98 <A>", `M98 "a.nc"`)
   expect verdict.of_files("{line} (ROUGH)", "(FINE) {line}") == :cosmetic
+}
+
+// Each letter has a variable, alone and beside each code that gives some letter another meaning.
+fn lines_with_a_variable() -> List<Text> {
+  codes = ["", "/", "M97", "M98", "M99", "G4", "G50", "G70", "G71 P5", "G92 S1", "IF[#1EQ1]THEN"]
+  "ABCDEFGHIJKLMNOPQRSTUVWXYZ".char_list().flat_map(letter => {
+    codes.flat_map(code => ["#1", "[FIX[#1]]"].map(value => "{code} {letter}{value}"))
+  })
+}
+
+test "an edit has the same verdict in lower case as in capitals" {
+  (approved, returned) = each(
+    ("?|G1 X1|X1", "?|G1 X1"),
+    ("G0 X1|?|X1|X1", "G0 X1|?|X1"),
+    ("M98 P2|X1|X1|M30|O2|?|M99", "M98 P2|X1|M30|O2|?|M99"),
+    ("?|M30|X2|N10 X3|M99", "?|M30|N10 X2|X3|M99"),
+    ("X1|X1|?|M30|G91|M99", "X1|?|M30|G91|M99"),
+    ("F1|?|G84 Z1", "F2|?|G84 Z1"),
+    ("S5|?|G84 Z1", "S6|?|G84 Z1"),
+  )
+  for line in lines_with_a_variable() {
+    (one, other) = (approved.replace("?", line), returned.replace("?", line))
+    expect "{line}: {judge_bars(one.lower_ascii(), other.lower_ascii())}"
+      == "{line}: {judge_bars(one, other)}"
+  }
+}
+
+// Everything that follows a program goes by these pieces, so none of it can depend on their case.
+test "a line has the same pieces in any mix of cases" (seed: u32) {
+  var rng = random.new(seed)
+  for line in rng.sample(lines_with_a_variable(), 20) {
+    mixed = line.bytes.map(byte => if rng.chance(0.5) { byte.lower_ascii() } else { byte })
+    expect words.read_line(mixed).words == words.read_line(line).words
+  }
 }

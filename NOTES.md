@@ -25,6 +25,7 @@ None.
 16. A return's verdict, and any file made from its speeds, rest on the file in its `compared_with`.
 17. A return without `edited_from` is compared with the file that's approved when it arrives.
 18. A return is compared only with a file that is or was approved for its machine and program.
+19. An edit that's quarantined in capitals is quarantined in lower case too.
 
 ## Reading a program
 - A comment is in parentheses or after a semicolon. It ends at its first `)`, so editing the FLAT of
@@ -77,7 +78,8 @@ None.
   between two numbers. Parentheses are part of the line after an operator or a name, such as COS or
   CYCLE81, with or without a blank. So they are after `[` or a letter with no number, unless a number,
   `#` or `[` comes next, as in `Z(DEPTH)#1`. Elsewhere they're a comment, also after GOTO, DO or END and
-  its number. Any other edit to the line is a shape change.
+  its number. Any other edit to the line is a shape change, even to a letter's case, though the line
+  means the same in either.
 - Text in double quotes, and a name in angle brackets such as `<REV1.10>`, is compared byte for byte.
   Nothing in it is a comment. The digits of a bare name count too, so POCKET01 isn't POCKET1.
 - A line number is an N word at the start of a line. It counts if a GOTO, M97 to M99 or G70 to G73

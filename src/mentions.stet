@@ -57,9 +57,8 @@ fn Mentions.add_line(edit self, at: Int, written: [u8], line: Line, at_best: Cer
 
 fn Mentions.add_modes(edit self, at: Int, line: Line, sure_size: Int, at_best: Certainty) {
   var names_cycle = false
-  for position, piece in line.words {
-    if piece[0].upper_ascii() != 'G' or line.is_in_name(position) { continue }
-    word = piece.upper_ascii()
+  for position, word in line.words {
+    if word[0] != 'G' or line.is_in_name(position) { continue }
     slots = blocks.modes_set_by(word)
     certainty = if position < sure_size and line.is_word(position) { at_best } else { :doubtful }
     for slot in slots {
@@ -105,14 +104,14 @@ const before_operand = ascii_set("=+-*/#[(")
 // The part of a macro line that gives this letter its value, such as F80 or F[#1*2]. It's the whole
 // line if that isn't clear.
 fn phrase_of(letter: u8, line: Line) -> Text? {
-  whole = line.whole().upper_ascii()
+  whole = line.words.join("").upper_ascii()
   start = line.find_word(letter) else {
     return if whole.contains("THEN{Char(letter)}") { whole } else { none }
   }
 
   var end: Int? = none, depth = 0
   for at in start + 1..line.words.size {
-    (first, previous) = (line.words[at][0].upper_ascii(), line.words[at - 1])
+    (first, previous) = (line.words[at][0], line.words[at - 1])
     if first == letter and line.is_word(at) { return whole }
     if first is '[' | '(' { depth += 1 }
     if first is ']' | ')' { depth -= 1 }

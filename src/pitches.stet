@@ -55,7 +55,7 @@ pub fn use_of(line: Line, block: Block, speed: Slot) -> SpeedUse {
 pub fn rivals(line: Line, block: Block) -> List<Slot> {
   speeds.filter(speed => {
     (line.is_skippable() or (block.leaves and block.values.get(speed) is none))
-      and line.words.any(piece => piece[0].upper_ascii() == letter_of(speed))
+      and line.words.any(piece => piece[0] == letter_of(speed))
       and not always_sets(line, speed)
   })
 }

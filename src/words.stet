@@ -11,11 +11,25 @@ const non_letters = ascii_set_where(byte => not byte.is_letter())
 
 // `label` is the line number, such as N10. If a line has anything but words and a leading slash, as
 // a macro does, it isn't readable, and `words` has those other pieces too, in their written order.
+// Their letters are capitals, except in a quoted text.
 // `text` is what it engraves or calls by its parentheses, and is empty if those are only comments.
-pub data Line { label: Text?, words: List<Text>, is_readable: Bool, text: Text = "" }
+pub data Line {
+  label: Text?,
+  words: List<Text>,
+  is_readable: Bool,
+  text: Text = "",
+
+  // If it isn't readable, its pieces in their written case, with line feeds between them.
+  written: Text? = none,
+}
+
+// The line's pieces as they're compared and shown. To learn what it does, read `words`.
+pub fn Line.joined(self, separator: Str) -> Text {
+  if @written is some(pieces) { pieces.replace("\n", separator) } else { @words.join(separator) }
+}
 
 // All that's compared of a line that's compared whole.
-pub fn Line.whole(self) -> Text { @words.join("") + @text }
+pub fn Line.whole(self) -> Text { @joined("") + @text }
 
 pub fn Line.is_skippable(self) -> Bool { @words.first() is some(piece) and piece.starts_with("/") }
 
@@ -29,7 +43,7 @@ pub fn Line.is_in_name(self, at: Int) -> Bool {
 fn is_lone_letter(piece: Str) -> Bool { piece.size == 1 and piece[0].is_letter() }
 
 pub fn Line.has_name(self, name: Str) -> Bool {
-  may_have_it = @words.any(piece => piece.size == 1 and piece[0].upper_ascii() == name[0])
+  may_have_it = @words.any(piece => piece.size == 1 and piece[0] == name[0])
   may_have_it and @words.join("").upper_ascii().split_in(non_letters).has(name)
 }
 
@@ -37,7 +51,7 @@ pub fn Line.has_name(self, name: Str) -> Bool {
 pub fn Line.find_word(self, letter: u8) -> Size? {
   var found: Size? = none, depth = 0
   for at, piece in @words {
-    match piece[0].upper_ascii() {
+    match piece[0] {
       '(' => depth += 1
       ')' if depth > 0 => depth -= 1
       ')' => found = none  // That was the tail of a nested comment.
@@ -101,9 +115,7 @@ fn Line.takes_text(self) -> Bool {
 }
 
 // The tail of a nested text may have joined its piece, as the 2 of "M98 (a(1)2.nc)" does.
-fn Line.has_code(self, code: Str) -> Bool {
-  @words.any(piece => piece.cut(' ').0.equals_no_case_ascii(code))
-}
+fn Line.has_code(self, code: Str) -> Bool { @words.any(piece => piece.cut(' ').0 == code) }
 
 // A line of plain words reads the same with any comment at its end, or in place of a blank. Only
 // its text may differ, if it takes one and gains parentheses.
@@ -161,6 +173,13 @@ fn read_code(code: [u8]) -> Line {
       line.label = word
     } else {
       line.words.push(word)
+    }
+  }
+
+  if not line.is_readable {
+    line.written = line.words.join("\n")
+    for edit piece in line.words {
+      if piece[0] is 'a'..='z' { piece = piece.upper_ascii() }
     }
   }
 

@@ -105,6 +105,15 @@ test "nor is a letter that may not be a speed" {
   expect taken("X1 F8|X2", "X1 F8|G4 F3|X2") == "line 2"
 }
 
+test "what's printed is no speed and no tool change" {
+  tapped = "S500 M3|G1 X1 F80|DPRNT[TAP*S0.8]|G84 Z-2 R1 F100|G80"
+  expect taken(tapped, tapped.replace("S500", "S600")) == "nothing"
+
+  turned = "T0101|S4000 M3|DPRNT[M6*STUD]|G1 X1 F0.01|T0202|G1 X2 F0.02"
+  first = turned.replace("F0.01", "F0.03")
+  expect taken(turned, first.replace("F0.02", "F0.04"), [101]) == first
+}
+
 test "a speed can't be taken away" {
   expect taken("G1 X1|X2|X3", "G1 X1 S900|X3") == "line 2"
   expect taken("S900|G1 X1 F80", "G1 X1 F70") == "line 2"

@@ -392,6 +392,13 @@ test "a thread's pitch may be set before a line that can't be followed" {
   expect judge_bars(replaced, replaced.replace("S9000", "S8000")) == :speed
 }
 
+test "a print statement hides no changed pitch" {
+  expect with_s600("S500 M3|G1 X1 F80|DPRNT[TAP*S0.8]|G84 Z-2 R1 F100|G80") == :shape
+
+  turned = "G99|G0 X1 Z0|G1 X0.8 F0.2|{each("DPRNT", "BPRNT")}[FEED*F#1[13]]|G32 Z-1"
+  expect judge_bars(turned, turned.replace("F0.2", "F0.3")) == :shape
+}
+
 test "it matters which lines may have replaced a thread's pitch" {
   rival = each("/F1", "/X#1 F1", "IF [#1 GT 0] THEN F1")
   expect judge_bars("{rival}|F2|X#1|G84 Z-1", "F2|{rival}|X#1|G84 Z-1") == :shape

@@ -826,3 +826,28 @@ test "no pitch is changed by taking speeds, wherever control goes" {
     }
   }
 }
+
+const print_forms: [Str] = ["DPRNT[?]", "BPRNT [A*?*#1[53]]", "dprnt[#1[53]*?]", "DPRNT[?;]"]
+
+fn speeds_or_refusal(approved: Str, returned: Str, tools: List<u64>?) -> Text {
+  (taking.speeds_taken(approved, returned, tools, 9_999).utf8_lossy()) catch refusal { "{refusal}" }
+}
+
+test "no verdict and no taken speed depends on what a program prints" (seed: u32) {
+  var rng = random.new(seed)
+  for texts in [before_threads, modes_and_jumps, machining, tooling] {
+    form = rng.sample(print_forms, 1)[0]
+    (plain, wordy) = (form.replace("?", "OK"), form.replace("?", rng.sample(texts, 3).join("*")))
+    few = rng.sample(tooling, 1) + rng.sample(detours, 1) + ["F2_S2", "G84_Z1", "?"]
+    approved = [code_of("T1_F1_S1_X3"), code_of("?")] + draw_programs(edit rng, few)[1..]
+    for returned in rng.sample(small_edits(approved), 4) + [retuned(edit rng, approved)] {
+      answers = [plain, wordy.replace("_", "*")].map(print => {
+        (one, other) =
+          (written(approved).replace("?", print), written(returned).replace("?", print))
+        (verdict.of_files(one, other), speeds_or_refusal(one, other, [1]).replace(print, "?"))
+      })
+
+      expect (wordy, answers[1]) == (wordy, answers[0])
+    }
+  }
+}

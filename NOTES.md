@@ -16,8 +16,8 @@ None.
 9. Comments and extra zeros never quarantine a file, on macro and skippable lines too.
 10. The worst change that the lead is shown for a new return agrees with its verdict.
 11. A return that changes a thread's pitch is quarantined, whatever lines lie between the F or S and
-    the thread. The exception is an F or S that a variable has replaced, as in `F#1` or `S#1`, even if
-    that's empty or holds the earlier speed.
+    the thread, and whatever the program prints. The exception is an F or S that a variable has replaced,
+    as in `F#1` or `S#1`, even if that's empty or holds the earlier speed.
 12. A removed lead can do nothing, and no machine loses its key or its programs by that.
 13. A file made by taking a return's speeds cuts exactly the shape of its approved file, threads included.
 14. None of its cuts runs at an F or S that the cut has in neither file.
@@ -80,6 +80,8 @@ None.
   `#` or `[` comes next, as in `Z(DEPTH)#1`. Elsewhere they're a comment, also after GOTO, DO or END and
   its number. Any other edit to the line is a shape change, even to a letter's case, though the line
   means the same in either.
+- What DPRNT or BPRNT prints names no speed, tool, position, code or jump, though its line is compared
+  whole. It runs to the matching `]`, or else to the end of the line.
 - Text in double quotes, and a name in angle brackets such as `<REV1.10>`, is compared byte for byte.
   Nothing in it is a comment. The digits of a bare name count too, so POCKET01 isn't POCKET1.
 - A line number is an N word at the start of a line. It counts if a GOTO, M97 to M99 or G70 to G73

@@ -399,6 +399,11 @@ test "a print statement hides no changed pitch" {
   expect judge_bars(turned, turned.replace("F0.2", "F0.3")) == :shape
 }
 
+test "a print statement is still compared whole" {
+  expect judge_bars("DPRNT[TAP*S0.8]", each("DPRNT[TAP*S0.9]", "DPRNT[TOP*S0.8]", "")) == :shape
+  expect judge_bars("DPRNT[TAP*S0.8]", "N5 DPRNT [TAP*S0.80] (LOG)") == :cosmetic
+}
+
 test "it matters which lines may have replaced a thread's pitch" {
   rival = each("/F1", "/X#1 F1", "IF [#1 GT 0] THEN F1")
   expect judge_bars("{rival}|F2|X#1|G84 Z-1", "F2|{rival}|X#1|G84 Z-1") == :shape

@@ -11,7 +11,7 @@ const non_letters = ascii_set_where(byte => not byte.is_letter())
 
 // `label` is the line number, such as N10. If a line has anything but words and a leading slash, as
 // a macro does, it isn't readable, and `words` has those other pieces too, in their written order.
-// Their letters are capitals, except in a quoted text.
+// Their letters are capitals, except in a quoted text, and what the line prints is left out.
 // `text` is what it engraves or calls by its parentheses, and is empty if those are only comments.
 pub data Line {
   label: Text?,
@@ -19,7 +19,7 @@ pub data Line {
   is_readable: Bool,
   text: Text = "",
 
-  // If it isn't readable, its pieces in their written case, with line feeds between them.
+  // If it isn't readable, all its pieces in their written case, with line feeds between them.
   written: Text? = none,
 }
 
@@ -181,9 +181,32 @@ fn read_code(code: [u8]) -> Line {
     for edit piece in line.words {
       if piece[0] is 'a'..='z' { piece = piece.upper_ascii() }
     }
+
+    line.words = without_printed(take line.words)
   }
 
   line
+}
+
+// Drops what's between the brackets of each DPRNT or BPRNT. Brackets nest there, as in #1[53].
+fn without_printed(take pieces: List<Text>) -> List<Text> {
+  var kept = List<Text>(), is_printing = false, depth = 0
+  for piece in take pieces {
+    first = piece[0]
+    if not is_printing {
+      is_printing = first is '[' | '(' and kept.last_items(5) is ["D" | "B", "P", "R", "N", "T"]
+      kept.push(piece)
+      depth = if first == '[' { 1 } else { 0 }
+      continue
+    }
+
+    if first == '[' { depth += 1 }
+    if first == ']' { depth -= 1 }
+    is_printing = first != ']' or depth > 0
+    if not is_printing { kept.push(piece) }
+  }
+
+  kept
 }
 
 pub fn read_word(piece: [u8]) -> Text? {

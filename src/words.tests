@@ -8,6 +8,8 @@ test words_of {
   "X0.100000000000000000000000000001"   => "X0.100000000000000000000000000001"
   "(only a comment)"                    => ""
   "N1 X1 N2"                            => "X1 N2"
+  "g#1 dprnt[s1*#1[53]*m6] m8"          => "G #1 D P R N T [ ] M8"
+  "THENBPRNT (A) [S1"                   => "T H E N B P R N T ("
   "/N5 X1.0"                            => "/ X1"
 }
 

@@ -105,6 +105,19 @@ test "nor is a letter that may not be a speed" {
   expect taken("X1 F8|X2", "X1 F8|G4 F3|X2") == "line 2"
 }
 
+test "no S is taken unless both files name the same limits on the spindle" {
+  code = each("G50", "G92")
+  approved = "{code} S6000|G96 S60|G1 X1 F0.02"
+
+  // G92 counts as threading, so there the cut would gain an S of its own.
+  expect taken(approved, "{code} S3000|G96 S90|G1 X1 F0.02")
+    == if code == "G50" { "line 2" } else { "line 3" }
+  expect taken("G96 S60|G1 X1 F0.02", "{code} S3000|G96 S90|G1 X1 F0.02") == "line 1"
+  expect taken(approved, "{code} S3000|G96 S60|G1 X1 F0.03") == approved.replace("F0.02", "F0.03")
+  expect taken(approved, approved.replace("S60|", "S90|"))
+    == if code == "G50" { approved.replace("S60|", "S90|") } else { "{approved} S90" }
+}
+
 test "what's printed is no speed and no tool change" {
   tapped = "S500 M3|G1 X1 F80|DPRNT[TAP*S0.8]|G84 Z-2 R1 F100|G80"
   expect taken(tapped, tapped.replace("S500", "S600")) == "nothing"

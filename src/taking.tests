@@ -1,3 +1,5 @@
+import random
+
 // The new file, or the refusal. Bars separate the lines.
 fn taken(approved: Str, returned: Str, tools: List<u64>? = none) -> Text {
   (one, other) = (approved.replace("|", "\n"), returned.replace("|", "\n"))
@@ -116,6 +118,33 @@ test "no S is taken unless both files name the same limits on the spindle" {
   expect taken(approved, "{code} S3000|G96 S60|G1 X1 F0.03") == approved.replace("F0.02", "F0.03")
   expect taken(approved, approved.replace("S60|", "S90|"))
     == if code == "G50" { approved.replace("S60|", "S90|") } else { "{approved} S90" }
+}
+
+// Each row has ways to write one limit, but for the first, which names none.
+const spindle_limits: [Str] = [
+  "M8, G50 X0, G92 X0 S9|G0",
+  "G50 S3000, g50 s3000.0, G50 X0 S3000, G92 S3000|G0",
+  "G50 S6000, G92 S6000|G0",
+  "/G50 S3000",
+  "#1=3000|G50 S#1",
+  "#1=6000|G50 S#1",
+  "G92 S[FIX[#2]]|G0",
+]
+
+test "an S is taken just if the files name the same limits in the same order" (seed: u32) {
+  var rng = random.new(seed)
+  few = rng.sample(spindle_limits, 2)
+  limits = List.filled_by(4, _ => few[rng.below(2)])
+  lines = limits.map(row => copy rng.sample(row.split(',').list(), 1)[0])
+  approved = "{lines[0]}|G96 S?|G1 X1|{lines[1]}|G96 S?|G1 X2"
+  returned = "{lines[2]}|G96 S90|G1 X1|{lines[3]}|G96 S90|G1 X2"
+  made = taken(approved.replace("?", "60"), returned)
+  named = [limits[..2], limits[2..]].map(rows => rows.filter(row => row != spindle_limits[0]))
+  if named[0] == named[1] {
+    expect made == approved.replace("?", "90")
+  } else {
+    expect made.starts_with("line")
+  }
 }
 
 test "what's printed is no speed and no tool change" {

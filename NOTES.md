@@ -116,6 +116,7 @@ None.
   speeds. Another file that's called may change F and S, but is taken to leave the tool and modes alone.
 - From an F or S that may set a thread's pitch to the end of that thread, that letter stays as approved.
   If the approved file gives the thread none, none is added on the way to it.
+- The S of `G#1` counts as a limit on the spindle. A limit that may be skipped differs from one that can't be.
 - The new file has the approved file's bytes. Only F and S words are edited or added, and never on a line
   that's compared whole, or where that letter may not be a speed.
   - A word's number is edited to suit the first cut that it governs. If it suits that cut already, or

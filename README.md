@@ -104,6 +104,8 @@ It's 409 `cannot_take`, with an approved line that's in the way, if:
   - One of over 256 characters.
 - A cut's speed may differ from its partner's, and it isn't sure that its tool is wanted, or that the two
   have the same tool and modes. So it goes for a subprogram that two tools share, if only one is named.
+- An S would change, and the two files don't name the same limits on the spindle, in the same order. A
+  limit is the S of G50, or of a G92 with no X, Z, U or W. It's never taken itself.
 - Another file would be called at a speed that it's called at in neither file.
 - A macro reads F or S, by #4109 or #4119, where that would change.
 - The new file wouldn't be judged `speed`, as if one F of `F80 F80` were edited.
@@ -136,6 +138,8 @@ It's 409 `cannot_take`, with an approved line that's in the way, if:
   `CYCLE81(…)`.
 - A cut keeps its own speeds if it differs from its partner in G98 or G99, since on a lathe they change
   what F means. On a mill, where they only choose a retract height, such an edit holds speeds back too.
+- Limits on the spindle are compared by their order, and not by where they stand. So an S is still taken
+  from a return that moves a limit past a cut.
 - On a slow or busy machine, a contrived pair of the largest files can use up a comparison's 10 s of
   processor time, and get a 500. Taking speeds has 60 s and 2 GB.
 

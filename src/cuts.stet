@@ -23,6 +23,7 @@ pub data Survey {
   inputs: List<(Int, Text)>,
   feed: Track,
   spindle: Track,
+  limits: List<Mention>,
   tool: Track,
   scales: List<Track>,
 }
@@ -35,6 +36,7 @@ pub fn Survey.of(file: [u8], take lines: List<Line>, steps: [Step]) -> Survey {
     inputs: variables.inputs(lines, named.formulas, flow.value),
     feed: Track.of(flow, named.get(:feed), is_speed: true),
     spindle: Track.of(flow, named.get(:spindle), is_speed: true),
+    limits: named.limits,
     tool: tool_track(flow, named),
     scales: scale_modes.map(mode => Track.of(flow, named.get(mode))),
     lines,
@@ -45,6 +47,19 @@ pub fn Survey.of(file: [u8], take lines: List<Line>, steps: [Step]) -> Survey {
 
 pub fn Survey.speed(self, speed: Slot) -> read Track {
   if speed is :feed { @feed } else { @spindle }
+}
+
+// Whether two files surely name the same limits on the spindle, in the same order.
+pub fn Survey.has_the_limits_of(self, other: Survey) -> Bool {
+  if @limits.size != other.limits.size { return false }
+  for at, limit in @limits {
+    theirs = other.limits[at]
+    if limit.certainty != theirs.certainty or not limit.value.is_surely(theirs.value) {
+      return false
+    }
+  }
+
+  @limits.all(limit => limit.value is :word(_)) or @inputs == other.inputs
 }
 
 // A mill calls up its next tool early, so there a T counts only once an M6 runs.

@@ -8,6 +8,7 @@ import ./words { Line }
 pub type Mentions {
   by_slot: List<List<Mention>> = Slot.all.map(_ => List<Mention>()),
   pub readonly tool_changes: List<Mention> = [],  // each M6
+  pub readonly limits: List<Mention> = [],        // each S that may limit the spindle
   pub readonly unsure_lines: Set<Int> = Set(),
   pub readonly formulas: List<(Int, Text)> = [],  // with their lines
 }
@@ -34,13 +35,17 @@ pub fn has_arguments(line: Line) -> Bool {
 }
 
 fn Mentions.add_line(edit self, at: Int, written: [u8], line: Line, at_best: Certainty) {
+  sure_size = line.sure_size()
   for speed in speeds {
     value = value_of(pitches.letter_of(speed), written, line) else continue
     certainty = if pitches.always_sets(line, speed) { at_best } else { :doubtful }
     @add(speed, Mention { line: at, value, certainty })
+    if speed is :spindle and pitches.may_limit_spindle(line) {
+      runs = if sure_size == line.words.size { at_best } else { :doubtful }
+      @limits.push(Mention { line: at, value, certainty: runs })
+    }
   }
 
-  sure_size = line.sure_size()
   @add_modes(at, line, sure_size, at_best)
   if has_arguments(line) { return }
   if value_of('T', written, line) is some(value) {

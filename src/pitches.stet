@@ -118,10 +118,12 @@ pub fn may_mean_otherwise(line: Line, speed: Slot) -> Bool {
   line.words.any(word => match word {
     "G" | "G10" | "G65" | "G66" | "G66.1" => true
     "G4" => speed is :feed
-    "G50" => speed is :spindle
     else => false
-  })
-    or (speed is :spindle
-      and line.words.has("G92")
-      and not line.words.any(word => word[0] is 'X' | 'Z' | 'U' | 'W'))
+  }) or (speed is :spindle and may_limit_spindle(line))
+}
+
+// Whether an S on this line may be the most that the spindle can turn at. G#1 may be G50.
+pub fn may_limit_spindle(line: Line) -> Bool {
+  line.words.any(word => word is "G50" | "G")
+    or (line.words.has("G92") and "XZUW".bytes.all(letter => line.find_word(letter) is none))
 }

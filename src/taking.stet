@@ -28,6 +28,7 @@ pub fn speeds_taken(
   (returned, paired) = read_beside(program, approved, returned_file)
   pairing = Partners.of(approved, returned, paired, tools)
   edits = speeds.flat_map(speed => planned(approved, returned, pairing.cut_needs(speed), speed))
+  check_limits(edits, approved, returned)
   file = rewriting.applied(approved_file, edits, max_bytes) else fail Refusal.too_large
   lines = moves.lines_of(file)
   check_speeds(Mentions.of(file, lines), approved, returned, pairing)
@@ -112,6 +113,12 @@ fn edited_words(approved: Survey, returned: Survey, needs: [Need], speed: Slot) 
   }
 
   found
+}
+
+// The new file keeps the approved limits, and the return's S may be safe only under its own.
+fn check_limits(edits: [Edit], approved: Survey, returned: Survey) {
+  first = edits.first_where(it => it.letter == 'S') else return
+  if not approved.has_the_limits_of(returned) { fail Refusal.cannot_take(first.line + 1) }
 }
 
 // The new file has the approved one's flow and variables, since only plain F and S words differ.

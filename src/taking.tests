@@ -101,7 +101,8 @@ test "a line that's compared whole is never edited, but may run at a new speed" 
 }
 
 test "nor is a letter that may not be a speed" {
-  expect taken("G50 S20|G96 S15|X1", "G50 S25|G96 S16|X1") == "G50 S20|G96 S16|X1"
+  expect taken("G50 S20|G96 S15|X1", "G50 S25|G96 S16|X1") == "line 2"
+  expect taken("G50 S20|G96 S15|X1", "G50 S25|G96 S15|X1") == "nothing"
   expect taken("X1 F8|G4 F2|X2", "X1 F7|G4 F2|X2") == "X1 F7|G4 F2|X2"
   expect taken("X1 F8|G4 F2|X2", "X1 F7|G4 F3|X2") == "line 3"
   expect taken("X1 F8|X2", "X1 F8|G4 F3|X2") == "line 2"
@@ -115,6 +116,7 @@ test "no S is taken unless both files name the same limits on the spindle" {
   expect taken(approved, "{code} S3000|G96 S90|G1 X1 F0.02")
     == if code == "G50" { "line 2" } else { "line 3" }
   expect taken("G96 S60|G1 X1 F0.02", "{code} S3000|G96 S90|G1 X1 F0.02") == "line 1"
+  expect taken("G#1 S6000|G96 S60|G1 X1", "G#1 S3000|G96 S90|G1 X1") == "line 2"
   expect taken(approved, "{code} S3000|G96 S60|G1 X1 F0.03") == approved.replace("F0.02", "F0.03")
   expect taken(approved, approved.replace("S60|", "S90|"))
     == if code == "G50" { approved.replace("S60|", "S90|") } else { "{approved} S90" }
@@ -136,8 +138,8 @@ test "an S is taken just if the files name the same limits in the same order" (s
   few = rng.sample(spindle_limits, 2)
   limits = List.filled_by(4, _ => few[rng.below(2)])
   lines = limits.map(row => copy rng.sample(row.split(',').list(), 1)[0])
-  approved = "{lines[0]}|G96 S?|G1 X1|{lines[1]}|G96 S?|G1 X2"
-  returned = "{lines[2]}|G96 S90|G1 X1|{lines[3]}|G96 S90|G1 X2"
+  approved = "{lines[0]}|{lines[1]}|G96 S?|G1 X1"
+  returned = "{lines[2]}|{lines[3]}|G96 S90|G1 X1"
   made = taken(approved.replace("?", "60"), returned)
   named = [limits[..2], limits[2..]].map(rows => rows.filter(row => row != spindle_limits[0]))
   if named[0] == named[1] {

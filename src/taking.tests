@@ -57,6 +57,14 @@ test "a feed per minute isn't taken for a feed per turn, by G98 and G99" {
   expect taken("G99|X1 F1", "G99|/G98|X1 F40") == "line 2"
 }
 
+test "nor is it where another file is called, or a variable gives the mode" {
+  expect taken("G98|G1 X1 F0.5|G99|M98 P1000", "G98|G1 X1 F40|M98 P1000") == "line 4"
+  expect taken("#1=99|G#1|G1 X1 F0.01", "#1=98|G#1|G1 X1 F40") == "line 3"
+
+  approved = each("G99|G1 X1 F0.01|M98 P1000", "#1=99|G#1|G1 X1 F0.01")
+  expect taken(approved, approved.replace("F0.01", "F0.02")) == approved.replace("F0.01", "F0.02")
+}
+
 test "the last named of G98 and G99 counts, beside G93 to G95, and on a mill too" {
   expect taken("G94 G98|G1 X1 F80", "G95 G98|G1 X1 F0.01") == "nothing"
   expect taken("G98 G94|G1 X1 F80", "G99 G94|G1 X1 F0.01") == "nothing"

@@ -39,6 +39,9 @@ type Control {
   tool: Text = "",
   feed: Text = "",
   feed_mode: Text = "",
+  iso_feed_mode: Text = "",
+  spindle_mode: Text = "",
+  code: Text = "",  // the number in #9
   spindle: Text = "",
   cuts: List<Text> = [],
   speeds: List<Text> = [],   // at each cut
@@ -48,7 +51,14 @@ type Control {
 }
 
 // One run of one line.
-data Visit { line: Int, is_cut: Bool, tool: Text, feed_mode: Text, speeds: [Text; 2] }
+data Visit {
+  line: Int,
+  is_cut: Bool,
+  tool: Text,
+  feed_mode: Text,
+  scale: Text,  // all the modes that say what its speeds mean
+  speeds: [Text; 2],
+}
 
 fn run(program: [Code], way: Int) -> Control {
   is_lathe = not program.any(line => line.any(word => word.starts_with("Y")))
@@ -67,6 +77,7 @@ fn run(program: [Code], way: Int) -> Control {
       is_cut: control.cuts[earlier_cuts..].any(cut => not cut.starts_with("G0")),
       tool: if has_m6 { control.loaded } else { control.tool },
       feed_mode: control.feed_mode,
+      scale: "{control.unit} {control.feed_mode} {control.iso_feed_mode} {control.spindle_mode}",
       speeds: [control.feed, control.spindle],
     })
 
@@ -110,6 +121,10 @@ fn Control.set_mode(edit self, word: Str) {
     "G43" | "G49" => @tool_length = if word == "G43" { 300 } else { 0 }
     "G90" | "G91" => @is_incremental = word == "G91"
     "G98" | "G99" => @feed_mode = word
+    "G94" | "G95" => @iso_feed_mode = word
+    "G96" | "G97" => @spindle_mode = word
+    "G#9" | "g[#9]" => @set_mode("G{@code}")
+    _ if word.starts_with("#9=") => @code = word[3..]
     "G66 P3" | "G67" => @calls_after_moves = word != "G67"
     "T1" | "T2" => @tool = word
     "F1" | "F2" | "F#1" => @feed = word
@@ -118,7 +133,7 @@ fn Control.set_mode(edit self, word: Str) {
   }
 }
 
-// Every variable holds 7.
+// #1 always holds 7.
 fn number_of(word: Str) -> Int {
   word[1..].replace("#1", "7").to_int() else panic("the model's positions are whole numbers")
 }
@@ -185,6 +200,9 @@ fn Control.steer(edit self, program: [Code], word: Str) {
     }
     "GOTO 5" | "M99 P5" => @go_to(program, "N5")
     "IF [#1 GT 0] GOTO 5" => if @choices.chance(0.5) { @go_to(program, "N5") }
+    "IF [#9 MOD 2 EQ 0] GOTO 5" => if @code.to_int() is some(code) and code % 2 == 0 {
+      @go_to(program, "N5")
+    }
     "WHILE [#1 LT 3] DO 1" => if @choices.chance(0.5) {
       end = program[@next..].find_where(is_loop_end).map(at => @next + at)
       @next = if end is some(at) and program[at] == ["END 1"] { at + 1 } else { program.size }
@@ -814,6 +832,52 @@ test "no speed is taken between G98 and G99, however the lines run" (seed: u32) 
     approved.insert(1, code_of("G99_F1_S1"))
     approved.insert(rng.between(2, approved.size), code_of("N5_Z2"))
     expect_speeds_taken(approved, retuned(edit rng, approved), none)
+  }
+}
+
+// Each may set the mode whose number is at its ?. A < stands for the even one of a pair of modes,
+// and a > for the odd one.
+const ways_to_set_a_mode: [Str] = [
+  "M8",
+  "G?",
+  "/_G?",
+  "#9=?|G#9",
+  "#9=?|G>_g[#9]",
+  "#9=?|/_G#9",
+  "#9=?|G<|IF [#9 MOD 2 EQ 0] GOTO 5|G>|N5",
+]
+
+// Each cuts, or calls a file that the model doesn't have.
+const ways_to_use_a_speed: [Str] = ["X2", "X#1", "M98 P2", "M198 P2", "G65 P2", "G66 P3|G0_X2"]
+
+// The F and the S that a line runs with, each beside the modes that give it its meaning.
+fn scaled_speeds(program: [Code], line: Int, way: Int) -> List<Text> {
+  visit = run(program, way).visits.first_where(it => it.line == line) else panic("the line runs")
+  visit.speeds.map(speed => "{speed} {visit.scale}")
+}
+
+test "no cut or call gets a speed in a mode that neither file has it in, however that's set" {
+  (even, odd) = each(("98", "99"), ("94", "95"), ("96", "97"), ("20", "21"))
+  last = each(ways_to_use_a_speed)
+  settings = ways_to_set_a_mode.flat_map(way => {
+    [even, odd].map(mode => way.replace("?", mode).replace("<", even).replace(">", odd))
+  })
+
+  for ours in settings {
+    for theirs in settings {
+      approved = "G{even}|G1_X1_F1_S1|{ours}|{last}".split('|').map(code_of)
+      returned = "G{even}|G1_X1_F2_S2|{theirs}|{last}".split('|').map(code_of)
+      file = taking.speeds_taken(written(approved), written(returned), none, 9_999) catch refusal {
+        expect refusal is :cannot_take(_) and ours != theirs
+        continue
+      }
+
+      made = with_words_of(file.utf8_lossy(), approved)
+      for way in 0..2 {
+        found = [made, approved, returned].map(it => scaled_speeds(it, it.size - 1, way))
+        expect found[1..].has(found[0])
+      }
+    }
   }
 }
 

@@ -109,6 +109,7 @@ None.
   naming one.
 - G98 and G99 are a mode of their own, beside G93 to G95. In every file, a cut keeps its own speeds if
   the last named of the two differs from its partner's.
+- A code such as `G#1` may have set any of those modes.
 - A cut keeps its own speeds if its partner alone cuts a thread. The cuts before it take their partners'.
 - A cut's tool is the last T named, so T0101 is 101. In a file that has M6, a T counts only once an M6
   runs, on its line or later. A cut before any tool has none.

@@ -104,9 +104,12 @@ It's 409 `cannot_take`, with an approved line that's in the way, if:
   - One of over 256 characters.
 - A cut's speed may differ from its partner's, and it isn't sure that its tool is wanted, or that the two
   have the same tool and modes. So it goes for a subprogram that two tools share, if only one is named.
+  A mode that `G#1` may have set, or that depends on which lines ran, is the same only if both files have
+  the same such codes and conditions, and set the variables behind them alike.
 - An S would change, and the two files don't name the same limits on the spindle, in the same order. A
   limit is the S of G50, or of a G92 with no X, Z, U or W. It's never taken itself.
-- Another file would be called at a speed that it's called at in neither file.
+- Another file would be called at a speed that it's called at in neither file. The return's speed counts
+  only if its call surely has the same units, feed mode, spindle mode and G98 or G99.
 - A macro reads F or S, by #4109 or #4119, where that would change.
 - The new file wouldn't be judged `speed`, as if one F of `F80 F80` were edited.
 

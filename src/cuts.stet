@@ -2,7 +2,7 @@
 import ./blocks { Slot }
 import ./flow { Flow }
 import ./jumps
-import ./mentions { Mentions }
+import ./mentions { Mentions, scale_modes }
 import ./moves { Step }
 import ./pitches
 import ./threads { Threads }
@@ -10,17 +10,14 @@ import ./tracks { Mention, Track, Value }
 import ./variables
 import ./words { Line }
 
-// The modes that say what the numbers of F and S mean. A mill's retract modes, G98 and G99, make F
-// a feed per minute or per turn on a lathe.
-const scale_modes: [Slot] = [:units, :feed_mode, :spindle_mode, :retract_mode]
-
 // Lines are counted from 0.
 pub data Survey {
   lines: List<Line>,
   cuts: Set<Int>,  // their lines, in order
   flow: Frozen<Flow>,
   threads: Threads,
-  inputs: List<(Int, Text)>,
+  inputs: List<(Int, Text)>,       // what's behind the speeds and tools that are variables
+  mode_inputs: List<(Int, Text)>,  // what's behind the modes that are settled only as it runs
   feed: Track,
   spindle: Track,
   limits: List<Mention>,
@@ -34,6 +31,7 @@ pub fn Survey.of(file: [u8], take lines: List<Line>, steps: [Step]) -> Survey {
   Survey {
     cuts: cuts_among(lines, steps, flow, named),
     inputs: variables.inputs(lines, named.formulas, flow.value),
+    mode_inputs: variables.inputs(lines, named.choices, flow.value),
     feed: Track.of(flow, named.get(:feed), is_speed: true),
     spindle: Track.of(flow, named.get(:spindle), is_speed: true),
     limits: named.limits,

@@ -1,9 +1,14 @@
 // Finds the lines that name a speed, a tool or a mode, even among those that are compared whole.
 import ./blocks { Slot, speeds }
+import ./jumps
 import ./pitches
 import ./rewriting
 import ./tracks { Certainty, Mention, Value, Word }
 import ./words { Line }
+
+// The modes that say what the numbers of F and S mean. A mill's retract modes, G98 and G99, make F
+// a feed per minute or per turn on a lathe.
+pub const scale_modes: [Slot] = [:units, :feed_mode, :spindle_mode, :retract_mode]
 
 pub type Mentions {
   by_slot: List<List<Mention>> = Slot.all.map(_ => List<Mention>()),
@@ -11,12 +16,14 @@ pub type Mentions {
   pub readonly limits: List<Mention> = [],        // each S that may limit the spindle
   pub readonly unsure_lines: Set<Int> = Set(),
   pub readonly formulas: List<(Int, Text)> = [],  // with their lines
+  pub readonly choices: List<(Int, Text)> = [],   // likewise
 }
 
 pub fn Mentions.of(file: [u8], lines: [Line]) -> Mentions {
   var found = Mentions {}
   for at, written in words.split_lines(file) {
     line = lines[at]
+    if choice_in(line) is some(text) { found.choices.push((at, text)) }
     if line.is_skippable() {
       found.add_line(at, written, Line { ..line, words: line.words[1..] }, :unless_skipped)
     } else {
@@ -32,6 +39,25 @@ pub fn Mentions.get(self, slot: Slot) -> [Mention] { @by_slot[Int(slot)] }
 // Whether the line's other letters are arguments, and so name no position, tool or M code.
 pub fn has_arguments(line: Line) -> Bool {
   line.words.any(word => word is "G10" | "G65" | "G66" | "G66.1")
+}
+
+// The part of a line that chooses, as the file runs, which lines run or which code it names.
+fn choice_in(line: Line) -> Text? {
+  if line.is_readable { return none }
+  if line.has_name("IF") or jumps.may_go_elsewhere(line) { return line.whole() }
+  for at in reverse 0..line.words.size {
+    if is_variable_code(line, at) { return line.words[..phrase_end(line, at)].join("") }
+  }
+
+  none
+}
+
+// Whether the piece at this position begins a code such as G#1 or G98+#1.
+fn is_variable_code(line: Line, at: Int) -> Bool {
+  not line.is_readable
+    and line.words[at][0] == 'G'
+    and line.is_word(at)
+    and words.read_word(line.words[at]) is none
 }
 
 fn Mentions.add_line(edit self, at: Int, written: [u8], line: Line, at_best: Certainty) {
@@ -70,11 +96,22 @@ fn Mentions.add_modes(edit self, at: Int, line: Line, sure_size: Int, at_best: C
       @add(slot, Mention { line: at, value: Value.of(word), certainty })
     }
 
+    if is_variable_code(line, position) { @add_variable_code(at) }
+
     // "G81 G0" may drill.
     if slots.has(:cycle) { names_cycle = true }
     if (word == "G80" or slots.has(:motion)) and not names_cycle {
       @add(:cycle, Mention { line: at, value: :unset, certainty })
     }
+  }
+}
+
+// It may be any code. Which one, and any that comes before it on its line, is among the `choices`.
+fn Mentions.add_variable_code(edit self, at: Int) {
+  value = Value.of("G")
+  for slot in scale_modes {
+    if @get(slot).last()?.line == at { _ = @by_slot[Int(slot)].pop() }
+    @add(slot, Mention { line: at, value, certainty: :doubtful })
   }
 }
 
@@ -114,10 +151,18 @@ fn phrase_of(letter: u8, line: Line) -> Text? {
     return if whole.contains("THEN{Char(letter)}") { whole } else { none }
   }
 
-  var end: Int? = none, depth = 0
+  for at in start + 1..line.words.size {
+    if line.words[at][0] == letter and line.is_word(at) { return whole }
+  }
+
+  line.words[start..phrase_end(line, start)].join("").upper_ascii()
+}
+
+// The position of the word that follows the one at `start`, or else the end of the line.
+fn phrase_end(line: Line, start: Int) -> Int {
+  var depth = 0
   for at in start + 1..line.words.size {
     (first, previous) = (line.words[at][0], line.words[at - 1])
-    if first == letter and line.is_word(at) { return whole }
     if first is '[' | '(' { depth += 1 }
     if first is ']' | ')' { depth -= 1 }
 
@@ -125,8 +170,8 @@ fn phrase_of(letter: u8, line: Line) -> Text? {
     is_next_word = (first == ',' or (first.is_letter() and line.is_word(at)))
       and depth == 0
       and not before_operand.has(previous[previous.size - 1])
-    if is_next_word and end is none { end = at }
+    if is_next_word { return at }
   }
 
-  line.words[start..end else line.words.size].join("").upper_ascii()
+  line.words.size
 }

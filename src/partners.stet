@@ -35,6 +35,7 @@ pub type Partners {
   approved: read Survey,
   returned: read Survey,
   paired: Map<Int, Int>,
+  scales: List<Comparison>,
   of_cuts: List<Need>,  // leaving threads aside
 }
 
@@ -45,10 +46,11 @@ pub fn Partners.of(
   tools: List<u64>?,
 ) -> Partners {
   has_same_variables = approved.inputs == returned.inputs
-  var contexts = List<Comparison>()
-  contexts.push(Comparison.of(approved.tool, returned.tool, has_same_variables))
+  chooses_alike = approved.mode_inputs == returned.mode_inputs
+  loaded = Comparison.of(approved.tool, returned.tool, has_same_variables)
+  var scales = List<Comparison>()
   for at, scale in approved.scales {
-    contexts.push(Comparison.of(scale, returned.scales[at], has_same_variables))
+    scales.push(Comparison.of(scale, returned.scales[at], has_same_variables, chooses_alike))
   }
 
   // All the tools that are wanted become one, since a subprogram may run with several.
@@ -63,9 +65,12 @@ pub fn Partners.of(
     tool = if tools is none { wanted } else { choice.at(line) }
     whose: Whose = if not returned.cuts.has(partner)
         or tool is :unset
-        or contexts.any(it => it.differs_at(line, partner)) {
+        or loaded.differs_at(line, partner)
+        or scales.any(it => it.differs_at(line, partner)) {
       :own
-    } else if tool is :word(_) and contexts.all(it => it.agrees_at(line, partner)) {
+    } else if tool is :word(_)
+        and loaded.agrees_at(line, partner)
+        and scales.all(it => it.agrees_at(line, partner)) {
       :partner(partner)
     } else {
       :both(partner)
@@ -74,7 +79,7 @@ pub fn Partners.of(
     Need { line, whose }
   })
 
-  Partners { approved, returned, paired, of_cuts }
+  Partners { approved, returned, paired, scales, of_cuts }
 }
 
 // What each cut needs, in the order of the file.
@@ -93,12 +98,13 @@ pub fn Partners.cut_needs(self, speed: Slot) -> List<Need> {
   })
 }
 
-// Another file that's called may cut at the speed that it's left, and a macro that reads a speed
-// may use it for anything.
+// Another file that's called may cut at the speed and in the modes that it's left, and a macro that
+// reads a speed may use it for anything.
 pub fn Partners.other_needs(self, speed: Slot) -> List<Need> {
   var found = @approved.flow.outside_calls.map((line, call) => {
     partner = @paired.get(line) else return Need { line, whose: :own }
     calls_the_same = @returned.flow.outside_calls.get(partner)?.name == call.name
+      and @scales.all(it => it.agrees_at(line, partner))
     Need { line, whose: if calls_the_same { :either(partner) } else { :own } }
   })
 

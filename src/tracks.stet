@@ -155,9 +155,15 @@ pub type Comparison {
   may_start_apart: List<Bool>?,  // by stretch, if the files' stretches correspond
 }
 
-pub fn Comparison.of(one: Track, other: Track, has_same_variables: Bool) -> Comparison {
+// Without `chooses_alike`, the files agree only where the value is the same however they run.
+pub fn Comparison.of(
+  one: Track,
+  other: Track,
+  has_same_variables: Bool,
+  chooses_alike: Bool = true,
+) -> Comparison {
   var found = Comparison { one, other, has_same_variables, may_start_apart: none }
-  if not one.flow.matches(other.flow.value) { return found }
+  if not (chooses_alike and one.flow.matches(other.flow.value)) { return found }
 
   var is_apart = List.filled_by(one.flow.size(), at => {
     (ours, theirs) = (one.stretches[at].unsure, other.stretches[at].unsure)

@@ -32,6 +32,24 @@ test "a step that's added or removed doesn't disturb the rest" {
   expect listed("X1, X2", "X1, M8, X3") == "shape unrecognized - 2:M8, shape position 2:X2 3:X3"
 }
 
+test "moves that end at the same position line up first" {
+  expect listed("G0 X0 Y0 Z1,G1 Z-1 F20,X10 F200", "G0 X0 Y0 Z1,G1 Z0.1 F500,G1 Z-1 F20,X10 F220")
+    == "shape position - 2:Z0.1 G1 F500, speed feed 3:F200 4:F220"
+
+  pass = "G1 Z-1 F20,X5 F50,X0"
+  expect listed("G0 X0 Y0 Z1,{pass}", "G0 X0 Y0 Z2,G1 Z-0.5 F20,X5 F500,X0,{pass}")
+    == "shape position 1:Z1 1:Z2, shape position - 2:Z-0.5 G1 F20, shape position - 3:X5 F500, "
+      + "shape position - 4:X0"
+}
+
+test "a changed depth is listed once, and the moves at that depth aren't added or dropped" {
+  approved = "T1 M6,G0 X0 Y0 Z1,G1 Z-1 F20,X10 F200,G0 Z1,T2 M6,G0 X5 Y0 Z1,G1 Z-2 F30"
+  deeper = approved.replace("Z-1", "Z-1.002").replace("F200", "F220").replace("F30", "F35")
+  expect listed(approved, deeper)
+    == "shape position 3:Z-1 3:Z-1.002, speed feed 4:F200 4:F220, speed feed 8:F30 8:F35"
+  expect not listed(approved, deeper.replace("G1 Z-1", "G1 Z0.1 F500,G1 Z-1")).contains("X10")
+}
+
 test "words that count once are listed together" {
   expect listed("G2 X1 I1 J2", "G2 X1 I1 J3") == "shape position 1:I1 J2 1:I1 J3"
   expect listed("X1 Q5", "X1") == "shape unrecognized 1:Q5 1:"

@@ -1,4 +1,5 @@
 import random
+import ./changes
 
 // The new file, or the refusal. Bars separate the lines.
 fn taken(approved: Str, returned: Str, tools: List<u64>? = none) -> Text {
@@ -36,6 +37,55 @@ test "a cut gains a word only if it needs another value, and the line endings st
   expect taken(approved, "G1 X1.001 F80|X2 s900 f40.|X3|X4")
     == "G1 X1 F80\r|X2 F40. S900 (CORNER)\r|X3\r|X4"
   expect taken(approved, "G1 X1 F80|X1.5 F40|X2 F80|X3|X4") == "nothing"
+}
+
+test "an untouched cut doesn't get the feed of one that's added or dropped" {
+  short = "G0 X0 Y0 Z1|G1 Z-1 F20|X10 F200"
+  long = "G0 X0 Y0 Z1|G1 Z0.1 F500|G1 Z-1 F20|X10 F220"
+  expect taken(short, long) == short.replace("F200", "F220")
+  expect taken(long, short) == long.replace("F220", "F200")
+
+  one_pass = "G0 X0 Y0 Z1|G1 Z-1 F20|X5 F50|X0"
+  two_passes = "G0 X0 Y0 Z2|G1 Z-0.5 F20|X5 F500|X0|G1 Z-1 F20|X5 F50|X0"
+  expect taken(one_pass, two_passes) == "nothing" and taken(two_passes, one_pass) == "nothing"
+  expect taken("G1 X1 F10|X2 F20|X3 F30|X4 F40", "G1 X0.5 F500|X1 F10|X2 F25|X3 F30")
+    == "G1 X1 F10|X2 F25|X3 F30|X4 F40"
+}
+
+// 200 rows of 200 cuts, whose heights often recur in other rows.
+fn surface(raised_microns: Int, feed: Int) -> Text {
+  var text = "G1\n"
+  for y in 0..200 {
+    for x in 0..200 {
+      z = "Z0.{(2 * ((x + y) % 40 - 20).abs() + raised_microns).zero_pad(3)}"
+      text.add(match x {
+        0 => "X0 Y{y} {z} F60\n"
+        1 => "X1 {z} F{feed}\n"
+        else => "X{x} {z}\n"
+      })
+    }
+  }
+
+  text
+}
+
+test "each cut of a raised surface takes its own new feed, and is listed beside itself" {
+  (approved, returned) = (surface(0, 200), surface(2, 220))
+  expect speeds_taken(approved, returned, none, 1 << 20).utf8_lossy() == surface(0, 220)
+
+  listed = changes.between(approved, returned)
+  expect listed.size == 200 * 200 + 200
+  expect listed.all(it => it.kind is not :cosmetic and it.approved?.line == it.returned?.line)
+}
+
+test "cuts at a changed depth are partners in order, unless one is added among them" {
+  approved = "T1 M6|G0 X0 Y0 Z1|G1 Z-1 F20|X10 F200|G0 Z1|T2 M6|G0 X5 Y0 Z1|G1 Z-2 F30"
+  faster = approved.replace("F200", "F220").replace("F30", "F35")
+  expect taken(approved, faster.replace("Z-1", "Z-1.002")) == faster
+
+  approached = faster.replace("G1 Z-1", "G1 Z0.1 F500|G1 Z-1.002")
+  expect taken(approved, approached) == "line 3"
+  expect taken(approved, approached, [2]) == approved.replace("F30", "F35")
 }
 
 test "a cut keeps its speeds if its partner has another tool or feed mode, or it isn't wanted" {

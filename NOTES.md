@@ -99,6 +99,16 @@ None.
 - G66.1 is read as G66 is.
 - Speeds are compared at each move, at each unrecognized word and at the end of the file.
 
+## Lining up two files
+- Moves that end at the same position on every axis line up first, keeping their order. That goes for the
+  list of changes, and for taking speeds.
+- Here an axis is where the last move above put it, even past a cycle, a stop or a macro line. It has no
+  position after M6, G28, G30, a call, a loop's DO or END, or a program's end. `X#1` is the same as `X#1`.
+- Under G91, a line's written distances stand for its whole position. U, V, W and a lathe's H stand for
+  their axis's, on their own line.
+- If as many moves can line up in several ways, they stay in step if they can. Otherwise those with the same
+  tool, modes and other words are preferred, and first those that have the same speeds too.
+
 ## Taking a return's speeds
 - The approved file here is the one in the return's `compared_with`, even if another is approved now.
 - A cut is any move but a G0 outside a cycle. `X#1`, `/X1`, `U1` and `G28 Z0` are moves. The positions of

@@ -1,7 +1,8 @@
 // Lists what differs between two programs, for the lead to read. The verdict doesn't depend on it.
-import ./align
+import ./align { Anchor }
 import ./blocks { Aspect, Slot, Values }
 import ./moves { Program, Step }
+import ./positions { LinedUp, Toolpath }
 import ./verdict
 import ./words
 
@@ -22,8 +23,9 @@ pub fn between(approved_file: [u8], returned_file: [u8]) -> List<Change> {
       and (result.first()?.kind == :speed) == (judged is :speed)
   }
 
-  (approved, returned) = (moves.read(approved_file), moves.read(returned_file))
-  var report = Report.of_steps(approved, returned)
+  (approved, old_path) = read(approved_file)
+  (returned, new_path) = read(returned_file)
+  var report = Report.of_steps(approved, old_path, returned, new_path)
   report.add_cosmetic(
     approved,
     words.split_lines(approved_file),
@@ -32,6 +34,15 @@ pub fn between(approved_file: [u8], returned_file: [u8]) -> List<Change> {
   )
   report.changes.sort_by_int(change => Int(change.kind))
   report.changes
+}
+
+fn read(file: [u8]) -> (Program, Toolpath) {
+  claim result.0.steps == moves.Script.of(moves.lines_of(file)).steps()
+
+  lines = moves.lines_of(file)
+  program = moves.of_lines(lines)
+  path = Toolpath.of(lines, program.steps)
+  (program, path)
 }
 
 // A line that reads differently is cosmetic, unless its new words are part of a real change.
@@ -47,6 +58,7 @@ fn Report.add_cosmetic(
   pairs = align.pairs(
     approved.code,
     returned.code,
+    @paired_lines,
     (left, right) => approved.code[left].is_empty() == returned.code[right].is_empty(),
   )
   for pair in pairs {
@@ -78,6 +90,9 @@ type Report {
   // The lines that have a part in a shape or a speed change.
   old_lines: Set<Int> = Set(),
   new_lines: Set<Int> = Set(),
+
+  // The lines that have to be paired as their steps are, counted from 0.
+  paired_lines: List<Anchor> = [],
 }
 
 spec fn Report.lists(self, kind: Kind) -> Bool {
@@ -109,14 +124,20 @@ fn Report.add(edit self, kind: Kind, about: Aspect, take approved: Side?, take r
   @changes.push(Change { kind, about, approved, returned })
 }
 
-fn Report.of_steps(approved: Program, returned: Program) -> Report {
+fn Report.of_steps(
+  approved: Program,
+  old_path: Toolpath,
+  returned: Program,
+  new_path: Toolpath,
+) -> Report {
   claim result.lists(:shape) == not verdict.cuts_the_same(approved.steps, returned.steps)
   claim result.lists(:shape)
     or result.lists(:speed) == not verdict.runs_as_fast(approved.steps, returned.steps)
 
   var report = Report {}
   if verdict.of_steps(approved.steps, returned.steps) is :shape {
-    report.add_aligned_steps(approved, returned)
+    lined_up = positions.line_up(old_path, approved.steps, new_path, returned.steps)
+    report.add_aligned_steps(approved, returned, lined_up)
     return report
   }
 
@@ -132,12 +153,13 @@ fn Report.of_steps(approved: Program, returned: Program) -> Report {
   report
 }
 
-fn Report.add_aligned_steps(edit self, approved: Program, returned: Program) {
+fn Report.add_aligned_steps(edit self, approved: Program, returned: Program, lined_up: LinedUp) {
   proved require @is_up_to_date()
   claim @lists(:shape) or verdict.cuts_the_same(approved.steps, returned.steps)
 
   (old_words, new_words) = (new_shape_words(approved), new_shape_words(returned))
-  pairs = paired_by(approved, old_words, returned, new_words)
+  pairs = paired_by(approved, old_words, returned, new_words, lined_up)
+  @paired_lines = lines_in_common(approved, returned, pairs, lined_up)
   with_ends = pairs + [:both(old_words.size, new_words.size)]
   for done, pair in with_ends {
     invariant @lists(:shape) or every at in 0..done {
@@ -161,9 +183,32 @@ fn Report.add_aligned_steps(edit self, approved: Program, returned: Program) {
   }
 }
 
+// The lines of the paired steps that end at the same position, or read the same. An added pass may
+// read like them too, and mustn't take their place.
+fn lines_in_common(
+  approved: Program,
+  returned: Program,
+  pairs: [align.Pair],
+  lined_up: LinedUp,
+) -> List<Anchor> {
+  var found = List<Anchor>(), done = 0
+  for pair in pairs {
+    :both(left, right) = pair else continue
+    is_same_move = lined_up.same.get(done) == (left, right)
+    if is_same_move { done += 1 }
+    (ours, theirs) = (approved.steps[left].line - 1, returned.steps[right].line - 1)
+
+    // One line may have several steps.
+    if found.last() is some(last) and (last.0 == ours or last.1 == theirs) { continue }
+    if is_same_move or approved.code[ours] == returned.code[theirs] { found.push((ours, theirs)) }
+  }
+
+  found
+}
+
 // Lines up two programs' steps, all but their ends, as the list of changes does.
-pub fn step_pairs(approved: Program, returned: Program) -> List<align.Pair> {
-  paired_by(approved, new_shape_words(approved), returned, new_shape_words(returned))
+pub fn step_pairs(approved: Program, returned: Program, lined_up: LinedUp) -> List<align.Pair> {
+  paired_by(approved, new_shape_words(approved), returned, new_shape_words(returned), lined_up)
 }
 
 fn paired_by(
@@ -171,10 +216,12 @@ fn paired_by(
   old_words: [Text],
   returned: Program,
   new_words: [Text],
+  lined_up: LinedUp,
 ) -> List<align.Pair> {
   align.pairs(
     old_words,
     new_words,
+    lined_up.with_shifted,
     (left, right) => approved.steps[left].kind == returned.steps[right].kind,
   )
 }
@@ -206,8 +253,9 @@ fn Report.add_pair(edit self, approved: Program, left: Int, returned: Program, r
   }
 }
 
-// What each step but the end brings to the shape that the one before didn't have. Steps are lined
-// up by these, since one edited value may stay in force for the rest of the file.
+// What each step but the end brings to the shape that the one before didn't have. The steps that
+// don't line up by their positions do so by these, since an edited value may stay in force for
+// long.
 fn new_shape_words(program: Program) -> List<Text> {
   claim result.size == program.steps.size - 1
 

@@ -93,7 +93,7 @@ pub fn line_run_by(step: Step, lines: [Line]) -> Int? {
   if only_marks_a_place { none } else { step.line - 1 }
 }
 
-fn is_move(line: Line, step: Step, may_be_lathe: Bool) -> Bool {
+pub fn is_move(line: Line, step: Step, may_be_lathe: Bool) -> Bool {
   // These give a time or an offset by a position's letter.
   stays_put = line.words.any(word => word is "G4" | "G50" | "G52")
     and not line.words.any(word => word is "G0" | "G1" | "G2" | "G3")
@@ -102,10 +102,13 @@ fn is_move(line: Line, step: Step, may_be_lathe: Bool) -> Bool {
   has_letter = (if is_compared_whole(line) { "UVWXYZABCIJKR" } else { "UVW" }).bytes.any(
     letter => line.find_word(letter) is not none
   )
-  turns_c = may_be_lathe
+  has_letter or turns_c(line, may_be_lathe) or (step.kind is :move and not is_compared_whole(line))
+}
+
+pub fn turns_c(line: Line, may_be_lathe: Bool) -> Bool {
+  may_be_lathe
     and line.find_word('H') is not none
     and not line.words.any(word => word is "G43" | "G44" | "M98")
-  has_letter or turns_c or (step.kind is :move and not is_compared_whole(line))
 }
 
 fn is_compared_whole(line: Line) -> Bool {

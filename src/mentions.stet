@@ -128,12 +128,18 @@ fn Mentions.add(edit self, slot: Slot, take mention: Mention) {
   earlier.push(mention)
 }
 
-fn value_of(letter: u8, written: [u8], line: Line) -> Value? {
-  text = if line.is_readable {
-    try line.words.last_where(word => word[0] == letter)
+// The word or the formula by which a line gives this letter a value.
+pub fn wording(letter: u8, line: Line) -> Text? {
+  if not line.words.any(piece => piece[0] == letter) { return none }
+  if line.is_readable {
+    line.words.last_where(word => word[0] == letter)
   } else {
-    try phrase_of(letter, line)
+    phrase_of(letter, line)
   }
+}
+
+fn value_of(letter: u8, written: [u8], line: Line) -> Value? {
+  text = try wording(letter, line)
 
   // It would be compared again at every cut.
   if text.size > blocks.longest_value { return :mixed }

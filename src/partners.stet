@@ -4,6 +4,7 @@ import ./changes
 import ./cuts { Survey }
 import ./moves { Program }
 import ./pitches
+import ./positions { Toolpath }
 import ./tracks { Comparison, Value }
 import ./words { Line }
 
@@ -24,7 +25,10 @@ pub fn paired_lines(
   returned: Program,
   new_lines: [Line],
 ) -> Map<Int, Int> {
-  Map.of_pairs(changes.step_pairs(approved, returned).filter_map(pair => {
+  (old_path, new_path) =
+    (Toolpath.of(old_lines, approved.steps), Toolpath.of(new_lines, returned.steps))
+  lined_up = positions.line_up(old_path, approved.steps, new_path, returned.steps)
+  Map.of_pairs(changes.step_pairs(approved, returned, lined_up).filter_map(pair => {
     :both(left, right) = pair else return none
     line = try cuts.line_run_by(approved.steps[left], old_lines)
     (line, try cuts.line_run_by(returned.steps[right], new_lines))

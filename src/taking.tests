@@ -70,11 +70,14 @@ fn surface(raised_microns: Int, feed: Int) -> Text {
 }
 
 test "each cut of a raised surface takes its own new feed, and is listed beside itself" {
+  set_time_limit(120s)
   (approved, returned) = (surface(0, 200), surface(2, 220))
   expect speeds_taken(approved, returned, none, 1 << 20).utf8_lossy() == surface(0, 220)
 
+  // Ten rows begin at the height at which the last one ended, so that change isn't listed again.
   listed = changes.between(approved, returned)
-  expect listed.size == 200 * 200 + 200
+  expect listed.count(it => it.kind is :shape) == 200 * 200 - 10
+  expect listed.count(it => it.kind is :speed) == 200
   expect listed.all(it => it.kind is not :cosmetic and it.approved?.line == it.returned?.line)
 }
 

@@ -26,6 +26,8 @@ None.
 17. A return without `edited_from` is compared with the file that's approved when it arrives.
 18. A return is compared only with a file that is or was approved for its machine and program.
 19. An edit that's quarantined in capitals is quarantined in lower case too.
+20. Adding or dropping cuts never gives an untouched cut a speed that it has in neither file. README.md's
+    limits say where two files can't show which cut that is.
 
 ## Reading a program
 - A comment is in parentheses or after a semicolon. It ends at its first `)`, so editing the FLAT of
@@ -113,10 +115,13 @@ None.
 - The approved file here is the one in the return's `compared_with`, even if another is approved now.
 - A cut is any move but a G0 outside a cycle. `X#1`, `/X1`, `U1` and `G28 Z0` are moves. The positions of
   G10, G65 and G66 aren't, nor those of G4, G50 and G52 on a line without G0 to G3.
-- A cut's partner is the return's cut that the list of changes lines it up with. It runs at its partner's
-  F and S. It keeps its own if it has no partner, if `tools` is given and lacks its tool, or if the two
-  differ in their tool or in the last named units, feed mode or spindle mode. Naming none differs from
-  naming one.
+- Two cuts that line up by their positions are partners. A cut that lines up with a G0 has none. In each
+  stretch that's left, the cuts are partners in order if both files have equally many.
+- Otherwise they have no partners. If both files have some, any of the one may belong to any of the other,
+  so it's `cannot_take` if such a pair would change an approved cut's speed.
+- A cut runs at its partner's F and S. It keeps its own if it has no partner, if `tools` is given and lacks
+  its tool, or if the two differ in their tool or in the last named units, feed mode or spindle mode. Naming
+  none differs from naming one.
 - G98 and G99 are a mode of their own, beside G93 to G95. In every file, a cut keeps its own speeds if
   the last named of the two differs from its partner's.
 - A code such as `G#1` may have set any of those modes.

@@ -2,8 +2,9 @@
 // It shares no code with the service, which has to judge a program without running it.
 import random { Rng }
 import ./changes
+import ./cuts { Survey }
 import ./moves
-import ./partners
+import ./pairing { Pairing }
 import ./taking
 import ./verdict { Verdict }
 
@@ -754,7 +755,15 @@ fn with_words_of(made: Str, approved: [Code]) -> List<Code> {
   lines
 }
 
-// The model takes the service's word for which lines are partners, and for nothing else.
+fn paired_lines(approved: Str, returned: Str) -> Map<Int, Int> {
+  (before, after) = (moves.read(approved), moves.read(returned))
+  ours = Survey.of(approved, moves.lines_of(approved), before.steps)
+  theirs = Survey.of(returned, moves.lines_of(returned), after.steps)
+  Pairing.of(before, ours, after, theirs).lines
+}
+
+// The model takes the service's word only for which lines are partners. src/paths.tests checks
+// that.
 fn expect_speeds_taken(approved: [Code], returned: [Code], tools: List<u64>?) {
   (one, other) = (written(approved), written(returned))
   file = taking.speeds_taken(one, other, tools, 9_999) catch refusal {
@@ -767,12 +776,7 @@ fn expect_speeds_taken(approved: [Code], returned: [Code], tools: List<u64>?) {
   }
 
   made = with_words_of(file.utf8_lossy(), approved)
-  paired = partners.paired_lines(
-    moves.read(one),
-    moves.lines_of(one),
-    moves.read(other),
-    moves.lines_of(other),
-  )
+  paired = paired_lines(one, other)
   for way in 0..8 {
     (own, theirs, new) = (run(approved, way), run(returned, way), run(made, way))
     expect (new.cuts, new.pitches) == (own.cuts, own.pitches)

@@ -47,6 +47,11 @@ pub fn Survey.speed(self, speed: Slot) -> read Track {
   if speed is :feed { @feed } else { @spindle }
 }
 
+// The cuts from the line `start` up to `end`.
+pub fn Survey.cuts_between(self, start: Int, end: Int) -> List<Int> {
+  List.filled_by(end - start, at => start + at).filter(line => @cuts.has(line))
+}
+
 // Whether two files surely name the same limits on the spindle, in the same order.
 pub fn Survey.has_the_limits_of(self, other: Survey) -> Bool {
   if @limits.size != other.limits.size { return false }

@@ -1,12 +1,9 @@
 // Decides whose speeds each of an approved file's cuts is to run at: its own, or its partner's.
 import ./blocks { Slot }
-import ./changes
 import ./cuts { Survey }
-import ./moves { Program }
+import ./pairing { Guess, Pairing }
 import ./pitches
-import ./positions { Toolpath }
 import ./tracks { Comparison, Value }
-import ./words { Line }
 
 // Each Int is a line of the return.
 pub type Whose =
@@ -18,35 +15,19 @@ pub type Whose =
 // What a line of the approved file needs of one speed.
 pub data Need { line: Int, whose: Whose }
 
-// The line of the return that the list of changes shows beside each approved one.
-pub fn paired_lines(
-  approved: Program,
-  old_lines: [Line],
-  returned: Program,
-  new_lines: [Line],
-) -> Map<Int, Int> {
-  (old_path, new_path) =
-    (Toolpath.of(old_lines, approved.steps), Toolpath.of(new_lines, returned.steps))
-  lined_up = positions.line_up(old_path, approved.steps, new_path, returned.steps)
-  Map.of_pairs(changes.step_pairs(approved, returned, lined_up).filter_map(pair => {
-    :both(left, right) = pair else return none
-    line = try cuts.line_run_by(approved.steps[left], old_lines)
-    (line, try cuts.line_run_by(returned.steps[right], new_lines))
-  }))
-}
-
 pub type Partners {
   approved: read Survey,
   returned: read Survey,
-  paired: Map<Int, Int>,
+  paired: Pairing,
   scales: List<Comparison>,
-  of_cuts: List<Need>,  // leaving threads aside
+  of_cuts: List<Need>,   // leaving threads aside
+  guesses: List<Guess>,  // likewise, and with only the pairs between which speeds may be taken
 }
 
 pub fn Partners.of(
   approved: Survey,
   returned: Survey,
-  take paired: Map<Int, Int>,
+  take paired: Pairing,
   tools: List<u64>?,
 ) -> Partners {
   has_same_variables = approved.inputs == returned.inputs
@@ -65,7 +46,7 @@ pub fn Partners.of(
   })
 
   of_cuts = approved.cuts.map(line => {
-    partner = paired.get(line) else return Need { line, whose: :own }
+    partner = paired.lines.get(line) else return Need { line, whose: :own }
     tool = if tools is none { wanted } else { choice.at(line) }
     whose: Whose = if not returned.cuts.has(partner)
         or tool is :unset
@@ -83,7 +64,37 @@ pub fn Partners.of(
     Need { line, whose }
   })
 
-  Partners { approved, returned, paired, scales, of_cuts }
+  var guesses = paired.guesses.flat_map(guess => {
+    chosen = guess.approved.filter(line => tools is none or choice.at(line) is not :unset)
+    Guess { ..guess, approved: chosen }.split_by(approved.tool, returned.tool)
+  })
+
+  for at, scale in approved.scales {
+    guesses = guesses.flat_map(guess => guess.split_by(scale, returned.scales[at]))
+  }
+
+  Partners { approved, returned, paired, scales, of_cuts, guesses }
+}
+
+// An approved cut whose speed some guess at its partner would change.
+pub fn Partners.cut_in_doubt(self, speed: Slot) -> Int? {
+  if @guesses.is_empty() { return none }
+  speeds = Comparison.of(
+    @approved.speed(speed),
+    @returned.speed(speed),
+    @approved.inputs == @returned.inputs,
+  )
+  found = @guesses.filter_map(guess => {
+    ours = guess.approved.filter(line => not @approved.threads.may_be_pitch(line, speed))
+    theirs = guess.returned.filter(line => not @returned.threads.cutting.has(line))
+
+    // Every pair agrees if each cut agrees with the other file's first.
+    (first, first_partner) = (try ours.first(), try theirs.first())
+    if theirs.any(partner => not speeds.agrees_at(first, partner)) { return first }
+    ours.first_where(line => not speeds.agrees_at(line, first_partner))
+  })
+
+  found.min()
 }
 
 // What each cut needs, in the order of the file.
@@ -106,7 +117,7 @@ pub fn Partners.cut_needs(self, speed: Slot) -> List<Need> {
 // reads a speed may use it for anything.
 pub fn Partners.other_needs(self, speed: Slot) -> List<Need> {
   var found = @approved.flow.outside_calls.map((line, call) => {
-    partner = @paired.get(line) else return Need { line, whose: :own }
+    partner = @paired.lines.get(line) else return Need { line, whose: :own }
     calls_the_same = @returned.flow.outside_calls.get(partner)?.name == call.name
       and @scales.all(it => it.agrees_at(line, partner))
     Need { line, whose: if calls_the_same { :either(partner) } else { :own } }

@@ -1,10 +1,12 @@
+import ./moves
+
 // Whose F each approved cut is to run at.
 fn whose_feeds(approved: Str, returned: Str, tools: List<u64>? = none) -> List<Whose> {
   (one, other) = (approved.replace("|", "\n"), returned.replace("|", "\n"))
   (before, after) = (moves.read(one), moves.read(other))
   ours = Survey.of(one, moves.lines_of(one), before.steps)
   theirs = Survey.of(other, moves.lines_of(other), after.steps)
-  paired = paired_lines(before, ours.lines, after, theirs.lines)
+  paired = Pairing.of(before, ours, after, theirs)
   Partners.of(ours, theirs, paired, tools).cut_needs(:feed).map(need => need.whose)
 }
 

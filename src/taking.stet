@@ -4,6 +4,7 @@ import ./blocks { Slot, speeds }
 import ./cuts { Survey }
 import ./mentions { Mentions }
 import ./moves { Program, Step }
+import ./pairing { Pairing }
 import ./partners { Need, Partners }
 import ./pitches
 import ./rewriting { Edit }
@@ -26,12 +27,12 @@ pub fn speeds_taken(
 
   (program, approved) = read(approved_file)
   (returned, paired) = read_beside(program, approved, returned_file)
-  pairing = Partners.of(approved, returned, paired, tools)
-  edits = speeds.flat_map(speed => planned(approved, returned, pairing.cut_needs(speed), speed))
+  chosen = Partners.of(approved, returned, paired, tools)
+  edits = speeds.flat_map(speed => planned(approved, returned, chosen.cut_needs(speed), speed))
   check_limits(edits, approved, returned)
   file = rewriting.applied(approved_file, edits, max_bytes) else fail Refusal.too_large
   lines = moves.lines_of(file)
-  check_speeds(Mentions.of(file, lines), approved, returned, pairing)
+  check_speeds(Mentions.of(file, lines), approved, returned, chosen)
   first_edit = edits.first() else fail Refusal.nothing_to_take
 
   made = moves.of_lines(lines)
@@ -52,9 +53,9 @@ fn read(file: [u8]) -> (Program, Survey) {
 }
 
 // The return's steps take much memory, and are needed only to line the two files up.
-fn read_beside(program: Program, approved: Survey, file: [u8]) -> (Survey, Map<Int, Int>) {
+fn read_beside(program: Program, approved: Survey, file: [u8]) -> (Survey, Pairing) {
   (returned_program, returned) = read(file)
-  paired = partners.paired_lines(program, approved.lines, returned_program, returned.lines)
+  paired = Pairing.of(program, approved, returned_program, returned)
   (returned, paired)
 }
 
@@ -122,13 +123,14 @@ fn check_limits(edits: [Edit], approved: Survey, returned: Survey) {
 }
 
 // The new file has the approved one's flow and variables, since only plain F and S words differ.
-fn check_speeds(named: Mentions, approved: Survey, returned: Survey, pairing: Partners) {
+fn check_speeds(named: Mentions, approved: Survey, returned: Survey, chosen: Partners) {
   var unmet = List<Int>()
   for speed in speeds {
+    if chosen.cut_in_doubt(speed) is some(line) { unmet.push(line) }
     made = Track.of(approved.flow, named.get(speed), is_speed: true)
     own = Comparison.of(made, approved.speed(speed), has_same_variables: true)
     theirs = Comparison.of(made, returned.speed(speed), approved.inputs == returned.inputs)
-    for Need { line, whose } in pairing.cut_needs(speed) + pairing.other_needs(speed) {
+    for Need { line, whose } in chosen.cut_needs(speed) + chosen.other_needs(speed) {
       is_met = match whose {
         :own => own.agrees_at(line, line)
         :partner(at) => theirs.agrees_at(line, at)

@@ -91,6 +91,24 @@ test "cuts at a changed depth are partners in order, unless one is added among t
   expect taken(approved, approached, [2]) == approved.replace("F30", "F35")
 }
 
+test "a guess at partners is refused just if it could change a speed" {
+  expect taken("X1 F1|X2|X9 F2", "X3 F1|X4|X5|X9 F3") == "X1 F1|X2|X9 F3"
+  expect taken("X1 F1 S1|X2 S2|X9 F2", "X3 F1 S1|X9 F3") == "line 2"
+  expect taken("G1 X1 F1|X9", "G0 X3|G1 X4 F2|X9") == "G1 X1 F2|X9"
+
+  start = "T1 G21 G94 G97 G99 G1"
+  other = each("T2", "G20", "G95", "G96", "G98")
+  (approved, returned) = ("{start} X1 F1|{start} X9 F2", "{start} X3 F1|?|X4 F5|{start} X9 F3")
+  expect taken(approved, returned.replace("?", other)) == approved.replace("F2", "F3")
+  expect taken(approved, returned.replace("?", "/{other}")) == "line 1"
+  expect taken(returned.replace("?", "/{other}"), approved) == "line 3"
+}
+
+test "no guess could change a pitch, or give a cut a thread's" {
+  expect taken("G84 Z1 F1|G1 X9 Z9 F2", "G1 Z2 F5|Z3|X9 Z9 F3") == "G84 Z1 F1|G1 X9 Z9 F3"
+  expect taken("G1 Z2 F5|Z3|X9 Z9 F3", "G84 Z1 F1|G1 X9 Z9 F2") == "G1 Z2 F5|Z3|X9 Z9 F2"
+}
+
 test "a cut keeps its speeds if its partner has another tool or feed mode, or it isn't wanted" {
   approved = "G21 G54|T1 M6|S9000 M3|G1 X1 F80|T2 M6|S5000 M3|G1 X2 F30"
   expect taken(approved, "G21 G55|T3 M6|S12000 M3|G1 X1 F100|T2 M6|S5000 M3|G1 X2 F25")

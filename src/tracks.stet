@@ -28,6 +28,15 @@ pub fn Value.is_surely_not(self, other: Value) -> Bool {
   self is :unset | :word(_) and other is :unset | :word(_) and not @is_surely(other)
 }
 
+// The word, if it's known. It's empty if the value is surely unset.
+pub fn Value.sure_word(self) -> Text? {
+  match self {
+    :unset => ""
+    :word(word) => word.shortest
+    :formula(_) | :mixed => none
+  }
+}
+
 pub type Certainty = sure | unless_skipped | doubtful
 
 // Lines are counted from 0. One whose mention isn't sure has to be the first of its stretch.

@@ -2,9 +2,9 @@
 import ./align { Anchor }
 import ./blocks { Aspect, Slot, Values }
 import ./moves { Program, Step }
-import ./positions { LinedUp, Toolpath }
+import ./positions { LinedUp }
 import ./verdict
-import ./words
+import ./words { Line }
 
 pub type Kind = shape | speed | cosmetic
 
@@ -23,9 +23,9 @@ pub fn between(approved_file: [u8], returned_file: [u8]) -> List<Change> {
       and (result.first()?.kind == :speed) == (judged is :speed)
   }
 
-  (approved, old_path) = read(approved_file)
-  (returned, new_path) = read(returned_file)
-  var report = Report.of_steps(approved, old_path, returned, new_path)
+  (old_lines, new_lines) = (moves.lines_of(approved_file), moves.lines_of(returned_file))
+  (approved, returned) = (moves.of_lines(old_lines), moves.of_lines(new_lines))
+  var report = Report.of_steps(approved, old_lines, returned, new_lines)
   report.add_cosmetic(
     approved,
     words.split_lines(approved_file),
@@ -34,15 +34,6 @@ pub fn between(approved_file: [u8], returned_file: [u8]) -> List<Change> {
   )
   report.changes.sort_by_int(change => Int(change.kind))
   report.changes
-}
-
-fn read(file: [u8]) -> (Program, Toolpath) {
-  claim result.0.steps == moves.Script.of(moves.lines_of(file)).steps()
-
-  lines = moves.lines_of(file)
-  program = moves.of_lines(lines)
-  path = Toolpath.of(lines, program.steps)
-  (program, path)
 }
 
 // A line that reads differently is cosmetic, unless its new words are part of a real change.
@@ -126,9 +117,9 @@ fn Report.add(edit self, kind: Kind, about: Aspect, take approved: Side?, take r
 
 fn Report.of_steps(
   approved: Program,
-  old_path: Toolpath,
+  take old_lines: List<Line>,
   returned: Program,
-  new_path: Toolpath,
+  take new_lines: List<Line>,
 ) -> Report {
   claim result.lists(:shape) == not verdict.cuts_the_same(approved.steps, returned.steps)
   claim result.lists(:shape)
@@ -136,8 +127,7 @@ fn Report.of_steps(
 
   var report = Report {}
   if verdict.of_steps(approved.steps, returned.steps) is :shape {
-    lined_up = positions.line_up(old_path, approved.steps, new_path, returned.steps)
-    report.add_aligned_steps(approved, returned, lined_up)
+    report.add_aligned_steps(approved, returned, line_up(approved, old_lines, returned, new_lines))
     return report
   }
 
@@ -151,6 +141,16 @@ fn Report.of_steps(
   }
 
   report
+}
+
+// It takes the lines to free their memory, which a long list of changes needs.
+fn line_up(
+  approved: Program,
+  take old_lines: List<Line>,
+  returned: Program,
+  take new_lines: List<Line>,
+) -> LinedUp {
+  positions.line_up(old_lines, approved.steps, new_lines, returned.steps)
 }
 
 fn Report.add_aligned_steps(edit self, approved: Program, returned: Program, lined_up: LinedUp) {

@@ -152,16 +152,16 @@ const before_operand = ascii_set("=+-*/#[(")
 // The part of a macro line that gives this letter its value, such as F80 or F[#1*2]. It's the whole
 // line if that isn't clear.
 fn phrase_of(letter: u8, line: Line) -> Text? {
-  whole = line.words.join("").upper_ascii()
   start = line.find_word(letter) else {
+    whole = line.words.join("")
     return if whole.contains("THEN{Char(letter)}") { whole } else { none }
   }
 
   for at in start + 1..line.words.size {
-    if line.words[at][0] == letter and line.is_word(at) { return whole }
+    if line.words[at][0] == letter and line.is_word(at) { return line.words.join("") }
   }
 
-  line.words[start..phrase_end(line, start)].join("").upper_ascii()
+  line.words[start..phrase_end(line, start)].join("")
 }
 
 // The position of the word that follows the one at `start`, or else the end of the line.

@@ -2,7 +2,7 @@
 import ./changes
 import ./cuts { Survey }
 import ./moves { Program }
-import ./positions { LinedUp, Toolpath }
+import ./positions { LinedUp }
 import ./tracks { Track }
 
 // The lines of some cuts of each file. Any of the one may be the partner of any of the other.
@@ -16,9 +16,7 @@ pub type Pairing {
 }
 
 pub fn Pairing.of(approved: Program, ours: Survey, returned: Program, theirs: Survey) -> Pairing {
-  old_path = Toolpath.of(ours.lines, approved.steps)
-  new_path = Toolpath.of(theirs.lines, returned.steps)
-  lined_up = positions.line_up(old_path, approved.steps, new_path, returned.steps)
+  lined_up = positions.line_up(ours.lines, approved.steps, theirs.lines, returned.steps)
   var found = Pairing {}, old_start = 0, new_start = 0
   for (left, right) in lined_up.same {
     (line, partner) = (approved.steps[left].line - 1, returned.steps[right].line - 1)

@@ -1,6 +1,6 @@
 // Lines up two programs' moves by where they end.
 import ./align { Anchor }
-import ./blocks { axes, Slot, speeds, Values }
+import ./blocks { axes, Slot, Values }
 import ./cuts
 import ./jumps
 import ./mentions
@@ -12,26 +12,25 @@ type Place = [Frozen<Text>?; 6]
 
 const nowhere: Place = [none; 6]
 
-// A program's moves, in order: the position of each one's step, and where it ends.
-pub type Toolpath { steps: List<Int> = [], ends: List<Place> = [] }
+// Which of its program's steps a move is, and where it ends.
+data Move { step: Int, end: Place }
 
 // A step's own values lapse at any doubt, even as a cycle begins, and holes that are far apart
 // would then seem to be in one place. So here an axis keeps its position until the tool may have
 // left it.
-pub fn Toolpath.of(lines: [Line], steps: [Step]) -> Toolpath {
+fn moves_of(lines: [Line], steps: [Step]) -> List<Move> {
   may_be_lathe = lines.all(line => line.find_word('Y') is none)
-  var path = Toolpath {}, held = nowhere
+  var found = List<Move>(), held = nowhere
   for at, step in steps {
     line = lines[cuts.line_run_by(step, lines) else continue]
     if cuts.is_move(line, step, may_be_lathe) {
-      path.steps.push(at)
-      path.ends.push(follow(edit held, line, step, may_be_lathe))
+      found.push(Move { step: at, end: follow(edit held, line, step, may_be_lathe) })
     }
 
     if not step.once.is_empty() and loses_position(line) { held = nowhere }
   }
 
-  path
+  found
 }
 
 fn loses_position(line: Line) -> Bool {
@@ -41,30 +40,30 @@ fn loses_position(line: Line) -> Bool {
 // Returns where a move ends. A distance stands for a position, but doesn't outlast its line.
 fn follow(edit held: Place, line: Line, step: Step, may_be_lathe: Bool) -> Place {
   is_distance = is_incremental(step)
-  var end = if is_distance { nowhere } else { held }
-  for at, axis in axes {
-    word = mentions.wording(axis_letters[at], line) else continue
-    end[at] = if step.values.holds(axis, word) { step.values.get(axis) } else { Frozen.of(word) }
-    held[at] = if is_distance { none } else { end[at] }
+  var end = if is_distance { nowhere } else { held }, is_named = [false; position_letters.size]
+  for piece in line.words {
+    if position_letters.find(piece[0]) is some(at) { is_named[at] = true }
   }
 
-  if step.once.is_empty() { return end }
-  for (letter, axis) in nudges {
-    if letter == 'H' and not cuts.turns_c(line, may_be_lathe) { continue }
-    end[Int(axis)] = Frozen.of(mentions.wording(letter, line) else continue)
-    held[Int(axis)] = none
+  for at, letter in position_letters.bytes {
+    if not is_named[at] or (letter == 'H' and not cuts.turns_c(line, may_be_lathe)) { continue }
+    (word, axis) = (mentions.wording(letter, line) else continue, moved_axes[at])
+    shared = if step.values.holds(axis, word) { step.values.get(axis) } else { Frozen.of(word) }
+    held[Int(axis)] = if is_distance or at >= axes.size { none } else { shared }
+    end[Int(axis)] = shared
   }
 
   end
 }
 
-const axis_letters = "XYZABC"
-const nudges: [(u8, Slot)] = [('U', :x), ('V', :y), ('W', :z), ('H', :c)]
+// The axes come first. The other letters move one of them by a distance.
+const position_letters = "XYZABCUVWH"
+const moved_axes: [Slot] = [:x, :y, :z, :a, :b, :c, :x, :y, :z, :c]
 
 // Where G91 may be on, a position counts once and isn't among the values. A chamfer is both.
 fn is_incremental(step: Step) -> Bool {
   step.values.holds(:distance, "G91") or step.implied.any(word => {
-    axis_letters.find(word[0]) is some(at) and step.values.get(axes[at]) is none
+    position_letters.find(word[0]) is some(at) and step.values.get(moved_axes[at]) is none
   })
 }
 
@@ -75,71 +74,111 @@ pub data LinedUp {
 }
 
 pub fn line_up(
-  approved: Toolpath,
+  old_lines: [Line],
   old_steps: [Step],
-  returned: Toolpath,
+  new_lines: [Line],
   new_steps: [Step],
 ) -> LinedUp {
-  var same = align.equal_items(approved.ends, returned.ends, [])
-
-  // Where positions repeat, as many moves may line up in several ways. The likeliest is that none
-  // was added or dropped, and the next that those which are most alike belong together.
-  in_step = same_in_step(approved, returned)
-  if in_step.size >= same.size {
-    same = in_step
-  } else {
-    var alike = List<Anchor>()
-    for ignored in [axes[..], axes[..] + speeds[..]] {
-      (ours, theirs) = (approved.details(old_steps, ignored), returned.details(new_steps, ignored))
-      alike = align.equal_items(ours, theirs, alike)
-    }
-
-    alike = align.equal_items(approved.ends, returned.ends, alike)
-    if alike.size >= same.size { same = alike }
-  }
-
+  (approved, returned) = (moves_of(old_lines, old_steps), moves_of(new_lines, new_steps))
+  same = same_ends(approved, old_steps, returned, new_steps)
   LinedUp {
     same: as_steps(approved, returned, same),
     with_shifted: as_steps(approved, returned, with_shifted(approved, returned, same)),
   }
 }
 
-fn as_steps(approved: Toolpath, returned: Toolpath, found: [Anchor]) -> List<Anchor> {
-  found.map(((left, right)) => (approved.steps[left], returned.steps[right]))
+fn as_steps(approved: [Move], returned: [Move], found: [Anchor]) -> List<Anchor> {
+  found.map(((left, right)) => (approved[left].step, returned[right].step))
 }
 
-fn same_in_step(approved: Toolpath, returned: Toolpath) -> List<Anchor> {
-  if approved.ends.size != returned.ends.size { return [] }
-  List
-    .filled_by(approved.ends.size, at => (at, at))
-    .filter(((at, _)) => approved.ends[at] == returned.ends[at])
+// Where positions repeat, as many moves may line up in several ways. The likeliest is that none was
+// added or dropped, and the next that those which are most alike belong together.
+fn same_ends(
+  approved: [Move],
+  old_steps: [Step],
+  returned: [Move],
+  new_steps: [Step],
+) -> List<Anchor> {
+  var places = Map<Place, Int>()
+  ours = approved.map(move => number_of(edit places, move.end))
+  theirs = returned.map(move => number_of(edit places, move.end))
+  found = align.equal_items(ours, theirs, [])
+  if found.size == count_among(ours, theirs) and found.size == count_among(theirs, ours) {
+    return found
+  }
+
+  if ours.size == theirs.size {
+    in_step = List.filled_by(ours.size, at => (at, at)).filter(((at, _)) => ours[at] == theirs[at])
+    if in_step.size >= found.size { return in_step }
+  }
+
+  var manners = Map<Manner, Int>(), speeds = Map<Speeds, Int>()
+  old_details = details(approved, ours, old_steps, edit manners, edit speeds)
+  new_details = details(returned, theirs, new_steps, edit manners, edit speeds)
+  var alike = align.equal_items(old_details, new_details, [])
+  alike = align.equal_items(
+    old_details.map(it => (it.end, it.manner)),
+    new_details.map(it => (it.end, it.manner)),
+    alike,
+  )
+  alike = align.equal_items(ours, theirs, alike)
+  if alike.size >= found.size { alike } else { found }
 }
 
-data Details { end: Place, values: Values, once: List<Text> }
+// Gives equal keys the same number, which is much quicker to compare.
+fn number_of<T: Key + Copy + Owned>(edit numbers: Map<T, Int>, key: T) -> Int {
+  from key
 
-fn Toolpath.details(self, steps: [Step], ignored: [Slot]) -> List<Details> {
-  List.filled_by(@steps.size, at => {
-    step = steps[@steps[at]]
-    var values = step.values
-    for slot in ignored { values.set(slot, none) }
-    Details { end: @ends[at], values, once: step.once }
+  next = numbers.size
+  numbers.get_or_insert(key, next)
+}
+
+fn count_among(numbers: [Int], others: [Int]) -> Int {
+  known = Set.of(others)
+  numbers.count(number => known.has(number))
+}
+
+// A move's tool and modes, and its words that count once.
+data Manner { values: Values, once: List<Text> }
+type Speeds = (Frozen<Text>?, Frozen<Text>?)
+data Details { end: Int, manner: Int, speeds: Int }
+
+fn details(
+  all: [Move],
+  ends: [Int],
+  steps: [Step],
+  edit manners: Map<Manner, Int>,
+  edit speeds: Map<Speeds, Int>,
+) -> List<Details> {
+  List.filled_by(all.size, at => {
+    step = steps[all[at].step]
+    var values = Values {}
+    for slot in Slot.all {
+      if slot.aspect is :tool | :mode { values.set(slot, step.values.get(slot)) }
+    }
+
+    Details {
+      end: ends[at],
+      manner: number_of(edit manners, Manner { values, once: step.once }),
+      speeds: number_of(edit speeds, (step.values.get(:feed), step.values.get(:spindle))),
+    }
   })
 }
 
 // Adds the moves of each stretch in which they keep their places among the steps, and each differs
 // on one axis, as on a surface that's been raised.
-fn with_shifted(approved: Toolpath, returned: Toolpath, same: [Anchor]) -> List<Anchor> {
-  align.filled(same, approved.ends.size, returned.ends.size, gap => {
+fn with_shifted(approved: [Move], returned: [Move], same: [Anchor]) -> List<Anchor> {
+  align.filled(same, approved.size, returned.size, gap => {
     if gap.left_end - gap.left != gap.right_end - gap.right { return [] }
     in_order = List.filled_by(gap.left_end - gap.left, at => (gap.left + at, gap.right + at))
     is_shifted = in_order.all(((left, right)) => {
-      approved.steps_since_last(left) == returned.steps_since_last(right)
-        and axes.count(axis => approved.ends[left][Int(axis)] != returned.ends[right][Int(axis)])
-          <= 1
+      (ours, theirs) = (approved[left].end, returned[right].end)
+      steps_since_last(approved, left) == steps_since_last(returned, right)
+        and axes.count(axis => ours[Int(axis)] != theirs[Int(axis)]) <= 1
     })
 
     if is_shifted { in_order } else { [] }
   })
 }
 
-fn Toolpath.steps_since_last(self, at: Int) -> Int { @steps[at] - (@steps.get(at - 1) else -1) }
+fn steps_since_last(all: [Move], at: Int) -> Int { all[at].step - (all.get(at - 1)?.step else -1) }

@@ -5,7 +5,7 @@ fn lined_up(approved: Str, returned: Str) -> Text {
   [old_lines, new_lines] = [approved, returned].map(it => moves.lines_of(it.replace("|", "\n")))
     else panic("there are two")
   (ours, theirs) = (moves.of_lines(old_lines).steps, moves.of_lines(new_lines).steps)
-  found = line_up(Toolpath.of(old_lines, ours), ours, Toolpath.of(new_lines, theirs), theirs)
+  found = line_up(old_lines, ours, new_lines, theirs)
   found.same.map(((left, right)) => "{ours[left].line}={theirs[right].line}").join(" ")
 }
 

@@ -11,8 +11,8 @@ workshop lead reads the changes, and decides which file each machine downloads n
 
 That adds the lead's account the first time. It listens on `HOST` and `PORT` (127.0.0.1:8080), and
 keeps its data in `DATA` (./data). Comparing two of the largest files (4 MiB, 250,000 lines) usually
-takes about a second and 300 MB. Give it 4 GB to cover the worst ones, two at a time. Taking a
-return's speeds takes about three times as long as listing its changes.
+takes a few seconds and 400 MB. Give it 4 GB to cover the worst ones, two at a time. Listing a
+return's changes takes about twice as long as its verdict, and taking its speeds three times.
 
 In another shell, the lead adds a machine and approves a program for it:
 
@@ -143,8 +143,8 @@ It's 409 `cannot_take`, with an approved line that's in the way, if:
   what F means. On a mill, where they only choose a retract height, such an edit holds speeds back too.
 - Limits on the spindle are compared by their order, and not by where they stand. So an S is still taken
   from a return that moves a limit past a cut.
-- On a slow or busy machine, a contrived pair of the largest files can use up a comparison's 10 s of
-  processor time, and get a 500. Taking speeds has 60 s and 2 GB.
+- On a slow or busy machine, a contrived pair of the largest files can use up a request's 60 s or 2 GB,
+  and get a 5xx.
 
 ## What's proved
 

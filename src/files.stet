@@ -14,9 +14,15 @@ import ./words
 pub const max_file_bytes = 4 << 20
 const max_file_lines = 250_000
 
-// For routes that take or compare files. Two ordinary files of the largest size take about 300 MB
-// to compare, and the worst that we could make take 1.9 GB.
-pub const large_work = http.Options { max_body: max_file_bytes, time_limit: 60s, memory: 2 << 30 }
+// For routes that take or compare files. Two ordinary files of the largest size take about 400 MB
+// to compare, and the worst that we could make take 1.9 GB. A request may use 40 times its `cpu` in
+// all, so this lets it run until its time limit.
+pub const large_work = http.Options {
+  max_body: max_file_bytes,
+  time_limit: 60s,
+  cpu: 1.5s,
+  memory: 2 << 30,
+}
 
 // Runs two comparisons at a time, so that many large files at once can't use up the memory.
 pub fn compare_in_turn<T>(load_and_compare: fn() -> T fails error.Error) -> T {

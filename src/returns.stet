@@ -11,13 +11,9 @@ import ./state { database, File, Name, State }
 import ./taking
 import ./verdict
 
-// Taking speeds is three or four times the work of a comparison. A request may use 40 times its
-// `cpu` in all, so this lets it run until its time limit.
-const longer_work = http.Options { ..files.large_work, cpu: 1.5s }
-
 pub fn add_routes(edit router: http.Router<Text>) {
   router.write("POST /files/:id/decision", decide)
-  router.with(longer_work, group => group.write("POST /files/:id/speeds", take_speeds))
+  router.with(files.large_work, group => group.write("POST /files/:id/speeds", take_speeds))
   router.with(access.lead_or_machine, shared => {
     shared.with(files.large_work, group => {
       group.write("POST /machines/:machine/programs/:program/returns", send_back)

@@ -1,33 +1,12 @@
 // Runs the largest files that are allowed through the built server, with real sockets and a real
-// disk. It starts in an empty folder, with the program's path in PROGRAM and its address in URL.
+// disk.
 import exec
-import json
-import settings
 import tasks
 import unix
 import web
+import ./workshop { approve, most_lines, open_workshop, send_file, start }
 
 const largest_file = 4 << 20
-const most_lines = 250_000
-
-// Starts the server, and waits until it says that it's ready.
-fn start(memory: Str) -> exec.Child {
-  program = settings.program("PROGRAM") else panic("PROGRAM isn't set")
-  options = exec.Start {
-    output: :pipe,
-    error: :inherit,
-    overrides: exec.any_environment(),
-    env: [
-      exec.Variable { name: "LEAD_NAME", value: "lead" },
-      exec.Variable { name: "LEAD_PASSWORD", value: "tourbillon cage" },
-      exec.Variable { name: "STET_MEMORY", value: memory },
-    ],
-  }
-
-  :started(server) = exec.start(program, options) else panic("the server didn't start")
-  if Exec.stream(server, :output)?.next() is none { panic("the server didn't start") }
-  server
-}
 
 // A program with the most lines and bytes, each of whose lines changes five axes.
 fn densest_program(last_line: Str) -> Text {
@@ -38,19 +17,6 @@ fn densest_program(last_line: Str) -> Text {
 
   text.add(last_line)
   text.pad_end(largest_file)
-}
-
-fn send_file(api: web.Client, path: Url, text: Str) -> Text {
-  api.post(path, :bytes("text/plain", text)).json().at("id").text()
-}
-
-fn approve(api: web.Client, program: Str, text: Str) {
-  original = send_file(api, "/programs/{program}/files", text)
-  choice = json.object().put("file", original).finish()
-  _ = api.request("/machines/mill/programs/{program}", web.Request {
-    method: "PUT",
-    body: :json(choice),
-  })
 }
 
 // They wouldn't fit in memory if each held the approved file while it waited for its turn.
@@ -79,12 +45,8 @@ fn send_an_edit_of_a_replaced_file(api: web.Client, replaced: Str, edited: Str) 
 }
 
 fn main() {
-  url = settings.url("URL") else panic("URL isn't set")
-  var api = web.Client { site: web.site(url), timeout: 60s }, server = start("4G")
-  login = api.post("/login", :json(`{"name":"lead","password":"tourbillon cage"}`))
-  api.auth = web.bearer_from_secret(copy login.json().at("token").text(), url)
-  _ = api.post("/machines", :json(`{"name":"mill"}`))
-
+  var server = start("4G")
+  api = open_workshop()
   approve(api, "plate", densest_program("X3"))
   edited = densest_program("X3.001")
   returned = send_file(api, "/machines/mill/programs/plate/returns", edited)

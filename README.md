@@ -92,6 +92,10 @@ NOTES.md says which speeds are taken, and how they're written. A refusal stores 
 gets 409 `not_returned`, and a return that would change no cut's speed gets 409 `nothing_to_take`.
 It's 409 `cannot_take`, with an approved line that's in the way, if:
 
+- It's a guess which cut is which, and some guess would change an approved cut's speed. Moves that end at
+  the same position line up first. In each stretch that's left, the cuts are partners in order if the files
+  have equally many, and have no partners if one file has none. Anything else is a guess, as when a return
+  changes a depth and adds an approach to it. Naming the other `tools` still takes theirs.
 - A cut needs another speed, but its line is compared whole, as `X#1` and `/X1` are, or the letter may
   not be a speed there.
 - A cut needs a speed that can't be written as a number, and wouldn't surely have it anyway. That's:
@@ -115,6 +119,11 @@ It's 409 `cannot_take`, with an approved line that's in the way, if:
 
 ## Limits
 
+- Two files can't always settle which cut is which. Repeated positions, or a stretch with as many cuts added
+  as dropped, can still be paired wrongly, and a cut then gets another's speeds. So can a pass that's moved
+  to just where another was. Read a made file's changes before you accept it.
+- The list of changes lines up the moves that end at the same position, as taking speeds does. Between
+  those, the cuts that it shows side by side needn't be partners.
 - Modes set by another file aren't known, whether it calls this one or is called by it.
 - The common ISO codes are assumed. So lathes that cut by G90 or G94, or apply offsets by T alone,
   aren't fully covered: an omitted position, G0, G90 or G94 could be called cosmetic there. Nor are
@@ -216,14 +225,13 @@ are only tested. So "any changed position or tool quarantines the file" is prove
   shape and pitches. It's proved that none is saved without passing that check.
 - That each of its cuts has the speeds that were chosen for it, once the new file is read back.
 
-Those speeds come from the cut's partner, which is the return's cut that it's lined up with. Nothing proves
-or checks that this is the right cut, and after a shape change it may not be (see REVIEWS.md). So read the
-new file's changes before you accept it.
+Those speeds come from the cut's partner. Finding that is only tested, and has the limits above.
 
 ## What's only tested
 
 - Splitting a file into lines and words, and dropping the line numbers that nothing jumps to.
 - Comments, blanks, zeros and names on macro lines. Generated ones are spelled in many ways.
+- That a line means the same in lower case, and whatever it prints.
 - Finding the text of a G47 or an M98, and whether a file has a Y word.
 - What each code means, and so which words and modes persist. Tests try G0 to G199, M0 to M199 and
   each letter.
@@ -236,7 +244,9 @@ new file's changes before you accept it.
 - Which speeds are taken and how they're written: finding the cuts, their partners, tools and speeds, and
   leaving the other bytes alone. Files made from generated programs are run on the model control, where
   each has to have the approved cuts and pitches, and each cut its own or its partner's speeds. It has
-  to have its own where the two differ in G98 or G99. The model takes the service's word for the partners.
+  to have its own where the two differ in G98 or G99. No cut or call may get a speed in another mode.
+  Partners are tested against a slow model, on pairs of files that are made from one path. Limits on the
+  spindle are tested on generated pairs too.
 - That the routes accept good requests and send what they've looked up, even with crashes, disk faults
   and races.
 - That a download's `x-file-id` is the id of the file that was sent.

@@ -1,5 +1,7 @@
 # Reviews
 
+Still open are the first review's bugs 3 and 5, the second's bug 3, and every gap but the lowered spindle limit.
+
 ## 2027-01-08, at 61acb20
 
 Tried on the built server: good and bad `edited_from` ids, strangers and other machines' keys, retries,

@@ -215,7 +215,7 @@ are only tested. So "any changed position or tool quarantines the file" is prove
   - So is changing an arc's word or an unrecognized one, if the line keeps its values and its cycle.
   - Leaving out a tool, feed or speed that's in force is `cosmetic`. So is leaving out a position, if
     G91, a cycle and G66 are known to be off, and the line keeps the same units and offsets. That doesn't
-    go for a C that may be a chamfer.
+    go for a C that may be a chamfer, or for a position beside a code such as M0, M1, M6, G4 or G28.
 
 ## What's checked as it runs
 
@@ -231,7 +231,7 @@ Those speeds come from the cut's partner. Finding that is only tested, and has t
 
 - Splitting a file into lines and words, and dropping the line numbers that nothing jumps to.
 - Comments, blanks, zeros and names on macro lines. Generated ones are spelled in many ways.
-- That a line means the same in lower case, and whatever it prints.
+- That a line means the same in lower case, and whatever it prints, and that what it prints is compared.
 - Finding the text of a G47 or an M98, and whether a file has a Y word.
 - What each code means, and so which words and modes persist. Tests try G0 to G199, M0 to M199 and
   each letter.

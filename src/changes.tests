@@ -76,6 +76,11 @@ test "a changed engraving is shown with its text" {
     == "shape unrecognized 1:(No 1) G47 P0 1:(No 01) G47 P0"
 }
 
+test "a pitch is shown with the lines that may have replaced it, and is a speed change too" {
+  expect listed("F50,/F70,/F80,G84 Z-1 R1", "F60,/F70,/F80,G84 Z-1 R1")
+    == "shape feed 4:F50? F?x2 R1 4:F60? F?x2 R1, speed feed 1:F50 1:F60"
+}
+
 test "shape changes come before speed changes" {
   expect listed("X1 F80, X2", "X1 F90, X3") == "shape position 2:X2 2:X3, speed feed 1:F80 1:F90"
 }

@@ -33,6 +33,24 @@ test "only the lead adds a machine, and it outlasts a crash" with scenarios {
   })
 }
 
+test "a name has up to 100 letters, and may end with a dot but not begin with one" with scenarios {
+  with_server(() => {
+    lead = log_in()
+    names: List<Text> = ["a".repeat(100), "x.", "a".repeat(101), ".x"]
+    replies = names.map(name => lead.post("/machines", json.object().put("name", name).finish()))
+    expect replies.map(reply => reply.status()) == [201, 201, 400, 400]
+  })
+}
+
+test "logging out ends just that session" with scenarios {
+  with_server(() => {
+    (leaving, staying) = (log_in(), log_in())
+    expect leaving.post("/logout", "").status() == 204
+    expect leaving.get("/files").status() == 401
+    expect staying.get("/files").status() == 200
+  })
+}
+
 test "a new password replaces the one in the settings, and ends old sessions" with scenarios {
   with_server(() => {
     lead = log_in()
@@ -143,6 +161,28 @@ test "a machine downloads the file that the lead chose for it" with scenarios {
     expect mill.get("/files/{second}/content").status() == 401
     expect mill.get("/machines/mill/programs/bridge").body == "X1"
   })
+}
+
+test "a machine's programs are listed by name, in pages of 1 to 500" with scenarios {
+  with_server(() => {
+    lead = log_in()
+    mill = add_machine(lead, "mill")
+    for program in ["plate", "bridge", "dial"] {
+      expect approve(lead, "mill", program, upload(lead, program, "X1")).status() == 200
+    }
+
+    path = "/machines/mill/programs"
+    first = mill.get("{path}?limit=2")
+    last = mill.get("{path}?limit=2&from={first.text_at("next")}")
+    expect programs_on(first) == ["bridge", "dial"]
+    expect programs_on(last) == ["plate"] and last.json_at("next") == "null"
+    expect [1, 500, 0, 501].map(limit => mill.get("{path}?limit={limit}").status())
+      == [200, 200, 400, 400]
+  })
+}
+
+fn programs_on(page: Reply) -> List<Text> {
+  List.filled_by(page.int_at("programs.size"), at => page.text_at("programs.{at}.program"))
 }
 
 const bridge = "T1 S9000\nG1 X1.25 Y0 F80\nX2 Y0\n"

@@ -1,5 +1,6 @@
 import random
 import ./changes
+import ./judging { judge_bars }
 
 // The new file, or the refusal. Bars separate the lines.
 fn taken(approved: Str, returned: Str, tools: List<u64>? = none) -> Text {
@@ -91,6 +92,13 @@ test "cuts at a changed depth are partners in order, unless one is added among t
   expect taken(approved, approached, [2]) == approved.replace("F30", "F35")
 }
 
+test "cuts line up without their earlier Y after G28 or G30, but not after M1" {
+  code = each("G28", "G30", "M1")
+  approved = "G1 X1 Y1 F50|G0 {code} Z1|G1 X9 F60"
+  expect taken(approved, "G1 X1 Y2 F50|G0 {code} Z1|G1 X8 F50|X9 F70")
+    == if code == "M1" { "line 1" } else { approved.replace("F60", "F70") }
+}
+
 test "a guess at partners is refused just if it could change a speed" {
   expect taken("X1 F1|X2|X9 F2", "X3 F1|X4|X5|X9 F3") == "X1 F1|X2|X9 F3"
   expect taken("X1 F1 S1|X2 S2|X9 F2", "X3 F1 S1|X9 F3") == "line 2"
@@ -168,6 +176,12 @@ test "a letter stays as approved from a pitch to its thread's end" {
   expect taken("G81 Z1 F40", "G84 Z1 F125") == "nothing"
 }
 
+test "an S that G66.1 carries to a tap is a pitch, and isn't taken" {
+  approved = "S500 M3|G66.1 P3|G0 X1|G67|M30|O3|G84 Z-1 R1 F125|G80|M99"
+  expect judge_bars(approved, approved.replace("S500", "S600")) == :shape
+  expect taken(approved, approved.replace("S500", "S600")) == "nothing"
+}
+
 test "a line that's compared whole is never edited, but may run at a new speed" {
   approved = "G1 X1 F80|G1 X#1|G1 X2 F90"
   expect taken(approved, "G1 X1.001 F70|G1 X#1|G1 X2 F90") == "G1 X1 F70|G1 X#1|G1 X2 F90"
@@ -235,6 +249,11 @@ test "what's printed is no speed and no tool change" {
   turned = "T0101|S4000 M3|DPRNT[M6*STUD]|G1 X1 F0.01|T0202|G1 X2 F0.02"
   first = turned.replace("F0.01", "F0.03")
   expect taken(turned, first.replace("F0.02", "F0.04"), [101]) == first
+}
+
+test "a macro's T and M6 arguments change no tool" {
+  approved = "T1|G1 X1 F80|{each("G66", "G66.1")} P9 T2 M6|G67|G1 X2 F90"
+  expect taken(approved, approved.replace("F90", "F95"), [1]) == approved.replace("F90", "F95")
 }
 
 test "a speed can't be taken away" {

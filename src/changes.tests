@@ -1,10 +1,10 @@
+import ./samples
 import ./verdict
 
 fn shown_side(side: Side?) -> Text { side.map(it => "{it.line}:{it.words}") else "-" }
 
-// Lists the changes between two programs whose lines are separated by commas.
 fn listed(approved: Str, returned: Str) -> Text {
-  found = between(approved.replace(",", "\n"), returned.replace(",", "\n"))
+  found = between(samples.file_of(approved), samples.file_of(returned))
   found
     .map(change => {
       about = change.about.map(aspect => " {aspect}") else ""
@@ -14,40 +14,40 @@ fn listed(approved: Str, returned: Str) -> Text {
 }
 
 test "a changed value is listed once, at the lines that set it" {
-  expect listed("Z-0.25, X1, X2, X3", "Z-0.251, X1, X2, X3") == "shape position 1:Z-0.25 1:Z-0.251"
-  expect listed("F80, X1, X2", "F90, X1, X2") == "speed feed 1:F80 1:F90"
-  expect listed("S900 X1, X2, X3", "S900 X1, X2 S950, X3") == "speed spindle_speed 1:S900 2:S950"
-  expect listed("T1, X1, X2", "T2, X1, X2") == "shape tool 1:T1 1:T2"
-  expect listed("G21 X1, X2", "X1, X2") == "shape mode 1:G21 1:"
+  expect listed("Z-0.25|X1|X2|X3", "Z-0.251|X1|X2|X3") == "shape position 1:Z-0.25 1:Z-0.251"
+  expect listed("F80|X1|X2", "F90|X1|X2") == "speed feed 1:F80 1:F90"
+  expect listed("S900 X1|X2|X3", "S900 X1|X2 S950|X3") == "speed spindle_speed 1:S900 2:S950"
+  expect listed("T1|X1|X2", "T2|X1|X2") == "shape tool 1:T1 1:T2"
+  expect listed("G21 X1|X2", "X1|X2") == "shape mode 1:G21 1:"
 }
 
 test "the same edit in two places is listed twice" {
-  expect listed("Z-1, Z5, Z-1", "Z-2, Z5, Z-2")
+  expect listed("Z-1|Z5|Z-1", "Z-2|Z5|Z-2")
     == "shape position 1:Z-1 1:Z-2, shape position 3:Z-1 3:Z-2"
 }
 
 test "a step that's added or removed doesn't disturb the rest" {
-  expect listed("X1, X2, X3", "X1, X1.5, X2, X3") == "shape position - 2:X1.5"
-  expect listed("X1, M8, X2", "X1, X2") == "shape unrecognized 2:M8 -"
-  expect listed("X1, X2", "X1, M8, X3") == "shape unrecognized - 2:M8, shape position 2:X2 3:X3"
+  expect listed("X1|X2|X3", "X1|X1.5|X2|X3") == "shape position - 2:X1.5"
+  expect listed("X1|M8|X2", "X1|X2") == "shape unrecognized 2:M8 -"
+  expect listed("X1|X2", "X1|M8|X3") == "shape unrecognized - 2:M8, shape position 2:X2 3:X3"
 }
 
 test "moves that end at the same position line up first" {
-  expect listed("G0 X0 Y0 Z1,G1 Z-1 F20,X10 F200", "G0 X0 Y0 Z1,G1 Z0.1 F500,G1 Z-1 F20,X10 F220")
+  expect listed("G0 X0 Y0 Z1|G1 Z-1 F20|X10 F200", "G0 X0 Y0 Z1|G1 Z0.1 F500|G1 Z-1 F20|X10 F220")
     == "shape position - 2:Z0.1 G1 F500, speed feed 3:F200 4:F220"
 
-  pass = "G1 Z-1 F20,X5 F50,X0"
-  expect listed("G0 X0 Y0 Z1,{pass}", "G0 X0 Y0 Z2,G1 Z-0.5 F20,X5 F500,X0,{pass}")
+  pass = "G1 Z-1 F20|X5 F50|X0"
+  expect listed("G0 X0 Y0 Z1|{pass}", "G0 X0 Y0 Z2|G1 Z-0.5 F20|X5 F500|X0|{pass}")
     == "shape position 1:Z1 1:Z2, shape position - 2:Z-0.5 G1 F20, shape position - 3:X5 F500, "
       + "shape position - 4:X0"
 }
 
 test "a changed depth is listed once, and the moves at that depth aren't added or dropped" {
-  approved = "T1 M6,G0 X0 Y0 Z1,G1 Z-1 F20,X10 F200,G0 Z1,T2 M6,G0 X5 Y0 Z1,G1 Z-2 F30"
+  approved = "T1 M6|G0 X0 Y0 Z1|G1 Z-1 F20|X10 F200|G0 Z1|T2 M6|G0 X5 Y0 Z1|G1 Z-2 F30"
   deeper = approved.replace("Z-1", "Z-1.002").replace("F200", "F220").replace("F30", "F35")
   expect listed(approved, deeper)
     == "shape position 3:Z-1 3:Z-1.002, speed feed 4:F200 4:F220, speed feed 8:F30 8:F35"
-  expect not listed(approved, deeper.replace("G1 Z-1", "G1 Z0.1 F500,G1 Z-1")).contains("X10")
+  expect not listed(approved, deeper.replace("G1 Z-1", "G1 Z0.1 F500|G1 Z-1")).contains("X10")
 }
 
 test "words that count once are listed together" {
@@ -56,18 +56,18 @@ test "words that count once are listed together" {
 }
 
 test "a hole that's dropped is listed, even if the rest of its line stays" {
-  expect listed("G81 X1, X1 M8", "G81 X1, M8") == "shape position 2:X1 M8 2:M8"
-  expect listed("G66 P1, X1, M8", "G66 P1, X1, X1 M8") == "shape position 3:M8 3:X1 M8"
+  expect listed("G81 X1|X1 M8", "G81 X1|M8") == "shape position 2:X1 M8 2:M8"
+  expect listed("G66 P1|X1|M8", "G66 P1|X1|X1 M8") == "shape position 3:M8 3:X1 M8"
 }
 
 test "each chamfer that's dropped, added or changed is listed once, at its line" {
-  both = "G1 Z0 F0.02, X10 C0.5, Z-5 C0.5, X12"
-  first = "G1 Z0 F0.02, X10 C0.5, Z-5, X12"
+  both = "G1 Z0 F0.02|X10 C0.5|Z-5 C0.5|X12"
+  first = "G1 Z0 F0.02|X10 C0.5|Z-5|X12"
   expect listed(both, first) == "shape position 3:C0.5 3:"
   expect listed(first, both) == "shape position 3: 3:C0.5"
   expect listed(both, both.replace("C0.5", "C0.6"))
     == "shape position 2:C0.5 2:C0.6, shape position 3:C0.5 3:C0.6"
-  expect listed("G1 Z0", "G1 Z0, X10 C0.5")
+  expect listed("G1 Z0", "G1 Z0|X10 C0.5")
     == "shape position - 2:X10 C0.5, shape position 1: 2:X10, shape position 1: 2:C0.5"
 }
 
@@ -77,27 +77,27 @@ test "a changed engraving is shown with its text" {
 }
 
 test "a pitch is shown with the lines that may have replaced it, and is a speed change too" {
-  expect listed("F50,/F70,/F80,G84 Z-1 R1", "F60,/F70,/F80,G84 Z-1 R1")
+  expect listed("F50|/F70|/F80|G84 Z-1 R1", "F60|/F70|/F80|G84 Z-1 R1")
     == "shape feed 4:F50? F?x2 R1 4:F60? F?x2 R1, speed feed 1:F50 1:F60"
 }
 
 test "shape changes come before speed changes" {
-  expect listed("X1 F80, X2", "X1 F90, X3") == "shape position 2:X2 2:X3, speed feed 1:F80 1:F90"
+  expect listed("X1 F80|X2", "X1 F90|X3") == "shape position 2:X2 2:X3, speed feed 1:F80 1:F90"
 }
 
 test "an edit that changes no move is listed as cosmetic" {
-  expect listed("N1 X1, N2 X2", "N1 X1.0, (new), N2 X2") == "cosmetic 1:X1 1:X1, cosmetic - 2:"
-  expect listed("X1 Y1, X2 Y1", "X1 Y1, X2") == "cosmetic 2:X2 Y1 2:X2"
-  expect listed("X1 (a), X2", "X1 (b), X3") == "shape position 2:X2 2:X3, cosmetic 1:X1 1:X1"
+  expect listed("N1 X1|N2 X2", "N1 X1.0|(new)|N2 X2") == "cosmetic 1:X1 1:X1, cosmetic - 2:"
+  expect listed("X1 Y1|X2 Y1", "X1 Y1|X2") == "cosmetic 2:X2 Y1 2:X2"
+  expect listed("X1 (a)|X2", "X1 (b)|X3") == "shape position 2:X2 2:X3, cosmetic 1:X1 1:X1"
 }
 
 test "an edit that makes a real change last longer isn't cosmetic" {
-  expect listed("X1 F80, X2 F80", "X1 F90, X2") == "speed feed 1:F80 1:F90"
+  expect listed("X1 F80|X2 F80", "X1 F90|X2") == "speed feed 1:F80 1:F90"
 }
 
 test "the feed of a move that's added or removed is shown with it, and isn't cosmetic" {
-  expect listed("X1 F80, X2 F80", "X1 F80, F200, X5, X2 F80") == "shape position - 3:X5 F200"
-  expect listed("X1 F80, F200, X5, X2 F80", "X1 F80, X2 F80") == "shape position 3:X5 F200 -"
+  expect listed("X1 F80|X2 F80", "X1 F80|F200|X5|X2 F80") == "shape position - 3:X5 F200"
+  expect listed("X1 F80|F200|X5|X2 F80", "X1 F80|X2 F80") == "shape position 3:X5 F200 -"
 }
 
 const sample_lines: [Str] = [

@@ -1,6 +1,6 @@
 // What NOTES.md says that each code means, as the verdict shows it. Each test tries every code, so
 // it notices one that gains a meaning as well as one that loses it.
-import ./judging { judge_bars, judge_without }
+import ./judging { judge, judge_without }
 
 // G0 to G199, M0 to M199, some codes with a point, and each letter that holds no lasting value.
 fn all_codes() -> List<Text> {
@@ -99,8 +99,7 @@ test "adding or removing any code is a shape change, and respelling it isn't" {
   for code in all_codes() {
     expect judge_without("X1|<{code} >X2") == :shape
     note = if code is "G47" | "M98" { "" } else { "(note)" }
-    expect judge_bars("X1|{code} X2", "X1|{code[..1].lower_ascii()}0{code[1..]} {note} X2")
-      == :cosmetic
+    expect judge("X1|{code} X2", "X1|{code[..1].lower_ascii()}0{code[1..]} {note} X2") == :cosmetic
   }
 }
 
@@ -150,7 +149,7 @@ test "F and S set a pitch under just the threading and tapping codes" {
   is_on_its_line = program.ends_with("Z-1 F1")
   found = all_codes().filter(code => {
     changed = program.replace("F1", "F2").replace("S1", "S2")
-    judge_bars(program.replace("?", code), changed.replace("?", code)) != :speed
+    judge(program.replace("?", code), changed.replace("?", code)) != :speed
   })
 
   // On the lines of the others, an F is an argument.
@@ -159,7 +158,7 @@ test "F and S set a pitch under just the threading and tapping codes" {
 }
 
 test "tapping ends at just a plain move, G80 or a cycle that we know cuts no thread" {
-  found = all_codes().filter(code => judge_bars("G84|{code}|X1 F1", "G84|{code}|X1 F2") == :speed)
+  found = all_codes().filter(code => judge("G84|{code}|X1 F1", "G84|{code}|X1 F2") == :speed)
   expect found.join(" ") == "G0 G1 G2 G3 G73 G80 G81 G82 G83 G85 G86 G89"
 }
 
@@ -167,7 +166,7 @@ test "nothing ends tapping on its own line, a skippable one or one that can't be
   program = each("G84 ?", "? G84", "G84 ? X#1", "G84|/?", "G84|? X#1")
   for code in all_codes() {
     start = program.replace("?", code)
-    expect "{start} {judge_bars("{start}|X1 F1", "{start}|X1 F2")}" == "{start} shape"
+    expect "{start} {judge("{start}|X1 F1", "{start}|X1 F2")}" == "{start} shape"
   }
 }
 
@@ -196,6 +195,6 @@ test codes_that_jump_by {
 }
 
 test "parentheses are a comment beside every code but G47 and M98" {
-  found = all_codes().filter(code => judge_bars("{code} (A)", "{code} (B)") != :cosmetic)
+  found = all_codes().filter(code => judge("{code} (A)", "{code} (B)") != :cosmetic)
   expect found.join(" ") == "G47 M98"
 }

@@ -2,9 +2,7 @@
 // It shares no code with the service, which has to judge a program without running it.
 import random { Rng }
 import ./changes
-import ./cuts { Survey }
-import ./moves
-import ./pairing { Pairing }
+import ./samples
 import ./taking
 import ./verdict { Verdict }
 
@@ -275,7 +273,7 @@ fn expect_verdict(approved: [Code], returned: [Code], expected: Verdict) {
   (one, other) = (written(approved), written(returned))
   both_ways = (verdict.of_files(one, other), verdict.of_files(other, one))
   if both_ways != (expected, expected) {
-    Log.line("{one.replace("\n", "|")} against {other.replace("\n", "|")}")
+    Log.line("{samples.of_file(one)} against {samples.of_file(other)}")
   }
 
   expect both_ways == (expected, expected)
@@ -755,13 +753,6 @@ fn with_words_of(made: Str, approved: [Code]) -> List<Code> {
   lines
 }
 
-fn paired_lines(approved: Str, returned: Str) -> Map<Int, Int> {
-  (before, after) = (moves.read(approved), moves.read(returned))
-  ours = Survey.of(approved, moves.lines_of(approved), before.steps)
-  theirs = Survey.of(returned, moves.lines_of(returned), after.steps)
-  Pairing.of(before, ours, after, theirs).lines
-}
-
 // The model takes the service's word only for which lines are partners. src/paths.tests checks
 // that.
 fn expect_speeds_taken(approved: [Code], returned: [Code], tools: List<u64>?) {
@@ -776,7 +767,7 @@ fn expect_speeds_taken(approved: [Code], returned: [Code], tools: List<u64>?) {
   }
 
   made = with_words_of(file.utf8_lossy(), approved)
-  paired = paired_lines(one, other)
+  paired = samples.pairing_of(one, other).lines
   for way in 0..8 {
     (own, theirs, new) = (run(approved, way), run(returned, way), run(made, way))
     expect (new.cuts, new.pitches) == (own.cuts, own.pitches)
@@ -798,7 +789,7 @@ fn expect_speeds_taken(approved: [Code], returned: [Code], tools: List<u64>?) {
       is_right =
         [0, 1].all(letter => allowed.any(it => it.speeds[letter] == new.visits[at].speeds[letter]))
       if not is_right {
-        Log.line("{[one, other, written(made)].join(" > ").replace("\n", "|")}")
+        Log.line("{samples.of_file([one, other, written(made)].join(" > "))}")
       }
 
       expect is_right

@@ -1,7 +1,4 @@
-fn survey_of(program: Str) -> Survey {
-  file = program.replace("|", "\n")
-  Survey.of(file, moves.lines_of(file), moves.read(file).steps)
-}
+import ./samples { survey_of }
 
 fn cutting_lines(program: Str) -> Text {
   lines = program.split('|').list()

@@ -1,6 +1,4 @@
-import ./moves
-
-fn lines_of(program: Str) -> List<Line> { moves.lines_of(program.replace("|", "\n")) }
+import ./samples
 
 // Each T and each X begins a stretch.
 fn flow_of(lines: [Line]) -> Flow {
@@ -14,7 +12,7 @@ fn flow_of(lines: [Line]) -> Flow {
 
 // Each T that may be the last to run before the X1.
 fn tools_at_x1(program: Str) -> Text {
-  lines = lines_of(program)
+  lines = samples.lines_of(program)
   flow = flow_of(lines)
   var named = Map<Int, List<Text>>(), arriving = List.filled(flow.size(), Set<Text>())
   for at, line in lines {
@@ -56,8 +54,8 @@ test tools_at_x1 {
 }
 
 test "two files' flows match if they have the same calls and jumps" {
-  approved = flow_of(lines_of("%|G1 Z1|M98 P2|G65 P9 Z1|M30|(SUB)|O2|M99|%"))
-  expect approved.matches(flow_of(lines_of("M8|Z#1|M98 P2|G65 P9 Z2|M30|O2|Z3|M99")))
-  expect not approved.matches(flow_of(lines_of("M98 P2|G65 P8 Z1|M30|O2|M99")))
-  expect not approved.matches(flow_of(lines_of("G65 P9 Z1|M30|O2|M99")))
+  approved = flow_of(samples.lines_of("%|G1 Z1|M98 P2|G65 P9 Z1|M30|(SUB)|O2|M99|%"))
+  expect approved.matches(flow_of(samples.lines_of("M8|Z#1|M98 P2|G65 P9 Z2|M30|O2|Z3|M99")))
+  expect not approved.matches(flow_of(samples.lines_of("M98 P2|G65 P8 Z1|M30|O2|M99")))
+  expect not approved.matches(flow_of(samples.lines_of("G65 P9 Z1|M30|O2|M99")))
 }

@@ -1,7 +1,7 @@
 // Draws lines that have more than plain words, and spells each in many ways. Two lines have to be
 // judged by what they say, however they're spelled.
 import random { Rng }
-import ./judging { judge_bars }
+import ./judging { judge }
 import ./moves
 import ./verdict
 import ./words
@@ -167,8 +167,8 @@ test "an edit has the same verdict in lower case as in capitals" {
   )
   for line in lines_with_a_variable() {
     (one, other) = (approved.replace("?", line), returned.replace("?", line))
-    expect "{line}: {judge_bars(one.lower_ascii(), other.lower_ascii())}"
-      == "{line}: {judge_bars(one, other)}"
+    expect "{line}: {judge(one.lower_ascii(), other.lower_ascii())}"
+      == "{line}: {judge(one, other)}"
   }
 }
 

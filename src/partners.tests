@@ -1,12 +1,9 @@
-import ./moves
+import ./samples
 
 // Whose F each approved cut is to run at.
 fn whose_feeds(approved: Str, returned: Str, tools: List<u64>? = none) -> List<Whose> {
-  (one, other) = (approved.replace("|", "\n"), returned.replace("|", "\n"))
-  (before, after) = (moves.read(one), moves.read(other))
-  ours = Survey.of(one, moves.lines_of(one), before.steps)
-  theirs = Survey.of(other, moves.lines_of(other), after.steps)
-  paired = Pairing.of(before, ours, after, theirs)
+  (ours, theirs) = (samples.survey_of(approved), samples.survey_of(returned))
+  paired = samples.pairing_of(approved, returned)
   Partners.of(ours, theirs, paired, tools).cut_needs(:feed).map(need => need.whose)
 }
 

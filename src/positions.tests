@@ -1,9 +1,9 @@
 import ./moves
+import ./samples
 
 // The lines of the moves that end at the same position.
 fn lined_up(approved: Str, returned: Str) -> Text {
-  [old_lines, new_lines] = [approved, returned].map(it => moves.lines_of(it.replace("|", "\n")))
-    else panic("there are two")
+  (old_lines, new_lines) = (samples.lines_of(approved), samples.lines_of(returned))
   (ours, theirs) = (moves.of_lines(old_lines).steps, moves.of_lines(new_lines).steps)
   found = line_up(old_lines, ours, new_lines, theirs)
   found.same.map(((left, right)) => "{ours[left].line}={theirs[right].line}").join(" ")

@@ -1,10 +1,11 @@
 import random
 import ./changes
-import ./judging { judge_bars }
+import ./judging { judge }
+import ./samples
 
 // The new file, or the refusal. Bars separate the lines.
 fn taken(approved: Str, returned: Str, tools: List<u64>? = none) -> Text {
-  (one, other) = (approved.replace("|", "\n"), returned.replace("|", "\n"))
+  (one, other) = (samples.file_of(approved), samples.file_of(returned))
   made = speeds_taken(one, other, tools, 1_000) catch refusal {
     return match refusal {
       :nothing_to_take => "nothing"
@@ -14,7 +15,7 @@ fn taken(approved: Str, returned: Str, tools: List<u64>? = none) -> Text {
   }
 
   expect verdict.of_files(one, made) is :speed
-  made.utf8_lossy().replace("\n", "|")
+  samples.of_file(made)
 }
 
 const slot = "G21 G90|T1 M6|S18000 M3|G0 X0 Y0|G1 Z-0.25 F60.|X4.2 F180. (SLOT)|Y6.|G0 Z5.|T2 M6|"
@@ -178,7 +179,7 @@ test "a letter stays as approved from a pitch to its thread's end" {
 
 test "an S that G66.1 carries to a tap is a pitch, and isn't taken" {
   approved = "S500 M3|G66.1 P3|G0 X1|G67|M30|O3|G84 Z-1 R1 F125|G80|M99"
-  expect judge_bars(approved, approved.replace("S500", "S600")) == :shape
+  expect judge(approved, approved.replace("S500", "S600")) == :shape
   expect taken(approved, approved.replace("S500", "S600")) == "nothing"
 }
 

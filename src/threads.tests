@@ -1,8 +1,9 @@
 import ./blocks { speeds }
+import ./samples
 
 // The letters that may be a pitch on each line.
 fn pitch_letters(program: Str) -> Text {
-  lines = moves.lines_of(program.replace("|", "\n"))
+  lines = samples.lines_of(program)
   threads = Threads.of(lines)
   letters = List.filled_by(lines.size, at => {
     speeds.filter(speed => threads.may_be_pitch(at, speed)).map(pitches.letter_of).utf8_lossy()

@@ -1,8 +1,8 @@
-import ./moves
+import ./samples
 
 // Follows F through a program of plain and skippable lines, and finds its X1.
 fn feed_of(program: Str) -> (Track, Int) {
-  lines = moves.lines_of(program.replace("|", "\n"))
+  lines = samples.lines_of(program)
   var mentions = List<Mention>(), breaks = Set<Int>()
   for at, line in lines {
     word = line.words.last_where(it => it[0] == 'F' and it.size > 1) else continue

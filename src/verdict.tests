@@ -1,87 +1,80 @@
-import ./judging { judge_bars, judge_without }
-
-// Compares two programs whose lines are separated by commas. Their order mustn't matter.
-fn judge(approved: Str, returned: Str) -> Verdict {
-  (one, other) = (approved.replace(",", "\n"), returned.replace(",", "\n"))
-  expect of_files(one, other) == of_files(other, one)
-  of_files(one, other)
-}
+import ./judging { judge, judge_without }
 
 test judge {
-  "G1 X1 F80", "G1 X1 F80"                         => :identical
-  "N10 G1 X1 (face)", "(new), N20 g01x1 ; why"     => :cosmetic
-  "X1.25 Y0 F80", "X+01.2500 Y-0.0 F80."           => :cosmetic
-  "G1 X1 Y2 F80, G1 X3 Y2 F80", "G1 X1 Y2 F80, X3" => :cosmetic
-  "T1 S900 X1, T1 S900 X1, X2", "T1 S900 X1, X2"   => :cosmetic
-  "G21 G90 T1 F80 X1", "G90, G21, F80, T1, X1"     => :cosmetic
-  "G2 X1 I1 J2", "G2 J2 I1 X1"                     => :cosmetic
-  "X1 Y1 Q5, M8, X2 Y1", "X1 Y1 Q5.0, M08, X2"     => :cosmetic
-  "G43 H1 X1 Z5, X2 Z5", "G43 H1 X1 Z5, X2"        => :cosmetic
-  "X1 Y1, G4 X2, X3 Y1", "X1 Y1, G4 X2, X3"        => :cosmetic
-  "G81 X1 Y1 Z-1, G81 X2 Y1", "G81 X1 Y1 Z-1, X2"  => :cosmetic
-  "F80 X1, G28, F80 X2", "F80 X1, G28, X2"         => :cosmetic
+  "G1 X1 F80", "G1 X1 F80"                       => :identical
+  "N10 G1 X1 (face)", "(new)|N20 g01x1 ; why"    => :cosmetic
+  "X1.25 Y0 F80", "X+01.2500 Y-0.0 F80."         => :cosmetic
+  "G1 X1 Y2 F80|G1 X3 Y2 F80", "G1 X1 Y2 F80|X3" => :cosmetic
+  "T1 S900 X1|T1 S900 X1|X2", "T1 S900 X1|X2"    => :cosmetic
+  "G21 G90 T1 F80 X1", "G90|G21|F80|T1|X1"       => :cosmetic
+  "G2 X1 I1 J2", "G2 J2 I1 X1"                   => :cosmetic
+  "X1 Y1 Q5|M8|X2 Y1", "X1 Y1 Q5.0|M08|X2"       => :cosmetic
+  "G43 H1 X1 Z5|X2 Z5", "G43 H1 X1 Z5|X2"        => :cosmetic
+  "X1 Y1|G4 X2|X3 Y1", "X1 Y1|G4 X2|X3"          => :cosmetic
+  "G81 X1 Y1 Z-1|G81 X2 Y1", "G81 X1 Y1 Z-1|X2"  => :cosmetic
+  "F80 X1|G28|F80 X2", "F80 X1|G28|X2"           => :cosmetic
 
-  "X1 F80", "X1 F80.001"                           => :speed
-  "S900 M3, X1", "S950 M3, X1"                     => :speed
-  "X1 F80, X2 F90", "X1 F80, X2"                   => :speed
-  "X1 F80, F90, X2, X3", "X1 F80, X2, F90, X3"     => :speed
-  "X1, F80", "X1, F90"                             => :speed
+  "X1 F80", "X1 F80.001"                         => :speed
+  "S900 M3|X1", "S950 M3|X1"                     => :speed
+  "X1 F80|X2 F90", "X1 F80|X2"                   => :speed
+  "X1 F80|F90|X2|X3", "X1 F80|X2|F90|X3"         => :speed
+  "X1|F80", "X1|F90"                             => :speed
 
-  "X1.25", "X1.251"                                => :shape
-  "X1", "X1.000000000000000000000000000001"        => :shape
-  "X10", "X1"                                      => :shape
-  "X1", "X-1"                                      => :shape
-  "X1", "Y1"                                       => :shape
-  "X1 Y0", "X1"                                    => :shape
-  "X1 Y1", "X1, Y1"                                => :shape
-  "X1, X2, X1", "X1"                               => :shape
-  "X1 F80", "X2 F90"                               => :shape
-  "T1 X1", "T2 X1"                                 => :shape
-  "T1, T2, X1", "T3, T2, X1"                       => :shape
-  "G0 X1", "G1 X1"                                 => :shape
-  "G21 X1", "G20 X1"                               => :shape
-  "G2 X1 I1", "G2 X1 I1.001"                       => :shape
-  "X1 Q5", "X1 Q6"                                 => :shape
-  "X1", "X1 M8"                                    => :shape
-  "M8, X1", "X1, M8"                               => :shape
-  "#1=5", "#1=6"                                   => :shape
-  "X1", ""                                         => :shape
+  "X1.25", "X1.251"                              => :shape
+  "X1", "X1.000000000000000000000000000001"      => :shape
+  "X10", "X1"                                    => :shape
+  "X1", "X-1"                                    => :shape
+  "X1", "Y1"                                     => :shape
+  "X1 Y0", "X1"                                  => :shape
+  "X1 Y1", "X1|Y1"                               => :shape
+  "X1|X2|X1", "X1"                               => :shape
+  "X1 F80", "X2 F90"                             => :shape
+  "T1 X1", "T2 X1"                               => :shape
+  "T1|T2|X1", "T3|T2|X1"                         => :shape
+  "G0 X1", "G1 X1"                               => :shape
+  "G21 X1", "G20 X1"                             => :shape
+  "G2 X1 I1", "G2 X1 I1.001"                     => :shape
+  "X1 Q5", "X1 Q6"                               => :shape
+  "X1", "X1 M8"                                  => :shape
+  "M8|X1", "X1|M8"                               => :shape
+  "#1=5", "#1=6"                                 => :shape
+  "X1", ""                                       => :shape
 }
 
 test "an edit can't hide in a comment" {
   expect judge("X1", "X1 (a) Y2 (b)") == :shape
   expect judge("X1", "X1 (never closed Y2") == :shape
   expect judge("X1 ; a", "X1 ; a\rY2") == :shape
-  expect judge("X1 (a, Y2, (b)", "X1 (a, Y3, (b)") == :shape
+  expect judge("X1 (a|Y2|(b)", "X1 (a|Y3|(b)") == :shape
 }
 
 // In each of these, the second program leaves out a word that only looks like a repeat.
 test "leaving out a value that isn't in force is a change" {
   (approved, returned) = each(
-    ("G91 X1, X1", "G91 X1"),
-    ("G91 X1, G90 X1", "G91 X1, G90"),
-    ("G91 X#1, X1, X1", "G91 X#1, X1"),
-    ("G2 X1 I1, X1 I1", "G2 X1 I1"),
-    ("X5, G28, X5", "X5, G28"),
-    ("G28 X0, X0", "G28 X0"),
-    ("G4 X1, X1", "G4 X1"),
-    ("X5, U1, X5", "X5, U1"),
-    ("X5, T2 M6, X5", "X5, T2 M6"),
-    ("Z5, G43 H1 Z5", "Z5, G43 H1"),
-    ("G54 X5, G55 X5", "G54 X5, G55"),
-    ("G81 X1 Z-1, G0 Z-1", "G81 X1 Z-1, G0"),
-    ("G92 X1 Z-5, X0.9, X0.9", "G92 X1 Z-5, X0.9"),
-    ("T1, M98 P1, T1 X1", "T1, M98 P1, X1"),
-    ("X1, /X2, X2", "X1, /X2"),
+    ("G91 X1|X1", "G91 X1"),
+    ("G91 X1|G90 X1", "G91 X1|G90"),
+    ("G91 X#1|X1|X1", "G91 X#1|X1"),
+    ("G2 X1 I1|X1 I1", "G2 X1 I1"),
+    ("X5|G28|X5", "X5|G28"),
+    ("G28 X0|X0", "G28 X0"),
+    ("G4 X1|X1", "G4 X1"),
+    ("X5|U1|X5", "X5|U1"),
+    ("X5|T2 M6|X5", "X5|T2 M6"),
+    ("Z5|G43 H1 Z5", "Z5|G43 H1"),
+    ("G54 X5|G55 X5", "G54 X5|G55"),
+    ("G81 X1 Z-1|G0 Z-1", "G81 X1 Z-1|G0"),
+    ("G92 X1 Z-5|X0.9|X0.9", "G92 X1 Z-5|X0.9"),
+    ("T1|M98 P1|T1 X1", "T1|M98 P1|X1"),
+    ("X1|/X2|X2", "X1|/X2"),
   )
   expect judge(approved, returned) == :shape
 }
 
 test "an F that sets a thread's pitch or a macro's argument isn't a speed" {
   expect judge("G32 Z-5 F0.25", "G32 Z-5 F0.3") == :shape
-  expect judge("F50, G84 X1 Z-2", "F55, G84 X1 Z-2") == :shape
+  expect judge("F50|G84 X1 Z-2", "F55|G84 X1 Z-2") == :shape
   expect judge("G65 P1 F3", "G65 P1 F4") == :shape
-  expect judge("G32 Z-5 F0.25, G1 X1 F80", "G32 Z-5 F0.25, G1 X1 F90") == :speed
+  expect judge("G32 Z-5 F0.25|G1 X1 F80", "G32 Z-5 F0.25|G1 X1 F90") == :speed
 }
 
 test "rigid tapping has a pitch too" {
@@ -89,9 +82,9 @@ test "rigid tapping has a pitch too" {
 }
 
 test "a line number counts only if something jumps to it" {
-  expect judge("GOTO 20, N10 X1, N20 X2", "GOTO 20, N20 X1, N30 X2") == :shape
-  expect judge("GOTO 20, N10 X1, N20 X2", "GOTO 20, N15 X1, N20 X2") == :cosmetic
-  expect judge("X1, N20 X1, X2, M99 P20", "X1, N20, X2, M99 P20") == :shape
+  expect judge("GOTO 20|N10 X1|N20 X2", "GOTO 20|N20 X1|N30 X2") == :shape
+  expect judge("GOTO 20|N10 X1|N20 X2", "GOTO 20|N15 X1|N20 X2") == :cosmetic
+  expect judge("X1|N20 X1|X2|M99 P20", "X1|N20|X2|M99 P20") == :shape
 }
 
 test "a repeated position is a cut if G91, a cycle or G66 may have come from another line" {
@@ -145,18 +138,18 @@ test "a position isn't in force if its own line also moves that axis by a distan
 }
 
 test "it matters whether a line ends a cycle before or after it names one" {
-  expect judge_bars("G80 G81 X1", "G81 G80 X1") == :shape
-  expect judge_bars("G0 G81 X1", "G81 G0 X1") == :shape
+  expect judge("G80 G81 X1", "G81 G80 X1") == :shape
+  expect judge("G0 G81 X1", "G81 G0 X1") == :shape
   expect judge_without("G81 G0 X1|<G81 >X2") == :shape
   expect judge_without("G81 G0 X1|<G0 >X2") == :shape
   expect judge_without("G0 G81 X1|<G81 >X2") == :cosmetic
 }
 
 test "a changed mode can't hide behind a line that may not replace it" {
-  expect judge_bars("G81|G54.1 P1|X1", "G82|G54.1 P1|X1") == :shape
+  expect judge("G81|G54.1 P1|X1", "G82|G54.1 P1|X1") == :shape
   expect judge_without("G0 Z5|G81 X1 Z-1|<G0 >G54.1 P2 X2") == :shape
-  expect judge_bars("G90|G#1|X1", "G91|G#1|X1") == :shape
-  expect judge_bars("G90|/2 G91|X1", "G91|/2 G91|X1") == :shape
+  expect judge("G90|G#1|X1", "G91|G#1|X1") == :shape
+  expect judge("G90|/2 G91|X1", "G91|/2 G91|X1") == :shape
 }
 
 test "a mode can't be left out after a code that may have replaced it" {
@@ -176,7 +169,7 @@ test "values stay in force after G54.1 and G69" {
   expect judge_without("G21 G17 G40 G69 G80 G90|G0 X1 Y1|<G17 >G2 X2 Y2 R1 F80") == :cosmetic
 
   rest = "X1 Y1|G1 Z-0.2 F80|X2 Y1"
-  expect judge_bars("G0 G54.1 P2 {rest}", "G54.1 P2 G0 {rest}") == :cosmetic
+  expect judge("G0 G54.1 P2 {rest}", "G54.1 P2 G0 {rest}") == :cosmetic
 }
 
 test "earlier positions and offsets don't, and a cycle goes on" {
@@ -187,7 +180,7 @@ test "earlier positions and offsets don't, and a cycle goes on" {
     "G81 X1 Z-1 R1|G54.1 P2|X1<|X1>",
   )
   expect judge_without(program) == :shape
-  expect judge_bars("G0 G54.1 P1 X1|G54.1 P2|X1", "G0 G54.1 P1 X1|G54.1 P3|X1") == :shape
+  expect judge("G0 G54.1 P1 X1|G54.1 P2|X1", "G0 G54.1 P1 X1|G54.1 P3|X1") == :shape
 }
 
 test "a P that belongs to another code chooses no work offset" {
@@ -196,7 +189,7 @@ test "a P that belongs to another code chooses no work offset" {
 
 test "a lathe's cycle leaves the tool where it began, and not where its last line ends" {
   expect judge_without("G71 P10 Q20|N10 G1 X1|N20 G1 X5<|X5>") == :shape
-  expect judge_bars("G71 P5 Q5|N5 G21|X1", "G71 P5 Q5|N5 G20|X1") == :shape
+  expect judge("G71 P5 Q5|N5 G21|X1", "G71 P5 Q5|N5 G20|X1") == :shape
   expect judge_without("G71 P10 Q20|N10 G1 X1<|X1>|N20 G1 X5") == :cosmetic
 }
 
@@ -218,8 +211,8 @@ test "a macro's M argument doesn't end the program" {
 test "an F in a subprogram is a pitch only if a tapping cycle can reach it" {
   during = "G84 Z-1 R1 F50|M98 P2|G80|M30|O2|X1 F70|M99"
   after = "G84 Z-1 R1 F50|G80|M98 P2|M30|O2|X1 F70|M99"
-  expect judge_bars(during, during.replace("F70", "F80")) == :shape
-  expect judge_bars(after, after.replace("F70", "F80")) == :speed
+  expect judge(during, during.replace("F70", "F80")) == :shape
+  expect judge(after, after.replace("F70", "F80")) == :speed
 }
 
 test "a repeated position is still no cut where none of those can be on" {
@@ -245,12 +238,12 @@ test "a repeated position is still no cut where none of those can be on" {
 test "zeros, blanks and comments don't quarantine a macro line or a skippable one" {
   approved = "#1 = 0.25 (DEPTH)|/M8 (COOLANT)|G1 Z[#1 + 0.1]"
   returned = "#1=.250(DEPTH OF CUT)|/M08(OIL)|G1Z[#1+0.10]"
-  expect judge_bars(approved, returned) == :cosmetic
-  expect judge_bars(approved, returned.replace(".250", ".251")) == :shape
-  expect judge_bars(approved, returned.replace("+", "-")) == :shape
+  expect judge(approved, returned) == :cosmetic
+  expect judge(approved, returned.replace(".250", ".251")) == :shape
+  expect judge(approved, returned.replace("+", "-")) == :shape
 }
 
-test judge_bars {
+test judge {
   "#1=0.25|G1 Z#1", "#1=0.250|G1 Z#1"                    => :cosmetic
   "#1 = 0.25", "#1=0.25"                                 => :cosmetic
   "#1=5 (DEPTH)", "#1=5(DEPTH)"                          => :cosmetic
@@ -287,15 +280,15 @@ test judge_bars {
 }
 
 test "a name isn't a number or a comment" {
-  expect judge_bars(`T="MILL_05"|M6`, `T="MILL_5"|M6`) == :shape
-  expect judge_bars(`T="6 (FLAT)"`, `T="6 (BALL)"`) == :shape
-  expect judge_bars(`T="A;B" X1`, `T="A;B" X2`) == :shape
-  expect judge_bars("M98 <REV1.10>", "M98 <REV1.1>") == :shape
-  expect judge_bars("POCKET_01(2)", "POCKET_1(2)") == :shape
-  expect judge_bars("Z=DEPTH01+0.5", "Z=DEPTH1+0.5") == :shape
-  expect judge_bars("Z=DEPTH01+0.5", "Z=DEPTH01 + .50") == :cosmetic
-  expect judge_bars("Z=DEPTH-0", "Z=DEPTH0") == :shape
-  expect judge_bars("<BRIDGE> (a)", "<BRIDGE> (b)") == :cosmetic
+  expect judge(`T="MILL_05"|M6`, `T="MILL_5"|M6`) == :shape
+  expect judge(`T="6 (FLAT)"`, `T="6 (BALL)"`) == :shape
+  expect judge(`T="A;B" X1`, `T="A;B" X2`) == :shape
+  expect judge("M98 <REV1.10>", "M98 <REV1.1>") == :shape
+  expect judge("POCKET_01(2)", "POCKET_1(2)") == :shape
+  expect judge("Z=DEPTH01+0.5", "Z=DEPTH1+0.5") == :shape
+  expect judge("Z=DEPTH01+0.5", "Z=DEPTH01 + .50") == :cosmetic
+  expect judge("Z=DEPTH-0", "Z=DEPTH0") == :shape
+  expect judge("<BRIDGE> (a)", "<BRIDGE> (b)") == :cosmetic
 }
 
 test "a variable may give a code or a jump's target in lower case too" {
@@ -303,7 +296,7 @@ test "a variable may give a code or a jump's target in lower case too" {
   expect judge_without("#1=81|g0 x0 y0 z1|g#1 z-1 r1 f50|x1|<x1|>g80") == :shape
 
   start = "#1=10|g1 x0 f80|{each("m97 p#1", "m99 p#1", "g71 p#1 q#2")}|m30"
-  expect judge_bars("{start}|x2|n10 x3|m99", "{start}|n10 x2|x3|m99") == :shape
+  expect judge("{start}|x2|n10 x3|m99", "{start}|n10 x2|x3|m99") == :shape
 }
 
 test "a value stays in force past a skippable line, a variable or G43's H" {
@@ -364,10 +357,10 @@ test "no position is in force after other lines that can't be followed" {
 }
 
 test "a thread's pitch may be set before a variable or a skippable line" {
-  expect judge_bars("F50|#1=2|G84 Z-1 R1", "F60|#1=2|G84 Z-1 R1") == :shape
-  expect judge_bars("S500 M3|/M8|G84 Z-1 R1 F125", "S600 M3|/M8|G84 Z-1 R1 F125") == :shape
-  expect judge_bars("F50|/F70|G84 Z-1 R1", "F60|/F70|G84 Z-1 R1") == :shape
-  expect judge_bars("F50|/G84 Z-1 R1", "F60|/G84 Z-1 R1") == :shape
+  expect judge("F50|#1=2|G84 Z-1 R1", "F60|#1=2|G84 Z-1 R1") == :shape
+  expect judge("S500 M3|/M8|G84 Z-1 R1 F125", "S600 M3|/M8|G84 Z-1 R1 F125") == :shape
+  expect judge("F50|/F70|G84 Z-1 R1", "F60|/F70|G84 Z-1 R1") == :shape
+  expect judge("F50|/G84 Z-1 R1", "F60|/G84 Z-1 R1") == :shape
   expect judge_without("F50|/F70|G84 Z-1 R1< F50>") == :shape
 }
 
@@ -377,42 +370,42 @@ test "a thread's pitch may be set before a loop, a jump's target or a call" {
     "S500 M3|N5 G84 Z-1 R1 F125|G80|IF [#1 LT 3] GOTO 5",
     "S500 M3|M98 P2|M30|O2|G84 Z-1 R1 F125|G80|M99",
   )
-  expect judge_bars(program, program.replace("S500", "S600")) == :shape
+  expect judge(program, program.replace("S500", "S600")) == :shape
 }
 
 test "a thread's pitch may be set before a line that can't be followed" {
   program = "S500 M3|{each("G0 X#1", "G10 L2 P1 X0", "G0 X#1|Y#2")}|G84 Z-1 R1 F125"
-  expect judge_bars(program, program.replace("S500", "S600")) == :shape
-  expect judge_bars("F0.25|G0 X#1|G32 Z-1", "F0.3|G0 X#1|G32 Z-1") == :shape
+  expect judge(program, program.replace("S500", "S600")) == :shape
+  expect judge("F0.25|G0 X#1|G32 Z-1", "F0.3|G0 X#1|G32 Z-1") == :shape
 
   // The second F1 can be left out, so it replaces nothing.
-  expect judge_bars("F2|G4 F1|F1|G84 Z-1", "F3|G4 F1|F1|G84 Z-1") == :shape
+  expect judge("F2|G4 F1|F1|G84 Z-1", "F3|G4 F1|F1|G84 Z-1") == :shape
 
   replaced = "S9000 M3|G1 X#1 F80|S500|G84 Z-1 R1 F125"
-  expect judge_bars(replaced, replaced.replace("S9000", "S8000")) == :speed
+  expect judge(replaced, replaced.replace("S9000", "S8000")) == :speed
 }
 
 test "a print statement hides no changed pitch" {
   expect with_s600("S500 M3|G1 X1 F80|DPRNT[TAP*S0.8]|G84 Z-2 R1 F100|G80") == :shape
 
   turned = "G99|G0 X1 Z0|G1 X0.8 F0.2|{each("DPRNT", "BPRNT")}[FEED*F#1[13]]|G32 Z-1"
-  expect judge_bars(turned, turned.replace("F0.2", "F0.3")) == :shape
+  expect judge(turned, turned.replace("F0.2", "F0.3")) == :shape
 }
 
 test "a print statement is still compared whole" {
-  expect judge_bars("DPRNT[TAP*S0.8]", each("DPRNT[TAP*S0.9]", "DPRNT[TOP*S0.8]", "")) == :shape
-  expect judge_bars("DPRNT[TAP*S0.8]", "N5 DPRNT [TAP*S0.80] (LOG)") == :cosmetic
+  expect judge("DPRNT[TAP*S0.8]", each("DPRNT[TAP*S0.9]", "DPRNT[TOP*S0.8]", "")) == :shape
+  expect judge("DPRNT[TAP*S0.8]", "N5 DPRNT [TAP*S0.80] (LOG)") == :cosmetic
 }
 
 test "it matters which lines may have replaced a thread's pitch" {
   rival = each("/F1", "/X#1 F1", "IF [#1 GT 0] THEN F1")
-  expect judge_bars("{rival}|F2|X#1|G84 Z-1", "F2|{rival}|X#1|G84 Z-1") == :shape
+  expect judge("{rival}|F2|X#1|G84 Z-1", "F2|{rival}|X#1|G84 Z-1") == :shape
   expect judge_without("F2|{rival}|<F2|>/F3|G84 Z-1") == :shape
 }
 
 test "a line that's made into a call above a tap is a shape change" {
   program = "S500 M3|M8|G84 Z-1 R1 F125"
-  expect judge_bars(program, program.replace("M8", "M98 P2")) == :shape
+  expect judge(program, program.replace("M8", "M98 P2")) == :shape
 }
 
 test "a tap's speed that's in force can be left out where G66 may be on" {
@@ -420,7 +413,7 @@ test "a tap's speed that's in force can be left out where G66 may be on" {
   expect judge_without("S9|G66 P1|M98 P2|G67|M98 P2|S5 M3|G84 Z1 F1< S5>|G80|{rest}") == :cosmetic
 }
 
-fn with_s600(program: Str) -> Verdict { judge_bars(program, program.replace("S500", "S600")) }
+fn with_s600(program: Str) -> Verdict { judge(program, program.replace("S500", "S600")) }
 
 test with_s600 {
   "G50 S500|G84 Z-1 F1"                            => :shape
@@ -444,21 +437,19 @@ test "other speeds stay speeds if each tap has its own" {
     "S9000 F80|M98 P2|S500 M3|G84 Z-1 R1 F125|M98 P2|G80|M30|O2|X1|M99",
     "S9000 F80|M98 P2|M30|O2|S#1 M3|G84 Z-1 R1 F#2|G80|M99",
   )
-  expect judge_bars(program, program.replace("S9000 F80", "S9500 F90")) == :speed
+  expect judge(program, program.replace("S9000 F80", "S9500 F90")) == :speed
 }
 
 test "a repeated C may be a chamfer, in a file that has no Y" {
   turned = "G1 Z0 F0.02 (Y IS UNUSED)|X10 C0.5|Z-5 ?|X12"
   expect judge_without(turned.replace("?", "<C0.5>")) == :shape
-  expect judge_bars(turned.replace("?", "C0.5"), turned.replace("?", "C.50")) == :cosmetic
+  expect judge(turned.replace("?", "C0.5"), turned.replace("?", "C.50")) == :cosmetic
   expect judge_without("G0 X1 C0|G43 H1 Z5|X2< C0>") == :cosmetic
   expect judge_without("G1 X1 Y1 C90 F80|X2< C90>") == :cosmetic
 }
 
 // The verdict on leaving out a repeated C, in a file that ends with this line.
-fn without_c_above(line: Str) -> Verdict {
-  judge_bars("G1 X1 C1|X2 C1|{line}", "G1 X1 C1|X2|{line}")
-}
+fn without_c_above(line: Str) -> Verdict { judge("G1 X1 C1|X2 C1|{line}", "G1 X1 C1|X2|{line}") }
 
 test without_c_above {
   "y0"            => :cosmetic
@@ -483,7 +474,7 @@ test "a repeated C can be left out just where G0 is surely in force" {
 
 fn engraving_with(part: Str, edited: Str) -> Verdict {
   line = "G47 P0 (SWISS MADE) X1 Y1 Z-0.05 F40"
-  judge_bars(line, line.replace(part, edited))
+  judge(line, line.replace(part, edited))
 }
 
 test engraving_with {
@@ -495,8 +486,8 @@ test engraving_with {
 }
 
 test "the parentheses of an M98 name its program, unless something else does" {
-  expect judge_bars("M98 (a.nc)", "M98 (b.nc)") == :shape
-  expect judge_bars("M98 P2 (ROUGH)", "M98 P2 (ROUGHING)") == :cosmetic
+  expect judge("M98 (a.nc)", "M98 (b.nc)") == :shape
+  expect judge("M98 P2 (ROUGH)", "M98 P2 (ROUGHING)") == :cosmetic
 }
 
 // A model of the spec's own words, which works on whole microns and never sees any text.

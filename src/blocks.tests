@@ -1,3 +1,5 @@
+import ./judging { judge, judge_without }
+
 // Shows a line's lasting values, and after a bar, the words that count only once.
 fn sorted_out(line: Str) -> Text {
   block = block_of(words.read_line(line))
@@ -22,4 +24,57 @@ test sorted_out {
 test "a number that no control could hold doesn't persist" {
   expect block_of(words.read_line("X" + "1".repeat(255))).values.get(:x) is not none
   expect block_of(words.read_line("X" + "1".repeat(256))).values.get(:x) is none
+}
+
+test "a position isn't in force if its own line also moves that axis by a distance" {
+  expect judge_without(each("X1 U1<|X1>", "V1 Y1<|Y1>", "G43 H1 Z1 W1<|Z1>", "G0 C1 H1<|C1>"))
+    == :shape
+  expect judge_without("G0 G43 H1 Z1 C1<|Z1 C1>") == :cosmetic
+}
+
+test "values stay in force after G54.1 and G69" {
+  expect judge_without("G0 G54.1 P2 X1 Y1|G1 Z-0.2 F80|X2< Y1>") == :cosmetic
+  expect judge_without("G21 G17 G40 G69 G80 G90|G0 X1 Y1|<G17 >G2 X2 Y2 R1 F80") == :cosmetic
+
+  rest = "X1 Y1|G1 Z-0.2 F80|X2 Y1"
+  expect judge("G0 G54.1 P2 {rest}", "G54.1 P2 G0 {rest}") == :cosmetic
+}
+
+test "G54.1 and G69 put earlier positions and offsets out of force, and end no cycle" {
+  program = each(
+    "G54|G54.1 P1|G0 X2|<G54 >X3",
+    "G0 G54.1 P1 X1|G54.1 P2<|X1>",
+    "G68 X0 Y0 R30|G0 X1|G69<|X1>",
+    "G81 X1 Z-1 R1|G54.1 P2|X1<|X1>",
+  )
+  expect judge_without(program) == :shape
+  expect judge("G0 G54.1 P1 X1|G54.1 P2|X1", "G0 G54.1 P1 X1|G54.1 P3|X1") == :shape
+}
+
+test "a P that belongs to another code chooses no work offset" {
+  expect judge_without("G54 X1|<G54 >{each("M98", "G4", "G82 Z-1")} P2") == :cosmetic
+}
+
+test "no position is in force after other lines that can't be followed" {
+  line = each(
+    "/G28",
+    "#5221=3",
+    "#0=1",
+    "#1000=1",
+    "#[#1]=2",
+    "#1.5=2",
+    "#1=2 X#1",
+    "#1=2 G28",
+    "#1=2 #5221=3",
+    "#1=2 GOTO 5",
+    "#1=PROBE(2)",
+    "#1=2 (3",
+    "#1=",
+    "IF [#1 EQ 1] THEN #2=3",
+    "/Y#1",
+    "/G65 P1",
+    "/2 M8",
+  )
+  expect judge_without("X1|{line}<|X1>") == :shape
+  expect judge_without("G0 C0|H90<|C0>") == :shape
 }

@@ -1,10 +1,71 @@
-// Draws lines that have more than plain words, and spells each in many ways. Two lines have to be
-// judged by what they say, however they're spelled.
+// Lines that have more than plain words have to be judged by what they say, however they're
+// spelled.
 import random { Rng }
-import ./judging { judge }
+import ./judging { judge, judge_without }
 import ./moves
 import ./verdict
 import ./words
+
+test "zeros, blanks and comments don't quarantine a macro line or a skippable one" {
+  approved = "#1 = 0.25 (DEPTH)|/M8 (COOLANT)|G1 Z[#1 + 0.1]"
+  returned = "#1=.250(DEPTH OF CUT)|/M08(OIL)|G1Z[#1+0.10]"
+  expect judge(approved, returned) == :cosmetic
+  expect judge(approved, returned.replace(".250", ".251")) == :shape
+  expect judge(approved, returned.replace("+", "-")) == :shape
+}
+
+test judge {
+  "#1=0.25|G1 Z#1", "#1=0.250|G1 Z#1"                    => :cosmetic
+  "#1 = 0.25", "#1=0.25"                                 => :cosmetic
+  "#1=5 (DEPTH)", "#1=5(DEPTH)"                          => :cosmetic
+  "#1=+5", "#01=5."                                      => :cosmetic
+  "G1 X - 1", "G1X-1"                                    => :cosmetic
+  "CYCLE81 (2, 0, 1.0, - 5) (a)", "CYCLE81(2,0,1,-5)(b)" => :cosmetic
+  "IF [#1 GT +1] GOTO 05 (a)", "IF[#1GT1]GOTO5(b)"       => :cosmetic
+  "IF [#1 EQ 1] THEN M99 (a)", "IF[#1EQ1]THENM99(b)"     => :cosmetic
+  "#1=#2 AND 3 (a)", "#1=#2AND3(b)"                      => :cosmetic
+  "N5 /(a) M8", "/N6 (b) M8"                             => :cosmetic
+  "% (a)", "%(b)"                                        => :cosmetic
+  "Z (a) [(b) #1]", "Z[#1]"                              => :cosmetic
+
+  "CYCLE81 (2,0,1,-5)", "CYCLE81 (2,0,1,-6)"             => :shape
+  "POCKET_1 (2)", "POCKET_1 (3)"                         => :shape
+  "BLEND1 (2)", "BLEND1 (3)"                             => :shape
+  "X=COS(30)", "X=COS(45)"                               => :shape
+  "X = ((1+2) / (3))", "X = ((1+2) / (4))"               => :shape
+  "X (#1) - 2", "X (#2) - 2"                             => :shape
+  "X[(1+2)*3]", "X[(1+4)*3]"                             => :shape
+  "X=FIX(1;2)", "X=FIX(1;3)"                             => :shape
+  "X=DEPTH + 1", "X=DEPTH1"                              => :shape
+  "GOTO (#1)", "GOTO (#2)"                               => :shape
+  "#1=#2+1", "#1=#21"                                    => :shape
+  "#1=#2-0", "#1=#20"                                    => :shape
+  "#1=10", "#1=1"                                        => :shape
+  "#10=1", "#1=1"                                        => :shape
+  "#1=1 0", "#1=10"                                      => :shape
+  "#1=1(a)0", "#1=10"                                    => :shape
+  "#1=1. 5", "#1=1.5"                                    => :shape
+  "#1=1.0.5", "#1=1.5"                                   => :shape
+  "#1=5 (open", "#1=5 (opened"                           => :shape
+  "/X1 F80", "/X1 F90"                                   => :shape
+}
+
+test "a name isn't a number or a comment" {
+  expect judge(`T="MILL_05"|M6`, `T="MILL_5"|M6`) == :shape
+  expect judge(`T="6 (FLAT)"`, `T="6 (BALL)"`) == :shape
+  expect judge(`T="A;B" X1`, `T="A;B" X2`) == :shape
+  expect judge("M98 <REV1.10>", "M98 <REV1.1>") == :shape
+  expect judge("POCKET_01(2)", "POCKET_1(2)") == :shape
+  expect judge("Z=DEPTH01+0.5", "Z=DEPTH1+0.5") == :shape
+  expect judge("Z=DEPTH01+0.5", "Z=DEPTH01 + .50") == :cosmetic
+  expect judge("Z=DEPTH-0", "Z=DEPTH0") == :shape
+  expect judge("<BRIDGE> (a)", "<BRIDGE> (b)") == :cosmetic
+}
+
+test "a print statement is compared whole" {
+  expect judge("DPRNT[TAP*S0.8]", each("DPRNT[TAP*S0.9]", "DPRNT[TOP*S0.8]", "")) == :shape
+  expect judge("DPRNT[TAP*S0.8]", "N5 DPRNT [TAP*S0.80] (LOG)") == :cosmetic
+}
 
 // Blanks separate the tokens. Each n is a number and each o an operator, and a comment may stand
 // wherever there's a tilde.
@@ -110,6 +171,24 @@ test "any edit to a name quarantines its line, and the rest of the line is read 
   }
 }
 
+fn engraving_with(part: Str, edited: Str) -> verdict.Verdict {
+  line = "G47 P0 (SWISS MADE) X1 Y1 Z-0.05 F40"
+  judge(line, line.replace(part, edited))
+}
+
+test engraving_with {
+  "SWISS MADE", "SWISS"      => :shape
+  "SWISS MADE", "Swiss Made" => :shape
+  "SWISS MADE", "SWISSMADE"  => :shape
+  "Z-0.05", "Z-.050"         => :cosmetic
+  "F40", "F50"               => :speed
+}
+
+test "the parentheses of an M98 name its program, unless something else does" {
+  expect judge("M98 (a.nc)", "M98 (b.nc)") == :shape
+  expect judge("M98 P2 (ROUGH)", "M98 P2 (ROUGHING)") == :cosmetic
+}
+
 test "any edit to a text that's engraved or called quarantines its line" {
   form = each(
     "G47 P0 (?) X1",
@@ -145,6 +224,14 @@ test "parentheses that hold a value aren't part of a text" {
 test "parentheses are still a comment on an M98 that names its program" {
   line = each("M98 P2", "P2 M98", "/M98 P2", "M98 P#1", "m98 p[#1]", "M98 <A>", `M98 "a.nc"`)
   expect verdict.of_files("{line} (ROUGH)", "(FINE) {line}") == :cosmetic
+}
+
+test "a variable may give a code or a jump's target in lower case too" {
+  expect judge_without("#1=91|g#1|g1 x1 f80|<x1|>m30") == :shape
+  expect judge_without("#1=81|g0 x0 y0 z1|g#1 z-1 r1 f50|x1|<x1|>g80") == :shape
+
+  start = "#1=10|g1 x0 f80|{each("m97 p#1", "m99 p#1", "g71 p#1 q#2")}|m30"
+  expect judge("{start}|x2|n10 x3|m99", "{start}|n10 x2|x3|m99") == :shape
 }
 
 // Each letter has a variable, alone and beside each code that gives some letter another meaning.

@@ -602,7 +602,7 @@ test "a return is compared with the file that it was edited from" with scenarios
   })
 }
 
-test "its speeds are taken into that file, and neither silently undoes the newer one"
+test "speeds are taken into the file that a return was edited from, and undo no newer approval"
     with scenarios {
   with_server(() => {
     shop = open_workshop()

@@ -27,6 +27,6 @@ test "where positions repeat, the moves that are most alike line up" {
   expect lined_up("X1 F1|X2", "X1 F5|X2|X1 F1|X2") == "1=3 2=4"
 }
 
-test "but moves stay in step if none needs to be added or dropped" {
+test "repeated moves stay in step if none needs to be added or dropped" {
   expect lined_up("G91 X1 F1|X1 F2|X1 F3", "G91 X1 F2|X1 F3|X2") == "1=1 2=2"
 }

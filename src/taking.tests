@@ -137,7 +137,7 @@ test "a feed per minute isn't taken for a feed per turn, by G98 and G99" {
   expect taken("G99|X1 F1", "G99|/G98|X1 F40") == "line 2"
 }
 
-test "nor is it where another file is called, or a variable gives the mode" {
+test "no feed is taken into another feed mode at a call, or where a variable gives the mode" {
   expect taken("G98|G1 X1 F0.5|G99|M98 P1000", "G98|G1 X1 F40|M98 P1000") == "line 4"
   expect taken("#1=99|G#1|G1 X1 F0.01", "#1=98|G#1|G1 X1 F40") == "line 3"
 
@@ -194,7 +194,7 @@ test "a line that's compared whole is never edited, but may run at a new speed" 
   expect taken("X#1 F2.|Y1|Y2", "X#1 F2|Y1 F3") == "X#1 F2.|Y1 F3|Y2 F2."
 }
 
-test "nor is a letter that may not be a speed" {
+test "an F or S that may not be a speed is never edited" {
   expect taken("G50 S20|G96 S15|X1", "G50 S25|G96 S16|X1") == "line 2"
   expect taken("G50 S20|G96 S15|X1", "G50 S25|G96 S15|X1") == "nothing"
   expect taken("X1 F8|G4 F2|X2", "X1 F7|G4 F2|X2") == "X1 F7|G4 F2|X2"

@@ -1,145 +1,7 @@
 // Says what one line asks of the machine, in the common ISO dialect.
+import ./codes { Effect }
+import ./slots { axes, Slot, Values }
 import ./words { Line }
-
-// What a word is about, as the lead is shown it.
-pub type Aspect = position | tool | feed | spindle_speed | mode | unrecognized
-
-pub fn Aspect.is_speed(self) -> Bool { self is :feed | :spindle_speed }
-
-// The values that persist until they're changed.
-pub table Slot | aspect: Aspect {
-  x            | :position
-  y            | :position
-  z            | :position
-  a            | :position
-  b            | :position
-  c            | :position
-  tool         | :tool
-  feed         | :feed
-  spindle      | :spindle_speed
-  motion       | :mode
-  cycle        | :mode
-  plane        | :mode
-  units        | :mode
-  compensation | :mode
-  work_offset  | :mode
-  distance     | :mode
-  feed_mode    | :mode
-  spindle_mode | :mode
-  retract_mode | :mode
-}
-
-pub const axes: [Slot; 6] = [:x, :y, :z, :a, :b, :c]
-pub const speeds: [Slot; 2] = [:feed, :spindle]
-
-// The word that each slot holds, if any. Thousands of moves may share one word.
-pub data Values { words: [Frozen<Text>?; Slot.all.size] = [none; Slot.all.size] }
-
-pub fn Values.get(self, slot: Slot) -> Frozen<Text>? { @words[Int(slot)] }
-pub fn Values.set(edit self, slot: Slot, take word: Frozen<Text>?) { @words[Int(slot)] = word }
-
-pub fn Values.holds(self, slot: Slot, word: Str) -> Bool {
-  @words[Int(slot)] is some(held) and held.value == word
-}
-
-pub proof fn equal_in_each_slot(one: Values, other: Values) {
-  require every slot: Slot { one.get(slot) == other.get(slot) }
-
-  claim one == other
-}
-
-// A `:value` persists, and an `:arc` word counts for its own line only. The rest are unrecognized.
-type Role = value(Slot) | arc | unrecognized(Effect)
-
-// What an unrecognized word may do to the values around it.
-type Effect =
-  | harmless
-  | nudges(Slot)  // It moves one axis by a distance.
-  | shifts(Slot)  // It changes where one axis is measured from.
-  | dwells        // An X on its line is a time.
-  | relocates     // It may leave the tool anywhere.
-  | begins_cycle  // It may also replace a mode, or give the next lines' positions another meaning.
-  | ends_cycle
-  | leaves           // Code that isn't on this line may run next, and change anything.
-  | takes_arguments  // Nothing on its line has its usual meaning.
-
-table g_role(number: Str) -> Role {
-  "0" or "1" or "2" or "3"             => :value(:motion)
-  "73" or "74" or "81" or "82" or "83" => :value(:cycle)
-  "84" or "85" or "86" or "89"         => :value(:cycle)
-  "17" or "18" or "19"                 => :value(:plane)
-  "20" or "21"                         => :value(:units)
-  "40" or "41" or "42"                 => :value(:compensation)
-  "54" or "55" or "56" or "57" or "58" or "59" => :value(:work_offset)
-  "54.1"                               => :value(:work_offset)
-  "90" or "91"                         => :value(:distance)
-  "93" or "94" or "95"                 => :value(:feed_mode)
-  "96" or "97"                         => :value(:spindle_mode)
-  "98" or "99"                         => :value(:retract_mode)
-  "9" or "61" or "64"                  => :unrecognized(:harmless)
-  "43" or "44" or "49"                 => :unrecognized(:shifts(:z))
-  "4"                                  => :unrecognized(:dwells)
-  "28" or "30" or "52" or "53" or "67" => :unrecognized(:relocates)
-  "69"                                 => :unrecognized(:relocates)
-  "80"                                 => :unrecognized(:ends_cycle)
-  "50"                                 => :unrecognized(:leaves)
-  "10" or "65" or "66" or "66.1"       => :unrecognized(:takes_arguments)
-  else                                 => :unrecognized(:begins_cycle)
-}
-
-table m_effect(number: Str) -> Effect {
-  "0" or "1" or "6"                            => :relocates
-  "2" or "30" or "97" or "98" or "99" or "198" => :leaves
-  else                                         => :harmless
-}
-
-// No control holds a longer number. One that persisted would be compared again at every move.
-pub const longest_value = 256
-
-fn role_of(word: Str) -> Role {
-  claim if result is :value(slot) { word.get(0) == letter_of(slot) }
-  claim if result is :unrecognized(:begins_cycle) { word.get(0) == 'G' }
-
-  if word.size > longest_value { return :unrecognized(:takes_arguments) }
-  match word.first_bytes(1) {
-    "X" => :value(:x)
-    "Y" => :value(:y)
-    "Z" => :value(:z)
-    "A" => :value(:a)
-    "B" => :value(:b)
-    "C" => :value(:c)
-    "T" => :value(:tool)
-    "F" => :value(:feed)
-    "S" => :value(:spindle)
-    "I" | "J" | "K" | "R" => :arc
-    "G" => g_role(word.trim_prefix("G"))
-    "M" => :unrecognized(m_effect(word.trim_prefix("M")))
-    "O" => :unrecognized(:leaves)
-    // On a lathe, these four move an axis by a distance.
-    "U" => :unrecognized(:nudges(:x))
-    "V" => :unrecognized(:nudges(:y))
-    "W" => :unrecognized(:nudges(:z))
-    "H" => :unrecognized(:nudges(:c))
-    else => :unrecognized(:harmless)
-  }
-}
-
-pub fn aspect_of(word: Str) -> Aspect {
-  match role_of(word) {
-    :value(slot) => slot.aspect
-    :arc => :position
-    :unrecognized(_) => :unrecognized
-  }
-}
-
-// The modes that a G word sets. One that we don't know may be a kind of motion, or a cycle.
-pub fn modes_set_by(word: Str) -> List<Slot> {
-  match role_of(word) {
-    :value(slot) => [slot]
-    :unrecognized(:begins_cycle) => [:motion, :cycle]
-    else => []
-  }
-}
 
 // What a line does to F, or to S.
 pub type SpeedUse =
@@ -189,41 +51,6 @@ spec fn Block.keeps(self, word: Text) -> Bool {
   @once.has(word) or any slot: Slot { @values.holds(slot, word) }
 }
 
-spec fn Values.come_from(self, words: [Text]) -> Bool {
-  every slot: Slot {
-    if @get(slot) is some(word) {
-      words.has(word.value) and word.value.get(0) == letter_of(slot)
-    }
-  }
-}
-
-spec fn letter_of(slot: Slot) -> u8 {
-  match slot {
-    :x => 'X'
-    :y => 'Y'
-    :z => 'Z'
-    :a => 'A'
-    :b => 'B'
-    :c => 'C'
-    :tool => 'T'
-    :feed => 'F'
-    :spindle => 'S'
-    else => 'G'
-  }
-}
-
-pub const threading_cycles: [Str] = [
-  "G32", "G33", "G33.1", "G34", "G35", "G36", "G63", "G74", "G76", "G78", "G84", "G84.2", "G84.3",
-  "G88", "G92",
-]
-
-// A code that we don't know may belong to a mode's group, as G41.1 does. Threading is a kind of
-// motion. src/modes.stet tracks G91 and the cycle.
-fn may_replace(code: Str, slot: Slot) -> Bool {
-  if threading_cycles.has(code) { return slot is :motion }
-  slot.aspect is :mode and slot is not :cycle | :distance
-}
-
 pub fn block_of(line: Line) -> Block {
   // No word is lost: the line is compared whole, or else each of its words is a value or counts
   // once.
@@ -242,8 +69,8 @@ pub fn block_of(line: Line) -> Block {
 
     if line.is_in_name(at) { continue }
     if word is "G66" | "G66.1" | "G67" { block.modal_call = word != "G67" }
-    if threading_cycles.has(word) { block.threading = true }
-    role = role_of(word)
+    if codes.threading_cycles.has(word) { block.threading = true }
+    role = codes.role_of(word)
     if role is :value(:motion) | :unrecognized(:ends_cycle) { block.end_cycle() }
     effect = match role {
       :value(slot) => {
@@ -270,7 +97,7 @@ pub fn block_of(line: Line) -> Block {
         block.may_keep = [:cycle]
         block.relocates = true
         for slot in Slot.all {
-          if may_replace(word, slot) { block.unsure.push_unique(slot) }
+          if codes.may_replace(word, slot) { block.unsure.push_unique(slot) }
         }
       }
       :leaves => block.leaves = true

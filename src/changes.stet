@@ -1,8 +1,9 @@
 // Lists what differs between two programs, for the lead to read. The verdict doesn't depend on it.
 import ./align { Anchor }
-import ./blocks { Aspect, Slot, Values }
+import ./codes
 import ./moves { Program, Step }
 import ./positions { LinedUp }
+import ./slots { Aspect, Slot, Values }
 import ./verdict
 import ./words { Line }
 
@@ -352,7 +353,7 @@ fn value_side(program: Program, at: Int, slot: Slot) -> Side {
 // The changes from position `listed` on are those of the same two steps.
 fn Report.add_words_that_count_once(edit self, before: Step, after: Step, listed: Size) {
   if before.once == after.once and before.implied == after.implied { return }
-  aspect = blocks.aspect_of(
+  aspect = codes.aspect_of(
     if before.once == after.once {
       first_difference(before.implied, after.implied)
     } else {

@@ -1,8 +1,9 @@
 // Says how control may reach and leave each of a file's lines, which depends on all the others.
-import ./blocks { Block, Slot }
+import ./blocks { Block }
 import ./jumps
 import ./modes { Modes }
 import ./pitches
+import ./slots { Slot }
 import ./words { Line }
 
 // All that's needed to follow one line.

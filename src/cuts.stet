@@ -1,10 +1,11 @@
 // Finds a file's cuts, and the speeds, tool and modes that each runs with.
-import ./blocks { Slot }
+import ./codes
 import ./flow { Flow }
 import ./jumps
 import ./mentions { Mentions, scale_modes }
 import ./moves { Step }
 import ./pitches
+import ./slots { Slot }
 import ./threads { Threads }
 import ./tracks { Mention, Track, Value }
 import ./variables
@@ -120,7 +121,7 @@ fn is_compared_whole(line: Line) -> Bool {
   not line.is_readable
     or line.is_skippable()
     or mentions.has_arguments(line)
-    or line.words.any(word => word.size > blocks.longest_value)
+    or line.words.any(word => word.size > codes.longest_value)
 }
 
 // Whether a word for this speed may be edited or added on the line.

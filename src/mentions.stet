@@ -1,8 +1,9 @@
 // Finds the lines that name a speed, a tool or a mode, even among those that are compared whole.
-import ./blocks { Slot, speeds }
+import ./codes
 import ./jumps
 import ./pitches
 import ./rewriting
+import ./slots { Slot, speeds }
 import ./tracks { Certainty, Mention, Value, Word }
 import ./words { Line }
 
@@ -90,17 +91,17 @@ fn Mentions.add_modes(edit self, at: Int, line: Line, sure_size: Int, at_best: C
   var names_cycle = false
   for position, word in line.words {
     if word[0] != 'G' or line.is_in_name(position) { continue }
-    slots = blocks.modes_set_by(word)
+    groups = codes.modes_set_by(word)
     certainty = if position < sure_size and line.is_word(position) { at_best } else { :doubtful }
-    for slot in slots {
+    for slot in groups {
       @add(slot, Mention { line: at, value: Value.of(word), certainty })
     }
 
     if is_variable_code(line, position) { @add_variable_code(at) }
 
     // "G81 G0" may drill.
-    if slots.has(:cycle) { names_cycle = true }
-    if (word == "G80" or slots.has(:motion)) and not names_cycle {
+    if groups.has(:cycle) { names_cycle = true }
+    if (word == "G80" or groups.has(:motion)) and not names_cycle {
       @add(:cycle, Mention { line: at, value: :unset, certainty })
     }
   }
@@ -142,7 +143,7 @@ fn value_of(letter: u8, written: [u8], line: Line) -> Value? {
   text = try wording(letter, line)
 
   // It would be compared again at every cut.
-  if text.size > blocks.longest_value { return :mixed }
+  if text.size > codes.longest_value { return :mixed }
   number = rewriting.spelling(written, text) else return :formula(Frozen.of(text))
   :word(Frozen.of(Word { shortest: text, number: Frozen.of(number) }))
 }

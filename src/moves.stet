@@ -1,11 +1,13 @@
 // Follows a program as a control would, and lists its effective steps.
 part proofs/carrying, proofs/counts, proofs/edited_steps, proofs/runs, proofs/scripts
 
-import ./blocks { axes, Block, Slot, speeds, Values }
+import ./blocks { Block }
+import ./codes
 import ./cues { Cue, Layout }
 import ./jumps
 import ./modes { Modes, Repeater }
 import ./pitches { Lingering }
+import ./slots { axes, Slot, speeds, Values }
 import ./words { Line }
 
 // A `:command` has words that count once, but no position. The `:end` has the values left in force.
@@ -234,7 +236,7 @@ fn line_step(
   take implied: List<Text>,
   line: Int,
 ) -> Step {
-  is_arc = once.any(word => blocks.aspect_of(word) is :position)
+  is_arc = once.any(word => codes.aspect_of(word) is :position)
   kind = if is_move or is_arc { StepKind.move } else { :command }
   Step { kind, line, values, once: by_letter(once), implied: by_letter(implied) }
 }
@@ -309,7 +311,7 @@ pub proof fn a_value_in_force_can_be_left_out(
   prove identical(covered_modes(held, short), covered_modes(held, full))
 
   spec during = values_during(held, full)
-  blocks.equal_in_each_slot(
+  slots.equal_in_each_slot(
     held_after(held, during, short).values,
     held_after(held, during, full).values,
   )

@@ -1,8 +1,8 @@
 // Decides whose speeds each of an approved file's cuts is to run at: its own, or its partner's.
-import ./blocks { Slot }
 import ./cuts { Survey }
 import ./pairing { Guess, Pairing }
 import ./pitches
+import ./slots { Slot }
 import ./tracks { Comparison, Value }
 
 // Each Int is a line of the return.

@@ -1,8 +1,10 @@
 // Finds the speeds that a thread may take though they aren't in force: those that may still be set
 // from the lines above it, and those from elsewhere in its file.
-import ./blocks { Block, Slot, speeds, SpeedUse }
+import ./blocks { Block, SpeedUse }
+import ./codes
 import ./jumps
 import ./modes { Modes }
+import ./slots { Slot, speeds }
 import ./words { Line }
 
 // What the control may still have for F, or for S, whether or not that's in force.
@@ -98,7 +100,7 @@ pub fn borrowed(lines: [Line], brought: Modes) -> List<Slot> {
 }
 
 fn begins_thread(line: Line) -> Bool {
-  line.words.any(word => word[0] == 'G' and blocks.threading_cycles.has(word))
+  line.words.any(word => word[0] == 'G' and codes.threading_cycles.has(word))
 }
 
 // A variable will do, as in S#1, but for the one that holds the speed itself.

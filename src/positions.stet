@@ -1,10 +1,10 @@
 // Lines up two programs' moves by where they end.
 import ./align { Anchor }
-import ./blocks { axes, Slot, Values }
 import ./cuts
 import ./jumps
 import ./mentions
 import ./moves { Step }
+import ./slots { axes, Slot, Values }
 import ./words { Line }
 
 // The word that gives each of the `axes` its position, if any.

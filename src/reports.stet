@@ -4,9 +4,9 @@ import error
 import json { Json }
 import server/http { Request, Staff }
 import server/verbs { Verbs }
-import ./blocks { Aspect }
 import ./changes { Kind, Side }
 import ./files { PageSize }
+import ./slots { Aspect }
 import ./state { database }
 import ./verdict { Verdict }
 import ./words

@@ -1,6 +1,5 @@
 // Makes a file that cuts an approved file's shape at a return's speeds. It plans the edits, and
 // then reads the new file afresh, and refuses it unless it has that shape and those speeds.
-import ./blocks { Slot, speeds }
 import ./cuts { Survey }
 import ./mentions { Mentions }
 import ./moves { Program, Step }
@@ -8,7 +7,8 @@ import ./pairing { Pairing }
 import ./partners { Need, Partners }
 import ./pitches
 import ./rewriting { Edit }
-import ./tracks { Comparison, Mention, Track, Value, Word }
+import ./slots { Slot, speeds }
+import ./tracks { Comparison, Mention, Track, Word }
 import ./verdict
 
 pub type Refusal =

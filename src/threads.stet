@@ -1,9 +1,9 @@
 // Finds the lines on which F or S may be a thread's pitch, from where it's set to the thread's end.
 // They follow `pitch_words` in src/moves.stet, so that an edit on any other line isn't `shape`.
-import ./blocks { Slot }
 import ./cues { Layout }
 import ./moves { Held }
 import ./pitches
+import ./slots { Slot }
 import ./words { Line }
 
 // Lines are counted from 0.

@@ -1,5 +1,5 @@
-import ./blocks { speeds }
 import ./samples
+import ./slots { speeds }
 
 // The letters that may be a pitch on each line.
 fn pitch_letters(program: Str) -> Text {

@@ -1,8 +1,8 @@
 // Decides how serious the difference between two programs is.
 part proofs/edits
 
-import ./blocks { Slot }
 import ./moves { Script, Step }
+import ./slots { Slot }
 
 // From the least serious to the most. `:identical` means the same bytes.
 pub type Verdict = identical | cosmetic | speed | shape

@@ -1,0 +1,107 @@
+// Says what each word means, in the common ISO dialect.
+import ./slots { Aspect, Slot }
+
+// A `:value` persists, and an `:arc` word counts for its own line only. The rest are unrecognized.
+pub type Role = value(Slot) | arc | unrecognized(Effect)
+
+// What an unrecognized word may do to the values around it.
+pub type Effect =
+  | harmless
+  | nudges(Slot)  // It moves one axis by a distance.
+  | shifts(Slot)  // It changes where one axis is measured from.
+  | dwells        // An X on its line is a time.
+  | relocates     // It may leave the tool anywhere.
+  | begins_cycle  // It may also replace a mode, or give the next lines' positions another meaning.
+  | ends_cycle
+  | leaves           // Code that isn't on this line may run next, and change anything.
+  | takes_arguments  // Nothing on its line has its usual meaning.
+
+table g_role(number: Str) -> Role {
+  "0" or "1" or "2" or "3"             => :value(:motion)
+  "73" or "74" or "81" or "82" or "83" => :value(:cycle)
+  "84" or "85" or "86" or "89"         => :value(:cycle)
+  "17" or "18" or "19"                 => :value(:plane)
+  "20" or "21"                         => :value(:units)
+  "40" or "41" or "42"                 => :value(:compensation)
+  "54" or "55" or "56" or "57" or "58" or "59" => :value(:work_offset)
+  "54.1"                               => :value(:work_offset)
+  "90" or "91"                         => :value(:distance)
+  "93" or "94" or "95"                 => :value(:feed_mode)
+  "96" or "97"                         => :value(:spindle_mode)
+  "98" or "99"                         => :value(:retract_mode)
+  "9" or "61" or "64"                  => :unrecognized(:harmless)
+  "43" or "44" or "49"                 => :unrecognized(:shifts(:z))
+  "4"                                  => :unrecognized(:dwells)
+  "28" or "30" or "52" or "53" or "67" => :unrecognized(:relocates)
+  "69"                                 => :unrecognized(:relocates)
+  "80"                                 => :unrecognized(:ends_cycle)
+  "50"                                 => :unrecognized(:leaves)
+  "10" or "65" or "66" or "66.1"       => :unrecognized(:takes_arguments)
+  else                                 => :unrecognized(:begins_cycle)
+}
+
+table m_effect(number: Str) -> Effect {
+  "0" or "1" or "6"                            => :relocates
+  "2" or "30" or "97" or "98" or "99" or "198" => :leaves
+  else                                         => :harmless
+}
+
+// No control holds a longer number. One that persisted would be compared again at every move.
+pub const longest_value = 256
+
+pub fn role_of(word: Str) -> Role {
+  claim if result is :value(slot) { word.get(0) == slots.letter_of(slot) }
+  claim if result is :unrecognized(:begins_cycle) { word.get(0) == 'G' }
+
+  if word.size > longest_value { return :unrecognized(:takes_arguments) }
+  match word.first_bytes(1) {
+    "X" => :value(:x)
+    "Y" => :value(:y)
+    "Z" => :value(:z)
+    "A" => :value(:a)
+    "B" => :value(:b)
+    "C" => :value(:c)
+    "T" => :value(:tool)
+    "F" => :value(:feed)
+    "S" => :value(:spindle)
+    "I" | "J" | "K" | "R" => :arc
+    "G" => g_role(word.trim_prefix("G"))
+    "M" => :unrecognized(m_effect(word.trim_prefix("M")))
+    "O" => :unrecognized(:leaves)
+    // On a lathe, these four move an axis by a distance.
+    "U" => :unrecognized(:nudges(:x))
+    "V" => :unrecognized(:nudges(:y))
+    "W" => :unrecognized(:nudges(:z))
+    "H" => :unrecognized(:nudges(:c))
+    else => :unrecognized(:harmless)
+  }
+}
+
+pub fn aspect_of(word: Str) -> Aspect {
+  match role_of(word) {
+    :value(slot) => slot.aspect
+    :arc => :position
+    :unrecognized(_) => :unrecognized
+  }
+}
+
+// The modes that a G word sets. One that we don't know may be a kind of motion, or a cycle.
+pub fn modes_set_by(word: Str) -> List<Slot> {
+  match role_of(word) {
+    :value(slot) => [slot]
+    :unrecognized(:begins_cycle) => [:motion, :cycle]
+    else => []
+  }
+}
+
+pub const threading_cycles: [Str] = [
+  "G32", "G33", "G33.1", "G34", "G35", "G36", "G63", "G74", "G76", "G78", "G84", "G84.2", "G84.3",
+  "G88", "G92",
+]
+
+// A code that we don't know may belong to a mode's group, as G41.1 does. Threading is a kind of
+// motion. src/modes.stet tracks G91 and the cycle.
+pub fn may_replace(code: Str, slot: Slot) -> Bool {
+  if threading_cycles.has(code) { return slot is :motion }
+  slot.aspect is :mode and slot is not :cycle | :distance
+}

@@ -68,8 +68,9 @@ pub fn block_of(line: Line) -> Block {
     invariant every kept in block.once { line.words.has(kept) }
 
     if line.is_in_name(at) { continue }
-    if word is "G66" | "G66.1" | "G67" { block.modal_call = word != "G67" }
-    if codes.threading_cycles.has(word) { block.threading = true }
+    if codes.begins_modal_call(word) { block.modal_call = true }
+    if codes.ends_modal_call(word) { block.modal_call = false }
+    if codes.is_threading(word) { block.threading = true }
     role = codes.role_of(word)
     if role is :value(:motion) | :unrecognized(:ends_cycle) { block.end_cycle() }
     effect = match role {
@@ -110,7 +111,7 @@ pub fn block_of(line: Line) -> Block {
   if dwells or block.relocates { block.unset_positions() }
 
   // Here an H chooses the tool's length, and doesn't turn C.
-  if block.once.any(word => word is "G43" | "G44") {
+  if block.once.any(codes.sets_tool_length) {
     block.shifted.retain(axis => axis is not :c)
     block.unsure.retain(axis => axis is not :c)
   }

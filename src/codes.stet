@@ -1,4 +1,5 @@
-// Says what each word means, in the common ISO dialect.
+// Says what each word means, in the common ISO dialect. Every group of codes that are treated alike
+// is named here, so a new code needs a row in the table, and a place in each group that fits.
 import ./slots { Aspect, Slot }
 
 // A `:value` persists, and an `:arc` word counts for its own line only. The rest are unrecognized.
@@ -36,14 +37,12 @@ table g_role(number: Str) -> Role {
   "69"                                 => :unrecognized(:relocates)
   "80"                                 => :unrecognized(:ends_cycle)
   "50"                                 => :unrecognized(:leaves)
-  "10" or "65" or "66" or "66.1"       => :unrecognized(:takes_arguments)
   else                                 => :unrecognized(:begins_cycle)
 }
 
-table m_effect(number: Str) -> Effect {
-  "0" or "1" or "6"                            => :relocates
-  "2" or "30" or "97" or "98" or "99" or "198" => :leaves
-  else                                         => :harmless
+fn m_effect(word: Str) -> Effect {
+  if is_call(word) or ends_program(word) { return :leaves }
+  if word is "M0" | "M1" | "M6" { :relocates } else { :harmless }
 }
 
 // No control holds a longer number. One that persisted would be compared again at every move.
@@ -65,8 +64,9 @@ pub fn role_of(word: Str) -> Role {
     "F" => :value(:feed)
     "S" => :value(:spindle)
     "I" | "J" | "K" | "R" => :arc
+    "G" if takes_arguments(word) => :unrecognized(:takes_arguments)
     "G" => g_role(word.trim_prefix("G"))
-    "M" => :unrecognized(m_effect(word.trim_prefix("M")))
+    "M" => :unrecognized(m_effect(word))
     "O" => :unrecognized(:leaves)
     // On a lathe, these four move an axis by a distance.
     "U" => :unrecognized(:nudges(:x))
@@ -94,14 +94,48 @@ pub fn modes_set_by(word: Str) -> List<Slot> {
   }
 }
 
-pub const threading_cycles: [Str] = [
-  "G32", "G33", "G33.1", "G34", "G35", "G36", "G63", "G74", "G76", "G78", "G84", "G84.2", "G84.3",
-  "G88", "G92",
-]
-
 // A code that we don't know may belong to a mode's group, as G41.1 does. Threading is a kind of
 // motion. src/modes.stet tracks G91 and the cycle.
 pub fn may_replace(code: Str, slot: Slot) -> Bool {
-  if threading_cycles.has(code) { return slot is :motion }
+  if is_threading(code) { return slot is :motion }
   slot.aspect is :mode and slot is not :cycle | :distance
 }
+
+// Tapping counts as threading.
+pub fn is_threading(word: Str) -> Bool {
+  word is "G32" | "G33" | "G33.1" | "G34" | "G35" | "G36" | "G63" | "G74" | "G76" | "G78" | "G84"
+    | "G84.2" | "G84.3" | "G88" | "G92"
+}
+
+pub fn is_motion(word: Str) -> Bool { role_of(word) is :value(:motion) }
+
+// Beside these, a position's letter gives a time or an offset.
+pub fn stays_put(word: Str) -> Bool { word is "G4" | "G50" | "G52" }
+
+// These send the tool to a fixed place, which the program doesn't name.
+pub fn goes_home(word: Str) -> Bool { word is "M6" | "G28" | "G30" }
+
+// Beside these, an H chooses the tool's length.
+pub fn sets_tool_length(word: Str) -> Bool { word is "G43" | "G44" }
+
+// From one of these until G67, a macro is called after each move.
+pub fn begins_modal_call(word: Str) -> Bool { word is "G66" | "G66.1" }
+pub fn ends_modal_call(word: Str) -> Bool { word == "G67" }
+
+// These set a macro's variables from the other letters on their line.
+pub fn calls_macro(word: Str) -> Bool { word == "G65" or begins_modal_call(word) }
+
+// Beside these, the other letters are arguments, and so name no position, tool or M code.
+pub fn takes_arguments(word: Str) -> Bool { word == "G10" or calls_macro(word) }
+
+// These run other lines at once, and then come back.
+pub fn is_call(word: Str) -> Bool { word is "M97" | "M98" | "M198" | "G65" }
+
+// The P of M97 is a line number, and that of M198 is a program in another file.
+pub fn calls_no_own_program(word: Str) -> Bool { word is "M97" | "M198" }
+
+pub fn jumps_by_p(word: Str) -> Bool { word is "M97" | "M99" }
+pub fn ends_program(word: Str) -> Bool { word is "M2" | "M30" | "M99" }
+
+// On a lathe, these are cycles over a range of lines.
+pub fn may_run_profile(word: Str) -> Bool { word is "G70" | "G71" | "G72" | "G73" }

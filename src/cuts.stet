@@ -101,9 +101,8 @@ pub fn line_run_by(step: Step, lines: [Line]) -> Int? {
 
 pub fn is_move(line: Line, step: Step, may_be_lathe: Bool) -> Bool {
   // These give a time or an offset by a position's letter.
-  stays_put = line.words.any(word => word is "G4" | "G50" | "G52")
-    and not line.words.any(word => word is "G0" | "G1" | "G2" | "G3")
-  if stays_put or mentions.has_arguments(line) { return false }
+  stays_put = line.words.any(codes.stays_put) and not line.words.any(codes.is_motion)
+  if stays_put or line.words.any(codes.takes_arguments) { return false }
 
   has_letter = (if is_compared_whole(line) { "UVWXYZABCIJKR" } else { "UVW" }).bytes.any(
     letter => line.find_word(letter) is not none
@@ -114,13 +113,13 @@ pub fn is_move(line: Line, step: Step, may_be_lathe: Bool) -> Bool {
 pub fn turns_c(line: Line, may_be_lathe: Bool) -> Bool {
   may_be_lathe
     and line.find_word('H') is not none
-    and not line.words.any(word => word is "G43" | "G44" | "M98")
+    and not line.words.any(word => codes.sets_tool_length(word) or word == "M98")
 }
 
 fn is_compared_whole(line: Line) -> Bool {
   not line.is_readable
     or line.is_skippable()
-    or mentions.has_arguments(line)
+    or line.words.any(codes.takes_arguments)
     or line.words.any(word => word.size > codes.longest_value)
 }
 

@@ -1,5 +1,6 @@
 // Divides a program into stretches, whose lines always run in order, and links each to those that
 // may run next. No condition is worked out, so some ways through the links are never really taken.
+import ./codes
 import ./jumps
 import ./words { Line }
 
@@ -74,7 +75,7 @@ fn label_name(number: Str) -> Text {
 fn Flow.add_call(edit self, here: Int, at: Int, line: Line, programs: Set<Text>) -> Int {
   program = line.find_word('P').map(word => "O{line.words[word][1..]}") else line.whole()
   var targets = jumps.numbers_jumped_to(line).map(number => label_name(number))
-  is_known = programs.has(program) and not line.words.any(word => word is "M97" | "M198")
+  is_known = programs.has(program) and not line.words.any(codes.calls_no_own_program)
   if is_known { targets.push(program) }
   may_repeat = line.words.any(word => word[0] is 'L' | 'K')
   for target in targets { @call(here, target, may_repeat) }

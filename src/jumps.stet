@@ -1,4 +1,5 @@
 // Finds where a program's lines may run out of order: its calls, jumps, loops and returns.
+import ./codes
 import ./words { Line }
 
 // Removes every line number that nothing jumps to. Moving one of the others changes what's cut.
@@ -21,8 +22,7 @@ pub fn numbers_jumped_to(line: Line) -> List<Text> {
     return [copy number]
   }
 
-  letters = if runs_profile(line)
-      or (has_p(line) and line.words.any(word => word is "M97" | "M99")) {
+  letters = if runs_profile(line) or (has_p(line) and line.words.any(codes.jumps_by_p)) {
     "PQ"
   } else if line.words.has("M98") {
     "HQ"
@@ -39,13 +39,11 @@ fn has_p(line: Line) -> Bool { line.words.any(word => word.starts_with("P")) }
 // they're other things, such as a mill's pecking.
 pub fn runs_profile(line: Line) -> Bool {
   has_p(line)
-    and line.words.any(word => word is "G70" | "G71" | "G72" | "G73")
+    and line.words.any(codes.may_run_profile)
     and not line.words.any(word => word[0] is 'P' | 'Q' and word.has('.'))
 }
 
-pub fn calls(line: Line) -> Bool {
-  line.words.any(word => word is "M97" | "M98" | "M198" | "G65")
-}
+pub fn calls(line: Line) -> Bool { line.words.any(codes.is_call) }
 
 pub fn jumps(line: Line) -> Bool {
   line.has_name("GOTO") or (returns(line) and has_p(line)) or runs_profile(line)
@@ -58,8 +56,8 @@ pub fn returns(line: Line) -> Bool { line.words.has("M99") }
 pub fn always_ends(line: Line) -> Bool {
   line.is_readable
     and not line.is_skippable()
-    and line.words.any(word => word is "M2" | "M30" | "M99")
-    and not line.words.any(word => word is "G65" | "G66" | "G66.1")
+    and line.words.any(codes.ends_program)
+    and not line.words.any(codes.calls_macro)
 }
 
 pub fn may_go_elsewhere(line: Line) -> Bool {
@@ -70,7 +68,7 @@ pub fn may_go_elsewhere(line: Line) -> Bool {
 // and out to just after its END, and what follows a program's end is another program.
 pub fn leads_to_arrival(line: Line) -> Bool {
   calls(line)
-    or line.words.any(word => word is "G66" | "G66.1")
+    or line.words.any(codes.begins_modal_call)
     or (line.words.has("G70") and runs_profile(line))
     or loops(line)
     or always_ends(line)

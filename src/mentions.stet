@@ -37,11 +37,6 @@ pub fn Mentions.of(file: [u8], lines: [Line]) -> Mentions {
 
 pub fn Mentions.get(self, slot: Slot) -> [Mention] { @by_slot[Int(slot)] }
 
-// Whether the line's other letters are arguments, and so name no position, tool or M code.
-pub fn has_arguments(line: Line) -> Bool {
-  line.words.any(word => word is "G10" | "G65" | "G66" | "G66.1")
-}
-
 // The part of a line that chooses, as the file runs, which lines run or which code it names.
 fn choice_in(line: Line) -> Text? {
   if line.is_readable { return none }
@@ -74,7 +69,7 @@ fn Mentions.add_line(edit self, at: Int, written: [u8], line: Line, at_best: Cer
   }
 
   @add_modes(at, line, sure_size, at_best)
-  if has_arguments(line) { return }
+  if line.words.any(codes.takes_arguments) { return }
   if value_of('T', written, line) is some(value) {
     is_sure = line.find_word('T') is some(position) and position < sure_size
     @add(:tool, Mention { line: at, value, certainty: if is_sure { at_best } else { :doubtful } })

@@ -83,11 +83,11 @@ pub fn borrowed(lines: [Line], brought: Modes) -> List<Slot> {
       for speed in unnamed { found.push_unique(speed) }
     }
 
-    if line.words.has("G67") and line.is_readable and not line.is_skippable() {
+    if line.words.any(codes.ends_modal_call) and line.is_readable and not line.is_skippable() {
       calls_after_moves = false
     }
 
-    if line.words.any(word => word is "G66" | "G66.1") { calls_after_moves = true }
+    if line.words.any(codes.begins_modal_call) { calls_after_moves = true }
     ends_profile = line.label is some(label) and profile_ends.has(label)
     calls_macro = calls_after_moves and has_subprogram and blocks.block_of(line).may_move()
     if calls_macro or ends_profile or jumps.leads_to_arrival(line) {
@@ -99,9 +99,7 @@ pub fn borrowed(lines: [Line], brought: Modes) -> List<Slot> {
   found
 }
 
-fn begins_thread(line: Line) -> Bool {
-  line.words.any(word => word[0] == 'G' and codes.threading_cycles.has(word))
-}
+fn begins_thread(line: Line) -> Bool { line.words.any(codes.is_threading) }
 
 // A variable will do, as in S#1, but for the one that holds the speed itself.
 pub fn always_sets(line: Line, speed: Slot) -> Bool {
@@ -118,9 +116,9 @@ pub fn reads(line: Line, speed: Slot) -> Bool {
 // Whether this letter may be an argument here, a dwell's time or a limit on the spindle.
 pub fn may_mean_otherwise(line: Line, speed: Slot) -> Bool {
   line.words.any(word => match word {
-    "G" | "G10" | "G65" | "G66" | "G66.1" => true
+    "G" => true
     "G4" => speed is :feed
-    else => false
+    else => codes.takes_arguments(word)
   }) or (speed is :spindle and may_limit_spindle(line))
 }
 

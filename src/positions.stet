@@ -1,5 +1,6 @@
 // Lines up two programs' moves by where they end.
 import ./align { Anchor }
+import ./codes
 import ./cuts
 import ./jumps
 import ./mentions
@@ -34,7 +35,7 @@ fn moves_of(lines: [Line], steps: [Step]) -> List<Move> {
 }
 
 fn loses_position(line: Line) -> Bool {
-  line.words.any(word => word is "M6" | "G28" | "G30") or jumps.leads_to_arrival(line)
+  line.words.any(codes.goes_home) or jumps.leads_to_arrival(line)
 }
 
 // Returns where a move ends. A distance stands for a position, but doesn't outlast its line.

@@ -1,4 +1,5 @@
 // Finds what decides the value of a formula such as F#1. No variable is ever worked out.
+import ./codes
 import ./flow { Flow }
 import ./words { Line }
 
@@ -11,7 +12,7 @@ pub fn inputs(lines: [Line], formulas: [(Int, Text)], flow: Flow) -> List<(Int, 
     equals = line.words.find_where(piece => piece[0] == '=')
     if equals is some(position) and is_numbered(line.words[..position]) {
       setters.get_or_insert(line.words[position - 1][1..], []).push(at)
-    } else if equals is not none or line.words.any(word => word is "G65" | "G66" | "G66.1") {
+    } else if equals is not none or line.words.any(codes.calls_macro) {
       found.push((at, line.whole()))
     }
   }

@@ -1,6 +1,7 @@
 // Finds the lines that name a speed, a tool or a mode, even among those that are compared whole.
 import ./codes
 import ./jumps
+import ./pieces
 import ./pitches
 import ./rewriting
 import ./slots { Slot, speeds }
@@ -53,7 +54,7 @@ fn is_variable_code(line: Line, at: Int) -> Bool {
   not line.is_readable
     and line.words[at][0] == 'G'
     and line.is_word(at)
-    and words.read_word(line.words[at]) is none
+    and pieces.read_word(line.words[at]) is none
 }
 
 fn Mentions.add_line(edit self, at: Int, written: [u8], line: Line, at_best: Certainty) {

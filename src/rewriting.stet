@@ -1,4 +1,5 @@
 // Edits and adds words in a file's own bytes, and leaves every other byte as it is.
+import ./pieces
 import ./words
 
 // Gives a letter this number on a line of plain words. Lines are counted from 0.
@@ -51,12 +52,12 @@ pub fn spelling(line: [u8], word: Str) -> Text? {
   code = blanked(line)
   span = try last_number(code, word[0])
   number = try code[span.start..span.end].utf8()
-  if words.read_word("{word[..1]}{number}") == word { copy number } else { none }
+  if pieces.read_word("{word[..1]}{number}") == word { copy number } else { none }
 }
 
 fn last_number(code: [u8], letter: u8) -> Span? {
   after_letter = (try code.find_last_where(byte => byte.upper_ascii() == letter)) + 1
-  padded = code[after_letter..code.skip(after_letter, words.number_chars)].trim_end()
+  padded = code[after_letter..code.skip(after_letter, pieces.number_chars)].trim_end()
   end = after_letter + padded.size
   Span { start: end - padded.trim_start().size, end }
 }

@@ -1,12 +1,7 @@
 // Reads a cutting program's bytes as lines of words, such as G1 and X-0.25.
-//
-// Each word is given one spelling, so that two words are equal just when they have the same letter
-// and the same exact decimal.
 import ./comments
-import ./decimals
+import ./pieces { Pieces }
 
-pub const number_chars = ascii_set("0123456789.+- \t")
-const digits_and_point = ascii_set("0123456789.")
 const non_letters = ascii_set_where(byte => not byte.is_letter())
 
 // `label` is the line number, such as N10. If a line has anything but words and a leading slash, as
@@ -25,7 +20,7 @@ pub data Line {
 
 // The line's pieces as they're compared and shown. To learn what it does, read `words`.
 pub fn Line.joined(self, separator: Str) -> Text {
-  if @written is some(pieces) { pieces.replace("\n", separator) } else { @words.join(separator) }
+  if @written is some(all) { all.replace("\n", separator) } else { @words.join(separator) }
 }
 
 // All that's compared of a line that's compared whole.
@@ -100,7 +95,7 @@ pub fn read_line(line: [u8]) -> Line {
   }
 
   if not stripped.text_starts.is_empty() and found.takes_text() {
-    found.text = escaped(comments.texts(line, stripped.text_starts))
+    found.text = pieces.escaped(comments.texts(line, stripped.text_starts))
   }
 
   found
@@ -139,59 +134,44 @@ pub proof fn a_comment_is_ignored(bare: [u8], noted: [u8], code: [u8], note: [u8
   comments.note_is_dropped(code, note, rest)
 }
 
-// Each piece is a quoted text, or one character and whatever follows it that could be part of a
-// number. So "X1 0" and "X1.0.5" are each one piece, which isn't a word.
 fn read_code(code: [u8]) -> Line {
-  var line = Line { label: none, words: [], is_readable: true }, rest = code.trim_start()
-  in_names = comments.in_names(code)
-  while not rest.is_empty() {
-    if comments.quoted_size(rest) is some(size) {
-      line.words.push(escaped(rest[..size]))
-      line.is_readable = false
-      rest = rest[size..].trim_start()
+  var line = Line { label: none, words: [], is_readable: true }, is_readable = true
+  for piece in Pieces.of(code) {
+    if piece.is_word and piece.text.starts_with("N") and line.awaits_label() {
+      line.label = take piece.text
       continue
     }
 
-    end = rest.skip(1, number_chars)
-    piece = rest[..end].trim()
-
-    // Unlike a word, POCKET01 mustn't lose its zero, nor DEPTH+1 its sign.
-    is_in_name = in_names[code.size - rest.size]
-    keeps_zeros =
-      is_in_name and piece.get(1) == '0' and not piece[..piece.skip(1, digits_and_point)].has('.')
-    is_sum = is_in_name and (piece.has('+') or piece.has('-'))
-    rest = rest[end..].trim_start()
-    word = (if keeps_zeros or is_sum { none } else { read_word(piece) }) else {
-      line.words.push(respelled(piece, keeps_zeros))
-      if line.words != ["/"] { line.is_readable = false }
-      continue
-    }
-
-    // A slash marks a line that the operator may skip, and comes before its number.
-    is_first = line.words.is_empty() or (line.words.size == 1 and line.is_skippable())
-    if word.starts_with("N") and is_first and line.label is none {
-      line.label = word
-    } else {
-      line.words.push(word)
-    }
+    is_leading_slash = line.words.is_empty() and piece.text == "/"
+    if not (piece.is_word or is_leading_slash) { is_readable = false }
+    line.words.push(take piece.text)
   }
 
-  if not line.is_readable {
-    line.written = line.words.join("\n")
-    for edit piece in line.words {
-      if piece[0] is 'a'..='z' { piece = piece.upper_ascii() }
-    }
+  if is_readable { line } else { macro_line(take line.label, take line.words) }
+}
 
-    line.words = without_printed(take line.words)
+// Only a slash, which marks a line that the operator may skip, can come before its number.
+fn Line.awaits_label(self) -> Bool {
+  @label is none and (@words.is_empty() or (@words.size == 1 and @is_skippable()))
+}
+
+fn macro_line(take label: Text?, take written: List<Text>) -> Line {
+  joined = written.join("\n")
+  Line { label, words: without_printed(in_capitals(written)), is_readable: false, written: joined }
+}
+
+fn in_capitals(take all: List<Text>) -> List<Text> {
+  for edit piece in all {
+    if piece[0] is 'a'..='z' { piece = piece.upper_ascii() }
   }
 
-  line
+  all
 }
 
 // Drops what's between the brackets of each DPRNT or BPRNT. Brackets nest there, as in #1[53].
-fn without_printed(take pieces: List<Text>) -> List<Text> {
+fn without_printed(take all: List<Text>) -> List<Text> {
   var kept = List<Text>(), is_printing = false, depth = 0
-  for piece in take pieces {
+  for piece in take all {
     first = piece[0]
     if not is_printing {
       is_printing = first is '[' | '(' and kept.last_items(5) is ["D" | "B", "P", "R", "N", "T"]
@@ -207,68 +187,4 @@ fn without_printed(take pieces: List<Text>) -> List<Text> {
   }
 
   kept
-}
-
-pub fn read_word(piece: [u8]) -> Text? {
-  letter = try piece.first()
-  if not letter.is_letter() { return none }
-  number = try decimals.shortest(try piece[1..].trim().utf8())
-  "{Char(letter.upper_ascii())}{number}"
-}
-
-// Two words are read alike just when they have the same letter, in either case, and equal numbers.
-pub proof fn read_alike_just_when_equal(one: [u8], other: [u8]) {
-  claim if read_word(one) is some(word) and read_word(other) is some(other_word) {
-    (word == other_word)
-      == (one[0].upper_ascii() == other[0].upper_ascii()
-        and decimals.are_equal(one[1..].trim(), other[1..].trim()))
-  }
-
-  if read_word(one) is some(word)
-      and read_word(other) is some(other_word)
-      and one[1..].trim().utf8() is some(number)
-      and other[1..].trim().utf8() is some(other_number) {
-    decimals.spelled_alike_just_when_equal(number, other_number)
-    prove word[0] == one[0].upper_ascii() and other_word[0] == other[0].upper_ascii()
-  }
-}
-
-// After one of these, a sign belongs to the number. Elsewhere it may be an operator.
-const before_signs = ascii_set("=[(,*/")
-
-// Gives a piece that isn't a word one spelling, with each number at its shortest, and a blank only
-// between two numbers. With `keeps_zeros`, its first digits are part of a name, and not a number.
-fn respelled(piece: [u8], keeps_zeros: Bool) -> Text {
-  var text = "", at = 0, is_after_number = false
-  while at < piece.size {
-    byte = piece[at]
-    has_sign = byte is '+' | '-' and text.size == 1 and before_signs.has(text[0])
-    end = piece.skip(if has_sign { at + 1 } else { at }, digits_and_point)
-    if end > at {
-      if is_after_number { text.push(' ') }
-      number = piece[at..end].utf8() else panic("a number is ASCII")
-      text.add(
-        if keeps_zeros and at == 1 { copy number } else { decimals.shortest(number) else number }
-      )
-      is_after_number = true
-    } else if not byte.is_space() {
-      add_escaped(edit text, byte)
-      is_after_number = false
-    }
-
-    at = max(end, at + 1)
-  }
-
-  text
-}
-
-fn escaped(bytes: [u8]) -> Text {
-  var text = ""
-  for byte in bytes { add_escaped(edit text, byte) }
-  text
-}
-
-// Different bytes stay different, in any encoding.
-fn add_escaped(edit text: Text, byte: u8) {
-  if byte is ' '..='~' and byte != '\\' { text.push(byte) } else { text.add("\\x{byte.hex(2)}") }
 }

@@ -62,7 +62,7 @@ pub fn block_of(line: Line) -> Block {
   claim result.values.come_from(line.words)
 
   if only_sets_a_variable(line) { return Block { once: [line.whole()] } }
-  var block = Block {}, is_opaque = not line.is_readable, dwells = false
+  var block = Block {}, is_opaque = not line.is_readable(), dwells = false
   for at, word in line.words {
     invariant block.values.come_from(line.words)
     invariant every kept in block.once { line.words.has(kept) }
@@ -138,7 +138,7 @@ const functions: [Str] = [
 
 // The variables from 1 to 999 only hold numbers. Others may set an offset or a mode.
 fn only_sets_a_variable(line: Line) -> Bool {
-  if line.is_readable { return false }
+  if line.is_readable() { return false }
   code = line.words.join("").upper_ascii()
   (variable, rest) = (code.trim_prefix("/").strip_prefix("#") else return false).cut('=')
   value = rest else return false

@@ -117,7 +117,7 @@ pub fn turns_c(line: Line, may_be_lathe: Bool) -> Bool {
 }
 
 fn is_compared_whole(line: Line) -> Bool {
-  not line.is_readable
+  not line.is_readable()
     or line.is_skippable()
     or line.words.any(codes.takes_arguments)
     or line.words.any(word => word.size > codes.longest_value)

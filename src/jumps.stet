@@ -18,7 +18,8 @@ pub fn drop_unused_labels(edit lines: List<Line>) {
 }
 
 pub fn numbers_jumped_to(line: Line) -> List<Text> {
-  if not line.is_readable and line.words.join("").upper_ascii().cut_text("GOTO").1 is some(number) {
+  if not line.is_readable()
+      and line.words.join("").upper_ascii().cut_text("GOTO").1 is some(number) {
     return [copy number]
   }
 
@@ -54,7 +55,7 @@ pub fn returns(line: Line) -> Bool { line.words.has("M99") }
 
 // On a macro's call, an M word is only an argument.
 pub fn always_ends(line: Line) -> Bool {
-  line.is_readable
+  line.is_readable()
     and not line.is_skippable()
     and line.words.any(codes.ends_program)
     and not line.words.any(codes.calls_macro)

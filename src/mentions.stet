@@ -40,7 +40,7 @@ pub fn Mentions.get(self, slot: Slot) -> [Mention] { @by_slot[Int(slot)] }
 
 // The part of a line that chooses, as the file runs, which lines run or which code it names.
 fn choice_in(line: Line) -> Text? {
-  if line.is_readable { return none }
+  if line.is_readable() { return none }
   if line.has_name("IF") or jumps.may_go_elsewhere(line) { return line.whole() }
   for at in reverse 0..line.words.size {
     if is_variable_code(line, at) { return line.words[..phrase_end(line, at)].join("") }
@@ -51,7 +51,7 @@ fn choice_in(line: Line) -> Text? {
 
 // Whether the piece at this position begins a code such as G#1 or G98+#1.
 fn is_variable_code(line: Line, at: Int) -> Bool {
-  not line.is_readable
+  not line.is_readable()
     and line.words[at][0] == 'G'
     and line.is_word(at)
     and pieces.read_word(line.words[at]) is none
@@ -128,7 +128,7 @@ fn Mentions.add(edit self, slot: Slot, take mention: Mention) {
 // The word or the formula by which a line gives this letter a value.
 pub fn wording(letter: u8, line: Line) -> Text? {
   if not line.words.any(piece => piece[0] == letter) { return none }
-  if line.is_readable {
+  if line.is_readable() {
     line.words.last_where(word => word[0] == letter)
   } else {
     phrase_of(letter, line)

@@ -110,9 +110,7 @@ pub fn of_lines(lines: [Line]) -> Program {
       count_in_steps(program.steps, word) == script.count_before(word, at)
     }
 
-    program.code.push(line.joined(" "))
-    if not line.text.is_empty() { program.code[at].add(" {line.text}") }
-    if line.label is some(label) { program.code[at].insert(0, "{label} ") }
+    program.code.push(line.shown())
     held = program.add_line(held, layout.cue(line, at), at + 1)
   }
 

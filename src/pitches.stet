@@ -83,7 +83,7 @@ pub fn borrowed(lines: [Line], brought: Modes) -> List<Slot> {
       for speed in unnamed { found.push_unique(speed) }
     }
 
-    if line.words.any(codes.ends_modal_call) and line.is_readable and not line.is_skippable() {
+    if line.words.any(codes.ends_modal_call) and line.is_readable() and not line.is_skippable() {
       calls_after_moves = false
     }
 

@@ -41,7 +41,7 @@ test "any line of plain words keeps its other words, and gets the new ones" (pic
   for size in 0..=min(picks.size, 12) {
     line = "G1{picks[..size].map(at => scraps[at]).join("")}"
     before = words.read_line(line)
-    if not before.is_readable { continue }
+    if not before.is_readable() { continue }
 
     var expected = copy before
     for word in ["F7", "S9"] {

@@ -4,27 +4,36 @@ import ./pieces { Pieces }
 
 const non_letters = ascii_set_where(byte => not byte.is_letter())
 
-// `label` is the line number, such as N10. If a line has anything but words and a leading slash, as
-// a macro does, it isn't readable, and `words` has those other pieces too, in their written order.
-// Their letters are capitals, except in a quoted text, and what the line prints is left out.
-// `text` is what it engraves or calls by its parentheses, and is empty if those are only comments.
 pub data Line {
-  label: Text?,
-  words: List<Text>,
-  is_readable: Bool,
+  label: Text? = none,  // the line number, such as N10
+
+  // What the line does. A macro line has its other pieces here too, in their written order. Their
+  // letters are capitals, except in a quoted text, and what the line prints is left out.
+  words: List<Text> = [],
+
+  // What it engraves or calls by its parentheses. It's empty if those are only comments.
   text: Text = "",
 
-  // If it isn't readable, all its pieces in their written case, with line feeds between them.
-  written: Text? = none,
+  // A macro line is one that has anything but words and a leading slash.
+  macro: Frozen<Macro>? = none,
 }
 
-// The line's pieces as they're compared and shown. To learn what it does, read `words`.
-pub fn Line.joined(self, separator: Str) -> Text {
-  if @written is some(all) { all.replace("\n", separator) } else { @words.join(separator) }
+// A macro line in its written case, with what it prints. Only `words` says what the line does, so
+// these are never taken apart.
+pub data Macro { compared: Text, shown: Text }
+
+pub fn Line.is_readable(self) -> Bool { @macro is none }
+
+// The line as the lead is shown it, without what's ignored.
+pub fn Line.shown(self) -> Text {
+  var shown = @macro?.shown else @words.join(" ")
+  if not @text.is_empty() { shown.add(" {@text}") }
+  if @label is some(label) { shown.insert(0, "{label} ") }
+  shown
 }
 
 // All that's compared of a line that's compared whole.
-pub fn Line.whole(self) -> Text { @joined("") + @text }
+pub fn Line.whole(self) -> Text { (@macro?.compared else @words.join("")) + @text }
 
 pub fn Line.is_skippable(self) -> Bool { @words.first() is some(piece) and piece.starts_with("/") }
 
@@ -89,7 +98,7 @@ pub fn read_line(line: [u8]) -> Line {
   var stripped = comments.removed(line, is_macro: false), found = read_code(stripped.code)
 
   // In a line such as X=SIN(30), the parentheses may not be a comment.
-  if not found.is_readable {
+  if not found.is_readable() {
     stripped = comments.removed(line, is_macro: true)
     found = read_code(stripped.code)
   }
@@ -122,7 +131,7 @@ pub proof fn a_comment_is_ignored(bare: [u8], noted: [u8], code: [u8], note: [u8
       and not note.has(')'))
 
   claim if read_code(comments.removed(bare, is_macro: false).code) returns plain
-      and plain.is_readable
+      and plain.is_readable()
       and read_line(bare) returns without
       and read_line(noted) returns with_note {
     with_note == without
@@ -135,7 +144,7 @@ pub proof fn a_comment_is_ignored(bare: [u8], noted: [u8], code: [u8], note: [u8
 }
 
 fn read_code(code: [u8]) -> Line {
-  var line = Line { label: none, words: [], is_readable: true }, is_readable = true
+  var line = Line {}, is_readable = true
   for piece in Pieces.of(code) {
     if piece.is_word and piece.text.starts_with("N") and line.awaits_label() {
       line.label = take piece.text
@@ -156,8 +165,8 @@ fn Line.awaits_label(self) -> Bool {
 }
 
 fn macro_line(take label: Text?, take written: List<Text>) -> Line {
-  joined = written.join("\n")
-  Line { label, words: without_printed(in_capitals(written)), is_readable: false, written: joined }
+  macro = Frozen.of(Macro { compared: written.join(""), shown: written.join(" ") })
+  Line { label, words: without_printed(in_capitals(written)), macro }
 }
 
 fn in_capitals(take all: List<Text>) -> List<Text> {

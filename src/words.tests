@@ -16,7 +16,12 @@ test words_of {
 test "a line that has anything but words isn't readable" {
   line =
     each("%", "#1=5", "X", "X.", "X1 0", "X1(a)0", "X1.0.5", "X--1", "X-+1", "X1 (open", "X1 é")
-  expect not read_line(line).is_readable
+  expect not read_line(line).is_readable()
+}
+
+test "a macro line is compared and shown in its written case, with what it prints" {
+  line = read_line("N5 g#01 dprnt[s1] (note)")
+  expect line.whole() == "g#1dprnt[S1]" and line.shown() == "N5 g #1 d p r n t [ S1 ]"
 }
 
 test "in an unreadable line, parentheses are a comment unless they follow an operator or a name" {

@@ -1,5 +1,5 @@
 // Says what one line asks of the machine, in the common ISO dialect.
-import ./codes { Effect }
+import ./codes { Effect, Role }
 import ./slots { axes, Slot, Values }
 import ./words { Line }
 
@@ -62,70 +62,109 @@ pub fn block_of(line: Line) -> Block {
   claim result.values.come_from(line.words)
 
   if only_sets_a_variable(line) { return Block { once: [line.whole()] } }
-  var block = Block {}, is_opaque = not line.is_readable(), dwells = false
+  if is_opaque(line) { opaque_block(line) } else { plain_block(line) }
+}
+
+// Whether the line's words can't be taken to have their usual meanings.
+fn is_opaque(line: Line) -> Bool {
+  not line.is_readable() or line.words.any(codes.obscures_line)
+}
+
+// Whether the line is one word to the verdict, so that any edit to it is a shape change.
+pub fn is_compared_whole(line: Line) -> Bool { line.is_skippable() or is_opaque(line) }
+
+fn plain_block(line: Line) -> Block {
+  claim every word in line.words { word.size == 1 or result.keeps(word) }
+  claim line.text.is_empty() or result.once.has(line.text)
+  claim result.values.come_from(line.words)
+
+  var block = sorted_words(line)
+  if not line.text.is_empty() { block.once.push(line.text) }
+  if block.relocates or line.words.any(codes.is_dwell) { block.unset_positions() }
+  if numbered_offset(line) is some(code) { block.choose_numbered_offset(code) }
+  block
+}
+
+// What the line's words ask for, each by itself.
+fn sorted_words(line: Line) -> Block {
+  claim every word in line.words { word.size == 1 or result.keeps(word) }
+  claim result.values.come_from(line.words)
+
+  h_is_length = line.words.any(codes.sets_tool_length)
+  var block = Block {}
   for at, word in line.words {
     invariant block.values.come_from(line.words)
-    invariant every kept in block.once { line.words.has(kept) }
 
-    if line.is_in_name(at) { continue }
-    if codes.begins_modal_call(word) { block.modal_call = true }
-    if codes.ends_modal_call(word) { block.modal_call = false }
-    if codes.is_threading(word) { block.threading = true }
-    role = codes.role_of(word)
-    if role is :value(:motion) | :unrecognized(:ends_cycle) { block.end_cycle() }
-    effect = match role {
-      :value(slot) => {
-        if slot is :cycle { block.end_threading() }
-        block.put(slot, word)
-        continue
-      }
-      :arc => Effect.harmless
-      :unrecognized(found) => found
-    }
-
-    block.once.push(word)
-    match effect {
-      :harmless | :ends_cycle => {}
-      :nudges(axis) => {
-        block.shifted.push_unique(axis)
-        block.unsure.push_unique(axis)
-      }
-      :shifts(axis) => block.shifted.push_unique(axis)
-      :dwells => dwells = true
-      :relocates => block.relocates = true
-      :begins_cycle => {
-        block.put(:cycle, word)
-        block.may_keep = [:cycle]
-        block.relocates = true
-        for slot in Slot.all {
-          if codes.may_replace(word, slot) { block.unsure.push_unique(slot) }
-        }
-      }
-      :leaves => block.leaves = true
-      :takes_arguments => is_opaque = true
-    }
-  }
-
-  if is_opaque { return opaque_block(line, block) }
-  if not line.text.is_empty() { block.once.push(line.text) }
-  if dwells or block.relocates { block.unset_positions() }
-
-  // Here an H chooses the tool's length, and doesn't turn C.
-  if block.once.any(codes.sets_tool_length) {
-    block.shifted.retain(axis => axis is not :c)
-    block.unsure.retain(axis => axis is not :c)
-  }
-
-  // G54.1 chooses an offset by its P. So does "G54 P1", if no other code takes the P.
-  has_spare_p = block.once.any(word => word.starts_with("P"))
-    and not (dwells or block.leaves or block.values.get(:cycle) is not none)
-  if block.values.get(:work_offset) is some(offset) and (has_spare_p or line.words.has("G54.1")) {
-    block.once.push(offset.value)
-    block.unsure.push(:work_offset)
-    block.shifted.extend(axes)
+    if not line.is_in_name(at) { block.add_word(word, codes.role_of(word, h_is_length)) }
   }
 
   block
+}
+
+fn Block.add_word(edit self, word: Str, role: Role) {
+  claim @keeps(word) and every kept: Text { @keeps(kept) or not (old self).keeps(kept) }
+  claim every slot: Slot {
+    @values.get(slot) == (old @values).get(slot)
+      or (@values.holds(slot, word)
+        and (role == :value(slot) or (slot is :cycle and role == :unrecognized(:begins_cycle))))
+  }
+
+  if codes.begins_modal_call(word) { @modal_call = true }
+  if codes.ends_modal_call(word) { @modal_call = false }
+  if codes.is_threading(word) { @threading = true }
+  match role {
+    :value(slot) => {
+      if slot is :motion { @end_cycle() }
+      if slot is :cycle { @end_threading() }
+      @put(slot, word)
+    }
+    :arc => @once.push(word)
+    :unrecognized(effect) => @add_unrecognized(word, effect)
+  }
+}
+
+fn Block.add_unrecognized(edit self, word: Str, effect: Effect) {
+  claim @keeps(word) and every kept: Text { @keeps(kept) or not (old self).keeps(kept) }
+  claim every slot: Slot {
+    @values.get(slot) == (old @values).get(slot)
+      or (@values.holds(slot, word) and slot is :cycle and effect is :begins_cycle)
+  }
+
+  if effect is :ends_cycle { @end_cycle() }
+  @once.push(word)
+  match effect {
+    :harmless | :dwells | :ends_cycle | :takes_arguments => {}
+    :nudges(axis) => {
+      @shifted.push_unique(axis)
+      @unsure.push_unique(axis)
+    }
+    :shifts(axis) => @shifted.push_unique(axis)
+    :relocates => @relocates = true
+    :begins_cycle => {
+      @put(:cycle, word)
+      @may_keep = [:cycle]
+      @relocates = true
+      for slot in Slot.all {
+        if codes.may_replace(word, slot) { @unsure.push_unique(slot) }
+      }
+    }
+    :leaves => @leaves = true
+  }
+}
+
+// The code of the line's work offset, if a P says which one that is. G54.1 always takes a P, and
+// G54 to G59 take one that no other code does.
+fn numbered_offset(line: Line) -> Text? {
+  has_spare_p = line.words.any(word => word.starts_with("P")) and not line.words.any(codes.takes_p)
+  if not (has_spare_p or line.words.has("G54.1")) { return none }
+  line.words.last_where(word => codes.role_of(word) is :value(:work_offset))
+}
+
+// The same code may choose another offset each time, so it counts even if it's repeated.
+fn Block.choose_numbered_offset(edit self, code: Str) {
+  @once.push(code)
+  @unsure.push(:work_offset)
+  @shifted.extend(axes)
 }
 
 const arithmetic = ascii_set("0123456789. #+-*/,[]()")
@@ -197,7 +236,8 @@ fn Block.unset_positions(edit self) {
 // A line that we can't follow is compared whole. It may still begin a cycle, incremental moves or
 // G66, and those make the lines after it stricter, so we assume that it does, and ends none of
 // them.
-fn opaque_block(line: Line, named: Block) -> Block {
+fn opaque_block(line: Line) -> Block {
+  named = sorted_words(line)
   var block = Block { once: [line.whole()], leaves: true }
   block.values.set(:cycle, named.values.get(:cycle))
   if named.once.has("G") { block.put(:distance, "G") }  // G#1 may be any code.

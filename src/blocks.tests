@@ -1,4 +1,5 @@
 import ./judging { judge, judge_without }
+import ./moves
 
 // Shows a line's lasting values, and after a bar, the words that count only once.
 fn sorted_out(line: Str) -> Text {
@@ -19,6 +20,12 @@ test sorted_out {
   "G91 X#1 F5"               => "G91 | G91X#1F5"
   "/G90 X1"                  => "X1 G90 | /"
   "/G90 X#1"                 => " | /G90X#1"
+}
+
+test "a line is said to be compared whole just if its step has it as one word" {
+  sample = "{each("G1", "G4", "/", "#1=2", "Y#1", "G10", "G65", "G66.1", "Y{"1".repeat(256)}")} X1"
+  line = words.read_line(sample)
+  expect is_compared_whole(line) == (moves.read(sample).steps[0].once == [line.whole()])
 }
 
 test "a number that no control could hold doesn't persist" {

@@ -18,26 +18,25 @@ pub type Effect =
   | takes_arguments  // Nothing on its line has its usual meaning.
 
 table g_role(number: Str) -> Role {
-  "0" or "1" or "2" or "3"             => :value(:motion)
-  "73" or "74" or "81" or "82" or "83" => :value(:cycle)
-  "84" or "85" or "86" or "89"         => :value(:cycle)
-  "17" or "18" or "19"                 => :value(:plane)
-  "20" or "21"                         => :value(:units)
-  "40" or "41" or "42"                 => :value(:compensation)
+  "0" or "1" or "2" or "3"                     => :value(:motion)
+  "73" or "74" or "81" or "82" or "83"         => :value(:cycle)
+  "84" or "85" or "86" or "89"                 => :value(:cycle)
+  "17" or "18" or "19"                         => :value(:plane)
+  "20" or "21"                                 => :value(:units)
+  "40" or "41" or "42"                         => :value(:compensation)
   "54" or "55" or "56" or "57" or "58" or "59" => :value(:work_offset)
-  "54.1"                               => :value(:work_offset)
-  "90" or "91"                         => :value(:distance)
-  "93" or "94" or "95"                 => :value(:feed_mode)
-  "96" or "97"                         => :value(:spindle_mode)
-  "98" or "99"                         => :value(:retract_mode)
-  "9" or "61" or "64"                  => :unrecognized(:harmless)
-  "43" or "44" or "49"                 => :unrecognized(:shifts(:z))
-  "4"                                  => :unrecognized(:dwells)
-  "28" or "30" or "52" or "53" or "67" => :unrecognized(:relocates)
-  "69"                                 => :unrecognized(:relocates)
-  "80"                                 => :unrecognized(:ends_cycle)
-  "50"                                 => :unrecognized(:leaves)
-  else                                 => :unrecognized(:begins_cycle)
+  "54.1"                                       => :value(:work_offset)
+  "90" or "91"                                 => :value(:distance)
+  "93" or "94" or "95"                         => :value(:feed_mode)
+  "96" or "97"                                 => :value(:spindle_mode)
+  "98" or "99"                                 => :value(:retract_mode)
+  "9" or "61" or "64"                          => :unrecognized(:harmless)
+  "43" or "44" or "49"                         => :unrecognized(:shifts(:z))
+  "28" or "30" or "52" or "53" or "67"         => :unrecognized(:relocates)
+  "69"                                         => :unrecognized(:relocates)
+  "80"                                         => :unrecognized(:ends_cycle)
+  "50"                                         => :unrecognized(:leaves)
+  else                                         => :unrecognized(:begins_cycle)
 }
 
 fn m_effect(word: Str) -> Effect {
@@ -48,11 +47,12 @@ fn m_effect(word: Str) -> Effect {
 // No control holds a longer number. One that persisted would be compared again at every move.
 pub const longest_value = 256
 
-pub fn role_of(word: Str) -> Role {
+// `h_is_length` says that the word's line sets the tool's length.
+pub fn role_of(word: Str, h_is_length: Bool = false) -> Role {
   claim if result is :value(slot) { word.get(0) == slots.letter_of(slot) }
   claim if result is :unrecognized(:begins_cycle) { word.get(0) == 'G' }
 
-  if word.size > longest_value { return :unrecognized(:takes_arguments) }
+  if obscures_line(word) { return :unrecognized(:takes_arguments) }
   match word.first_bytes(1) {
     "X" => :value(:x)
     "Y" => :value(:y)
@@ -64,10 +64,11 @@ pub fn role_of(word: Str) -> Role {
     "F" => :value(:feed)
     "S" => :value(:spindle)
     "I" | "J" | "K" | "R" => :arc
-    "G" if takes_arguments(word) => :unrecognized(:takes_arguments)
+    "G" if is_dwell(word) => :unrecognized(:dwells)
     "G" => g_role(word.trim_prefix("G"))
     "M" => :unrecognized(m_effect(word))
     "O" => :unrecognized(:leaves)
+    "H" if h_is_length => :unrecognized(:harmless)
     // On a lathe, these four move an axis by a distance.
     "U" => :unrecognized(:nudges(:x))
     "V" => :unrecognized(:nudges(:y))
@@ -108,9 +109,10 @@ pub fn is_threading(word: Str) -> Bool {
 }
 
 pub fn is_motion(word: Str) -> Bool { role_of(word) is :value(:motion) }
+pub fn is_dwell(word: Str) -> Bool { word == "G4" }
 
 // Beside these, a position's letter gives a time or an offset.
-pub fn stays_put(word: Str) -> Bool { word is "G4" | "G50" | "G52" }
+pub fn stays_put(word: Str) -> Bool { is_dwell(word) or word is "G50" | "G52" }
 
 // These send the tool to a fixed place, which the program doesn't name.
 pub fn goes_home(word: Str) -> Bool { word is "M6" | "G28" | "G30" }
@@ -127,6 +129,14 @@ pub fn calls_macro(word: Str) -> Bool { word == "G65" or begins_modal_call(word)
 
 // Beside these, the other letters are arguments, and so name no position, tool or M code.
 pub fn takes_arguments(word: Str) -> Bool { word == "G10" or calls_macro(word) }
+
+// A line that has one of these can't be followed word by word.
+pub fn obscures_line(word: Str) -> Bool { word.size > longest_value or takes_arguments(word) }
+
+// Beside these, a P is a time, a program or a line number.
+pub fn takes_p(word: Str) -> Bool {
+  role_of(word) is :value(:cycle) | :unrecognized(:begins_cycle | :dwells | :leaves)
+}
 
 // These run other lines at once, and then come back.
 pub fn is_call(word: Str) -> Bool { word is "M97" | "M98" | "M198" | "G65" }

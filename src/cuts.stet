@@ -1,4 +1,5 @@
 // Finds a file's cuts, and the speeds, tool and modes that each runs with.
+import ./blocks
 import ./codes
 import ./flow { Flow }
 import ./jumps
@@ -104,10 +105,10 @@ pub fn is_move(line: Line, step: Step, may_be_lathe: Bool) -> Bool {
   stays_put = line.words.any(codes.stays_put) and not line.words.any(codes.is_motion)
   if stays_put or line.words.any(codes.takes_arguments) { return false }
 
-  has_letter = (if is_compared_whole(line) { "UVWXYZABCIJKR" } else { "UVW" }).bytes.any(
-    letter => line.find_word(letter) is not none
-  )
-  has_letter or turns_c(line, may_be_lathe) or (step.kind is :move and not is_compared_whole(line))
+  is_whole = blocks.is_compared_whole(line)
+  letters = if is_whole { "UVWXYZABCIJKR" } else { "UVW" }
+  has_letter = letters.bytes.any(letter => line.find_word(letter) is not none)
+  has_letter or turns_c(line, may_be_lathe) or (step.kind is :move and not is_whole)
 }
 
 pub fn turns_c(line: Line, may_be_lathe: Bool) -> Bool {
@@ -116,16 +117,9 @@ pub fn turns_c(line: Line, may_be_lathe: Bool) -> Bool {
     and not line.words.any(word => codes.sets_tool_length(word) or word == "M98")
 }
 
-fn is_compared_whole(line: Line) -> Bool {
-  not line.is_readable()
-    or line.is_skippable()
-    or line.words.any(codes.takes_arguments)
-    or line.words.any(word => word.size > codes.longest_value)
-}
-
 // Whether a word for this speed may be edited or added on the line.
 pub fn Survey.can_edit(self, at: Int, speed: Slot) -> Bool {
-  not (is_compared_whole(@lines[at])
+  not (blocks.is_compared_whole(@lines[at])
     or pitches.may_mean_otherwise(@lines[at], speed)
     or @threads.may_be_pitch(at, speed))
 }

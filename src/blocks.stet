@@ -1,6 +1,7 @@
 // Says what one line asks of the machine, in the common ISO dialect.
 import ./codes { Effect, Role }
 import ./slots { axes, Slot, Values }
+import ./variable_codes
 import ./words { Line }
 
 // What a line does to F, or to S.
@@ -240,7 +241,8 @@ fn opaque_block(line: Line) -> Block {
   named = sorted_words(line)
   var block = Block { once: [line.whole()], leaves: true }
   block.values.set(:cycle, named.values.get(:cycle))
-  if named.once.has("G") { block.put(:distance, "G") }  // G#1 may be any code.
+  has_variable_code = variable_codes.may_set_distance(line)
+  if has_variable_code { block.put(:distance, variable_codes.any_code) }
   if line.words.has("G91") { block.values.set(:distance, Frozen.of("G91")) }
   for slot in [Slot.cycle, :distance] {
     if block.values.get(slot) is not none { block.may_keep.push(slot) }
@@ -251,6 +253,6 @@ fn opaque_block(line: Line) -> Block {
 
   // If it does end one, a later line that names that mode turns it on again.
   if named.ends_cycle { block.unsure.push(:cycle) }
-  if line.words.has("G90") or named.once.has("G") { block.unsure.push(:distance) }
+  if line.words.has("G90") or has_variable_code { block.unsure.push(:distance) }
   block
 }

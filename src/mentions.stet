@@ -1,11 +1,11 @@
 // Finds the lines that name a speed, a tool or a mode, even among those that are compared whole.
 import ./codes
 import ./jumps
-import ./pieces
 import ./pitches
 import ./rewriting
 import ./slots { Slot, speeds }
 import ./tracks { Certainty, Mention, Value, Word }
+import ./variable_codes
 import ./words { Line }
 
 // The modes that say what the numbers of F and S mean. A mill's retract modes, G98 and G99, make F
@@ -43,18 +43,10 @@ fn choice_in(line: Line) -> Text? {
   if line.is_readable() { return none }
   if line.has_name("IF") or jumps.may_go_elsewhere(line) { return line.whole() }
   for at in reverse 0..line.words.size {
-    if is_variable_code(line, at) { return line.words[..phrase_end(line, at)].join("") }
+    if variable_codes.begins_at(line, at) { return line.words[..phrase_end(line, at)].join("") }
   }
 
   none
-}
-
-// Whether the piece at this position begins a code such as G#1 or G98+#1.
-fn is_variable_code(line: Line, at: Int) -> Bool {
-  not line.is_readable()
-    and line.words[at][0] == 'G'
-    and line.is_word(at)
-    and pieces.read_word(line.words[at]) is none
 }
 
 fn Mentions.add_line(edit self, at: Int, written: [u8], line: Line, at_best: Certainty) {
@@ -93,7 +85,7 @@ fn Mentions.add_modes(edit self, at: Int, line: Line, sure_size: Int, at_best: C
       @add(slot, Mention { line: at, value: Value.of(word), certainty })
     }
 
-    if is_variable_code(line, position) { @add_variable_code(at) }
+    if variable_codes.begins_at(line, position) { @add_variable_code(at) }
 
     // "G81 G0" may drill.
     if groups.has(:cycle) { names_cycle = true }
@@ -105,7 +97,7 @@ fn Mentions.add_modes(edit self, at: Int, line: Line, sure_size: Int, at_best: C
 
 // It may be any code. Which one, and any that comes before it on its line, is among the `choices`.
 fn Mentions.add_variable_code(edit self, at: Int) {
-  value = Value.of("G")
+  value = Value.of(variable_codes.any_code)
   for slot in scale_modes {
     if @get(slot).last()?.line == at { _ = @by_slot[Int(slot)].pop() }
     @add(slot, Mention { line: at, value, certainty: :doubtful })

@@ -5,6 +5,7 @@ import ./codes
 import ./jumps
 import ./modes { Modes }
 import ./slots { Slot, speeds }
+import ./variable_codes
 import ./words { Line }
 
 // What the control may still have for F, or for S, whether or not that's in force.
@@ -115,15 +116,14 @@ pub fn reads(line: Line, speed: Slot) -> Bool {
 
 // Whether this letter may be an argument here, a dwell's time or a limit on the spindle.
 pub fn may_mean_otherwise(line: Line, speed: Slot) -> Bool {
-  line.words.any(word => match word {
-    "G" => true
-    "G4" => speed is :feed
-    else => codes.takes_arguments(word)
-  }) or (speed is :spindle and may_limit_spindle(line))
+  variable_codes.may_reuse_speed(line)
+    or line.words.any(codes.takes_arguments)
+    or if speed is :feed { line.words.any(codes.is_dwell) } else { may_limit_spindle(line) }
 }
 
 // Whether an S on this line may be the most that the spindle can turn at. G#1 may be G50.
 pub fn may_limit_spindle(line: Line) -> Bool {
-  line.words.any(word => word is "G50" | "G")
+  line.words.has("G50")
+    or variable_codes.may_reuse_speed(line)
     or (line.words.has("G92") and "XZUW".bytes.all(letter => line.find_word(letter) is none))
 }

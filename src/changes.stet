@@ -151,7 +151,7 @@ fn line_up(
   returned: Program,
   take new_lines: List<Line>,
 ) -> LinedUp {
-  positions.line_up(old_lines, approved.steps, new_lines, returned.steps)
+  positions.line_up(old_lines, approved, new_lines, returned)
 }
 
 fn Report.add_aligned_steps(edit self, approved: Program, returned: Program, lined_up: LinedUp) {

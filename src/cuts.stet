@@ -4,7 +4,7 @@ import ./codes
 import ./flow { Flow }
 import ./jumps
 import ./mentions { Mentions, scale_modes }
-import ./moves { Step }
+import ./moves { Program, Step }
 import ./pitches
 import ./slots { Slot }
 import ./threads { Threads }
@@ -27,11 +27,11 @@ pub data Survey {
   scales: List<Track>,
 }
 
-pub fn Survey.of(file: [u8], take lines: List<Line>, steps: [Step]) -> Survey {
-  (named, threads) = (Mentions.of(file, lines), Threads.of(lines))
-  flow = Frozen.of(Flow.of(lines, named.unsure_lines, threads.macro_moves))
+pub fn Survey.of(file: [u8], take lines: List<Line>, program: Program) -> Survey {
+  (named, threads) = (Mentions.of(file, lines), Threads.of(lines, program.layout))
+  flow = Frozen.of(Flow.of(lines, program.layout.outline, named.unsure_lines, threads.macro_moves))
   Survey {
-    cuts: cuts_among(lines, steps, flow, named),
+    cuts: cuts_among(lines, program, flow, named),
     inputs: variables.inputs(lines, named.formulas, flow.value),
     mode_inputs: variables.inputs(lines, named.choices, flow.value),
     feed: Track.of(flow, named.get(:feed), is_speed: true),
@@ -75,11 +75,11 @@ fn tool_track(flow: Frozen<Flow>, named: Mentions) -> Track {
 }
 
 // A move that may or may not be a G0 counts as a cut.
-fn cuts_among(lines: [Line], steps: [Step], flow: Frozen<Flow>, named: Mentions) -> Set<Int> {
+fn cuts_among(lines: [Line], program: Program, flow: Frozen<Flow>, named: Mentions) -> Set<Int> {
   (motion, cycle) = (Track.of(flow, named.get(:motion)), Track.of(flow, named.get(:cycle)))
-  (rapid, may_be_lathe) = (Value.of("G0"), lines.all(line => line.find_word('Y') is none))
+  (rapid, may_be_lathe) = (Value.of("G0"), program.layout.may_be_lathe)
   var found = Set<Int>()
-  for step in steps {
+  for step in program.steps {
     at = line_run_by(step, lines) else continue
     is_rapid = motion.at(at).is_surely(rapid) and cycle.at(at) is :unset
     if not is_rapid and is_move(lines[at], step, may_be_lathe) { found.add(at) }

@@ -1,5 +1,6 @@
 // Divides a program into stretches, whose lines always run in order, and links each to those that
 // may run next. No condition is worked out, so some ways through the links are never really taken.
+import ./arrivals { Outline }
 import ./codes
 import ./jumps
 import ./words { Line }
@@ -27,22 +28,21 @@ const any_program = "O"
 const any_caller = "M99"
 
 // A stretch also begins at each of the lines in `breaks`. Those in `macro_moves` may be under G66.
-pub fn Flow.of(lines: [Line], breaks: Set<Int>, macro_moves: Set<Int>) -> Flow {
+pub fn Flow.of(lines: [Line], outline: Outline, breaks: Set<Int>, macro_moves: Set<Int>) -> Flow {
   programs = Set.of(lines.filter_map(line => jumps.program_number(line).map(it => "O{it}")))
-  (loop_ends, profile_ends) = (jumps.loop_ends(lines), jumps.profile_ends(lines))
-  first_program = jumps.first_program(lines)
+  loop_ends = jumps.loop_ends(lines)
   var flow = Flow {}, here = 0, returning = List<Int>()
   for at, line in lines {
     if breaks.has(at) { here = flow.add_after(here) }
     if line.label is some(label) { here = flow.add_arrival(here, [label, any_label]) }
     if jumps.program_number(line) is some(number) {
       here = flow.add_arrival(here, ["O{number}"])
-      if at != first_program { flow.arrive(any_program, here) }
+      if outline.begins_later_program(line, at) { flow.arrive(any_program, here) }
     }
 
     flow.stretches.push(here)
     if macro_moves.has(at) { here = flow.add_outside_call(here, at, "G66") }
-    if line.label is some(label) and profile_ends.has(label) {
+    if outline.profile_end(line) is some(label) {
       flow.leave(here, "after {label}")
       here = flow.add_arrival(here, ["past {label}"])
     }
@@ -62,7 +62,7 @@ pub fn Flow.of(lines: [Line], breaks: Set<Int>, macro_moves: Set<Int>) -> Flow {
     }
   }
 
-  flow.link_returns(lines, returning)
+  flow.link_returns(lines, returning, outline.restarts)
   flow.find_entries(lines)
   flow
 }
@@ -126,8 +126,8 @@ fn Flow.add_jump_or_end(edit self, here: Int, line: Line) -> Int {
   next
 }
 
-fn Flow.link_returns(edit self, lines: [Line], returning: [Int]) {
-  (is_called, restarts) = (@called(), jumps.restarts(lines))
+fn Flow.link_returns(edit self, lines: [Line], returning: [Int], restarts: Bool) {
+  is_called = @called()
   for stretch in returning {
     if is_called[stretch] { @leave(stretch, any_caller, :back) }
     if restarts { @link(stretch, 0, :back) }

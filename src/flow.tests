@@ -7,7 +7,7 @@ fn flow_of(lines: [Line]) -> Flow {
     if line.words.size == 1 and line.words[0][0] is 'T' | 'X' { breaks.add(at) }
   }
 
-  Flow.of(lines, breaks, Set())
+  Flow.of(lines, Outline.of(lines), breaks, Set())
 }
 
 // Each T that may be the last to run before the X1.

@@ -67,12 +67,11 @@ spec fn covers(modes: Modes, block: Block) -> Bool {
 
 // The modes that may be on when control arrives from elsewhere in the file. G91 and a cycle count
 // if the file has them anywhere. Threading and G66 count if they're on at a call, jump or return.
-pub fn on_arrival(lines: [Line]) -> Modes {
+pub fn on_arrival(lines: [Line], has_subprogram: Bool) -> Modes {
   claim every line in lines {
     if blocks.block_of(line) returns block { covers(result, block) }
   }
 
-  has_subprogram = lines.any(jumps.returns)
   var here = Modes {}, found = Modes {}
   for line in lines {
     // Only a G word changes a mode, and most lines have none.

@@ -36,6 +36,7 @@ fn by_letter(take all: List<Text>) -> List<Text> {
 data Mention { line: Int, first_step: Int }
 
 pub type Program {
+  pub readonly layout: Layout,
   pub readonly steps: List<Step> = [],
   pub readonly code: List<Text> = [],  // each line's words, without what's ignored
   mentions: List<List<Mention>> = Slot.all.map(_ => List<Mention>()),  // by slot
@@ -102,7 +103,7 @@ pub fn of_lines(lines: [Line]) -> Program {
   }
 
   layout = Layout.of(lines)
-  var program = Program {}, held = Held { maybe: layout.at_start }
+  var program = Program { layout }, held = Held { maybe: layout.at_start }
   spec script = Script.of(lines)
   for at, line in lines {
     invariant held == script.held_before(at) and program.steps == script.steps_before(at)
@@ -128,7 +129,7 @@ fn Program.add_line(edit self, take before: Held, cue: Cue, line: Int) -> Held {
   }
 
   var held = before
-  if cue.label is some(label) {
+  if cue.arrivals.label is some(label) {
     @steps.push(label_step(held, cue.block.borrowed, label, line))
     held = held.on_arrival(cue.brought)
   }
@@ -146,7 +147,7 @@ fn Program.add_line(edit self, take before: Held, cue: Cue, line: Int) -> Held {
   held = settled(held, ran, cue)
   if is_rival(cue, :feed, held) { held.feed.rivals += 1 }
   if is_rival(cue, :spindle, held) { held.spindle.rivals += 1 }
-  if cue.profile_end is some(label) {
+  if cue.arrivals.profile_end is some(label) {
     @steps.push(label_step(held, cue.block.borrowed, label, line))
     held = held.on_arrival(cue.brought)
   }
@@ -185,7 +186,7 @@ fn skippable_step(held: Held, block: Block, whole: Str, line: Int) -> Step {
 pub fn settled(before: Held, take ran: Held, cue: Cue) -> Held {
   after = if cue.is_followed_by_arrival(ran.maybe) {
     ran.on_arrival(cue.brought)
-  } else if cue.begins_later_program {
+  } else if cue.arrivals.begins_later_program {
     ran.on_arrival(cue.brought.during(cue.block))
   } else {
     ran

@@ -16,7 +16,7 @@ pub type Pairing {
 }
 
 pub fn Pairing.of(approved: Program, ours: Survey, returned: Program, theirs: Survey) -> Pairing {
-  lined_up = positions.line_up(ours.lines, approved.steps, theirs.lines, returned.steps)
+  lined_up = positions.line_up(ours.lines, approved, theirs.lines, returned)
   var found = Pairing {}, old_start = 0, new_start = 0
   for (left, right) in lined_up.same {
     (line, partner) = (approved.steps[left].line - 1, returned.steps[right].line - 1)

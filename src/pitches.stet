@@ -1,8 +1,8 @@
 // Finds the speeds that a thread may take though they aren't in force: those that may still be set
 // from the lines above it, and those from elsewhere in its file.
+import ./arrivals { Outline }
 import ./blocks { Block, SpeedUse }
 import ./codes
-import ./jumps
 import ./modes { Modes }
 import ./slots { Slot, speeds }
 import ./variable_codes
@@ -65,39 +65,48 @@ pub fn rivals(line: Line, block: Block) -> List<Slot> {
 
 // Returns the speeds that aren't named between some line that begins a thread and the last place
 // above it at which control may arrive. Wherever control may leave a line, those count as a pitch.
-pub fn borrowed(lines: [Line], brought: Modes) -> List<Slot> {
-  var found = List<Slot>()
+pub fn borrowed(lines: [Line], outline: Outline, brought: Modes) -> List<Slot> {
+  var found = List<Slot>(), since = SinceArrival {}
   if not lines.any(begins_thread) { return found }
 
-  (first_program, profile_ends) = (jumps.first_program(lines), jumps.profile_ends(lines))
-  has_subprogram = lines.any(jumps.returns)
-  var unnamed = List<Slot>(), calls_after_moves = false
+  if outline.restarts { since.arrive(brought) }
   for at, line in lines {
-    begins_later_program = jumps.program_number(line) is not none and at != first_program
-    if line.label is not none or begins_later_program or (at == 0 and jumps.restarts(lines)) {
-      unnamed = copy speeds[..]
-      if brought.modal_call { calls_after_moves = true }
-    }
-
-    unnamed.retain(speed => not always_sets(line, speed))
+    arrivals = outline.arrivals(line, at)
+    if arrivals.come_before() { since.arrive(brought) }
+    since.add(line)
     if begins_thread(line) {
-      for speed in unnamed { found.push_unique(speed) }
+      for speed in since.unnamed { found.push_unique(speed) }
     }
 
-    if line.words.any(codes.ends_modal_call) and line.is_readable() and not line.is_skippable() {
-      calls_after_moves = false
-    }
-
-    if line.words.any(codes.begins_modal_call) { calls_after_moves = true }
-    ends_profile = line.label is some(label) and profile_ends.has(label)
-    calls_macro = calls_after_moves and has_subprogram and blocks.block_of(line).may_move()
-    if calls_macro or ends_profile or jumps.leads_to_arrival(line) {
-      unnamed = copy speeds[..]
-      if brought.modal_call { calls_after_moves = true }
+    if arrivals.come_after(() => since.modal_call and blocks.block_of(line).may_move())
+        or arrivals.profile_end is not none {
+      since.arrive(brought)
     }
   }
 
   found
+}
+
+// The speeds that haven't been named since control may last have arrived, and whether G66 is on.
+data SinceArrival { unnamed: List<Slot> = [], modal_call: Bool = false }
+
+fn SinceArrival.arrive(edit self, brought: Modes) {
+  @unnamed = copy speeds[..]
+  if brought.modal_call { @modal_call = true }
+}
+
+// This finds G66 and G67 among the words, since a block for every line would be slow. So it differs
+// from `Modes` where G67 is beside a code that takes arguments: here "G65 G67" ends G66 and
+// "G66 G67" begins it, and there neither does.
+fn SinceArrival.add(edit self, line: Line) {
+  @unnamed.retain(speed => not always_sets(line, speed))
+  if line.words.any(codes.begins_modal_call) {
+    @modal_call = true
+  } else if line.words.any(codes.ends_modal_call)
+      and line.is_readable()
+      and not line.is_skippable() {
+    @modal_call = false
+  }
 }
 
 fn begins_thread(line: Line) -> Bool { line.words.any(codes.is_threading) }

@@ -4,7 +4,7 @@ import ./codes
 import ./cuts
 import ./jumps
 import ./mentions
-import ./moves { Step }
+import ./moves { Program, Step }
 import ./slots { axes, Slot, Values }
 import ./words { Line }
 
@@ -19,10 +19,10 @@ data Move { step: Int, end: Place }
 // A step's own values lapse at any doubt, even as a cycle begins, and holes that are far apart
 // would then seem to be in one place. So here an axis keeps its position until the tool may have
 // left it.
-fn moves_of(lines: [Line], steps: [Step]) -> List<Move> {
-  may_be_lathe = lines.all(line => line.find_word('Y') is none)
+fn moves_of(lines: [Line], program: Program) -> List<Move> {
+  may_be_lathe = program.layout.may_be_lathe
   var found = List<Move>(), held = nowhere
-  for at, step in steps {
+  for at, step in program.steps {
     line = lines[cuts.line_run_by(step, lines) else continue]
     if cuts.is_move(line, step, may_be_lathe) {
       found.push(Move { step: at, end: follow(edit held, line, step, may_be_lathe) })
@@ -74,14 +74,9 @@ pub data LinedUp {
   with_shifted: List<Anchor>,  // those, and the ones that have only shifted along an axis
 }
 
-pub fn line_up(
-  old_lines: [Line],
-  old_steps: [Step],
-  new_lines: [Line],
-  new_steps: [Step],
-) -> LinedUp {
-  (approved, returned) = (moves_of(old_lines, old_steps), moves_of(new_lines, new_steps))
-  same = same_ends(approved, old_steps, returned, new_steps)
+pub fn line_up(old_lines: [Line], ours: Program, new_lines: [Line], theirs: Program) -> LinedUp {
+  (approved, returned) = (moves_of(old_lines, ours), moves_of(new_lines, theirs))
+  same = same_ends(approved, ours.steps, returned, theirs.steps)
   LinedUp {
     same: as_steps(approved, returned, same),
     with_shifted: as_steps(approved, returned, with_shifted(approved, returned, same)),

@@ -4,9 +4,9 @@ import ./samples
 // The lines of the moves that end at the same position.
 fn lined_up(approved: Str, returned: Str) -> Text {
   (old_lines, new_lines) = (samples.lines_of(approved), samples.lines_of(returned))
-  (ours, theirs) = (moves.of_lines(old_lines).steps, moves.of_lines(new_lines).steps)
+  (ours, theirs) = (moves.of_lines(old_lines), moves.of_lines(new_lines))
   found = line_up(old_lines, ours, new_lines, theirs)
-  found.same.map(((left, right)) => "{ours[left].line}={theirs[right].line}").join(" ")
+  found.same.map(((left, right)) => "{ours.steps[left].line}={theirs.steps[right].line}").join(" ")
 }
 
 test lined_up {

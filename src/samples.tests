@@ -10,7 +10,7 @@ pub fn lines_of(sample: Str) -> List<Line> { moves.lines_of(file_of(sample)) }
 
 pub fn survey_of(sample: Str) -> Survey {
   file = file_of(sample)
-  Survey.of(file, lines_of(sample), moves.read(file).steps)
+  Survey.of(file, lines_of(sample), moves.read(file))
 }
 
 pub fn pairing_of(approved: Str, returned: Str) -> Pairing {

@@ -48,7 +48,7 @@ fn read(file: [u8]) -> (Program, Survey) {
 
   lines = moves.lines_of(file)
   program = moves.of_lines(lines)
-  survey = Survey.of(file, lines, program.steps)
+  survey = Survey.of(file, lines, program)
   (program, survey)
 }
 

@@ -24,12 +24,11 @@ fn Pitch.hold_until(edit self, end: Int) {
   @since = end
 }
 
-pub fn Threads.of(lines: [Line]) -> Threads {
-  layout = Layout.of(lines)
+pub fn Threads.of(lines: [Line], layout: Layout) -> Threads {
   var found = Threads {}, before = layout.at_start
   for at, line in lines {
     cue = layout.cue(line, at)
-    if cue.label is not none {
+    if cue.arrivals.label is not none {
       for edit pitch in found.pitches {
         if before.threading or cue.block.borrowed.has(pitch.speed) { pitch.hold_until(at) }
         pitch.since = at
@@ -43,9 +42,9 @@ pub fn Threads.of(lines: [Line]) -> Threads {
     if during.threading { found.cutting.add(at) }
     if during.modal_call and cue.block.may_move() { found.macro_moves.add(at) }
 
-    ends_profile = cue.profile_end is not none
+    ends_profile = cue.arrivals.profile_end is not none
     lends = cue.block.departs or during.modal_call or ends_profile
-    arrives = cue.is_followed_by_arrival(ran) or cue.begins_later_program
+    arrives = cue.is_followed_by_arrival(ran) or cue.arrivals.begins_later_program
     for edit pitch in found.pitches {
       if pitches.always_sets(line, pitch.speed) { pitch.since = at }
       if during.threading or (lends and cue.block.borrowed.has(pitch.speed)) {

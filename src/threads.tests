@@ -4,7 +4,7 @@ import ./slots { speeds }
 // The letters that may be a pitch on each line.
 fn pitch_letters(program: Str) -> Text {
   lines = samples.lines_of(program)
-  threads = Threads.of(lines)
+  threads = Threads.of(lines, Layout.of(lines))
   letters = List.filled_by(lines.size, at => {
     speeds.filter(speed => threads.may_be_pitch(at, speed)).map(pitches.letter_of).utf8_lossy()
   })

@@ -1,3 +1,4 @@
+import ./arrivals { Outline }
 import ./samples
 
 // Follows F through a program of plain and skippable lines, and finds its X1.
@@ -11,7 +12,8 @@ fn feed_of(program: Str) -> (Track, Int) {
     if line.is_skippable() { breaks.add(at) }
   }
 
-  track = Track.of(Frozen.of(Flow.of(lines, breaks, Set())), mentions, is_speed: true)
+  track =
+    Track.of(Frozen.of(Flow.of(lines, Outline.of(lines), breaks, Set())), mentions, is_speed: true)
   (track, lines.find_where(line => line.words.has("X1")) else panic("there's no X1"))
 }
 

@@ -26,9 +26,9 @@ pub proof fn a_value_persists(script: Script, slot: Slot, word: Frozen<Text>, fr
 // The line always runs in its turn, and has no word that would put this value out of force.
 spec fn leaves_alone(held: Held, cue: Cue, slot: Slot) -> Bool {
   cue.skippable is none
-    and cue.label is none
+    and cue.arrivals.label is none
     and not (leads_elsewhere(cue) or cue.block.leaves)
-    and not (cue.has_subprogram and held.maybe.during(cue.block).modal_call)
+    and not (cue.arrivals.has_subprogram and held.maybe.during(cue.block).modal_call)
     and not cue.block.unsure.has(slot)
     and if slot.aspect is :position {
       not (cue.block.relocates or cue.block.shifted.has(slot)) and is_plain_move(held, cue.block)
@@ -47,7 +47,9 @@ pub spec fn is_plain_move(held: Held, block: Block) -> Bool {
 
 // Whether control may reach the next line from elsewhere.
 spec fn leads_elsewhere(cue: Cue) -> Bool {
-  cue.leads_to_arrival or cue.begins_later_program or cue.profile_end is not none
+  cue.arrivals.leads_to_arrival
+    or cue.arrivals.begins_later_program
+    or cue.arrivals.profile_end is not none
 }
 
 proof fn is_carried(held: Held, cue: Cue, slot: Slot, word: Frozen<Text>) {
@@ -71,7 +73,7 @@ pub proof fn no_value_is_stale(script: Script, slot: Slot, skipped: [Int], at: I
 // tool may have been sent elsewhere.
 spec fn last_read(cues: [Cue], slot: Slot, skipped: [Int], at: Int) -> Frozen<Text>? {
   cue = cues.get(at - 1) else return none
-  earlier = if cue.label is none { last_read(cues, slot, skipped, at - 1) } else { none }
+  earlier = if cue.arrivals.label is none { last_read(cues, slot, skipped, at - 1) } else { none }
   if leads_elsewhere(cue) { return none }
   if cue.skippable is not none and skipped.has(at - 1) { return earlier }
   if upsets(cue.block, slot) { none } else { cue.block.values.get(slot) else earlier }

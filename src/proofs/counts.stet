@@ -11,7 +11,7 @@ pub spec fn Script.count_before(self, word: Text, at: Int) -> Int {
 pub spec fn Script.count(self, word: Text) -> Int { @count_before(word, @cues.size) }
 
 spec fn count_in_line(cue: Cue, word: Text) -> Int {
-  [cue.label, cue.skippable, cue.profile_end].count_of(word)
+  [cue.arrivals.label, cue.skippable, cue.arrivals.profile_end].count_of(word)
     + if cue.skippable is none { cue.block.once.count_of(word) } else { 0 }
 }
 

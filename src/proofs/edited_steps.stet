@@ -92,7 +92,7 @@ proof fn words_are_counted(held: Held, block: Block, word: Text, line: Int) {
 
 // Where a line's own steps begin.
 pub spec fn Script.first_step_of(self, at: Int) -> Int {
-  @steps_before(at).size + if @cues.get(at)?.label is none { 0 } else { 1 }
+  @steps_before(at).size + if @cues.get(at)?.arrivals.label is none { 0 } else { 1 }
 }
 
 pub proof fn own_steps_are_listed(script: Script, at: Size) {

@@ -17,7 +17,7 @@ pub proof fn no_cut_is_taken_for_a_repeat(
 
   spec at = run[run.size - 1].at
 
-  require script.cues[at].skippable is none and not script.cues[at].begins_later_program
+  require script.cues[at].skippable is none and not script.cues[at].arrivals.begins_later_program
   require axis.aspect is :position and script.cues[at].block.values.get(axis) is not none
 
   spec held = entered(script.held_before(at), script.cues[at])
@@ -45,12 +45,17 @@ spec fn is_run(script: Script, run: [Visit], mode: Repeater) -> Bool {
 // The modes that a jump to this line may bring, or none if nothing jumps there.
 spec fn brought_to(script: Script, at: Int) -> Modes? {
   cue = script.cues.get(at) else return none
-  if cue.label is not none or (cue.begins_later_program and cue.skippable is none) {
+  if cue.arrivals.label is not none
+      or (cue.arrivals.begins_later_program and cue.skippable is none) {
     return cue.brought
   }
 
   above = script.cues.get(at - 1) else return script.at_start
-  if above.leads_to_arrival or above.profile_end is not none { above.brought } else { none }
+  if above.arrivals.leads_to_arrival or above.arrivals.profile_end is not none {
+    above.brought
+  } else {
+    none
+  }
 }
 
 // Whether the control really has this mode on.
@@ -66,7 +71,7 @@ proof fn mode_is_noticed(script: Script, run: [Visit], mode: Repeater) {
 
   spec at = run[run.size - 1].at
   claim script.held_before(at + 1).maybe.has(mode)
-  claim if script.cues[at].skippable is none and not script.cues[at].begins_later_program {
+  claim if script.cues[at].skippable is none and not script.cues[at].arrivals.begins_later_program {
     entered(script.held_before(at), script.cues[at]).maybe.during(script.cues[at].block).has(mode)
   }
 
@@ -82,11 +87,17 @@ proof fn mode_is_noticed(script: Script, run: [Visit], mode: Repeater) {
 proof fn mode_is_carried(held: Held, cue: Cue, mode: Repeater) {
   spec was_on = entered(held, cue).maybe.has(mode)
   spec is_on = carried(held, cue).maybe.has(mode)
-  claim was_on == (held.maybe.has(mode) or (cue.label is not none and cue.brought.has(mode)))
+  claim was_on
+    == (held.maybe.has(mode) or (cue.arrivals.label is not none and cue.brought.has(mode)))
   claim entered(held, cue).maybe.during(cue.block).has(mode) == (mode.set_by(cue.block) else was_on)
   claim if (mode.set_by(cue.block) else was_on) or (was_on and cue.skippable is not none) { is_on }
-  claim if cue.brought.has(mode) and (cue.leads_to_arrival or cue.profile_end is not none) { is_on }
-  claim if cue.begins_later_program and (mode.set_by(cue.block) else cue.brought.has(mode)) {
+  claim if cue.brought.has(mode)
+      and (cue.arrivals.leads_to_arrival or cue.arrivals.profile_end is not none) {
+    is_on
+  }
+
+  claim if cue.arrivals.begins_later_program
+      and (mode.set_by(cue.block) else cue.brought.has(mode)) {
     is_on
   }
 }

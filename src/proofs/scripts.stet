@@ -32,7 +32,7 @@ pub spec fn Script.held_before(self, at: Int) -> Held {
 
 // What's in force as a line's words are read, and then after them, and then at the next line.
 pub spec fn entered(held: Held, cue: Cue) -> Held {
-  if cue.label is none { held } else { held.on_arrival(cue.brought) }
+  if cue.arrivals.label is none { held } else { held.on_arrival(cue.brought) }
 }
 
 spec fn finished(held: Held, cue: Cue) -> Held {
@@ -56,13 +56,13 @@ spec fn counted(speed: Lingering, has_rival: Bool) -> Lingering {
 
 spec fn carried(held: Held, cue: Cue) -> Held {
   after = finished(held, cue)
-  if cue.profile_end is none { after } else { after.on_arrival(cue.brought) }
+  if cue.arrivals.profile_end is none { after } else { after.on_arrival(cue.brought) }
 }
 
 spec fn steps_of_line(held: Held, cue: Cue, line: Int) -> [Step] {
-  markers(held, cue, cue.label, line)
+  markers(held, cue, cue.arrivals.label, line)
     + own_steps(entered(held, cue), cue, line)
-    + markers(finished(held, cue), cue, cue.profile_end, line)
+    + markers(finished(held, cue), cue, cue.arrivals.profile_end, line)
 }
 
 spec fn markers(held: Held, cue: Cue, label: Text?, line: Int) -> [Step] {

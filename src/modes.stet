@@ -60,6 +60,9 @@ pub fn Modes.during(self, block: Block) -> Modes {
   modes
 }
 
+// What may be on, whether the line runs or not.
+pub fn Modes.during_skippable(self, block: Block) -> Modes { @union(@during(block)) }
+
 spec fn covers(modes: Modes, block: Block) -> Bool {
   (modes.incremental or Repeater.incremental.set_by(block) != true)
     and (modes.cycle or Repeater.cycle.set_by(block) != true)
@@ -76,8 +79,8 @@ pub fn on_arrival(lines: [Line], has_subprogram: Bool) -> Modes {
   for line in lines {
     // Only a G word changes a mode, and most lines have none.
     if line.words.any(word => word[0] == 'G') {
-      ran = here.during(blocks.block_of(line))
-      here = if line.is_skippable() { here.union(ran) } else { ran }
+      block = blocks.block_of(line)
+      here = if line.is_skippable() { here.during_skippable(block) } else { here.during(block) }
     }
 
     // Under G66, each move of a thread may be a call.

@@ -178,7 +178,7 @@ fn label_step(held: Held, borrowed: [Slot], label: Str, line: Int) -> Step {
 fn skippable_step(held: Held, block: Block, whole: Str, line: Int) -> Step {
   claim result.once == [whole]
 
-  either = Held { ..held, maybe: held.maybe.union(held.maybe.during(block)) }
+  either = Held { ..held, maybe: held.maybe.during_skippable(block) }
   marker(either, block.departs, block.borrowed, whole, line)
 }
 
@@ -391,15 +391,12 @@ fn distances(held: Held, block: Block) -> List<Text> {
   found
 }
 
-// A thread's pitch comes from the feed and the spindle's speed, so there they're part of the shape.
-// So they are on the way to a thread that doesn't name its own.
+// The speeds that are part of a line's shape.
 fn pitch_words(held: Held, block: Block) -> List<Text> {
   maybe = held.maybe.during(block)
-  lends = not block.borrowed.is_empty() and (block.departs or maybe.modal_call)
-  if not (maybe.threading or lends) { return [] }
   var found = List<Text>()
   for speed in speeds {
-    if not (maybe.threading or block.borrowed.has(speed)) { continue }
+    if not pitches.is_pitch(speed, maybe, block.departs, block.borrowed) { continue }
     found.append(
       lingering(held, block, speed).words(speed, setting(held, block, speed) is not none)
     )

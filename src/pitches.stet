@@ -1,5 +1,5 @@
-// Finds the speeds that a thread may take though they aren't in force: those that may still be set
-// from the lines above it, and those from elsewhere in its file.
+// Says when F or S is a thread's pitch. A thread may take one that isn't in force: one that may
+// still be set from the lines above it, or one from elsewhere in its file.
 import ./arrivals { Outline }
 import ./blocks { Block, SpeedUse }
 import ./codes
@@ -7,6 +7,12 @@ import ./modes { Modes }
 import ./slots { Slot, speeds }
 import ./variable_codes
 import ./words { Line }
+
+// A thread's pitch comes from the feed and the spindle's speed, so there they're part of the shape.
+// So they are wherever control may leave for a thread that doesn't name its own.
+pub fn is_pitch(speed: Slot, during: Modes, departs: Bool, borrowed: [Slot]) -> Bool {
+  during.threading or ((departs or during.modal_call) and borrowed.has(speed))
+}
 
 // What the control may still have for F, or for S, whether or not that's in force.
 pub data Lingering {

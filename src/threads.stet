@@ -1,6 +1,7 @@
 // Finds the lines on which F or S may be a thread's pitch, from where it's set to the thread's end.
-// They follow `pitch_words` in src/moves.stet, so that an edit on any other line isn't `shape`.
-import ./cues { Layout }
+// Taking speeds leaves that letter alone there. Like the verdict, this goes by `pitches.is_pitch`.
+import ./cues { Cue, Layout }
+import ./modes { Modes }
 import ./moves { Held }
 import ./pitches
 import ./slots { Slot }
@@ -29,35 +30,49 @@ pub fn Threads.of(lines: [Line], layout: Layout) -> Threads {
   for at, line in lines {
     cue = layout.cue(line, at)
     if cue.arrivals.label is not none {
-      for edit pitch in found.pitches {
-        if before.threading or cue.block.borrowed.has(pitch.speed) { pitch.hold_until(at) }
-        pitch.since = at
-      }
-
+      found.add_label(at, cue, before)
       before = before.union(cue.brought)
     }
 
-    ran = before.during(cue.block)
-    during = if cue.skippable is none { ran } else { before.union(ran) }
-    if during.threading { found.cutting.add(at) }
-    if during.modal_call and cue.block.may_move() { found.macro_moves.add(at) }
+    found.add_line(at, line, cue, before)
 
-    ends_profile = cue.arrivals.profile_end is not none
-    lends = cue.block.departs or during.modal_call or ends_profile
-    arrives = cue.is_followed_by_arrival(ran) or cue.arrivals.begins_later_program
-    for edit pitch in found.pitches {
-      if pitches.always_sets(line, pitch.speed) { pitch.since = at }
-      if during.threading or (lends and cue.block.borrowed.has(pitch.speed)) {
-        pitch.hold_until(at + 1)
-      }
-
-      if ends_profile or (arrives and cue.skippable is none) { pitch.since = at + 1 }
-    }
-
-    before = moves.settled(Held { maybe: before }, Held { maybe: ran }, cue).maybe
+    // The verdict is stricter after a profile's last line, where it adds `cue.brought` again. An
+    // edit that only it takes for a pitch is refused when the new file is judged.
+    ran = Held { maybe: before.during(cue.block) }
+    before = moves.settled(Held { maybe: before }, ran, cue).maybe
   }
 
   found
+}
+
+// The speeds from above a jump's target lapse there, as they would at a jump to it.
+fn Threads.add_label(edit self, at: Int, cue: Cue, before: Modes) {
+  for edit pitch in @pitches {
+    if pitches.is_pitch(pitch.speed, before, departs: true, borrowed: cue.block.borrowed) {
+      pitch.hold_until(at)
+    }
+
+    pitch.since = at
+  }
+}
+
+fn Threads.add_line(edit self, at: Int, line: Line, cue: Cue, before: Modes) {
+  ran = before.during(cue.block)
+  during = if cue.skippable is none { ran } else { before.during_skippable(cue.block) }
+  if during.threading { @cutting.add(at) }
+  if cue.calls_macro(during) { @macro_moves.add(at) }
+
+  ends_profile = cue.arrivals.profile_end is not none
+  departs = cue.block.departs or ends_profile
+  arrives = cue.is_followed_by_arrival(ran) or cue.arrivals.begins_later_program
+  for edit pitch in @pitches {
+    if pitches.always_sets(line, pitch.speed) { pitch.since = at }
+    if pitches.is_pitch(pitch.speed, during, departs, cue.block.borrowed) {
+      pitch.hold_until(at + 1)
+    }
+
+    if ends_profile or (arrives and cue.skippable is none) { pitch.since = at + 1 }
+  }
 }
 
 pub fn Threads.may_be_pitch(self, line: Int, speed: Slot) -> Bool {

@@ -1,3 +1,4 @@
+import ./judging { judge }
 import ./samples
 import ./slots { speeds }
 
@@ -21,4 +22,23 @@ test pitch_letters {
   "S1|S2|M98 P2|S3|M30|O2|G84 Z1 F1|G80|M99"          => "|S|S|||S|FS|S|S"
   "G84 Z1 F1 S1|M98 P2|G80|G1 X1 F2 S2|M30|O2|X2|M99" => "FS|FS||||FS|FS|FS"
   "S1 F1|N5 G1 X1 F2|G84 Z1 F3|G80|S2|GOTO 5"         => "S|S|FS||S|S"
+}
+
+const around_threads: [Str] = [
+  "G84 Z1", "G84 Z1 S1", "/G84 Z1", "G80", "G1 X1", "S1", "/S2", "X#1", "N5", "N5 S1", "GOTO 5",
+  "M98 P2", "/M98 P2", "G66 P2", "G67", "M30", "O2", "M99",
+]
+
+type Sample = Int where 0 <= it < around_threads.size
+
+test "an S that the verdict takes for a pitch is on a line where it may be one" (
+  picks: [Sample; 8],
+) {
+  others = picks.map(at => around_threads[at])
+  for at in 0..=others.size {
+    sample = (others[..at] + ["S500"] + others[at..]).join("|")
+    lines = samples.lines_of(sample)
+    expect judge(sample, sample.replace("S500", "S600")) is not :shape
+      or Threads.of(lines, Layout.of(lines)).may_be_pitch(at, :spindle)
+  }
 }

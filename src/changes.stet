@@ -57,17 +57,17 @@ fn Report.add_cosmetic(
     is_cosmetic = match pair {
       :both(left, right) if approved.code[left] == returned.code[right] =>
         old_lines[left] != new_lines[right]
-      :both(left, right) => not (@old_lines.has(left + 1) or @new_lines.has(right + 1))
-      :removed(left) => not @old_lines.has(left + 1)
-      :added(right) => not @new_lines.has(right + 1)
+      :both(left, right) => not (@old_lines.has(left) or @new_lines.has(right))
+      :removed(left) => not @old_lines.has(left)
+      :added(right) => not @new_lines.has(right)
     }
 
     if not is_cosmetic { continue }
     @changes.push(Change {
       kind: :cosmetic,
       about: none,
-      approved: pair.left().map(at => Side { line: at + 1, words: approved.code[at] }),
-      returned: pair.right().map(at => Side { line: at + 1, words: returned.code[at] }),
+      approved: pair.left().map(at => Side { line: at, words: approved.code[at] }),
+      returned: pair.right().map(at => Side { line: at, words: returned.code[at] }),
     })
   }
 }
@@ -83,7 +83,7 @@ type Report {
   old_lines: Set<Int> = Set(),
   new_lines: Set<Int> = Set(),
 
-  // The lines that have to be paired as their steps are, counted from 0.
+  // The lines that have to be paired as their steps are.
   paired_lines: List<Anchor> = [],
 }
 
@@ -197,7 +197,7 @@ fn lines_in_common(
     :both(left, right) = pair else continue
     is_same_move = lined_up.same.get(done) == (left, right)
     if is_same_move { done += 1 }
-    (ours, theirs) = (approved.steps[left].line - 1, returned.steps[right].line - 1)
+    (ours, theirs) = (approved.steps[left].line, returned.steps[right].line)
 
     // One line may have several steps.
     if found.last() is some(last) and (last.0 == ours or last.1 == theirs) { continue }
@@ -248,8 +248,8 @@ fn Report.add_pair(edit self, approved: Program, left: Int, returned: Program, r
     @add(
       :shape,
       :position,
-      Side { line: before.line, words: approved.code[before.line - 1] },
-      Side { line: after.line, words: returned.code[after.line - 1] },
+      Side { line: before.line, words: approved.code[before.line] },
+      Side { line: after.line, words: returned.code[after.line] },
     )
   }
 }

@@ -1,7 +1,9 @@
 import ./samples
 import ./verdict
 
-fn shown_side(side: Side?) -> Text { side.map(it => "{it.line}:{it.words}") else "-" }
+fn shown_side(side: Side?) -> Text {
+  side.map(it => "{words.shown_number(it.line)}:{it.words}") else "-"
+}
 
 fn listed(approved: Str, returned: Str) -> Text {
   found = between(samples.file_of(approved), samples.file_of(returned))
@@ -133,8 +135,8 @@ test "a line that an added or removed step depends on is never listed as cosmeti
   for step in ["X5", "M8", "T2\nX5", "/X5", "#1=2"] {
     for rest in ["", "{start} X2", "{start} M9"] {
       (short, long) = ("{start} X1\n{rest}", "{start} X1\n{setting}\n{step}\n{rest}")
-      expect not between(short, long).any(it => it.kind is :cosmetic and it.returned?.line == 2)
-      expect not between(long, short).any(it => it.kind is :cosmetic and it.approved?.line == 2)
+      expect not between(short, long).any(it => it.kind is :cosmetic and it.returned?.line == 1)
+      expect not between(long, short).any(it => it.kind is :cosmetic and it.approved?.line == 1)
     }
   }
 }

@@ -56,7 +56,7 @@ fn expect_speeds_taken(approved: [Code], returned: [Code], tools: List<u64>?) {
   (one, other) = (written(approved), written(returned))
   file = taking.speeds_taken(one, other, tools, 9_999) catch refusal {
     if refusal is :cannot_take(line) {
-      expect 1 <= line <= approved.size and approved != returned
+      expect 0 <= line < approved.size and approved != returned
       return
     }
 

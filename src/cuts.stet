@@ -12,7 +12,6 @@ import ./tracks { Mention, Track, Value }
 import ./variables
 import ./words { Line }
 
-// Lines are counted from 0.
 pub data Survey {
   lines: List<Line>,
   cuts: Set<Int>,  // their lines, in order
@@ -91,13 +90,13 @@ fn cuts_among(lines: [Line], program: Program, flow: Frozen<Flow>, named: Mentio
 // The line whose words this step carries out, unless it's only for a tool or a jump's target.
 pub fn line_run_by(step: Step, lines: [Line]) -> Int? {
   if step.kind is :tool_change | :end { return none }
-  line = lines[step.line - 1]
+  line = lines[step.line]
   only_marks_a_place = step.kind is :command
     and step.once is [word]
     and (line.label == word
       or line.words.all(piece => piece == "%")
       or (jumps.program_number(line) is not none and line.words[0] == word))
-  if only_marks_a_place { none } else { step.line - 1 }
+  if only_marks_a_place { none } else { step.line }
 }
 
 pub fn is_move(line: Line, step: Step, may_be_lathe: Bool) -> Bool {

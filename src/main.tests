@@ -429,6 +429,14 @@ test "an empty file and a huge line can both be reported" with scenarios {
   })
 }
 
+test "an empty file ends on line 0" with scenarios {
+  with_server(() => {
+    shop = open_workshop()
+    expect shop.lead.get("/files/{shop.edited("F80", "")}/changes").json_at("changes.0.returned")
+      == `{"line":0,"text":"","words":""}`
+  })
+}
+
 const slot = """
   G21 G90
   T1 M6

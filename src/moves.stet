@@ -14,7 +14,8 @@ import ./words { Line }
 pub type StepKind = tool_change | move | command | end
 
 // Something that the machine does, with all the values that are in force as it does it. So a step
-// is the same whether a line repeats those values or leaves them out. Lines are counted from 1.
+// is the same whether a line repeats those values or leaves them out.
+// The `:end` is on the last line, which is -1 in an empty file.
 pub data Step {
   kind: StepKind,
   line: Int,
@@ -112,10 +113,10 @@ pub fn of_lines(lines: [Line]) -> Program {
     }
 
     program.code.push(line.shown())
-    held = program.add_line(held, layout.cue(line, at), at + 1)
+    held = program.add_line(held, layout.cue(line, at), at)
   }
 
-  program.steps.push(Step { kind: :end, line: lines.size, values: held.values })
+  program.steps.push(Step { kind: :end, line: lines.size - 1, values: held.values })
   program
 }
 

@@ -8,7 +8,6 @@ import ./tracks { Track }
 // The lines of some cuts of each file. Any of the one may be the partner of any of the other.
 pub data Guess { approved: List<Int>, returned: List<Int> }
 
-// Lines are counted from 0.
 pub type Pairing {
   // For an approved cut, or a call of another file, the return's line that stands for it.
   pub readonly lines: Map<Int, Int> = Map(),
@@ -19,7 +18,7 @@ pub fn Pairing.of(approved: Program, ours: Survey, returned: Program, theirs: Su
   lined_up = positions.line_up(ours.lines, approved, theirs.lines, returned)
   var found = Pairing {}, old_start = 0, new_start = 0
   for (left, right) in lined_up.same {
-    (line, partner) = (approved.steps[left].line - 1, returned.steps[right].line - 1)
+    (line, partner) = (approved.steps[left].line, returned.steps[right].line)
     found.add_stretch(ours.cuts_between(old_start, line), theirs.cuts_between(new_start, partner))
     found.lines[line] = partner
     old_start = line + 1

@@ -121,8 +121,8 @@ test "a move that both files have is never listed as added or dropped" (seed: u3
     for change in changes.between(written(approved, mode), written(returned, mode)) {
       if change.about == :tool or approved.is_empty() or returned.is_empty() { continue }
       match (change.approved, change.returned) {
-        (some(side), none) => expect returned.all(it => it.place != approved[side.line - 1].place)
-        (none, some(side)) => expect approved.all(it => it.place != returned[side.line - 1].place)
+        (some(side), none) => expect returned.all(it => it.place != approved[side.line].place)
+        (none, some(side)) => expect approved.all(it => it.place != returned[side.line].place)
         else => {}
       }
     }

@@ -6,7 +6,11 @@ fn lined_up(approved: Str, returned: Str) -> Text {
   (old_lines, new_lines) = (samples.lines_of(approved), samples.lines_of(returned))
   (ours, theirs) = (moves.of_lines(old_lines), moves.of_lines(new_lines))
   found = line_up(old_lines, ours, new_lines, theirs)
-  found.same.map(((left, right)) => "{ours.steps[left].line}={theirs.steps[right].line}").join(" ")
+  shown = found.same.map(((left, right)) => {
+    "{words.shown_number(ours.steps[left].line)}={words.shown_number(theirs.steps[right].line)}"
+  })
+
+  shown.join(" ")
 }
 
 test lined_up {

@@ -83,9 +83,9 @@ fn report(compared_with: Str, approved: [u8], returned: [u8], wanted: Wanted) ->
 }
 
 fn side_view(side: Side, lines: [[u8]]) -> SideView {
-  // An empty file ends on line 0.
-  text = if side.line == 0 { "" } else { shortened(lines[side.line - 1]) }
-  SideView { line: side.line, text, words: shortened(side.words) }
+  // An empty file has no line to show.
+  text = if lines.is_empty() { "" } else { shortened(lines[side.line]) }
+  SideView { line: words.shown_number(side.line), text, words: shortened(side.words) }
 }
 
 // One huge line could otherwise be repeated in every change on a page.

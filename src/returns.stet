@@ -10,6 +10,7 @@ import ./review { Choice, Decision, Refusal, Return }
 import ./state { database, File, Name, State }
 import ./taking
 import ./verdict
+import ./words
 
 pub fn add_routes(edit router: http.Router<Text>) {
   router.write("POST /files/:id/decision", decide)
@@ -138,10 +139,13 @@ fn take_speeds(lead: Staff<Text>, request: Request, id: Str, wanted: SpeedsWante
 fn not_taken(reason: taking.Refusal) -> error.Error {
   match reason {
     :nothing_to_take => error.conflict("No cut's speed would change.", code: "nothing_to_take")
-    :cannot_take(line) => error.conflict(
-      "The speeds can't surely be taken, because line {line} of the approved file is in the way.",
-      code: "cannot_take",
-    )
+    :cannot_take(at) => {
+      line = words.shown_number(at)
+      error.conflict(
+        "The speeds can't surely be taken, because line {line} of the approved file is in the way.",
+        code: "cannot_take",
+      )
+    }
     :too_large =>
       error.new(413, "A file may have at most {files.max_file_bytes} bytes.", code: "too_large")
   }

@@ -2,7 +2,7 @@
 import ./pieces
 import ./words
 
-// Gives a letter this number on a line of plain words. Lines are counted from 0.
+// Gives a letter this number on a line of plain words.
 pub data Edit { line: Int, letter: u8, number: Frozen<Text> }
 
 // Replaces the number of the line's last word with that letter. If there's none, it adds a word

@@ -13,7 +13,7 @@ import ./verdict
 
 pub type Refusal =
   | nothing_to_take
-  | cannot_take(Int)  // an approved line that's in the way, counted from 1
+  | cannot_take(Int)  // an approved line that's in the way
   | too_large
 
 pub fn speeds_taken(
@@ -37,7 +37,7 @@ pub fn speeds_taken(
 
   made = moves.of_lines(lines)
   if verdict.of_steps(program.steps, made.steps) is not :speed {
-    fail Refusal.cannot_take(first_reshaped(program.steps, made.steps) else (first_edit.line + 1))
+    fail Refusal.cannot_take(first_reshaped(program.steps, made.steps) else first_edit.line)
   }
 
   file
@@ -119,7 +119,7 @@ fn edited_words(approved: Survey, returned: Survey, needs: [Need], speed: Slot) 
 // The new file keeps the approved limits, and the return's S may be safe only under its own.
 fn check_limits(edits: [Edit], approved: Survey, returned: Survey) {
   first = edits.first_where(it => it.letter == 'S') else return
-  if not approved.has_the_limits_of(returned) { fail Refusal.cannot_take(first.line + 1) }
+  if not approved.has_the_limits_of(returned) { fail Refusal.cannot_take(first.line) }
 }
 
 // The new file has the approved one's flow and variables, since only plain F and S words differ.
@@ -142,7 +142,7 @@ fn check_speeds(named: Mentions, approved: Survey, returned: Survey, chosen: Par
     }
   }
 
-  if unmet.min() is some(line) { fail Refusal.cannot_take(line + 1) }
+  if unmet.min() is some(line) { fail Refusal.cannot_take(line) }
 }
 
 fn first_reshaped(approved: [Step], made: [Step]) -> Int? {

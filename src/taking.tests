@@ -2,6 +2,7 @@ import random
 import ./changes
 import ./judging { judge }
 import ./samples
+import ./words
 
 // The new file, or the refusal. Bars separate the lines.
 fn taken(approved: Str, returned: Str, tools: List<u64>? = none) -> Text {
@@ -9,7 +10,7 @@ fn taken(approved: Str, returned: Str, tools: List<u64>? = none) -> Text {
   made = speeds_taken(one, other, tools, 1_000) catch refusal {
     return match refusal {
       :nothing_to_take => "nothing"
-      :cannot_take(line) => "line {line}"
+      :cannot_take(line) => "line {words.shown_number(line)}"
       :too_large => "too large"
     }
   }

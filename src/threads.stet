@@ -7,7 +7,6 @@ import ./pitches
 import ./slots { Slot }
 import ./words { Line }
 
-// Lines are counted from 0.
 pub type Threads {
   pub readonly cutting: Set<Int> = Set(),      // the lines on which threading may be on
   pub readonly macro_moves: Set<Int> = Set(),  // those that may call G66's macro

@@ -39,7 +39,7 @@ pub fn Value.sure_word(self) -> Text? {
 
 pub type Certainty = sure | unless_skipped | doubtful
 
-// Lines are counted from 0. One whose mention isn't sure has to be the first of its stretch.
+// One whose mention isn't sure has to be the first of its stretch.
 pub data Mention { line: Int, value: Value, certainty: Certainty }
 
 data Stretch {

@@ -81,6 +81,10 @@ pub fn Line.sure_size(self) -> Size {
   if @words.get(slash + 1) is some(next) and next[0].is_letter() { slash } else { @words.size }
 }
 
+// Everywhere in the code, a line is known by its position in the file, counted from 0. This gives
+// the number that the lead is shown for it.
+pub fn shown_number(line: Int) -> Int { line + 1 }
+
 // Splits a file at each LF, CR LF or lone CR, since controls differ in which they write.
 pub fn split_lines(file: [u8]) -> List<[u8]> {
   var lines = List<[u8]>(), start = 0

@@ -31,7 +31,7 @@ pub spec fn Script.held_at(self, at: Int) -> Held {
 
 // Following this line doesn't panic or run out of memory. If it did, there would be no verdict.
 pub spec fn Script.is_followed(self, at: Size) -> Bool {
-  @cues.get(at) is some(cue) and follow(@held_at(at), cue.block, at + 1) returns _
+  @cues.get(at) is some(cue) and follow(@held_at(at), cue.block, at) returns _
 }
 
 pub spec fn Outcome.differs_in_shape(self, other: Outcome) -> Bool {
@@ -98,7 +98,7 @@ pub spec fn Script.first_step_of(self, at: Int) -> Int {
 pub proof fn own_steps_are_listed(script: Script, at: Size) {
   require at < script.cues.size and script.cues[at].skippable is none
 
-  spec outcome = follow(script.held_at(at), script.cues[at].block, at + 1)
+  spec outcome = follow(script.held_at(at), script.cues[at].block, at)
   spec first = script.first_step_of(at)
   claim if outcome.tool_change is some(step) { script.steps().get(first) == step }
   claim if outcome.step is some(step) {
@@ -140,7 +140,7 @@ pub proof fn omission_keeps_steps(full: Script, short: Script, at: Size, slot: S
     full.cues[at].block,
     short.cues[at].block,
     slot,
-    at + 1,
+    at,
   )
   prove finished(full.held_before(at), full.cues[at])
     == finished(full.held_before(at), short.cues[at])

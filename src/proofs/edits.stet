@@ -30,7 +30,7 @@ pub proof fn a_changed_value_is_quarantined(
   }
 
   if approved.is_followed(at) and returned.is_followed(at) {
-    moves.new_values_differ(approved.held_at(at), one, other, slot, at + 1)
+    moves.new_values_differ(approved.held_at(at), one, other, slot, at)
     first_difference_is_found(approved, returned, at)
   }
 }
@@ -55,7 +55,7 @@ pub proof fn a_changed_word_is_quarantined(
   }
 
   if approved.is_followed(at) and returned.is_followed(at) {
-    moves.other_words_differ(approved.held_at(at), one, other, word, at + 1)
+    moves.other_words_differ(approved.held_at(at), one, other, word, at)
     first_difference_is_found(approved, returned, at)
   }
 }
@@ -81,8 +81,8 @@ pub proof fn an_omitted_value_is_cosmetic(
 proof fn first_difference_is_found(approved: Script, returned: Script, at: Size) {
   require approved.agrees_up_to(returned, at)
 
-  spec one = moves.follow(approved.held_at(at), approved.cues[at].block, at + 1)
-  spec other = moves.follow(approved.held_at(at), returned.cues[at].block, at + 1)
+  spec one = moves.follow(approved.held_at(at), approved.cues[at].block, at)
+  spec other = moves.follow(approved.held_at(at), returned.cues[at].block, at)
   claim if one.differs_in_shape(other) { not cuts_the_same(approved.steps(), returned.steps()) }
 
   moves.beginnings_agree(approved, returned, at)

@@ -17,12 +17,12 @@ pub spec fn Script.of(lines: List<Line>) -> Script {
 pub spec fn Script.steps(self) -> [Step] {
   opaque
   end = @cues.size
-  @steps_before(end) + [Step { kind: :end, line: end, values: @held_before(end).values }]
+  @steps_before(end) + [Step { kind: :end, line: end - 1, values: @held_before(end).values }]
 }
 
 pub spec fn Script.steps_before(self, at: Int) -> [Step] {
   cue = @cues.get(at - 1) else return []
-  @steps_before(at - 1) + steps_of_line(@held_before(at - 1), cue, at)
+  @steps_before(at - 1) + steps_of_line(@held_before(at - 1), cue, at - 1)
 }
 
 pub spec fn Script.held_before(self, at: Int) -> Held {

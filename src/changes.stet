@@ -1,8 +1,8 @@
 // Lists what differs between two programs, for the lead to read. The verdict doesn't depend on it.
 import ./align { Anchor }
 import ./codes
+import ./lineup { LinedUp, StepPairs }
 import ./moves { Program, Step }
-import ./positions { LinedUp }
 import ./slots { Aspect, Slot, Values }
 import ./verdict
 import ./words { Line }
@@ -128,7 +128,11 @@ fn Report.of_steps(
 
   var report = Report {}
   if verdict.of_steps(approved.steps, returned.steps) is :shape {
-    report.add_aligned_steps(approved, returned, line_up(approved, old_lines, returned, new_lines))
+    lined_up = LinedUp.of(approved, old_lines, returned, new_lines)
+
+    // A long list of changes needs the lines' memory.
+    _ = (take old_lines, take new_lines)
+    report.add_aligned_steps(approved, returned, lined_up)
     return report
   }
 
@@ -144,23 +148,12 @@ fn Report.of_steps(
   report
 }
 
-// It takes the lines to free their memory, which a long list of changes needs.
-fn line_up(
-  approved: Program,
-  take old_lines: List<Line>,
-  returned: Program,
-  take new_lines: List<Line>,
-) -> LinedUp {
-  positions.line_up(old_lines, approved, new_lines, returned)
-}
-
 fn Report.add_aligned_steps(edit self, approved: Program, returned: Program, lined_up: LinedUp) {
   proved require @is_up_to_date()
   claim @lists(:shape) or verdict.cuts_the_same(approved.steps, returned.steps)
 
-  (old_words, new_words) = (new_shape_words(approved), new_shape_words(returned))
-  pairs = paired_by(approved, old_words, returned, new_words, lined_up)
-  @paired_lines = lines_in_common(approved, returned, pairs, lined_up)
+  StepPairs { pairs, old_words, new_words } = StepPairs.of(approved, returned, lined_up)
+  @paired_lines = lineup.lines_in_common(approved, returned, pairs, lined_up)
   with_ends = pairs + [:both(old_words.size, new_words.size)]
   for done, pair in with_ends {
     invariant @lists(:shape) or every at in 0..done {
@@ -182,49 +175,6 @@ fn Report.add_aligned_steps(edit self, approved: Program, returned: Program, lin
       }
     }
   }
-}
-
-// The lines of the paired steps that end at the same position, or read the same. An added pass may
-// read like them too, and mustn't take their place.
-fn lines_in_common(
-  approved: Program,
-  returned: Program,
-  pairs: [align.Pair],
-  lined_up: LinedUp,
-) -> List<Anchor> {
-  var found = List<Anchor>(), done = 0
-  for pair in pairs {
-    :both(left, right) = pair else continue
-    is_same_move = lined_up.same.get(done) == (left, right)
-    if is_same_move { done += 1 }
-    (ours, theirs) = (approved.steps[left].line, returned.steps[right].line)
-
-    // One line may have several steps.
-    if found.last() is some(last) and (last.0 == ours or last.1 == theirs) { continue }
-    if is_same_move or approved.code[ours] == returned.code[theirs] { found.push((ours, theirs)) }
-  }
-
-  found
-}
-
-// Lines up two programs' steps, all but their ends, as the list of changes does.
-pub fn step_pairs(approved: Program, returned: Program, lined_up: LinedUp) -> List<align.Pair> {
-  paired_by(approved, new_shape_words(approved), returned, new_shape_words(returned), lined_up)
-}
-
-fn paired_by(
-  approved: Program,
-  old_words: [Text],
-  returned: Program,
-  new_words: [Text],
-  lined_up: LinedUp,
-) -> List<align.Pair> {
-  align.pairs(
-    old_words,
-    new_words,
-    lined_up.with_shifted,
-    (left, right) => approved.steps[left].kind == returned.steps[right].kind,
-  )
 }
 
 fn Report.add_pair(edit self, approved: Program, left: Int, returned: Program, right: Int) {
@@ -252,30 +202,6 @@ fn Report.add_pair(edit self, approved: Program, left: Int, returned: Program, r
       Side { line: after.line, words: returned.code[after.line] },
     )
   }
-}
-
-// What each step but the end brings to the shape that the one before didn't have. The steps that
-// don't line up by their positions do so by these, since an edited value may stay in force for
-// long.
-fn new_shape_words(program: Program) -> List<Text> {
-  claim result.size == program.steps.size - 1
-
-  var all = List<Text>(), before = Values {}
-  for step in program.steps[..program.steps.size - 1] {
-    var new = List<Text>()
-    once = step.words()
-    for slot in Slot.all {
-      word = step.values.get(slot) else continue
-      is_new = step.kind is :tool_change or (slot is not :tool and before.get(slot) != word)
-      if is_new and not (slot.aspect.is_speed() or once.has(word.value)) { new.push(word.value) }
-    }
-
-    new.append(once)
-    all.push(new.join(" "))
-    if step.kind is not :tool_change { before = step.values }
-  }
-
-  all
 }
 
 // Shows a step that only one file has, with any speed that's new to it. The lines that set its new

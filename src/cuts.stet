@@ -1,11 +1,10 @@
 // Finds a file's cuts, and the speeds, tool and modes that each runs with.
 import ./blocks
-import ./codes
 import ./flow { Flow }
-import ./jumps
 import ./mentions { Mentions, scale_modes }
-import ./moves { Program, Step }
+import ./moves { Program }
 import ./pitches
+import ./positions
 import ./slots { Slot }
 import ./threads { Threads }
 import ./tracks { Mention, Track, Value }
@@ -79,41 +78,12 @@ fn cuts_among(lines: [Line], program: Program, flow: Frozen<Flow>, named: Mentio
   (rapid, may_be_lathe) = (Value.of("G0"), program.layout.may_be_lathe)
   var found = Set<Int>()
   for step in program.steps {
-    at = line_run_by(step, lines) else continue
+    at = positions.line_run_by(step, lines) else continue
     is_rapid = motion.at(at).is_surely(rapid) and cycle.at(at) is :unset
-    if not is_rapid and is_move(lines[at], step, may_be_lathe) { found.add(at) }
+    if not is_rapid and positions.is_move(lines[at], step, may_be_lathe) { found.add(at) }
   }
 
   found
-}
-
-// The line whose words this step carries out, unless it's only for a tool or a jump's target.
-pub fn line_run_by(step: Step, lines: [Line]) -> Int? {
-  if step.kind is :tool_change | :end { return none }
-  line = lines[step.line]
-  only_marks_a_place = step.kind is :command
-    and step.once is [word]
-    and (line.label == word
-      or line.words.all(piece => piece == "%")
-      or (jumps.program_number(line) is not none and line.words[0] == word))
-  if only_marks_a_place { none } else { step.line }
-}
-
-pub fn is_move(line: Line, step: Step, may_be_lathe: Bool) -> Bool {
-  // These give a time or an offset by a position's letter.
-  stays_put = line.words.any(codes.stays_put) and not line.words.any(codes.is_motion)
-  if stays_put or line.words.any(codes.takes_arguments) { return false }
-
-  is_whole = blocks.is_compared_whole(line)
-  letters = if is_whole { "UVWXYZABCIJKR" } else { "UVW" }
-  has_letter = letters.bytes.any(letter => line.find_word(letter) is not none)
-  has_letter or turns_c(line, may_be_lathe) or (step.kind is :move and not is_whole)
-}
-
-pub fn turns_c(line: Line, may_be_lathe: Bool) -> Bool {
-  may_be_lathe
-    and line.find_word('H') is not none
-    and not line.words.any(word => codes.sets_tool_length(word) or word == "M98")
 }
 
 // Whether a word for this speed may be edited or added on the line.

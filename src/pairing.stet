@@ -1,8 +1,8 @@
 // Finds each approved cut's partner, and the stretches in which two files can't settle that.
-import ./changes
 import ./cuts { Survey }
+import ./lineup { LinedUp, StepPairs }
 import ./moves { Program }
-import ./positions { LinedUp }
+import ./positions
 import ./tracks { Track }
 
 // The lines of some cuts of each file. Any of the one may be the partner of any of the other.
@@ -15,7 +15,7 @@ pub type Pairing {
 }
 
 pub fn Pairing.of(approved: Program, ours: Survey, returned: Program, theirs: Survey) -> Pairing {
-  lined_up = positions.line_up(ours.lines, approved, theirs.lines, returned)
+  lined_up = LinedUp.of(approved, ours.lines, returned, theirs.lines)
   var found = Pairing {}, old_start = 0, new_start = 0
   for (left, right) in lined_up.same {
     (line, partner) = (approved.steps[left].line, returned.steps[right].line)
@@ -51,11 +51,11 @@ fn Pairing.add_calls(
   lined_up: LinedUp,
 ) {
   if ours.flow.outside_calls.is_empty() { return }
-  for pair in changes.step_pairs(approved, returned, lined_up) {
+  for pair in StepPairs.of(approved, returned, lined_up).pairs {
     :both(left, right) = pair else continue
-    line = cuts.line_run_by(approved.steps[left], ours.lines) else continue
+    line = positions.line_run_by(approved.steps[left], ours.lines) else continue
     if ours.cuts.has(line) or not ours.flow.outside_calls.has(line) { continue }
-    @lines[line] = cuts.line_run_by(returned.steps[right], theirs.lines) else continue
+    @lines[line] = positions.line_run_by(returned.steps[right], theirs.lines) else continue
   }
 }
 

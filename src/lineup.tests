@@ -1,11 +1,10 @@
-import ./moves
 import ./samples
 
 // The lines of the moves that end at the same position.
 fn lined_up(approved: Str, returned: Str) -> Text {
   (old_lines, new_lines) = (samples.lines_of(approved), samples.lines_of(returned))
   (ours, theirs) = (moves.of_lines(old_lines), moves.of_lines(new_lines))
-  found = line_up(old_lines, ours, new_lines, theirs)
+  found = LinedUp.of(ours, old_lines, theirs, new_lines)
   shown = found.same.map(((left, right)) => {
     "{words.shown_number(ours.steps[left].line)}={words.shown_number(theirs.steps[right].line)}"
   })

@@ -52,19 +52,6 @@ pub fn Survey.cuts_between(self, start: Int, end: Int) -> List<Int> {
   List.filled_by(end - start, at => start + at).filter(line => @cuts.has(line))
 }
 
-// Whether two files surely name the same limits on the spindle, in the same order.
-pub fn Survey.has_the_limits_of(self, other: Survey) -> Bool {
-  if @limits.size != other.limits.size { return false }
-  for at, limit in @limits {
-    theirs = other.limits[at]
-    if limit.certainty != theirs.certainty or not limit.value.is_surely(theirs.value) {
-      return false
-    }
-  }
-
-  @limits.all(limit => limit.value is :word(_)) or @inputs == other.inputs
-}
-
 // A mill calls up its next tool early, so there a T counts only once an M6 runs.
 fn tool_track(flow: Frozen<Flow>, named: Mentions) -> Track {
   called_up = Track.of(flow, named.get(:tool))

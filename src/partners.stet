@@ -1,8 +1,8 @@
 // Decides whose speeds each of an approved file's cuts is to run at: its own, or its partner's.
-import ./cuts { Survey }
 import ./pairing { Guess, Pairing }
 import ./pitches
 import ./slots { Slot }
+import ./surveys { Surveys }
 import ./tracks { Comparison, Value }
 
 // Each Int is a line of the return.
@@ -16,27 +16,17 @@ pub type Whose =
 pub data Need { line: Int, whose: Whose }
 
 pub type Partners {
-  approved: read Survey,
-  returned: read Survey,
+  files: Surveys,
   paired: Pairing,
   scales: List<Comparison>,
   of_cuts: List<Need>,   // leaving threads aside
   guesses: List<Guess>,  // likewise, and with only the pairs between which speeds may be taken
 }
 
-pub fn Partners.of(
-  approved: Survey,
-  returned: Survey,
-  take paired: Pairing,
-  tools: List<u64>?,
-) -> Partners {
-  has_same_variables = approved.inputs == returned.inputs
-  chooses_alike = approved.mode_inputs == returned.mode_inputs
-  loaded = Comparison.of(approved.tool, returned.tool, has_same_variables)
-  var scales = List<Comparison>()
-  for at, scale in approved.scales {
-    scales.push(Comparison.of(scale, returned.scales[at], has_same_variables, chooses_alike))
-  }
+pub fn Partners.of(files: Surveys, take paired: Pairing, tools: List<u64>?) -> Partners {
+  approved = files.approved
+  returned = files.returned
+  (loaded, scales) = (files.tools(), files.scales())
 
   // All the tools that are wanted become one, since a subprogram may run with several.
   (names, wanted) = (Set.of((tools else []).map(number => "T{number}")), Value.of("T"))
@@ -73,25 +63,21 @@ pub fn Partners.of(
     guesses = guesses.flat_map(guess => guess.split_by(scale, returned.scales[at]))
   }
 
-  Partners { approved, returned, paired, scales, of_cuts, guesses }
+  Partners { files, paired, scales, of_cuts, guesses }
 }
 
 // An approved cut whose speed some guess at its partner would change.
 pub fn Partners.cut_in_doubt(self, speed: Slot) -> Int? {
   if @guesses.is_empty() { return none }
-  speeds = Comparison.of(
-    @approved.speed(speed),
-    @returned.speed(speed),
-    @approved.inputs == @returned.inputs,
-  )
+  compared = @files.speed_against(@files.approved.speed(speed), speed)
   found = @guesses.filter_map(guess => {
-    ours = guess.approved.filter(line => not @approved.threads.may_be_pitch(line, speed))
-    theirs = guess.returned.filter(line => not @returned.threads.cutting.has(line))
+    ours = guess.approved.filter(line => not @files.approved.threads.may_be_pitch(line, speed))
+    theirs = guess.returned.filter(line => not @files.returned.threads.cutting.has(line))
 
     // Every pair agrees if each cut agrees with the other file's first.
     (first, first_partner) = (try ours.first(), try theirs.first())
-    if theirs.any(partner => not speeds.agrees_at(first, partner)) { return first }
-    ours.first_where(line => not speeds.agrees_at(line, first_partner))
+    if theirs.any(partner => not compared.agrees_at(first, partner)) { return first }
+    ours.first_where(line => not compared.agrees_at(line, first_partner))
   })
 
   found.min()
@@ -100,12 +86,12 @@ pub fn Partners.cut_in_doubt(self, speed: Slot) -> Int? {
 // What each cut needs, in the order of the file.
 pub fn Partners.cut_needs(self, speed: Slot) -> List<Need> {
   @of_cuts.map(need => {
-    is_pitch = @approved.threads.may_be_pitch(need.line, speed)
+    is_pitch = @files.approved.threads.may_be_pitch(need.line, speed)
     whose: Whose = match need.whose {
       // One subprogram may hold the holes for a tap and for a drill, whose speed may be taken.
       :partner(partner) if is_pitch => :either(partner)
-      :partner(partner) | :both(partner) if is_pitch or @returned.threads.cutting.has(partner) =>
-        :own
+      :partner(partner) | :both(partner)
+        if is_pitch or @files.returned.threads.cutting.has(partner) => :own
       else => need.whose
     }
 
@@ -116,14 +102,14 @@ pub fn Partners.cut_needs(self, speed: Slot) -> List<Need> {
 // Another file that's called may cut at the speed and in the modes that it's left, and a macro that
 // reads a speed may use it for anything.
 pub fn Partners.other_needs(self, speed: Slot) -> List<Need> {
-  var found = @approved.flow.outside_calls.map((line, call) => {
+  var found = @files.approved.flow.outside_calls.map((line, call) => {
     partner = @paired.lines.get(line) else return Need { line, whose: :own }
-    calls_the_same = @returned.flow.outside_calls.get(partner)?.name == call.name
+    calls_the_same = @files.returned.flow.outside_calls.get(partner)?.name == call.name
       and @scales.all(it => it.agrees_at(line, partner))
     Need { line, whose: if calls_the_same { :either(partner) } else { :own } }
   })
 
-  for at, line in @approved.lines {
+  for at, line in @files.approved.lines {
     if pitches.reads(line, speed) { found.push(Need { line: at, whose: :own }) }
   }
 

@@ -4,7 +4,8 @@ import ./samples
 fn whose_feeds(approved: Str, returned: Str, tools: List<u64>? = none) -> List<Whose> {
   (ours, theirs) = (samples.survey_of(approved), samples.survey_of(returned))
   paired = samples.pairing_of(approved, returned)
-  Partners.of(ours, theirs, paired, tools).cut_needs(:feed).map(need => need.whose)
+  files = Surveys.of(ours, theirs)
+  Partners.of(files, paired, tools).cut_needs(:feed).map(need => need.whose)
 }
 
 test "a partner may have moved, but has to be a cut" {

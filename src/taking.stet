@@ -8,7 +8,8 @@ import ./partners { Need, Partners }
 import ./pitches
 import ./rewriting { Edit }
 import ./slots { Slot, speeds }
-import ./tracks { Comparison, Mention, Track, Word }
+import ./surveys { Surveys }
+import ./tracks { Comparison, Mention, Shared, Track, Word }
 import ./verdict
 
 pub type Refusal =
@@ -27,12 +28,13 @@ pub fn speeds_taken(
 
   (program, approved) = read(approved_file)
   (returned, paired) = read_beside(program, approved, returned_file)
-  chosen = Partners.of(approved, returned, paired, tools)
+  files = Surveys.of(approved, returned)
+  chosen = Partners.of(files, paired, tools)
   edits = speeds.flat_map(speed => planned(approved, returned, chosen.cut_needs(speed), speed))
-  check_limits(edits, approved, returned)
+  check_limits(edits, files)
   file = rewriting.applied(approved_file, edits, max_bytes) else fail Refusal.too_large
   lines = moves.lines_of(file)
-  check_speeds(Mentions.of(file, lines), approved, returned, chosen)
+  check_speeds(Mentions.of(file, lines), files, chosen)
   first_edit = edits.first() else fail Refusal.nothing_to_take
 
   made = moves.of_lines(lines)
@@ -117,19 +119,23 @@ fn edited_words(approved: Survey, returned: Survey, needs: [Need], speed: Slot) 
 }
 
 // The new file keeps the approved limits, and the return's S may be safe only under its own.
-fn check_limits(edits: [Edit], approved: Survey, returned: Survey) {
+fn check_limits(edits: [Edit], files: Surveys) {
   first = edits.first_where(it => it.letter == 'S') else return
-  if not approved.has_the_limits_of(returned) { fail Refusal.cannot_take(first.line) }
+  if not files.have_same_limits() { fail Refusal.cannot_take(first.line) }
 }
 
 // The new file has the approved one's flow and variables, since only plain F and S words differ.
-fn check_speeds(named: Mentions, approved: Survey, returned: Survey, chosen: Partners) {
+fn check_speeds(named: Mentions, files: Surveys, chosen: Partners) {
   var unmet = List<Int>()
   for speed in speeds {
     if chosen.cut_in_doubt(speed) is some(line) { unmet.push(line) }
-    made = Track.of(approved.flow, named.get(speed), is_speed: true)
-    own = Comparison.of(made, approved.speed(speed), has_same_variables: true)
-    theirs = Comparison.of(made, returned.speed(speed), approved.inputs == returned.inputs)
+    made = Track.of(files.approved.flow, named.get(speed), is_speed: true)
+    own = Comparison.of(made, files.approved.speed(speed), Shared {
+      variables: true,
+      choices: true,
+    })
+
+    theirs = files.speed_against(made, speed)
     for Need { line, whose } in chosen.cut_needs(speed) + chosen.other_needs(speed) {
       is_met = match whose {
         :own => own.agrees_at(line, line)

@@ -156,23 +156,23 @@ pub fn Track.with_speeds(self, named: [Mention]) -> Track {
 
 pub fn Track.is_named_on(self, line: Int) -> Bool { @last_mention(line)?.line == line }
 
+// What two files have in common, of all that's settled only as they run.
+pub data Shared {
+  variables: Bool,  // Without this, the same formula may have different values.
+  choices: Bool,    // Without this, they agree only where the value is the same however they run.
+}
+
 // Says where two files surely have the same value, even if it isn't known which.
 pub type Comparison {
   one: read Track,
   other: read Track,
-  has_same_variables: Bool,
+  shared: Shared,
   may_start_apart: List<Bool>?,  // by stretch, if the files' stretches correspond
 }
 
-// Without `chooses_alike`, the files agree only where the value is the same however they run.
-pub fn Comparison.of(
-  one: Track,
-  other: Track,
-  has_same_variables: Bool,
-  chooses_alike: Bool = true,
-) -> Comparison {
-  var found = Comparison { one, other, has_same_variables, may_start_apart: none }
-  if not (chooses_alike and one.flow.matches(other.flow.value)) { return found }
+pub fn Comparison.of(one: Track, other: Track, shared: Shared) -> Comparison {
+  var found = Comparison { one, other, shared, may_start_apart: none }
+  if not (shared.choices and one.flow.matches(other.flow.value)) { return found }
 
   var is_apart = List.filled_by(one.flow.size(), at => {
     (ours, theirs) = (one.stretches[at].unsure, other.stretches[at].unsure)
@@ -196,7 +196,7 @@ pub fn Comparison.of(
 
 fn Comparison.are_alike(self, ours: Value?, theirs: Value?) -> Bool {
   value = ours else return theirs is none
-  theirs is some(it) and value.is_surely(it) and (@has_same_variables or value is not :formula(_))
+  theirs is some(it) and value.is_surely(it) and (@shared.variables or value is not :formula(_))
 }
 
 // Whether a line of each file has the same value, whichever way they're both reached.

@@ -39,7 +39,8 @@ test feed_at_x1 {
 
 fn agree(one: Str, other: Str) -> Bool {
   ((track, line), (other_track, other_line)) = (feed_of(one), feed_of(other))
-  Comparison.of(track, other_track, true).agrees_at(line, other_line)
+  Comparison.of(track, other_track, Shared { variables: true, choices: true })
+    .agrees_at(line, other_line)
 }
 
 test "two files agree on a mixed value if all that may lead to it is the same" {

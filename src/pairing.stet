@@ -3,7 +3,6 @@ import ./cuts { Survey }
 import ./lineup { LinedUp, StepPairs }
 import ./moves { Program }
 import ./positions
-import ./tracks { Track }
 
 // The lines of some cuts of each file. Any of the one may be the partner of any of the other.
 pub data Guess { approved: List<Int>, returned: List<Int> }
@@ -57,26 +56,4 @@ fn Pairing.add_calls(
     if ours.cuts.has(line) or not ours.flow.outside_calls.has(line) { continue }
     @lines[line] = positions.line_run_by(returned.steps[right], theirs.lines) else continue
   }
-}
-
-// Leaves out just the pairs whose values on these tracks surely differ. A stretch may have too many
-// pairs to look at each.
-pub fn Guess.split_by(self, ours: Track, theirs: Track) -> List<Guess> {
-  others = @returned.group_by(line => theirs.at(line).sure_word())
-  var parts = List<Guess>(), sure = List<Int>()
-  for word, lines in @approved.group_by(line => ours.at(line).sure_word()) {
-    if word is none {
-      parts.push(Guess { approved: lines, returned: @returned })
-      continue
-    }
-
-    sure.extend(lines)
-    if others.get(word) is some(alike) { parts.push(Guess { approved: lines, returned: alike }) }
-  }
-
-  if others.get(none) is some(unsure) and not sure.is_empty() {
-    parts.push(Guess { approved: sure, returned: unsure })
-  }
-
-  parts
 }

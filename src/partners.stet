@@ -1,9 +1,10 @@
 // Decides whose speeds each of an approved file's cuts is to run at: its own, or its partner's.
+import ./cuts { Survey }
 import ./pairing { Guess, Pairing }
 import ./pitches
+import ./setups { Setups }
 import ./slots { Slot }
 import ./surveys { Surveys }
-import ./tracks { Comparison, Value }
 
 // Each Int is a line of the return.
 pub type Whose =
@@ -18,52 +19,29 @@ pub data Need { line: Int, whose: Whose }
 pub type Partners {
   files: Surveys,
   paired: Pairing,
-  scales: List<Comparison>,
+  setups: Setups,
   of_cuts: List<Need>,   // leaving threads aside
   guesses: List<Guess>,  // likewise, and with only the pairs between which speeds may be taken
 }
 
 pub fn Partners.of(files: Surveys, take paired: Pairing, tools: List<u64>?) -> Partners {
-  approved = files.approved
-  returned = files.returned
-  (loaded, scales) = (files.tools(), files.scales())
-
-  // All the tools that are wanted become one, since a subprogram may run with several.
-  (names, wanted) = (Set.of((tools else []).map(number => "T{number}")), Value.of("T"))
-  choice = approved.tool.mapped(tool => match tool {
-    :word(word) => if names.has(word.shortest) { wanted } else { :unset }
-    else => tool
+  setups = Setups.of(files, tools)
+  of_cuts = files.approved.cuts.map(line => {
+    Need { line, whose: whose_speeds(line, paired, files.returned, setups) }
   })
 
-  of_cuts = approved.cuts.map(line => {
-    partner = paired.lines.get(line) else return Need { line, whose: :own }
-    tool = if tools is none { wanted } else { choice.at(line) }
-    whose: Whose = if not returned.cuts.has(partner)
-        or tool is :unset
-        or loaded.differs_at(line, partner)
-        or scales.any(it => it.differs_at(line, partner)) {
-      :own
-    } else if tool is :word(_)
-        and loaded.agrees_at(line, partner)
-        and scales.all(it => it.agrees_at(line, partner)) {
-      :partner(partner)
-    } else {
-      :both(partner)
-    }
+  guesses = paired.guesses.flat_map(guess => setups.narrowed(guess))
+  Partners { files, paired, setups, of_cuts, guesses }
+}
 
-    Need { line, whose }
-  })
-
-  var guesses = paired.guesses.flat_map(guess => {
-    chosen = guess.approved.filter(line => tools is none or choice.at(line) is not :unset)
-    Guess { ..guess, approved: chosen }.split_by(approved.tool, returned.tool)
-  })
-
-  for at, scale in approved.scales {
-    guesses = guesses.flat_map(guess => guess.split_by(scale, returned.scales[at]))
+fn whose_speeds(cut: Int, paired: Pairing, returned: Survey, setups: Setups) -> Whose {
+  partner = paired.lines.get(cut) else return :own
+  if not returned.cuts.has(partner) { return :own }
+  match setups.allow(cut, partner) {
+    :yes => :partner(partner)
+    :no => :own
+    :unsure => :both(partner)
   }
-
-  Partners { files, paired, scales, of_cuts, guesses }
 }
 
 // An approved cut whose speed some guess at its partner would change.
@@ -105,7 +83,7 @@ pub fn Partners.other_needs(self, speed: Slot) -> List<Need> {
   var found = @files.approved.flow.outside_calls.map((line, call) => {
     partner = @paired.lines.get(line) else return Need { line, whose: :own }
     calls_the_same = @files.returned.flow.outside_calls.get(partner)?.name == call.name
-      and @scales.all(it => it.agrees_at(line, partner))
+      and @setups.have_same_modes(line, partner)
     Need { line, whose: if calls_the_same { :either(partner) } else { :own } }
   })
 

@@ -33,8 +33,11 @@ pub fn speeds_taken(
   edits = speeds.flat_map(speed => planned(approved, returned, chosen.cut_needs(speed), speed))
   check_limits(edits, files)
   file = rewriting.applied(approved_file, edits, max_bytes) else fail Refusal.too_large
+
   lines = moves.lines_of(file)
-  check_speeds(Mentions.of(file, lines), files, chosen)
+  in_doubt = speeds.filter_map(speed => chosen.cut_in_doubt(speed))
+  unmet = unmet_needs(Mentions.of(file, lines), files, chosen)
+  if (in_doubt + unmet).min() is some(line) { fail Refusal.cannot_take(line) }
   first_edit = edits.first() else fail Refusal.nothing_to_take
 
   made = moves.of_lines(lines)
@@ -124,11 +127,11 @@ fn check_limits(edits: [Edit], files: Surveys) {
   if not files.have_same_limits() { fail Refusal.cannot_take(first.line) }
 }
 
-// The new file has the approved one's flow and variables, since only plain F and S words differ.
-fn check_speeds(named: Mentions, files: Surveys, chosen: Partners) {
+// The lines of the new file that lack a speed that was chosen for them. It has the approved one's
+// flow and variables, since only plain F and S words differ.
+fn unmet_needs(named: Mentions, files: Surveys, chosen: Partners) -> List<Int> {
   var unmet = List<Int>()
   for speed in speeds {
-    if chosen.cut_in_doubt(speed) is some(line) { unmet.push(line) }
     made = Track.of(files.approved.flow, named.get(speed), is_speed: true)
     own = Comparison.of(made, files.approved.speed(speed), Shared {
       variables: true,
@@ -148,7 +151,7 @@ fn check_speeds(named: Mentions, files: Surveys, chosen: Partners) {
     }
   }
 
-  if unmet.min() is some(line) { fail Refusal.cannot_take(line) }
+  unmet
 }
 
 fn first_reshaped(approved: [Step], made: [Step]) -> Int? {

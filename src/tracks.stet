@@ -24,15 +24,13 @@ pub fn Value.is_surely(self, other: Value) -> Bool {
   }
 }
 
-pub fn Value.is_surely_not(self, other: Value) -> Bool {
-  self is :unset | :word(_) and other is :unset | :word(_) and not @is_surely(other)
-}
+// A value that doesn't depend on how the program runs. Two that aren't equal surely differ.
+pub type Known = unset | word(Text)
 
-// The word, if it's known. It's empty if the value is surely unset.
-pub fn Value.sure_word(self) -> Text? {
+pub fn Value.known(self) -> Known? {
   match self {
-    :unset => ""
-    :word(word) => word.shortest
+    :unset => :unset
+    :word(word) => :word(word.shortest)
     :formula(_) | :mixed => none
   }
 }
@@ -164,8 +162,8 @@ pub data Shared {
 
 // Says where two files surely have the same value, even if it isn't known which.
 pub type Comparison {
-  one: read Track,
-  other: read Track,
+  pub readonly one: read Track,
+  pub readonly other: read Track,
   shared: Shared,
   may_start_apart: List<Bool>?,  // by stretch, if the files' stretches correspond
 }
@@ -208,8 +206,4 @@ pub fn Comparison.agrees_at(self, line: Int, other_line: Int) -> Bool {
     and @other.flow.stretches[other_line] == stretch
     and @one.set_in_stretch(line) is none
     and @other.set_in_stretch(other_line) is none
-}
-
-pub fn Comparison.differs_at(self, line: Int, other_line: Int) -> Bool {
-  @one.at(line).is_surely_not(@other.at(other_line))
 }

@@ -1,4 +1,5 @@
-// Who may act for a machine. Every other route takes `Staff`, and so is for the lead alone.
+// Who may act for a machine. The claim in `main.add_routes` lists every route that doesn't take
+// `Staff`: the four that a machine may call, the three for the lead's account, and /healthz.
 import error
 import server/api_keys
 import server/http { SignedIn }

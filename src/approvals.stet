@@ -53,7 +53,7 @@ pub fn with_contents(state: State, machine: Str, program: Str, edited_from: Str?
   ApprovedFile { id, bytes: state.bytes_of(id) }
 }
 
-data Choice is Json { file: Text }
+data NewApproval is Json { file: Text }
 data ApprovalView is Json { program: Text, file: Text, approved_at: Moment }
 
 fn approve(
@@ -61,15 +61,15 @@ fn approve(
   request: Request,
   machine: Name,
   program: Name,
-  choice: Choice,
+  new: NewApproval,
 ) -> Response {
   claim before State.approve(_, chosen_machine, chosen_program, file, _) {
-    (chosen_machine, chosen_program, file) == (machine, program, choice.file)
+    (chosen_machine, chosen_program, file) == (machine, program, new.file)
   }
 
   database.write(request, lead, (state, tx) => {
     _ = error.found(state.machines.get(machine))
-    file = error.found(state.files.get(choice.file))
+    file = error.found(state.files.get(new.file))
     if file.program != program {
       fail error.conflict("That file belongs to another program.", code: "wrong_program")
     }
@@ -78,8 +78,8 @@ fn approve(
       fail error.conflict("That returned file hasn't been accepted.", code: "not_accepted")
     }
 
-    state.approve(machine, program, choice.file, tx.now)
-    http.json_of(200, ApprovalView { program, file: choice.file, approved_at: tx.now })
+    state.approve(machine, program, new.file, tx.now)
+    http.json_of(200, ApprovalView { program, file: new.file, approved_at: tx.now })
   })
 }
 

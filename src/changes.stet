@@ -26,19 +26,19 @@ pub fn between(approved_file: [u8], returned_file: [u8]) -> List<Change> {
 
   (old_lines, new_lines) = (moves.lines_of(approved_file), moves.lines_of(returned_file))
   (approved, returned) = (moves.of_lines(old_lines), moves.of_lines(new_lines))
-  var report = Report.of_steps(approved, old_lines, returned, new_lines)
-  report.add_cosmetic(
+  var listing = Listing.of_steps(approved, old_lines, returned, new_lines)
+  listing.add_cosmetic(
     approved,
     words.split_lines(approved_file),
     returned,
     words.split_lines(returned_file),
   )
-  report.changes.sort_by_int(change => Int(change.kind))
-  report.changes
+  listing.changes.sort_by_int(change => Int(change.kind))
+  listing.changes
 }
 
 // A line that reads differently is cosmetic, unless its new words are part of a real change.
-fn Report.add_cosmetic(
+fn Listing.add_cosmetic(
   edit self,
   approved: Program,
   old_lines: [[u8]],
@@ -72,7 +72,7 @@ fn Report.add_cosmetic(
   }
 }
 
-type Report {
+type Listing {
   changes: List<Change> = [],
 
   // The values at the last pair of steps.
@@ -87,12 +87,12 @@ type Report {
   paired_lines: List<Anchor> = [],
 }
 
-spec fn Report.lists(self, kind: Kind) -> Bool {
+spec fn Listing.lists(self, kind: Kind) -> Bool {
   any change in @changes { change.kind == kind }
 }
 
 // Each difference that's remembered from the last pair of steps has been listed.
-spec fn Report.is_up_to_date(self) -> Bool {
+spec fn Listing.is_up_to_date(self) -> Bool {
   every slot: Slot {
     @approved.get(slot) == @returned.get(slot) or @lists(kind_of(slot))
   }
@@ -108,7 +108,7 @@ spec fn differ_in(one: Step, other: Step, slots: [Slot], kind: Kind) -> Bool {
   }
 }
 
-fn Report.add(edit self, kind: Kind, about: Aspect, take approved: Side?, take returned: Side?) {
+fn Listing.add(edit self, kind: Kind, about: Aspect, take approved: Side?, take returned: Side?) {
   claim every other: Kind { @lists(other) == (other == kind or (old self).lists(other)) }
 
   if approved is some(side) { @old_lines.add(side.line) }
@@ -116,39 +116,39 @@ fn Report.add(edit self, kind: Kind, about: Aspect, take approved: Side?, take r
   @changes.push(Change { kind, about, approved, returned })
 }
 
-fn Report.of_steps(
+fn Listing.of_steps(
   approved: Program,
   take old_lines: List<Line>,
   returned: Program,
   take new_lines: List<Line>,
-) -> Report {
+) -> Listing {
   claim result.lists(:shape) == not verdict.cuts_the_same(approved.steps, returned.steps)
   claim result.lists(:shape)
     or result.lists(:speed) == not verdict.runs_as_fast(approved.steps, returned.steps)
 
-  var report = Report {}
+  var listing = Listing {}
   if verdict.of_steps(approved.steps, returned.steps) is :shape {
     lined_up = LinedUp.of(approved, old_lines, returned, new_lines)
 
     // A long list of changes needs the lines' memory.
     _ = (take old_lines, take new_lines)
-    report.add_aligned_steps(approved, returned, lined_up)
-    return report
+    listing.add_aligned_steps(approved, returned, lined_up)
+    return listing
   }
 
   // The steps already line up.
   for at in 0..approved.steps.size {
-    invariant report.lists(:speed) == not every earlier in 0..at {
+    invariant listing.lists(:speed) == not every earlier in 0..at {
       verdict.is_as_fast(approved.steps[earlier], returned.steps[earlier])
     }
 
-    report.add_pair(approved, at, returned, at)
+    listing.add_pair(approved, at, returned, at)
   }
 
-  report
+  listing
 }
 
-fn Report.add_aligned_steps(edit self, approved: Program, returned: Program, lined_up: LinedUp) {
+fn Listing.add_aligned_steps(edit self, approved: Program, returned: Program, lined_up: LinedUp) {
   proved require @is_up_to_date()
   claim @lists(:shape) or verdict.cuts_the_same(approved.steps, returned.steps)
 
@@ -177,7 +177,7 @@ fn Report.add_aligned_steps(edit self, approved: Program, returned: Program, lin
   }
 }
 
-fn Report.add_pair(edit self, approved: Program, left: Int, returned: Program, right: Int) {
+fn Listing.add_pair(edit self, approved: Program, left: Int, returned: Program, right: Int) {
   require 0 <= left < approved.steps.size and 0 <= right < returned.steps.size
   proved require @is_up_to_date()
   claim @is_up_to_date()
@@ -233,8 +233,8 @@ fn about(step: Step) -> Aspect {
   }
 }
 
-// A difference is reported once, at the lines that began it, however many moves it lasts for.
-fn Report.add_values(edit self, approved: Program, left: Int, returned: Program, right: Int) {
+// A difference is listed once, at the lines that began it, however many moves it lasts for.
+fn Listing.add_values(edit self, approved: Program, left: Int, returned: Program, right: Int) {
   require 0 <= left < approved.steps.size and 0 <= right < returned.steps.size
   proved require @is_up_to_date()
   claim @is_up_to_date()
@@ -255,13 +255,13 @@ fn Report.add_values(edit self, approved: Program, left: Int, returned: Program,
 
     // A tool change has no other values, so it doesn't end a difference in those.
     if before.kind is :tool_change and slot is not :tool and old_word == new_word { continue }
-    is_reported = @approved.get(slot) == old_word and @returned.get(slot) == new_word
+    is_listed = @approved.get(slot) == old_word and @returned.get(slot) == new_word
     @approved.set(slot, old_word)
     @returned.set(slot, new_word)
     if old_word == new_word { continue }
 
     (old_side, new_side) = (value_side(approved, left, slot), value_side(returned, right, slot))
-    if is_reported {
+    if is_listed {
       @old_lines.add(old_side.line)
       @new_lines.add(new_side.line)
     } else {
@@ -277,7 +277,7 @@ fn value_side(program: Program, at: Int, slot: Slot) -> Side {
 }
 
 // The changes from position `listed` on are those of the same two steps.
-fn Report.add_words_that_count_once(edit self, before: Step, after: Step, listed: Size) {
+fn Listing.add_words_that_count_once(edit self, before: Step, after: Step, listed: Size) {
   if before.once == after.once and before.implied == after.implied { return }
   aspect = codes.aspect_of(
     if before.once == after.once {

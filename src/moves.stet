@@ -34,21 +34,21 @@ fn by_letter(take all: List<Text>) -> List<Text> {
 }
 
 // A line that names a slot's value, and the position of the first step that can have used it.
-data Mention { line: Int, first_step: Int }
+data Source { line: Int, first_step: Int }
 
 pub type Program {
   pub readonly layout: Layout,
   pub readonly steps: List<Step> = [],
   pub readonly code: List<Text> = [],  // each line's words, without what's ignored
-  mentions: List<List<Mention>> = Slot.all.map(_ => List<Mention>()),  // by slot
+  sources: List<List<Source>> = Slot.all.map(_ => List<Source>()),  // by slot
 }
 
 // Returns the latest line to name a value that's in force at the step in this position.
 pub fn Program.line_that_set(self, step: Int, slot: Slot) -> Int {
   require @steps[step].values.get(slot) is not none
 
-  mentions = @mentions[Int(slot)]
-  mentions[mentions.partition_point(mention => mention.first_step <= step) - 1].line
+  sources = @sources[Int(slot)]
+  sources[sources.partition_point(source => source.first_step <= step) - 1].line
 }
 
 // What's carried from one line to the next.
@@ -140,7 +140,7 @@ fn Program.add_line(edit self, take before: Held, cue: Cue, line: Int) -> Held {
   if cue.skippable is some(whole) {
     @steps.push(skippable_step(held, cue.block, whole, line))
   } else {
-    @note_mentions(cue.block, line)
+    @note_sources(cue.block, line)
     if take tool_change is some(found) { @steps.push(found) }
     if take step is some(found) { @steps.push(found) }
   }
@@ -156,10 +156,10 @@ fn Program.add_line(edit self, take before: Held, cue: Cue, line: Int) -> Held {
   held
 }
 
-fn Program.note_mentions(edit self, block: Block, line: Int) {
+fn Program.note_sources(edit self, block: Block, line: Int) {
   for slot in Slot.all {
     if block.values.get(slot) is not none {
-      @mentions[Int(slot)].push(Mention { line, first_step: @steps.size })
+      @sources[Int(slot)].push(Source { line, first_step: @steps.size })
     }
   }
 }

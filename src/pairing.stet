@@ -1,4 +1,4 @@
-// Finds each approved cut's partner, and the stretches in which two files can't settle that.
+// Finds each approved cut's partner, and the gaps in which two files can't settle that.
 import ./cuts { Survey }
 import ./lineup { LinedUp, StepPairs }
 import ./moves { Program }
@@ -18,13 +18,13 @@ pub fn Pairing.of(approved: Program, ours: Survey, returned: Program, theirs: Su
   var found = Pairing {}, old_start = 0, new_start = 0
   for (left, right) in lined_up.same {
     (line, partner) = (approved.steps[left].line, returned.steps[right].line)
-    found.add_stretch(ours.cuts_between(old_start, line), theirs.cuts_between(new_start, partner))
+    found.add_gap(ours.cuts_between(old_start, line), theirs.cuts_between(new_start, partner))
     found.lines[line] = partner
     old_start = line + 1
     new_start = partner + 1
   }
 
-  found.add_stretch(
+  found.add_gap(
     ours.cuts_between(old_start, ours.lines.size),
     theirs.cuts_between(new_start, theirs.lines.size),
   )
@@ -32,7 +32,8 @@ pub fn Pairing.of(approved: Program, ours: Survey, returned: Program, theirs: Su
   found
 }
 
-fn Pairing.add_stretch(edit self, take approved: List<Int>, take returned: List<Int>) {
+// A gap has the cuts of each file between two moves that line up.
+fn Pairing.add_gap(edit self, take approved: List<Int>, take returned: List<Int>) {
   if approved.size == returned.size {
     for at, line in approved { @lines[line] = returned[at] }
   } else if not (approved.is_empty() or returned.is_empty()) {

@@ -91,8 +91,8 @@ fn model_feeds(approved: [Move], returned: [Move], tools: List<u64>?) -> Map<Int
     (cut.id, cut.feed_beside(returned.first_where(it => it.place == cut.place) else cut, tools))
   })
 
-  for stretch, cuts in ours {
-    others = theirs[stretch]
+  for gap, cuts in ours {
+    others = theirs[gap]
     for at, cut in cuts {
       if cuts.size == others.size {
         feeds[cut.id] = cut.feed_beside(others[at], tools)

@@ -155,10 +155,10 @@ fn Block.add_unrecognized(edit self, word: Str, effect: Effect) {
 
 // The code of the line's work offset, if a P says which one that is. G54.1 always takes a P, and
 // G54 to G59 take one that no other code does.
-fn numbered_offset(line: Line) -> Text? {
+fn numbered_offset(line: Line) -> Str? {
+  code = try line.words.last_where(codes.is_work_offset)
   has_spare_p = line.words.any(word => word.starts_with("P")) and not line.words.any(codes.takes_p)
-  if not (has_spare_p or line.words.has("G54.1")) { return none }
-  line.words.last_where(word => codes.role_of(word) is :value(:work_offset))
+  if has_spare_p or line.words.has("G54.1") { code } else { none }
 }
 
 // The same code may choose another offset each time, so it counts even if it's repeated.

@@ -1,5 +1,5 @@
 // Says what each word means, in the common ISO dialect. Every group of codes that are treated alike
-// is named here, so a new code needs a row in the table, and a place in each group that fits.
+// is named here. So a new code needs a role, and a place in each group that fits it.
 import ./slots { Aspect, Slot }
 
 // A `:value` persists, and an `:arc` word counts for its own line only. The rest are unrecognized.
@@ -17,6 +17,7 @@ pub type Effect =
   | leaves           // Code that isn't on this line may run next, and change anything.
   | takes_arguments  // Nothing on its line has its usual meaning.
 
+// `role_of` finds a dwell, and the codes that take arguments, by their groups.
 table g_role(number: Str) -> Role {
   "0" or "1" or "2" or "3"                     => :value(:motion)
   "73" or "74" or "81" or "82" or "83"         => :value(:cycle)
@@ -104,11 +105,17 @@ pub fn may_replace(code: Str, slot: Slot) -> Bool {
 
 // Tapping counts as threading.
 pub fn is_threading(word: Str) -> Bool {
+  if not word.starts_with("G") { return false }
   word is "G32" | "G33" | "G33.1" | "G34" | "G35" | "G36" | "G63" | "G74" | "G76" | "G78" | "G84"
     | "G84.2" | "G84.3" | "G88" | "G92"
 }
 
-pub fn is_motion(word: Str) -> Bool { role_of(word) is :value(:motion) }
+fn sets_mode(word: Str, mode: Slot) -> Bool {
+  word.starts_with("G") and role_of(word) == :value(mode)
+}
+
+pub fn is_motion(word: Str) -> Bool { sets_mode(word, :motion) }
+pub fn is_work_offset(word: Str) -> Bool { sets_mode(word, :work_offset) }
 pub fn is_dwell(word: Str) -> Bool { word == "G4" }
 
 // Beside these, a position's letter gives a time or an offset.

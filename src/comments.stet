@@ -10,6 +10,7 @@ pub fn removed(line: [u8], is_macro: Bool) -> Stripped {
   claim is_macro or result.text_starts.is_empty() or opens_before_semicolon(line)
 
   var code = List<u8>(), text_starts = List<Int>(), at = 0, depth = 0, last_break = 0
+  code.reserve(line.size)
   while at < line.size and (line[at] != ';' or depth > 0) {
     invariant is_macro or (depth == 0 and code + plain_code(line[at..]) == plain_code(line))
     invariant is_macro
@@ -169,6 +170,7 @@ fn ends_in_name(code: [u8]) -> Bool {
 // Which bytes of some code belong to a name.
 pub fn in_names(code: [u8]) -> List<Bool> {
   var found = List<Bool>()
+  found.reserve(code.size)
   while found.size < code.size {
     rest = code[found.size..]
     letters = rest[..rest.skip(0, name_letters)]

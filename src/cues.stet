@@ -16,6 +16,7 @@ pub data Cue {
   rivals: List<Slot>,  // the speeds that it may or may not set
 }
 
+// Whether control may reach the next line from elsewhere, if this one runs in these modes.
 pub fn Cue.is_followed_by_arrival(self, during: Modes) -> Bool {
   @arrivals.come_after(() => @calls_macro(during))
 }

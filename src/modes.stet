@@ -86,7 +86,8 @@ pub fn on_arrival(lines: [Line], has_subprogram: Bool) -> Modes {
     // Under G66, each move of a thread may be a call.
     threading = here.threading and here.modal_call and has_subprogram
     anywhere = Modes { incremental: here.incremental, cycle: here.cycle, threading }
-    found = found.union(if jumps.may_go_elsewhere(line) { here } else { anywhere })
+    found =
+      found.union(if here != anywhere and jumps.may_go_elsewhere(line) { here } else { anywhere })
   }
 
   found

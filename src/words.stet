@@ -103,8 +103,9 @@ pub fn read_line(line: [u8]) -> Line {
 
   // In a line such as X=SIN(30), the parentheses may not be a comment.
   if not found.is_readable() {
-    stripped = comments.removed(line, is_macro: true)
-    found = read_code(stripped.code)
+    as_macro = comments.removed(line, is_macro: true)
+    if as_macro.code != stripped.code { found = read_code(as_macro.code) }
+    stripped = as_macro
   }
 
   if not stripped.text_starts.is_empty() and found.takes_text() {

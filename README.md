@@ -1,61 +1,103 @@
 # Machine Programs Sent Back
 
-An HTTP service that stores a watch workshop's cutting programs, and sorts the edits that come back
-from the machines into cosmetic, speed and shape changes. A shape change quarantines the file. The
-workshop lead reads the changes, and decides which file each machine downloads next.
+Machinists in a watch workshop often adjust a cutting program at the machine, and then send it back.
+This HTTP service stores those programs, and tells the workshop's lead what each edit really changes.
+The lead then decides which file that machine downloads next.
+
+The file that a machine downloads is its *approved* file, and one that it sends back is a *return*.
+The service compares the two, and gives the return one of four *verdicts*:
+
+| Verdict | What it means |
+|-|-|
+| `identical` | The bytes are the same. |
+| `cosmetic` | The machine does the same things. Only comments, line numbers, zeros or repeated values differ. |
+| `speed` | It makes the same moves at another feed (F) or spindle speed (S). Both are called *speeds* here. |
+| `shape` | Something else changed, such as a position, a tool, a thread's pitch or an unrecognized word. |
+
+Every return waits for the lead to accept or reject it. A shape change *quarantines* the file, so that
+the lead can accept it only by choosing to *release* it. The lead can also *take its speeds*, which
+makes a new file with the approved shape and the return's speeds.
 
 ## Running it
+
+Build and start the server. The first start adds the lead's account.
 
     stet build
     LEAD_NAME=lead LEAD_PASSWORD='tourbillon cage' tmp/main
 
-That adds the lead's account the first time. It listens on `HOST` and `PORT` (127.0.0.1:8080), and
-keeps its data in `DATA` (./data). Comparing two of the largest files (4 MiB, 250,000 lines) usually
-takes a few seconds and 400 MB. Give it 4 GB to cover the worst ones, two at a time. Listing a
-return's changes takes about twice as long as its verdict, and taking its speeds three times.
-
-In another shell, the lead adds a machine and approves a program for it:
+Run the rest in another shell, with curl 7.82 or later and Python 3. First the lead logs in, adds a
+machine, and approves a program for it:
 
     U=127.0.0.1:8080
     field() { python3 -c "import json, sys; print(json.load(sys.stdin)['$1'])"; }
     LEAD="Authorization: Bearer $(curl -s $U/login --json '{"name":"lead","password":"tourbillon cage"}' | field token)"
-    curl -H "$LEAD" $U/machines --json '{"name":"mill"}'
+    curl -s -H "$LEAD" $U/machines --json '{"name":"mill"}' | field name
     MILL="Authorization: Bearer $(curl -s -H "$LEAD" -X POST $U/machines/mill/key | field key)"
+    BRIDGE=$U/machines/mill/programs/bridge.nc
     FILE=$(printf 'T1 S9000\nG1 X1.25 F80\n' | curl -s -H "$LEAD" $U/programs/bridge.nc/files --data-binary @- | field id)
-    curl -H "$LEAD" -X PUT $U/machines/mill/programs/bridge.nc --json "{\"file\":\"$FILE\"}"
+    curl -s -H "$LEAD" -X PUT $BRIDGE --json "{\"file\":\"$FILE\"}" | field program
 
-The machine downloads it, and sends it back one micron wider and a little faster:
+The machine downloads the program, and sends it back one micron wider and a little faster. The lead
+asks what changed:
 
-    BACK=$(curl -s -H "$MILL" $U/machines/mill/programs/bridge.nc | sed 's/X1.25 F80/X1.251 F90/' |
-      curl -s -H "$MILL" $U/machines/mill/programs/bridge.nc/returns --data-binary @- | field id)
+    BACK=$(curl -s -H "$MILL" $BRIDGE | sed 's/X1.25 F80/X1.251 F90/' |
+      curl -s -H "$MILL" $BRIDGE/returns --data-binary @- | field id)
+    curl -s -H "$LEAD" $U/files/$BACK/changes
 
-The lead reads the changes, and releases the file, which the machine then downloads:
+The reply lists the worst change first. It's laid out here for reading, with the approved file's id
+left out:
 
-    curl -H "$LEAD" "$U/files?status=quarantined"
-    curl -H "$LEAD" $U/files/$BACK/changes
-    curl -H "$LEAD" $U/files/$BACK/decision --json '{"choice":"release"}'
-    curl -H "$MILL" $U/machines/mill/programs/bridge.nc
+```json
+{
+  "compared_with": "…",
+  "verdict": "shape",
+  "counts": {"shape": 1, "speed": 1, "cosmetic": 0},
+  "changes": [
+    {
+      "kind": "shape",
+      "about": "position",
+      "approved": {"line": 2, "text": "G1 X1.25 F80", "words": "X1.25"},
+      "returned": {"line": 2, "text": "G1 X1.251 F90", "words": "X1.251"}
+    },
+    {
+      "kind": "speed",
+      "about": "feed",
+      "approved": {"line": 2, "text": "G1 X1.25 F80", "words": "F80"},
+      "returned": {"line": 2, "text": "G1 X1.251 F90", "words": "F90"}
+    }
+  ],
+  "next": null
+}
+```
 
-To have a return's feeds and spindle speeds without its shape changes, the lead makes a new file from
-it, and then accepts that one:
+The lead wants the feed but not the micron, and so takes the return's speeds and accepts the new file.
+The machine's next download has `G1 X1.25 F90`:
 
-    curl -H "$LEAD" $U/files/$BACK/speeds --json '{"tools":[1]}'
+    MADE=$(curl -s -H "$LEAD" $U/files/$BACK/speeds --json '{}' | field id)
+    curl -s -H "$LEAD" $U/files/$MADE/decision --json '{"choice":"accept"}' | field status
+    curl -s -H "$MILL" $BRIDGE
 
-A program may stay in a control while the lead approves a newer one. So a return can say which file it
-was edited from, by the `x-file-id` of its download. It's then compared with that file, and shows only
-the machinist's changes:
+An old program may stay in a machine's control after the lead approves a newer one. So a return can say
+which file it was edited from, by the `x-file-id` header of its download. It's then compared with that
+file, and shows only the machinist's changes. This prints `cosmetic`:
 
-    printf 'T1 S9000\nG1 X1.25 F85\n' |
-      curl -H "$MILL" "$U/machines/mill/programs/bridge.nc/returns?edited_from=$FILE" --data-binary @-
+    printf 'T1 S9000\nG1 X1.250 F80 (CHECKED)\n' |
+      curl -s -H "$MILL" "$BRIDGE/returns?edited_from=$FILE" --data-binary @- | field verdict
 
-The file has to be one that is or was approved for that machine and program. Any other id gets 409
-`bad_edited_from`, and nothing is stored.
+### Settings
 
-To remove a lead who has left, name them in `REMOVE_LEAD`. Any new `LEAD_NAME` is added first:
+The server listens on `HOST` and `PORT` (127.0.0.1:8080), and keeps its data in `DATA` (./data).
+
+A file may have 4 MiB and 250,000 lines. Comparing two of the largest usually takes a few seconds and
+400 MB. Give the server 4 GB to cover the worst ones, two at a time. Listing a return's changes takes
+about twice as long as its verdict, and taking its speeds three times.
+
+To add another lead, or after a lost password, start the server with a new `LEAD_NAME`. To remove a lead
+who has left, name them in `REMOVE_LEAD`. The new lead is added first:
 
     LEAD_NAME=bea LEAD_PASSWORD='balance spring' REMOVE_LEAD=lead tmp/main
 
-Their password and tokens then get 401 for good, and `LEAD_NAME` won't add that name again. Files,
+A removed lead's password and tokens get 401 for good, and `LEAD_NAME` won't add that name again. Files,
 decisions, approvals, machines' keys and other leads stay as they were. If the name isn't a lead's,
 the server logs a warning and starts. If no lead would be left, it removes nobody and exits with 2.
 
@@ -81,31 +123,56 @@ the server logs a warning and starts. If no lead would be left, it removes nobod
 | `GET /machines/:machine/programs/:program` | Downloads the approved file. Its id is in `x-file-id`. |
 | `POST /machines/:machine/programs/:program/returns` | Stores the body, and compares it with the file that `?edited_from=` names, or else with the approved one. That file's id is its `compared_with`. |
 
-A return's `verdict` is `identical`, `cosmetic`, `speed` or `shape`. A file's `status` is `original`,
-`pending`, `quarantined`, `accepted` or `rejected`. Lists of files, programs and changes take `limit`,
-and `from` with the last page's `next`. A write may have an `idempotency-key` header, which makes it
-safe to retry. `GET /healthz` needs no sign-in. NOTES.md says how programs are read.
+A file's `status` is `original` if the lead uploaded it, and otherwise `pending`, `quarantined`, `accepted`
+or `rejected`. `edited_from` has to name a file that is or was approved for that machine and program. Any
+other id gets 409 `bad_edited_from`, and nothing is stored.
 
-## When speeds aren't taken
+Lists of files, programs and changes take a `limit` of 1 to 500, and `from` with the last page's `next`.
+A write may have an `idempotency-key` header, which makes it safe to retry. `GET /healthz` needs no sign-in.
 
-NOTES.md says which speeds are taken, and how they're written. A refusal stores nothing. An original
-gets 409 `not_returned`, and a return that would change no cut's speed gets 409 `nothing_to_take`.
-It's 409 `cannot_take`, with an approved line that's in the way, if:
+## How programs are compared
 
-- It's a guess which cut is which, and some guess would change an approved cut's speed. Moves that end at
-  the same position line up first. In each stretch that's left, the cuts are partners in order if the files
-  have equally many, and have no partners if one file has none. Anything else is a guess, as when a return
-  changes a depth and adds an approach to it. Naming the other `tools` still takes theirs.
-- A cut needs another speed, but its line is compared whole, as `X#1` and `/X1` are, or the letter may
-  not be a speed there.
-- A cut needs a speed that can't be written as a number, and wouldn't surely have it anyway. That's:
-  - No speed at all, as when the return drops the only S, or adds one above a cut that has to keep none.
-  - A variable, as in `F#1`. It's the same in both files only if they set and use alike all the variables
-    behind their speeds and tools.
-  - One that depends on which lines ran, or that another file, G4's F, G50's S or a macro's argument may
-    have replaced. It's the same in both files only if all that may lead to it is, and they have the same
+The service follows each file as a machine's control would, by the common ISO codes. NOTES.md has the
+exact rules. Both pages use these terms:
+
+- A *word* is a letter and a number, such as `X1.25`. A *code* is a G or M word.
+- A value is *in force* if the control surely still has it from an earlier line, so it can be left out.
+- A *mode* is a code that stays in force, such as G21 for millimeters or G91 for relative positions.
+- A *cycle* is a mode that drills or cuts again at each position that it's given, such as G81.
+- A *macro line* has something other than words, such as the variable in `X#1`. A *skippable line* begins
+  with `/`, and the operator chooses whether it runs.
+- Those lines, and those with G10, G65 or G66, are *compared whole*. The service treats the line as one
+  unrecognized word, so even a changed F there is a shape change.
+- A *step* is a move, a tool change or another command, together with the values that are in force for it.
+- A *cut* is any move but a rapid one, which is a G0 outside a cycle.
+- While a machine taps or cuts a thread, F and S set the thread's *pitch*, and so are part of the shape.
+
+## How speeds are taken
+
+Each approved cut takes the F and S of its *partner*, which is the same cut in the return. To find the
+partners, the service first lines up the moves that end at the same position. Two cuts that line up are
+partners, and a cut that lines up with a rapid move has none. In each *gap* between those moves, the cuts
+are partners in order if the files have equally many, and have no partners if one file has none. Any other
+gap is a *guess*, in which any cut of the one file may belong to any of the other.
+
+A cut keeps its own speeds if it has no partner, or if the lead lists `tools` and leaves its tool out. So it
+does if its partner has another tool, or other modes that say what a speed means. A pitch is never taken.
+
+A refusal stores nothing. An original gets 409 `not_returned`, and a return that would change no cut's speed
+gets 409 `nothing_to_take`. The reply is 409 `cannot_take`, with an approved line that's in the way, if:
+
+- Some pair in a guess would change an approved cut's speed, as when a return changes a depth and adds an
+  approach to it. Listing the other `tools` still takes theirs.
+- A cut needs another speed, but its line is compared whole, or the letter may not be a speed there.
+- A cut needs a speed that can't be written as a number, and wouldn't surely have it anyway. There are four kinds:
+  - It has no speed at all, as when the return drops the only S, or adds one above a cut that has to
+    keep none.
+  - Its speed is a variable, as in `F#1`. That's the same in both files only if they set and use alike all
+    the variables behind their speeds and tools.
+  - Its speed depends on which lines ran, or another file, G4's F, G50's S or a macro's argument may have
+    replaced it. That's the same in both files only if all that may lead to it is, and they have the same
     calls, jumps and loops, and the same places where a speed, tool or mode may or may not be set.
-  - One of over 256 characters.
+  - Its speed has over 256 characters.
 - A cut's speed may differ from its partner's, and it isn't sure that its tool is wanted, or that the two
   have the same tool and modes. So it goes for a subprogram that two tools share, if only one is named.
   A mode that `G#1` may have set, or that depends on which lines ran, is the same only if both files have
@@ -119,45 +186,94 @@ It's 409 `cannot_take`, with an approved line that's in the way, if:
 
 ## Limits
 
-- Two files can't always settle which cut is which. Repeated positions, or a stretch with as many cuts added
-  as dropped, can still be paired wrongly, and a cut then gets another's speeds. So can a pass that's moved
-  to just where another was. Read a made file's changes before you accept it.
-- The list of changes lines up the moves that end at the same position, as taking speeds does. Between
-  those, the cuts that it shows side by side needn't be partners.
-- Modes set by another file aren't known, whether it calls this one or is called by it.
-- The common ISO codes are assumed. So lathes that cut by G90 or G94, or apply offsets by T alone,
-  aren't fully covered: an omitted position, G0, G90 or G94 could be called cosmetic there. Nor are
-  calls and jumps followed in other dialects, such as G72.1, M96 or `GOTOB START`.
-- Text in parentheses counts on a line with G47, and on an M98 line that names its program in no other
-  way. Any other comment is ignored, even where a control acts on it.
-- C is only an axis in a file that has a Y word, so a repeated chamfer that's dropped there is cosmetic.
-  In a file with none, every C counts unless G0 is in force. Under G0, one that repeats the last C can
-  be left out, even if that one was a chamfer.
-- `X1` equals `X1.`, though some controls read a number without a point as microns.
-- These edits are cosmetic, though they matter on some controls:
-  - Editing the Y of `X1;Y2;`, where a semicolon ends a block.
-  - Editing the #1 of `X(#1)-2`, which is read as `X-2`.
-  - Leaving out an unchanged position where G40 to G42 start or end compensation, or an unchanged Z
-    after a new H that has no G43.
-  - Leaving out an unchanged position with or after an M code that we don't know, such as M60.
-  - Leaving out a repeated F under G93, or the S2000 that follows `G92 S2000`.
-- These are only speed changes, though they may change a thread:
-  - A changed F or S after G80, on a control where that doesn't end G32, or after G1 where that doesn't
-    end G63.
-  - One that's replaced by a variable, as in `F#1`, if that's empty or holds the earlier speed.
-  - One before a thread whose code is a variable, as in `G#1`.
-- Those limits apply to taking speeds too. That also doesn't see a move with no position word, such as
-  `CYCLE81(…)`.
-- A cut keeps its own speeds if it differs from its partner in G98 or G99, since on a lathe they change
-  what F means. On a mill, where they only choose a retract height, such an edit holds speeds back too.
-- Limits on the spindle are compared by their order, and not by where they stand. So an S is still taken
-  from a return that moves a limit past a cut.
+In these examples, `|` separates a program's lines.
+
+### Edits that pass
+
+These edits are judged `cosmetic`, though they change what some controls do:
+
+- **A decimal point is dropped.** `X10` equals `X10.`, though some controls read the first as microns.
+- **Something that's read as a comment is edited.** That goes for the Y of `X1;Y2;`, where a semicolon ends a
+  block, and the #1 of `X(#1)-2`. Every comment is ignored, even where a control acts on it, but for the
+  text that G47 engraves or M98 calls.
+- **A line number that matters is edited or moved.** After `G10 L50`, the N of `N1320 P1 R5` says which
+  parameter is set. Another file may jump to a number too, as by `M98 P2000 Q100` or `M99 P100`.
+- **A repeated word is dropped on a lathe.**
+  - Where G90 or G94 is a cutting cycle, a repeated position, G0, G90 or G94 matters, as the last G0 of
+    `G0 X1 Z0|G90 X0.9 Z-2|G0 X5` does.
+  - Where T alone applies an offset, a position that's repeated after T0202 is a move.
+  - Where A is a line's taper angle, the second A45 of `X2 A45|Z-3|X3 A45` matters.
+  - Where C is a chamfer, a repeated one can be dropped if the file has a Y word, or if G0 is in force.
+- **An unchanged position is left out where it still moves the tool.** That can be on a line where G40 to G42
+  start or end compensation, after a new H that has no G43, or with or after an unknown M code such as M60.
+- **A repeated position is dropped under a G91 that the service doesn't see.**
+  - It doesn't know the modes that another file sets, whether that calls this one or is called by it.
+  - It takes the lines of an IF block always to run, as in `G91|IF[#1EQ1]THEN|G90|ENDIF|G1 X1|X1`.
+  - It doesn't follow other dialects' calls and jumps, such as G72.1, M96 or `GOTOB START`.
+  - It doesn't take a sum such as `G90+#1` for G91, as it does `G#1`.
+- **A speed that only looks repeated is dropped.** That goes for an F under G93, and the second F or S of
+  `G4 F2|X2 F2`, `G92 S2000|S2000` or `G96 S100|G97 S100`.
+
+These are judged only `speed`, though they may change a thread or a position:
+
+- **A pitch is changed under a code that isn't known to cut a thread,** such as G84.1, G184, `G#1` or a shop's
+  own macro code.
+- **A pitch is changed after the thread seems to have ended.** On some controls G80 doesn't end G32, and G1
+  doesn't end G63.
+- **A pitch seems to be replaced by a variable,** as in `F0.25|G32 Z-1 F#1`, but that's empty or holds the
+  earlier speed.
+- **A pitch is set on a subprogram's O line,** as the S of `M98 P2|M30|O2 S500|G84 Z-1 F1|G80|M99` is.
+- **The S of `M19 S90` is changed,** though there it's the spindle's angle.
+
+A misspelled `edited_from`, such as `?edited-from=`, is ignored. An old edit is then compared with the newer
+file, so accepting it undoes the lead's changes without `replaces`.
+
+### Needless quarantines
+
+A return is quarantined for each of these, though it cuts the same shape:
+
+- An editor or a transfer adds a `%`, a NUL, a byte order mark or a closing Ctrl-Z, or writes `:1204` for `O1204`.
+- A repeated G80 or M3 is dropped.
+- A position that's in force is left out of a line with M0, M1 or M6, as when `X1 Y1 Z20 M0` becomes `Z20 M0`.
+- A comment after ENDIF is edited.
+- An F is added to a later program's O line.
+- A jump is renumbered together with its target.
+- Lines are renumbered in a file that has GOTO in a quoted message, such as `MSG("GOTO PARK")`.
+- A lathe's turning feed is changed above the usual two-line G76. The first G76 line cuts nothing, but it names
+  no F, so the turning feed is taken for the pitch.
+
+### Speeds taken wrongly or held back
+
+Read a new file's changes before you accept it, since it can have a wrong speed:
+
+- Two files can't always settle which cut is which. Repeated positions, or a gap with as many cuts added as
+  dropped, can be paired wrongly. So can a pass that's moved to just where another was.
+- The edits that pass, above, mislead taking speeds too. So an unseen pitch is taken, and so is the S of M19.
+- A move with no position word, such as `CYCLE81(1,0,1,-2)`, isn't seen as a cut. Nor is a cut in another file,
+  as by `M98 P1000`. If T2 cuts in either way, it can inherit T1's new feed, even if only T1 is listed.
+- On a lathe where M6 closes the chuck, a T with no later M6 isn't seen. So with `M6|T0101|G1 X1 F0.01` approved,
+  a return that has T0303 gives T0101 its feed.
+- Limits on the spindle are compared only by their order. So an S is still taken from a return that moves a
+  limit past a cut.
+
+A speed can also be held back, with no warning, while the others are taken:
+
+- The turning feed above a two-line G76 stays as approved.
+- A lathe's G90 after a G0 isn't seen as a cut, and nor is a G71 with no U or W. So the F on such a line stays.
+- A cut keeps its own speeds if it differs from its partner in G98 or G99. On a lathe those change what F means,
+  but on a mill they only choose a retract height.
+
+### A misleading list, or no answer
+
+- A tap's changed F is listed as a speed change as well as a shape change.
+- Within a gap, two cuts that the list of changes shows side by side needn't be partners.
 - On a slow or busy machine, a contrived pair of the largest files can use up a request's 60 s or 2 GB,
   and get a 5xx.
 
 ## What's proved
 
-The proofs take the server library's word for storing rows, and for who has signed in.
+`stet prove` shows that these hold for every input. The proofs take the server library's word for storing
+rows, and for who has signed in.
 
 **Files and decisions**
 - No route changes or removes a stored file, its verdict or a decision on it.
@@ -194,8 +310,7 @@ The proofs take the server library's word for storing rows, and for who has sign
 
 **The verdict**
 
-A file is judged by its steps: its moves, tool changes and other commands, each with the values in force.
-These proofs take for granted how its lines are read, what each code means and where it may jump. Those
+These proofs take for granted how a file's lines are read, what each code means and where it may jump. Those
 are only tested. So "any changed position or tool quarantines the file" is proved just for the edits below.
 - The verdict is `identical` just when the bytes are. Otherwise it's `cosmetic` if the steps are the same,
   `speed` if they differ only in an F or S that isn't taken for a thread's pitch, and else `shape`.
@@ -219,37 +334,45 @@ are only tested. So "any changed position or tool quarantines the file" is prove
 
 ## What's checked as it runs
 
-- That a return is saved only with a `compared_with` that its machine has had for that program.
-- That the diff library keeps two files' steps and lines in order. If not, listing the changes fails.
-- That a file made from a return's speeds is judged `speed` against its approved file, and so has its
-  shape and pitches. It's proved that none is saved without passing that check.
-- That each of its cuts has the speeds that were chosen for it, once the new file is read back.
+These aren't proved, but a request that would break one fails and stores nothing.
 
-Those speeds come from the cut's partner. Finding that is only tested, and has the limits above.
+- A return is saved only with a `compared_with` that its machine has had for that program.
+- The diff library keeps two files' steps and lines in order.
+- A file made from a return's speeds is judged `speed` against its approved file, and so has its shape and
+  pitches, within the limits above. It's proved that none is saved without passing that check.
+- Each cut of that file has the speeds that were chosen for it, once the file is read back. Nothing checks
+  that they came from the right partner.
 
 ## What's only tested
 
-- Splitting a file into lines and words, and dropping the line numbers that nothing jumps to.
-- Comments, blanks, zeros and names on macro lines. Generated ones are spelled in many ways.
-- That a line means the same in lower case, and whatever it prints, and that what it prints is compared.
-- Finding the text of a G47 or an M98, and whether a file has a Y word.
-- What each code means, and so which words and modes persist. Tests try G0 to G199, M0 to M199 and
-  each letter.
-- Where control may jump, and which jumps bring G66, threading or a thread's F and S.
-- The verdict on other edits, such as a line that's added, dropped or moved, a changed mode, a chamfer
-  or a thread's pitch. Generated programs with tools, arcs, units, offsets, calls, jumps and skippable
-  lines are run on a model of a control, and each edit that changes its cuts has to be `shape`. The
-  model is our own reading of the ISO codes, and hasn't been compared with a real control.
-- The rest of the list of changes, with its lines and words.
-- Which speeds are taken and how they're written: finding the cuts, their partners, tools and speeds, and
-  leaving the other bytes alone. Files made from generated programs are run on the model control, where
-  each has to have the approved cuts and pitches, and each cut its own or its partner's speeds. It has
-  to have its own where the two differ in G98 or G99. No cut or call may get a speed in another mode.
-  Partners are tested against a slow model, on pairs of files that are made from one path. Limits on the
-  spindle are tested on generated pairs too.
-- That the routes accept good requests and send what they've looked up, even with crashes, disk faults
-  and races.
-- That a download's `x-file-id` is the id of the file that was sent.
-- Removing a lead, after which every route refuses them, and machines keep their keys.
-- That a machine learns nothing of another's programs from a list's pages, its quota, or the reply
-  to a return. Timing isn't covered.
+`stet test` tries these on written and generated cases. With `--scripts`, it also runs the largest files
+through the built server.
+
+**Reading a program**
+- A file is split into the right lines and words, and the line numbers that nothing jumps to are dropped.
+- Comments, blanks and zeros don't matter on a macro line, and names do.
+- A line means the same in lower case, and whatever it prints. What it prints is still compared.
+- The text of a G47 or an M98 is found, and so is a file's Y word.
+- Each code has the meaning that NOTES.md gives it. The tests try G0 to G199, M0 to M199 and each letter.
+- The service finds where control may jump, and which jumps bring G66, threading or a thread's F and S.
+
+**The verdict and the list of changes**
+- Other edits get the right verdict, such as a line that's added, dropped or moved, or a changed mode, chamfer
+  or pitch. Generated programs with tools, arcs, units, offsets, calls, jumps and skippable lines are run on a
+  model of a control, and each edit that changes their cuts has to be `shape`. The model is our own reading
+  of the ISO codes, and hasn't been compared with a real control.
+- The list of changes has the right lines and words.
+
+**Taking speeds**
+- The right cuts, tools and speeds are found, and the file's other bytes are left alone. On the model control,
+  each new file has to have the approved cuts and pitches, and each cut its own or its partner's speeds.
+- No cut or call gets a speed in another mode, such as G98 for G99.
+- The partners agree with a slow model, on pairs of files that are made from one path.
+- An S is taken only under the same limits on the spindle.
+
+**The service**
+- The routes accept good requests and send what they've looked up, even with crashes, disk faults and races.
+- A download's `x-file-id` is the id of the file that was sent.
+- Every route refuses a removed lead, and the machines keep their keys.
+- A machine learns nothing of another's programs from a list's pages, its quota, or the reply to a return.
+  Timing isn't covered.

@@ -1,33 +1,32 @@
 # Notes
 
+README.md explains the terms that are used here.
+
 ## Open questions
-None.
+- Which of README.md's limits should be mended? Several break the rules below, and two of those hadn't
+  been reported before:
+  - A changed pitch on a subprogram's O line is only `speed` (rule 3).
+  - Dropping a repeated position after `G90+#1` and a G1 is `cosmetic` (rule 2).
 
 ## Rules that must always hold
 1. A file comes back byte for byte as it was uploaded, and is never changed or deleted.
-2. A changed position, tool or unrecognized word quarantines the file, even if it's one micron.
-3. Comments, line numbers, trailing zeros and leaving out a value that's in force are only cosmetic.
-4. Only the lead changes which file a machine downloads.
-5. No machine downloads a returned file that the lead hasn't accepted, or a quarantined one that the
-   lead hasn't released.
-6. Accepting an old edit never silently undoes a newer approval.
-7. A machine can't read or send back another machine's programs.
-8. A return that drops or adds a cut is quarantined, in whatever order the file's own lines run.
-9. Comments and extra zeros never quarantine a file, on macro and skippable lines too.
-10. The worst change that the lead is shown for a new return agrees with its verdict.
-11. A return that changes a thread's pitch is quarantined, whatever lines lie between the F or S and
-    the thread, and whatever the program prints. The exception is an F or S that a variable has replaced,
-    as in `F#1` or `S#1`, even if that's empty or holds the earlier speed.
+2. A return is quarantined if it adds or drops a cut, or changes a position, tool or unrecognized word. That
+   holds for one micron, in lower case as in capitals, and in whatever order the file's own lines run.
+3. A return that changes a thread's pitch is quarantined, whatever lines lie between the F or S and
+   the thread, and whatever the program prints. The exception is an F or S that a variable has replaced.
+4. Comments, line numbers, extra zeros and leaving out a value that's in force are only cosmetic. Comments
+   and zeros are so on macro and skippable lines too.
+5. The worst change that the lead is shown for a new return agrees with its verdict.
+6. A return's verdict, and any file made from its speeds, rest on the file in its `compared_with`. That's
+   always one that is or was approved for its machine and program.
+7. A file made by taking a return's speeds cuts exactly the shape of its approved file, threads included.
+8. None of that file's cuts runs at an F or S that the cut has in neither file, even if the return adds
+   or drops other cuts.
+9. Only the lead changes which file a machine downloads. No machine downloads a return, or a file made from
+   one, that the lead hasn't accepted, or a quarantined one that the lead hasn't released.
+10. Accepting an old edit never silently undoes a newer approval.
+11. A machine can't read or send back another machine's programs.
 12. A removed lead can do nothing, and no machine loses its key or its programs by that.
-13. A file made by taking a return's speeds cuts exactly the shape of its approved file, threads included.
-14. None of its cuts runs at an F or S that the cut has in neither file.
-15. No machine downloads it until the lead accepts it.
-16. A return's verdict, and any file made from its speeds, rest on the file in its `compared_with`.
-17. A return without `edited_from` is compared with the file that's approved when it arrives.
-18. A return is compared only with a file that is or was approved for its machine and program.
-19. An edit that's quarantined in capitals is quarantined in lower case too.
-20. Adding or dropping cuts never gives an untouched cut a speed that it has in neither file. README.md's
-    limits say where two files can't show which cut that is.
 
 ## Reading a program
 - A comment is in parentheses or after a semicolon. It ends at its first `)`, so editing the FLAT of
@@ -38,7 +37,7 @@ None.
 - A word's case, the blanks around it, leading zeros and a plus sign don't matter. Nor does the order
   of a line's words, unless they have the same letter.
 - X, Y, Z, A, B and C are positions, T is the tool, and F and S are speeds. These persist, and so do
-  the modes that src/blocks.stet lists, such as G0 to G3, G20 and G54. A changed mode is a shape change.
+  the modes that src/codes.stet lists, such as G0 to G3, G20 and G54. A changed mode is a shape change.
 - In a file that has no Y word, C may be a chamfer. So every C counts there, even a repeated one, unless
   G0 is surely in force on its line, as it still is in a drilling cycle that follows it. `Y#1` is a Y
   word, but a Y in a comment, a text or a name isn't.
@@ -69,10 +68,9 @@ None.
 - A line that names a cycle and then ends it, as `G81 G0` does, leaves neither in force. It may drill,
   and isn't the same line as `G0 G81`.
 - No value but G91 or a cycle is in force after G50 or the first O word, and no position after G67.
-- A line that has anything but words, such as a macro, `%`, a leading `/` or an unclosed comment, is
-  compared whole, and no value is in force after it. The same goes for G10, G65, G66 and a word of
-  over 256 characters. G91 and a cycle alone stay in force, unless the line is a call or names their
-  end. And two kinds, though they're compared whole, leave other values in force:
+- A line is also compared whole if it has a `%`, an unclosed comment or a word of over 256 characters.
+- After a line that's compared whole, only G91 and a cycle stay in force, and not even those if the line is
+  a call or names their end. But two kinds of such line leave other values in force:
   - A line that only sets one variable numbered from 1 to 999, by arithmetic and the usual functions,
     leaves them all.
   - A line of plain words with a leading `/` leaves those that are the same whether it runs or not.
@@ -88,9 +86,8 @@ None.
   Nothing in it is a comment. The digits of a bare name count too, so POCKET01 isn't POCKET1.
 - A line number is an N word at the start of a line. It counts if a GOTO, M97 to M99 or G70 to G73
   refers to it. A G70 to G73 with a fraction in its P or Q refers to none.
-- While threading or tapping, F and S set the pitch, so changing them is a shape change. That goes
-  for one that isn't in force but may still be set, which the lead is shown as `F50?`. Only G0 to G3,
-  G80 or a drilling cycle that we know ends threading.
+- An F or S that isn't in force but may still be set counts as a pitch, which the lead is shown as `F50?`.
+- Only G0 to G3, G80 or a drilling cycle that we know ends threading.
 - An F or S is surely replaced by a later one, even `F#1` or the F80 of `X#1 F80`. It isn't by one after
   a `/` or an IF, on a line with G10, G65 or G66, or beside #4109 or #4119, which hold F and S. Nor is it
   by the F of G4, the S of G50, or the S of a G92 with no X, Z, U or W. Both may be the pitch then.
@@ -102,8 +99,7 @@ None.
 - Speeds are compared at each move, at each unrecognized word and at the end of the file.
 
 ## Lining up two files
-- Moves that end at the same position on every axis line up first, keeping their order. That goes for the
-  list of changes, and for taking speeds.
+- The list of changes lines moves up as taking speeds does. They keep their order, and match on every axis.
 - Here an axis is where the last move above put it, even past a cycle, a stop or a macro line. It has no
   position after M6, G28, G30, a call, a loop's DO or END, or a program's end. `X#1` is the same as `X#1`.
 - Under G91, a line's written distances stand for its whole position. U, V, W and a lathe's H stand for
@@ -112,19 +108,10 @@ None.
   tool, modes and other words are preferred, and first those that have the same speeds too.
 
 ## Taking a return's speeds
-- The approved file here is the one in the return's `compared_with`, even if another is approved now.
-- A cut is any move but a G0 outside a cycle. `X#1`, `/X1`, `U1` and `G28 Z0` are moves. The positions of
-  G10, G65 and G66 aren't, nor those of G4, G50 and G52 on a line without G0 to G3.
-- Two cuts that line up by their positions are partners. A cut that lines up with a G0 has none. In each
-  stretch that's left, the cuts are partners in order if both files have equally many.
-- Otherwise they have no partners. If both files have some, any of the one may belong to any of the other,
-  so it's `cannot_take` if such a pair would change an approved cut's speed.
-- A cut runs at its partner's F and S. It keeps its own if it has no partner, if `tools` is given and lacks
-  its tool, or if the two differ in their tool or in the last named units, feed mode or spindle mode. Naming
-  none differs from naming one.
-- G98 and G99 are a mode of their own, beside G93 to G95. In every file, a cut keeps its own speeds if
-  the last named of the two differs from its partner's.
-- A code such as `G#1` may have set any of those modes.
+- `X#1`, `/X1`, `U1` and `G28 Z0` are moves. The positions of G10, G65 and G66 aren't, nor those of G4,
+  G50 and G52 on a line without G0 to G3.
+- The modes that say what a speed means are the last named units, feed mode (G93 to G95), spindle mode, and
+  G98 or G99. Naming none differs from naming one.
 - A cut keeps its own speeds if its partner alone cuts a thread. The cuts before it take their partners'.
 - A cut's tool is the last T named, so T0101 is 101. In a file that has M6, a T counts only once an M6
   runs, on its line or later. A cut before any tool has none.
@@ -144,9 +131,8 @@ None.
 
 ## The service
 - A file is approved for one machine. Accepting one machine's edit changes nothing for the others.
-- Every return waits for the lead, even an identical one. A decision is final, but the lead can
-  approve an earlier file again.
-- Two comparisons run at a time. One that has waited 30 s for its turn gets 429, and nothing is stored.
+- A decision is final, but the lead can approve an earlier file again.
+- A comparison that has waited 30 s for its turn gets 429, and nothing is stored.
 - A return is refused if the machine has no approved file of that program, or has 1,000 returns
   waiting. The first is 404 `not_approved`, whatever `edited_from` says.
 - A file that was replaced before the service had `edited_from` can be named only if a return of that
@@ -159,5 +145,4 @@ None.
   move is shown with its new modes and speeds. A change of line endings isn't listed, and a line is
   shown only up to 1,000 bytes.
 - A name has 1 to 100 letters, digits, dots, dashes or underscores, and doesn't begin with a dot.
-- To add another lead, or after a lost password, start the server with a new `LEAD_NAME`.
 - `REMOVE_LEAD` ignores a name's case, as logging in does. If it's empty, it's as if it weren't set.

@@ -111,7 +111,7 @@ README.md explains the terms that are used here.
 - `X#1`, `/X1`, `U1` and `G28 Z0` are moves. The positions of G10, G65 and G66 aren't, nor those of G4,
   G50 and G52 on a line without G0 to G3.
 - The modes that say what a speed means are the last named units, feed mode (G93 to G95), spindle mode, and
-  G98 or G99. Naming none differs from naming one.
+  G98 or G99. Naming none differs from naming one. A code such as `G#1` may have set any of them.
 - A cut keeps its own speeds if its partner alone cuts a thread. The cuts before it take their partners'.
 - A cut's tool is the last T named, so T0101 is 101. In a file that has M6, a T counts only once an M6
   runs, on its line or later. A cut before any tool has none.

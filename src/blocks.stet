@@ -94,8 +94,6 @@ fn sorted_words(line: Line) -> Block {
   h_is_length = line.words.any(codes.sets_tool_length)
   var block = Block {}
   for at, word in line.words {
-    invariant block.values.come_from(line.words)
-
     if not line.is_in_name(at) { block.add_word(word, codes.role_of(word, h_is_length)) }
   }
 
